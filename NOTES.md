@@ -1,0 +1,31 @@
+# Notes
+
+## Open questions
+The brief doesn't settle these. Each says what the app does for now.
+
+- **Is notice counted in days or in hours?** In whole calendar days, from the day of the announcement to the rest day. A force that pays by the hour of notice would need times on both.
+- **Which compensation applies when the force changes it?** The scale that applied on the day the cancellation was announced, so a slow decision never changes what someone earns.
+- **Can a canceled date come back as a replacement?** No. The officer was told to work it, and it would be unclear which claim a second cancellation belonged to.
+- **Can an accepted cancellation be undone?** No, since its hours may have been paid. A mistake has to be settled outside the app.
+
+## Rules that must always hold
+**Who may see and do what**
+- An *officer* sees their own claims and nobody else's. They report canceled days, correct or withdraw a report that hasn't been accepted, hand back a replacement day, and say whether they took one.
+- A *planner* is an officer who also sees everyone's claims. They accept or return reports, assign and cancel replacement days, say whether one was taken, and invite officers.
+- An *admin* is a planner who also sets the compensation and gives out roles.
+- Nobody accepts, returns, assigns or cancels on their own claim, and nobody makes a claim in someone else's name.
+- Nobody joins without an invitation, and someone who isn't signed in sees nothing.
+
+**Days**
+- One lost rest day is exactly one day owed, from when it's accepted until it's taken, however often it moves.
+- An officer's date belongs to one claim. So two debts never get the same replacement date, no day is claimed twice, and a canceled replacement never becomes a second debt.
+- A day isn't taken before it has come.
+- A claim is never deleted, and its history is never rewritten.
+
+**Hours**
+- Each accepted cancellation earns hours once, by its own notice, on the force's scale.
+- Hours that have been earned never change.
+
+## Other rules
+- A cancellation can't have been announced in the future, or after the day that it canceled.
+- A date more than ten years back or two years ahead is refused as a slip of the keyboard.
