@@ -10,10 +10,16 @@ pub type UserName = state.UserName
 
 pub fn name_of(db: State, user_id: Str) -> Text { db.names.get(user_id) else "" }
 
-export query my_name(user: User, db: State) -> Text { name_of(db, user.id) }
+pub data Me { name: Text, role: Role, is_planner: Bool, is_admin: Bool }
 
-export query is_planner(user: User) -> Bool { user.role >= Role.planner.rank() }
-export query is_admin(user: User) -> Bool { user.role >= Role.admin.rank() }
+export query me(user: User, db: State) -> Me {
+  Me {
+    name: name_of(db, user.id),
+    role: roles.with_rank(user.role),
+    is_planner: user.role >= Role.planner.rank(),
+    is_admin: user.role >= Role.admin.rank(),
+  }
+}
 
 // The page calls this twice: the first call mails a code, and the second brings it. Without that, a
 // stranger could take someone's address, and be given their records by staff who go by it. The

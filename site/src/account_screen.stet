@@ -1,19 +1,19 @@
 // A user's own account.
 import ../../src/account
-import ./layout { Field, Layout }
+import ./layout { Field, role_title, Shell }
 
-view AccountScreen() at "/account" in Layout {
-  live is_planner = await Server.account.is_planner()
+view AccountScreen() at "/account" in Shell {
+  live me = await Server.account.me()
   var is_changed = false
 
   <title>"Your account"</title>
-  <nav class="row">
-    <a href="/">"Back"</a>
-    if @is_planner { <a href="/people">"People"</a> }
-  </nav>
-  <h1>"Your account"</h1>
+  <header>
+    <hgroup><h1>{@me.name}</h1><p>{role_title(@me.role)}</p></hgroup>
+    // This waits for unfinished saves itself, and holds even if the tab is closed meanwhile.
+    <button on.click={Server.sign_out("/")}>"Sign out"</button>
+  </header>
   <form
-    class="card"
+    class="card short-form"
     on.submit={
       @is_changed = false
       await Server.account.change_password(form)

@@ -2,14 +2,13 @@
 // import that file here.
 import calls { CallError }
 import site
-import ./layout { Layout }
+import ./layout { Layout, Porch }
 import ./account_screen
 import ./home_screen
 import ./people_screen
 import ./reset_screens
 import ./sign_in { SignInForm }
 
-// The page's settings, which an ordinary app leaves as they are.
 const config = site.Config {}
 
 // This takes a screen's place if there's no such address, or if a query that the screen awaits is
@@ -17,9 +16,11 @@ const config = site.Config {}
 view ErrorPage(error: CallError) at else in Layout {
   // If a session has just ended, the layout is already offering a sign-in.
   if error.kind is :signed_out and not Server.session_ended {
-    <SignInForm/>
+    <Porch><SignInForm/></Porch>
   } else {
-    <h1>{error.message}</h1>
-    <a href="/">"Go to my rest days"</a>
+    <div class="stack dead-end">
+      <h1>{error.message}</h1>
+      <a href="/">"Go to my rest days"</a>
+    </div>
   }
 }

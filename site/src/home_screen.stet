@@ -1,14 +1,13 @@
 // An officer's own rest days.
 import ../../share/days
 import ../../src/reporting
-import ./layout { Field, Layout }
+import ./layout { Field, Shell }
 
-view Home() at "/" in Layout {
+view Home() at "/" in Shell {
   live canceled = await Server.reporting.mine()
 
   <header>
     <h1>"My rest days"</h1>
-    <button on.click={Server.sign_out("/")}>"Sign out"</button>
   </header>
   <form
     on.submit={
