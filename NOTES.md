@@ -28,4 +28,6 @@ The brief doesn't settle these. Each says what the app does for now.
 
 ## Other rules
 - A cancellation can't have been announced in the future, or after the day that it canceled.
+- Nothing can be accepted until an admin has published a scale. The first scale also covers the time before its date.
+- A new scale replaces any that starts on or after its date. A scale has up to 12 bands, of up to 100 hours each.
 - A date more than ten years back or two years ahead is refused as a slip of the keyboard.

@@ -1,5 +1,6 @@
 // Who may see and do what. Queries and mutations get their debts from here, and don't test the user
 // themselves.
+import calls
 import server/backend { User }
 import server/private_rows { Private }
 import ./debt { Debt }
@@ -27,4 +28,10 @@ pub fn debts_of(db: State, user: User, officer_id: Str) -> List<Found> {
 fn find(db: State, user: User, id: Str) -> Found? {
   stored = try db.debts.get(id)
   Found { id, officer_id: stored.owner, debt: try look_inside(user, stored) }
+}
+
+pub fn check_sets_compensation(rank: Int) {
+  if rank < Role.admin.rank() {
+    fail calls.forbidden("Only an admin can set the compensation.")
+  }
 }

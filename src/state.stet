@@ -4,6 +4,7 @@ import server/members
 import server/private_rows { Private }
 import server/saved_state
 import server/store
+import ../share/scale { Scale }
 import ./debt { Debt }
 import ./roles { Role }
 
@@ -23,6 +24,7 @@ pub DebtIndexes is store.Indexes<Text, Private<Debt>> {
 pub type State {
   pub names: store.Table<Text, UserName> = store.Table(),  // by user id
   pub debts: Debts = store.Table(),                        // by id
+  pub scales: List<Scale> = [],                            // in order of date
 }
 
 pub State is store.Tables
@@ -47,13 +49,16 @@ pub State is saved_state.Stored {
   // This runs after every change, whichever mutation, job or sign-up made it. If a rule is broken,
   // nothing is saved. state.tests breaks each of them on purpose.
   fn rules(before: State, after: State, edit tx: saved_state.Tx) {
-    State { names, debts } = after
+    State { names, debts, scales } = after
 
     only_own_name = names.all_changes(before.names, (member_id, _, _) => member_id == tx.user_id)
     tx.guard_rule(
       "only a planner can set someone else's name",
       only_own_name or tx.role >= Role.planner.rank(),
     )
+
+    by_admin = scales == before.scales or tx.role >= Role.admin.rank()
+    tx.guard_rule("only an admin sets the compensation", by_admin)
 
     in_own_name = debts.all_new_values(before.debts, row => row.owner, id => id == tx.user_id)
     tx.guard_rule("nobody makes a claim in someone else's name", in_own_name)

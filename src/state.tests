@@ -1,5 +1,6 @@
 // These tests break each rule in `State.rules` on purpose. The mutations never do, so nothing else
 // would notice if a rule were weakened or removed.
+import ../share/scale { Band }
 import ./dates { march }
 import ./debt { Report }
 
@@ -22,6 +23,12 @@ test "only a planner can set someone else's name" {
   expect is_allowed("ann", :officer, db => db.names.put("ann", "Ann"))
   expect not is_allowed("bo", :officer, db => db.names.put("ann", "Ann"))
   expect is_allowed("bo", :planner, db => db.names.put("ann", "Ann"))
+}
+
+test "only an admin sets the compensation" {
+  generous = Scale { starts_on: march(1), bands: [Band { least_notice: 0, hours: 99 }] }
+  expect is_allowed("bo", :admin, db => db.scales.push(generous))
+  expect not is_allowed("bo", :planner, db => db.scales.push(generous))
 }
 
 test "nobody makes a claim in someone else's name" {

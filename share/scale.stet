@@ -1,0 +1,65 @@
+// The force's compensation: how many extra hours a cancellation earns for each length of notice.
+// The page uses this too, to show what a report would earn as it's typed.
+import json { Json }
+import time { Date }
+
+pub type Hours = Decimal(2)
+
+// What one cancellation earns.
+pub type Award = Hours where 0 <= it <= 100, "Enter from 0 to 100 hours."
+
+pub type NoticeDays = Int where 0 <= it <= 999, "Enter from 0 to 999 days."
+
+// A band runs from its least notice up to the next band's.
+pub data Band { least_notice: NoticeDays, hours: Award }
+
+// A scale applies to the cancellations that are announced from `starts_on`, until the next one
+// does.
+pub data Scale { starts_on: Date, bands: List<Band> } where covers_every_notice(bands)
+
+// A scale is saved as it is, and all of it is meant for every officer to read.
+pub Band is Json
+pub Scale is Json
+
+pub fn covers_every_notice(bands: [Band]) -> Bool {
+  bands.size > 0 and bands[0].least_notice == 0 and every i in 0..bands.size {
+    every j in 0..i { bands[j].least_notice < bands[i].least_notice }
+  }
+}
+
+pub fn Scale.hours_for(self, notice: Int) -> Award {
+  // Any notice earns the hours of the band that it falls in.
+  claim every i, band in @bands {
+    if band.least_notice <= notice
+        and (i + 1 == @bands.size or notice < @bands[i + 1].least_notice) {
+      result == band.hours
+    }
+  }
+
+  at = @bands.find_last_where(band => band.least_notice <= notice) else 0
+  @bands[at].hours
+}
+
+// Finds the scale for an announcement, among scales that are in order of date. The first also
+// covers the time before it, so that officers can claim for days that they lost before the app
+// came.
+pub fn in_force(scales: [Scale], announced_on: Date) -> Scale? {
+  claim (result is none) == scales.is_empty()
+  claim every i, scale in scales {
+    has_started = i == 0 or scale.starts_on <= announced_on
+    is_replaced = any j in i + 1..scales.size { scales[j].starts_on <= announced_on }
+    if has_started and not is_replaced { result == scale }
+  }
+
+  scales.get(scales.find_last_where(scale => scale.starts_on <= announced_on) else 0)
+}
+
+// Writes 4.50 as "4.5", and 8.00 as "8".
+pub fn figure(hours: Hours) -> Text {
+  exact = hours.text()
+  exact.strip_suffix(".00") else exact.strip_suffix("0") else exact
+}
+
+pub fn with_unit(hours: Hours) -> Text {
+  if hours == 1 { "1 hour" } else { "{figure(hours)} hours" }
+}

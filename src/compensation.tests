@@ -1,0 +1,49 @@
+import server/scenarios { TestClient }
+import ./account { signed_in }
+import ./dates { march }
+import ./main { play }
+import ./people { invited }
+
+// Each band is its least notice and its hours.
+pub fn publish_scale(admin: TestClient, starts_on: Date, bands: [(NoticeDays, Award)]) {
+  rows = bands.map(((least_notice, hours)) => Row { id: least_notice, least_notice, hours })
+  seen = admin.send(Server.compensation.proposal())
+  _ = admin.send(Server.compensation.publish(Edit.of(seen, Proposal { starts_on, rows })))
+}
+
+test "a new scale keeps those before it, and replaces those from its date on" with scenarios {
+  play(() => {
+    admin = signed_in("admin")
+    expect admin.send(Server.compensation.current()).scales.is_empty()
+    publish_scale(admin, march(1), [(7, 2), (0, 6)])
+    publish_scale(admin, march(10), [(0, 7)])
+    publish_scale(admin, march(20), [(0, 8)])
+    publish_scale(admin, march(10), [(0, 9)])
+    scales = admin.send(Server.compensation.current()).scales
+    expect scales.map(it => (it.starts_on.day, scale.figure(it.hours_for(6))))
+      == [(1, "6"), (10, "9")]
+  })
+}
+
+test "a scale has to say what each notice earns, and say it once" with scenarios {
+  play(() => {
+    admin = signed_in("admin")
+    expect publish_scale(admin, march(1), []) fails e and e.message.contains("start at 0 days")
+    expect publish_scale(admin, march(1), [(1, 8)]) fails e
+      and e.message.contains("start at 0 days")
+    expect publish_scale(admin, march(1), [(0, 8), (5, 4), (5, 2)]) fails e
+      and e.message.contains("same number of days")
+  })
+}
+
+test "only an admin sets the scale, and not over one that they haven't seen" with scenarios {
+  play(() => {
+    (admin, (pat, _)) = (signed_in("admin"), invited("pat", :planner))
+    seen = admin.send(Server.compensation.proposal())
+    publishing =
+      Server.compensation.publish(Edit.of(seen, Proposal { ..seen, starts_on: march(2) }))
+    expect pat.send(publishing) fails e and e.kind is :forbidden
+    publish_scale(admin, march(1), [(0, 6)])
+    expect admin.send(publishing) fails e and e.code == "changed_elsewhere"
+  })
+}
