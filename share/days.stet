@@ -8,6 +8,10 @@ pub fn notice_days(announced_on: Date, day: Date) -> Int { time.days_between(ann
 // The month is a word, so that nobody can read 3/4 the wrong way round.
 pub fn long(day: Date) -> Text { zone.format("%a %-d %b %Y", day.start_of_day()) }
 
+pub fn notice(count: Int) -> Text {
+  if count == 1 { "1 day's notice" } else { "{count} days' notice" }
+}
+
 test "notice is counted across the end of a month and a leap day" {
   (announced_on, day) = (Date.of(2028, 2, 27) else never, Date.of(2028, 3, 2) else never)
   expect notice_days(announced_on, day) == 4

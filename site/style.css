@@ -27,6 +27,17 @@
 .hint { display: block; margin-top: 0.25rem; color: var(--muted-foreground) }
 fieldset[name=code] { display: contents }
 
+/* Bars */
+.track { display: block; height: 0.625rem; border-radius: 1rem; background: var(--secondary) }
+.bar { display: block; height: 100%; border-radius: inherit; background: var(--chart-1) }
+
+/* Compensation */
+.bands { display: grid; grid-template-columns: auto 1fr auto; gap: 0.875rem 1.25rem; padding: 0 }
+.bands > li { display: grid; grid-column: 1 / -1; grid-template-columns: subgrid; align-items: center; margin: 0 }
+.band-rows { display: grid; gap: 0.5rem }
+.band-rows > * { display: grid; grid-template-columns: 1fr 1fr 2rem; gap: 0.5rem; margin: 0 }
+.band-rows input { width: 100% }
+
 /* Signing in */
 .porch { display: grid; grid-template-columns: 1fr 1fr; min-height: 100dvh }
 .porch > aside {

@@ -1,3 +1,4 @@
+import test_tabs { css }
 import server/scenarios { TestClient }
 import ./account { signed_in }
 import ./dates { march }
@@ -45,5 +46,39 @@ test "only an admin sets the scale, and not over one that they haven't seen" wit
     expect pat.send(publishing) fails e and e.kind is :forbidden
     publish_scale(admin, march(1), [(0, 6)])
     expect admin.send(publishing) fails e and e.code == "changed_elsewhere"
+  })
+}
+
+test "an admin publishes scales, and an officer reads them" with scenarios, test_tabs {
+  play(() => {
+    (office, ann) = (signed_in("admin").open_tab("/compensation"), invited("ann").0)
+    expect office.has_text(css("main"), "No scale has been set.")
+    office.click("Set a new scale")
+    office.click("Publish")
+    expect office.texts(css("h2")) == ["For every cancellation"]
+
+    office.click("Set a new scale")
+    office.click("Remove band 2")
+    office.click("Add a band")
+    office.type("Days of notice in band 3", "1")
+    office.type("Hours in band 3", "500")
+    office.type("For cancellations announced from", "2027-04-01")
+    office.click("Publish")
+    expect office.is_visible("Enter from 0 to 100 hours.")
+    office.type("Hours in band 3", "2.5")
+    office.click("Publish")
+
+    tab = ann.open_tab("/compensation")
+    expect tab.texts(css("h2"))
+      == ["Announced from Thu 1 Apr 2027", "Announced before Thu 1 Apr 2027"]
+    expect tab.texts(css("article:has(.badge) h2")) == ["Announced before Thu 1 Apr 2027"]
+    expect tab.texts(css(".bands li > :first-child")) == [
+      "0 days' notice", "1 to 14 days' notice", "15 days' notice or more",
+      "0 to 4 days' notice", "5 to 14 days' notice", "15 days' notice or more",
+    ]
+    expect tab.texts(css(".bands strong"))
+      == ["8 hours", "2.5 hours", "0 hours", "8 hours", "4 hours", "0 hours"]
+    expect tab.attribute(css("article:has(.badge) li:nth-child(2) .bar"), "style") == "width: 50%;"
+    expect not tab.is_visible("Set a new scale")
   })
 }

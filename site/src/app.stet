@@ -4,9 +4,11 @@ import calls { CallError }
 import site
 import ./layout { Layout, Porch }
 import ./account_screen
+import ./compensation_screen
 import ./home_screen
 import ./people_screen
 import ./reset_screens
+import ./scale_editor
 import ./sign_in { SignInForm }
 
 const config = site.Config {}

@@ -52,6 +52,10 @@ pub view Shell(children: view()) in Layout {
         if @me.is_planner {
           <NavLink href="/people" section="people"><Icon name={icons.users}/>"People"</NavLink>
         }
+        <NavLink href="/compensation" section="compensation">
+          <Icon name={icons.scale}/>
+          "Compensation"
+        </NavLink>
       </nav>
       <a class="row me" href="/account" aria-label="Your account">
         <Avatar name={@me.name}/>

@@ -1,0 +1,77 @@
+// The form in which an admin sets the compensation.
+import editing { Draft }
+import icons { Icon }
+import router
+import widgets/toasts
+import ../../src/compensation
+import ./layout { Field, Shell }
+
+view ScaleEditor() at "/compensation/new" in Shell {
+  live proposal = await Server.compensation.proposal()
+  var draft = Draft.of(@proposal)
+
+  <title>"Set a new scale"</title>
+  <header>
+    <hgroup>
+      <h1>"Set a new scale"</h1>
+      <p>"Each band runs from its notice up to the next band's. The last has no end."</p>
+    </hgroup>
+  </header>
+  <form
+    class="card short-form"
+    edits={edit @draft}
+    key={1}
+    on.submit={
+      await Server.compensation.publish(form)
+      toasts.show("The scale has been published.", kind: :success)
+      router.push("/compensation")
+    }
+  >
+    <div class="band-rows">
+      <p aria-hidden="true"><span>"Days of notice, from"</span><span>"Extra hours"</span></p>
+      for i, _ in @draft.rows {
+        <div>
+          <div>
+            <input
+              aria-label="Days of notice in band {i + 1}"
+              inputmode="numeric"
+              value={edit @draft.rows[i].least_notice}
+              required
+            />
+          </div>
+          <div>
+            <input
+              aria-label="Hours in band {i + 1}"
+              inputmode="decimal"
+              value={edit @draft.rows[i].hours}
+              required
+            />
+          </div>
+          <button
+            type="button"
+            class="ghost icon"
+            aria-label="Remove band {i + 1}"
+            on.click={_ = @draft.rows.remove(i)}
+          >
+            <Icon name={icons.x}/>
+          </button>
+        </div>
+      }
+    </div>
+    <button type="button" on.click={@draft.rows.add().id.set(Random.below(1 << 50))}>
+      <Icon name={icons.plus}/>
+      "Add a band"
+    </button>
+    <Field
+      label="For cancellations announced from"
+      hint="This replaces any scale that starts on or after that date. The force's first scale also covers the time before it."
+      type="date"
+      value={edit @draft.starts_on}
+      required
+    />
+    <footer>
+      <button type="button" on.click={router.push("/compensation")}>"Cancel"</button>
+      <button class="primary">"Publish"</button>
+    </footer>
+  </form>
+}
