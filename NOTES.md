@@ -31,3 +31,8 @@ The brief doesn't settle these. Each says what the app does for now.
 - Nothing can be accepted until an admin has published a scale. The first scale also covers the time before its date.
 - A new scale replaces any that starts on or after its date. A scale has up to 12 bands, of up to 100 hours each.
 - A date more than ten years back or two years ahead is refused as a slip of the keyboard.
+- A replacement is for today or later. It may come before the original day, if that's still ahead.
+- When a planner cancels a replacement, it's announced and accepted that same day. An officer's report about a replacement can't date from before it was assigned.
+- Handing a replacement back earns nothing, and is only possible before the day.
+- A replacement stays owed after its date until the officer or a planner confirms that it was taken. Either can undo that.
+- A returned report stays open until its officer corrects or withdraws it, or a planner accepts it after all. Withdrawing a report about a replacement leaves that day booked.

@@ -1,9 +1,79 @@
-// A debt is one lost rest day, which the screens call a claim. That word is reserved in Stet.
+// A debt is one lost rest day, with the whole chain of its postponements. The screens call it a
+// claim, but that word is reserved in Stet. steps.stet says how a debt moves on.
 import time { Date }
+import ../share/scale { Award, Hours }
 
 pub type Note = Text where it.char_count() <= 300, "Keep this to 300 characters."
+
+pub type Explanation = Text
+  where not it.is_blank() and it.char_count() <= 300, "Say why, in up to 300 characters."
 
 // What's said about one cancellation.
 pub data Report { day: Date, announced_on: Date, reason: Note } where announced_on <= day
 
-pub data Debt { report: Report }
+// A report that has been accepted. Its hours are saved, so that a new scale can't change them.
+pub data Cancellation { report: Report, hours: Award, accepted_on: Date }
+
+// Where the end of the chain stands. A report is about the original day if no cancellation has been
+// accepted yet, and otherwise about the latest replacement.
+pub type Stage =
+  | reported(Report)
+  | returned(Report)
+  | withdrawn(Report)
+  | unassigned
+  | booked(Date)
+  | taken(Date)
+
+pub type Step =
+  | report(Report)
+  | correct(Report)
+  | withdraw
+  | accept
+  | send_back(Explanation)
+  | assign(Date)
+  | cancel(Note)  // A planner cancels a replacement, which needs no report.
+  | hand_back     // The officer asks for another day, which earns nothing.
+  | confirm_taken
+  | reopen
+
+pub data Entry { on: Date, by: Text, step: Step }
+
+pub data Debt { cancellations: List<Cancellation>, stage: Stage, history: List<Entry> }
+  where is_possible(stage, is_accepted: cancellations.size > 0)
+
+// Only a day that's owed can be replaced, and once it's owed it can't be withdrawn.
+table is_possible(stage: Stage, is_accepted: Bool) -> Bool {
+  :reported(_) or :returned(_) | _ => true
+  :withdrawn(_)                | _ => not is_accepted
+  _                            | _ => is_accepted
+}
+
+pub fn Debt.new(report: Report, by: Str, on: Date) -> Debt {
+  entry = Entry { on, by, step: :report(report) }
+  Debt { cancellations: [], stage: :reported(report), history: [entry] }
+}
+
+pub fn Debt.is_accepted(self) -> Bool { @cancellations.size > 0 }
+
+pub fn Debt.is_owed(self) -> Bool { @is_accepted() and @stage is not :taken(_) }
+
+pub fn Debt.hours(self) -> Hours { @cancellations.sum(it => it.hours) }
+
+// The report that's waiting for a planner, or for its officer to correct it.
+pub fn Debt.open_report(self) -> Report? {
+  if @stage is :reported(report) | :returned(report) { report } else { none }
+}
+
+// The date at the end of the chain, which hasn't been accepted as canceled.
+pub table Stage.day(self) -> Date? {
+  :reported(report) or :returned(report) or :withdrawn(report) => report.day
+  :booked(day) or :taken(day) => day
+  :unassigned                 => none
+}
+
+pub fn Debt.original_day(self) -> Date {
+  @cancellations.first()?.report.day else @stage.day() else panic("a debt has a date")
+}
+
+// The day on which the latest replacement was given.
+pub fn Debt.assigned_on(self) -> Date? { @history.last_where(it => it.step is :assign(_))?.on }

@@ -8,7 +8,7 @@ import ./debt { Debt, Note }
 import ./state { State }
 
 export query mine(user: User, db: State) -> List<Date> {
-  access.debts_of(db, user, user.id).map(found => found.debt.report.day)
+  access.debts_of(db, user, user.id).map(found => found.debt.original_day())
 }
 
 // Returns the claim's id.
@@ -20,8 +20,9 @@ export mutation report(
   announced_on: Date,
   reason: Note,
 ) -> Text {
-  report = dates.checked_report(day, announced_on, reason, dates.today(zone, tx.now))
+  today = dates.today(zone, tx.now)
+  report = dates.checked_report(day, announced_on, reason, today)
   id = tx.new_id()
-  db.debts.insert(id, Private(tx.user_id, Debt { report }))
+  db.debts.insert(id, Private(tx.user_id, Debt(report, tx.user_id, today)))
   id
 }

@@ -2,11 +2,9 @@
 // would notice if a rule were weakened or removed.
 import ../share/scale { Band }
 import ./dates { march }
-import ./debt { Report }
+import ./steps { report_of }
 
-fn new_debt() -> Debt {
-  Debt { report: Report { day: march(6), announced_on: march(1), reason: "" } }
-}
+fn new_debt() -> Debt { Debt(report_of(6, 1), "ann", march(1)) }
 
 // Returns whether the rules let someone make this edit, starting from a State in which Ann has one
 // claim.

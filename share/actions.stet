@@ -1,0 +1,12 @@
+// What can be done to a claim. The server tells the page which of these to offer.
+pub type Action =
+  | report
+  | correct
+  | withdraw
+  | accept
+  | send_back
+  | assign
+  | cancel
+  | hand_back
+  | confirm_taken
+  | reopen

@@ -1,0 +1,137 @@
+// How a debt moves on, one step at a time. Who may take a step is up to access.stet.
+import calls
+import time { Date }
+import ../share/actions { Action }
+import ../share/days
+import ../share/scale { Award, Scale }
+import ./debt { Cancellation, Debt, Entry, Report, Stage, Step }
+
+pub table action_of(step: Step) -> Action {
+  :report(_)     => :report
+  :correct(_)    => :correct
+  :withdraw      => :withdraw
+  :accept        => :accept
+  :send_back(_)  => :send_back
+  :assign(_)     => :assign
+  :cancel(_)     => :cancel
+  :hand_back     => :hand_back
+  :confirm_taken => :confirm_taken
+  :reopen        => :reopen
+}
+
+// Returns why this can't be done at this stage, or none if it can. The page offers just the actions
+// that get none.
+pub fn refusal(stage: Stage, action: Action, today: Date) -> Str? {
+  match (stage, action) {
+    (:reported(_) | :returned(_), :correct | :withdraw | :accept) => none
+    (:reported(_), :send_back) | (:unassigned, :assign) | (:taken(_), :reopen) => none
+    (:booked(day), :cancel) if day < today =>
+      "That day has passed. If it was canceled, the officer can report that."
+    (:booked(day), :hand_back) if day <= today => "A day can only be handed back before it comes."
+    (:booked(day), :confirm_taken) if day > today => "That day hasn't come yet."
+    (:booked(_), :report | :cancel | :hand_back | :confirm_taken) => none
+    else => wrong_stage(stage)
+  }
+}
+
+table wrong_stage(stage: Stage) -> Str {
+  :reported(_)  => "This claim is waiting for a planner's decision."
+  :returned(_)  => "This claim has been returned to its officer."
+  :withdrawn(_) => "This claim has been withdrawn."
+  :unassigned   => "This claim has been accepted, and needs a replacement day."
+  :booked(_)    => "This claim already has a replacement day."
+  :taken(_)     => "This day has been taken."
+}
+
+// Returns the debt as it is after one more step.
+pub fn after(debt: Debt, entry: Entry, scales: [Scale]) -> Debt {
+  // A day that's owed stays owed, whatever the step, until a replacement that has come is taken.
+  claim if succeeds and debt.is_owed() and not result.is_owed() {
+    debt.stage is :booked(day) and result.stage == :taken(day) and day <= entry.on
+  }
+
+  // Accepting and canceling each leave the day owed, and add one link to the chain. Nothing else
+  // touches the links, or the hours that they've earned.
+  claim if succeeds {
+    if entry.step is :accept | :cancel(_) {
+      result.is_owed()
+        and result.cancellations.size == debt.cancellations.size + 1
+        and result.cancellations[..debt.cancellations.size] == debt.cancellations
+        and some(result.cancellations[debt.cancellations.size].report.day) == debt.stage.day()
+    } else {
+      result.cancellations == debt.cancellations
+    }
+  }
+
+  // Nobody is left with no way forward: a report can be accepted, and its day then replaced.
+  claim if entry.step is :accept and debt.stage is :reported(_) and scales.size > 0 { succeeds }
+  claim if entry.step is :assign(day) and debt.stage is :unassigned and day >= entry.on {
+    succeeds and result.stage == :booked(day)
+  }
+
+  if refusal(debt.stage, action_of(entry.step), entry.on) is some(why) { fail calls.invalid(why) }
+
+  var cancellations = copy debt.cancellations, history = copy debt.history
+  if accepted_report(debt, entry) is some(report) {
+    hours = hours_for(report, scales)
+      else fail calls.invalid("An admin has to set the force's compensation first.")
+    cancellations.push(Cancellation { report, hours, accepted_on: entry.on })
+  }
+
+  history.push(entry)
+  Debt { cancellations, stage: next_stage(debt, entry), history }
+}
+
+// What a report earns if it's accepted, or none if the force has no scale yet.
+pub fn hours_for(report: Report, scales: [Scale]) -> Award? {
+  in_force = try scale.in_force(scales, report.announced_on)
+  in_force.hours_for(days.notice_days(report.announced_on, report.day))
+}
+
+// A planner's own cancellation is announced there and then, so it can't be backdated to cost less.
+fn accepted_report(debt: Debt, entry: Entry) -> Report? {
+  match (entry.step, debt.stage) {
+    (:accept, _) => debt.open_report()
+    (:cancel(reason), :booked(day)) => Report { day, announced_on: entry.on, reason }
+    else => none
+  }
+}
+
+fn next_stage(debt: Debt, entry: Entry) -> Stage {
+  match (entry.step, debt.stage) {
+    (:report(report) | :correct(report), _) => {
+      if debt.is_accepted() { check_is_about_replacement(report, debt) }
+      :reported(report)
+    }
+    (:withdraw, :reported(report) | :returned(report)) => if debt.is_accepted() {
+      :booked(report.day)
+    } else {
+      :withdrawn(report)
+    }
+    (:send_back(_), :reported(report)) => :returned(report)
+    (:accept | :cancel(_) | :hand_back, _) => :unassigned
+    (:assign(day), _) => {
+      if day < entry.on {
+        fail calls.invalid("That day has already passed.", field: "day")
+      }
+
+      :booked(day)
+    }
+    (:confirm_taken, :booked(day)) => :taken(day)
+    (:reopen, :taken(day)) => :booked(day)
+    else => panic("`refusal` has ruled this out")
+  }
+}
+
+fn check_is_about_replacement(report: Report, debt: Debt) {
+  if debt.stage.day() != report.day {
+    fail calls.invalid("That isn't this claim's replacement day.", field: "day")
+  }
+
+  if debt.assigned_on() is some(assigned_on) and report.announced_on < assigned_on {
+    fail calls.invalid(
+      "That day was only assigned on {days.long(assigned_on)}, so it can't have been canceled before then.",
+      field: "announced_on",
+    )
+  }
+}
