@@ -1,33 +1,68 @@
 // Who may see and do what. Queries and mutations get their debts from here, and don't test the user
 // themselves.
 import calls
-import server/backend { User }
+import server/backend { Tx, User }
 import server/private_rows { Private }
+import ../share/actions { Action }
 import ./debt { Debt }
 import ./roles { Role }
 import ./state { State }
 
-// This is the only way into a saved debt. It gives none unless the user may see it.
-pub fn look_inside(user: User, stored: Private<Debt>) -> read Debt? {
+// Who is asking. Only this module can make one, so nobody can ask as someone else.
+pub check Viewer { pub readonly id: Text, rank: Int }
+
+pub fn viewer(user: User) -> Viewer { Viewer { id: user.id, rank: user.role } }
+
+// A mutation asks as its transaction's user, since that's who `State.rules` judges.
+pub fn author(tx: Tx) -> Viewer { Viewer { id: tx.user_id, rank: tx.role } }
+
+fn Viewer.is_planner(self) -> Bool { @rank >= Role.planner.rank() }
+
+// ## Seeing
+
+// This is the only way for an export to read a saved debt.
+pub fn look_inside(viewer: Viewer, stored: Private<Debt>) -> read Debt? {
   from stored
 
-  // An officer sees only their own claims, and a planner sees everyone's.
-  claim (result is not none) == (stored.owner == user.id or user.role >= 1)
+  // An officer, whose rank is 0, sees only their own claims. Higher ranks see everyone's.
+  claim (result is not none) == (stored.owner == viewer.id or viewer.rank > 0)
 
-  is_planner = user.role >= Role.planner.rank()
-  stored.read(private_rows.read_as(if is_planner { stored.owner } else { user.id }))
+  stored.read(private_rows.read_as(if viewer.is_planner() { stored.owner } else { viewer.id }))
 }
 
-// A debt that the user may see.
+// A debt that the viewer may see.
 pub data Found { id: Text, officer_id: Text, debt: Debt }
 
-pub fn debts_of(db: State, user: User, officer_id: Str) -> List<Found> {
-  db.debts.all_with_key(it => it.officer, officer_id).keys().filter_map(id => find(db, user, id))
+fn find(db: State, viewer: Viewer, id: Str) -> Found? {
+  stored = try db.debts.get(id)
+  Found { id, officer_id: stored.owner, debt: try look_inside(viewer, stored) }
 }
 
-fn find(db: State, user: User, id: Str) -> Found? {
-  stored = try db.debts.get(id)
-  Found { id, officer_id: stored.owner, debt: try look_inside(user, stored) }
+// Someone else's debt gets the same answer as one that doesn't exist.
+pub fn debt(db: State, viewer: Viewer, id: Str) -> Found {
+  find(db, viewer, id) else fail calls.not_found("There's no such claim.")
+}
+
+pub fn debts_of(db: State, viewer: Viewer, officer_id: Str) -> List<Found> {
+  db.debts.all_with_key(it => it.officer, officer_id).keys().filter_map(id => find(db, viewer, id))
+}
+
+// ## Doing
+
+// Returns why the viewer may not do this to that officer's claim, or none if they may.
+pub fn refusal(viewer: Viewer, officer_id: Str, action: Action) -> Str? {
+  who_may(action, is_own: officer_id == viewer.id, is_planner: viewer.is_planner())
+}
+
+// The first row that matches wins.
+table who_may(action: Action, is_own: Bool, is_planner: Bool) -> Str? {
+  _                         | false                      | false => "That isn't your claim."
+  :confirm_taken or :reopen | _                          | _     => none
+  :report or :correct or :withdraw or :hand_back | true  | _     => none
+  :report or :correct or :withdraw or :hand_back | false | _     => "Only its officer can do that."
+  _                         | _                          | false => "Only a duty planner can do that."
+  _                         | true                       | _     => "Another planner has to handle your own claim."
+  _                         | _                          | _     => none
 }
 
 pub fn check_sets_compensation(rank: Int) {

@@ -1,9 +1,14 @@
 import server/access_test { Customer }
-import server/scenarios { anonymous }
+import server/scenarios { TestClient, anonymous }
 import server/two_worlds
 import ./account { joined, signed_in }
+import ./compensation { publish_scale }
+import ./dates { february, march }
+import ./force { accept, assign, cancel, report, seen }
 import ./main { play }
 import ./people { invited }
+import ./planning
+import ./reporting
 
 // This fails if a user can see or change what's another's, or use what's only for staff. It finds
 // each export by itself.
@@ -44,11 +49,15 @@ fn set_up_users(name: Str) -> Customer {
   expect signed_out.post("/_calls/sign_out", "").status() == 204
   ((clerk, _), (leaver, leaver_id)) =
     (invited("clerk-{name}", :planner), invited("left-{name}", :planner))
+  publish_scale(admin, march(1), [(0, 8)])
+  take_every_step(user, clerk, name)
+  _ = report(leaver, march(2), march(1), "Left behind by {name}")
   Customer {
     people: [user],
     staff: [copy admin, copy clerk],  // They may see every user's data.
     staff_only: [
-      "/_calls/people/*", "/_calls/compensation/proposal", "/_calls/compensation/publish",
+      "/_calls/people/*", "/_calls/planning/*", "/_calls/compensation/proposal",
+      "/_calls/compensation/publish",
     ],
     refused: [
       (signed_out, "/_calls/account/me"),
@@ -57,4 +66,19 @@ fn set_up_users(name: Str) -> Customer {
     ],
     leavers: [(leaver, admin.new_call(Server.people.set_disabled(leaver_id, true)))],
   }
+}
+
+// Each route gets a request that works, which the test then has the wrong people send.
+fn take_every_step(officer: TestClient, planner: TestClient, name: Str) {
+  id = report(officer, february(20), february(19), "The {name} inquiry")
+  planner.send(Server.planning.send_back(seen(planner, id), "Ask {name}'s sergeant"))
+  accept(planner, id)
+  assign(planner, id, march(20))
+  cancel(planner, id, "The {name} trial")
+  assign(planner, id, march(21))
+  officer.send(Server.reporting.hand_back(seen(officer, id)))
+  assign(planner, id, march(1))
+  officer.send(Server.reporting.confirm_taken(seen(officer, id)))
+  officer.send(Server.reporting.reopen(seen(officer, id)))
+  _ = report(officer, february(25), february(19), "The {name} parade")
 }

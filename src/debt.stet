@@ -77,3 +77,16 @@ pub fn Debt.original_day(self) -> Date {
 
 // The day on which the latest replacement was given.
 pub fn Debt.assigned_on(self) -> Date? { @history.last_where(it => it.step is :assign(_))?.on }
+
+// The officer's dates that belong to this debt, and so can't belong to another.
+pub fn Debt.dates(self) -> List<Date> {
+  var dates = @cancellations.map(it => it.report.day)
+  if @stage is not :withdrawn(_) and @stage.day() is some(day) { dates.push(day) }
+  dates
+}
+
+// The wait runs from the original day until the day is taken, however often it has moved.
+pub fn Debt.days_waited(self, today: Date) -> Int {
+  until = if @stage is :taken(day) { day } else { today }
+  max(0, time.days_between(@original_day(), until))
+}

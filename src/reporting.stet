@@ -1,17 +1,20 @@
-// What an officer does about their own rest days.
+// What an officer does about their own rest days. A planner may confirm and reopen them too.
+import calls { Seen }
 import time { Date }
 import server/backend { ServerZone, Tx, User }
-import server/private_rows { Private }
 import ./access
+import ./claims { Version }
 import ./dates
-import ./debt { Debt, Note }
+import ./debt { Note }
+import ./ledger
 import ./state { State }
 
 export query mine(user: User, db: State) -> List<Date> {
-  access.debts_of(db, user, user.id).map(found => found.debt.original_day())
+  access.debts_of(db, access.viewer(user), user.id).map(found => found.debt.original_day())
 }
 
-// Returns the claim's id.
+// Returns the claim's id. If the day is a replacement, the report goes on that day's chain, since a
+// new claim would turn one lost day into two.
 export mutation report(
   edit db: State,
   edit tx: Tx,
@@ -22,7 +25,40 @@ export mutation report(
 ) -> Text {
   today = dates.today(zone, tx.now)
   report = dates.checked_report(day, announced_on, reason, today)
-  id = tx.new_id()
-  db.debts.insert(id, Private(tx.user_id, Debt(report, tx.user_id, today)))
-  id
+  holder = ledger.holder_of(db, access.author(tx), tx.user_id, day)
+  if holder is some(found) and found.debt.stage == :booked(day) {
+    ledger.take_step(edit db, tx, found.id, :report(report), today)
+    return found.id
+  }
+
+  ledger.open(edit db, edit tx, report, today)
+}
+
+export mutation correct(
+  edit db: State,
+  edit tx: Tx,
+  zone: ServerZone,
+  seen: Seen<Version>,
+  day: Date,
+  announced_on: Date,
+  reason: Note,
+) {
+  report = dates.checked_report(day, announced_on, reason, dates.today(zone, tx.now))
+  claims.decide(edit db, tx, zone, seen, :correct(report))
+}
+
+export mutation withdraw(edit db: State, edit tx: Tx, zone: ServerZone, seen: Seen<Version>) {
+  claims.decide(edit db, tx, zone, seen, :withdraw)
+}
+
+export mutation hand_back(edit db: State, edit tx: Tx, zone: ServerZone, seen: Seen<Version>) {
+  claims.decide(edit db, tx, zone, seen, :hand_back)
+}
+
+export mutation confirm_taken(edit db: State, edit tx: Tx, zone: ServerZone, seen: Seen<Version>) {
+  claims.decide(edit db, tx, zone, seen, :confirm_taken)
+}
+
+export mutation reopen(edit db: State, edit tx: Tx, zone: ServerZone, seen: Seen<Version>) {
+  claims.decide(edit db, tx, zone, seen, :reopen)
 }

@@ -3,7 +3,9 @@ import server/backend
 import server/http
 import ./account
 import ./account_mail
+import ./planning
 import ./reporting
+import ./claims
 import ./compensation
 import ./people
 import ./reset
@@ -20,6 +22,8 @@ pub fn config() -> http.Config {
 pub fn add(edit router: backend.Router) {
   account.add_routes(edit router)
   reporting.add_routes(edit router)
+  claims.add_routes(edit router)
+  planning.add_routes(edit router)
   compensation.add_routes(edit router)
   people.add_routes(edit router)
   reset.add_routes(edit router)

@@ -1,5 +1,6 @@
 // What the server saves, and the rules that it follows. Rows are held in memory, and each change is
 // synced to a log on disk before the reply is sent.
+import time { Date }
 import server/members
 import server/private_rows { Private }
 import server/saved_state
@@ -15,10 +16,15 @@ pub type UserName = Text
 // A debt's owner is the officer who is owed the day.
 pub type Debts = store.Table<Text, Private<Debt>, store.InMemory, DebtIndexes>
 
-pub data DebtIndexes { officer: store.Index<Text> }
+pub data DebtIndexes { officer: store.Index<Text>, date: store.Index<(Text, Date)> }
 
 pub DebtIndexes is store.Indexes<Text, Private<Debt>> {
-  fn add_keys(edit self, _id: Text, stored: Private<Debt>) { @officer.add(stored.owner) }
+  fn add_keys(edit self, _id: Text, stored: Private<Debt>) {
+    @officer.add(stored.owner)
+
+    // The store refuses any change that would give an officer's date to two debts.
+    for day in stored.read_for_index(@date).dates() { @date.add_unique((stored.owner, day)) }
+  }
 }
 
 pub type State {

@@ -1,0 +1,99 @@
+// Debts as the screens show them.
+import calls { Seen }
+import time { Date }
+import server/backend { Now, ServerZone, Tx, User }
+import ../share/actions { Action }
+import ../share/days
+import ../share/scale { Hours }
+import ../share/status { Status }
+import ./access { Found, Viewer }
+import ./account
+import ./dates
+import ./debt { Report, Stage, Step }
+import ./ledger
+import ./state { State }
+import ./steps
+
+// All that a decision rests on. A mutation takes this back in place of an id, and refuses if the
+// claim has moved on since, or a new scale has changed what its report would earn.
+pub data Version { id: Text, step_count: Int, hours_at_stake: Hours? }
+
+// One canceled day in a chain. `hours` is none if it's only reported and the force has no scale.
+pub data Link { day: Date, announced_on: Date, notice: Int, reason: Text, hours: Hours? }
+
+pub data Claim {
+  key id: Text,
+  version: Version,
+  officer_id: Text,
+  officer: Text,
+  status: Status,
+  original_day: Date,
+  canceled: List<Link>,  // These have been accepted.
+  reported: Link?,       // This hasn't.
+  replacement: Date?,
+  is_owed: Bool,
+  hours: Hours,
+  days_waited: Int,
+  actions: List<Action>,  // These are what the viewer can do now.
+}
+
+export query one(user: User, db: State, now: Now, zone: ServerZone, id: Text) -> Claim {
+  viewer = access.viewer(user)
+  shown(db, viewer, access.debt(db, viewer, id), dates.today(zone, now))
+}
+
+pub fn shown(db: State, viewer: Viewer, found: Found, today: Date) -> Claim {
+  Found { id, officer_id, debt } = found
+  Claim {
+    id,
+    version: version_of(db, found),
+    officer_id,
+    officer: account.name_of(db, officer_id),
+    status: status_of(debt.stage, today),
+    original_day: debt.original_day(),
+    canceled: debt.cancellations.map(it => link(it.report, it.hours)),
+    reported: debt.open_report().map(it => link(it, steps.hours_for(it, db.scales))),
+    replacement: if debt.stage is :booked(day) | :taken(day) { day } else { none },
+    is_owed: debt.is_owed(),
+    hours: debt.hours(),
+    days_waited: debt.days_waited(today),
+    actions: Action.all.filter(action => {
+      access.refusal(viewer, officer_id, action) is none
+        and steps.refusal(debt.stage, action, today) is none
+    }),
+  }
+}
+
+fn link(report: Report, hours: Hours?) -> Link {
+  Report { day, announced_on, reason } = report
+  Link { day, announced_on, notice: days.notice_days(announced_on, day), reason, hours }
+}
+
+table status_of(stage: Stage, today: Date) -> Status {
+  :reported(_)  | _ => :to_decide
+  :returned(_)  | _ => :returned
+  :withdrawn(_) | _ => :withdrawn
+  :unassigned   | _ => :needs_day
+  :booked(day)  | _ => if day < today { :to_confirm } else { :booked }
+  :taken(_)     | _ => :taken
+}
+
+fn version_of(db: State, found: Found) -> Version {
+  at_stake = if found.debt.open_report() is some(report) {
+    steps.hours_for(report, db.scales)
+  } else {
+    none
+  }
+
+  Version { id: found.id, step_count: found.debt.history.size, hours_at_stake: at_stake }
+}
+
+// Takes a step, unless the claim has changed since the person saw it.
+pub fn decide(edit db: State, tx: Tx, zone: ServerZone, seen: Seen<Version>, step: Step) {
+  found = access.debt(db, access.author(tx), seen.value.id)
+  seen.check_unchanged(
+    version_of(db, found),
+    message: "This claim has changed since you saw it. Look at it again before you go on.",
+  )
+  ledger.take_step(edit db, tx, found.id, step, dates.today(zone, tx.now))
+}

@@ -1,0 +1,59 @@
+// A small force for scenes to start from, and short ways to act on its claims.
+import calls { Seen }
+import time { Date }
+import server/scenarios { TestClient }
+import ./account { signed_in }
+import ./claims { Claim, Version }
+import ./compensation { publish_scale }
+import ./dates { march }
+import ./people { invited }
+import ./reporting
+import ./planning
+
+// Pat and Quinn are planners, and Ann and Bo are officers.
+pub data Force {
+  admin: TestClient,
+  pat: TestClient,
+  quinn: TestClient,
+  ann: TestClient,
+  bo: TestClient,
+}
+
+// Under 5 days' notice earns 8 hours, and under 15 earns 4.5.
+pub fn set_up() -> Force {
+  admin = signed_in("admin")
+  publish_scale(admin, march(1), [(0, 8), (5, 4.5), (15, 0)])
+  Force {
+    admin,
+    pat: invited("Pat", :planner).0,
+    quinn: invited("Quinn", :planner).0,
+    ann: invited("Ann").0,
+    bo: invited("Bo").0,
+  }
+}
+
+pub fn look(person: TestClient, id: Str) -> Claim { person.send(Server.claims.one(id)) }
+pub fn seen(person: TestClient, id: Str) -> Seen<Version> { Seen.of(look(person, id).version) }
+
+pub fn report(officer: TestClient, day: Date, announced_on: Date, reason: Str = "") -> Text {
+  officer.send(Server.reporting.report(day, announced_on, reason))
+}
+
+pub fn accept(planner: TestClient, id: Str) {
+  planner.send(Server.planning.accept(seen(planner, id)))
+}
+
+pub fn assign(planner: TestClient, id: Str, day: Date) {
+  planner.send(Server.planning.assign(seen(planner, id), day))
+}
+
+pub fn cancel(planner: TestClient, id: Str, reason: Str = "") {
+  planner.send(Server.planning.cancel(seen(planner, id), reason))
+}
+
+// Makes a claim for a day that was canceled with no notice, and has it accepted.
+pub fn owed(officer: TestClient, planner: TestClient, day: Date) -> Text {
+  id = report(officer, day, day)
+  accept(planner, id)
+  id
+}

@@ -1,0 +1,104 @@
+import tasks
+import server/scenarios
+import ./dates { february, march }
+import ./force { accept, assign, cancel, Force, look, owed, report, seen, set_up }
+import ./main { play }
+import ./reporting
+import ./planning
+
+with scenarios
+
+test "a canceled replacement goes on its chain, and never becomes a second debt" {
+  play(() => {
+    Force { pat, ann, .. } = set_up()
+    id = owed(ann, pat, february(20))
+    assign(pat, id, march(10))
+    expect report(ann, march(10), march(1)) == id
+    expect report(ann, march(10), march(1)) fails e and e.message.contains("reported as canceled")
+    accept(pat, id)
+    expect report(ann, march(10), march(1)) fails e
+      and e.message
+        == "Wed 10 Mar 2027 was a replacement for Sat 20 Feb 2027, and has been canceled."
+    expect look(ann, id).hours == 12.5 and ann.send(Server.reporting.mine()).size == 1
+  })
+}
+
+test "a day can't be claimed twice, unless the first claim is withdrawn" {
+  play(() => {
+    Force { ann, bo, .. } = set_up()
+    (first, second) = (report(ann, march(6), march(1)), report(ann, march(7), march(1)))
+    _ = report(bo, march(6), march(1))
+    expect report(ann, march(6), february(1)) fails e and e.message.contains("already been claimed")
+    correcting = Server.reporting.correct(seen(ann, second), march(6), march(1), "")
+    expect ann.send(correcting) fails e and e.message.contains("already been claimed")
+    ann.send(Server.reporting.withdraw(seen(ann, first)))
+    ann.send(correcting)
+  })
+}
+
+test "a replacement isn't a date that the officer has for any claim, even this one" {
+  play(() => {
+    Force { pat, quinn, ann, bo, .. } = set_up()
+    (first, second) = (owed(ann, pat, february(20)), owed(ann, pat, march(1)))
+    assign(pat, first, march(10))
+    assign(pat, owed(bo, pat, february(20)), march(10))
+    expect assign(quinn, second, march(10)) fails e
+      and e.message == "Wed 10 Mar 2027 is already the replacement for Sat 20 Feb 2027."
+    cancel(pat, first)
+    for id in [first, second] {
+      expect assign(quinn, id, march(10)) fails e and e.message.contains("has been canceled")
+      expect assign(quinn, id, march(1)) fails e and e.message.contains("already been claimed")
+    }
+  })
+}
+
+test "a day that's handed back is free for another debt" {
+  play(() => {
+    Force { pat, ann, .. } = set_up()
+    (first, second) = (owed(ann, pat, february(20)), owed(ann, pat, february(21)))
+    assign(pat, first, march(10))
+    ann.send(Server.reporting.hand_back(seen(ann, first)))
+    assign(pat, second, march(10))
+  })
+}
+
+test "three planners race to give one date for three debts, and one succeeds" {
+  play(() => {
+    Force { admin, pat, quinn, ann, .. } = set_up()
+    ids = [18, 19, 20].map(day => owed(ann, pat, february(day)))
+    requests = ids.map(id => Server.planning.assign(seen(pat, id), march(10)))
+    planners = [admin, pat, quinn]
+    simulate(only: [], () => {
+      replies = tasks.map_index(3, i => planners[i].post_call(requests[i]))
+      expect replies.count(reply => reply.status() == 200) == 1
+      expect replies.count(reply => reply.contains("is already the replacement")) == 2
+      expect ids.count(id => look(ann, id).replacement == march(10)) == 1
+    })
+  })
+}
+
+test "two planners accept at once, and the hours are earned once" {
+  play(() => {
+    Force { pat, quinn, ann, .. } = set_up()
+    id = report(ann, march(2), march(1))
+    (planners, accepting) = ([copy pat, quinn], Server.planning.accept(seen(pat, id)))
+    simulate(only: [], () => {
+      replies = tasks.map_index(2, i => planners[i].post_call(accepting))
+      expect replies.count(reply => reply.status() == 200) == 1
+      expect look(ann, id).hours == 8
+    })
+  })
+}
+
+test "a cancellation is saved once, even if the server crashes or its disk fails" {
+  play(() => {
+    Force { pat, ann, .. } = set_up()
+    id = owed(ann, pat, february(20))
+    assign(pat, id, march(10))
+    same_call = pat.with_header("idempotency-key", "cancel")
+    canceling = Server.planning.cancel(seen(pat, id), "")
+    _ = simulate(() => same_call.post_call(canceling))
+    same_call.send(canceling)
+    expect look(ann, id).hours == 12.5 and look(ann, id).canceled.size == 2
+  })
+}

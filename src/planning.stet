@@ -1,0 +1,43 @@
+// What a duty planner does about other people's claims. access.stet refuses anyone else.
+import calls { Seen }
+import time { Date }
+import server/backend { ServerZone, Tx }
+import ./claims { Version }
+import ./dates
+import ./debt { Explanation, Note }
+import ./state { State }
+
+export mutation accept(edit db: State, edit tx: Tx, zone: ServerZone, seen: Seen<Version>) {
+  claims.decide(edit db, tx, zone, seen, :accept)
+}
+
+export mutation send_back(
+  edit db: State,
+  edit tx: Tx,
+  zone: ServerZone,
+  seen: Seen<Version>,
+  why: Explanation,
+) {
+  claims.decide(edit db, tx, zone, seen, :send_back(why))
+}
+
+export mutation assign(
+  edit db: State,
+  edit tx: Tx,
+  zone: ServerZone,
+  seen: Seen<Version>,
+  day: Date,
+) {
+  dates.check_is_plausible(day, dates.today(zone, tx.now), "day")
+  claims.decide(edit db, tx, zone, seen, :assign(day))
+}
+
+export mutation cancel(
+  edit db: State,
+  edit tx: Tx,
+  zone: ServerZone,
+  seen: Seen<Version>,
+  reason: Note,
+) {
+  claims.decide(edit db, tx, zone, seen, :cancel(reason))
+}
