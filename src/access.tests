@@ -82,3 +82,18 @@ fn take_every_step(officer: TestClient, planner: TestClient, name: Str) {
   officer.send(Server.reporting.reopen(seen(officer, id)))
   _ = report(officer, february(25), february(19), "The {name} parade")
 }
+
+test "an officer can't tell that another has a claim, or what has become of it" with scenarios {
+  set_time_limit(5m)
+  two_worlds.run(play, worlds => {
+    (admin, (ann, _), (bo, _)) = (signed_in("admin"), invited("ann"), invited("bo"))
+    publish_scale(admin, march(1), [(0, 8)])
+    _ = report(bo, february(21), february(19))
+    _ = worlds.secretly(owner: ann, outsiders: [bo, anonymous()], () => {
+      take_every_step(ann, admin, "ann")
+      ann.post_call(Server.reporting.report(march(6), march(1), "Derby"))
+    })
+
+    _ = report(bo, march(6), march(1))
+  })
+}
