@@ -8,8 +8,14 @@ pub fn notice_days(announced_on: Date, day: Date) -> Int { time.days_between(ann
 // The month is a word, so that nobody can read 3/4 the wrong way round.
 pub fn long(day: Date) -> Text { zone.format("%a %-d %b %Y", day.start_of_day()) }
 
-pub fn notice(count: Int) -> Text {
-  if count == 1 { "1 day's notice" } else { "{count} days' notice" }
+pub fn short(day: Date) -> Text { zone.format("%a %-d %b", day.start_of_day()) }
+pub fn weekday(day: Date) -> Text { zone.format("%a", day.start_of_day()) }
+pub fn short_month(day: Date) -> Text { zone.format("%b %Y", day.start_of_day()) }
+
+pub fn count(number: Int) -> Text { number.with_noun("day", "days") }
+
+pub fn notice(length: Int) -> Text {
+  if length == 1 { "1 day's notice" } else { "{length} days' notice" }
 }
 
 test "notice is counted across the end of a month and a leap day" {

@@ -31,6 +31,12 @@ fieldset[name=code] { display: contents }
 .track { display: block; height: 0.625rem; border-radius: 1rem; background: var(--secondary) }
 .bar { display: block; height: 100%; border-radius: inherit; background: var(--chart-1) }
 
+/* A claim's card is one large link. */
+.claim-card { position: relative }
+.claim-card:hover { border-color: var(--ring) }
+.claim-card h3 a { color: inherit; text-decoration: none }
+.claim-card h3 a::after { content: ""; position: absolute; inset: 0; z-index: 1 }
+
 /* Compensation */
 .bands { display: grid; grid-template-columns: auto 1fr auto; gap: 0.875rem 1.25rem; padding: 0 }
 .bands > li { display: grid; grid-column: 1 / -1; grid-template-columns: subgrid; align-items: center; margin: 0 }

@@ -43,6 +43,13 @@ pub fn debt(db: State, viewer: Viewer, id: Str) -> Found {
   find(db, viewer, id) else fail calls.not_found("There's no such claim.")
 }
 
+// An officer can't look up a colleague, even to find that they have no claims.
+pub fn officer_name(db: State, viewer: Viewer, officer_id: Str) -> Text {
+  may_see = officer_id == viewer.id or viewer.is_planner()
+  if may_see and db.names.get(officer_id) is some(name) { return name }
+  fail calls.not_found("There's no such officer.")
+}
+
 pub fn debts_of(db: State, viewer: Viewer, officer_id: Str) -> List<Found> {
   db.debts.all_with_key(it => it.officer, officer_id).keys().filter_map(id => find(db, viewer, id))
 }

@@ -5,6 +5,7 @@ import ./force { accept, assign, cancel, Force, look, owed, report, seen, set_up
 import ./main { play }
 import ./reporting
 import ./planning
+import ./officers
 
 with scenarios
 
@@ -19,7 +20,7 @@ test "a canceled replacement goes on its chain, and never becomes a second debt"
     expect report(ann, march(10), march(1)) fails e
       and e.message
         == "Wed 10 Mar 2027 was a replacement for Sat 20 Feb 2027, and has been canceled."
-    expect look(ann, id).hours == 12.5 and ann.send(Server.reporting.mine()).size == 1
+    expect look(ann, id).hours == 12.5 and ann.send(Server.officers.mine()).claims.size == 1
   })
 }
 

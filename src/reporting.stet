@@ -1,17 +1,13 @@
 // What an officer does about their own rest days. A planner may confirm and reopen them too.
 import calls { Seen }
 import time { Date }
-import server/backend { ServerZone, Tx, User }
+import server/backend { ServerZone, Tx }
 import ./access
 import ./claims { Version }
 import ./dates
 import ./debt { Note }
 import ./ledger
 import ./state { State }
-
-export query mine(user: User, db: State) -> List<Date> {
-  access.debts_of(db, access.viewer(user), user.id).map(found => found.debt.original_day())
-}
 
 // Returns the claim's id. If the day is a replacement, the report goes on that day's chain, since a
 // new claim would turn one lost day into two.

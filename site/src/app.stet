@@ -5,11 +5,12 @@ import site
 import ./layout { Layout, Porch }
 import ./account_screen
 import ./compensation_screen
-import ./home_screen
 import ./people_screen
+import ./report_screen
 import ./reset_screens
 import ./scale_editor
 import ./sign_in { SignInForm }
+import ./statement_screens
 
 const config = site.Config {}
 
