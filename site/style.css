@@ -37,6 +37,18 @@ fieldset[name=code] { display: contents }
 .claim-card h3 a { color: inherit; text-decoration: none }
 .claim-card h3 a::after { content: ""; position: absolute; inset: 0; z-index: 1 }
 
+/* A claim's own screen */
+.facts { display: grid; grid-template-columns: auto 1fr; gap: 0.5rem 1.5rem; margin: 0 }
+.facts > * { margin: 0; font-size: inherit; overflow-wrap: anywhere }
+.facts > dt { color: var(--muted-foreground) }
+.history { margin: 0; padding: 0; list-style: none; overflow-wrap: anywhere }
+.history > li { position: relative; display: grid; margin: 0 0 0 0.25rem; padding: 0 0 1rem 1.125rem; border-inline-start: 2px solid var(--border) }
+.history > li:last-child { border-color: transparent }
+.history > li::before { content: ""; position: absolute; inset: 0.375rem auto auto -6px; width: 10px; height: 10px; border-radius: 50%; background: var(--input) }
+.history > li:first-child::before { background: var(--chart-1) }
+.history p { margin: 0 }
+.history q { font-style: italic }
+
 /* Compensation */
 .bands { display: grid; grid-template-columns: auto 1fr auto; gap: 0.875rem 1.25rem; padding: 0 }
 .bands > li { display: grid; grid-column: 1 / -1; grid-template-columns: subgrid; align-items: center; margin: 0 }

@@ -30,6 +30,7 @@ pub data Claim {
   original_day: Date,
   canceled: List<Link>,  // These have been accepted.
   reported: Link?,       // This hasn't.
+  returned_because: Text?,
   replacement: Date?,
   is_owed: Bool,
   hours: Hours,
@@ -53,6 +54,7 @@ pub fn shown(db: State, viewer: Viewer, found: Found, today: Date) -> Claim {
     original_day: debt.original_day(),
     canceled: debt.cancellations.map(it => link(it.report, it.hours)),
     reported: debt.open_report().map(it => link(it, steps.hours_for(it, db.scales))),
+    returned_because: if debt.history.last()?.step is some(:send_back(why)) { why } else { none },
     replacement: if debt.stage is :booked(day) | :taken(day) { day } else { none },
     is_owed: debt.is_owed(),
     hours: debt.hours(),

@@ -7,6 +7,7 @@ import ./planning
 import ./reporting
 import ./claims
 import ./compensation
+import ./history
 import ./officers
 import ./people
 import ./reset
@@ -24,6 +25,7 @@ pub fn add(edit router: backend.Router) {
   account.add_routes(edit router)
   reporting.add_routes(edit router)
   claims.add_routes(edit router)
+  history.add_routes(edit router)
   officers.add_routes(edit router)
   planning.add_routes(edit router)
   compensation.add_routes(edit router)

@@ -4,6 +4,7 @@ import calls { CallError }
 import site
 import ./layout { Layout, Porch }
 import ./account_screen
+import ./claim_screen
 import ./compensation_screen
 import ./people_screen
 import ./report_screen
