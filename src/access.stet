@@ -1,7 +1,7 @@
 // Who may see and do what. Queries and mutations get their debts from here, and don't test the user
 // themselves.
 import calls
-import server/backend { Tx, User }
+import server/backend { Staff, Tx, User }
 import server/private_rows { Private }
 import ../share/actions { Action }
 import ./debt { Debt }
@@ -12,6 +12,7 @@ import ./state { State }
 pub check Viewer { pub readonly id: Text, rank: Int }
 
 pub fn viewer(user: User) -> Viewer { Viewer { id: user.id, rank: user.role } }
+pub fn planner(staff: Staff) -> Viewer { Viewer { id: staff.id, rank: staff.role } }
 
 // A mutation asks as its transaction's user, since that's who `State.rules` judges.
 pub fn author(tx: Tx) -> Viewer { Viewer { id: tx.user_id, rank: tx.role } }
@@ -52,6 +53,17 @@ pub fn officer_name(db: State, viewer: Viewer, officer_id: Str) -> Text {
 
 pub fn debts_of(db: State, viewer: Viewer, officer_id: Str) -> List<Found> {
   db.debts.all_with_key(it => it.officer, officer_id).keys().filter_map(id => find(db, viewer, id))
+}
+
+// These are in order of their original days.
+pub fn unsettled_debts(db: State, viewer: Viewer) -> List<Found> {
+  db.debts.all_by(it => it.unsettled).keys().filter_map(id => find(db, viewer, id))
+}
+
+// Counts other people's debts that are waiting for a planner. An officer can't learn even that.
+pub fn count_to_plan(db: State, viewer: Viewer) -> Int {
+  if not viewer.is_planner() { return 0 }
+  db.debts.all_by(it => it.to_plan).count() - db.debts.count_by(it => it.to_plan, viewer.id)
 }
 
 // ## Doing

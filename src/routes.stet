@@ -7,6 +7,7 @@ import ./planning
 import ./reporting
 import ./claims
 import ./compensation
+import ./desk
 import ./history
 import ./officers
 import ./people
@@ -25,6 +26,7 @@ pub fn add(edit router: backend.Router) {
   account.add_routes(edit router)
   reporting.add_routes(edit router)
   claims.add_routes(edit router)
+  desk.add_routes(edit router)
   history.add_routes(edit router)
   officers.add_routes(edit router)
   planning.add_routes(edit router)

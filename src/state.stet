@@ -16,14 +16,23 @@ pub type UserName = Text
 // A debt's owner is the officer who is owed the day.
 pub type Debts = store.Table<Text, Private<Debt>, store.InMemory, DebtIndexes>
 
-pub data DebtIndexes { officer: store.Index<Text>, date: store.Index<(Text, Date)> }
+pub data DebtIndexes {
+  officer: store.Index<Text>,
+  date: store.Index<(Text, Date)>,  // by officer and each date in the chain
+  unsettled: store.Index<Date>,     // by original day
+  to_plan: store.Index<Text>,       // by officer
+}
 
 pub DebtIndexes is store.Indexes<Text, Private<Debt>> {
   fn add_keys(edit self, _id: Text, stored: Private<Debt>) {
+    debt = stored.read_for_index(@date)
     @officer.add(stored.owner)
 
     // The store refuses any change that would give an officer's date to two debts.
-    for day in stored.read_for_index(@date).dates() { @date.add_unique((stored.owner, day)) }
+    for day in debt.dates() { @date.add_unique((stored.owner, day)) }
+
+    if debt.stage is not :taken(_) | :withdrawn(_) { @unsettled.add(debt.original_day()) }
+    if debt.stage is :reported(_) | :unassigned { @to_plan.add(stored.owner) }
   }
 }
 

@@ -6,6 +6,7 @@ import ./layout { Layout, Porch }
 import ./account_screen
 import ./claim_screen
 import ./compensation_screen
+import ./desk_screen
 import ./people_screen
 import ./report_screen
 import ./reset_screens

@@ -5,6 +5,7 @@ import router
 import widgets/dialog
 import widgets/toasts
 import ../../src/account
+import ../../src/desk
 import ../../src/roles { Role }
 import ./sign_in { SignInAgain }
 
@@ -41,6 +42,7 @@ pub view Porch(children: view()) {
 // Goes around the screens that need an account.
 pub view Shell(children: view()) in Layout {
   live me = await Server.account.me()
+  live to_do = await Server.desk.to_do()
 
   task live { await Server.follow_changes() }
 
@@ -50,6 +52,11 @@ pub view Shell(children: view()) in Layout {
       <nav>
         <NavLink href="/" section=""><Icon name={icons.sun}/>"My days"</NavLink>
         if @me.is_planner {
+          <NavLink href="/desk" section="desk">
+            <Icon name={icons.inbox}/>
+            "Desk"
+            if @to_do > 0 { <span class="badge primary">"{@to_do}"</span> }
+          </NavLink>
           <NavLink href="/people" section="people"><Icon name={icons.users}/>"People"</NavLink>
         }
         <NavLink href="/compensation" section="compensation">
