@@ -36,3 +36,4 @@ The brief doesn't settle these. Each says what the app does for now.
 - Handing a replacement back earns nothing, and is only possible before the day.
 - A replacement stays owed after its date until the officer or a planner confirms that it was taken. Either can undo that.
 - A returned report stays open until its officer corrects or withdraws it, or a planner accepts it after all. Withdrawing a report about a replacement leaves that day booked.
+- A day counts as owed, and its wait counts, only once it's accepted. The wait is 0 days until the original day has passed. Only planners see who has waited longest.

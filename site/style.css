@@ -49,6 +49,10 @@ fieldset[name=code] { display: contents }
 .history p { margin: 0 }
 .history q { font-style: italic }
 
+/* Longest waits */
+.place { display: inline-block; min-width: 1.75rem; color: var(--muted-foreground) }
+.wait { display: inline-grid; grid-template-columns: clamp(5rem, 16vw, 14rem) 4.5rem; align-items: center; gap: 0.5rem }
+
 /* Compensation */
 .bands { display: grid; grid-template-columns: auto 1fr auto; gap: 0.875rem 1.25rem; padding: 0 }
 .bands > li { display: grid; grid-column: 1 / -1; grid-template-columns: subgrid; align-items: center; margin: 0 }

@@ -13,6 +13,7 @@ import ./officers
 import ./people
 import ./reset
 import ./state { database }
+import ./waits
 
 // To keep one user from filling the server, add `calls_per_tenant` (`stet doc OVERLOAD`).
 pub fn config() -> http.Config {
@@ -27,6 +28,7 @@ pub fn add(edit router: backend.Router) {
   reporting.add_routes(edit router)
   claims.add_routes(edit router)
   desk.add_routes(edit router)
+  waits.add_routes(edit router)
   history.add_routes(edit router)
   officers.add_routes(edit router)
   planning.add_routes(edit router)

@@ -13,6 +13,7 @@ import ./reset_screens
 import ./scale_editor
 import ./sign_in { SignInForm }
 import ./statement_screens
+import ./waits_screen
 
 const config = site.Config {}
 
