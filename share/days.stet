@@ -1,5 +1,5 @@
 // Counting and naming days, in the same way on the server and on the page.
-import time { Date }
+import time { Date, YearMonth }
 import zone
 
 // How much warning a cancellation gave, in calendar days. One that's announced on the day gives 0.
@@ -11,6 +11,7 @@ pub fn long(day: Date) -> Text { zone.format("%a %-d %b %Y", day.start_of_day())
 pub fn short(day: Date) -> Text { zone.format("%a %-d %b", day.start_of_day()) }
 pub fn weekday(day: Date) -> Text { zone.format("%a", day.start_of_day()) }
 pub fn short_month(day: Date) -> Text { zone.format("%b %Y", day.start_of_day()) }
+pub fn month(shown: YearMonth) -> Text { zone.format("%B %Y", shown.first_day().start_of_day()) }
 
 pub fn count(number: Int) -> Text { number.with_noun("day", "days") }
 

@@ -1,6 +1,7 @@
 // Who may see and do what. Queries and mutations get their debts from here, and don't test the user
 // themselves.
 import calls
+import time { YearMonth }
 import server/backend { Staff, Tx, User }
 import server/private_rows { Private }
 import ../share/actions { Action }
@@ -58,6 +59,10 @@ pub fn debts_of(db: State, viewer: Viewer, officer_id: Str) -> List<Found> {
 // These are in order of their original days.
 pub fn unsettled_debts(db: State, viewer: Viewer) -> List<Found> {
   db.debts.all_by(it => it.unsettled).keys().filter_map(id => find(db, viewer, id))
+}
+
+pub fn debts_replaced_in(db: State, viewer: Viewer, month: YearMonth) -> List<Found> {
+  db.debts.all_with_key(it => it.replacement, month).keys().filter_map(id => find(db, viewer, id))
 }
 
 // Counts other people's debts that are waiting for a planner. An officer can't learn even that.

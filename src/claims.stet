@@ -55,7 +55,7 @@ pub fn shown(db: State, viewer: Viewer, found: Found, today: Date) -> Claim {
     canceled: debt.cancellations.map(it => link(it.report, it.hours)),
     reported: debt.open_report().map(it => link(it, steps.hours_for(it, db.scales))),
     returned_because: if debt.history.last()?.step is some(:send_back(why)) { why } else { none },
-    replacement: if debt.stage is :booked(day) | :taken(day) { day } else { none },
+    replacement: debt.replacement(),
     is_owed: debt.is_owed(),
     hours: debt.hours(),
     days_waited: debt.days_waited(today),

@@ -9,8 +9,8 @@ import ./reporting
 with scenarios, test_tabs
 
 fn assign_on(tab: BrowserTab, day: Int) {
-  tab.type("Replacement day", "2027-03-{day.zero_pad(2)}")
-  tab.click("Assign")
+  tab.click(days.long(march(day)))
+  tab.click("Assign {days.long(march(day))}")
 }
 
 // Waits for someone else's step to show, with no reload.

@@ -64,6 +64,11 @@ pub fn Debt.open_report(self) -> Report? {
   if @stage is :reported(report) | :returned(report) { report } else { none }
 }
 
+// The day off that's booked or has been taken. One that's reported as canceled doesn't count.
+pub fn Debt.replacement(self) -> Date? {
+  if @stage is :booked(day) | :taken(day) { day } else { none }
+}
+
 // The date at the end of the chain, which hasn't been accepted as canceled.
 pub table Stage.day(self) -> Date? {
   :reported(report) or :returned(report) or :withdrawn(report) => report.day

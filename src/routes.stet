@@ -5,6 +5,7 @@ import ./account
 import ./account_mail
 import ./planning
 import ./reporting
+import ./calendar
 import ./claims
 import ./compensation
 import ./desk
@@ -26,6 +27,7 @@ pub fn config() -> http.Config {
 pub fn add(edit router: backend.Router) {
   account.add_routes(edit router)
   reporting.add_routes(edit router)
+  calendar.add_routes(edit router)
   claims.add_routes(edit router)
   desk.add_routes(edit router)
   waits.add_routes(edit router)

@@ -1,6 +1,6 @@
 // What the server saves, and the rules that it follows. Rows are held in memory, and each change is
 // synced to a log on disk before the reply is sent.
-import time { Date }
+import time { Date, YearMonth }
 import server/members
 import server/private_rows { Private }
 import server/saved_state
@@ -19,8 +19,9 @@ pub type Debts = store.Table<Text, Private<Debt>, store.InMemory, DebtIndexes>
 pub data DebtIndexes {
   officer: store.Index<Text>,
   date: store.Index<(Text, Date)>,  // by officer and each date in the chain
-  unsettled: store.Index<Date>,     // by original day
-  to_plan: store.Index<Text>,       // by officer
+  replacement: store.Index<YearMonth>,
+  unsettled: store.Index<Date>,  // by original day
+  to_plan: store.Index<Text>,    // by officer
 }
 
 pub DebtIndexes is store.Indexes<Text, Private<Debt>> {
@@ -31,6 +32,7 @@ pub DebtIndexes is store.Indexes<Text, Private<Debt>> {
     // The store refuses any change that would give an officer's date to two debts.
     for day in debt.dates() { @date.add_unique((stored.owner, day)) }
 
+    if debt.replacement() is some(day) { @replacement.add(day.year_month()) }
     if debt.stage is not :taken(_) | :withdrawn(_) { @unsettled.add(debt.original_day()) }
     if debt.stage is :reported(_) | :unassigned { @to_plan.add(stored.owner) }
   }

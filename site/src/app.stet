@@ -4,6 +4,7 @@ import calls { CallError }
 import site
 import ./layout { Layout, Porch }
 import ./account_screen
+import ./calendar_screen
 import ./claim_screen
 import ./compensation_screen
 import ./desk_screen

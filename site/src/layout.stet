@@ -58,6 +58,9 @@ pub view Shell(children: view()) in Layout {
             if @to_do > 0 { <span class="badge primary">"{@to_do}"</span> }
           </NavLink>
           <NavLink href="/waits" section="waits"><Icon name={icons.hourglass}/>"Waits"</NavLink>
+          <NavLink href="/calendar" section="calendar">
+            <Icon name={icons.calendar_days}/>"Calendar"
+          </NavLink>
           <NavLink href="/people" section="people"><Icon name={icons.users}/>"People"</NavLink>
         }
         <NavLink href="/compensation" section="compensation">
