@@ -65,6 +65,10 @@ pub fn debts_replaced_in(db: State, viewer: Viewer, month: YearMonth) -> List<Fo
   db.debts.all_with_key(it => it.replacement, month).keys().filter_map(id => find(db, viewer, id))
 }
 
+pub fn debts_accepted_in(db: State, viewer: Viewer, month: YearMonth) -> List<Found> {
+  db.debts.all_with_key(it => it.accepted, month).keys().filter_map(id => find(db, viewer, id))
+}
+
 // Counts other people's debts that are waiting for a planner. An officer can't learn even that.
 pub fn count_to_plan(db: State, viewer: Viewer) -> Int {
   if not viewer.is_planner() { return 0 }

@@ -57,7 +57,8 @@ fn set_up_users(name: Str) -> Customer {
     staff: [copy admin, copy clerk],  // They may see every user's data.
     staff_only: [
       "/_calls/people/*", "/_calls/planning/*", "/_calls/calendar/*", "/_calls/desk/rows",
-      "/_calls/waits/*", "/_calls/compensation/proposal", "/_calls/compensation/publish",
+      "/_calls/hours/*", "/_calls/waits/*", "/_calls/compensation/proposal",
+      "/_calls/compensation/publish",
     ],
     refused: [
       (signed_out, "/_calls/account/me"),

@@ -10,6 +10,7 @@ import ./claims
 import ./compensation
 import ./desk
 import ./history
+import ./hours
 import ./officers
 import ./people
 import ./reset
@@ -32,6 +33,7 @@ pub fn add(edit router: backend.Router) {
   desk.add_routes(edit router)
   waits.add_routes(edit router)
   history.add_routes(edit router)
+  hours.add_routes(edit router)
   officers.add_routes(edit router)
   planning.add_routes(edit router)
   compensation.add_routes(edit router)

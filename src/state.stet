@@ -20,8 +20,9 @@ pub data DebtIndexes {
   officer: store.Index<Text>,
   date: store.Index<(Text, Date)>,  // by officer and each date in the chain
   replacement: store.Index<YearMonth>,
-  unsettled: store.Index<Date>,  // by original day
-  to_plan: store.Index<Text>,    // by officer
+  accepted: store.Index<YearMonth>,  // by each month in which it earned hours
+  unsettled: store.Index<Date>,      // by original day
+  to_plan: store.Index<Text>,        // by officer
 }
 
 pub DebtIndexes is store.Indexes<Text, Private<Debt>> {
@@ -32,6 +33,7 @@ pub DebtIndexes is store.Indexes<Text, Private<Debt>> {
     // The store refuses any change that would give an officer's date to two debts.
     for day in debt.dates() { @date.add_unique((stored.owner, day)) }
 
+    for it in debt.cancellations { @accepted.add(it.accepted_on.year_month()) }
     if debt.replacement() is some(day) { @replacement.add(day.year_month()) }
     if debt.stage is not :taken(_) | :withdrawn(_) { @unsettled.add(debt.original_day()) }
     if debt.stage is :reported(_) | :unassigned { @to_plan.add(stored.owner) }

@@ -8,6 +8,7 @@ import ./calendar_screen
 import ./claim_screen
 import ./compensation_screen
 import ./desk_screen
+import ./hours_screen
 import ./people_screen
 import ./report_screen
 import ./reset_screens

@@ -61,6 +61,7 @@ pub view Shell(children: view()) in Layout {
           <NavLink href="/calendar" section="calendar">
             <Icon name={icons.calendar_days}/>"Calendar"
           </NavLink>
+          <NavLink href="/hours" section="hours"><Icon name={icons.clock_plus}/>"Hours"</NavLink>
           <NavLink href="/people" section="people"><Icon name={icons.users}/>"People"</NavLink>
         }
         <NavLink href="/compensation" section="compensation">

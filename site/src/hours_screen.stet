@@ -1,0 +1,82 @@
+// Each officer's extra hours in a month, with a spreadsheet for payroll.
+import browser
+import csv
+import icons { Icon }
+import router
+import time { YearMonth }
+import extra/data_table { column, DataTable }
+import ../../share/scale
+import ../../src/hours { Line }
+import ./layout { Shell }
+import ./months { MonthStepper }
+
+view HoursScreen(month: YearMonth? = none) at "/hours" in Shell {
+  live payroll = await Server.hours.payroll(month)
+  live columns = [
+    column("officer", "Officer"),
+    column("cancellations", "Cancellations"),
+    column("hours", "Extra hours"),
+  ]
+  live table =
+    data_table.table(@payroll.earners, it => it.officer_id, @columns, default_sort: "-hours")
+
+  <title>"Extra hours"</title>
+  <header>
+    <hgroup>
+      <h1>"Extra hours"</h1>
+      <p>
+        "Hours count in the month that they were accepted, so a month that has ended never changes."
+      </p>
+    </hgroup>
+    <MonthStepper month={@payroll.month} on.change={router.replace("/hours?month={value}")}/>
+  </header>
+  <dl class="stats">
+    <div><dt>"Extra hours"</dt><dd>{scale.figure(@payroll.earners.sum(it => it.hours))}</dd></div>
+    <div><dt>"Cancellations"</dt><dd>"{@payroll.lines.size}"</dd></div>
+    <div><dt>"Officers"</dt><dd>"{@payroll.earners.size}"</dd></div>
+  </dl>
+  <DataTable
+    table={@table}
+    label="Extra hours"
+    empty="No cancellations were accepted in this month."
+  >
+    view cell(earner, field) {
+      match field {
+        "officer" => <a class="row-link" href="/officers/{earner.officer_id}">{earner.officer}</a>
+        "hours" => "{scale.figure(earner.hours)}"
+        else => "{@table.cell_text(earner, field)}"
+      }
+    }
+    view buttons() {
+      <button
+        disabled={@payroll.lines.is_empty()}
+        on.click={Files.download(File([sheet(@payroll.lines)], "extra-hours-{@payroll.month}.csv"))}
+      >
+        <Icon name={icons.download}/>
+        "Download for payroll"
+      </button>
+    }
+  </DataTable>
+}
+
+fn sheet(lines: [Line]) -> Text {
+  var writer = csv.Writer.for_people(',', [:words])
+  writer.write_row([
+    "Officer", "Original day", "Canceled day", "Announced on", "Days of notice", "Accepted on",
+    "Extra hours",
+  ])
+  for line in lines {
+    writer.write_row([
+      line.officer,
+      "{line.original_day}",
+      "{line.day}",
+      "{line.announced_on}",
+      "{line.notice}",
+      "{line.accepted_on}",
+      scale.figure(line.hours),
+    ])
+  }
+
+  // Without this mark, Excel garbles names that have accents.
+  "\u{feff}{writer.take_text()}"
+}

@@ -1,0 +1,44 @@
+import test_tabs { css }
+import server/scenarios { move_clock }
+import ./account { signed_in }
+import ./dates { february, march }
+import ./desk { table_rows }
+import ./force { accept, assign, cancel, Force, owed, report, set_up }
+import ./main { play }
+
+with scenarios, test_tabs
+
+test "each cancellation is paid once, in the month that it was accepted" {
+  play(() => {
+    Force { pat, ann, bo, .. } = set_up()
+    id = owed(ann, pat, february(20))
+    assign(pat, id, march(10))
+    cancel(pat, id)
+    assign(pat, id, march(31))
+    _ = report(ann, march(31), march(1))
+    _ = owed(bo, pat, february(21))
+    late = report(bo, march(2), march(1))
+    move_clock(24h * 31)
+    planner = signed_in("pat")
+    accept(planner, late)
+    accept(planner, id)
+
+    tab = planner.open_tab("/hours")
+    expect table_rows(tab) == ["Bo | 1 | 8", "Ann | 1 | 0"]
+    tab.click("Previous month")
+    expect tab.texts(css(".stats dd")) == ["20.5", "3", "2"]
+    expect table_rows(tab) == ["Ann | 2 | 12.5", "Bo | 1 | 8"]
+    tab.click("Download for payroll")
+    file = copy tab.downloads()[0]
+    expect file.name == "extra-hours-2027-03.csv"
+    expect file.text().lines()[1..] == [
+      "Ann,2027-02-20,2027-02-20,2027-02-20,0,2027-03-01,8",
+      "Ann,2027-02-20,2027-03-10,2027-03-01,9,2027-03-01,4.5",
+      "Bo,2027-02-21,2027-02-21,2027-02-21,0,2027-03-01,8",
+    ]
+
+    tab.click("Previous month")
+    expect tab.is_visible("No cancellations were accepted in this month.")
+    expect signed_in("ann").send(Server.hours.payroll(none)) fails e and e.kind is :forbidden
+  })
+}
