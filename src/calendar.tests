@@ -24,7 +24,7 @@ test "the calendar has each replacement on its day, and none that's been cancele
     expect tab.is_visible("3 replacement days in March 2027.")
     expect tab.texts(css(".month li:first-child .taken")) == ["Ann"]
     expect tab.texts(css(".month li:nth-child(31) a")) == ["Ann", "Bo"]
-    expect tab.count(css(".day-off")) == 3
+    expect tab.count(css(".month a")) == 3
     tab.click("Next month")
     expect tab.is_visible("1 replacement day in April 2027.")
 

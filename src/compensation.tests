@@ -82,3 +82,14 @@ test "an admin publishes scales, and an officer reads them" with scenarios, test
     expect not tab.is_visible("Set a new scale")
   })
 }
+
+test "a new server tells its admin where to start, until there's a scale"
+    with scenarios, test_tabs {
+  play(() => {
+    tab = signed_in("admin").open_tab("/")
+    tab.click("set its compensation")
+    tab.click("Publish")
+    tab.click("My days")
+    expect not tab.has_text(css("main"), "To get the force started")
+  })
+}

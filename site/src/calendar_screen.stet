@@ -26,11 +26,21 @@ view CalendarScreen(month: YearMonth? = none) at "/calendar" in Shell {
         <span class="narrow-only">"{days.weekday(day)} "</span>"{day.day}"
       </time>
       for off in @shown.days_off if off.day == day {
-        <a href="/claims/{off.id}" class="day-off" class.taken={off.is_taken}>
+        <a
+          href="/claims/{off.id}"
+          class="day-off"
+          class.taken={off.is_taken}
+          class.passed={not off.is_taken and day < @shown.today}
+        >
           if off.is_taken { <Icon name={icons.check} aria-label="Taken"/> }
           {off.officer}
         </a>
       }
     }
   </MonthGrid>
+  <p class="row">
+    <span class="day-off">"Booked"</span>
+    <span class="day-off passed">"Passed, but not confirmed"</span>
+    <span class="day-off taken">"Taken"</span>
+  </p>
 }

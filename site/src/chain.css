@@ -6,17 +6,29 @@
   position: relative;
   display: grid;
   align-content: start;
-  width: 8.75rem;
+  width: 8.25rem;
   margin: 0;
 }
+.stop:last-child { width: auto }
 .stop > strong { margin-top: 0.5rem; font-size: 0.8125rem }
 .stop > small { color: var(--muted-foreground) }
 .stop > .earned { color: var(--primary-text); font-weight: 600 }
 
 /* The arrow to the next stop. */
-.stop:not(:last-child)::before, .stop:not(:last-child)::after { content: ""; position: absolute; inset-inline-end: 0.625rem; border: 0 solid var(--input) }
+.stop:not(:last-child)::before, .stop:not(:last-child)::after {
+  content: "";
+  position: absolute;
+  inset-inline-end: 0.625rem;
+  border: 0 solid var(--input);
+}
 .stop:not(:last-child)::before { top: 2.25rem; inset-inline-start: 5.125rem; border-top-width: 2px }
-.stop:not(:last-child)::after { top: calc(2rem + 1px); width: 0.5rem; height: 0.5rem; border-width: 2px 2px 0 0; rotate: 45deg }
+.stop:not(:last-child)::after {
+  top: calc(2rem + 1px);
+  width: 0.5rem;
+  height: 0.5rem;
+  border-width: 2px 2px 0 0;
+  rotate: 45deg;
+}
 
 .leaf {
   display: grid;
@@ -34,7 +46,6 @@
 .leaf > b { font-size: 1.5rem; line-height: 1.1 }
 
 .canceled { --ink: var(--destructive); --paper: var(--destructive-soft) }
-.canceled b { text-decoration: line-through 2px }
 .reported { --ink: var(--primary-text); --paper: var(--selected) }
 .unassigned, .passed { --ink: var(--warning); --paper: var(--warning-soft) }
 .booked { --ink: var(--success); --paper: var(--success-soft) }

@@ -22,13 +22,13 @@ view ClaimScreen(id: Text) at "/claims/{id}" in Shell {
     </hgroup>
   </header>
   if @shown.status is not :withdrawn {
-    <div class="card stack">
+    <div class="card claim-top">
       <Chain shown={@shown}/>
-      if not @shown.canceled.is_empty() { <Figures shown={@shown}/> }
+      <Figures shown={@shown}/>
     </div>
   }
   <div class="columns">
-    <section class="wide stack" aria-label="Next step"><NextStep shown={@shown}/></section>
+    <section class="stack" aria-label="Next step"><NextStep shown={@shown}/></section>
     <section class="stack"><History events={@events}/></section>
   </div>
 }
@@ -42,7 +42,7 @@ view Figures(shown: Claim) {
       </dd>
     </div>
     <div><dt>"Times canceled"</dt><dd>"{shown.canceled.size}"</dd></div>
-    <div><dt>"Extra hours earned"</dt><dd>{scale.figure(shown.hours)}</dd></div>
+    <div><dt>"Extra hours"</dt><dd>{scale.figure(shown.hours)}</dd></div>
     <div><dt>"Days waited"</dt><dd>"{shown.days_waited}"</dd></div>
   </dl>
 }

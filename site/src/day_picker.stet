@@ -34,7 +34,7 @@ pub view AssignForm(shown: Claim) {
             <DayButton
               day={day}
               has_passed={day < force.today}
-              use={use_of(statement.claims, day)}
+              use={if day >= force.today { use_of(statement.claims, day) } else { none }}
               others_off={force.days_off.count(it => it.day == day)}
               aria-pressed={@chosen == day}
               on.click={@chosen = day}
@@ -43,10 +43,12 @@ pub view AssignForm(shown: Claim) {
         </MonthGrid>
       </fieldset>
     }
-    <p class="muted">"A day says how many other officers already have it as a replacement."</p>
-    <button class="primary">
-      if @chosen is some(day) { "Assign {days.long(day)}" } else { "Assign a day" }
-    </button>
+    <div class="row">
+      <button class="primary">
+        if @chosen is some(day) { "Assign {days.long(day)}" } else { "Assign a day" }
+      </button>
+      <small class="muted">"“2 off” counts others who have that replacement."</small>
+    </div>
   </form>
 }
 

@@ -66,7 +66,8 @@ pub view Shell(children: view()) in Layout {
         }
         <NavLink href="/compensation" section="compensation">
           <Icon name={icons.scale}/>
-          "Compensation"
+          <span class="wide-only">"Compensation"</span>
+          <span class="narrow-only">"Scale"</span>
         </NavLink>
       </nav>
       <a class="row me" href="/account" aria-label="Your account">

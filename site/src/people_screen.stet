@@ -30,6 +30,7 @@ view PeopleScreen() at "/people" in Shell {
   <DataTable table={@table} label="People">
     view cell(person, field) {
       match field {
+        "name" => <a href="/officers/{person.id}">{person.name}</a>
         "role" => <RoleCell person={person}/>
         "actions" => if person.may_change { <PersonMenu person={person} is_admin={@me.is_admin}/> }
         else => "{@table.cell_text(person, field)}"

@@ -2,7 +2,9 @@
 import icons { Icon }
 import ../../share/days
 import ../../share/scale
+import ../../src/account
 import ../../src/claims { Claim }
+import ../../src/compensation
 import ../../src/officers { Statement, Totals }
 import ./chain { Chain, StatusBadge }
 import ./layout { Shell }
@@ -15,10 +17,28 @@ view MyDays() at "/" in Shell {
     <h1>"My rest days"</h1>
     <a class="button primary" href="/report"><Icon name={icons.plus}/>"Report a canceled day"</a>
   </header>
+  <SetUpHint/>
   <StatementBody
     statement={@statement}
     if_empty="You haven't claimed any days. If a rest day is canceled, report it here and follow it until you've taken it."
   />
+}
+
+// This is the first thing that an admin sees on a new server.
+view SetUpHint() {
+  live me = Server.account.me()
+  live force = Server.compensation.current()
+
+  if @me?.is_admin == true and @force?.scales.size == 0 {
+    <p class="alert warning">
+      <span>
+        "To get the force started, "
+        <a href="/compensation/new">"set its compensation"</a>
+        " and "
+        <a href="/people">"invite its planners"</a> "."
+      </span>
+    </p>
+  }
 }
 
 view OfficerDays(id: Text) at "/officers/{id}" in Shell {
@@ -75,16 +95,19 @@ view Group(title: Str, claims: [Claim]) {
 }
 
 view ClaimCard(shown: Claim) {
-  <article class="card stack claim-card">
-    <header class="row">
+  <article class="card claim-card">
+    <div class="summary">
       <h3><a href="/claims/{shown.id}">{days.long(shown.original_day)}</a></h3>
       <StatusBadge status={shown.status}/>
       if not shown.canceled.is_empty() {
-        <p class="end muted">
-          "{if shown.is_owed { "Waiting" } else { "Waited" }} {days.count(shown.days_waited)} · {scale.with_unit(shown.hours)} earned"
+        verb = if shown.is_owed { "Waiting" } else { "Waited" }
+        <p class="muted">
+          "{verb} {days.count(shown.days_waited)} · {scale.with_unit(shown.hours)} earned"
         </p>
       }
-    </header>
+      if shown.returned_because is some(why) { <q>{why}</q> }
+    </div>
     if shown.status is not :withdrawn { <Chain shown={shown}/> }
+    <Icon name={icons.chevron_right} class="muted wide-only"/>
   </article>
 }
