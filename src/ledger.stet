@@ -6,6 +6,7 @@ import server/private_rows { Private }
 import ../share/days
 import ./access { Found, Viewer }
 import ./debt { Debt, Entry, Report, Step }
+import ./debt_rules
 import ./state { State }
 import ./steps
 
@@ -18,6 +19,21 @@ pub fn open(edit db: State, edit tx: Tx, report: Report, today: Date) -> Text {
 }
 
 pub fn take_step(edit db: State, tx: Tx, id: Str, step: Step, today: Date) {
+  // Proving `State.rules` once here saves the prover from doing it again for each mutation.
+  claim if succeeds { db.debts.differs_only_at(old db.debts, id) }
+  claim if succeeds {
+    old db.debts.row(id) is some(was_row)
+      and db.debts.row(id) is some(row)
+      and row.owner == was_row.owner
+      and was_row.read(private_rows.read_as(row.owner)) is some(was)
+      and row.read(private_rows.read_as(row.owner)) is some(now)
+      and debt_rules.stays_owed(was, now)
+      and debt_rules.keeps_chain(was, now)
+      and debt_rules.pays_by_notice(was, now, old db.scales)
+      and debt_rules.adds_to_history(was, now, tx.user_id)
+      and (if row.owner == tx.user_id { not debt_rules.is_decision(was, now) } else { tx.role > 0 })
+  }
+
   author = access.author(tx)
   Found { officer_id, debt, .. } = access.debt(db, author, id)
   if access.refusal(author, officer_id, steps.action_of(step)) is some(why) {

@@ -2,11 +2,12 @@
 // synced to a log on disk before the reply is sent.
 import time { Date, YearMonth }
 import server/members
-import server/private_rows { Private }
+import server/private_rows { Private, read_as, Reader }
 import server/saved_state
 import server/store
 import ../share/scale { Scale }
 import ./debt { Debt }
+import ./debt_rules
 import ./roles { Role }
 
 // A form shows the message that follows each `where`.
@@ -77,13 +78,77 @@ pub State is saved_state.Stored {
     )
 
     by_admin = scales == before.scales or tx.role >= Role.admin.rank()
-    tx.guard_rule("only an admin sets the compensation", by_admin)
-
-    in_own_name = debts.all_new_values(before.debts, row => row.owner, id => id == tx.user_id)
-    tx.guard_rule("nobody makes a claim in someone else's name", in_own_name)
+    kept_scales = tx.keeps_rule("only an admin sets the compensation", by_admin)
+    proved require kept_scales
 
     is_kept =
       debts.all_changes(before.debts, (_, was, now) => was is none or was?.owner == now?.owner)
-    tx.guard_rule("a claim is never deleted, or moved to another officer", is_kept)
+    kept_debts = tx.keeps_rule("a claim is never deleted, or moved to another officer", is_kept)
+    proved require kept_debts
+
+    starts_right = debts.all_changes(before.debts, (_, was, now) => {
+      (none, some(row)) = (was, now) else return true
+      row.read(read_as(tx.user_id)) is some(own) and debt_rules.is_only_a_report(own)
+    })
+
+    kept_start =
+      tx.keeps_rule("a claim starts as a report, in its officer's own name", starts_right)
+    proved require kept_start
+
+    stays_owed =
+      all_edits(before.debts, debts, read_as, (_, was, now) => debt_rules.stays_owed(was, now))
+    kept_owed = tx.keeps_rule("a day stays owed until it's taken", stays_owed)
+    proved require kept_owed
+
+    keeps_chain =
+      all_edits(before.debts, debts, read_as, (_, was, now) => debt_rules.keeps_chain(was, now))
+    kept_chain = tx.keeps_rule("a cancellation earns once, and keeps what it earned", keeps_chain)
+    proved require kept_chain
+
+    pays = all_edits(
+      before.debts,
+      debts,
+      read_as,
+      (_, was, now) => debt_rules.pays_by_notice(was, now, before.scales),
+    )
+    kept_pay = tx.keeps_rule("each cancellation earns by its own notice", pays)
+    proved require kept_pay
+
+    is_planner = tx.role >= Role.planner.rank()
+    by_right_person = all_edits(before.debts, debts, read_as, (owner, was, now) => {
+      if owner == tx.user_id { not debt_rules.is_decision(was, now) } else { is_planner }
+    })
+
+    kept_people = tx.keeps_rule(
+      "nobody decides their own claim, and only a planner touches another's",
+      by_right_person,
+    )
+    proved require kept_people
+
+    is_recorded = all_edits(
+      before.debts,
+      debts,
+      read_as,
+      (_, was, now) => debt_rules.adds_to_history(was, now, tx.user_id),
+    )
+    kept_history = tx.keeps_rule("each step is added to the history, under its author", is_recorded)
+    proved require kept_history
   }
+}
+
+// Tests each debt that a change has edited. `rule` gets its owner, and the debt before and after.
+// The caller brings the readers, so that no other code can use this to look inside a debt.
+fn all_edits(
+  before: Debts,
+  after: Debts,
+  reader_for: fn(Str) -> Reader,
+  rule: fn(Str, Debt, Debt) -> Bool,
+) -> Bool {
+  after.all_changes(before, (_, old_row, new_row) => {
+    (some(was), some(now)) = (old_row, new_row) else return true
+    reader = reader_for(was.owner)
+    was.read(reader) is some(old_debt)
+      and now.read(reader) is some(new_debt)
+      and rule(was.owner, old_debt, new_debt)
+  })
 }

@@ -1,21 +1,50 @@
 // These tests break each rule in `State.rules` on purpose. The mutations never do, so nothing else
 // would notice if a rule were weakened or removed.
-import ../share/scale { Band }
+import ../share/scale { Award, Band }
 import ./dates { march }
-import ./steps { report_of }
+import ./debt { Cancellation, Entry, Stage }
+import ./steps { debt_after, report_of, usual_scales }
 
 fn new_debt() -> Debt { Debt(report_of(6, 1), "ann", march(1)) }
 
-// Returns whether the rules let someone make this edit, starting from a State in which Ann has one
-// claim.
-fn is_allowed(user_id: Str, role: Role, make_edit: fn(edit State)) -> Bool {
-  var before = State {}
-  before.debts.insert("1", Private("ann", new_debt()))
+// Ann lost 3 March, which earned 8 hours, and has been given the 10th instead.
+fn booked_debt() -> Debt { debt_after([(1, :accept), (1, :assign(march(10)))]) }
+
+// Returns the rule that someone would break by this edit, or "" if it's allowed.
+fn broken_rule(user_id: Str, role: Role, make_edit: fn(edit State)) -> Text {
+  var before = State { scales: usual_scales() }
+  before.debts.insert("1", Private("ann", booked_debt()))
   var after = copy before, tx = saved_state.fake_tx(user_id, Moment.epoch(), role.rank())
   make_edit(edit after)
   saved_state.run_rules(before, after, edit tx)
-  tx.broken_rule is none
+  if tx.broken_rule is some(broken) { "{broken.text()}" } else { "" }
 }
+
+fn is_allowed(user_id: Str, role: Role, make_edit: fn(edit State)) -> Bool {
+  broken_rule(user_id, role, make_edit).is_empty()
+}
+
+// The same for a step that gives Ann's debt this stage and this chain, with none of the usual
+// checks.
+fn broken_by_step(
+  user_id: Str,
+  role: Role,
+  stage: Stage,
+  cancellations: List<Cancellation>,
+) -> Text {
+  history = booked_debt().history + [Entry { on: march(2), by: user_id, step: :accept }]
+  broken_rule(user_id, role, db => db.debts.put("1", Private("ann", Debt {
+    cancellations,
+    stage,
+    history,
+  })))
+}
+
+fn link(day: Int, announced_on: Int, hours: Award) -> Cancellation {
+  Cancellation { report: report_of(day, announced_on), hours, accepted_on: march(1) }
+}
+
+fn first_link() -> Cancellation { link(3, 1, 8) }
 
 test "only a planner can set someone else's name" {
   expect is_allowed("ann", :officer, db => db.names.put("ann", "Ann"))
@@ -37,4 +66,41 @@ test "nobody makes a claim in someone else's name" {
 test "a claim is never deleted, or moved to another officer" {
   expect not is_allowed("ann", :admin, db => db.debts.remove("1"))
   expect not is_allowed("bo", :admin, db => db.debts.put("1", Private("bo", new_debt())))
+}
+
+test "a claim starts as a report" {
+  expect not is_allowed("bo", :admin, db => db.debts.put("2", Private("bo", booked_debt())))
+}
+
+test "a day stays owed until it's taken" {
+  expect broken_by_step("pat", :planner, :taken(march(10)), [first_link()]) == ""
+  expect broken_by_step("pat", :planner, :taken(march(9)), [first_link()]).contains("stays owed")
+  expect broken_by_step("ann", :officer, :withdrawn(report_of(3, 1)), []).contains("stays owed")
+}
+
+test "a cancellation earns once, by its own notice, and keeps what it earned" {
+  expect broken_by_step("pat", :planner, :unassigned, [first_link(), link(10, 2, 4)]) == ""
+  expect broken_by_step("pat", :planner, :unassigned, [first_link(), link(10, 2, 8)])
+    .contains("its own notice")
+  expect broken_by_step("pat", :planner, :unassigned, [link(3, 1, 4)]).contains("earns once")
+  expect broken_by_step("pat", :planner, :unassigned, [first_link(), first_link()])
+    .contains("earns once")
+  expect broken_by_step("pat", :planner, :booked(march(10)), [first_link(), link(10, 2, 4)])
+    .contains("earns once")
+}
+
+test "nobody decides their own claim, and only a planner touches another's" {
+  expect broken_by_step("ann", :officer, :unassigned, [first_link()]) == ""
+  expect broken_by_step("bo", :officer, :unassigned, [first_link()]).contains("only a planner")
+  expect broken_by_step("ann", :admin, :unassigned, [first_link(), link(10, 2, 4)])
+    .contains("their own")
+  expect broken_by_step("ann", :admin, :booked(march(11)), [first_link()]).contains("their own")
+}
+
+test "each step is added to the history, under its author" {
+  handed_back = debt_after([(1, :accept), (1, :assign(march(10))), (2, :hand_back)])
+  expect is_allowed("pat", :planner, db => db.debts.put("1", Private("ann", handed_back)))
+  expect not is_allowed("quinn", :planner, db => db.debts.put("1", Private("ann", handed_back)))
+  unrecorded = Debt { ..booked_debt(), stage: :unassigned }
+  expect not is_allowed("pat", :planner, db => db.debts.put("1", Private("ann", unrecorded)))
 }

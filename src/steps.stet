@@ -5,6 +5,7 @@ import ../share/actions { Action }
 import ../share/days
 import ../share/scale { Award, Scale }
 import ./debt { Cancellation, Debt, Entry, Report, Stage, Step }
+import ./debt_rules
 
 pub table action_of(step: Step) -> Action {
   :report(_)     => :report
@@ -61,6 +62,15 @@ pub fn after(debt: Debt, entry: Entry, scales: [Scale]) -> Debt {
     } else {
       result.cancellations == debt.cancellations
     }
+  }
+
+  // These are what `State.rules` asks of every step.
+  claim if succeeds { debt_rules.stays_owed(debt, result) }
+  claim if succeeds { debt_rules.keeps_chain(debt, result) }
+  claim if succeeds { debt_rules.pays_by_notice(debt, result, scales) }
+  claim if succeeds { debt_rules.adds_to_history(debt, result, entry.by) }
+  claim if succeeds and debt_rules.is_decision(debt, result) {
+    entry.step is :accept | :send_back(_) | :assign(_) | :cancel(_)
   }
 
   // Nobody is left with no way forward: a report can be accepted, and its day then replaced.

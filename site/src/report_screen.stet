@@ -18,6 +18,8 @@ view ReportScreen(day: Date? = none) at "/report" in Shell {
       <p>"It can be an ordinary rest day, or a replacement for one."</p>
     </hgroup>
   </header>
+
+  // allow(unchecked-edit): This only adds a report. The date in the address is a suggestion.
   <form
     class="card short-form"
     on.submit={

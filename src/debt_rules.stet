@@ -1,0 +1,47 @@
+// What any change to a saved debt has to keep true, for `State.rules`. These compare a debt before
+// and after. They don't call steps.stet or access.stet, so that a slip there can't be in them too.
+import ../share/scale { Scale }
+import ./debt { Debt }
+
+// A new claim is only a report, so it can't bring a day or any hours with it.
+pub fn is_only_a_report(debt: Debt) -> Bool {
+  debt.cancellations.is_empty() and debt.stage is :reported(_)
+}
+
+// A day that's owed stays owed until its replacement is taken.
+pub fn stays_owed(was: Debt, now: Debt) -> Bool {
+  if was.cancellations.is_empty() { return now.stage is not :taken(_) | :booked(_) }
+  if now.stage is :taken(day) { was.stage == :booked(day) } else { now.cancellations.size > 0 }
+}
+
+// The chain keeps every link that it has, and gains at most one. That's for the day that was at its
+// end, which then needs replacing.
+pub fn keeps_chain(was: Debt, now: Debt) -> Bool {
+  if now.cancellations == was.cancellations { return true }
+  count = was.cancellations.size
+  now.cancellations.size == count + 1
+    and now.cancellations[..count] == was.cancellations
+    and was.stage.day() == now.cancellations[count].report.day
+    and now.stage is :unassigned
+}
+
+pub fn pays_by_notice(was: Debt, now: Debt, scales: [Scale]) -> Bool {
+  added = now.cancellations.get(was.cancellations.size) else return true
+  (day, announced_on) = (added.report.day, added.report.announced_on)
+  in_force = scale.in_force(scales, announced_on) else return false
+  added.hours == in_force.hours_for(day.day_number() - announced_on.day_number())
+}
+
+// Whether this accepts, returns, assigns or cancels.
+pub fn is_decision(was: Debt, now: Debt) -> Bool {
+  now.cancellations.size != was.cancellations.size
+    or now.stage is :returned(_)
+    or (now.stage is :booked(day) and was.stage.day() != day)
+}
+
+pub fn adds_to_history(was: Debt, now: Debt, user_id: Str) -> Bool {
+  count = was.history.size
+  now.history.size == count + 1
+    and now.history[..count] == was.history
+    and now.history[count].by == user_id
+}
