@@ -85,6 +85,10 @@ pub fn Debt.assigned_on(self) -> Date? { @history.last_where(it => it.step is :a
 
 // The officer's dates that belong to this debt, and so can't belong to another.
 pub fn Debt.dates(self) -> List<Date> {
+  claim every link in @cancellations { result.has(link.report.day) }
+  claim if @stage is :booked(day) | :taken(day) { result.has(day) }
+  claim if @stage is :reported(report) | :returned(report) { result.has(report.day) }
+
   var dates = @cancellations.map(it => it.report.day)
   if @stage is not :withdrawn(_) and @stage.day() is some(day) { dates.push(day) }
   dates

@@ -6,12 +6,18 @@ import server/private_rows { Private }
 import ../share/days
 import ./access { Found, Viewer }
 import ./debt { Debt, Entry, Report, Step }
-import ./debt_rules
+import ./ledger_specs { is_fair_start, is_fair_step, shares_no_new_date }
 import ./state { State }
 import ./steps
 
 // Starts a debt for the transaction's user, and returns its id.
 pub fn open(edit db: State, edit tx: Tx, report: Report, today: Date) -> Text {
+  claim if succeeds {
+    db.debts.differs_only_at(old db.debts, result) and old db.debts.row(result) is none
+  }
+
+  claim if succeeds { is_fair_start(db.debts, result, tx.user_id) }
+
   check_is_free(db, access.author(tx), tx.user_id, report.day)
   id = tx.new_id()
   db.debts.insert(id, Private(tx.user_id, Debt(report, tx.user_id, today)))
@@ -19,20 +25,9 @@ pub fn open(edit db: State, edit tx: Tx, report: Report, today: Date) -> Text {
 }
 
 pub fn take_step(edit db: State, tx: Tx, id: Str, step: Step, today: Date) {
-  // Proving `State.rules` once here saves the prover from doing it again for each mutation.
   claim if succeeds { db.debts.differs_only_at(old db.debts, id) }
-  claim if succeeds {
-    old db.debts.row(id) is some(was_row)
-      and db.debts.row(id) is some(row)
-      and row.owner == was_row.owner
-      and was_row.read(private_rows.read_as(row.owner)) is some(was)
-      and row.read(private_rows.read_as(row.owner)) is some(now)
-      and debt_rules.stays_owed(was, now)
-      and debt_rules.keeps_chain(was, now)
-      and debt_rules.pays_by_notice(was, now, old db.scales)
-      and debt_rules.adds_to_history(was, now, tx.user_id)
-      and (if row.owner == tx.user_id { not debt_rules.is_decision(was, now) } else { tx.role > 0 })
-  }
+  claim if succeeds { is_fair_step(old db.debts, db.debts, id, old db.scales, tx) }
+  claim if succeeds { shares_no_new_date(old db.debts, db.debts, id) }
 
   author = access.author(tx)
   Found { officer_id, debt, .. } = access.debt(db, author, id)
@@ -56,6 +51,8 @@ pub fn holder_of(db: State, viewer: Viewer, officer_id: Str, day: Date) -> Found
 
 // The store would refuse a date's second use anyway. This says what the first one is.
 fn check_is_free(db: State, viewer: Viewer, officer_id: Str, day: Date) {
+  claim if succeeds { db.debts.count_by(it => it.date, (officer_id, day)) == 0 }
+
   holder = holder_of(db, viewer, officer_id, day) else return
   fail calls.invalid("{days.long(day)} {use_of(holder.debt, day)}.", field: "day")
 }

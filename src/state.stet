@@ -28,6 +28,12 @@ pub data DebtIndexes {
 
 pub DebtIndexes is store.Indexes<Text, Private<Debt>> {
   fn add_keys(edit self, _id: Text, stored: Private<Debt>) {
+    claim every key: (Text, Date) {
+      @date.has(key)
+        == ((old @date).has(key)
+          or (key.0 == stored.owner and stored.read_for_index(old @date).dates().has(key.1)))
+    }
+
     debt = stored.read_for_index(@date)
     @officer.add(stored.owner)
 
@@ -113,6 +119,17 @@ pub State is saved_state.Stored {
     )
     kept_pay = tx.keeps_rule("each cancellation earns by its own notice", pays)
     proved require kept_pay
+
+    is_unshared = debts.all_changes(before.debts, (_, was, now) => {
+      row = now else return true
+      day = row.read(read_as(row.owner))?.stage.day() else return true
+      was?.read(read_as(row.owner))?.stage.day() == day
+        or debts.count_by(it => it.date, (row.owner, day)) <= 1
+    })
+
+    kept_dates =
+      tx.keeps_rule("a claim never gets a date that the officer has for another", is_unshared)
+    proved require kept_dates
 
     is_planner = tx.role >= Role.planner.rank()
     by_right_person = all_edits(before.debts, debts, read_as, (owner, was, now) => {

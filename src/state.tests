@@ -89,6 +89,13 @@ test "a cancellation earns once, by its own notice, and keeps what it earned" {
     .contains("earns once")
 }
 
+test "a claim never gets a date that the officer has for another" {
+  for_day = Debt(report_of(each(3, 10), 1), "ann", march(1))
+  expect broken_rule("ann", :officer, db => db.debts.put("2", Private("ann", for_day)))
+    .contains("gets a date")
+  expect is_allowed("bo", :officer, db => db.debts.put("2", Private("bo", for_day)))
+}
+
 test "nobody decides their own claim, and only a planner touches another's" {
   expect broken_by_step("ann", :officer, :unassigned, [first_link()]) == ""
   expect broken_by_step("bo", :officer, :unassigned, [first_link()]).contains("only a planner")

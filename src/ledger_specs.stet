@@ -1,0 +1,42 @@
+// What `State.rules` asks of the one debt that ledger.stet saves. Proving it there, once, spares
+// the prover from following each mutation all the way down. None of this is ever run.
+import server/backend { Tx }
+import server/private_rows { read_as }
+import ../share/scale { Scale }
+import ./debt_rules
+import ./state { Debts }
+
+pub spec fn is_fair_start(debts: Debts, id: Str, user_id: Str) -> Bool {
+  debts.row(id) is some(row)
+    and row.owner == user_id
+    and row.read(read_as(row.owner)) is some(debt)
+    and debt_rules.is_only_a_report(debt)
+    and debt.stage.day() is some(day)
+    and debts.count_by(it => it.date, (row.owner, day)) <= 1
+}
+
+pub spec fn is_fair_step(before: Debts, after: Debts, id: Str, scales: [Scale], tx: Tx) -> Bool {
+  before.row(id) is some(old_row)
+    and after.row(id) is some(row)
+    and row.owner == old_row.owner
+    and old_row.read(read_as(row.owner)) is some(was)
+    and row.read(read_as(row.owner)) is some(now)
+    and debt_rules.stays_owed(was, now)
+    and debt_rules.keeps_chain(was, now)
+    and debt_rules.pays_by_notice(was, now, scales)
+    and debt_rules.adds_to_history(was, now, tx.user_id)
+    and (if row.owner == tx.user_id { not debt_rules.is_decision(was, now) } else { tx.role > 0 })
+}
+
+pub spec fn shares_no_new_date(before: Debts, after: Debts, id: Str) -> Bool {
+  if before.row(id) is some(old_row)
+      and after.row(id) is some(row)
+      and old_row.read(read_as(row.owner)) is some(was)
+      and row.read(read_as(row.owner)) is some(now)
+      and now.stage.day() is some(day)
+      and was.stage.day() != day {
+    after.count_by(it => it.date, (row.owner, day)) <= 1
+  } else {
+    true
+  }
+}
