@@ -9,6 +9,8 @@ import ./main { play }
 import ./people { invited }
 import ./planning
 import ./reporting
+import ./calendar
+import ./hours
 
 // This fails if a user can see or change what's another's, or use what's only for staff. It finds
 // each export by itself.
@@ -52,6 +54,8 @@ fn set_up_users(name: Str) -> Customer {
   publish_scale(admin, march(1), [(0, 8)])
   take_every_step(user, clerk, name)
   _ = report(leaver, march(2), march(1), "Left behind by {name}")
+  _ = clerk.send(Server.calendar.month(march(1).year_month()))
+  _ = clerk.send(Server.hours.payroll(march(1).year_month()))
   Customer {
     people: [user],
     staff: [copy admin, copy clerk],  // They may see every user's data.

@@ -1,3 +1,7 @@
+import server/scenarios
+import ./force { report, set_up }
+import ./main { play_in }
+
 // A scene starts on Monday 1 March 2027.
 pub fn march(day: Int) -> Date { Date.of(2027, 3, day) else panic("March has no such day") }
 pub fn february(day: Int) -> Date { Date.of(2027, 2, day) else panic("February has no such day") }
@@ -14,4 +18,13 @@ test "a mistyped year is refused" {
   slip = Date.of(each(27, 2007, 2072, 9999), 3, 5) else never
   expect checked_report(slip, march(1), "", today: march(5)) fails e and e.field == "day"
   expect checked_report(march(5), slip, "", today: march(5)) fails e and e.field == "announced_on"
+}
+
+test "today is the force's day, and not UTC's" with scenarios {
+  // Ten hours behind, it's still Sunday night.
+  play_in("HST10", () => {
+    ann = set_up().ann
+    expect report(ann, march(6), march(1)) fails e and e.message.contains("in the future")
+    _ = report(ann, march(6), february(28))
+  })
 }

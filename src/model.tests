@@ -1,0 +1,149 @@
+// Plays a month of random requests against the real mutations and against a plain model, which is
+// written from NOTES.md alone. Two officers compete for a few dates, so clashes are common.
+import calls { Seen }
+import random
+import zone { Zone }
+import server/saved_state
+import ./access
+import ./claims
+import ./dates { march }
+import ./planning
+import ./reporting
+import ./state { State }
+import ./steps { usual_scales }
+
+// Days are days of March.
+data Lost {
+  id: Text,
+  officer: Text,
+  canceled: List<Int> = [],
+  last: Int?,                 // This is the day that's reported, booked or taken.
+  announced_on: Int? = none,  // This is set while a report is open.
+  assigned_on: Int = 0,
+  is_taken: Bool = false,
+  hours: Int = 0,
+}
+
+fn Lost.is_booked(self) -> Bool {
+  @last is not none and @announced_on is none and not @is_taken
+}
+
+fn Lost.cancel(edit self, announced_on: Int) {
+  day = @last else never
+  notice = day - announced_on
+  @hours += if notice < 5 { 8 } else if notice < 15 { 4 } else { 0 }
+  @canceled.push(day)
+  (@last, @announced_on) = (none, none)
+}
+
+type Move = report | accept | withdraw | assign | cancel | hand_back | confirm_taken | reopen
+
+// `at` is the position of the claim, for every move but a report.
+data Request { move: Move, officer: Text, at: Int, day: Int, announced_on: Int, today: Int }
+
+// Returns whether the request should succeed.
+fn in_model(edit model: List<Lost>, request: Request) -> Bool {
+  Request { move, officer, at, day, announced_on, today } = request
+  holder =
+    model.find_where(it => it.officer == officer and (it.last == day or it.canceled.has(day)))
+  if move is :report { return report_in_model(edit model, request, holder) }
+
+  edit lost = model[at]
+  last = lost.last else 0
+  match move {
+    :accept if lost.announced_on is some(announced) => lost.cancel(announced)
+    :withdraw if lost.announced_on is not none => {
+      lost.announced_on = none
+      if lost.canceled.is_empty() { lost.last = none }
+    }
+    :assign
+      if lost.last is none and not lost.canceled.is_empty() and day >= today and holder is none =>
+        (lost.last, lost.assigned_on) = (day, today)
+    :cancel if lost.is_booked() and last >= today => lost.cancel(today)
+    :hand_back if lost.is_booked() and last > today => lost.last = none
+    :confirm_taken if lost.is_booked() and last <= today => lost.is_taken = true
+    :reopen if lost.is_taken => lost.is_taken = false
+    else => return false
+  }
+
+  true
+}
+
+fn report_in_model(edit model: List<Lost>, request: Request, holder: Int?) -> Bool {
+  Request { officer, day, announced_on, today, .. } = request
+  if announced_on > min(day, today) { return false }
+  at = holder else {
+    model.push(Lost { id: "", officer, last: day, announced_on })
+    return true
+  }
+
+  edit lost = model[at]
+  if not lost.is_booked() or lost.last != day or announced_on < lost.assigned_on { return false }
+  lost.announced_on = announced_on
+  true
+}
+
+fn planner() -> saved_state.Tx { saved_state.fake_tx("pat", Moment.epoch(), 1) }
+
+fn shown(db: State, id: Str, today: Int) -> claims.Claim {
+  viewer = access.author(planner())
+  claims.shown(db, viewer, access.debt(db, viewer, id), march(today))
+}
+
+// Returns the id of the claim that the request was about.
+fn in_store(edit db: State, request: Request, id: Str, serial: Int) -> Text {
+  (utc, day) = (Zone.new_utc(), march(request.day))
+  now = march(request.today).start_of_day() + 1s * serial
+  is_planners = request.move is :accept | :assign | :cancel
+  var tx = if is_planners {
+    saved_state.fake_tx("pat", now, 1)
+  } else {
+    saved_state.fake_tx(request.officer, now)
+  }
+
+  if request.move is :report {
+    return reporting.report(edit db, edit tx, utc, day, march(request.announced_on), "")
+  }
+
+  seen = Seen.of(shown(db, id, request.today).version)
+  match request.move {
+    :accept => planning.accept(edit db, edit tx, utc, seen)
+    :assign => planning.assign(edit db, edit tx, utc, seen, day)
+    :cancel => planning.cancel(edit db, edit tx, utc, seen, "")
+    :withdraw => reporting.withdraw(edit db, edit tx, utc, seen)
+    :hand_back => reporting.hand_back(edit db, edit tx, utc, seen)
+    :confirm_taken => reporting.confirm_taken(edit db, edit tx, utc, seen)
+    :reopen | :report => reporting.reopen(edit db, edit tx, utc, seen)
+  }
+
+  id
+}
+
+test "the ledger agrees with a plain model" (seed: u8) {
+  set_time_limit(3m)
+  var rng = random.new(seed), db = State { scales: usual_scales() }, model = List<Lost>()
+  for serial in 0..300 {
+    today = 1 + serial / 10
+    move = if model.is_empty() { Move.report } else { Move.all[rng.below(Move.all.size)] }
+
+    // Keeping to the first few claims makes their chains grow long.
+    at = rng.below(max(1, min(model.size, 5)))
+    officer = if move is :report { ["ann", "bo"][rng.below(2)] } else { model[at].officer[..] }
+    announced_on = (today + 1 - rng.below(6)).clamp(1, 31)
+    request = Request { move, officer, at, day: 1 + rng.below(31), announced_on, today }
+
+    id = in_store(edit db, request, model.get(at)?.id else "", serial) catch _ { "" }
+    expect in_model(edit model, request) == not id.is_empty()
+    for edit lost in model {
+      if lost.id.is_empty() { lost.id = id }
+    }
+
+    expect db.debts.size() == model.size
+    lost = model.first_where(it => it.id == id) else continue
+    real = shown(db, id, today)
+    expect real.is_owed == (not lost.canceled.is_empty() and not lost.is_taken)
+    expect real.canceled.map(link => link.day.day) == lost.canceled
+    expect real.hours.units == lost.hours * 100
+    expect (real.reported?.day else real.replacement)?.day == lost.last
+  }
+}
