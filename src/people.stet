@@ -4,11 +4,11 @@
 //
 // Nothing here sets a password or an address, since whoever can do that can sign in as anyone, and
 // read what's private to them. People choose their own passwords, by a link that's mailed to them.
+import calls { Edit }
 import fields
 import server/backend { After, Staff, Tx }
 import server/members
 import server/password_reset
-import ./account
 import ./account { UserName }
 import ./account_mail
 import ./roles
@@ -29,7 +29,7 @@ pub fn add_first_admin() {
 
 pub data Person {
   key id: Text,
-  name: Text,
+  name: UserName,
   email: Text,
   role: Role,
   is_invited: Bool,
@@ -42,7 +42,7 @@ pub Person is fields.Fields
 export query list(staff: Staff) -> List<Person> {
   database.members().list().items.map(member => Person {
     id: member.id,
-    name: account.name_of(database.state(), member.id),
+    name: database.state().names.get(member.id) else "No name",
     email: member.name,
     role: roles.with_rank(member.role),
     is_invited: member.invited,
@@ -75,6 +75,14 @@ Invitation is backend.Change {
 export mutation withdraw(staff: Staff, edit db: State, edit tx: Tx, id: Text) {
   members.withdraw_invitation(edit tx, id, members.as_staff(staff), database)
   db.names.remove(id)
+}
+
+// Names go on the payroll sheet, so only an admin changes one.
+export mutation rename(staff: Staff, edit db: State, id: Text, name: Edit<UserName>) -> UserName {
+  roles.check_at_least(staff.role, :admin)
+  new_name = name.over(db.names.get(id) else fail calls.not_found("There's no such person."))
+  db.names.put(id, new_name)
+  new_name
 }
 
 export mutation set_role(staff: Staff, edit _db: State, edit tx: Tx, id: Text, role: Role) {

@@ -62,3 +62,16 @@ test "an admin can disable another, even the first, but not themselves" with sce
     expect ann.send(Server.people.set_disabled(ann_id, true)) fails e and e.kind is :forbidden
   })
 }
+
+test "an admin corrects a name, even their own, and a planner can't" with scenarios, test_tabs {
+  play(() => {
+    (tab, (pat, pat_id)) = (signed_in("admin").open_tab("/people"), invited("pat", :planner))
+    tab.click("Change admin@example.com")
+    tab.click("Change the name")
+    tab.type("Their name", "Insp. Ruth Adler")
+    tab.click("Save")
+    expect signed_in("admin").send(Server.account.me()).name == "Insp. Ruth Adler"
+    expect pat.send(Server.people.rename(pat_id, Edit.of("pat", "Bo"))) fails e
+      and e.kind is :forbidden
+  })
+}

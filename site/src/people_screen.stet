@@ -2,13 +2,12 @@
 // page.
 import icons { Icon }
 import extra/data_table { column, DataTable }
-import widgets/dialog { Dialog }
 import widgets/menus { Menu, MenuItem }
-import widgets/toasts
 import ../../src/account
 import ../../src/people { Person }
 import ../../src/roles { Role }
-import ./layout { Field, role_title, Shell }
+import ./layout { role_title, Shell }
+import ./people_dialogs { InviteDialog, RenameDialog }
 
 view PeopleScreen() at "/people" in Shell {
   live everyone = await Server.people.list()
@@ -21,6 +20,7 @@ view PeopleScreen() at "/people" in Shell {
   ]
   live table = data_table.table(@everyone, person => person.id, @columns, default_sort: "name")
   var is_inviting = false
+  var renaming_id: Text? = none
 
   <title>"People"</title>
   <header>
@@ -32,11 +32,16 @@ view PeopleScreen() at "/people" in Shell {
       match field {
         "name" => <a href="/officers/{person.id}">{person.name}</a>
         "role" => <RoleCell person={person}/>
-        "actions" => if person.may_change { <PersonMenu person={person} is_admin={@me.is_admin}/> }
+        "actions" => if person.may_change or @me.is_admin {
+          <PersonMenu person={person} is_admin={@me.is_admin} on.rename={@renaming_id = person.id}/>
+        }
         else => "{@table.cell_text(person, field)}"
       }
     }
   </DataTable>
+  if @everyone.first_where(it => it.id == @renaming_id) is some(person) {
+    <RenameDialog id={person.id} name={person.name} on.close={@renaming_id = none}/>
+  }
   if @is_inviting {
     <InviteDialog is_admin={@me.is_admin} on.close={@is_inviting = false}/>
   }
@@ -50,58 +55,26 @@ view RoleCell(person: Person) {
   </span>
 }
 
-view PersonMenu(person: Person, is_admin: Bool) {
+view PersonMenu(person: Person, is_admin: Bool, on.rename) {
   <Menu class="ghost icon small" aria-label="Change {person.email}">
     view label() { <Icon name={icons.ellipsis}/> }
-    for role in Role.all.filter(it => is_admin and it != person.role) key role {
-      <MenuItem on.click={await Server.people.set_role(person.id, role)}>
-        "Make {role.name}"
-      </MenuItem>
+    if is_admin {
+      <MenuItem on.click={on.rename()}>"Change the name"</MenuItem>
     }
-    <MenuItem on.click={await Server.people.set_disabled(person.id, not person.is_disabled)}>
-      if person.is_disabled { "Enable" } else { "Disable" }
-    </MenuItem>
-    if person.is_invited {
-      <MenuItem on.click={await Server.people.withdraw(person.id)}>
-        "Withdraw the invitation"
-      </MenuItem>
-    }
+    if person.may_change { <AccountItems person={person} is_admin={is_admin}/> }
   </Menu>
 }
 
-view InviteDialog(is_admin: Bool, on.close) {
-  <Dialog aria-label="Invitation" on.close={on.close()}>
-    <form
-      on.submit={
-        await Server.people.invite(form)
-        toasts.show("The invitation is on its way.", kind: :success)
-        await on.close()
-      }
-    >
-      <h2>"Invite someone"</h2>
-      <Field
-        label="Their name"
-        hint="If two people share a name, add a collar number."
-        name="name"
-        required
-        autocomplete="off"
-      />
-      <Field label="Their email" name="email" type="email" required autocomplete="off"/>
-      <label>
-        "Their role"
-        <select name="role">
-          for role in Role.all.filter(it => is_admin or it is :officer) key role {
-            <option value={role}>{role_title(role)}</option>
-          }
-        </select>
-      </label>
-      if is_admin {
-        <p class="muted">"An admin can demote or disable any other admin, including you."</p>
-      }
-      <footer>
-        <button type="button" on.click={on.close()}>"Cancel"</button>
-        <button class="primary">"Send the invitation"</button>
-      </footer>
-    </form>
-  </Dialog>
+view AccountItems(person: Person, is_admin: Bool) {
+  for role in Role.all.filter(it => is_admin and it != person.role) key role {
+    <MenuItem on.click={await Server.people.set_role(person.id, role)}>"Make {role.name}"</MenuItem>
+  }
+  <MenuItem on.click={await Server.people.set_disabled(person.id, not person.is_disabled)}>
+    if person.is_disabled { "Enable" } else { "Disable" }
+  </MenuItem>
+  if person.is_invited {
+    <MenuItem on.click={await Server.people.withdraw(person.id)}>
+      "Withdraw the invitation"
+    </MenuItem>
+  }
 }
