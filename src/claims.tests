@@ -131,3 +131,23 @@ test "another officer can't open the claim" {
     expect tab.is_visible("There's no such claim.")
   })
 }
+
+test "a correction can't move a report onto or off a replacement day" {
+  play(() => {
+    Force { pat, ann, .. } = set_up()
+    id = owed(ann, pat, february(20))
+    assign(pat, id, march(10))
+    tab = ann.open_tab("/claims/{report(ann, march(6), march(1))}")
+    tab.click("Correct the report")
+    tab.type("Rest day that was canceled", "2027-03-10")
+    expect not tab.has_text(css("dialog"), "the report goes on that claim")
+    tab.click("Send to the planners")
+    expect tab.is_visible("Wed 10 Mar 2027 is already the replacement for Sat 20 Feb 2027.")
+
+    tab.visit("/claims/{report(ann, march(10), march(1))}")
+    tab.click("Correct the report")
+    expect tab.count(css("input[name=day][readonly]")) == 1
+    expect ann.send(Server.reporting.correct(seen(ann, id), march(11), march(1), "")) fails e
+      and e.message == "That isn't this claim's replacement day."
+  })
+}

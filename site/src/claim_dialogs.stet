@@ -41,11 +41,7 @@ pub view CorrectDialog(shown: Claim, link: Link, on.close) {
       }
     >
       <h2>"Correct your report"</h2>
-      <ReportFields
-        first_day={link.day}
-        first_announced_on={link.announced_on}
-        first_reason={link.reason}
-      />
+      <ReportFields first_day={link.day} earlier={link} is_day_fixed={shown.is_owed}/>
       <footer>
         <button type="button" on.click={on.close()}>"Back"</button>
         <button class="primary">"Send to the planners"</button>

@@ -4,6 +4,7 @@ import time { Date }
 import widgets/toasts
 import ../../share/days
 import ../../share/scale
+import ../../src/claims { Link }
 import ../../src/compensation
 import ../../src/officers
 import ../../src/reporting
@@ -36,12 +37,20 @@ view ReportScreen(day: Date? = none) at "/report" in Shell {
   </form>
 }
 
-pub view ReportFields(first_day: Date?, first_announced_on: Date? = none, first_reason: Str = "") {
+// With `earlier`, the fields start from a report that's being corrected.
+pub view ReportFields(first_day: Date?, earlier: Link? = none, is_day_fixed: Bool = false) {
   var day = first_day
-  var announced_on = first_announced_on
+  var announced_on = earlier?.announced_on
 
-  <Field label="Rest day that was canceled" name="day" type="date" value={edit @day} required/>
-  if @day is some(day) { <ReplacementHint day={day}/> }
+  <Field
+    label="Rest day that was canceled"
+    name="day"
+    type="date"
+    value={edit @day}
+    readonly={is_day_fixed}
+    required
+  />
+  if earlier is none and @day is some(day) { <ReplacementHint day={day}/> }
   <Field
     label="Announced on"
     hint="The day that you were told you'd be working."
@@ -54,7 +63,7 @@ pub view ReportFields(first_day: Date?, first_announced_on: Date? = none, first_
     label="What it was canceled for"
     hint="This is optional. An operation or a court date helps the planner to check it."
     name="reason"
-    value={first_reason}
+    value={earlier?.reason else ""}
     autocomplete="off"
   />
   if @day is some(day) and @announced_on is some(announced_on) and announced_on <= day {
