@@ -1,6 +1,6 @@
 import test_tabs { css }
 import time { Date }
-import server/scenarios
+import server/scenarios { move_clock }
 import ./dates { february, march }
 import ./force { assign, cancel, Force, look, owed, report, seen, set_up }
 import ./main { play }
@@ -33,6 +33,16 @@ test "the calendar has each replacement on its day, and none that's been cancele
     tab.click("Ann")
     expect tab.address() == "/claims/{canceled}"
     expect ann.send(Server.calendar.month(none)) fails e and e.kind is :forbidden
+  })
+}
+
+test "the calendar marks a day that has passed unconfirmed" {
+  play(() => {
+    Force { pat, ann, bo, .. } = set_up()
+    assign(pat, owed(ann, pat, february(1)), march(1))
+    assign(pat, owed(bo, pat, february(1)), march(2))
+    move_clock(24h)
+    expect pat.open_tab("/calendar").texts(css(".month .passed")) == ["Ann"]
   })
 }
 

@@ -29,6 +29,7 @@ test "a day is followed through a return and two cancellations, until it's taken
 
     expect sees(phone, "Returned to the officer")
     expect phone.texts(css(".alert")) == ["The order went out on the 12th."]
+    expect ann.open_tab("/").texts(css("q")) == ["The order went out on the 12th."]
     phone.click("Correct the report")
     phone.type("Announced on", "2027-02-12")
     phone.click("Send to the planners")

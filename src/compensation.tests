@@ -1,7 +1,7 @@
 import test_tabs { css }
 import server/scenarios { TestClient }
 import ./account { signed_in }
-import ./dates { march }
+import ./dates { february, march }
 import ./main { play }
 import ./people { invited }
 
@@ -23,6 +23,16 @@ test "a new scale keeps those before it, and replaces those from its date on" wi
     scales = admin.send(Server.compensation.current()).scales
     expect scales.map(it => (it.starts_on.day, scale.figure(it.hours_for(6))))
       == [(1, "6"), (10, "9")]
+  })
+}
+
+test "the form's date is one that leaves the past, and any planned change, alone" with scenarios {
+  play(() => {
+    admin = signed_in("admin")
+    publish_scale(admin, february(1), [(0, 6)])
+    expect admin.send(Server.compensation.proposal()).starts_on == march(1)
+    publish_scale(admin, march(20), [(0, 7)])
+    expect admin.send(Server.compensation.proposal()).starts_on == march(20)
   })
 }
 

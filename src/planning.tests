@@ -1,5 +1,6 @@
 // Who may take which step, tried by calling the server directly.
 import calls { ExportCall }
+import time
 import server/scenarios { anonymous, kill, start }
 import ../share/actions { Action }
 import ./account { signed_in }
@@ -109,5 +110,14 @@ test "nothing is accepted until the force has a scale" {
     id = report(invited("ann").0, march(6), march(1))
     expect accept(signed_in("admin"), id) fails e
       and e.message == "An admin has to set the force's compensation first."
+  })
+}
+
+test "a replacement isn't put off for years by a slip" {
+  play(() => {
+    Force { pat, ann, .. } = set_up()
+    id = owed(ann, pat, february(20))
+    expect assign(pat, id, time.Date.of(2072, 3, 10) else never) fails e
+      and e.message.contains("over two years away")
   })
 }

@@ -1,5 +1,6 @@
 import test_tabs { BrowserTab, css }
 import server/scenarios { anonymous, wait }
+import ./compensation { publish_scale }
 import ./dates { february, march }
 import ./force { assign, Force, look, owed, set_up }
 import ./main { play }
@@ -24,6 +25,16 @@ test "an officer reports a canceled day, and only they have it" {
     expect bo.send(Server.officers.mine()).claims.is_empty()
     expect anonymous().send(Server.reporting.report(march(6), february(26), "")) fails e
       and e.kind is :signed_out
+  })
+}
+
+test "the estimate goes by the scale on the day of the announcement" {
+  play(() => {
+    Force { admin, ann, .. } = set_up()
+    publish_scale(admin, march(5), [(0, 50)])
+    tab = ann.open_tab("/")
+    fill_in(tab, "2027-03-06", "2027-03-01")
+    expect tab.is_visible("That's 5 days' notice, which earns 4.5 hours.")
   })
 }
 

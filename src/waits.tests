@@ -42,6 +42,15 @@ test "a wait runs from the oldest day that's still owed, and equal waits share a
   })
 }
 
+test "a replacement that's reported as canceled is still owed, and counts as having none" {
+  play(() => {
+    Force { pat, ann, .. } = set_up()
+    assign(pat, owed(ann, pat, february(19)), march(9))
+    _ = report(ann, march(9), march(1))
+    expect pat.open_tab("/waits").texts(css(".stats dd")) == ["1", "1", "1", "10 days"]
+  })
+}
+
 test "the list starts empty, and is only for planners" {
   play(() => {
     Force { pat, ann, .. } = set_up()
