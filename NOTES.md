@@ -4,15 +4,17 @@
 The brief doesn't settle these. Each says what the app does for now.
 
 - **Is notice counted in days or in hours?** In whole calendar days, from the day of the announcement to the rest day. A force that pays by the hour of notice would need times on both.
-- **Which compensation applies when the force changes it?** The scale that applied on the day the cancellation was announced, so a slow decision never changes what someone earns.
+- **Which compensation applies when the force changes it?** The scale that applied on the day the cancellation was announced, however long the decision takes. An admin can backdate a scale, which affects only reports that haven't been accepted.
 - **Can a canceled date come back as a replacement?** No. The officer was told to work it, and it would be unclear which claim a second cancellation belonged to.
 - **Can an accepted cancellation be undone?** No, since its hours may have been paid. A mistake has to be settled outside the app.
+- **What happens to days that are still owed when an officer leaves?** They stay on the desk and in the waits, since the app can't pay a day off.
+- **Does the app know the roster?** No. It's up to the planner to check that a claimed day was a rest day, and that a replacement would have been a working day.
 
 ## Rules that must always hold
 **Who may see and do what**
 - An *officer* sees their own claims and nobody else's. They report canceled days, correct or withdraw a report that hasn't been accepted, hand back a replacement day, and say whether they took one.
 - A *planner* is an officer who also sees everyone's claims. They accept or return reports, assign and cancel replacement days, say whether one was taken, and invite officers.
-- An *admin* is a planner who also sets the compensation and gives out roles.
+- An *admin* is a planner who also sets the compensation, gives out roles and corrects names.
 - Nobody accepts, returns, assigns or cancels on their own claim, and nobody makes a claim in someone else's name.
 - Nobody joins without an invitation, and someone who isn't signed in sees nothing.
 
@@ -37,3 +39,5 @@ The brief doesn't settle these. Each says what the app does for now.
 - A replacement stays owed after its date until the officer or a planner confirms that it was taken. Either can undo that.
 - A returned report stays open until its officer corrects or withdraws it, or a planner accepts it after all. Withdrawing a report about a replacement leaves that day booked.
 - A day counts as owed, and its wait counts, only once it's accepted. The wait is 0 days until the original day has passed. Only planners see who has waited longest.
+- Withdrawing a claim, or handing back a replacement, frees its date.
+- For payroll, hours belong to the month in which they were accepted.
