@@ -15,7 +15,7 @@ NOTES.md has the rules and the open questions. In the code a claim is a *debt*, 
 
 ## What's proved
 These hold for every change that the server can make. They're also checked as each one is saved.
-- An accepted day stays owed until its booked replacement is marked as taken. A claim is never deleted or moved to another officer.
+- An accepted day stays owed until its booked replacement is marked as taken. A replacement is only given to a day that has none. A claim is never deleted or moved to another officer.
 - A claim never gets a date that the same officer has in another claim. So two debts can't share a replacement, and a canceled replacement can't start a second debt.
 - Each cancellation earns hours once, by its own notice, on the scale for the day it was announced. Hours that have been earned never change. That the scales are kept in order of date is only tested.
 - Nobody accepts, returns, assigns or cancels on their own claim, and only a planner or an admin changes someone else's. Only an admin changes the compensation.

@@ -25,6 +25,16 @@ pub fn keeps_chain(was: Debt, now: Debt) -> Bool {
     and now.stage is :unassigned
 }
 
+// A replacement is never swapped for another in place, which would skip its compensation. A
+// withdrawn claim has given up its date, so it's never brought back either.
+pub fn moves_in_order(was: Debt, now: Debt) -> Bool {
+  if was.stage is :withdrawn(_) { return false }
+  day = now.stage.day() else return true
+  was.cancellations.is_empty()
+    or was.stage.day() == day
+    or (was.stage is :unassigned and now.stage is :booked(_))
+}
+
 pub fn pays_by_notice(was: Debt, now: Debt, scales: [Scale]) -> Bool {
   added = now.cancellations.get(was.cancellations.size) else return true
   (day, announced_on) = (added.report.day, added.report.announced_on)

@@ -23,6 +23,7 @@ pub spec fn is_fair_step(before: Debts, after: Debts, id: Str, scales: [Scale], 
     and row.read(read_as(row.owner)) is some(now)
     and debt_rules.stays_owed(was, now)
     and debt_rules.keeps_chain(was, now)
+    and debt_rules.moves_in_order(was, now)
     and debt_rules.pays_by_notice(was, now, scales)
     and debt_rules.adds_to_history(was, now, tx.user_id)
     and (if row.owner == tx.user_id { not debt_rules.is_decision(was, now) } else { tx.role > 0 })

@@ -111,6 +111,11 @@ pub State is saved_state.Stored {
     kept_chain = tx.keeps_rule("a cancellation earns once, and keeps what it earned", keeps_chain)
     proved require kept_chain
 
+    in_order =
+      all_edits(before.debts, debts, read_as, (_, was, now) => debt_rules.moves_in_order(was, now))
+    kept_order = tx.keeps_rule("a replacement is only given to a day that has none", in_order)
+    proved require kept_order
+
     pays = all_edits(
       before.debts,
       debts,

@@ -89,6 +89,12 @@ test "a cancellation earns once, by its own notice, and keeps what it earned" {
     .contains("earns once")
 }
 
+test "a replacement is only given to a day that has none" {
+  moved = each(Stage.booked(march(11)), :reported(report_of(11, 2)))
+  expect broken_by_step("pat", :planner, moved, [first_link()]).contains("a day that has none")
+  expect not debt_rules.moves_in_order(debt_after([(1, :withdraw)]), new_debt())
+}
+
 test "a claim never gets a date that the officer has for another" {
   for_day = Debt(report_of(each(3, 10), 1), "ann", march(1))
   expect broken_rule("ann", :officer, db => db.debts.put("2", Private("ann", for_day)))
@@ -101,7 +107,10 @@ test "nobody decides their own claim, and only a planner touches another's" {
   expect broken_by_step("bo", :officer, :unassigned, [first_link()]).contains("only a planner")
   expect broken_by_step("ann", :admin, :unassigned, [first_link(), link(10, 2, 4)])
     .contains("their own")
-  expect broken_by_step("ann", :admin, :booked(march(11)), [first_link()]).contains("their own")
+  expect broken_by_step("ann", :admin, :returned(report_of(10, 2)), [first_link()])
+    .contains("their own")
+  (unassigned, booked) = (debt_after([(1, :accept)]), booked_debt())
+  expect debt_rules.is_decision(unassigned, booked)
 }
 
 test "each step is added to the history, under its author" {

@@ -67,6 +67,7 @@ pub fn after(debt: Debt, entry: Entry, scales: [Scale]) -> Debt {
   // These are what `State.rules` asks of every step.
   claim if succeeds { debt_rules.stays_owed(debt, result) }
   claim if succeeds { debt_rules.keeps_chain(debt, result) }
+  claim if succeeds { debt_rules.moves_in_order(debt, result) }
   claim if succeeds { debt_rules.pays_by_notice(debt, result, scales) }
   claim if succeeds { debt_rules.adds_to_history(debt, result, entry.by) }
   claim if succeeds and debt_rules.is_decision(debt, result) {
