@@ -1,14 +1,7 @@
 # Notes
 
 ## Open questions
-The brief doesn't settle these. Each says what the app does for now.
-
-- **Is notice counted in days or in hours?** In whole calendar days, from the day of the announcement to the rest day. A force that pays by the hour of notice would need times on both.
-- **Which compensation applies when the force changes it?** The scale that applied on the day the cancellation was announced, however long the decision takes. An admin can backdate a scale, which affects only reports that haven't been accepted.
-- **Can a canceled date come back as a replacement?** No. The officer was told to work it, and it would be unclear which claim a second cancellation belonged to.
-- **Can an accepted cancellation be undone?** No, since its hours may have been paid. A mistake has to be settled outside the app.
-- **What happens to days that are still owed when an officer leaves?** They stay on the desk and in the waits, since the app can't pay a day off.
-- **Does the app know the roster?** No. It's up to the planner to check that a claimed day was a rest day, and that a replacement would have been a working day.
+There are none.
 
 ## Rules that must always hold
 **Who may see and do what**
@@ -21,14 +14,19 @@ The brief doesn't settle these. Each says what the app does for now.
 **Days**
 - One lost rest day is exactly one day owed, from when it's accepted until it's taken, however often it moves.
 - An officer's date belongs to one claim. So two debts never get the same replacement date, no day is claimed twice, and a canceled replacement never becomes a second debt.
+- A canceled date never comes back as a replacement.
 - A day isn't taken before it has come.
 - A claim is never deleted, and its history is never rewritten.
 
 **Hours**
 - Each accepted cancellation earns hours once, by its own notice, on the force's scale.
 - Hours that have been earned never change.
+- An accepted cancellation is never undone. A mistake has to be settled outside the app.
 
 ## Other rules
+- Notice is counted in whole calendar days, from the day of the announcement to the rest day.
+- A cancellation earns on the scale for the day it was announced, however long the decision takes. An admin can backdate a scale, which affects only reports that haven't been accepted.
+- The app doesn't know the roster. The planner checks that a claimed day was a rest day, and that a replacement would have been a working day.
 - A cancellation can't have been announced in the future, or after the day that it canceled.
 - Nothing can be accepted until an admin has published a scale. The first scale also covers the time before its date.
 - A new scale replaces any that starts on or after its date. A scale has up to 12 bands, of up to 100 hours each.
@@ -40,4 +38,5 @@ The brief doesn't settle these. Each says what the app does for now.
 - A returned report stays open until its officer corrects or withdraws it, or a planner accepts it after all. Withdrawing a report about a replacement leaves that day booked.
 - A day counts as owed, and its wait counts, only once it's accepted. The wait is 0 days until the original day has passed. Only planners see who has waited longest.
 - Withdrawing a claim, or handing back a replacement, frees its date.
+- When an officer leaves, the days that they're still owed stay on the desk and among the longest waits.
 - For payroll, hours belong to the month in which they were accepted.

@@ -11,7 +11,7 @@ Police officers claim for canceled rest days, and this web app follows each day 
 
 Open http://127.0.0.1:8081, sign in, set the compensation and invite people. On your own machine, the invitations are printed instead of mailed. `stet test` runs the tests, which need Node 22.15 or later and Chromium, and `stet prove` checks the proofs.
 
-NOTES.md has the rules and the open questions. In the code a claim is a *debt*, so start at src/debt.stet and src/steps.stet. src/state.stet has the rules for every change, src/access.stet says who may see and do what, and site/ is the page.
+NOTES.md has the rules. In the code a claim is a *debt*, so start at src/debt.stet and src/steps.stet. src/state.stet has the rules for every change, src/access.stet says who may see and do what, and site/ is the page.
 
 ## What's proved
 These hold for every change that the server can make. They're also checked as each one is saved.
