@@ -1,9 +1,10 @@
 import test_tabs { css }
-import server/scenarios
+import server/scenarios { TestClient, move_clock }
 import ./dates { february, march }
 import ./desk { table_rows }
-import ./force { accept, assign, cancel, Force, owed, report, seen, set_up }
+import ./force { accept, assign, cancel, Force, look, owed, report, seen, set_up }
 import ./main { play }
+import ./planning
 import ./reporting
 
 with scenarios, test_tabs
@@ -56,5 +57,80 @@ test "the list starts empty, and is only for planners" {
     Force { pat, ann, .. } = set_up()
     expect pat.open_tab("/waits").is_visible("Nobody is owed a day.")
     expect ann.send(Server.waits.longest()) fails e and e.kind is :forbidden
+  })
+}
+
+fn wait_on_claim(officer: TestClient, id: Str) -> Text {
+  officer.open_tab("/claims/{id}").texts(css(".stats dd"))[3]
+}
+
+// Returns each row of one of the desk's trays, as its officer and its wait.
+fn waits_on_desk(planner: TestClient, tray: Str) -> List<Text> {
+  tab = planner.open_tab("/desk?tray={tray}")
+  tab.texts(css("tbody td"))
+    .chunks(tab.count(css("thead th")))
+    .map(cells => "{cells[0]}: {cells[cells.size - 1]}")
+}
+
+// These two are for when Ann's is the only open claim.
+fn expect_no_wait(force: Force, id: Str, tray: Str) {
+  expect wait_on_claim(force.ann, id) == "0"
+  expect waits_on_desk(force.pat, tray) == ["Ann: 0 days"]
+  expect force.ann.open_tab("/").texts(css(".stats dd"))[2] == "None"
+  expect force.pat.open_tab("/waits").is_visible("Nobody is owed a day.")
+}
+
+fn expect_wait(force: Force, id: Str, tray: Str, days: Int) {
+  expect wait_on_claim(force.ann, id) == "{days}"
+  expect waits_on_desk(force.pat, tray) == ["Ann: {days} days"]
+  own_days = force.ann.open_tab("/")
+  expect own_days.texts(css(".stats dd"))[2] == "{days} days"
+  expect own_days.is_visible("Waiting {days} days · 8 hours earned")
+  expect force.pat.open_tab("/waits").texts(css(".wait strong")) == ["{days} days"]
+}
+
+test "a wait counts only once the day is accepted, and is the same on every screen" {
+  set_time_limit(2m)
+  play(() => {
+    force = set_up()
+    Force { pat, ann, bo, .. } = force
+
+    // It's Monday 1 March.
+    id = report(ann, february(6), february(5))
+    expect_no_wait(force, id, "decide")
+    pat.send(Server.planning.send_back(seen(pat, id), "Wasn't it the Sunday?"))
+    expect_no_wait(force, id, "returned")
+    ann.send(Server.reporting.correct(seen(ann, id), february(7), february(5), ""))
+    expect_no_wait(force, id, "decide")
+
+    withdrawn = report(bo, february(13), february(13))
+    expect waits_on_desk(pat, "decide") == ["Ann: 0 days", "Bo: 0 days"]
+    bo.send(Server.reporting.withdraw(seen(bo, withdrawn)))
+    expect look(bo, withdrawn).days_waited == 0
+
+    // On the 4th, the wait runs from 7 February and not from the acceptance.
+    move_clock(72h)
+    accept(pat, id)
+    expect_wait(force, id, "assign", days: 25)
+    assign(pat, id, march(10))
+
+    // On the 8th, a report about the replacement neither stops it nor restarts it.
+    move_clock(96h)
+    expect report(ann, march(10), march(8)) == id
+    expect_wait(force, id, "decide", days: 29)
+    pat.send(Server.planning.send_back(seen(pat, id), "It's still on the roster."))
+    expect_wait(force, id, "returned", days: 29)
+    ann.send(Server.reporting.withdraw(seen(ann, id)))
+    expect_wait(force, id, "booked", days: 29)
+
+    // On the 12th, it ends with the day that was taken.
+    move_clock(96h)
+    ann.send(Server.reporting.confirm_taken(seen(ann, id)))
+    for _ in 0..3 {
+      expect wait_on_claim(ann, id) == "31"
+      expect ann.open_tab("/").is_visible("Waited 31 days · 8 hours earned")
+      expect look(bo, withdrawn).days_waited == 0
+      move_clock(48h)
+    }
   })
 }
