@@ -20,6 +20,7 @@ data Lost {
   last: Int?,                 // This is the day that's reported, booked or taken.
   announced_on: Int? = none,  // This is set while a report is open.
   assigned_on: Int = 0,
+  is_returned: Bool = false,
   is_taken: Bool = false,
   hours: Int = 0,
 }
@@ -33,10 +34,32 @@ fn Lost.cancel(edit self, announced_on: Int) {
   notice = day - announced_on
   @hours += if notice < 5 { 8 } else if notice < 15 { 4 } else { 0 }
   @canceled.push(day)
-  (@last, @announced_on) = (none, none)
+  (@last, @announced_on, @is_returned) = (none, none, false)
 }
 
-type Move = report | accept | withdraw | assign | cancel | hand_back | confirm_taken | reopen
+// Counts the nights since the original day on which the day still hadn't been taken.
+fn Lost.wait(self, today: Int) -> Int {
+  original = @canceled.first() else return 0
+  var nights = 0
+  for day in original..today {
+    if @is_taken and @last is some(taken) and day >= taken { break }
+    nights += 1
+  }
+
+  nights
+}
+
+type Move =
+  | report
+  | correct
+  | accept
+  | send_back
+  | withdraw
+  | assign
+  | cancel
+  | hand_back
+  | confirm_taken
+  | reopen
 
 // `at` is the position of the claim, for every move but a report.
 data Request { move: Move, officer: Text, at: Int, day: Int, announced_on: Int, today: Int }
@@ -52,8 +75,19 @@ fn in_model(edit model: List<Lost>, request: Request) -> Bool {
   last = lost.last else 0
   match move {
     :accept if lost.announced_on is some(announced) => lost.cancel(announced)
+    :send_back if lost.announced_on is not none and not lost.is_returned => lost.is_returned = true
+    :correct if lost.announced_on is not none and announced_on <= min(day, today) => {
+      is_allowed = if lost.canceled.is_empty() {
+        day == last or holder is none
+      } else {
+        day == last and announced_on >= lost.assigned_on
+      }
+
+      if not is_allowed { return false }
+      (lost.last, lost.announced_on, lost.is_returned) = (day, announced_on, false)
+    }
     :withdraw if lost.announced_on is not none => {
-      lost.announced_on = none
+      (lost.announced_on, lost.is_returned) = (none, false)
       if lost.canceled.is_empty() { lost.last = none }
     }
     :assign
@@ -94,7 +128,7 @@ fn shown(db: State, id: Str, today: Int) -> claims.Claim {
 fn in_store(edit db: State, request: Request, id: Str, serial: Int) -> Text {
   (utc, day) = (Zone.new_utc(), march(request.day))
   now = march(request.today).start_of_day() + 1s * serial
-  is_planners = request.move is :accept | :assign | :cancel
+  is_planners = request.move is :accept | :send_back | :assign | :cancel
   var tx = if is_planners {
     saved_state.fake_tx("pat", now, 1)
   } else {
@@ -108,6 +142,8 @@ fn in_store(edit db: State, request: Request, id: Str, serial: Int) -> Text {
   seen = Seen.of(shown(db, id, request.today).version)
   match request.move {
     :accept => planning.accept(edit db, edit tx, utc, seen)
+    :send_back => planning.send_back(edit db, edit tx, utc, seen, "Why?")
+    :correct => reporting.correct(edit db, edit tx, utc, seen, day, march(request.announced_on), "")
     :assign => planning.assign(edit db, edit tx, utc, seen, day)
     :cancel => planning.cancel(edit db, edit tx, utc, seen, "")
     :withdraw => reporting.withdraw(edit db, edit tx, utc, seen)
@@ -139,6 +175,12 @@ test "the ledger agrees with a plain model" (seed: u8) {
     }
 
     expect db.debts.size() == model.size
+
+    // A wait also moves with the date, so this looks at claims that the request didn't touch.
+    for other in model {
+      expect shown(db, other.id, today).days_waited == other.wait(today)
+    }
+
     lost = model.first_where(it => it.id == id) else continue
     real = shown(db, id, today)
     expect real.is_owed == (not lost.canceled.is_empty() and not lost.is_taken)

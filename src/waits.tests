@@ -1,9 +1,13 @@
+import random
 import test_tabs { css }
+import time { Date }
 import server/scenarios { TestClient, move_clock }
+import ../share/actions { Action }
 import ./dates { february, march }
 import ./desk { table_rows }
 import ./force { accept, assign, cancel, Force, look, owed, report, seen, set_up }
 import ./main { play }
+import ./officers
 import ./planning
 import ./reporting
 
@@ -60,33 +64,39 @@ test "the list starts empty, and is only for planners" {
   })
 }
 
+// Closes its tab again, since a test can only have 32 open.
+fn texts_at(person: TestClient, address: Str, selector: Str) -> List<Text> {
+  tab = person.open_tab(address)
+  texts = tab.texts(css(selector))
+  tab.close()
+  texts
+}
+
 fn wait_on_claim(officer: TestClient, id: Str) -> Text {
-  officer.open_tab("/claims/{id}").texts(css(".stats dd"))[3]
+  texts_at(officer, "/claims/{id}", ".stats dd")[3]
 }
 
 // Returns each row of one of the desk's trays, as its officer and its wait.
 fn waits_on_desk(planner: TestClient, tray: Str) -> List<Text> {
-  tab = planner.open_tab("/desk?tray={tray}")
-  tab.texts(css("tbody td"))
-    .chunks(tab.count(css("thead th")))
-    .map(cells => "{cells[0]}: {cells[cells.size - 1]}")
+  texts_at(planner, "/desk?tray={tray}", "tbody td:first-child, tbody td:last-child")
+    .chunks(2)
+    .map(cells => cells.join(": "))
 }
 
 // These two are for when Ann's is the only open claim.
 fn expect_no_wait(force: Force, id: Str, tray: Str) {
   expect wait_on_claim(force.ann, id) == "0"
   expect waits_on_desk(force.pat, tray) == ["Ann: 0 days"]
-  expect force.ann.open_tab("/").texts(css(".stats dd"))[2] == "None"
-  expect force.pat.open_tab("/waits").is_visible("Nobody is owed a day.")
+  expect texts_at(force.ann, "/", ".stats dd")[2] == "None"
+  expect texts_at(force.pat, "/waits", ".stats dd") == ["0", "0", "0", "0 days"]
 }
 
 fn expect_wait(force: Force, id: Str, tray: Str, days: Int) {
   expect wait_on_claim(force.ann, id) == "{days}"
   expect waits_on_desk(force.pat, tray) == ["Ann: {days} days"]
-  own_days = force.ann.open_tab("/")
-  expect own_days.texts(css(".stats dd"))[2] == "{days} days"
-  expect own_days.is_visible("Waiting {days} days · 8 hours earned")
-  expect force.pat.open_tab("/waits").texts(css(".wait strong")) == ["{days} days"]
+  expect texts_at(force.ann, "/", ".stats dd")[2] == "{days} days"
+  expect texts_at(force.ann, "/", ".summary p") == ["Waiting {days} days · 8 hours earned"]
+  expect texts_at(force.pat, "/waits", ".wait strong") == ["{days} days"]
 }
 
 test "a wait counts only once the day is accepted, and is the same on every screen" {
@@ -128,9 +138,63 @@ test "a wait counts only once the day is accepted, and is the same on every scre
     ann.send(Server.reporting.confirm_taken(seen(ann, id)))
     for _ in 0..3 {
       expect wait_on_claim(ann, id) == "31"
-      expect ann.open_tab("/").is_visible("Waited 31 days · 8 hours earned")
+      expect texts_at(ann, "/", ".summary p") == ["Waited 31 days · 8 hours earned"]
       expect look(bo, withdrawn).days_waited == 0
       move_clock(48h)
+    }
+  })
+}
+
+// Does something that the claim's screen offers. `free_day` is ahead, and in no claim yet.
+fn act(force: Force, shown: Claim, action: Action, today: Date, free_day: Date) {
+  Force { pat, ann, .. } = force
+  version = seen(ann, shown.id)
+  day = shown.reported?.day else shown.replacement else free_day
+  match action {
+    :report => _ = report(ann, day, min(day, today))
+    :correct => ann.send(Server.reporting.correct(version, day, min(day, today), ""))
+    :withdraw => ann.send(Server.reporting.withdraw(version))
+    :hand_back => ann.send(Server.reporting.hand_back(version))
+    :confirm_taken => ann.send(Server.reporting.confirm_taken(version))
+    :reopen => ann.send(Server.reporting.reopen(version))
+    :accept => accept(pat, shown.id)
+    :send_back => pat.send(Server.planning.send_back(version, "Why?"))
+    :assign => assign(pat, shown.id, free_day)
+    :cancel => cancel(pat, shown.id)
+  }
+}
+
+fn expect_one_wait(force: Force, id: Str) {
+  Force { pat, ann, .. } = force
+  shown = look(ann, id)
+  (wait, is_open) = (shown.days_waited, shown.status is not :taken | :withdrawn)
+  expect look(pat, id).days_waited == wait
+  expect pat.send(Server.desk.rows()).map(it => it.days_waited) == [wait].filter(_ => is_open)
+
+  // These two leave out a day that isn't owed, which for an open claim says that it has no wait.
+  statement = ann.send(Server.officers.mine())
+  ranked = pat.send(Server.waits.longest()).first()?.days_waited
+  expect statement.claims.map(it => it.days_waited) == [wait]
+  expect statement.totals.longest_wait == ranked
+  expect (ranked else 0) == if is_open { wait } else { 0 }
+}
+
+test "wherever a claim has got to, every query gives it the same wait" (seed: u8) {
+  set_time_limit(2m)
+  play(() => {
+    var rng = random.new(seed)
+    force = set_up()
+    original = if rng.below(4) == 0 { march(2) } else { february(1 + rng.below(28)) }
+    id = report(force.ann, original, february(1))
+    for date in 1..=20 {
+      expect_one_wait(force, id)
+      shown = look(force.ann, id)
+      offered = shown.actions + look(force.pat, id).actions
+      if offered.is_empty() { break }
+      free_day = march(date + 1 + rng.below(2))
+      act(force, shown, offered[rng.below(offered.size)], march(date), free_day)
+      expect_one_wait(force, id)
+      move_clock(24h)
     }
   })
 }
