@@ -18,6 +18,11 @@ There are none.
 - A day isn't taken before it has come.
 - A claim is never deleted, and its history is never rewritten.
 
+**Waits**
+- A day that has never been accepted has no wait. Its claim has waited 0 days, whether it's awaiting a decision, returned or withdrawn.
+- An accepted day's wait runs from its original day until it's taken, and is never below 0. A report about its replacement doesn't stop or restart it, whatever becomes of the report.
+- Every screen that shows a claim's wait shows the same number.
+
 **Hours**
 - Each accepted cancellation earns hours once, by its own notice, on the force's scale.
 - Hours that have been earned never change.
@@ -36,7 +41,8 @@ There are none.
 - Handing a replacement back earns nothing, and is only possible before the day.
 - A replacement stays owed after its date until the officer or a planner confirms that it was taken. Either can undo that.
 - A returned report stays open until its officer corrects or withdraws it, or a planner accepts it after all. Withdrawing a report about a replacement leaves that day booked.
-- A day counts as owed, and its wait counts, only once it's accepted. The wait is 0 days until the original day has passed. Only planners see who has waited longest.
+- A wait goes on counting past a replacement's date until it's confirmed as taken, and then ends on that date.
+- The desk puts the oldest original day first, whatever its wait. Only planners see who has waited longest.
 - Withdrawing a claim, or handing back a replacement, frees its date.
 - When an officer leaves, the days that they're still owed stay on the desk and among the longest waits.
 - For payroll, hours belong to the month in which they were accepted.

@@ -23,10 +23,11 @@ These hold for every change that the server can make. They're also checked as ea
 
 These are proved of one function each. That the server gives it the right date and the right person is only tested.
 - The function that takes a step never marks a day as taken before it has come. It always accepts a waiting report once there's a scale, and assigns any day from today on to a debt that needs one.
+- The function that prepares a claim for the screens gives it a wait of 0 days if it has never been accepted. Otherwise the wait runs from the original day to today, or to the day that was taken, and is never below 0.
 - The only function through which a query can look inside a claim opens it just for its officer, a planner or an admin.
 
 ## What's only tested
-Everything on the screens, including the totals, the ranking and the payroll sheet. Also: which steps are left to a claim's own officer, the limits on dates, that a chain doesn't reuse one of its own canceled dates, and that an officer learns nothing about a colleague's claims from a count or a refusal. The tests include planners acting at once, stale screens, lost replies and crashes, and src/model.tests compares random months with a plain model.
+Everything on the screens, including the totals, the ranking, the payroll sheet, and that they all show the same wait for a claim. Also: which steps are left to a claim's own officer, the limits on dates, that a chain doesn't reuse one of its own canceled dates, and that an officer learns nothing about a colleague's claims from a count or a refusal. The tests include planners acting at once, stale screens, lost replies and crashes, and src/model.tests compares random months with a plain model.
 
 ## Stet's parts
 Every table is an extra/data_table, and the dialogs, tabs, menus, toasts and icons are Stet's too. The form for a scale doesn't use data_table's grid, which saves a cell at a time, since a scale is published whole. There's no part for a calendar or a chart, so the month grids, the chains and the bars are drawn here.

@@ -94,8 +94,10 @@ pub fn Debt.dates(self) -> List<Date> {
   dates
 }
 
-// The wait runs from the original day until the day is taken, however often it has moved.
+// A wait counts only once the day is accepted. It then runs from the original day until the day is
+// taken, however often it has moved.
 pub fn Debt.days_waited(self, today: Date) -> Int {
+  if not @is_accepted() { return 0 }
   until = if @stage is :taken(day) { day } else { today }
   max(0, time.days_between(@original_day(), until))
 }
