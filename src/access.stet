@@ -6,6 +6,7 @@ import server/backend { Staff, Tx, User }
 import server/private_rows { Private }
 import ../share/actions { Action }
 import ./debt { Debt }
+import ./ledger_specs { is_saved }
 import ./roles { Role }
 import ./state { State }
 
@@ -36,12 +37,20 @@ pub fn look_inside(viewer: Viewer, stored: Private<Debt>) -> read Debt? {
 pub data Found { id: Text, officer_id: Text, debt: Debt }
 
 fn find(db: State, viewer: Viewer, id: Str) -> Found? {
+  claim if result is some(found) {
+    found.id == id and is_saved(db.debts, id, found.officer_id, found.debt)
+  }
+
   stored = try db.debts.get(id)
   Found { id, officer_id: stored.owner, debt: try look_inside(viewer, stored) }
 }
 
 // Someone else's debt gets the same answer as one that doesn't exist.
 pub fn debt(db: State, viewer: Viewer, id: Str) -> Found {
+  claim if succeeds {
+    result.id == id and is_saved(db.debts, id, result.officer_id, result.debt)
+  }
+
   find(db, viewer, id) else fail calls.not_found("There's no such claim.")
 }
 

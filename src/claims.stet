@@ -109,5 +109,5 @@ pub fn decide(edit db: State, tx: Tx, zone: ServerZone, seen: Seen<Version>, ste
     version_of(db, found),
     message: "This claim has changed since you saw it. Look at it again before you go on.",
   )
-  ledger.take_step(edit db, tx, found.id, step, dates.today(zone, tx.now))
+  ledger.take_step(edit db, tx, zone, found.id, step)
 }

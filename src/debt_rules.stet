@@ -42,6 +42,18 @@ pub fn pays_by_notice(was: Debt, now: Debt, scales: [Scale]) -> Bool {
   added.hours == in_force.hours_for(day.day_number() - announced_on.day_number())
 }
 
+// A cancellation is saved as its officer reported it, or else is a planner's and is announced there
+// and then. Either way it's accepted on the day of the step, which picks its payroll month.
+pub fn dates_link_truly(was: Debt, now: Debt) -> Bool {
+  added = now.cancellations.get(was.cancellations.size) else return true
+  today = now.history.last()?.on else return false
+  added.accepted_on == today and match was.stage {
+    :reported(report) | :returned(report) => added.report == report
+    :booked(day) => added.report.day == day and added.report.announced_on == today
+    else => false
+  }
+}
+
 // Whether this accepts, returns, assigns or cancels.
 pub fn is_decision(was: Debt, now: Debt) -> Bool {
   now.cancellations.size != was.cancellations.size

@@ -1,33 +1,40 @@
 // Saves debts. Every mutation that changes one comes through here.
 import calls
 import time { Date }
-import server/backend { Tx }
+import server/backend { ServerZone, Tx }
 import server/private_rows { Private }
 import ../share/days
 import ./access { Found, Viewer }
+import ./dates
 import ./debt { Debt, Entry, Report, Step }
-import ./ledger_specs { is_fair_start, is_fair_step, shares_no_new_date }
+import ./ledger_specs {
+  is_fair_start, is_fair_step, is_recorded_today, is_saved, shares_no_new_date,
+}
 import ./state { State }
 import ./steps
 
 // Starts a debt for the transaction's user, and returns its id.
-pub fn open(edit db: State, edit tx: Tx, report: Report, today: Date) -> Text {
+pub fn open(edit db: State, edit tx: Tx, zone: ServerZone, report: Report) -> Text {
   claim if succeeds {
     db.debts.differs_only_at(old db.debts, result) and old db.debts.row(result) is none
   }
 
   claim if succeeds { is_fair_start(db.debts, result, tx.user_id) }
+  claim if succeeds {
+    is_recorded_today(db.debts, result, :report(report), zone, tx)
+  }
 
   check_is_free(db, access.author(tx), tx.user_id, report.day)
   id = tx.new_id()
-  db.debts.insert(id, Private(tx.user_id, Debt(report, tx.user_id, today)))
+  db.debts.insert(id, Private(tx.user_id, Debt(report, tx.user_id, dates.today(zone, tx.now))))
   id
 }
 
-pub fn take_step(edit db: State, tx: Tx, id: Str, step: Step, today: Date) {
+pub fn take_step(edit db: State, tx: Tx, zone: ServerZone, id: Str, step: Step) {
   claim if succeeds { db.debts.differs_only_at(old db.debts, id) }
   claim if succeeds { is_fair_step(old db.debts, db.debts, id, old db.scales, tx) }
   claim if succeeds { shares_no_new_date(old db.debts, db.debts, id) }
+  claim if succeeds { is_recorded_today(db.debts, id, step, zone, tx) }
 
   author = access.author(tx)
   Found { officer_id, debt, .. } = access.debt(db, author, id)
@@ -35,12 +42,19 @@ pub fn take_step(edit db: State, tx: Tx, id: Str, step: Step, today: Date) {
     fail calls.forbidden(why)
   }
 
-  next = steps.after(debt, Entry { on: today, by: author.id, step }, db.scales)
+  entry = Entry { on: dates.today(zone, tx.now), by: author.id, step }
+  next = steps.after(debt, entry, db.scales)
   if next.stage.day() is some(day) and debt.stage.day() != day {
     check_is_free(db, author, officer_id, day)
   }
 
-  db.debts.put(id, Private(officer_id, next))
+  save(edit db, id, officer_id, next)
+}
+
+fn save(edit db: State, id: Str, officer_id: Str, take debt: Debt) {
+  claim is_saved(db.debts, id, officer_id, old debt)
+
+  db.debts.put(id, Private(officer_id, debt))
 }
 
 // Finds the debt that has this date of the officer's anywhere in its chain.

@@ -1,10 +1,20 @@
 // What `State.rules` asks of the one debt that ledger.stet saves. Proving it there, once, spares
 // the prover from following each mutation all the way down. None of this is ever run.
+import zone { Zone }
 import server/backend { Tx }
 import server/private_rows { read_as }
 import ../share/scale { Scale }
+import ./debt { Debt, Step }
 import ./debt_rules
 import ./state { Debts }
+
+// Whether the row with this id is that officer's, and has exactly this in it.
+pub spec fn is_saved(debts: Debts, id: Str, officer_id: Str, debt: Debt) -> Bool {
+  debts.row(id) is some(row)
+    and row.owner == officer_id
+    and row.read(read_as(row.owner)) is some(saved)
+    and identical(saved, debt)
+}
 
 pub spec fn is_fair_start(debts: Debts, id: Str, user_id: Str) -> Bool {
   debts.row(id) is some(row)
@@ -25,6 +35,7 @@ pub spec fn is_fair_step(before: Debts, after: Debts, id: Str, scales: [Scale], 
     and debt_rules.keeps_chain(was, now)
     and debt_rules.moves_in_order(was, now)
     and debt_rules.pays_by_notice(was, now, scales)
+    and debt_rules.dates_link_truly(was, now)
     and debt_rules.adds_to_history(was, now, tx.user_id)
     and (if row.owner == tx.user_id { not debt_rules.is_decision(was, now) } else { tx.role > 0 })
 }
@@ -40,4 +51,13 @@ pub spec fn shares_no_new_date(before: Debts, after: Debts, id: Str) -> Bool {
   } else {
     true
   }
+}
+
+// Whether the debt's latest entry is this step, under the date that the force's calendar shows.
+pub spec fn is_recorded_today(debts: Debts, id: Str, step: Step, zone: Zone, tx: Tx) -> Bool {
+  debts.row(id) is some(row)
+    and row.read(read_as(row.owner)) is some(debt)
+    and debt.history.last() is some(entry)
+    and identical(entry.step, step)
+    and entry.on == zone.to_local(tx.now).date
 }

@@ -13,12 +13,17 @@ import server/http
 import server/private_rows
 import server/saved_state
 import ./access
+import ./ledger
 import ./people
 import ./routes
 import ./state { database }
 
 // Only these can look inside a saved claim. This doesn't cover a copy of what's in one.
 claim never uses private_rows.read_as except [access.look_inside, state.State.rules]
+
+// Only these can make a row to save, and each is proved to date it today. `State.rules` can't ask
+// that itself, since it doesn't know the force's time zone.
+claim never uses private_rows.Private.new except [ledger.open, ledger.take_step]
 
 fn main() {
   system.private_file_modes()  // so that this machine's other users can't read what it saves

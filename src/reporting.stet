@@ -19,15 +19,14 @@ export mutation report(
   announced_on: Date,
   reason: Note,
 ) -> Text {
-  today = dates.today(zone, tx.now)
-  report = dates.checked_report(day, announced_on, reason, today)
+  report = dates.checked_report(day, announced_on, reason, dates.today(zone, tx.now))
   holder = ledger.holder_of(db, access.author(tx), tx.user_id, day)
   if holder is some(found) and found.debt.stage == :booked(day) {
-    ledger.take_step(edit db, tx, found.id, :report(report), today)
+    ledger.take_step(edit db, tx, zone, found.id, :report(report))
     return found.id
   }
 
-  ledger.open(edit db, edit tx, report, today)
+  ledger.open(edit db, edit tx, zone, report)
 }
 
 export mutation correct(

@@ -125,6 +125,16 @@ pub State is saved_state.Stored {
     kept_pay = tx.keeps_rule("each cancellation earns by its own notice", pays)
     proved require kept_pay
 
+    is_dated = all_edits(
+      before.debts,
+      debts,
+      read_as,
+      (_, was, now) => debt_rules.dates_link_truly(was, now),
+    )
+    kept_link =
+      tx.keeps_rule("a cancellation is saved as announced, on the day it's accepted", is_dated)
+    proved require kept_link
+
     is_unshared = debts.all_changes(before.debts, (_, was, now) => {
       row = now else return true
       day = row.read(read_as(row.owner))?.stage.day() else return true

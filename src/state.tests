@@ -1,8 +1,9 @@
 // These tests break each rule in `State.rules` on purpose. The mutations never do, so nothing else
 // would notice if a rule were weakened or removed.
 import ../share/scale { Award, Band }
-import ./dates { march }
-import ./debt { Cancellation, Entry, Stage }
+import ./dates { february, march }
+import ./debt { Cancellation, Entry, Stage, Step }
+import ./steps
 import ./steps { debt_after, report_of, usual_scales }
 
 fn new_debt() -> Debt { Debt(report_of(6, 1), "ann", march(1)) }
@@ -12,8 +13,12 @@ fn booked_debt() -> Debt { debt_after([(1, :accept), (1, :assign(march(10)))]) }
 
 // Returns the rule that someone would break by this edit, or "" if it's allowed.
 fn broken_rule(user_id: Str, role: Role, make_edit: fn(edit State)) -> Text {
+  broken_from(booked_debt(), user_id, role, make_edit)
+}
+
+fn broken_from(anns: Debt, user_id: Str, role: Role, make_edit: fn(edit State)) -> Text {
   var before = State { scales: usual_scales() }
-  before.debts.insert("1", Private("ann", booked_debt()))
+  before.debts.insert("1", Private("ann", anns))
   var after = copy before, tx = saved_state.fake_tx(user_id, Moment.epoch(), role.rank())
   make_edit(edit after)
   saved_state.run_rules(before, after, edit tx)
@@ -40,8 +45,19 @@ fn broken_by_step(
   })))
 }
 
+// The same for a real step on Ann's debt, whose outcome `slip` alters before it's saved. Ann is an
+// officer, and anyone else is a planner.
+fn broken_by_slip(was: Debt, entry: Entry, slip: fn(edit Debt)) -> Text {
+  var now = steps.after(was, entry, usual_scales())
+  slip(edit now)
+  role = if entry.by == "ann" { Role.officer } else { :planner }
+  broken_from(was, entry.by, role, db => db.debts.put("1", Private("ann", now)))
+}
+
+fn entry(day: Int, by: Str, step: Step) -> Entry { Entry { on: march(day), by, step } }
+
 fn link(day: Int, announced_on: Int, hours: Award) -> Cancellation {
-  Cancellation { report: report_of(day, announced_on), hours, accepted_on: march(1) }
+  Cancellation { report: report_of(day, announced_on), hours, accepted_on: march(announced_on) }
 }
 
 fn first_link() -> Cancellation { link(3, 1, 8) }
@@ -87,6 +103,22 @@ test "a cancellation earns once, by its own notice, and keeps what it earned" {
     .contains("earns once")
   expect broken_by_step("pat", :planner, :booked(march(10)), [first_link(), link(10, 2, 4)])
     .contains("earns once")
+}
+
+test "a cancellation is saved as it was announced, on the day that it's accepted" {
+  // Each slip stays in the same band, so the hours alone wouldn't give it away.
+  (accepting, canceling) = (entry(2, "pat", :accept), entry(2, "pat", :cancel("")))
+  for (was, step) in [(new_debt(), accepting), (booked_debt(), canceling)] {
+    at = was.cancellations.size
+    expect broken_by_slip(was, step, _ => {}) == ""
+    expect broken_by_slip(was, step, now => now.cancellations[at].accepted_on = march(1))
+      .contains("as announced")
+    expect broken_by_slip(
+      was,
+      step,
+      now => now.cancellations[at].report.announced_on = february(28),
+    ).contains("as announced")
+  }
 }
 
 test "a replacement is only given to a day that has none" {

@@ -69,6 +69,11 @@ pub fn after(debt: Debt, entry: Entry, scales: [Scale]) -> Debt {
   claim if succeeds { debt_rules.keeps_chain(debt, result) }
   claim if succeeds { debt_rules.moves_in_order(debt, result) }
   claim if succeeds { debt_rules.pays_by_notice(debt, result, scales) }
+  claim if succeeds { debt_rules.dates_link_truly(debt, result) }
+  claim if succeeds {
+    result.history.last() is some(last) and identical(last, entry)
+  }
+
   claim if succeeds { debt_rules.adds_to_history(debt, result, entry.by) }
   claim if succeeds and debt_rules.is_decision(debt, result) {
     entry.step is :accept | :send_back(_) | :assign(_) | :cancel(_)
