@@ -1,7 +1,11 @@
 // What any change to a saved debt has to keep true, for `State.rules`. These compare a debt before
 // and after. They don't call steps.stet or access.stet, so that a slip there can't be in them too.
+import time { Date }
 import ../share/scale { Scale }
 import ./debt { Debt }
+
+// The day of the change that left a debt like this. The ledger is proved to date each step today.
+fn changed_on(debt: Debt) -> Date? { debt.history.last()?.on }
 
 // A new claim is only a report, so it can't bring a day or any hours with it.
 pub fn is_only_a_report(debt: Debt) -> Bool {
@@ -46,11 +50,28 @@ pub fn pays_by_notice(was: Debt, now: Debt, scales: [Scale]) -> Bool {
 // and then. Either way it's accepted on the day of the step, which picks its payroll month.
 pub fn dates_link_truly(was: Debt, now: Debt) -> Bool {
   added = now.cancellations.get(was.cancellations.size) else return true
-  today = now.history.last()?.on else return false
+  today = changed_on(now) else return false
   added.accepted_on == today and match was.stage {
     :reported(report) | :returned(report) => added.report == report
     :booked(day) => added.report.day == day and added.report.announced_on == today
     else => false
+  }
+}
+
+// Losing a replacement earns hours, unless its own officer hands it back before the day.
+pub fn pays_unless_handed_back(was: Debt, now: Debt, by_officer: Bool) -> Bool {
+  has_lost_day = now.stage is :unassigned and was.stage is not :unassigned
+  if not has_lost_day or now.cancellations.size > was.cancellations.size { return true }
+  by_officer and was.stage is :booked(day) and changed_on(now) is some(today) and today < day
+}
+
+// Nobody else makes, alters or withdraws a report. A planner returns one just as it came.
+pub fn leaves_reports_to_officer(was: Debt, now: Debt, by_officer: Bool) -> Bool {
+  by_officer or match now.stage {
+    :reported(_) | :withdrawn(_) => false
+    :returned(report) => was.stage == :reported(report)
+    :booked(_) => was.stage is not :reported(_) | :returned(_)
+    :unassigned | :taken(_) => true
   }
 }
 

@@ -37,6 +37,8 @@ pub spec fn is_fair_step(before: Debts, after: Debts, id: Str, scales: [Scale], 
     and debt_rules.pays_by_notice(was, now, scales)
     and debt_rules.dates_link_truly(was, now)
     and debt_rules.adds_to_history(was, now, tx.user_id)
+    and debt_rules.pays_unless_handed_back(was, now, by_officer: row.owner == tx.user_id)
+    and debt_rules.leaves_reports_to_officer(was, now, by_officer: row.owner == tx.user_id)
     and (if row.owner == tx.user_id { not debt_rules.is_decision(was, now) } else { tx.role > 0 })
 }
 

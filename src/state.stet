@@ -157,6 +157,22 @@ pub State is saved_state.Stored {
     )
     proved require kept_people
 
+    is_paid_for = all_edits(before.debts, debts, read_as, (owner, was, now) => {
+      debt_rules.pays_unless_handed_back(was, now, by_officer: owner == tx.user_id)
+    })
+
+    kept_hand_back =
+      tx.keeps_rule("a lost day earns hours, unless its officer hands it back in time", is_paid_for)
+    proved require kept_hand_back
+
+    is_own_word = all_edits(before.debts, debts, read_as, (owner, was, now) => {
+      debt_rules.leaves_reports_to_officer(was, now, by_officer: owner == tx.user_id)
+    })
+
+    kept_reports =
+      tx.keeps_rule("only its officer makes, alters or withdraws a report", is_own_word)
+    proved require kept_reports
+
     is_recorded = all_edits(
       before.debts,
       debts,

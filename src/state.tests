@@ -11,6 +11,11 @@ fn new_debt() -> Debt { Debt(report_of(6, 1), "ann", march(1)) }
 // Ann lost 3 March, which earned 8 hours, and has been given the 10th instead.
 fn booked_debt() -> Debt { debt_after([(1, :accept), (1, :assign(march(10)))]) }
 
+// She has since reported the 10th as canceled.
+fn reported_again() -> Debt {
+  steps.after(booked_debt(), entry(2, "ann", :report(report_of(10, 2))), usual_scales())
+}
+
 // Returns the rule that someone would break by this edit, or "" if it's allowed.
 fn broken_rule(user_id: Str, role: Role, make_edit: fn(edit State)) -> Text {
   broken_from(booked_debt(), user_id, role, make_edit)
@@ -145,10 +150,47 @@ test "nobody decides their own claim, and only a planner touches another's" {
   expect debt_rules.is_decision(unassigned, booked)
 }
 
+test "a lost day earns hours, unless its officer hands it back before it comes" {
+  expect broken_by_slip(booked_debt(), entry(9, "ann", :hand_back), _ => {}) == ""
+  expect broken_by_slip(booked_debt(), entry(9, "pat", :hand_back), _ => {})
+    .contains("hands it back")
+  expect broken_by_slip(
+    booked_debt(),
+    entry(9, "ann", :hand_back),
+    now => now.history[3].on = march(10),
+  ).contains("hands it back")
+  expect broken_by_slip(
+    reported_again(),
+    entry(3, "pat", :accept),
+    now => now.cancellations.truncate(1),
+  ).contains("hands it back")
+}
+
+test "only its officer makes, alters or withdraws a report" {
+  (was, step) = each(
+    (booked_debt(), Step.report(report_of(10, 2))),
+    (new_debt(), Step.correct(report_of(7, 1))),
+    (new_debt(), Step.withdraw),
+    (reported_again(), Step.withdraw),
+  )
+  expect broken_by_slip(was, entry(3, "ann", step), _ => {}) == ""
+  expect broken_by_slip(was, entry(3, "pat", step), _ => {}).contains("only its officer")
+}
+
+test "a planner returns a report just as it came" {
+  returning = entry(3, "pat", :send_back("Why?"))
+  expect broken_by_slip(new_debt(), returning, _ => {}) == ""
+  expect broken_by_slip(new_debt(), returning, now => now.stage = :returned(report_of(6, 2)))
+    .contains("only its officer")
+}
+
 test "each step is added to the history, under its author" {
-  handed_back = debt_after([(1, :accept), (1, :assign(march(10))), (2, :hand_back)])
-  expect is_allowed("pat", :planner, db => db.debts.put("1", Private("ann", handed_back)))
-  expect not is_allowed("quinn", :planner, db => db.debts.put("1", Private("ann", handed_back)))
-  unrecorded = Debt { ..booked_debt(), stage: :unassigned }
-  expect not is_allowed("pat", :planner, db => db.debts.put("1", Private("ann", unrecorded)))
+  canceling = entry(2, "pat", :cancel(""))
+  expect broken_by_slip(booked_debt(), canceling, _ => {}) == ""
+  expect broken_by_slip(booked_debt(), canceling, now => now.history[3].by = "quinn")
+    .contains("added to the history")
+  expect broken_by_slip(booked_debt(), canceling, now => now.history[1].by = "quinn")
+    .contains("added to the history")
+  expect broken_by_slip(booked_debt(), entry(2, "ann", :hand_back), now => now.history.truncate(3))
+    .contains("added to the history")
 }

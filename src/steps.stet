@@ -75,6 +75,14 @@ pub fn after(debt: Debt, entry: Entry, scales: [Scale]) -> Debt {
   }
 
   claim if succeeds { debt_rules.adds_to_history(debt, result, entry.by) }
+  claim if succeeds {
+    debt_rules.pays_unless_handed_back(debt, result, by_officer: entry.step is :hand_back)
+  }
+
+  claim if succeeds and entry.step is not :report(_) | :correct(_) | :withdraw {
+    debt_rules.leaves_reports_to_officer(debt, result, by_officer: false)
+  }
+
   claim if succeeds and debt_rules.is_decision(debt, result) {
     entry.step is :accept | :send_back(_) | :assign(_) | :cancel(_)
   }
