@@ -11,6 +11,7 @@ import ./account
 import ./dates
 import ./debt { Report, Stage, Step }
 import ./ledger
+import ./ledger_specs { reports_no_future }
 import ./state { State }
 import ./steps
 
@@ -104,6 +105,8 @@ fn version_of(db: State, found: Found) -> Version {
 
 // Takes a step, unless the claim has changed since the person saw it.
 pub fn decide(edit db: State, tx: Tx, zone: ServerZone, seen: Seen<Version>, step: Step) {
+  proved require reports_no_future(step, dates.today(zone, tx.now))
+
   found = access.debt(db, access.author(tx), seen.value.id)
   seen.check_unchanged(
     version_of(db, found),

@@ -88,10 +88,20 @@ pub fn Debt.dates(self) -> List<Date> {
   claim every link in @cancellations { result.has(link.report.day) }
   claim if @stage is :booked(day) | :taken(day) { result.has(day) }
   claim if @stage is :reported(report) | :returned(report) { result.has(report.day) }
+  claim every day: Date { result.has(day) == @has_date(day) }
 
   var dates = @cancellations.map(it => it.report.day)
   if @stage is not :withdrawn(_) and @stage.day() is some(day) { dates.push(day) }
   dates
+}
+
+// A withdrawn claim has no date, and nor does a replacement that was handed back.
+pub spec fn Debt.has_date(self, day: Date) -> Bool {
+  @cancellations.any(link => link.report.day == day) or match @stage {
+    :reported(report) | :returned(report) => report.day == day
+    :booked(last) | :taken(last) => last == day
+    :withdrawn(_) | :unassigned => false
+  }
 }
 
 // A wait counts only once the day is accepted. It then runs from the original day until the day is

@@ -2,7 +2,7 @@
 // and after. They don't call steps.stet or access.stet, so that a slip there can't be in them too.
 import time { Date }
 import ../share/scale { Scale }
-import ./debt { Debt }
+import ./debt { Debt, Stage }
 
 // The day of the change that left a debt like this. The ledger is proved to date each step today.
 fn changed_on(debt: Debt) -> Date? { debt.history.last()?.on }
@@ -39,6 +39,13 @@ pub fn moves_in_order(was: Debt, now: Debt) -> Bool {
     or (was.stage is :unassigned and now.stage is :booked(_))
 }
 
+// Within one chain, a date that was canceled isn't given again. The index of dates can't see that,
+// since it only keeps one debt from another.
+pub fn leaves_canceled_dates(was: Debt, now: Debt) -> Bool {
+  day = now.stage.day() else return true
+  was.stage.day() == day or now.cancellations.all(link => link.report.day != day)
+}
+
 pub fn pays_by_notice(was: Debt, now: Debt, scales: [Scale]) -> Bool {
   added = now.cancellations.get(was.cancellations.size) else return true
   (day, announced_on) = (added.report.day, added.report.announced_on)
@@ -55,6 +62,17 @@ pub fn dates_link_truly(was: Debt, now: Debt) -> Bool {
     :reported(report) | :returned(report) => added.report == report
     :booked(day) => added.report.day == day and added.report.announced_on == today
     else => false
+  }
+}
+
+// Nothing is taken or announced before its day has come, and no replacement is given for the past.
+pub fn keeps_to_calendar(was: Stage?, now: Debt) -> Bool {
+  today = changed_on(now) else return false
+  match now.stage {
+    :taken(day) => day <= today
+    :reported(report) => report.announced_on <= today
+    :booked(day) if was is some(:unassigned) => day >= today
+    else => true
   }
 }
 

@@ -7,14 +7,17 @@ import ../share/days
 import ./access { Found, Viewer }
 import ./dates
 import ./debt { Debt, Entry, Report, Step }
+import ./debt_rules
 import ./ledger_specs {
-  is_fair_start, is_fair_step, is_recorded_today, is_saved, shares_no_new_date,
+  has_date, is_fair_start, is_fair_step, is_recorded_today, is_saved, reports_no_future,
+  shares_no_new_date,
 }
 import ./state { State }
 import ./steps
 
 // Starts a debt for the transaction's user, and returns its id.
 pub fn open(edit db: State, edit tx: Tx, zone: ServerZone, report: Report) -> Text {
+  proved require report.announced_on <= dates.today(zone, tx.now)
   claim if succeeds {
     db.debts.differs_only_at(old db.debts, result) and old db.debts.row(result) is none
   }
@@ -31,6 +34,7 @@ pub fn open(edit db: State, edit tx: Tx, zone: ServerZone, report: Report) -> Te
 }
 
 pub fn take_step(edit db: State, tx: Tx, zone: ServerZone, id: Str, step: Step) {
+  proved require reports_no_future(step, dates.today(zone, tx.now))
   claim if succeeds { db.debts.differs_only_at(old db.debts, id) }
   claim if succeeds { is_fair_step(old db.debts, db.debts, id, old db.scales, tx) }
   claim if succeeds { shares_no_new_date(old db.debts, db.debts, id) }
@@ -46,8 +50,11 @@ pub fn take_step(edit db: State, tx: Tx, zone: ServerZone, id: Str, step: Step) 
   next = steps.after(debt, entry, db.scales)
   if next.stage.day() is some(day) and debt.stage.day() != day {
     check_is_free(db, author, officer_id, day)
+    prove not has_date(db.debts, id, officer_id, day)
+    prove not debt.has_date(day)
   }
 
+  prove debt_rules.leaves_canceled_dates(debt, next)
   save(edit db, id, officer_id, next)
 }
 
@@ -66,6 +73,9 @@ pub fn holder_of(db: State, viewer: Viewer, officer_id: Str, day: Date) -> Found
 // The store would refuse a date's second use anyway. This says what the first one is.
 fn check_is_free(db: State, viewer: Viewer, officer_id: Str, day: Date) {
   claim if succeeds { db.debts.count_by(it => it.date, (officer_id, day)) == 0 }
+  claim every id: Text {
+    if succeeds { not has_date(db.debts, id, officer_id, day) }
+  }
 
   holder = holder_of(db, viewer, officer_id, day) else return
   fail calls.invalid("{days.long(day)} {use_of(holder.debt, day)}.", field: "day")

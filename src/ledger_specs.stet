@@ -1,5 +1,6 @@
 // What `State.rules` asks of the one debt that ledger.stet saves. Proving it there, once, spares
 // the prover from following each mutation all the way down. None of this is ever run.
+import time { Date }
 import zone { Zone }
 import server/backend { Tx }
 import server/private_rows { read_as }
@@ -21,6 +22,7 @@ pub spec fn is_fair_start(debts: Debts, id: Str, user_id: Str) -> Bool {
     and row.owner == user_id
     and row.read(read_as(row.owner)) is some(debt)
     and debt_rules.is_only_a_report(debt)
+    and debt_rules.keeps_to_calendar(none, debt)
     and debt.stage.day() is some(day)
     and debts.count_by(it => it.date, (row.owner, day)) <= 1
 }
@@ -36,6 +38,8 @@ pub spec fn is_fair_step(before: Debts, after: Debts, id: Str, scales: [Scale], 
     and debt_rules.moves_in_order(was, now)
     and debt_rules.pays_by_notice(was, now, scales)
     and debt_rules.dates_link_truly(was, now)
+    and debt_rules.leaves_canceled_dates(was, now)
+    and debt_rules.keeps_to_calendar(was.stage, now)
     and debt_rules.adds_to_history(was, now, tx.user_id)
     and debt_rules.pays_unless_handed_back(was, now, by_officer: row.owner == tx.user_id)
     and debt_rules.leaves_reports_to_officer(was, now, by_officer: row.owner == tx.user_id)
@@ -62,4 +66,14 @@ pub spec fn is_recorded_today(debts: Debts, id: Str, step: Step, zone: Zone, tx:
     and debt.history.last() is some(entry)
     and identical(entry.step, step)
     and entry.on == zone.to_local(tx.now).date
+}
+
+// The mutations check a report's dates before it becomes a step.
+pub spec fn reports_no_future(step: Step, today: Date) -> Bool {
+  if step is :report(report) | :correct(report) { report.announced_on <= today } else { true }
+}
+
+// Whether this is a debt of that officer's, and has the date anywhere in its chain.
+pub spec fn has_date(debts: Debts, id: Str, officer_id: Str, day: Date) -> Bool {
+  debts.row(id) is some(row) and row.read(read_as(officer_id)) is some(debt) and debt.has_date(day)
 }

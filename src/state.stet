@@ -31,7 +31,7 @@ pub DebtIndexes is store.Indexes<Text, Private<Debt>> {
     claim every key: (Text, Date) {
       @date.has(key)
         == ((old @date).has(key)
-          or (key.0 == stored.owner and stored.read_for_index(old @date).dates().has(key.1)))
+          or (key.0 == stored.owner and stored.read_for_index(old @date).has_date(key.1)))
     }
 
     debt = stored.read_for_index(@date)
@@ -145,6 +145,26 @@ pub State is saved_state.Stored {
     kept_dates =
       tx.keeps_rule("a claim never gets a date that the officer has for another", is_unshared)
     proved require kept_dates
+
+    is_fresh = all_edits(
+      before.debts,
+      debts,
+      read_as,
+      (_, was, now) => debt_rules.leaves_canceled_dates(was, now),
+    )
+    kept_canceled = tx.keeps_rule("a canceled date never comes back as a replacement", is_fresh)
+    proved require kept_canceled
+
+    is_in_time = debts.all_changes(before.debts, (_, was, now) => {
+      row = now else return true
+      reader = read_as(row.owner)
+      row.read(reader) is some(debt)
+        and debt_rules.keeps_to_calendar(was?.read(reader)?.stage, debt)
+    })
+
+    kept_calendar =
+      tx.keeps_rule("nothing is taken or announced early, or assigned late", is_in_time)
+    proved require kept_calendar
 
     is_planner = tx.role >= Role.planner.rank()
     by_right_person = all_edits(before.debts, debts, read_as, (owner, was, now) => {

@@ -94,7 +94,7 @@ test "a claim starts as a report" {
 }
 
 test "a day stays owed until it's taken" {
-  expect broken_by_step("pat", :planner, :taken(march(10)), [first_link()]) == ""
+  expect broken_by_slip(booked_debt(), entry(10, "pat", :confirm_taken), _ => {}) == ""
   expect broken_by_step("pat", :planner, :taken(march(9)), [first_link()]).contains("stays owed")
   expect broken_by_step("ann", :officer, :withdrawn(report_of(3, 1)), []).contains("stays owed")
 }
@@ -137,6 +137,31 @@ test "a claim never gets a date that the officer has for another" {
   expect broken_rule("ann", :officer, db => db.debts.put("2", Private("ann", for_day)))
     .contains("gets a date")
   expect is_allowed("bo", :officer, db => db.debts.put("2", Private("bo", for_day)))
+}
+
+test "a canceled date never comes back, even in its own chain" {
+  was = debt_after([(1, :accept), (1, :assign(march(10))), (2, :cancel(""))])
+  expect broken_by_slip(was, entry(2, "pat", :assign(march(11))), _ => {}) == ""
+  expect broken_by_slip(was, entry(2, "pat", :assign(march(each(3, 10)))), _ => {})
+    .contains("never comes back")
+}
+
+test "nothing is taken or announced early, or assigned late" {
+  (was, step, wrong_day) = each(
+    (booked_debt(), Step.confirm_taken, 9),
+    (booked_debt(), Step.report(report_of(10, 10)), 9),
+    (debt_after([(1, :accept)]), Step.assign(march(10)), 11),
+  )
+  on_the_day = entry(10, if step is :assign(_) { "pat" } else { "ann" }, step)
+  expect broken_by_slip(was, on_the_day, _ => {}) == ""
+  expect broken_by_slip(was, on_the_day, now => now.history[was.history.size].on = march(wrong_day))
+    .contains("assigned late")
+}
+
+test "a new claim isn't announced in the future" {
+  early = Debt(report_of(6, 2), "bo", march(1))
+  expect broken_rule("bo", :officer, db => db.debts.put("2", Private("bo", early)))
+    .contains("announced early")
 }
 
 test "nobody decides their own claim, and only a planner touches another's" {

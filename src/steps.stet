@@ -6,6 +6,7 @@ import ../share/days
 import ../share/scale { Award, Scale }
 import ./debt { Cancellation, Debt, Entry, Report, Stage, Step }
 import ./debt_rules
+import ./ledger_specs { reports_no_future }
 
 pub table action_of(step: Step) -> Action {
   :report(_)     => :report
@@ -75,6 +76,10 @@ pub fn after(debt: Debt, entry: Entry, scales: [Scale]) -> Debt {
   }
 
   claim if succeeds { debt_rules.adds_to_history(debt, result, entry.by) }
+  claim if succeeds and reports_no_future(entry.step, entry.on) {
+    debt_rules.keeps_to_calendar(debt.stage, result)
+  }
+
   claim if succeeds {
     debt_rules.pays_unless_handed_back(debt, result, by_officer: entry.step is :hand_back)
   }
