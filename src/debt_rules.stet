@@ -106,3 +106,27 @@ pub fn adds_to_history(was: Debt, now: Debt, user_id: Str) -> Bool {
     and now.history[..count] == was.history
     and now.history[count].by == user_id
 }
+
+// A new claim's history is just its report, under its officer's name.
+pub fn begins_history(debt: Debt, user_id: Str) -> Bool {
+  [entry] = debt.history else return false
+  entry.by == user_id and entry.step is :report(report) and debt.stage == :reported(report)
+}
+
+// The entry that a change adds says what it did, since people settle disputes by the history.
+pub fn does_what_history_says(was: Debt, now: Debt) -> Bool {
+  step = now.history.last()?.step else return false
+  has_earned = now.cancellations.size > was.cancellations.size
+  match (step, was.stage) {
+    (:report(report), :booked(_)) | (:correct(report), :reported(_) | :returned(_)) =>
+      now.stage == :reported(report)
+    (:withdraw, :reported(report) | :returned(report)) =>
+      now.stage == :withdrawn(report) or now.stage == :booked(report.day)
+    (:accept, :reported(_) | :returned(_)) | (:cancel(_), :booked(_)) => has_earned
+    (:send_back(_), :reported(report)) => now.stage == :returned(report)
+    (:assign(day), :unassigned) | (:reopen, :taken(day)) => now.stage == :booked(day)
+    (:hand_back, :booked(_)) => now.stage is :unassigned and not has_earned
+    (:confirm_taken, :booked(day)) => now.stage == :taken(day)
+    else => false
+  }
+}

@@ -23,6 +23,7 @@ pub spec fn is_fair_start(debts: Debts, id: Str, user_id: Str) -> Bool {
     and row.read(read_as(row.owner)) is some(debt)
     and debt_rules.is_only_a_report(debt)
     and debt_rules.keeps_to_calendar(none, debt)
+    and debt_rules.begins_history(debt, user_id)
     and debt.stage.day() is some(day)
     and debts.count_by(it => it.date, (row.owner, day)) <= 1
 }
@@ -40,6 +41,7 @@ pub spec fn is_fair_step(before: Debts, after: Debts, id: Str, scales: [Scale], 
     and debt_rules.dates_link_truly(was, now)
     and debt_rules.leaves_canceled_dates(was, now)
     and debt_rules.keeps_to_calendar(was.stage, now)
+    and debt_rules.does_what_history_says(was, now)
     and debt_rules.adds_to_history(was, now, tx.user_id)
     and debt_rules.pays_unless_handed_back(was, now, by_officer: row.owner == tx.user_id)
     and debt_rules.leaves_reports_to_officer(was, now, by_officer: row.owner == tx.user_id)

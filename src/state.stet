@@ -201,6 +201,17 @@ pub State is saved_state.Stored {
     )
     kept_history = tx.keeps_rule("each step is added to the history, under its author", is_recorded)
     proved require kept_history
+
+    is_true = debts.all_changes(before.debts, (_, was, now) => {
+      row = now else return true
+      reader = read_as(row.owner)
+      debt = row.read(reader) else return false
+      earlier = was?.read(reader) else return debt_rules.begins_history(debt, tx.user_id)
+      debt_rules.does_what_history_says(earlier, debt)
+    })
+
+    kept_truth = tx.keeps_rule("the history says what was done", is_true)
+    proved require kept_truth
   }
 }
 

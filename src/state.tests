@@ -42,7 +42,8 @@ fn broken_by_step(
   stage: Stage,
   cancellations: List<Cancellation>,
 ) -> Text {
-  history = booked_debt().history + [Entry { on: march(2), by: user_id, step: :accept }]
+  step = if cancellations.size > 1 { Step.cancel("") } else { :hand_back }
+  history = booked_debt().history + [entry(2, user_id, step)]
   broken_rule(user_id, role, db => db.debts.put("1", Private("ann", Debt {
     cancellations,
     stage,
@@ -80,17 +81,21 @@ test "only an admin sets the compensation" {
 }
 
 test "nobody makes a claim in someone else's name" {
-  expect is_allowed("bo", :officer, db => db.debts.put("2", Private("bo", new_debt())))
-  expect not is_allowed("bo", :admin, db => db.debts.put("2", Private("cy", new_debt())))
+  by_bo = Debt(report_of(6, 1), "bo", march(1))
+  expect is_allowed("bo", :officer, db => db.debts.put("2", Private("bo", by_bo)))
+  expect broken_rule("bo", :admin, db => db.debts.put("2", Private("cy", by_bo)))
+    .contains("own name")
 }
 
 test "a claim is never deleted, or moved to another officer" {
-  expect not is_allowed("ann", :admin, db => db.debts.remove("1"))
-  expect not is_allowed("bo", :admin, db => db.debts.put("1", Private("bo", new_debt())))
+  expect broken_rule("ann", :admin, db => db.debts.remove("1")).contains("never deleted")
+  expect broken_rule("bo", :admin, db => db.debts.put("1", Private("bo", new_debt())))
+    .contains("moved")
 }
 
 test "a claim starts as a report" {
-  expect not is_allowed("bo", :admin, db => db.debts.put("2", Private("bo", booked_debt())))
+  expect broken_rule("bo", :admin, db => db.debts.put("2", Private("bo", booked_debt())))
+    .contains("starts as a report")
 }
 
 test "a day stays owed until it's taken" {
@@ -133,10 +138,11 @@ test "a replacement is only given to a day that has none" {
 }
 
 test "a claim never gets a date that the officer has for another" {
-  for_day = Debt(report_of(each(3, 10), 1), "ann", march(1))
-  expect broken_rule("ann", :officer, db => db.debts.put("2", Private("ann", for_day)))
+  report = report_of(each(3, 10), 1)
+  (anns, bos) = (Debt(report, "ann", march(1)), Debt(report, "bo", march(1)))
+  expect broken_rule("ann", :officer, db => db.debts.put("2", Private("ann", anns)))
     .contains("gets a date")
-  expect is_allowed("bo", :officer, db => db.debts.put("2", Private("bo", for_day)))
+  expect is_allowed("bo", :officer, db => db.debts.put("2", Private("bo", bos)))
 }
 
 test "a canceled date never comes back, even in its own chain" {
@@ -218,4 +224,30 @@ test "each step is added to the history, under its author" {
     .contains("added to the history")
   expect broken_by_slip(booked_debt(), entry(2, "ann", :hand_back), now => now.history.truncate(3))
     .contains("added to the history")
+}
+
+test "the history says what was done" {
+  (was, done, said) = each(
+    (booked_debt(), entry(2, "pat", :cancel("")), Step.hand_back),
+    (booked_debt(), entry(2, "pat", :cancel("")), Step.accept),
+    (booked_debt(), entry(2, "ann", :hand_back), Step.cancel("")),
+    (booked_debt(), entry(10, "ann", :confirm_taken), Step.reopen),
+    (new_debt(), entry(2, "ann", :correct(report_of(7, 1))), Step.correct(report_of(7, 2))),
+    (new_debt(), entry(2, "pat", :send_back("Why?")), Step.withdraw),
+    (debt_after([(1, :accept)]), entry(2, "pat", :assign(march(10))), Step.assign(march(11))),
+  )
+  expect broken_by_slip(was, done, _ => {}) == ""
+  expect broken_by_slip(was, done, now => now.history[was.history.size].step = said)
+    .contains("says what was done")
+}
+
+test "a new claim's history is just its report, in its officer's name" {
+  history: List<Entry> = each(
+    [entry(1, "ann", :report(report_of(6, 1)))],
+    [entry(1, "bo", :report(report_of(7, 1)))],
+    [entry(1, "bo", :report(report_of(6, 1))), entry(1, "pat", :accept)],
+  )
+  forged = Debt { ..new_debt(), history }
+  expect broken_rule("bo", :officer, db => db.debts.put("2", Private("bo", forged)))
+    .contains("says what was done")
 }

@@ -75,6 +75,7 @@ pub fn after(debt: Debt, entry: Entry, scales: [Scale]) -> Debt {
     result.history.last() is some(last) and identical(last, entry)
   }
 
+  claim if succeeds { debt_rules.does_what_history_says(debt, result) }
   claim if succeeds { debt_rules.adds_to_history(debt, result, entry.by) }
   claim if succeeds and reports_no_future(entry.step, entry.on) {
     debt_rules.keeps_to_calendar(debt.stage, result)
