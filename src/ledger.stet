@@ -9,8 +9,8 @@ import ./dates
 import ./debt { Debt, Entry, Report, Step }
 import ./debt_rules
 import ./ledger_specs {
-  has_date, is_fair_start, is_fair_step, is_recorded_today, is_saved, reports_no_future,
-  shares_no_new_date,
+  has_date, is_allowed, is_free, is_fair_start, is_fair_step, is_recorded_today, is_saved,
+  reports_no_future, shares_no_new_date,
 }
 import ./state { State }
 import ./steps
@@ -18,6 +18,7 @@ import ./steps
 // Starts a debt for the transaction's user, and returns its id.
 pub fn open(edit db: State, edit tx: Tx, zone: ServerZone, report: Report) -> Text {
   proved require report.announced_on <= dates.today(zone, tx.now)
+  claim succeeds == is_free(old db.debts, old tx.user_id, report.day)
   claim if succeeds {
     db.debts.differs_only_at(old db.debts, result) and old db.debts.row(result) is none
   }
@@ -35,6 +36,7 @@ pub fn open(edit db: State, edit tx: Tx, zone: ServerZone, report: Report) -> Te
 
 pub fn take_step(edit db: State, tx: Tx, zone: ServerZone, id: Str, step: Step) {
   proved require reports_no_future(step, dates.today(zone, tx.now))
+  claim succeeds == is_allowed(old db, tx, id, step, dates.today(zone, tx.now))
   claim if succeeds { db.debts.differs_only_at(old db.debts, id) }
   claim if succeeds { is_fair_step(old db.debts, db.debts, id, old db.scales, tx) }
   claim if succeeds { shares_no_new_date(old db.debts, db.debts, id) }
@@ -73,9 +75,7 @@ pub fn holder_of(db: State, viewer: Viewer, officer_id: Str, day: Date) -> Found
 // The store would refuse a date's second use anyway. This says what the first one is.
 fn check_is_free(db: State, viewer: Viewer, officer_id: Str, day: Date) {
   claim if succeeds { db.debts.count_by(it => it.date, (officer_id, day)) == 0 }
-  claim every id: Text {
-    if succeeds { not has_date(db.debts, id, officer_id, day) }
-  }
+  claim succeeds == is_free(db.debts, officer_id, day)
 
   holder = holder_of(db, viewer, officer_id, day) else return
   fail calls.invalid("{days.long(day)} {use_of(holder.debt, day)}.", field: "day")

@@ -1,13 +1,14 @@
-// What `State.rules` asks of the one debt that ledger.stet saves. Proving it there, once, spares
-// the prover from following each mutation all the way down. None of this is ever run.
+// What ledger.stet is proved to do with the one debt that it saves. Most of this is what
+// `State.rules` asks, and proving it there, once, spares the prover from following each mutation
+// all the way down. None of it is ever run.
 import time { Date }
 import zone { Zone }
 import server/backend { Tx }
 import server/private_rows { read_as }
 import ../share/scale { Scale }
-import ./debt { Debt, Step }
+import ./debt { Debt, Report, Step }
 import ./debt_rules
-import ./state { Debts }
+import ./state { Debts, State }
 
 // Whether the row with this id is that officer's, and has exactly this in it.
 pub spec fn is_saved(debts: Debts, id: Str, officer_id: Str, debt: Debt) -> Bool {
@@ -78,4 +79,40 @@ pub spec fn reports_no_future(step: Step, today: Date) -> Bool {
 // Whether this is a debt of that officer's, and has the date anywhere in its chain.
 pub spec fn has_date(debts: Debts, id: Str, officer_id: Str, day: Date) -> Bool {
   debts.row(id) is some(row) and row.read(read_as(officer_id)) is some(debt) and debt.has_date(day)
+}
+
+pub spec fn is_free(debts: Debts, officer_id: Str, day: Date) -> Bool {
+  every id: Text { not has_date(debts, id, officer_id, day) }
+}
+
+// Just which steps NOTES.md allows. A ledger that refused everything would keep every rule, but
+// not this.
+pub spec fn is_allowed(db: State, tx: Tx, id: Str, step: Step, today: Date) -> Bool {
+  row = db.debts.row(id) else return false
+  debt = row.read(read_as(row.owner)) else return false
+  by_officer = row.owner == tx.user_id
+  by_planner = tx.role > 0 and not by_officer
+  match (step, debt.stage) {
+    (:report(report), :booked(day)) => by_officer and is_about_replacement(report, debt, day)
+    (:correct(report), :reported(earlier) | :returned(earlier)) => by_officer
+      and if debt.cancellations.is_empty() {
+        report.day == earlier.day or is_free(db.debts, row.owner, report.day)
+      } else {
+        is_about_replacement(report, debt, earlier.day)
+      }
+    (:withdraw, :reported(_) | :returned(_)) => by_officer
+    (:accept, :reported(_) | :returned(_)) => by_planner and db.scales.size > 0
+    (:send_back(_), :reported(_)) => by_planner
+    (:assign(day), :unassigned) => by_planner and day >= today and is_free(db.debts, row.owner, day)
+    (:cancel(_), :booked(day)) => by_planner and day >= today and db.scales.size > 0
+    (:hand_back, :booked(day)) => by_officer and day > today
+    (:confirm_taken, :booked(day)) => (by_officer or by_planner) and day <= today
+    (:reopen, :taken(_)) => by_officer or by_planner
+    else => false
+  }
+}
+
+spec fn is_about_replacement(report: Report, debt: Debt, replacement: Date) -> Bool {
+  is_too_early = debt.assigned_on() is some(assigned_on) and report.announced_on < assigned_on
+  report.day == replacement and not is_too_early
 }
