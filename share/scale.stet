@@ -40,6 +40,12 @@ pub fn Scale.hours_for(self, notice: Int) -> Award {
   @bands[at].hours
 }
 
+pub fn are_in_order(scales: [Scale]) -> Bool {
+  every i in 0..scales.size {
+    every j in 0..i { scales[j].starts_on < scales[i].starts_on }
+  }
+}
+
 // Finds the scale for an announcement, among scales that are in order of date. The first also
 // covers the time before it, so that officers can claim for days that they lost before the app
 // came.
@@ -49,6 +55,14 @@ pub fn in_force(scales: [Scale], announced_on: Date) -> Scale? {
     has_started = i == 0 or scale.starts_on <= announced_on
     is_replaced = any j in i + 1..scales.size { scales[j].starts_on <= announced_on }
     if has_started and not is_replaced { result == scale }
+  }
+
+  // Going by the dates alone, no newer scale had started, and this one had unless it's the oldest.
+  claim if are_in_order(scales) and result is some(found) {
+    scales.has(found) and every other in scales {
+      not (found.starts_on < other.starts_on <= announced_on)
+        and (found.starts_on <= announced_on or found.starts_on <= other.starts_on)
+    }
   }
 
   scales.get(scales.find_last_where(scale => scale.starts_on <= announced_on) else 0)

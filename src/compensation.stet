@@ -57,10 +57,16 @@ export mutation publish(
   today = dates.today(zone, tx.now)
   Proposal { starts_on, rows } = change.over(latest_as_proposal(db, today))
   dates.check_is_plausible(starts_on, today, "starts_on")
-  bands = checked_bands(rows)
-  db.scales.retain(earlier => earlier.starts_on < starts_on)
-  db.scales.push(Scale { starts_on, bands })
+  replace_from(edit db.scales, Scale { starts_on, bands: checked_bands(rows) })
   latest_as_proposal(db, today)
+}
+
+fn replace_from(edit scales: List<Scale>, latest: Scale) {
+  claim scales == (old scales).filter(it => it.starts_on < latest.starts_on) + [latest]
+  claim if scale.are_in_order(old scales) { scale.are_in_order(scales) }
+
+  scales.retain(earlier => earlier.starts_on < latest.starts_on)
+  scales.push(latest)
 }
 
 fn checked_bands(rows: [Row]) -> List<Band> {

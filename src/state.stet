@@ -87,6 +87,10 @@ pub State is saved_state.Stored {
     kept_scales = tx.keeps_rule("only an admin sets the compensation", by_admin)
     proved require kept_scales
 
+    stays_in_order = not scale.are_in_order(before.scales) or scale.are_in_order(scales)
+    kept_scale_order = tx.keeps_rule("the scales stay in order of date", stays_in_order)
+    proved require kept_scale_order
+
     is_kept =
       debts.all_changes(before.debts, (_, was, now) => was is none or was?.owner == now?.owner)
     kept_debts = tx.keeps_rule("a claim is never deleted, or moved to another officer", is_kept)
@@ -212,6 +216,12 @@ pub State is saved_state.Stored {
 
     kept_truth = tx.keeps_rule("the history says what was done", is_true)
     proved require kept_truth
+  }
+
+  // The rules only see changes. This also stops a release from starting on scales that are out of
+  // order, which would pay by the wrong one.
+  fn invariants(_before: State, after: State, edit checks: saved_state.Checks) {
+    checks.guard_rule("the saved scales are in order of date", scale.are_in_order(after.scales))
   }
 }
 

@@ -66,6 +66,10 @@ fn link(day: Int, announced_on: Int, hours: Award) -> Cancellation {
   Cancellation { report: report_of(day, announced_on), hours, accepted_on: march(announced_on) }
 }
 
+fn generous(starts_on: Date) -> Scale {
+  Scale { starts_on, bands: [Band { least_notice: 0, hours: 99 }] }
+}
+
 fn first_link() -> Cancellation { link(3, 1, 8) }
 
 test "only a planner can set someone else's name" {
@@ -75,9 +79,13 @@ test "only a planner can set someone else's name" {
 }
 
 test "only an admin sets the compensation" {
-  generous = Scale { starts_on: march(1), bands: [Band { least_notice: 0, hours: 99 }] }
-  expect is_allowed("bo", :admin, db => db.scales.push(generous))
-  expect not is_allowed("bo", :planner, db => db.scales.push(generous))
+  expect is_allowed("bo", :admin, db => db.scales.push(generous(march(2))))
+  expect not is_allowed("bo", :planner, db => db.scales.push(generous(march(2))))
+}
+
+test "the scales stay in order of date" {
+  misplaced = generous(each(march(1), february(28)))
+  expect broken_rule("bo", :admin, db => db.scales.push(misplaced)).contains("stay in order")
 }
 
 test "nobody makes a claim in someone else's name" {
@@ -250,4 +258,11 @@ test "a new claim's history is just its report, in its officer's name" {
   forged = Debt { ..new_debt(), history }
   expect broken_rule("bo", :officer, db => db.debts.put("2", Private("bo", forged)))
     .contains("says what was done")
+}
+
+test "scales that were saved out of order are refused" {
+  var saved = State { scales: [generous(march(2)), generous(march(1))] }
+  var tx = saved_state.fake_tx("bo", Moment.epoch(), Role.admin.rank())
+  saved_state.run_rules(saved, saved, edit tx)
+  expect tx.broken_rule is some(broken) and "{broken.text()}".contains("saved scales")
 }
