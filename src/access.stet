@@ -23,12 +23,14 @@ fn Viewer.is_planner(self) -> Bool { @rank >= Role.planner.rank() }
 
 // ## Seeing
 
+// An officer, whose rank is 0, sees only their own claims. Higher ranks see everyone's.
+pub spec fn Viewer.may_see(self, officer_id: Str) -> Bool { officer_id == @id or @rank > 0 }
+
 // This is the only way for an export to read a saved debt.
 pub fn look_inside(viewer: Viewer, stored: Private<Debt>) -> read Debt? {
   from stored
 
-  // An officer, whose rank is 0, sees only their own claims. Higher ranks see everyone's.
-  claim (result is not none) == (stored.owner == viewer.id or viewer.rank > 0)
+  claim (result is not none) == viewer.may_see(stored.owner)
 
   stored.read(private_rows.read_as(if viewer.is_planner() { stored.owner } else { viewer.id }))
 }
@@ -37,6 +39,7 @@ pub fn look_inside(viewer: Viewer, stored: Private<Debt>) -> read Debt? {
 pub data Found { id: Text, officer_id: Text, debt: Debt }
 
 fn find(db: State, viewer: Viewer, id: Str) -> Found? {
+  claim (result is not none) == (db.debts.row(id) is some(row) and viewer.may_see(row.owner))
   claim if result is some(found) {
     found.id == id and is_saved(db.debts, id, found.officer_id, found.debt)
   }
@@ -61,7 +64,22 @@ pub fn officer_name(db: State, viewer: Viewer, officer_id: Str) -> Text {
   fail calls.not_found("There's no such officer.")
 }
 
+// Whether each of these is a saved debt that the viewer may see, and none comes twice.
+spec fn are_as_saved(db: State, viewer: Viewer, debts: [Found]) -> Bool {
+  every i, found in debts {
+    is_saved(db.debts, found.id, found.officer_id, found.debt)
+      and viewer.may_see(found.officer_id)
+      and every j in 0..i { debts[j].id != found.id }
+  }
+}
+
 pub fn debts_of(db: State, viewer: Viewer, officer_id: Str) -> List<Found> {
+  claim are_as_saved(db, viewer, result)
+  claim every id: Text {
+    result.any(found => found.id == id)
+      == (viewer.may_see(officer_id) and db.debts.row(id) is some(row) and row.owner == officer_id)
+  }
+
   db.debts.all_with_key(it => it.officer, officer_id).keys().filter_map(id => find(db, viewer, id))
 }
 
@@ -75,6 +93,14 @@ pub fn debts_replaced_in(db: State, viewer: Viewer, month: YearMonth) -> List<Fo
 }
 
 pub fn debts_accepted_in(db: State, viewer: Viewer, month: YearMonth) -> List<Found> {
+  claim are_as_saved(db, viewer, result)
+  claim every id: Text {
+    result.any(found => found.id == id)
+      == (db.debts.row(id) is some(row)
+        and look_inside(viewer, row) is some(debt)
+        and debt.has_earned_in(month))
+  }
+
   db.debts.all_with_key(it => it.accepted, month).keys().filter_map(id => find(db, viewer, id))
 }
 

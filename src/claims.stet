@@ -57,6 +57,17 @@ pub fn shown(db: State, viewer: Viewer, found: Found, today: Date) -> Claim {
     result.days_waited == max(0, end.day_number() - original.report.day.day_number())
   }
 
+  // The totals and the ranking are made from these.
+  claim result.id == found.id and result.officer_id == found.officer_id
+  claim result.is_owed == (found.debt.cancellations.size > 0 and found.debt.stage is not :taken(_))
+  claim result.hours.units == found.debt.cancellations.sum(link => link.hours.units)
+  claim (result.status is :booked) == (found.debt.stage is :booked(day) and day >= today)
+  claim if found.debt.stage is :booked(day) | :taken(day) {
+    result.replacement == day
+  } else {
+    result.replacement is none
+  }
+
   Found { id, officer_id, debt } = found
   Claim {
     id,

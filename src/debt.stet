@@ -1,6 +1,6 @@
 // A debt is one lost rest day, with the whole chain of its postponements. The screens call it a
 // claim, but that word is reserved in Stet. steps.stet says how a debt moves on.
-import time { Date }
+import time { Date, YearMonth }
 import ../share/scale { Award, Hours }
 
 pub type Note = Text where it.char_count() <= 300, "Keep this to 300 characters."
@@ -102,6 +102,10 @@ pub spec fn Debt.has_date(self, day: Date) -> Bool {
     :booked(last) | :taken(last) => last == day
     :withdrawn(_) | :unassigned => false
   }
+}
+
+pub spec fn Debt.has_earned_in(self, month: YearMonth) -> Bool {
+  @cancellations.any(link => link.accepted_on.year_month() == month)
 }
 
 // A wait counts only once the day is accepted. It then runs from the original day until the day is

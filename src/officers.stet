@@ -27,6 +27,24 @@ export query statement(
 }
 
 fn statement_of(db: State, viewer: Viewer, officer_id: Str, today: Date) -> Statement {
+  // The figures are those of the saved debts. Each counts as one day, however often it has moved.
+  spec saved = access.debts_of(db, viewer, officer_id)
+  claim if succeeds {
+    result.totals.days_owed
+      == saved.count(it => it.debt.cancellations.size > 0 and it.debt.stage is not :taken(_))
+  }
+
+  claim if succeeds {
+    result.totals.hours.units
+      == saved.sum(it => it.debt.cancellations.sum(link => link.hours.units))
+  }
+
+  claim if succeeds {
+    is_permutation(result.claims, saved.map(it => claims.shown(db, viewer, it, today)))
+  }
+
+  claim if succeeds { result.totals == totals_of(result.claims) }
+
   officer = access.officer_name(db, viewer, officer_id)
   shown = access.debts_of(db, viewer, officer_id)
     .map(found => claims.shown(db, viewer, found, today))
@@ -35,6 +53,31 @@ fn statement_of(db: State, viewer: Viewer, officer_id: Str, today: Date) -> Stat
 }
 
 fn totals_of(shown: [Claim]) -> Totals {
+  claim result.days_owed == shown.count(it => it.is_owed)
+  claim result.hours.units == shown.sum(it => it.hours.units)
+
+  // No day that's owed has waited longer, and one has waited this long.
+  claim every it in shown {
+    if it.is_owed {
+      result.longest_wait is some(longest) and it.days_waited <= longest
+    }
+  }
+
+  claim if result.longest_wait is some(longest) {
+    shown.any(it => it.is_owed and it.days_waited == longest)
+  }
+
+  // No replacement that's still ahead comes sooner, and one is on this day.
+  claim every it in shown {
+    if it.status is :booked and it.replacement is some(day) {
+      result.next_day_off is some(next) and next <= day
+    }
+  }
+
+  claim if result.next_day_off is some(next) {
+    shown.any(it => it.status is :booked and it.replacement == next)
+  }
+
   owed = shown.filter(it => it.is_owed)
   Totals {
     days_owed: owed.size,

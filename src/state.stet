@@ -34,13 +34,43 @@ pub DebtIndexes is store.Indexes<Text, Private<Debt>> {
           or (key.0 == stored.owner and stored.read_for_index(old @date).has_date(key.1)))
     }
 
+    claim every officer_id: Text {
+      @officer.has(officer_id) == ((old @officer).has(officer_id) or officer_id == stored.owner)
+    }
+
+    claim every month: YearMonth {
+      @accepted.has(month)
+        == ((old @accepted).has(month) or stored.read_for_index(old @date).has_earned_in(month))
+    }
+
     debt = stored.read_for_index(@date)
     @officer.add(stored.owner)
 
     // The store refuses any change that would give an officer's date to two debts.
-    for day in debt.dates() { @date.add_unique((stored.owner, day)) }
+    spec dates = debt.dates()
+    spec var dates_done = 0
+    for day in debt.dates() {
+      invariant every key: (Text, Date) {
+        @date.has(key)
+          == ((old @date).has(key) or (key.0 == stored.owner and dates[..dates_done].has(key.1)))
+      }
 
-    for it in debt.cancellations { @accepted.add(it.accepted_on.year_month()) }
+      @date.add_unique((stored.owner, day))
+      spec dates_done += 1
+    }
+
+    spec var links_done = 0
+    for it in debt.cancellations {
+      invariant every month: YearMonth {
+        @accepted.has(month)
+          == ((old @accepted).has(month)
+            or any i in 0..links_done { debt.cancellations[i].accepted_on.year_month() == month })
+      }
+
+      @accepted.add(it.accepted_on.year_month())
+      spec links_done += 1
+    }
+
     if debt.replacement() is some(day) { @replacement.add(day.year_month()) }
     if debt.stage is not :taken(_) | :withdrawn(_) { @unsettled.add(debt.original_day()) }
     if debt.stage is :reported(_) | :unassigned { @to_plan.add(stored.owner) }
