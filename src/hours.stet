@@ -5,7 +5,7 @@ import time { Date, YearMonth }
 import server/backend { Now, ServerZone, Staff }
 import ../share/days
 import ../share/scale { Hours }
-import ./access { Found }
+import ./access { Found, Viewer }
 import ./account
 import ./dates
 import ./debt { Cancellation, Report }
@@ -13,6 +13,7 @@ import ./state { State }
 
 // Each line is one cancellation.
 pub data Line {
+  officer_id: Text,
   officer: Text,
   original_day: Date,
   day: Date,
@@ -35,31 +36,75 @@ export query payroll(
   zone: ServerZone,
   wanted: YearMonth?,
 ) -> Payroll {
-  month = wanted else dates.today(zone, now).year_month()
-  var earners = Map<Text, Earner>(), lines = List<Line>()
-  for found in access.debts_accepted_in(db, access.planner(staff), month) {
-    Found { officer_id, debt, .. } = found
-    officer = account.name_of(db, officer_id)
-    for canceled in debt.cancellations.filter(it => it.accepted_on.year_month() == month) {
-      edit earner = earners.get_or_insert(officer_id, Earner {
-        officer_id,
-        officer,
-        cancellations: 0,
-        hours: 0,
-      })
-
-      earner.cancellations += 1
-      earner.hours += canceled.hours
-      lines.push(line_for(officer, debt.original_day(), canceled))
-    }
-  }
-
-  lines.sort_by(line => (line.officer[..], line.day))
-  Payroll { month, earners: earners.values(), lines }
+  payroll_for(db, access.planner(staff), wanted else dates.today(zone, now).year_month())
 }
 
-fn line_for(officer: Str, original_day: Date, canceled: Cancellation) -> Line {
-  Cancellation { report: Report { day, announced_on, .. }, hours, accepted_on } = canceled
-  notice = days.notice_days(announced_on, day)
-  Line { officer, original_day, day, announced_on, notice, accepted_on, hours }
+fn payroll_for(db: State, viewer: Viewer, month: YearMonth) -> Payroll {
+  // Each cancellation has one line, in the month that it was accepted and in no other.
+  spec saved = access.debts_accepted_in(db, viewer, month)
+  claim result.month == month
+  claim is_permutation(result.lines, saved.flat_map(found => lines_in(db, found, month)))
+  claim add_up(result.earners, result.lines)
+
+  var lines =
+    access.debts_accepted_in(db, viewer, month).flat_map(found => lines_in(db, found, month))
+  earners = earners_of(lines)
+  lines.sort_by(line => (line.officer[..], line.day))
+  Payroll { month, earners, lines }
+}
+
+fn lines_in(db: State, found: Found, month: YearMonth) -> List<Line> {
+  spec earned = found.debt.cancellations.filter(
+    link => link.accepted_on.year == month.year and link.accepted_on.month == month.month
+  )
+  claim result.size == earned.size
+  claim every i, line in result {
+    line.officer_id == found.officer_id
+      and line.hours == earned[i].hours
+      and line.accepted_on == earned[i].accepted_on
+      and line.day == earned[i].report.day
+      and line.announced_on == earned[i].report.announced_on
+  }
+
+  Found { officer_id, debt, .. } = found
+  (officer, original_day) = (account.name_of(db, officer_id), debt.original_day())
+  debt.cancellations.filter(it => it.accepted_on.year_month() == month).map(canceled => {
+    Cancellation { report: Report { day, announced_on, .. }, hours, accepted_on } = canceled
+    notice = days.notice_days(announced_on, day)
+    Line { officer_id, officer, original_day, day, announced_on, notice, accepted_on, hours }
+  })
+}
+
+// Whether each officer who has a line has one row, which adds up just their lines.
+spec fn add_up(earners: [Earner], lines: [Line]) -> Bool {
+  lines.all(line => earners.any(it => it.officer_id == line.officer_id))
+    and every i, earner in earners {
+      earner.cancellations == lines.count(it => it.officer_id == earner.officer_id)
+        and earner.hours.units
+          == lines.sum(it => if it.officer_id == earner.officer_id { it.hours.units } else { 0 })
+        and every j in 0..i { earners[j].officer_id != earner.officer_id }
+    }
+}
+
+fn earners_of(lines: [Line]) -> List<Earner> {
+  claim add_up(result, lines)
+
+  var earners = Map<Text, Earner>()
+  for at, line in lines {
+    invariant every id, earner in earners { earner.officer_id == id }
+    invariant lines[..at].all(it => earners.has(it.officer_id))
+    invariant every id: Text {
+      (earners.get(id)?.cancellations else 0) == lines[..at].count(it => it.officer_id == id)
+        and (earners.get(id)?.hours.units else 0)
+          == lines[..at].sum(it => if it.officer_id == id { it.hours.units } else { 0 })
+    }
+
+    Line { officer_id, officer, hours, .. } = line
+    edit earner =
+      earners.get_or_insert(officer_id, Earner { officer_id, officer, cancellations: 0, hours: 0 })
+    earner.cancellations += 1
+    earner.hours += hours
+  }
+
+  earners.values()
 }
