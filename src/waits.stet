@@ -26,24 +26,97 @@ export query longest(staff: Staff, db: State, now: Now, zone: ServerZone) -> Lis
   ranked(access.unsettled_debts(db, viewer).map(found => claims.shown(db, viewer, found, today)))
 }
 
-// The claims have to be in order of their original days, so that each officer's first is their
-// oldest.
-fn ranked(oldest_first: [Claim]) -> List<Wait> {
+fn ranked(open: [Claim]) -> List<Wait> {
+  claim are_waits_of(result, open)
+  claim every i in 1..result.size { result[i - 1].days_waited >= result[i].days_waited }
+
+  // An officer's place is one more than the number who have waited longer.
+  claim every wait in result {
+    wait.place == 1 + result.count(other => other.days_waited > wait.days_waited)
+  }
+
+  var waits = waits_of(open)
+  waits.sort_by(wait => -wait.days_waited)
+  give_places(edit waits)
+  waits
+}
+
+// Whether each officer who is owed a day has one row, which shows their longest wait and counts
+// their days.
+spec fn are_waits_of(waits: [Wait], open: [Claim]) -> Bool {
+  every shown in open {
+    if shown.is_owed {
+      waits.any(
+        wait => wait.officer_id == shown.officer_id and wait.days_waited >= shown.days_waited
+      )
+    }
+  }
+    and every i, wait in waits {
+      is_wait_from(wait, open) and every j in 0..i { waits[j].officer_id != wait.officer_id }
+    }
+}
+
+spec fn is_wait_from(wait: Wait, open: [Claim]) -> Bool {
+  wait.days_owed == open.count(it => it.is_owed and it.officer_id == wait.officer_id)
+    and wait.days_unbooked == open.count(
+      it => it.is_owed and it.officer_id == wait.officer_id and it.replacement is none
+    )
+    and open.any(
+      it => it.is_owed
+        and it.officer_id == wait.officer_id
+        and it.days_waited == wait.days_waited
+        and it.original_day == wait.since
+        and it.replacement == wait.replacement
+    )
+}
+
+fn waits_of(open: [Claim]) -> List<Wait> {
+  claim are_waits_of(result, open)
+
   var by_officer = Map<Text, Wait>()
-  for shown in oldest_first {
+  for at, shown in open {
+    invariant every id, wait in by_officer {
+      wait.officer_id == id and is_wait_from(wait, open[..at])
+    }
+
+    invariant every done in open[..at] {
+      if done.is_owed {
+        by_officer.get(done.officer_id) is some(wait) and wait.days_waited >= done.days_waited
+      }
+    }
+
     if not shown.is_owed { continue }
     edit wait = by_officer.get_or_insert(shown.officer_id, first_wait(shown))
+    if shown.days_waited > wait.days_waited {
+      (wait.since, wait.days_waited, wait.replacement) =
+        (shown.original_day, shown.days_waited, shown.replacement)
+    }
+
     wait.days_owed += 1
     if shown.replacement is none { wait.days_unbooked += 1 }
   }
 
-  var waits = by_officer.values()
+  by_officer.values()
+}
+
+fn give_places(edit waits: List<Wait>) {
+  proved require every i in 0..waits.size {
+    every j in 0..i { waits[j].days_waited >= waits[i].days_waited }
+  }
+
+  claim waits.size == old waits.size
+  claim every i, wait in waits {
+    identical(wait, Wait { ..(old waits)[i], place: wait.place })
+  }
+
+  claim every wait in waits {
+    wait.place == 1 + waits.count(other => other.days_waited > wait.days_waited)
+  }
+
   for i in 0..waits.size {
     is_tied = i > 0 and waits[i - 1].days_waited == waits[i].days_waited
     waits[i].place = if is_tied { waits[i - 1].place } else { i + 1 }
   }
-
-  waits
 }
 
 fn first_wait(oldest: Claim) -> Wait {
