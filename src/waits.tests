@@ -146,7 +146,7 @@ test "a wait counts only once the day is accepted, and is the same on every scre
 }
 
 // Does something that the claim's screen offers. `free_day` is ahead, and in no claim yet.
-fn act(force: Force, shown: Claim, action: Action, today: Date, free_day: Date) {
+pub fn act(force: Force, shown: Claim, action: Action, today: Date, free_day: Date) {
   Force { pat, ann, .. } = force
   version = seen(ann, shown.id)
   day = shown.reported?.day else shown.replacement else free_day
