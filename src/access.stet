@@ -74,6 +74,10 @@ spec fn are_as_saved(db: State, viewer: Viewer, debts: [Found]) -> Bool {
 }
 
 pub fn debts_of(db: State, viewer: Viewer, officer_id: Str) -> List<Found> {
+  claim every i in 0..result.size {
+    every j in 0..i { result[j].id < result[i].id }
+  }
+
   claim are_as_saved(db, viewer, result)
   claim every id: Text {
     result.any(found => found.id == id)

@@ -30,7 +30,14 @@ pub fn open(edit db: State, edit tx: Tx, zone: ServerZone, report: Report) -> Te
 
   check_is_free(db, access.author(tx), tx.user_id, report.day)
   id = tx.new_id()
-  db.debts.insert(id, Private(tx.user_id, Debt(report, tx.user_id, dates.today(zone, tx.now))))
+  debt = Debt(report, tx.user_id, dates.today(zone, tx.now))
+  spec first = debt
+  db.debts.insert(id, Private(tx.user_id, debt))
+
+  // These steps only keep the proof quick.
+  prove is_saved(db.debts, id, tx.user_id, first)
+  prove db.debts.count_by(it => it.date, (tx.user_id, report.day)) <= 1
+  prove debt_rules.keeps_to_calendar(none, first) and debt_rules.begins_history(first, tx.user_id)
   id
 }
 
@@ -68,6 +75,19 @@ fn save(edit db: State, id: Str, officer_id: Str, take debt: Debt) {
 
 // Finds the debt that has this date of the officer's anywhere in its chain.
 pub fn holder_of(db: State, viewer: Viewer, officer_id: Str, day: Date) -> Found? {
+  claim if viewer.may_see(officer_id) { succeeds }
+  claim if succeeds and result is some(found) {
+    found.officer_id == officer_id
+      and is_saved(db.debts, found.id, officer_id, found.debt)
+      and has_date(db.debts, found.id, officer_id, day)
+  }
+
+  claim every id: Text {
+    if succeeds and has_date(db.debts, id, officer_id, day) {
+      result is some(found) and found.id == id
+    }
+  }
+
   (id, _) = try db.debts.find(it => it.date, (officer_id, day))
   access.debt(db, viewer, id)
 }
