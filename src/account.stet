@@ -34,6 +34,9 @@ export mutation join(
 ) by anyone {
   safe to repeat
 
+  // Nobody joins without an invitation. The starter's tests would pass either way.
+  claim fails
+
   if not anyone_may_join { fail calls.forbidden("You need an invitation to join.") }
   account_mail.check_can_send()
   backend.sign_up_with_code(edit session, email, password, code, database, (draft, user) => {

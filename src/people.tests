@@ -75,3 +75,34 @@ test "an admin corrects a name, even their own, and a planner can't" with scenar
       and e.kind is :forbidden
   })
 }
+
+test "a planner redoes or withdraws an invitation, but not once it's accepted" with scenarios {
+  play(() => {
+    ((pat, _), (_, ann_id)) = (invited("pat", :planner), invited("ann"))
+    for name in ["Si", "Cy"] {
+      pat.send(Server.people.invite(name, "cy@example.com", :officer))
+    }
+
+    expect names(pat) == ["Admin", "Cy", "ann", "pat"]
+    pat.send(Server.people.withdraw(id_of(pat, "cy")))
+
+    expect pat.send(Server.people.invite("Bo", "ann@example.com", :officer)) fails e
+      and e.kind is :invalid
+    expect pat.send(Server.people.withdraw(ann_id)) fails e and e.kind is :invalid
+    expect names(pat) == ["Admin", "ann", "pat"]
+  })
+}
+
+test "a planner can't change the role of someone invited by inviting them again" with scenarios {
+  play(() => {
+    (admin, (pat, _)) = (signed_in("admin"), invited("pat", :planner))
+    admin.send(Server.people.invite("Cy", "cy@example.com", :planner))
+    expect pat.send(Server.people.invite("Si", "cy@example.com", :officer)) fails e
+      and e.kind is :forbidden
+    expect admin.send(Server.people.list()).any(it => it.name == "Cy" and it.role is :planner)
+  })
+}
+
+fn names(staff: TestClient) -> List<Text> {
+  staff.send(Server.people.list()).map(it => Text(it.name)).sorted()
+}

@@ -113,6 +113,16 @@ pub State is saved_state.Stored {
       only_own_name or tx.role >= Role.planner.rank(),
     )
 
+    // A planner can still invite someone again under another name, or withdraw the invitation.
+    is_settled = names.all_changes(before.names, (member_id, was, now) => {
+      is_invitation = tx.members.get(member_id)?.invited else (now is none)
+      was is none
+        or tx.role >= Role.admin.rank()
+        or (tx.role >= Role.planner.rank() and is_invitation)
+    })
+
+    tx.guard_rule("only an admin changes the name of someone who has joined", is_settled)
+
     by_admin = scales == before.scales or tx.role >= Role.admin.rank()
     kept_scales = tx.keeps_rule("only an admin sets the compensation", by_admin)
     proved require kept_scales

@@ -23,6 +23,7 @@ fn broken_rule(user_id: Str, role: Role, make_edit: fn(edit State)) -> Text {
 
 fn broken_from(anns: Debt, user_id: Str, role: Role, make_edit: fn(edit State)) -> Text {
   var before = State { scales: usual_scales() }
+  before.names.insert("cy", "Cy")
   before.debts.insert("1", Private("ann", anns))
   var after = copy before, tx = saved_state.fake_tx(user_id, Moment.epoch(), role.rank())
   make_edit(edit after)
@@ -76,6 +77,12 @@ test "only a planner can set someone else's name" {
   expect is_allowed("ann", :officer, db => db.names.put("ann", "Ann"))
   expect not is_allowed("bo", :officer, db => db.names.put("ann", "Ann"))
   expect is_allowed("bo", :planner, db => db.names.put("ann", "Ann"))
+}
+
+test "only an admin changes the name of someone who has joined" {
+  expect is_allowed("bo", :admin, db => db.names.put("cy", "Si"))
+  (user_id, role) = each(("cy", Role.officer), ("bo", Role.planner))
+  expect broken_rule(user_id, role, db => db.names.put("cy", "Si")).contains("only an admin")
 }
 
 test "only an admin sets the compensation" {
