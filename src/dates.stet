@@ -11,6 +11,9 @@ const most_days_ahead = 731
 pub fn today(zone: ServerZone, now: Moment) -> Date { zone.to_local(now).date }
 
 pub fn check_is_plausible(day: Date, today: Date, field: Str) {
+  // Ten years back and two ahead, however the leap days fall.
+  claim succeeds == (-3_653 <= day.day_number() - today.day_number() <= 731)
+
   distance = time.days_between(today, day)
   if distance < -most_days_back {
     fail calls.invalid("That's over ten years ago. Check the year.", field: field)

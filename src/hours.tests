@@ -4,7 +4,7 @@ import ./account { signed_in }
 import ./dates { february, march }
 import ./desk { table_rows }
 import ./force { accept, assign, cancel, Force, owed, report, set_up }
-import ./main { play }
+import ./main { play, play_in }
 
 with scenarios, test_tabs
 
@@ -40,5 +40,24 @@ test "each cancellation is paid once, in the month that it was accepted" {
     tab.click("Previous month")
     expect tab.is_visible("No cancellations were accepted in this month.")
     expect signed_in("ann").send(Server.hours.payroll(none)) fails e and e.kind is :forbidden
+  })
+}
+
+test "the force's midnight ends a payroll month, and a day of notice" {
+  // Ten hours behind, the scene starts at 23:00 on 28 February.
+  play_in("HST10", () => {
+    Force { pat, ann, .. } = set_up()
+    (first, second) = (owed(ann, pat, february(20)), owed(ann, pat, february(21)))
+    assign(pat, first, march(5))
+    cancel(pat, first)
+    assign(pat, second, march(6))
+    move_clock(1h)
+    cancel(pat, second)
+    (ended, current) = (
+      pat.send(Server.hours.payroll(february(1).year_month())),
+      pat.send(Server.hours.payroll(none)),
+    )
+    expect ended.lines.map(it => it.notice) == [0, 0, 5]
+    expect current.lines.map(it => (it.day, it.notice)) == [(march(6), 5)]
   })
 }

@@ -5,9 +5,14 @@ import server/backend { ServerZone, Tx }
 import ./claims { Version }
 import ./dates
 import ./debt { Explanation, Note }
+import ./ledger_specs { is_recorded_today }
 import ./state { State }
 
 export mutation accept(edit db: State, edit tx: Tx, zone: ServerZone, seen: Seen<Version>) {
+  claim if succeeds {
+    is_recorded_today(db.debts, seen.value.id, :accept, zone, tx)
+  }
+
   claims.decide(edit db, tx, zone, seen, :accept)
 }
 
@@ -18,6 +23,10 @@ export mutation send_back(
   seen: Seen<Version>,
   why: Explanation,
 ) {
+  claim if succeeds {
+    is_recorded_today(db.debts, seen.value.id, :send_back(why), zone, tx)
+  }
+
   claims.decide(edit db, tx, zone, seen, :send_back(why))
 }
 
@@ -28,6 +37,10 @@ export mutation assign(
   seen: Seen<Version>,
   day: Date,
 ) {
+  claim if succeeds {
+    is_recorded_today(db.debts, seen.value.id, :assign(day), zone, tx)
+  }
+
   dates.check_is_plausible(day, dates.today(zone, tx.now), "day")
   claims.decide(edit db, tx, zone, seen, :assign(day))
 }
@@ -39,5 +52,9 @@ export mutation cancel(
   seen: Seen<Version>,
   reason: Note,
 ) {
+  claim if succeeds {
+    is_recorded_today(db.debts, seen.value.id, :cancel(reason), zone, tx)
+  }
+
   claims.decide(edit db, tx, zone, seen, :cancel(reason))
 }
