@@ -47,6 +47,18 @@ test "a scale has to say what each notice earns, and say it once" with scenarios
   })
 }
 
+test "a scale has up to 12 bands, and a plausible date" with scenarios {
+  play(() => {
+    admin = signed_in("admin")
+    var bands = List<(NoticeDays, Award)>()
+    for notice in 0..13 { bands.push((notice, 100)) }
+    expect publish_scale(admin, march(1), bands) fails e and e.message.contains("up to 12 bands")
+    publish_scale(admin, march(1), bands[..12])
+    expect publish_scale(admin, Date.of(2007, 3, 1) else never, [(0, 8)]) fails e
+      and e.message.contains("over ten years ago")
+  })
+}
+
 test "only an admin sets the scale, and not over one that they haven't seen" with scenarios {
   play(() => {
     (admin, (pat, _)) = (signed_in("admin"), invited("pat", :planner))

@@ -91,6 +91,49 @@ test "two planners accept at once, and the hours are earned once" {
   })
 }
 
+test "a day is handed back as it's canceled, and earns only if the cancellation won" {
+  play(() => {
+    Force { pat, ann, .. } = set_up()
+    id = owed(ann, pat, february(20))
+    assign(pat, id, march(3))
+    people = [copy pat, copy ann]
+    requests = [
+      Server.planning.cancel(seen(pat, id), ""),
+      Server.reporting.hand_back(seen(ann, id)),
+    ]
+    simulate(only: [], () => {
+      won = tasks.map_index(2, i => people[i].post_call(requests[i]).status() == 200)
+      expect won[0] != won[1]
+      shown = look(ann, id)
+      expect shown.status is :needs_day and shown.hours == if won[0] { 16 } else { 8 }
+    })
+  })
+}
+
+test "a date is assigned as its officer claims it, and it's still in just one claim" {
+  play(() => {
+    Force { pat, ann, .. } = set_up()
+    id = owed(ann, pat, february(20))
+    assigning = Server.planning.assign(seen(pat, id), march(3))
+    reporting = Server.reporting.report(march(3), march(1), "")
+    simulate(only: [], () => {
+      replies = tasks.map_index(2, i => if i == 0 {
+        pat.post_call(assigning)
+      } else {
+        ann.post_call(reporting)
+      })
+
+      // If the planner came first, the report is about the new replacement.
+      is_assigned = replies[0].status() == 200
+      expect replies[1].status() == 200
+      expect is_assigned or replies[0].contains("already been claimed")
+      all = ann.send(Server.officers.mine()).claims
+      expect all.filter(it => it.reported?.day == march(3)).map(it => it.id == id) == [is_assigned]
+      expect all.all(it => it.replacement is none)
+    })
+  })
+}
+
 test "a cancellation is saved once, even if the server crashes or its disk fails" {
   play(() => {
     Force { pat, ann, .. } = set_up()

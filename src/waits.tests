@@ -8,6 +8,7 @@ import ./desk { table_rows }
 import ./force { accept, assign, cancel, Force, look, owed, report, seen, set_up }
 import ./main { play }
 import ./officers
+import ./people
 import ./planning
 import ./reporting
 
@@ -53,6 +54,16 @@ test "a replacement that's reported as canceled is still owed, and counts as hav
     assign(pat, owed(ann, pat, february(19)), march(9))
     _ = report(ann, march(9), march(1))
     expect pat.open_tab("/waits").texts(css(".stats dd")) == ["1", "1", "1", "10 days"]
+  })
+}
+
+test "someone who has left is still waiting, and still on the desk" {
+  play(() => {
+    Force { admin, pat, ann, .. } = set_up()
+    id = owed(ann, pat, february(19))
+    admin.send(Server.people.set_disabled(look(pat, id).officer_id, true))
+    expect pat.send(Server.waits.longest()).map(it => "{it.officer} {it.days_waited}") == ["Ann 10"]
+    expect waits_on_desk(pat, "assign") == ["Ann: 10 days"]
   })
 }
 
