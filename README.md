@@ -14,20 +14,37 @@ Open http://127.0.0.1:8081, sign in, set the compensation and invite people. On 
 NOTES.md has the rules. In the code a claim is a *debt*, so start at src/debt.stet and src/steps.stet. src/state.stet has the rules for every change, src/access.stet says who may see and do what, and site/ is the page.
 
 ## What's proved
-These hold for every change that the server can make. They're also checked as each one is saved.
-- An accepted day stays owed until its booked replacement is marked as taken. A replacement is only given to a day that has none. A claim is never deleted or moved to another officer.
-- A claim never gets a date that the same officer has in another claim. So two debts can't share a replacement, and a canceled replacement can't start a second debt.
-- Each cancellation earns hours once, by its own notice, on the scale for the day it was announced. Hours that have been earned never change. That the scales are kept in order of date is only tested.
-- Nobody accepts, returns, assigns or cancels on their own claim, and only a planner or an admin changes someone else's. Only an admin changes the compensation.
-- Each change to a claim adds one entry to its history, under its author, and alters no earlier one.
+The proofs take the word of Stet's libraries for the store, the calendar and who is signed in. They say nothing of a call that panics.
 
-These are proved of one function each. That the server gives it the right date and the right person is only tested.
-- The function that takes a step never marks a day as taken before it has come. It always accepts a waiting report once there's a scale, and assigns any day from today on to a debt that needs one.
-- The function that prepares a claim for the screens gives it a wait of 0 days if it has never been accepted. Otherwise the wait runs from the original day to today, or to the day that was taken, and is never below 0.
-- The only function through which a query can look inside a claim opens it just for its officer, a planner or an admin.
+**Every change** that the server can make keeps these rules, which are also checked as it's saved. They aren't checked of rows that some other release saved, but for the order of the scales.
+- An accepted day stays owed until its booked replacement is marked as taken, which is never before that day. A replacement is only given to a day that has none, and never for the past. A claim is never deleted or moved to another officer.
+- A claim never gets a date that the same officer has in another claim, or one that was canceled in its own chain. So two debts can't share a replacement, and a canceled replacement can't start a second debt or come back.
+- Each cancellation earns hours once, by its own notice, on the scale for the day it was announced. That's the day in the report that was accepted, or today if a planner cancels, and is never in the future. Its date of acceptance is today. Hours that have been earned never change, and the scales stay in order of date.
+- A replacement is only lost without a cancellation if its own officer hands it back before the day.
+- Only its officer makes, alters or withdraws a report. Nobody accepts, returns, assigns or cancels on their own claim, and only a planner or an admin changes someone else's. Only an admin changes the compensation.
+- Each change to a claim adds one entry to its history, which names its author and says what was done, and alters no earlier one.
+
+In those rules, "today" is the date on that entry. It's proved, but not checked on saving, that each mutation records the step that was asked for, under the date in the server's time zone.
+
+**A valid step is accepted.** The ledger takes a step exactly when the person, the stage and the dates allow it, and opens a claim exactly when its date is free. Before that, a mutation refuses a stale screen or a mistyped date. That it refuses nothing else is only tested.
+
+**An officer learns nothing about a colleague's claims** from any query that's open to officers, or from whether a report or a step is refused, or in what words. src/privacy.stet names each query, so a new one needs a proof of its own, though it can only open a claim for its officer, a planner or an admin. The proof doesn't cover timing: a reply may be slower, and an open page asks again whenever anyone saves anything.
+
+**The server's figures** are proved as far as the function that makes each reply. That a query passes it the right person and date, and that the screens and the payroll file show its answer, is only tested.
+- A claim's wait is 0 days if it has never been accepted. Otherwise it runs from the original day to today, or to the day that was taken, and is never below 0.
+- An officer's statement has each of their claims once. Its days owed, hours, longest wait and next replacement are those of their saved claims.
+- Each cancellation has one line on the payroll of the month in which it was accepted, and none on any other. Each officer's row adds up just their lines.
+- Of the claims that it's given, the ranking has one row for each officer who is owed a day, with their longest wait. The longest comes first, and equal waits share a place. Finding those claims is only tested.
+
+The form for joining without an invitation is proved to refuse everyone.
+
+## What's checked as each change is saved
+Only a planner or an admin names someone else, and only an admin changes the name of someone who has joined.
 
 ## What's only tested
-Everything on the screens, including the totals, the ranking, the payroll sheet, and that they all show the same wait for a claim. Also: which steps are left to a claim's own officer, the limits on dates, that a chain doesn't reuse one of its own canceled dates, and that an officer learns nothing about a colleague's claims from a count or a refusal. The tests include planners acting at once, stale screens, lost replies and crashes, and src/model.tests compares random months with a plain model.
+Everything on the screens, including that they all show the same wait for a claim. Also: which claims the desk, its count, the ranking and the calendar find, who may give out roles and disable people, that an officer or a visitor is refused the planners' queries, and that each mutation applies the limits on dates.
+
+The tests include people acting at once, stale screens, lost replies and crashes. src/model.tests compares random months with a plain model, src/desk_model.tests works out the planners' screens from the officers' statements, and src/state.tests breaks each rule on purpose.
 
 ## Stet's parts
 Every table is an extra/data_table, and the dialogs, tabs, menus, toasts and icons are Stet's too. The form for a scale doesn't use data_table's grid, which saves a cell at a time, since a scale is published whole. There's no part for a calendar or a chart, so the month grids, the chains and the bars are drawn here.
