@@ -24,7 +24,7 @@ The proofs take the word of Stet's libraries for the store, the calendar and who
 - Only its officer makes, alters or withdraws a report. Nobody accepts, returns, assigns or cancels on their own claim, and only a planner or an admin changes someone else's. Only an admin changes the compensation.
 - Each change to a claim adds one entry to its history, which names its author and says what was done, and alters no earlier one.
 
-In those rules, "today" is the date on that entry. It's proved, but not checked on saving, that each mutation records the step that was asked for, under the date in the server's time zone.
+In those rules, "today" is the date on that entry. It's proved, but not checked on saving, that each mutation on a claim records the step that was asked for, under the date in the server's time zone.
 
 **A valid step is accepted.** The ledger takes a step exactly when the person, the stage and the dates allow it, and opens a claim exactly when its date is free. Before that, a mutation refuses a stale screen or a mistyped date. That it refuses nothing else is only tested.
 

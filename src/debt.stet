@@ -81,7 +81,15 @@ pub fn Debt.original_day(self) -> Date {
 }
 
 // The day on which the latest replacement was given.
-pub fn Debt.assigned_on(self) -> Date? { @history.last_where(it => it.step is :assign(_))?.on }
+pub fn Debt.assigned_on(self) -> Date? {
+  claim (result is none) == @history.all(it => it.step is not :assign(_))
+  claim every i, entry in @history {
+    is_latest = every j in i + 1..@history.size { @history[j].step is not :assign(_) }
+    if entry.step is :assign(_) and is_latest { result == entry.on }
+  }
+
+  @history.last_where(it => it.step is :assign(_))?.on
+}
 
 // The officer's dates that belong to this debt, and so can't belong to another.
 pub fn Debt.dates(self) -> List<Date> {

@@ -64,6 +64,7 @@ fn lines_in(db: State, found: Found, month: YearMonth) -> List<Line> {
       and line.accepted_on == earned[i].accepted_on
       and line.day == earned[i].report.day
       and line.announced_on == earned[i].report.announced_on
+      and line.notice == line.day.day_number() - line.announced_on.day_number()
   }
 
   Found { officer_id, debt, .. } = found
