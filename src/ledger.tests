@@ -63,6 +63,36 @@ test "a day that's handed back is free for another debt" {
   })
 }
 
+test "a replacement that's canceled, and then handed back, doesn't become a second debt" {
+  play(() => {
+    Force { pat, ann, .. } = set_up()
+    id = owed(ann, pat, february(20))
+    assign(pat, id, march(4))
+    ann.send(Server.reporting.hand_back(seen(ann, id)))
+    expect report(ann, march(4), march(1)) fails e
+      and e.message
+        == "Thu 4 Mar 2027 was a replacement for Sat 20 Feb 2027, and has been handed back."
+
+    // Nor does another report become one by being corrected.
+    other = report(ann, march(5), march(1))
+    expect ann.send(Server.reporting.correct(seen(ann, other), march(4), march(1), "")) fails e
+      and e.message.contains("has been handed back")
+  })
+}
+
+test "a date that was handed back can be claimed, if it was canceled as an ordinary rest day" {
+  play(() => {
+    Force { pat, ann, bo, .. } = set_up()
+    id = owed(ann, pat, february(20))
+    assign(pat, id, march(4))
+    ann.send(Server.reporting.hand_back(seen(ann, id)))
+    _ = report(bo, march(4), march(1))
+    scenarios.move_clock(24h)
+    before_or_after = each(february(28), march(2))
+    expect report(ann, march(4), before_or_after) != id
+  })
+}
+
 test "three planners race to give one date for three debts, and one succeeds" {
   play(() => {
     Force { admin, pat, quinn, ann, .. } = set_up()
