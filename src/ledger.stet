@@ -10,7 +10,7 @@ import ./debt { Debt, Entry, Report, Step }
 import ./debt_rules
 import ./ledger_specs {
   has_date, is_allowed, is_free, is_fair_start, is_fair_step, is_recorded_today, is_saved,
-  reports_no_future, shares_no_new_date,
+  reports_no_future, shares_no_new_date, was_handed_back,
 }
 import ./state { State }
 import ./steps
@@ -18,7 +18,9 @@ import ./steps
 // Starts a debt for the transaction's user, and returns its id.
 pub fn open(edit db: State, edit tx: Tx, zone: ServerZone, report: Report) -> Text {
   proved require report.announced_on <= dates.today(zone, tx.now)
-  claim succeeds == is_free(old db.debts, old tx.user_id, report.day)
+  claim succeeds
+    == (is_free(old db.debts, old tx.user_id, report.day)
+      and not was_handed_back(old db.debts, old tx.user_id, report))
   claim if succeeds {
     db.debts.differs_only_at(old db.debts, result) and old db.debts.row(result) is none
   }

@@ -20,6 +20,7 @@ data Lost {
   last: Int?,                 // This is the day that's reported, booked or taken.
   announced_on: Int? = none,  // This is set while a report is open.
   assigned_on: Int = 0,
+  held: List<(Int, Int)> = [],  // Each replacement, with each day on which it stood.
   is_returned: Bool = false,
   is_taken: Bool = false,
   hours: Int = 0,
@@ -67,9 +68,19 @@ data Request { move: Move, officer: Text, at: Int, day: Int, announced_on: Int, 
 // Returns whether the request should succeed.
 fn in_model(edit model: List<Lost>, request: Request) -> Bool {
   Request { move, officer, at, day, announced_on, today } = request
+  for edit lost in model {
+    if not lost.canceled.is_empty() and lost.last is some(last) { lost.held.push((last, today)) }
+  }
+
   holder =
     model.find_where(it => it.officer == officer and (it.last == day or it.canceled.has(day)))
-  if move is :report { return report_in_model(edit model, request, holder) }
+
+  // News of a replacement is never a second lost day, whatever has become of that replacement.
+  was_replacement = model.any(it => it.officer == officer and it.held.has((day, announced_on)))
+  if move is :report {
+    if holder is none and was_replacement { return false }
+    return report_in_model(edit model, request, holder)
+  }
 
   edit lost = model[at]
   last = lost.last else 0
@@ -78,7 +89,7 @@ fn in_model(edit model: List<Lost>, request: Request) -> Bool {
     :send_back if lost.announced_on is not none and not lost.is_returned => lost.is_returned = true
     :correct if lost.announced_on is not none and announced_on <= min(day, today) => {
       is_allowed = if lost.canceled.is_empty() {
-        day == last or holder is none
+        (day == last or holder is none) and not was_replacement
       } else {
         day == last and announced_on >= lost.assigned_on
       }
@@ -166,7 +177,12 @@ test "the ledger agrees with a plain model" (seed: u8) {
     at = rng.below(max(1, min(model.size, 5)))
     officer = if move is :report { ["ann", "bo"][rng.below(2)] } else { model[at].officer[..] }
     announced_on = (today + 1 - rng.below(6)).clamp(1, 31)
-    request = Request { move, officer, at, day: 1 + rng.below(31), announced_on, today }
+
+    // One date in three has been a replacement, whatever has become of it since.
+    held = model.filter(it => it.officer == officer).filter_map(it => it.held.last()?.0)
+    is_reused = not held.is_empty() and rng.below(3) == 0
+    day = if is_reused { held[rng.below(held.size)] } else { 1 + rng.below(31) }
+    request = Request { move, officer, at, day, announced_on, today }
 
     id = in_store(edit db, request, model.get(at)?.id else "", serial) catch _ { "" }
     expect in_model(edit model, request) == not id.is_empty()
