@@ -43,7 +43,7 @@ There are none.
 - A returned report stays open until its officer corrects or withdraws it, or a planner accepts it after all. Withdrawing a report about a replacement leaves that day booked.
 - A wait goes on counting past a replacement's date until it's confirmed as taken, and then ends on that date.
 - The desk puts the oldest original day first, whatever its wait. Only planners see who has waited longest.
-- Withdrawing a claim, or handing back a replacement, frees its date.
+- Withdrawing a claim, or handing back a replacement, frees its date. But that date can't be claimed for a cancellation that was announced while it was the replacement, counting the days on which it was assigned and handed back.
 - Only an admin changes the name of someone who has joined. Until then, a planner can invite an officer again under another name.
 - When an officer leaves, the days that they're still owed stay on the desk and among the longest waits.
 - For payroll, hours belong to the month in which they were accepted.

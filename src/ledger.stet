@@ -31,6 +31,7 @@ pub fn open(edit db: State, edit tx: Tx, zone: ServerZone, report: Report) -> Te
   }
 
   check_is_free(db, access.author(tx), tx.user_id, report.day)
+  check_is_new_loss(db, access.author(tx), report)
   id = tx.new_id()
   debt = Debt(report, tx.user_id, dates.today(zone, tx.now))
   spec first = debt
@@ -64,6 +65,8 @@ pub fn take_step(edit db: State, tx: Tx, zone: ServerZone, id: Str, step: Step) 
     prove not has_date(db.debts, id, officer_id, day)
     prove not debt.has_date(day)
   }
+
+  if step is :correct(report) and not debt.is_accepted() { check_is_new_loss(db, author, report) }
 
   prove debt_rules.leaves_canceled_dates(debt, next)
   save(edit db, id, officer_id, next)
@@ -101,6 +104,19 @@ fn check_is_free(db: State, viewer: Viewer, officer_id: Str, day: Date) {
 
   holder = holder_of(db, viewer, officer_id, day) else return
   fail calls.invalid("{days.long(day)} {use_of(holder.debt, day)}.", field: "day")
+}
+
+// Handing a replacement back frees its date, but its day is still counted on its own claim.
+fn check_is_new_loss(db: State, officer: Viewer, report: Report) {
+  claim fails == was_handed_back(db.debts, officer.id, report)
+
+  own = access.debts_of(db, officer, officer.id)
+  earlier = own.first_where(it => it.debt.has_handed_back(report)) else return
+  (day, original) = (days.long(report.day), days.long(earlier.debt.original_day()))
+  fail calls.invalid(
+    "{day} was a replacement for {original}, and has been handed back.",
+    field: "day",
+  )
 }
 
 fn use_of(debt: Debt, day: Date) -> Text {
