@@ -205,3 +205,26 @@ test "the ledger agrees with a plain model" (seed: u8) {
     expect (real.reported?.day else real.replacement)?.day == lost.last
   }
 }
+
+test "however an officer goes about it, they save 200 steps in a day and no more" (seed: u8) {
+  set_time_limit(3m)
+  var rng = random.new(seed), db = State { scales: usual_scales() }, ids = List<Text>()
+  var own_steps = 0
+  own_moves = Move.all.filter(it => it is not :accept | :send_back | :assign | :cancel)
+  for serial in 0..1_500 {
+    // A planner takes part at first, so that there are claims at each stage.
+    moves = if serial < 100 { Move.all[..] } else { own_moves[..] }
+    move = if ids.is_empty() { Move.report } else { moves[rng.below(moves.size)] }
+    at = rng.below(max(1, ids.size))
+    day = 1 + rng.below(31)
+    request = Request { move, officer: "ann", at, day, announced_on: min(day, 15), today: 15 }
+    id = in_store(edit db, request, ids.get(at) else "", serial) catch _ { continue }
+    if own_moves.has(move) { own_steps += 1 }
+
+    // A claim that can take no more steps would only slow the flood.
+    ids.retain(other => other != id)
+    if shown(db, id, 15).status is not :withdrawn { ids.push(id) }
+  }
+
+  expect own_steps == 200
+}
