@@ -44,6 +44,7 @@ There are none.
 - A wait goes on counting past a replacement's date until it's confirmed as taken, and then ends on that date.
 - The desk puts the oldest original day first, whatever its wait. Only planners see who has waited longest.
 - Withdrawing a claim, or handing back a replacement, frees its date. But that date can't be claimed for a cancellation that was announced while it was the replacement, counting the days on which it was assigned and handed back.
+- An officer can take 200 steps a day on their own claims, counting new reports, so that nobody fills the disk. What planners do to other people's claims isn't limited.
 - Only an admin changes the name of someone who has joined. Until then, a planner can invite an officer again under another name.
 - When an officer leaves, the days that they're still owed stay on the desk and among the longest waits.
 - For payroll, hours belong to the month in which they were accepted.

@@ -1,5 +1,3 @@
-// Each step saves a claim with its whole history, so an officer who never stops could fill the
-// disk.
 import server/scenarios { move_clock }
 import ./dates { february, march }
 import ./force { accept, Force, owed, report, seen, set_up }

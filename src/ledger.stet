@@ -5,6 +5,7 @@ import server/backend { ServerZone, Tx }
 import server/private_rows { Private }
 import ../share/days
 import ./access { Found, Viewer }
+import ./allowance
 import ./dates
 import ./debt { Debt, Entry, Report, Step }
 import ./debt_rules
@@ -20,7 +21,8 @@ pub fn open(edit db: State, edit tx: Tx, zone: ServerZone, report: Report) -> Te
   proved require report.announced_on <= dates.today(zone, tx.now)
   claim succeeds
     == (is_free(old db.debts, old tx.user_id, report.day)
-      and not was_handed_back(old db.debts, old tx.user_id, report))
+      and not was_handed_back(old db.debts, old tx.user_id, report)
+      and not allowance.is_used_up(old db, access.author(old tx), dates.today(zone, old tx.now)))
   claim if succeeds {
     db.debts.differs_only_at(old db.debts, result) and old db.debts.row(result) is none
   }
@@ -30,10 +32,12 @@ pub fn open(edit db: State, edit tx: Tx, zone: ServerZone, report: Report) -> Te
     is_recorded_today(db.debts, result, :report(report), zone, tx)
   }
 
-  check_is_free(db, access.author(tx), tx.user_id, report.day)
-  check_is_new_loss(db, access.author(tx), report)
+  (author, today) = (access.author(tx), dates.today(zone, tx.now))
+  allowance.check_is_left(db, author, today)
+  check_is_free(db, author, tx.user_id, report.day)
+  check_is_new_loss(db, author, report)
   id = tx.new_id()
-  debt = Debt(report, tx.user_id, dates.today(zone, tx.now))
+  debt = Debt(report, tx.user_id, today)
   spec first = debt
   db.debts.insert(id, Private(tx.user_id, debt))
 
@@ -59,6 +63,7 @@ pub fn take_step(edit db: State, tx: Tx, zone: ServerZone, id: Str, step: Step) 
   }
 
   entry = Entry { on: dates.today(zone, tx.now), by: author.id, step }
+  if officer_id == author.id { allowance.check_is_left(db, author, entry.on) }
   next = steps.after(debt, entry, db.scales)
   if next.stage.day() is some(day) and debt.stage.day() != day {
     check_is_free(db, author, officer_id, day)

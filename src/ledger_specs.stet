@@ -6,6 +6,8 @@ import zone { Zone }
 import server/backend { Tx }
 import server/private_rows { read_as }
 import ../share/scale { Scale }
+import ./access
+import ./allowance
 import ./debt { Debt, Report, Step }
 import ./debt_rules
 import ./state { Debts, State }
@@ -102,6 +104,7 @@ pub spec fn is_allowed(db: State, tx: Tx, id: Str, step: Step, today: Date) -> B
   debt = row.read(read_as(row.owner)) else return false
   by_officer = row.owner == tx.user_id
   by_planner = tx.role > 0 and not by_officer
+  if by_officer and allowance.is_used_up(db, access.author(tx), today) { return false }
   match (step, debt.stage) {
     (:report(report), :booked(day)) => by_officer and is_about_replacement(report, debt, day)
     (:correct(report), :reported(earlier) | :returned(earlier)) => by_officer
