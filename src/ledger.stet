@@ -10,8 +10,8 @@ import ./dates
 import ./debt { Debt, Entry, Report, Step }
 import ./debt_rules
 import ./ledger_specs {
-  has_date, is_allowed, is_free, is_fair_start, is_fair_step, is_recorded_today, is_saved,
-  reports_no_future, shares_no_new_date, was_handed_back,
+  has_date, has_used_allowance, is_allowed, is_free, is_fair_start, is_fair_step, is_recorded_today,
+  is_saved, reports_no_future, shares_no_new_date, was_handed_back,
 }
 import ./state { State }
 import ./steps
@@ -22,7 +22,7 @@ pub fn open(edit db: State, edit tx: Tx, zone: ServerZone, report: Report) -> Te
   claim succeeds
     == (is_free(old db.debts, old tx.user_id, report.day)
       and not was_handed_back(old db.debts, old tx.user_id, report)
-      and not allowance.is_used_up(old db, access.author(old tx), dates.today(zone, old tx.now)))
+      and not has_used_allowance(old db, old tx, dates.today(zone, old tx.now)))
   claim if succeeds {
     db.debts.differs_only_at(old db.debts, result) and old db.debts.row(result) is none
   }
@@ -33,9 +33,10 @@ pub fn open(edit db: State, edit tx: Tx, zone: ServerZone, report: Report) -> Te
   }
 
   (author, today) = (access.author(tx), dates.today(zone, tx.now))
-  allowance.check_is_left(db, author, today)
+  own = access.debts_of(db, author, author.id)
+  allowance.check_is_left(own, today)
   check_is_free(db, author, tx.user_id, report.day)
-  check_is_new_loss(db, author, report)
+  check_is_new_loss(own, report)
   id = tx.new_id()
   debt = Debt(report, tx.user_id, today)
   spec first = debt
@@ -63,15 +64,18 @@ pub fn take_step(edit db: State, tx: Tx, zone: ServerZone, id: Str, step: Step) 
   }
 
   entry = Entry { on: dates.today(zone, tx.now), by: author.id, step }
-  if officer_id == author.id { allowance.check_is_left(db, author, entry.on) }
+  if officer_id == author.id {
+    own = access.debts_of(db, author, author.id)
+    allowance.check_is_left(own, entry.on)
+    if step is :correct(report) and not debt.is_accepted() { check_is_new_loss(own, report) }
+  }
+
   next = steps.after(debt, entry, db.scales)
   if next.stage.day() is some(day) and debt.stage.day() != day {
     check_is_free(db, author, officer_id, day)
     prove not has_date(db.debts, id, officer_id, day)
     prove not debt.has_date(day)
   }
-
-  if step is :correct(report) and not debt.is_accepted() { check_is_new_loss(db, author, report) }
 
   prove debt_rules.leaves_canceled_dates(debt, next)
   save(edit db, id, officer_id, next)
@@ -112,10 +116,7 @@ fn check_is_free(db: State, viewer: Viewer, officer_id: Str, day: Date) {
 }
 
 // Handing a replacement back frees its date, but its day is still counted on its own claim.
-fn check_is_new_loss(db: State, officer: Viewer, report: Report) {
-  claim fails == was_handed_back(db.debts, officer.id, report)
-
-  own = access.debts_of(db, officer, officer.id)
+fn check_is_new_loss(own: [Found], report: Report) {
   earlier = own.first_where(it => it.debt.has_handed_back(report)) else return
   (day, original) = (days.long(report.day), days.long(earlier.debt.original_day()))
   fail calls.invalid(

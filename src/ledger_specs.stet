@@ -97,6 +97,10 @@ pub spec fn was_handed_back(debts: Debts, officer_id: Str, report: Report) -> Bo
   }
 }
 
+pub spec fn has_used_allowance(db: State, tx: Tx, today: Date) -> Bool {
+  allowance.is_used_up(access.debts_of(db, access.author(tx), tx.user_id), today)
+}
+
 // Just which steps NOTES.md allows. A ledger that refused everything would keep every rule, but
 // not this.
 pub spec fn is_allowed(db: State, tx: Tx, id: Str, step: Step, today: Date) -> Bool {
@@ -104,7 +108,7 @@ pub spec fn is_allowed(db: State, tx: Tx, id: Str, step: Step, today: Date) -> B
   debt = row.read(read_as(row.owner)) else return false
   by_officer = row.owner == tx.user_id
   by_planner = tx.role > 0 and not by_officer
-  if by_officer and allowance.is_used_up(db, access.author(tx), today) { return false }
+  if by_officer and has_used_allowance(db, tx, today) { return false }
   match (step, debt.stage) {
     (:report(report), :booked(day)) => by_officer and is_about_replacement(report, debt, day)
     (:correct(report), :reported(earlier) | :returned(earlier)) => by_officer

@@ -12,6 +12,7 @@ import ./dates
 import ./debt { Debt, Note, Step }
 import ./desk
 import ./history
+import ./ledger
 import ./officers
 import ./reporting
 import ./state { State }
@@ -166,7 +167,21 @@ pub fn in_step(
   if tx.user_id != user.id or tx.role != user.role { return proof_only(true) }
 
   // The prover needs the two cases apart: a claim of their own, and any other id.
-  if db.debts.get(seen.value.id)?.owner == user.id {
+  if db.debts.get(seen.value.id) is some(row) and row.owner == user.id {
+    // Each thing that the ledger looks up is the same both times.
+    author = access.author(tx)
+    same_debt = is_kept(db, user, secret, it => access.debt(it, author, seen.value.id))
+    prove same_debt
+    same_debts = is_kept(db, user, secret, it => access.debts_of(it, author, author.id))
+    prove same_debts
+    day = match step {
+      :correct(report) | :report(report) => report.day
+      :assign(assigned) => assigned
+      else => dates.today(zone, tx.now)
+    }
+
+    same_holder = is_kept(db, user, secret, it => ledger.holder_of(it, author, row.owner, day))
+    prove same_holder
     return is_kept(db, user, secret, it => try_step(copy it, tx, zone, seen, step))
   }
 
@@ -196,6 +211,11 @@ pub fn in_report(
   claim result
 
   if tx.user_id != user.id or tx.role != user.role { return proof_only(true) }
+
+  // The same claim has the date both times, if any does.
+  same_holder =
+    is_kept(db, user, secret, it => ledger.holder_of(it, access.author(tx), tx.user_id, day))
+  prove same_holder
   is_kept(db, user, secret, it => try_report(copy it, copy tx, zone, day, announced_on, reason))
 }
 
