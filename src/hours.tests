@@ -5,6 +5,7 @@ import ./dates { february, march }
 import ./desk { table_rows }
 import ./force { accept, assign, cancel, Force, owed, report, set_up }
 import ./main { play, play_in }
+import ./people { invited_as }
 
 with scenarios, test_tabs
 
@@ -40,6 +41,19 @@ test "each cancellation is paid once, in the month that it was accepted" {
     tab.click("Previous month")
     expect tab.is_visible("No cancellations were accepted in this month.")
     expect signed_in("ann").send(Server.hours.payroll(none)) fails e and e.kind is :forbidden
+  })
+}
+
+test "payroll can tell apart two officers who have the same name" {
+  play(() => {
+    Force { pat, ann, .. } = set_up()
+    _ = owed(ann, pat, february(20))
+    _ = owed(invited_as("Ann", "ann.lee").0, pat, february(20))
+    tab = pat.open_tab("/hours")
+    tab.click("Download for payroll")
+    lines = tab.downloads()[0].text().lines().map(it => Text(it))
+    expect lines[1] != lines[2]
+    expect table_rows(tab)[0] != table_rows(tab)[1]
   })
 }
 

@@ -8,8 +8,12 @@ import ./roles { Role }
 
 // Returns someone whom the admin has invited, and their account's id.
 pub fn invited(name: Str, role: Role = :officer) -> (TestClient, Text) {
+  invited_as(name, name.lower_ascii().replace(" ", "."), role)
+}
+
+// `login` is the part of their address before the @.
+pub fn invited_as(name: Str, login: Str, role: Role = :officer) -> (TestClient, Text) {
   (admin, since) = (signed_in("admin"), checkpoint())
-  login = name.lower_ascii().replace(" ", ".")
   admin.send(Server.people.invite(name, "{login}@example.com", role))
   anonymous().send(Server.reset.set_password(mailed_code(login, since), "a-password"))
   (signed_in(login), id_of(admin, login))
