@@ -1,3 +1,5 @@
+import csv
+import random
 import test_tabs { css }
 import server/scenarios { move_clock }
 import ./account { signed_in }
@@ -5,6 +7,7 @@ import ./dates { february, march }
 import ./desk { table_rows }
 import ./force { accept, assign, cancel, Force, owed, report, set_up }
 import ./main { play, play_in }
+import ./officers
 import ./people { invited_as }
 
 with scenarios, test_tabs
@@ -54,6 +57,33 @@ test "payroll can tell apart two officers who have the same name" {
     lines = tab.downloads()[0].text().lines().map(it => Text(it))
     expect lines[1] != lines[2]
     expect table_rows(tab)[0] != table_rows(tab)[1]
+  })
+}
+
+type Seed = Int where 0 <= it < 8
+
+test "the file alone pays each officer what they've earned, whatever their names" (seed: Seed) {
+  set_time_limit(2m)
+  play(() => {
+    var rng = random.new(seed)
+    pat = set_up().pat
+    names = ["Ann", "Pat", "O'Neil, Jo"]
+    staff = [0, 1, 2, 3].map(i => invited_as(names[rng.below(names.size)], "pc{i}").0)
+    for day in 15..27 {
+      accept(pat, report(staff[rng.below(staff.size)], february(day), february(day - rng.below(9))))
+    }
+
+    tab = pat.open_tab("/hours")
+    tab.click("Download for payroll")
+    rows = csv.rows(tab.downloads()[0].text(), ',')
+    hours_at = rows[0].find("Extra hours") else panic("the file has no hours")
+
+    // An address belongs to just one account.
+    for i, officer in staff {
+      theirs = rows.filter(row => row.has("pc{i}@example.com"))
+      paid = theirs.sum(row => Hours.read(row[hours_at]) else panic("that isn't a number"))
+      expect paid == officer.send(Server.officers.mine()).totals.hours
+    }
   })
 }
 
