@@ -47,4 +47,4 @@ There are none.
 - An officer can take 200 steps a day on their own claims, counting new reports, so that nobody fills the disk. What planners do to other people's claims isn't limited.
 - Only an admin changes the name of someone who has joined. Until then, a planner can invite an officer again under another name.
 - When an officer leaves, the days that they're still owed stay on the desk and among the longest waits.
-- For payroll, hours belong to the month in which they were accepted.
+- For payroll, hours belong to the month in which they were accepted. Each line has the officer's email address, since two officers can share a name.

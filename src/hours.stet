@@ -3,18 +3,20 @@
 import fields
 import time { Date, YearMonth }
 import server/backend { Now, ServerZone, Staff }
+import server/members { Members }
 import ../share/days
 import ../share/scale { Hours }
 import ./access { Found, Viewer }
 import ./account
 import ./dates
 import ./debt { Cancellation, Report }
-import ./state { State }
+import ./state { database, State }
 
-// Each line is one cancellation.
+// Each line is one cancellation. Two officers can share a name, but never an email address.
 pub data Line {
   officer_id: Text,
   officer: Text,
+  email: Text,
   original_day: Date,
   day: Date,
   announced_on: Date,
@@ -23,37 +25,42 @@ pub data Line {
   hours: Hours,
 }
 
-pub data Earner { key officer_id: Text, officer: Text, cancellations: Int, hours: Hours }
+pub data Earner {
+  key officer_id: Text,
+  officer: Text,
+  email: Text,
+  cancellations: Int,
+  hours: Hours,
+}
+
 pub Earner is fields.Fields
 
 pub data Payroll { month: YearMonth, earners: List<Earner>, lines: List<Line> }
 
 // With no month, this gives the current one.
-export query payroll(
-  staff: Staff,
-  db: State,
-  now: Now,
-  zone: ServerZone,
-  wanted: YearMonth?,
-) -> Payroll {
-  payroll_for(db, access.planner(staff), wanted else dates.today(zone, now).year_month())
+export query payroll(staff: Staff, now: Now, zone: ServerZone, wanted: YearMonth?) -> Payroll {
+  month = wanted else dates.today(zone, now).year_month()
+
+  // The accounts are read second, so that they include every officer who has a claim.
+  db = database.state()
+  payroll_for(db, database.members(), access.planner(staff), month)
 }
 
-fn payroll_for(db: State, viewer: Viewer, month: YearMonth) -> Payroll {
+fn payroll_for(db: State, accounts: Members, viewer: Viewer, month: YearMonth) -> Payroll {
   // Each cancellation has one line, in the month that it was accepted and in no other.
   spec saved = access.debts_accepted_in(db, viewer, month)
   claim result.month == month
-  claim is_permutation(result.lines, saved.flat_map(found => lines_in(db, found, month)))
+  claim is_permutation(result.lines, saved.flat_map(found => lines_in(db, accounts, found, month)))
   claim add_up(result.earners, result.lines)
 
-  var lines =
-    access.debts_accepted_in(db, viewer, month).flat_map(found => lines_in(db, found, month))
+  var lines = access.debts_accepted_in(db, viewer, month)
+    .flat_map(found => lines_in(db, accounts, found, month))
   earners = earners_of(lines)
-  lines.sort_by(line => (line.officer[..], line.day))
+  lines.sort_by(line => (line.officer[..], line.email[..], line.day))
   Payroll { month, earners, lines }
 }
 
-fn lines_in(db: State, found: Found, month: YearMonth) -> List<Line> {
+fn lines_in(db: State, accounts: Members, found: Found, month: YearMonth) -> List<Line> {
   spec earned = found.debt.cancellations.filter(
     link => link.accepted_on.year == month.year and link.accepted_on.month == month.month
   )
@@ -69,10 +76,11 @@ fn lines_in(db: State, found: Found, month: YearMonth) -> List<Line> {
 
   Found { officer_id, debt, .. } = found
   (officer, original_day) = (account.name_of(db, officer_id), debt.original_day())
+  email = accounts.get(officer_id)?.name else panic("an account that has a claim is never removed")
   debt.cancellations.filter(it => it.accepted_on.year_month() == month).map(canceled => {
     Cancellation { report: Report { day, announced_on, .. }, hours, accepted_on } = canceled
     notice = days.notice_days(announced_on, day)
-    Line { officer_id, officer, original_day, day, announced_on, notice, accepted_on, hours }
+    Line { officer_id, officer, email, original_day, day, announced_on, notice, accepted_on, hours }
   })
 }
 
@@ -100,9 +108,15 @@ fn earners_of(lines: [Line]) -> List<Earner> {
           == lines[..at].sum(it => if it.officer_id == id { it.hours.units } else { 0 })
     }
 
-    Line { officer_id, officer, hours, .. } = line
-    edit earner =
-      earners.get_or_insert(officer_id, Earner { officer_id, officer, cancellations: 0, hours: 0 })
+    Line { officer_id, officer, email, hours, .. } = line
+    edit earner = earners.get_or_insert(officer_id, Earner {
+      officer_id,
+      officer,
+      email,
+      cancellations: 0,
+      hours: 0,
+    })
+
     earner.cancellations += 1
     earner.hours += hours
   }

@@ -28,17 +28,17 @@ test "each cancellation is paid once, in the month that it was accepted" {
     accept(planner, id)
 
     tab = planner.open_tab("/hours")
-    expect table_rows(tab) == ["Bo | 1 | 8", "Ann | 1 | 0"]
+    expect table_rows(tab) == ["Bo | bo@example.com | 1 | 8", "Ann | ann@example.com | 1 | 0"]
     tab.click("Previous month")
     expect tab.texts(css(".stats dd")) == ["20.5", "3", "2"]
-    expect table_rows(tab) == ["Ann | 2 | 12.5", "Bo | 1 | 8"]
+    expect table_rows(tab) == ["Ann | ann@example.com | 2 | 12.5", "Bo | bo@example.com | 1 | 8"]
     tab.click("Download for payroll")
     file = copy tab.downloads()[0]
     expect file.name == "extra-hours-2027-03.csv"
-    expect file.text().lines()[1..] == [
-      "Ann,2027-02-20,2027-02-20,2027-02-20,0,2027-03-01,8",
-      "Ann,2027-02-20,2027-03-10,2027-03-01,9,2027-03-01,4.5",
-      "Bo,2027-02-21,2027-02-21,2027-02-21,0,2027-03-01,8",
+    expect csv.rows(file.text(), ',')[1..].map(row => row.join(",")) == [
+      "Ann,2027-02-20,2027-02-20,2027-02-20,0,2027-03-01,8,ann@example.com",
+      "Ann,2027-02-20,2027-03-10,2027-03-01,9,2027-03-01,4.5,ann@example.com",
+      "Bo,2027-02-21,2027-02-21,2027-02-21,0,2027-03-01,8,bo@example.com",
     ]
 
     tab.click("Previous month")

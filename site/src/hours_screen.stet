@@ -14,6 +14,7 @@ view HoursScreen(month: YearMonth? = none) at "/hours" in Shell {
   live payroll = await Server.hours.payroll(month)
   live columns = [
     column("officer", "Officer"),
+    column("email", "Email"),
     column("cancellations", "Cancellations"),
     column("hours", "Extra hours"),
   ]
@@ -63,7 +64,7 @@ fn sheet(lines: [Line]) -> Text {
   var writer = csv.Writer.for_people(',', [:words])
   writer.write_row([
     "Officer", "Original day", "Canceled day", "Announced on", "Days of notice", "Accepted on",
-    "Extra hours",
+    "Extra hours", "Email",
   ])
   for line in lines {
     writer.write_row([
@@ -74,6 +75,7 @@ fn sheet(lines: [Line]) -> Text {
       "{line.notice}",
       "{line.accepted_on}",
       scale.figure(line.hours),
+      line.email,
     ])
   }
 
