@@ -1,7 +1,7 @@
 // Who may take which step, tried by calling the server directly.
 import calls { ExportCall }
 import time
-import server/scenarios { anonymous, kill, start }
+import server/scenarios { anonymous, kill, move_clock, start }
 import ../share/actions { Action }
 import ./account { signed_in }
 import ./compensation { publish_scale }
@@ -85,6 +85,20 @@ test "a report isn't accepted if it, or what it would earn, has changed unseen" 
     before_new_scale = seen(pat, id)
     publish_scale(admin, march(1), [(0, 50)])
     expect pat.send(request(:accept, before_new_scale)) fails e and e.code == "changed_elsewhere"
+  })
+}
+
+test "a replacement isn't canceled if what that would earn has changed unseen" {
+  play(() => {
+    Force { admin, pat, ann, .. } = set_up()
+    id = owed(ann, pat, february(20))
+    assign(pat, id, march(16))
+
+    // With 15 days' notice it earns nothing, and with 14 it earns 4.5 hours.
+    before = seen(pat, id)
+    if each(true, false) { move_clock(24h) } else { publish_scale(admin, march(1), [(0, 50)]) }
+    expect pat.send(request(:cancel, before)) fails e and e.code == "changed_elsewhere"
+    pat.send(request(:cancel, seen(pat, id)))
   })
 }
 
