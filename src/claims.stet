@@ -11,7 +11,7 @@ import ./account
 import ./dates
 import ./debt { Report, Stage, Step }
 import ./ledger
-import ./ledger_specs { reports_no_future }
+import ./ledger_specs { earns_only, reports_no_future }
 import ./state { State }
 import ./steps
 
@@ -117,6 +117,11 @@ fn version_of(db: State, found: Found) -> Version {
 // Takes a step, unless the claim has changed since the person saw it.
 pub fn decide(edit db: State, tx: Tx, zone: ServerZone, seen: Seen<Version>, step: Step) {
   proved require reports_no_future(step, dates.today(zone, tx.now))
+
+  // Whichever step earns hours, they're the ones that the person was shown.
+  claim if succeeds {
+    earns_only(old db.debts, db.debts, seen.value.id, seen.value.hours_at_stake)
+  }
 
   found = access.debt(db, access.author(tx), seen.value.id)
   seen.check_unchanged(

@@ -5,7 +5,7 @@ import time { Date }
 import zone { Zone }
 import server/backend { Tx }
 import server/private_rows { read_as }
-import ../share/scale { Scale }
+import ../share/scale { Hours, Scale }
 import ./access
 import ./allowance
 import ./debt { Debt, Report, Step }
@@ -62,6 +62,15 @@ pub spec fn shares_no_new_date(before: Debts, after: Debts, id: Str) -> Bool {
   } else {
     true
   }
+}
+
+// Whether the cancellation that this debt has gained, if any, earned just these hours.
+pub spec fn earns_only(before: Debts, after: Debts, id: Str, hours: Hours?) -> Bool {
+  (some(old_row), some(row)) = (before.row(id), after.row(id)) else return false
+  was = old_row.read(read_as(row.owner)) else return false
+  now = row.read(read_as(row.owner)) else return false
+  added = now.cancellations.get(was.cancellations.size) else return true
+  hours?.units == added.hours.units
 }
 
 // Whether the debt's latest entry is this step, under the date that the force's calendar shows.
