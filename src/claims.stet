@@ -16,7 +16,8 @@ import ./state { State }
 import ./steps
 
 // All that a decision rests on. A mutation takes this back in place of an id, and refuses if the
-// claim has moved on since, or a new scale has changed what its report would earn.
+// claim has moved on since, or a new scale or a new day has changed what accepting its report,
+// or canceling its replacement, would earn.
 pub data Version { id: Text, step_count: Int, hours_at_stake: Hours? }
 
 // One canceled day in a chain. `hours` is none if it's only reported and the force has no scale.
@@ -71,7 +72,7 @@ pub fn shown(db: State, viewer: Viewer, found: Found, today: Date) -> Claim {
   Found { id, officer_id, debt } = found
   Claim {
     id,
-    version: version_of(db, found),
+    version: version_of(db, found, today),
     officer_id,
     officer: account.name_of(db, officer_id),
     status: status_of(debt.stage, today),
@@ -104,11 +105,13 @@ table status_of(stage: Stage, today: Date) -> Status {
   :taken(_)     | _ => :taken
 }
 
-fn version_of(db: State, found: Found) -> Version {
-  at_stake = if found.debt.open_report() is some(report) {
-    steps.hours_for(report, db.scales)
-  } else {
-    none
+fn version_of(db: State, found: Found, today: Date) -> Version {
+  // A planner who cancels a replacement announces that today.
+  at_stake = match found.debt.stage {
+    :reported(report) | :returned(report) => steps.hours_for(report, db.scales)
+    :booked(day) if day >= today =>
+      steps.hours_for(Report { day, announced_on: today, reason: "" }, db.scales)
+    else => none
   }
 
   Version { id: found.id, step_count: found.debt.history.size, hours_at_stake: at_stake }
@@ -125,7 +128,7 @@ pub fn decide(edit db: State, tx: Tx, zone: ServerZone, seen: Seen<Version>, ste
 
   found = access.debt(db, access.author(tx), seen.value.id)
   seen.check_unchanged(
-    version_of(db, found),
+    version_of(db, found, dates.today(zone, tx.now)),
     message: "This claim has changed since you saw it. Look at it again before you go on.",
   )
   ledger.take_step(edit db, tx, zone, found.id, step)
