@@ -112,6 +112,22 @@ test "Accept is refused once if the report has changed under the planner's eyes"
   })
 }
 
+test "Return is refused once if the report changed before its dialog was opened" {
+  play(() => {
+    Force { pat, ann, .. } = set_up()
+    id = report(ann, march(6), march(1))
+    tab = pat.open_tab("/claims/{id}")
+    ann.send(Server.reporting.correct(seen(ann, id), march(7), march(1), ""))
+    expect becomes_true(5s, () => tab.has_text(css("h1"), "Sun 7 Mar 2027"))
+    tab.click("Return")
+    tab.type("What needs to change?", "You mean the 7th.")
+    tab.click("Return it")
+    expect look(ann, id).status is :to_decide and tab.has_text(css("dialog"), "has changed since")
+    tab.click("Return it")
+    expect look(ann, id).status is :returned
+  })
+}
+
 test "of two planners who choose one date for different debts, the slower is told why not" {
   play(() => {
     Force { pat, quinn, ann, .. } = set_up()
