@@ -1,22 +1,21 @@
 // The steps that need something typed.
-import calls
+import calls { Seen }
 import time { Date }
 import widgets/dialog { Dialog }
 import ../../share/days
-import ../../src/claims { Claim, Link }
+import ../../src/claims { Claim, Link, Version }
 import ../../src/compensation
 import ../../src/planning
 import ../../src/reporting
 import ./layout { Field }
 import ./report_screen { Estimate, ReportFields }
 
-pub view ReturnDialog(shown: Claim, on.close) {
-  live decision = calls.deciding_on(shown.version)
-
+// This dialog doesn't show the report, so `seen` comes from the view that does.
+pub view ReturnDialog(shown: Claim, seen: Seen<Version>, on.close) {
   <Dialog aria-label="Return the report" on.close={on.close()}>
     <form
       on.submit={
-        await Server.planning.send_back(@decision.seen, form)
+        await Server.planning.send_back(seen, form)
         await on.close()
       }
     >
