@@ -1,12 +1,19 @@
 # Notes
 
 ## Open questions
-There are none.
+Each says what the app does for now.
+
+- **What if an officer hands back a replacement that the force had canceled?** It earns no hours, and can't be claimed as another day. While the date is still ahead, a planner can assign it again and cancel it. A report that dates the cancellation before the assignment or after the hand-back is taken for an ordinary rest day, so only the planner's check of the roster stops a second day being owed. The report could go on the first claim instead, or the planner could be warned.
+- **Should a planner be able to reject a report for good?** They can only accept one that's been returned. If its officer has left or never answers, it stays on the desk. If it's about a replacement, that day is off the calendar meanwhile, and can't be confirmed as taken.
+- **Should a planner be able to undo a date that they assigned by mistake?** They can only cancel it, which earns hours, or ask the officer to hand it back, which can't be done on the day.
+- **Should only admins disable and enable officers?** A planner can do both, even for someone whom an admin disabled.
+- **Should two people be allowed the same name?** They are, and only People, Hours and the payroll file show their addresses. A planner can also invite a second address of their own, and then accept its claims. An admin could approve each invitation.
+- **Is 200 steps a day the right limit for an officer?** It's meant to be more than anyone needs.
 
 ## Rules that must always hold
 **Who may see and do what**
 - An *officer* sees their own claims and nobody else's. They report canceled days, correct or withdraw a report that hasn't been accepted, hand back a replacement day, and say whether they took one.
-- A *planner* is an officer who also sees everyone's claims. They accept or return reports, assign and cancel replacement days, say whether one was taken, and invite officers.
+- A *planner* is an officer who also sees everyone's claims. They accept or return reports, assign and cancel replacement days, say whether one was taken, and invite, disable and enable officers.
 - An *admin* is a planner who also sets the compensation, gives out roles and corrects names.
 - Nobody accepts, returns, assigns or cancels on their own claim, and nobody makes a claim in someone else's name.
 - Nobody joins without an invitation, and someone who isn't signed in sees nothing.

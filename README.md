@@ -18,22 +18,25 @@ The proofs take the word of Stet's libraries for the store, the calendar and who
 
 **Every change** that the server can make keeps these rules, which are also checked as it's saved. They aren't checked of rows that some other release saved, but for the order of the scales.
 - An accepted day stays owed until its booked replacement is marked as taken, which is never before that day. A replacement is only given to a day that has none, and never for the past. A claim is never deleted or moved to another officer.
-- A claim never gets a date that the same officer has in another claim, or one that was canceled in its own chain. So two debts can't share a replacement, and a canceled replacement can't start a second debt or come back.
+- A claim never gets a date that the same officer has in another claim, or one that was canceled in its own chain. So two debts can't share a replacement, and once a replacement's cancellation is accepted, its date can't start a second debt or come back.
 - Each cancellation earns hours once, by its own notice, on the scale for the day it was announced. That's the day in the report that was accepted, or today if a planner cancels, and is never in the future. Its date of acceptance is today. Hours that have been earned never change, and the scales stay in order of date.
 - A replacement is only lost without a cancellation if its own officer hands it back before the day.
 - Only its officer makes, alters or withdraws a report. Nobody accepts, returns, assigns or cancels on their own claim, and only a planner or an admin changes someone else's. Only an admin changes the compensation.
 - Each change to a claim adds one entry to its history, which names its author and says what was done, and alters no earlier one.
 
-In those rules, "today" is the date on that entry. It's proved, but not checked on saving, that each mutation on a claim records the step that was asked for, under the date in the server's time zone.
+In those rules, "today" is the date on that entry. These are proved too, but not checked on saving:
+- Each mutation on a claim records the step that was asked for, under the date in the server's time zone.
+- A replacement that was handed back can't be claimed as another day, if the report says that it was canceled while it was booked. The app takes the report's word for that date.
+- Accepting or canceling earns just the hours that the server had worked out for the planner's screen.
 
-**A valid step is accepted.** The ledger takes a step exactly when the person, the stage and the dates allow it, and opens a claim exactly when its date is free. Before that, a mutation refuses a stale screen or a mistyped date. That it refuses nothing else is only tested.
+**A valid step is accepted.** The ledger takes a step, or opens a claim, exactly when the person, the stage, the dates and the officer's daily allowance of steps allow it. Counting those steps is only tested. Before that, a mutation refuses a stale screen or a mistyped date. That it refuses nothing else is only tested.
 
 **An officer learns nothing about a colleague's claims** from any query that's open to officers, or from whether a report or a step is refused, or in what words. src/privacy.stet names each query, so a new one needs a proof of its own, though it can only open a claim for its officer, a planner or an admin. The proof doesn't cover timing: a reply may be slower, and an open page asks again whenever anyone saves anything.
 
 **The server's figures** are proved as far as the function that makes each reply. That a query passes it the right person and date, and that the screens and the payroll file show its answer, is only tested.
 - A claim's wait is 0 days if it has never been accepted. Otherwise it runs from the original day to today, or to the day that was taken, and is never below 0.
 - An officer's statement has each of their claims once. Its days owed, hours, longest wait and next replacement are those of their saved claims.
-- Each cancellation has one line on the payroll of the month in which it was accepted, and none on any other. Each officer's row adds up just their lines.
+- Each cancellation has one line on the payroll of the month in which it was accepted, and none on any other. Each officer's row adds up just their lines. The name and email address on them are only tested.
 - Of the claims that it's given, the ranking has one row for each officer who is owed a day, with their longest wait. The longest comes first, and equal waits share a place. Finding those claims is only tested.
 
 The form for joining without an invitation is proved to refuse everyone.
@@ -44,7 +47,7 @@ Only a planner or an admin names someone else, and only an admin changes the nam
 ## What's only tested
 Everything on the screens, including that they all show the same wait for a claim. Also: which claims the desk, its count, the ranking and the calendar find, who may give out roles and disable people, that an officer or a visitor is refused the planners' queries, and that each mutation applies the limits on dates.
 
-The tests include people acting at once, stale screens, lost replies and crashes. src/model.tests compares random months with a plain model, src/desk_model.tests works out the planners' screens from the officers' statements, and src/state.tests breaks each rule on purpose.
+The tests include people acting at once, stale screens, lost replies and crashes. src/model.tests compares random months with a plain model and floods the ledger, src/desk_model.tests works out the planners' screens from the officers' statements, and src/state.tests breaks each rule on purpose.
 
 ## Stet's parts
 Every table is an extra/data_table, and the dialogs, tabs, menus, toasts and icons are Stet's too. The form for a scale doesn't use data_table's grid, which saves a cell at a time, since a scale is published whole. There's no part for a calendar or a chart, so the month grids, the chains and the bars are drawn here.
