@@ -96,7 +96,9 @@ view ReportButtons(shown: Claim, link: Link) {
     }
     if shown.actions.has(:withdraw) { <button on.click={await withdraw()}>"Withdraw"</button> }
   </div>
-  if @asking == :send_back { <ReturnDialog shown={shown} seen={@decision.seen} on.close={@asking = none}/> }
+  if @asking == :send_back {
+    <ReturnDialog shown={shown} seen={@decision.seen} on.close={@asking = none}/>
+  }
   if @asking == :correct {
     <CorrectDialog shown={shown} link={link} on.close={@asking = none}/>
   }
