@@ -5,10 +5,7 @@ Each says what the app does for now.
 
 - **What if an officer hands back a replacement that the force had canceled?** It earns no hours, and can't be claimed as another day. While the date is still ahead, a planner can assign it again and cancel it. A report that dates the cancellation before the assignment or after the hand-back is taken for an ordinary rest day, so only the planner's check of the roster stops a second day being owed. The report could go on the first claim instead, or the planner could be warned.
 - **Should a planner be able to reject a report for good?** They can only accept one that's been returned. If its officer has left or never answers, it stays on the desk. If it's about a replacement, that day is off the calendar meanwhile, and can't be confirmed as taken.
-- **Should a planner be able to undo a date that they assigned by mistake?** They can only cancel it, which earns hours, or ask the officer to hand it back, which can't be done on the day.
 - **Should only admins disable and enable officers?** A planner can do both, even for someone whom an admin disabled.
-- **Should two people be allowed the same name?** They are, and only People, Hours and the payroll file show their addresses. A planner can also invite a second address of their own, and then accept its claims. An admin could approve each invitation.
-- **Is 200 steps a day the right limit for an officer?** It's meant to be more than anyone needs.
 
 ## Rules that must always hold
 **Who may see and do what**
@@ -45,6 +42,7 @@ Each says what the app does for now.
 - A date more than ten years back or two years ahead is refused as a slip of the keyboard.
 - A replacement is for today or later. It may come before the original day, if that's still ahead.
 - When a planner cancels a replacement, it's announced and accepted that same day. An officer's report about a replacement can't date from before it was assigned.
+- A planner can't take back a date that they've assigned without canceling it, which earns hours by its notice.
 - Handing a replacement back earns nothing, and is only possible before the day.
 - A replacement stays owed after its date until the officer or a planner confirms that it was taken. Either can undo that.
 - A returned report stays open until its officer corrects or withdraws it, or a planner accepts it after all. Withdrawing a report about a replacement leaves that day booked.
@@ -52,6 +50,7 @@ Each says what the app does for now.
 - The desk puts the oldest original day first, whatever its wait. Only planners see who has waited longest.
 - Withdrawing a claim, or handing back a replacement, frees its date. But that date can't be claimed for a cancellation that was announced while it was the replacement, counting the days on which it was assigned and handed back.
 - An officer can take 200 steps a day on their own claims, counting new reports, so that nobody fills the disk. What planners do to other people's claims isn't limited.
+- Two people may share a name.
 - Only an admin changes the name of someone who has joined. Until then, a planner can invite an officer again under another name.
 - When an officer leaves, the days that they're still owed stay on the desk and among the longest waits.
 - For payroll, hours belong to the month in which they were accepted. Each line has the officer's email address, since two officers can share a name.

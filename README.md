@@ -6,6 +6,8 @@ Police officers claim for canceled rest days, and this web app follows each day 
 - **Duty planners** accept or return reports, and assign replacements on a calendar. They see who has waited longest, and download each month's hours for payroll.
 - **Admins** set the compensation for each length of notice, and give out roles. Any admin can demote or disable another.
 
+Invitations need no approval, and the app takes two accounts for two people. A planner could invite a second address of their own and accept its claims, so an admin should look over People from time to time.
+
 ## Starting it
     ADMIN_EMAIL=you@example.com ADMIN_PASSWORD=… stet run --watch
 
