@@ -93,6 +93,40 @@ test "a date that was handed back can be claimed, if it was canceled as an ordin
   })
 }
 
+test "a date that was handed back starts no claim, but can be a replacement again" {
+  play(() => {
+    Force { pat, ann, bo, .. } = set_up()
+    id = report(ann, february(6), february(5))
+    accept(pat, id)
+    assign(pat, id, march(10))
+    scenarios.move_clock(24h)
+    ann.send(Server.reporting.hand_back(seen(ann, id)))
+
+    // It's Thursday 4 March.
+    scenarios.move_clock(48h)
+    refusal = "Wed 10 Mar 2027 was a replacement for Sat 6 Feb 2027, and has been handed back."
+    for announced_on in [march(3), february(28), march(1)] {
+      expect report(ann, march(10), announced_on) fails e and e.message == refusal
+    }
+
+    statement = ann.send(Server.officers.mine())
+    expect statement.claims.size == 1
+    expect statement.totals.days_owed == 1 and statement.totals.hours == 8
+
+    other = report(ann, march(11), march(3))
+    expect ann.send(Server.reporting.correct(seen(ann, other), march(10), march(3), "")) fails e
+      and e.message == refusal
+    ann.send(Server.reporting.withdraw(seen(ann, other)))
+    expect look(pat, report(bo, march(10), march(3))).status is :to_decide
+
+    assign(pat, id, march(10))
+    expect report(ann, march(10), march(4)) == id
+    accept(pat, id)
+    totals = ann.send(Server.officers.mine()).totals
+    expect totals.days_owed == 1 and totals.hours == 12.5
+  })
+}
+
 test "three planners race to give one date for three debts, and one succeeds" {
   play(() => {
     Force { admin, pat, quinn, ann, .. } = set_up()
