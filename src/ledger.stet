@@ -11,7 +11,7 @@ import ./debt { Debt, Entry, Report, Step }
 import ./debt_rules
 import ./ledger_specs {
   has_date, has_used_allowance, is_allowed, is_free, is_fair_start, is_fair_step, is_recorded_today,
-  is_saved, reports_no_future, shares_no_new_date, was_handed_back,
+  is_saved, reports_no_future, shares_no_new_date, was_replacement,
 }
 import ./state { State }
 import ./steps
@@ -21,7 +21,7 @@ pub fn open(edit db: State, edit tx: Tx, zone: ServerZone, report: Report) -> Te
   proved require report.announced_on <= dates.today(zone, tx.now)
   claim succeeds
     == (is_free(old db.debts, old tx.user_id, report.day)
-      and not was_handed_back(old db.debts, old tx.user_id, report)
+      and not was_replacement(old db.debts, old tx.user_id, report.day)
       and not has_used_allowance(old db, old tx, dates.today(zone, old tx.now)))
   claim if succeeds {
     db.debts.differs_only_at(old db.debts, result) and old db.debts.row(result) is none

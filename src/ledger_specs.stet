@@ -96,13 +96,13 @@ pub spec fn is_free(debts: Debts, officer_id: Str, day: Date) -> Bool {
   every id: Text { not has_date(debts, id, officer_id, day) }
 }
 
-// Whether the report is about one of the officer's replacements that no claim has the date of any
-// more. As a claim of its own, it would make one lost day into two.
-pub spec fn was_handed_back(debts: Debts, officer_id: Str, report: Report) -> Bool {
+// Whether the officer has ever been given this date as a replacement, whatever has become of it. As
+// the original day of a claim, it would make one lost day into two.
+pub spec fn was_replacement(debts: Debts, officer_id: Str, day: Date) -> Bool {
   any id: Text {
     debts.row(id) is some(row)
       and row.read(read_as(officer_id)) is some(debt)
-      and debt.has_handed_back(report)
+      and any entry in debt.history { entry.step == :assign(day) }
   }
 }
 
@@ -122,8 +122,9 @@ pub spec fn is_allowed(db: State, tx: Tx, id: Str, step: Step, today: Date) -> B
     (:report(report), :booked(day)) => by_officer and is_about_replacement(report, debt, day)
     (:correct(report), :reported(earlier) | :returned(earlier)) => by_officer
       and if debt.cancellations.is_empty() {
-        (report.day == earlier.day or is_free(db.debts, row.owner, report.day))
-          and not was_handed_back(db.debts, row.owner, report)
+        report.day == earlier.day
+          or (is_free(db.debts, row.owner, report.day)
+            and not was_replacement(db.debts, row.owner, report.day))
       } else {
         is_about_replacement(report, debt, earlier.day)
       }

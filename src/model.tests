@@ -20,7 +20,7 @@ data Lost {
   last: Int?,                 // This is the day that's reported, booked or taken.
   announced_on: Int? = none,  // This is set while a report is open.
   assigned_on: Int = 0,
-  held: List<(Int, Int)> = [],  // Each replacement, with each day on which it stood.
+  handed_back: List<Int> = [],
   is_returned: Bool = false,
   is_taken: Bool = false,
   hours: Int = 0,
@@ -28,6 +28,13 @@ data Lost {
 
 fn Lost.is_booked(self) -> Bool {
   @last is not none and @announced_on is none and not @is_taken
+}
+
+fn Lost.replacements(self) -> List<Int> {
+  if @canceled.is_empty() { return [] }
+  var days = @handed_back + @canceled[1..]
+  if @last is some(day) { days.push(day) }
+  days
 }
 
 fn Lost.cancel(edit self, announced_on: Int) {
@@ -68,17 +75,13 @@ data Request { move: Move, officer: Text, at: Int, day: Int, announced_on: Int, 
 // Returns whether the request should succeed.
 fn in_model(edit model: List<Lost>, request: Request) -> Bool {
   Request { move, officer, at, day, announced_on, today } = request
-  for edit lost in model {
-    if not lost.canceled.is_empty() and lost.last is some(last) { lost.held.push((last, today)) }
-  }
-
   holder =
     model.find_where(it => it.officer == officer and (it.last == day or it.canceled.has(day)))
 
-  // News of a replacement is never a second lost day, whatever has become of that replacement.
-  was_replacement = model.any(it => it.officer == officer and it.held.has((day, announced_on)))
+  // A date that an officer has handed back is never a second lost day of theirs.
+  was_handed_back = model.any(it => it.officer == officer and it.handed_back.has(day))
   if move is :report {
-    if holder is none and was_replacement { return false }
+    if holder is none and was_handed_back { return false }
     return report_in_model(edit model, request, holder)
   }
 
@@ -89,7 +92,7 @@ fn in_model(edit model: List<Lost>, request: Request) -> Bool {
     :send_back if lost.announced_on is not none and not lost.is_returned => lost.is_returned = true
     :correct if lost.announced_on is not none and announced_on <= min(day, today) => {
       is_allowed = if lost.canceled.is_empty() {
-        (day == last or holder is none) and not was_replacement
+        day == last or (holder is none and not was_handed_back)
       } else {
         day == last and announced_on >= lost.assigned_on
       }
@@ -105,7 +108,10 @@ fn in_model(edit model: List<Lost>, request: Request) -> Bool {
       if lost.last is none and not lost.canceled.is_empty() and day >= today and holder is none =>
         (lost.last, lost.assigned_on) = (day, today)
     :cancel if lost.is_booked() and last >= today => lost.cancel(today)
-    :hand_back if lost.is_booked() and last > today => lost.last = none
+    :hand_back if lost.is_booked() and last > today => {
+      lost.handed_back.push(last)
+      lost.last = none
+    }
     :confirm_taken if lost.is_booked() and last <= today => lost.is_taken = true
     :reopen if lost.is_taken => lost.is_taken = false
     else => return false
@@ -179,7 +185,7 @@ test "the ledger agrees with a plain model" (seed: u8) {
     announced_on = (today + 1 - rng.below(6)).clamp(1, 31)
 
     // One date in three has been a replacement, whatever has become of it since.
-    held = model.filter(it => it.officer == officer).filter_map(it => it.held.last()?.0)
+    held = model.filter(it => it.officer == officer).flat_map(it => it.replacements())
     is_reused = not held.is_empty() and rng.below(3) == 0
     day = if is_reused { held[rng.below(held.size)] } else { 1 + rng.below(31) }
     request = Request { move, officer, at, day, announced_on, today }
