@@ -3,7 +3,6 @@
 ## Open questions
 Each says what the app does for now.
 
-- **What if an officer hands back a replacement that the force had canceled?** It earns no hours, and can't be claimed as another day. While the date is still ahead, a planner can assign it again and cancel it. A report that dates the cancellation before the assignment or after the hand-back is taken for an ordinary rest day, so only the planner's check of the roster stops a second day being owed. The report could go on the first claim instead, or the planner could be warned.
 - **Should a planner be able to reject a report for good?** They can only accept one that's been returned. If its officer has left or never answers, it stays on the desk. If it's about a replacement, that day is off the calendar meanwhile, and can't be confirmed as taken.
 - **Should only admins disable and enable officers?** A planner can do both, even for someone whom an admin disabled.
 
@@ -19,6 +18,7 @@ Each says what the app does for now.
 - One lost rest day is exactly one day owed, from when it's accepted until it's taken, however often it moves.
 - An officer's date belongs to one claim. So two debts never get the same replacement date, no day is claimed twice, and a canceled replacement never becomes a second debt.
 - A canceled date never comes back as a replacement.
+- A date that an officer has handed back never starts another claim of theirs, by a report or a correction, whenever it was announced.
 - A day isn't taken before it has come.
 - A claim is never deleted, and its history is never rewritten.
 
@@ -48,7 +48,8 @@ Each says what the app does for now.
 - A returned report stays open until its officer corrects or withdraws it, or a planner accepts it after all. Withdrawing a report about a replacement leaves that day booked.
 - A wait goes on counting past a replacement's date until it's confirmed as taken, and then ends on that date.
 - The desk puts the oldest original day first, whatever its wait. Only planners see who has waited longest.
-- Withdrawing a claim, or handing back a replacement, frees its date. But that date can't be claimed for a cancellation that was announced while it was the replacement, counting the days on which it was assigned and handed back.
+- Withdrawing a claim frees its date.
+- A date that was handed back can be assigned again, and then canceled or reported like any replacement. A claim that an earlier release saved with such a date as its original day can still be corrected and decided.
 - An officer can take 200 steps a day on their own claims, counting new reports, so that nobody fills the disk. What planners do to other people's claims isn't limited.
 - Two people may share a name.
 - Only an admin changes the name of someone who has joined. Until then, a planner can invite an officer again under another name.

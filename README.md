@@ -8,6 +8,8 @@ Police officers claim for canceled rest days, and this web app follows each day 
 
 Invitations need no approval, and the app takes two accounts for two people. A planner could invite a second address of their own and accept its claims, so an admin should look over People from time to time.
 
+An officer can never claim a date that they've handed back as another lost day. If such a date later becomes an ordinary rest day and is canceled, that's settled outside the app.
+
 ## Starting it
     ADMIN_EMAIL=you@example.com ADMIN_PASSWORD=… stet run --watch
 
@@ -28,7 +30,7 @@ The proofs take the word of Stet's libraries for the store, the calendar and who
 
 In those rules, "today" is the date on that entry. These are proved too, but not checked on saving:
 - Each mutation on a claim records the step that was asked for, under the date in the server's time zone.
-- A replacement that was handed back can't be claimed as another day, if the report says that it was canceled while it was booked. The app takes the report's word for that date.
+- A date that an officer has ever been given as a replacement, such as one that they handed back, never becomes the original day of a claim of theirs, by a report or a correction.
 - Accepting or canceling earns just the hours that the server had worked out for the planner's screen.
 
 **A valid step is accepted.** The ledger takes a step, or opens a claim, exactly when the person, the stage, the dates and the officer's daily allowance of steps allow it. Counting those steps is only tested. Before that, a mutation refuses a stale screen or a mistyped date. That it refuses nothing else is only tested.

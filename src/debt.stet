@@ -91,16 +91,8 @@ pub fn Debt.assigned_on(self) -> Date? {
   @history.last_where(it => it.step is :assign(_))?.on
 }
 
-// Whether the report is about a replacement that this debt still had when the cancellation was
-// announced, and that the officer has handed back since.
-pub fn Debt.has_handed_back(self, report: Report) -> Bool {
-  any i, entry in @history {
-    entry.step is :hand_back
-      and @history[..i].last_where(it => it.step is :assign(_)) is some(given)
-      and given.step == :assign(report.day)
-      and given.on <= report.announced_on <= entry.on
-  }
-}
+// Whether this has ever been the debt's replacement day.
+pub fn Debt.was_given(self, day: Date) -> Bool { @history.any(it => it.step == :assign(day)) }
 
 // The officer's dates that belong to this debt, and so can't belong to another.
 pub fn Debt.dates(self) -> List<Date> {

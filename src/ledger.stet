@@ -36,7 +36,7 @@ pub fn open(edit db: State, edit tx: Tx, zone: ServerZone, report: Report) -> Te
   own = access.debts_of(db, author, author.id)
   allowance.check_is_left(own, today)
   check_is_free(db, author, tx.user_id, report.day)
-  check_is_new_loss(own, report)
+  check_is_new_loss(own, report.day)
   id = tx.new_id()
   debt = Debt(report, tx.user_id, today)
   spec first = debt
@@ -65,9 +65,7 @@ pub fn take_step(edit db: State, tx: Tx, zone: ServerZone, id: Str, step: Step) 
 
   entry = Entry { on: dates.today(zone, tx.now), by: author.id, step }
   if officer_id == author.id {
-    own = access.debts_of(db, author, author.id)
-    allowance.check_is_left(own, entry.on)
-    if step is :correct(report) and not debt.is_accepted() { check_is_new_loss(own, report) }
+    allowance.check_is_left(access.debts_of(db, author, author.id), entry.on)
   }
 
   next = steps.after(debt, entry, db.scales)
@@ -75,6 +73,9 @@ pub fn take_step(edit db: State, tx: Tx, zone: ServerZone, id: Str, step: Step) 
     check_is_free(db, author, officer_id, day)
     prove not has_date(db.debts, id, officer_id, day)
     prove not debt.has_date(day)
+    if not debt.is_accepted() {
+      check_is_new_loss(access.debts_of(db, author, author.id), day)
+    }
   }
 
   prove debt_rules.leaves_canceled_dates(debt, next)
@@ -115,12 +116,13 @@ fn check_is_free(db: State, viewer: Viewer, officer_id: Str, day: Date) {
   fail calls.invalid("{days.long(day)} {use_of(holder.debt, day)}.", field: "day")
 }
 
-// Handing a replacement back frees its date, but its day is still counted on its own claim.
-fn check_is_new_loss(own: [Found], report: Report) {
-  earlier = own.first_where(it => it.debt.has_handed_back(report)) else return
-  (day, original) = (days.long(report.day), days.long(earlier.debt.original_day()))
+// This is for a date that's free, so if it was ever a replacement, it has been handed back. The day
+// that it stood for is still counted on its own claim.
+fn check_is_new_loss(own: [Found], day: Date) {
+  earlier = own.first_where(it => it.debt.was_given(day)) else return
+  original = days.long(earlier.debt.original_day())
   fail calls.invalid(
-    "{day} was a replacement for {original}, and has been handed back.",
+    "{days.long(day)} was a replacement for {original}, and has been handed back.",
     field: "day",
   )
 }

@@ -1,4 +1,6 @@
 import tasks
+import zone { Zone }
+import server/saved_state
 import server/scenarios
 import ./dates { february, march }
 import ./force { accept, assign, cancel, Force, look, owed, report, seen, set_up }
@@ -6,6 +8,7 @@ import ./main { play }
 import ./reporting
 import ./planning
 import ./officers
+import ./steps { debt_after, report_of, usual_scales }
 
 with scenarios
 
@@ -80,19 +83,6 @@ test "a replacement that's canceled, and then handed back, doesn't become a seco
   })
 }
 
-test "a date that was handed back can be claimed, if it was canceled as an ordinary rest day" {
-  play(() => {
-    Force { pat, ann, bo, .. } = set_up()
-    id = owed(ann, pat, february(20))
-    assign(pat, id, march(4))
-    ann.send(Server.reporting.hand_back(seen(ann, id)))
-    _ = report(bo, march(4), march(1))
-    scenarios.move_clock(24h)
-    before_or_after = each(february(28), march(2))
-    expect report(ann, march(4), before_or_after) != id
-  })
-}
-
 test "a date that was handed back starts no claim, but can be a replacement again" {
   play(() => {
     Force { pat, ann, bo, .. } = set_up()
@@ -125,6 +115,16 @@ test "a date that was handed back starts no claim, but can be a replacement agai
     totals = ann.send(Server.officers.mine()).totals
     expect totals.days_owed == 1 and totals.hours == 12.5
   })
+}
+
+test "a claim that an earlier release saved for a handed-back date can still be settled" {
+  var db = State { scales: usual_scales() }
+  first = debt_after([(1, :accept), (1, :assign(march(10))), (2, :hand_back)])
+  db.debts.insert("1", Private("ann", first))
+  db.debts.insert("2", Private("ann", Debt(report_of(10, 3), "ann", march(4))))
+  (now, utc) = (march(5).start_of_day(), Zone.new_utc())
+  take_step(edit db, saved_state.fake_tx("ann", now), utc, "2", :correct(report_of(10, 4)))
+  take_step(edit db, saved_state.fake_tx("pat", now, 1), utc, "2", :accept)
 }
 
 test "three planners race to give one date for three debts, and one succeeds" {
