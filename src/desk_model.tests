@@ -112,3 +112,38 @@ test "the desk, ranking, calendar and payroll agree with the statements" (seed: 
     }
   })
 }
+
+test "wherever an officer leaves a claim, a planner can settle it without paying" (seed: Seed) {
+  set_time_limit(3m)
+  play(() => {
+    var rng = random.new(seed)
+    force = set_up()
+    Force { pat, ann, .. } = force
+    ids = [1, 2, 3, 4, 5].map(day => report(ann, february(day), february(1)))
+    for date in 1..=20 {
+      shown = look(ann, ids[rng.below(ids.size)])
+      offered = shown.actions + look(pat, shown.id).actions
+      if not offered.is_empty() {
+        act(force, shown, offered[rng.below(offered.size)], march(date), march(date + 1))
+      }
+
+      move_clock(24h)
+    }
+
+    // Ann does nothing from here on. Pat grants nothing, and undoes nothing.
+    earned = ann.send(Server.officers.mine()).totals.hours
+    for i, id in ids {
+      move_clock(24h)
+      today = march(22 + i)
+      for _ in 0..3 {
+        shown = look(pat, id)
+        action = shown.actions.first_where(it => it is not :accept | :cancel | :reopen) else break
+        act(force, shown, action, today, free_day: today)
+      }
+    }
+
+    expect pat.send(Server.desk.rows()).map(it => it.status) == []
+    totals = ann.send(Server.officers.mine()).totals
+    expect totals.days_owed == 0 and totals.hours == earned
+  })
+}
