@@ -3,15 +3,14 @@
 ## Open questions
 Each says what the app does for now.
 
-- **Should a planner be able to reject a report for good?** They can only accept one that's been returned. If its officer has left or never answers, it stays on the desk. If it's about a replacement, that day is off the calendar meanwhile, and can't be confirmed as taken.
 - **Should only admins disable and enable officers?** A planner can do both, even for someone whom an admin disabled.
 
 ## Rules that must always hold
 **Who may see and do what**
 - An *officer* sees their own claims and nobody else's. They report canceled days, correct or withdraw a report that hasn't been accepted, hand back a replacement day, and say whether they took one.
-- A *planner* is an officer who also sees everyone's claims. They accept or return reports, assign and cancel replacement days, say whether one was taken, and invite, disable and enable officers.
+- A *planner* is an officer who also sees everyone's claims. They accept, return or reject reports, assign and cancel replacement days, say whether one was taken, and invite, disable and enable officers.
 - An *admin* is a planner who also sets the compensation, gives out roles and corrects names.
-- Nobody accepts, returns, assigns or cancels on their own claim, and nobody makes a claim in someone else's name.
+- Nobody accepts, returns, rejects, assigns or cancels on their own claim, and nobody makes a claim in someone else's name.
 - Nobody joins without an invitation, and someone who isn't signed in sees nothing.
 
 **Days**
@@ -20,10 +19,11 @@ Each says what the app does for now.
 - A canceled date never comes back as a replacement.
 - A date that an officer has handed back never starts another claim of theirs, by a report or a correction, whenever it was announced.
 - A day isn't taken before it has come.
+- A rejection never changes the days owed, the hours earned or a wait.
 - A claim is never deleted, and its history is never rewritten.
 
 **Waits**
-- A day that has never been accepted has no wait. Its claim has waited 0 days, whether it's awaiting a decision, returned or withdrawn.
+- A day that has never been accepted has no wait. Its claim has waited 0 days, whether it's awaiting a decision, returned, withdrawn or rejected.
 - An accepted day's wait runs from its original day until it's taken, and is never below 0. A report about its replacement doesn't stop or restart it, whatever becomes of the report.
 - Every screen that shows a claim's wait shows the same number.
 
@@ -45,10 +45,13 @@ Each says what the app does for now.
 - A planner can't take back a date that they've assigned without canceling it, which earns hours by its notice.
 - Handing a replacement back earns nothing, and is only possible before the day.
 - A replacement stays owed after its date until the officer or a planner confirms that it was taken. Either can undo that.
-- A returned report stays open until its officer corrects or withdraws it, or a planner accepts it after all. Withdrawing a report about a replacement leaves that day booked.
+- A returned report stays open until its officer corrects or withdraws it, or a planner accepts or rejects it.
+- A planner can reject a report that's awaiting a decision or returned. They must say why, and are warned if it has changed under them. The history keeps the reason, and the claim shows it until its next step.
+- Rejecting a claim that was never accepted ends it as "Rejected". It leaves the desk, and takes no further step.
+- Withdrawing or rejecting a report about a replacement leaves that day booked, even if it has passed.
 - A wait goes on counting past a replacement's date until it's confirmed as taken, and then ends on that date.
 - The desk puts the oldest original day first, whatever its wait. Only planners see who has waited longest.
-- Withdrawing a claim frees its date.
+- Withdrawing or rejecting a claim frees its date, so a wrong rejection is put right by reporting afresh.
 - A date that was handed back can be assigned again, and then canceled or reported like any replacement. A claim that an earlier release saved with such a date as its original day can still be corrected and decided.
 - An officer can take 200 steps a day on their own claims, counting new reports, so that nobody fills the disk. What planners do to other people's claims isn't limited.
 - Two people may share a name.

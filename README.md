@@ -3,7 +3,7 @@
 Police officers claim for canceled rest days, and this web app follows each day through every rescheduling until it's taken.
 
 - **Officers** report a canceled day, and see each chain of postponements with the extra hours that it has earned.
-- **Duty planners** accept or return reports, and assign replacements on a calendar. They see who has waited longest, and download each month's hours for payroll.
+- **Duty planners** accept, return or reject reports, and assign replacements on a calendar. They see who has waited longest, and download each month's hours for payroll.
 - **Admins** set the compensation for each length of notice, and give out roles. Any admin can demote or disable another.
 
 Invitations need no approval, and the app takes two accounts for two people. A planner could invite a second address of their own and accept its claims, so an admin should look over People from time to time.
@@ -25,7 +25,7 @@ The proofs take the word of Stet's libraries for the store, the calendar and who
 - A claim never gets a date that the same officer has in another claim, or one that was canceled in its own chain. So two debts can't share a replacement, and once a replacement's cancellation is accepted, its date can't start a second debt or come back.
 - Each cancellation earns hours once, by its own notice, on the scale for the day it was announced. That's the day in the report that was accepted, or today if a planner cancels, and is never in the future. Its date of acceptance is today. Hours that have been earned never change, and the scales stay in order of date.
 - A replacement is only lost without a cancellation if its own officer hands it back before the day.
-- Only its officer makes, alters or withdraws a report. Nobody accepts, returns, assigns or cancels on their own claim, and only a planner or an admin changes someone else's. Only an admin changes the compensation.
+- Only its officer makes, alters or withdraws a report. Nobody accepts, returns, rejects, assigns or cancels on their own claim, and only a planner or an admin changes someone else's. Only an admin changes the compensation.
 - Each change to a claim adds one entry to its history, which names its author and says what was done, and alters no earlier one.
 
 In those rules, "today" is the date on that entry. These are proved too, but not checked on saving:

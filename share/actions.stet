@@ -5,6 +5,7 @@ pub type Action =
   | withdraw
   | accept
   | send_back
+  | reject
   | assign
   | cancel
   | hand_back

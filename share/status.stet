@@ -7,4 +7,5 @@ pub table Status | label: Str          | tone: Literal {
   to_confirm     | "Was it taken?"     | "warning"
   taken          | "Taken"             | ""
   withdrawn      | "Withdrawn"         | ""
+  rejected       | "Rejected"          | ""
 }

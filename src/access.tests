@@ -6,7 +6,7 @@ import ./compensation { publish_scale }
 import ./dates { february, march }
 import ./force { accept, assign, cancel, report, seen }
 import ./main { play }
-import ./people { invited }
+import ./people { id_of, invited }
 import ./planning
 import ./reporting
 import ./calendar
@@ -56,6 +56,8 @@ fn set_up_users(name: Str) -> Customer {
   _ = report(leaver, march(2), march(1), "Left behind by {name}")
   _ = clerk.send(Server.calendar.month(march(1).year_month()))
   _ = clerk.send(Server.hours.payroll(march(1).year_month()))
+  clerk.send(Server.people.invite("New {name}", "new-{name}@example.com", :officer))
+  clerk.send(Server.people.withdraw(id_of(clerk, "new-{name}")))
   Customer {
     people: [user],
     staff: [copy admin, copy clerk],  // They may see every user's data.
@@ -79,13 +81,22 @@ fn take_every_step(officer: TestClient, planner: TestClient, name: Str) {
   planner.send(Server.planning.send_back(seen(planner, id), "Ask {name}'s sergeant"))
   accept(planner, id)
   assign(planner, id, march(20))
+  _ = report(officer, march(20), march(1), "The {name} match")
+  planner.send(Server.planning.reject(seen(planner, id), "The {name} match is off"))
   cancel(planner, id, "The {name} trial")
   assign(planner, id, march(21))
   officer.send(Server.reporting.hand_back(seen(officer, id)))
   assign(planner, id, march(1))
   officer.send(Server.reporting.confirm_taken(seen(officer, id)))
   officer.send(Server.reporting.reopen(seen(officer, id)))
-  _ = report(officer, february(25), february(19), "The {name} parade")
+  slip = report(officer, february(23), february(19), "The {name} rally")
+  officer.send(Server.reporting.correct(seen(officer, slip), february(24), february(19), ""))
+  officer.send(Server.reporting.withdraw(seen(officer, slip)))
+
+  // The search ends some of these claims, and still needs an open one.
+  for day in 25..=28 {
+    _ = report(officer, february(day), february(19), "The {name} parade")
+  }
 }
 
 test "an officer can't tell that another has a claim, or what has become of it" with scenarios {

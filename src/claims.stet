@@ -33,6 +33,7 @@ pub data Claim {
   canceled: List<Link>,  // These have been accepted.
   reported: Link?,       // This hasn't.
   returned_because: Text?,
+  rejected_because: Text?,
   replacement: Date?,
   is_owed: Bool,
   hours: Hours,
@@ -80,6 +81,7 @@ pub fn shown(db: State, viewer: Viewer, found: Found, today: Date) -> Claim {
     canceled: debt.cancellations.map(it => link(it.report, it.hours)),
     reported: debt.open_report().map(it => link(it, steps.hours_for(it, db.scales))),
     returned_because: if debt.history.last()?.step is some(:send_back(why)) { why } else { none },
+    rejected_because: if debt.history.last()?.step is some(:reject(why)) { why } else { none },
     replacement: debt.replacement(),
     is_owed: debt.is_owed(),
     hours: debt.hours(),
@@ -100,6 +102,7 @@ table status_of(stage: Stage, today: Date) -> Status {
   :reported(_)  | _ => :to_decide
   :returned(_)  | _ => :returned
   :withdrawn(_) | _ => :withdrawn
+  :rejected(_)  | _ => :rejected
   :unassigned   | _ => :needs_day
   :booked(day)  | _ => if day < today { :to_confirm } else { :booked }
   :taken(_)     | _ => :taken

@@ -20,6 +20,7 @@ pub type Stage =
   | reported(Report)
   | returned(Report)
   | withdrawn(Report)
+  | rejected(Report)
   | unassigned
   | booked(Date)
   | taken(Date)
@@ -30,6 +31,7 @@ pub type Step =
   | withdraw
   | accept
   | send_back(Explanation)
+  | reject(Explanation)
   | assign(Date)
   | cancel(Note)  // A planner cancels a replacement, which needs no report.
   | hand_back     // The officer asks for another day, which earns nothing.
@@ -41,11 +43,11 @@ pub data Entry { on: Date, by: Text, step: Step }
 pub data Debt { cancellations: List<Cancellation>, stage: Stage, history: List<Entry> }
   where is_possible(stage, is_accepted: cancellations.size > 0)
 
-// Only a day that's owed can be replaced, and once it's owed it can't be withdrawn.
+// Only a day that's owed can be replaced, and once it's owed it can't be withdrawn or rejected.
 table is_possible(stage: Stage, is_accepted: Bool) -> Bool {
-  :reported(_) or :returned(_) | _ => true
-  :withdrawn(_)                | _ => not is_accepted
-  _                            | _ => is_accepted
+  :reported(_) or :returned(_)  | _ => true
+  :withdrawn(_) or :rejected(_) | _ => not is_accepted
+  _                             | _ => is_accepted
 }
 
 pub fn Debt.new(report: Report, by: Str, on: Date) -> Debt {
@@ -71,7 +73,7 @@ pub fn Debt.replacement(self) -> Date? {
 
 // The date at the end of the chain, which hasn't been accepted as canceled.
 pub table Stage.day(self) -> Date? {
-  :reported(report) or :returned(report) or :withdrawn(report) => report.day
+  :reported(report) or :returned(report) or :withdrawn(report) or :rejected(report) => report.day
   :booked(day) or :taken(day) => day
   :unassigned                 => none
 }
@@ -102,16 +104,16 @@ pub fn Debt.dates(self) -> List<Date> {
   claim every day: Date { result.has(day) == @has_date(day) }
 
   var dates = @cancellations.map(it => it.report.day)
-  if @stage is not :withdrawn(_) and @stage.day() is some(day) { dates.push(day) }
+  if @stage is not :withdrawn(_) | :rejected(_) and @stage.day() is some(day) { dates.push(day) }
   dates
 }
 
-// A withdrawn claim has no date, and nor does a replacement that was handed back.
+// A withdrawn or rejected claim has no date, and nor does a replacement that was handed back.
 pub spec fn Debt.has_date(self, day: Date) -> Bool {
   @cancellations.any(link => link.report.day == day) or match @stage {
     :reported(report) | :returned(report) => report.day == day
     :booked(last) | :taken(last) => last == day
-    :withdrawn(_) | :unassigned => false
+    :withdrawn(_) | :rejected(_) | :unassigned => false
   }
 }
 

@@ -7,6 +7,9 @@ import ./debt { Debt, Stage }
 // The day of the change that left a debt like this. The ledger is proved to date each step today.
 fn changed_on(debt: Debt) -> Date? { debt.history.last()?.on }
 
+// Withdrawing and rejecting leave a replacement at the same stage, so this goes by the history.
+fn is_rejection(now: Debt) -> Bool { now.history.last()?.step is some(:reject(_)) }
+
 // A new claim is only a report, so it can't bring a day or any hours with it.
 pub fn is_only_a_report(debt: Debt) -> Bool {
   debt.cancellations.is_empty() and debt.stage is :reported(_)
@@ -30,9 +33,9 @@ pub fn keeps_chain(was: Debt, now: Debt) -> Bool {
 }
 
 // A replacement is never swapped for another in place, which would skip its compensation. A
-// withdrawn claim has given up its date, so it's never brought back either.
+// withdrawn or rejected claim has given up its date, so it's never brought back either.
 pub fn moves_in_order(was: Debt, now: Debt) -> Bool {
-  if was.stage is :withdrawn(_) { return false }
+  if was.stage is :withdrawn(_) | :rejected(_) { return false }
   day = now.stage.day() else return true
   was.cancellations.is_empty()
     or was.stage.day() == day
@@ -83,20 +86,23 @@ pub fn pays_unless_handed_back(was: Debt, now: Debt, by_officer: Bool) -> Bool {
   by_officer and was.stage is :booked(day) and changed_on(now) is some(today) and today < day
 }
 
-// Nobody else makes, alters or withdraws a report. A planner returns one just as it came.
+// Nobody else makes, alters or withdraws a report. A planner returns or rejects one just as it
+// came.
 pub fn leaves_reports_to_officer(was: Debt, now: Debt, by_officer: Bool) -> Bool {
   by_officer or match now.stage {
     :reported(_) | :withdrawn(_) => false
     :returned(report) => was.stage == :reported(report)
-    :booked(_) => was.stage is not :reported(_) | :returned(_)
+    :rejected(report) => was.stage == :reported(report) or was.stage == :returned(report)
+    :booked(_) => was.stage is not :reported(_) | :returned(_) or is_rejection(now)
     :unassigned | :taken(_) => true
   }
 }
 
-// Whether this accepts, returns, assigns or cancels.
+// Whether this accepts, returns, rejects, assigns or cancels.
 pub fn is_decision(was: Debt, now: Debt) -> Bool {
   now.cancellations.size != was.cancellations.size
     or now.stage is :returned(_)
+    or is_rejection(now)
     or (now.stage is :booked(day) and was.stage.day() != day)
 }
 
@@ -124,6 +130,8 @@ pub fn does_what_history_says(was: Debt, now: Debt) -> Bool {
       now.stage == :withdrawn(report) or now.stage == :booked(report.day)
     (:accept, :reported(_) | :returned(_)) | (:cancel(_), :booked(_)) => has_earned
     (:send_back(_), :reported(report)) => now.stage == :returned(report)
+    (:reject(_), :reported(report) | :returned(report)) =>
+      now.stage == :rejected(report) or now.stage == :booked(report.day)
     (:assign(day), :unassigned) | (:reopen, :taken(day)) => now.stage == :booked(day)
     (:hand_back, :booked(_)) => now.stage is :unassigned and not has_earned
     (:confirm_taken, :booked(day)) => now.stage == :taken(day)

@@ -27,7 +27,7 @@ fn every_claim(force: Force) -> List<Claim> {
 
 fn expect_desk(force: Force, all: [Claim]) {
   rows = force.pat.send(Server.desk.rows())
-  open = all.filter(it => it.status is not :taken | :withdrawn)
+  open = all.filter(it => it.status is not :taken | :withdrawn | :rejected)
   expect rows.map(it => it.id).sorted() == open.map(it => it.id).sorted()
   expect rows.map(it => it.original_day) == open.map(it => it.original_day).sorted()
 
@@ -79,9 +79,9 @@ test "the desk, ranking, calendar and payroll agree with the statements" (seed: 
         (id, officer) = (ids[at], officers[at % 3])
         shown = look(officer, id)
 
-        // Withdrawing ends a new claim, so it's left until the chains have had time to grow.
+        // Withdrawing or rejecting ends a new claim, so it's left until the chains have grown.
         offered = (shown.actions + look(force.pat, id).actions).filter(
-          it => it is not :withdraw or today.month == 4
+          it => it is not :withdraw | :reject or today.month == 4
         )
         if offered.is_empty() { continue }
         free_day = today.through(Date.of(2027, 6, 30) else never)

@@ -26,6 +26,7 @@ table describe(step: Step) -> Text {
   :withdraw        => "Withdrew the report"
   :accept          => "Accepted the report"
   :send_back(_)    => "Returned the report"
+  :reject(_)       => "Rejected the report"
   :assign(day)     => "Assigned {days.long(day)}"
   :cancel(_)       => "Canceled the replacement"
   :hand_back       => "Handed the replacement back"
@@ -39,7 +40,7 @@ fn cancellation(report: Report) -> Text {
 
 table note_of(step: Step) -> Text {
   :report(report) or :correct(report) => report.reason
-  :send_back(why)                     => why
+  :send_back(why) or :reject(why)     => why
   :cancel(reason)                     => reason
   else                                => ""
 }

@@ -155,6 +155,21 @@ test "two planners accept at once, and the hours are earned once" {
   })
 }
 
+test "a report is accepted and rejected at once, and earns only if the acceptance won" {
+  play(() => {
+    Force { pat, quinn, ann, .. } = set_up()
+    id = report(ann, march(2), march(1))
+    planners = [copy pat, quinn]
+    requests = [Server.planning.accept(seen(pat, id)), Server.planning.reject(seen(pat, id), "No.")]
+    simulate(only: [], () => {
+      won = tasks.map_index(2, i => planners[i].post_call(requests[i]).status() == 200)
+      expect won[0] != won[1]
+      shown = look(ann, id)
+      expect shown.is_owed == won[0] and shown.hours == if won[0] { 8 } else { 0 }
+    })
+  })
+}
+
 test "a day is handed back as it's canceled, and earns only if the cancellation won" {
   play(() => {
     Force { pat, ann, .. } = set_up()

@@ -131,6 +131,7 @@ pub spec fn is_allowed(db: State, tx: Tx, id: Str, step: Step, today: Date) -> B
     (:withdraw, :reported(_) | :returned(_)) => by_officer
     (:accept, :reported(_) | :returned(_)) => by_planner and db.scales.size > 0
     (:send_back(_), :reported(_)) => by_planner
+    (:reject(_), :reported(_) | :returned(_)) => by_planner
     (:assign(day), :unassigned) => by_planner and day >= today and is_free(db.debts, row.owner, day)
     (:cancel(_), :booked(day)) => by_planner and day >= today and db.scales.size > 0
     (:hand_back, :booked(day)) => by_officer and day > today

@@ -62,6 +62,7 @@ type Move =
   | correct
   | accept
   | send_back
+  | reject
   | withdraw
   | assign
   | cancel
@@ -100,7 +101,7 @@ fn in_model(edit model: List<Lost>, request: Request) -> Bool {
       if not is_allowed { return false }
       (lost.last, lost.announced_on, lost.is_returned) = (day, announced_on, false)
     }
-    :withdraw if lost.announced_on is not none => {
+    :withdraw | :reject if lost.announced_on is not none => {
       (lost.announced_on, lost.is_returned) = (none, false)
       if lost.canceled.is_empty() { lost.last = none }
     }
@@ -145,7 +146,7 @@ fn shown(db: State, id: Str, today: Int) -> claims.Claim {
 fn in_store(edit db: State, request: Request, id: Str, serial: Int) -> Text {
   (utc, day) = (Zone.new_utc(), march(request.day))
   now = march(request.today).start_of_day() + 1s * serial
-  is_planners = request.move is :accept | :send_back | :assign | :cancel
+  is_planners = request.move is :accept | :send_back | :reject | :assign | :cancel
   var tx = if is_planners {
     saved_state.fake_tx("pat", now, 1)
   } else {
@@ -160,6 +161,7 @@ fn in_store(edit db: State, request: Request, id: Str, serial: Int) -> Text {
   match request.move {
     :accept => planning.accept(edit db, edit tx, utc, seen)
     :send_back => planning.send_back(edit db, edit tx, utc, seen, "Why?")
+    :reject => planning.reject(edit db, edit tx, utc, seen, "No.")
     :correct => reporting.correct(edit db, edit tx, utc, seen, day, march(request.announced_on), "")
     :assign => planning.assign(edit db, edit tx, utc, seen, day)
     :cancel => planning.cancel(edit db, edit tx, utc, seen, "")
@@ -216,7 +218,7 @@ test "however an officer goes about it, they save 200 steps in a day and no more
   set_time_limit(3m)
   var rng = random.new(seed), db = State { scales: usual_scales() }, ids = List<Text>()
   var own_steps = 0
-  own_moves = Move.all.filter(it => it is not :accept | :send_back | :assign | :cancel)
+  own_moves = Move.all.filter(it => it is not :accept | :send_back | :reject | :assign | :cancel)
   for serial in 0..1_500 {
     // A planner takes part at first, so that there are claims at each stage.
     moves = if serial < 100 { Move.all[..] } else { own_moves[..] }
@@ -229,7 +231,7 @@ test "however an officer goes about it, they save 200 steps in a day and no more
 
     // A claim that can take no more steps would only slow the flood.
     ids.retain(other => other != id)
-    if shown(db, id, 15).status is not :withdrawn { ids.push(id) }
+    if shown(db, id, 15).status is not :withdrawn | :rejected { ids.push(id) }
   }
 
   expect own_steps == 200

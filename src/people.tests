@@ -19,7 +19,7 @@ pub fn invited_as(name: Str, login: Str, role: Role = :officer) -> (TestClient, 
   (signed_in(login), id_of(admin, login))
 }
 
-fn id_of(staff: TestClient, name: Str) -> Text {
+pub fn id_of(staff: TestClient, name: Str) -> Text {
   everyone = staff.send(Server.people.list())
   copy (everyone.first_where(it => it.email == "{name}@example.com") else panic("not listed")).id
 }

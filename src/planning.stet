@@ -30,6 +30,20 @@ export mutation send_back(
   claims.decide(edit db, tx, zone, seen, :send_back(why))
 }
 
+export mutation reject(
+  edit db: State,
+  edit tx: Tx,
+  zone: ServerZone,
+  seen: Seen<Version>,
+  why: Explanation,
+) {
+  claim if succeeds {
+    is_recorded_today(db.debts, seen.value.id, :reject(why), zone, tx)
+  }
+
+  claims.decide(edit db, tx, zone, seen, :reject(why))
+}
+
 export mutation assign(
   edit db: State,
   edit tx: Tx,

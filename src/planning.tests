@@ -20,6 +20,7 @@ fn request(action: Action, seen: Seen<Version>) -> ExportCall<()> {
     :withdraw => Server.reporting.withdraw(seen)
     :accept => Server.planning.accept(seen)
     :send_back => Server.planning.send_back(seen, "Why?")
+    :reject => Server.planning.reject(seen, "No.")
     :assign => Server.planning.assign(seen, march(25))
     :cancel => Server.planning.cancel(seen, "")
     :hand_back => Server.reporting.hand_back(seen)
@@ -48,9 +49,9 @@ test "at each stage, whatever isn't offered is refused, even on a planner's own 
     force = set_up()
     Force { pat, quinn, .. } = force
     id = report(pat, february(20), february(19))
-    expect_offers(force, id, [:correct, :withdraw], [:accept, :send_back])
+    expect_offers(force, id, [:correct, :withdraw], [:accept, :send_back, :reject])
     quinn.send(request(:send_back, seen(quinn, id)))
-    expect_offers(force, id, [:correct, :withdraw], [:accept])
+    expect_offers(force, id, [:correct, :withdraw], [:accept, :reject])
     accept(quinn, id)
     expect_offers(force, id, [], [:assign])
     assign(quinn, id, march(10))
@@ -60,6 +61,10 @@ test "at each stage, whatever isn't offered is refused, even on a planner's own 
     expect_offers(force, id, [:report, :confirm_taken], [:cancel, :confirm_taken])
     quinn.send(request(:confirm_taken, seen(quinn, id)))
     expect_offers(force, id, [:reopen], [:reopen])
+
+    rejected = report(pat, february(21), february(19))
+    quinn.send(request(:reject, seen(quinn, rejected)))
+    expect_offers(force, rejected, [], [])
   })
 }
 

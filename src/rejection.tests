@@ -1,7 +1,10 @@
 // A planner rejects a report for good.
+import calls { Seen }
 import test_tabs { BrowserTab, css }
-import server/scenarios { move_clock }
+import server/scenarios { becomes_true, move_clock }
+import ./account { signed_in }
 import ./calendar
+import ./claims { Version }
 import ./dates { february, march }
 import ./desk { table_rows }
 import ./force { accept, assign, Force, look, report, seen, set_up }
@@ -9,6 +12,7 @@ import ./hours
 import ./main { play }
 import ./people
 import ./planning
+import ./reporting
 
 with scenarios, test_tabs
 
@@ -80,5 +84,71 @@ test "a leaver's returned report is rejected, and leaves the desk with nothing o
     expect pat.send(Server.desk.rows()).map(it => it.id) == [anns]
     expect accept(pat, id) fails e and e.message == "This claim has been rejected."
     expect pat.send(Server.hours.payroll(none)).lines.map(it => it.officer) == ["Ann", "Ann"]
+  })
+}
+
+test "an officer sees why a claim was rejected, and can only report its date afresh" {
+  play(() => {
+    Force { admin, pat, bo: leaver, .. } = set_up()
+    move_clock(24h * 14)
+    id = report(leaver, march(10), march(3))
+    bo_id = look(pat, id).officer_id
+    pat.send(Server.people.set_disabled(bo_id, true))
+    pat.send(Server.planning.reject(seen(pat, id), "Not a rest day"))
+    admin.send(Server.people.set_disabled(bo_id, false))
+
+    bo = signed_in("bo")
+    tab = bo.open_tab("/")
+    expect tab.texts(css("[aria-label=Settled] .summary > *"))
+      == ["Wed 10 Mar 2027", "Rejected", "The report was rejected: Not a rest day"]
+    tab.click("Wed 10 Mar 2027")
+    expect tab.texts(css(".alert")) == ["The report was rejected: Not a rest day"]
+    expect tab.count(css("main button")) == 0
+    for call in [
+      Server.reporting.correct(seen(bo, id), march(10), march(4), ""),
+      Server.reporting.withdraw(seen(bo, id)),
+    ] {
+      expect bo.send(call) fails e and e.message == "This claim has been rejected."
+    }
+
+    again = report(bo, march(10), march(3))
+    expect again != id and look(bo, again).status is :to_decide
+  })
+}
+
+test "Reject is refused once if the report changed, before its dialog was opened or after" {
+  play(() => {
+    Force { pat, bo, .. } = set_up()
+    move_clock(24h * 14)
+    id = report(bo, march(10), march(3))
+    (tab, is_dialog_first) = (pat.open_tab("/claims/{id}"), each(true, false))
+    if is_dialog_first { tab.click("Reject") }
+    bo.send(Server.reporting.correct(seen(bo, id), march(10), march(8), ""))
+    expect becomes_true(5s, () => tab.has_text(css(".facts"), "Mon 8 Mar 2027"))
+    if not is_dialog_first { tab.click("Reject") }
+    tab.type("Why is it rejected?", "Not a rest day")
+    tab.click("Reject it")
+    expect look(bo, id).status is :to_decide and tab.has_text(css("dialog"), "has changed since")
+    tab.click("Reject it")
+    expect look(bo, id).status is :rejected
+  })
+}
+
+test "nobody rejects their own report, and an officer isn't told that a colleague's exists" {
+  play(() => {
+    Force { pat, ann, bo, .. } = set_up()
+    move_clock(24h * 14)
+    (anns, pats) = (report(ann, march(20), march(15)), report(pat, march(21), march(15)))
+    expect ann.send(Server.planning.reject(seen(ann, anns), "No.")) fails e
+      and e.message == "Only a duty planner can do that."
+    expect pat.send(Server.planning.reject(seen(pat, pats), "No.")) fails e
+      and e.message == "Another planner has to handle your own claim."
+
+    bos = look(bo, report(bo, march(10), march(8))).version
+    for version in [copy bos, Version { ..bos, id: "no-such-claim" }] {
+      expect ann.send(Server.planning.reject(Seen.of(version), "No.")) fails e
+        and e.kind is :not_found
+        and e.message == "There's no such claim."
+    }
   })
 }

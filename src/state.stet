@@ -72,7 +72,10 @@ pub DebtIndexes is store.Indexes<Text, Private<Debt>> {
     }
 
     if debt.replacement() is some(day) { @replacement.add(day.year_month()) }
-    if debt.stage is not :taken(_) | :withdrawn(_) { @unsettled.add(debt.original_day()) }
+    if debt.stage is not :taken(_) | :withdrawn(_) | :rejected(_) {
+      @unsettled.add(debt.original_day())
+    }
+
     if debt.stage is :reported(_) | :unassigned { @to_plan.add(stored.owner) }
   }
 }

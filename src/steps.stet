@@ -14,6 +14,7 @@ pub table action_of(step: Step) -> Action {
   :withdraw      => :withdraw
   :accept        => :accept
   :send_back(_)  => :send_back
+  :reject(_)     => :reject
   :assign(_)     => :assign
   :cancel(_)     => :cancel
   :hand_back     => :hand_back
@@ -25,7 +26,7 @@ pub table action_of(step: Step) -> Action {
 // that get none.
 pub fn refusal(stage: Stage, action: Action, today: Date) -> Str? {
   match (stage, action) {
-    (:reported(_) | :returned(_), :correct | :withdraw | :accept) => none
+    (:reported(_) | :returned(_), :correct | :withdraw | :accept | :reject) => none
     (:reported(_), :send_back) | (:unassigned, :assign) | (:taken(_), :reopen) => none
     (:booked(day), :cancel) if day < today =>
       "That day has passed. If it was canceled, the officer can report that."
@@ -40,6 +41,7 @@ table wrong_stage(stage: Stage) -> Str {
   :reported(_)  => "This claim is waiting for a planner's decision."
   :returned(_)  => "This claim has been returned to its officer."
   :withdrawn(_) => "This claim has been withdrawn."
+  :rejected(_)  => "This claim has been rejected."
   :unassigned   => "This claim has been accepted, and needs a replacement day."
   :booked(_)    => "This claim already has a replacement day."
   :taken(_)     => "This day has been taken."
@@ -90,7 +92,7 @@ pub fn after(debt: Debt, entry: Entry, scales: [Scale]) -> Debt {
   }
 
   claim if succeeds and debt_rules.is_decision(debt, result) {
-    entry.step is :accept | :send_back(_) | :assign(_) | :cancel(_)
+    entry.step is :accept | :send_back(_) | :reject(_) | :assign(_) | :cancel(_)
   }
 
   // Nobody is left with no way forward: a report can be accepted, and its day then replaced.
@@ -133,11 +135,10 @@ fn next_stage(debt: Debt, entry: Entry) -> Stage {
       if debt.is_accepted() { check_is_about_replacement(report, debt) }
       :reported(report)
     }
-    (:withdraw, :reported(report) | :returned(report)) => if debt.is_accepted() {
+    (:withdraw | :reject(_), :reported(report) | :returned(report)) if debt.is_accepted() =>
       :booked(report.day)
-    } else {
-      :withdrawn(report)
-    }
+    (:withdraw, :reported(report) | :returned(report)) => :withdrawn(report)
+    (:reject(_), :reported(report) | :returned(report)) => :rejected(report)
     (:send_back(_), :reported(report)) => :returned(report)
     (:accept | :cancel(_) | :hand_back, _) => :unassigned
     (:assign(day), _) => {

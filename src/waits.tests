@@ -170,6 +170,7 @@ pub fn act(force: Force, shown: Claim, action: Action, today: Date, free_day: Da
     :reopen => ann.send(Server.reporting.reopen(version))
     :accept => accept(pat, shown.id)
     :send_back => pat.send(Server.planning.send_back(version, "Why?"))
+    :reject => pat.send(Server.planning.reject(version, "No."))
     :assign => assign(pat, shown.id, free_day)
     :cancel => cancel(pat, shown.id)
   }
@@ -178,7 +179,7 @@ pub fn act(force: Force, shown: Claim, action: Action, today: Date, free_day: Da
 fn expect_one_wait(force: Force, id: Str) {
   Force { pat, ann, .. } = force
   shown = look(ann, id)
-  (wait, is_open) = (shown.days_waited, shown.status is not :taken | :withdrawn)
+  (wait, is_open) = (shown.days_waited, shown.status is not :taken | :withdrawn | :rejected)
   expect look(pat, id).days_waited == wait
   expect pat.send(Server.desk.rows()).map(it => it.days_waited) == [wait].filter(_ => is_open)
 

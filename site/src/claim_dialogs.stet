@@ -29,6 +29,32 @@ pub view ReturnDialog(shown: Claim, seen: Seen<Version>, on.close) {
   </Dialog>
 }
 
+// As for a return, `seen` comes from the view that shows the report.
+pub view RejectDialog(shown: Claim, seen: Seen<Version>, on.close) {
+  <Dialog aria-label="Reject the report" on.close={on.close()}>
+    <form
+      on.submit={
+        await Server.planning.reject(seen, form)
+        await on.close()
+      }
+    >
+      <h2>"Reject this report from {shown.officer}?"</h2>
+      <p>
+        if shown.is_owed {
+          "The replacement will stay booked."
+        } else {
+          "This ends the claim, and nothing will be owed. The date can be reported again."
+        }
+      </p>
+      <label>"Why is it rejected?" <textarea name="why" required></textarea></label>
+      <footer>
+        <button type="button" on.click={on.close()}>"Back"</button>
+        <button class="danger">"Reject it"</button>
+      </footer>
+    </form>
+  </Dialog>
+}
+
 pub view CorrectDialog(shown: Claim, link: Link, on.close) {
   live decision = calls.deciding_on(shown.version)
 

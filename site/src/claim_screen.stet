@@ -21,7 +21,7 @@ view ClaimScreen(id: Text) at "/claims/{id}" in Shell {
       </p>
     </hgroup>
   </header>
-  if @shown.status is not :withdrawn {
+  if @shown.status is not :withdrawn | :rejected {
     <div class="card claim-top">
       <Chain shown={@shown}/>
       <Figures shown={@shown}/>

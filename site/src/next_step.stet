@@ -11,12 +11,15 @@ import ../../share/status { Status }
 import ../../src/claims { Claim, Link }
 import ../../src/planning
 import ../../src/reporting
-import ./claim_dialogs { CancelDialog, CorrectDialog, ReturnDialog }
+import ./claim_dialogs { CancelDialog, CorrectDialog, RejectDialog, ReturnDialog }
 import ./day_picker { AssignForm }
 
 pub view NextStep(shown: Claim) {
   <h2>{headline(shown.status)}</h2>
   if shown.returned_because is some(why) { <p class="alert danger">{why}</p> }
+  if shown.rejected_because is some(why) {
+    <p class="alert danger">"The report was rejected: {why}"</p>
+  }
   if shown.reported is some(link) {
     <ReportFacts link={link}/>
     <ReportButtons shown={shown} link={link}/>
@@ -40,6 +43,7 @@ table headline(status: Status) -> Str {
   :to_confirm => "Was the day taken?"
   :taken      => "The day has been taken"
   :withdrawn  => "The officer withdrew this claim"
+  :rejected   => "A planner rejected this claim"
 }
 
 view ReportFacts(link: Link) {
@@ -89,6 +93,7 @@ view ReportButtons(shown: Claim, link: Link) {
       <button class="primary" on.click={await accept()}>"Accept"</button>
     }
     if shown.actions.has(:send_back) { <button on.click={@asking = :send_back}>"Return"</button> }
+    if shown.actions.has(:reject) { <button on.click={@asking = :reject}>"Reject"</button> }
     if shown.actions.has(:correct) {
       <button class.primary={shown.status is :returned} on.click={@asking = :correct}>
         "Correct the report"
@@ -98,6 +103,9 @@ view ReportButtons(shown: Claim, link: Link) {
   </div>
   if @asking == :send_back {
     <ReturnDialog shown={shown} seen={@decision.seen} on.close={@asking = none}/>
+  }
+  if @asking == :reject {
+    <RejectDialog shown={shown} seen={@decision.seen} on.close={@asking = none}/>
   }
   if @asking == :correct {
     <CorrectDialog shown={shown} link={link} on.close={@asking = none}/>

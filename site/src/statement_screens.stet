@@ -62,7 +62,7 @@ view StatementBody(statement: Statement, if_empty: Str) {
   />
   <Group
     title="Settled"
-    claims={statement.claims.reversed().filter(it => it.status is :taken | :withdrawn)}
+    claims={statement.claims.reversed().filter(it => it.status is :taken | :withdrawn | :rejected)}
   />
 }
 
@@ -106,8 +106,9 @@ view ClaimCard(shown: Claim) {
         </p>
       }
       if shown.returned_because is some(why) { <q>{why}</q> }
+      if shown.rejected_because is some(why) { <p>"The report was rejected: {why}"</p> }
     </div>
-    if shown.status is not :withdrawn { <Chain shown={shown}/> }
+    if shown.status is not :withdrawn | :rejected { <Chain shown={shown}/> }
     <Icon name={icons.chevron_right} class="muted wide-only"/>
   </article>
 }
