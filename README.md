@@ -31,6 +31,7 @@ The proofs take the word of Stet's libraries for the store, the calendar and who
 In those rules, "today" is the date on that entry. These are proved too, but not checked on saving:
 - Each mutation on a claim records the step that was asked for, under the date in the server's time zone.
 - A date that an officer has ever been given as a replacement, such as one that they handed back, never becomes the original day of a claim of theirs, by a report or a correction.
+- A rejection changes no claim's day owed, hours earned or wait.
 - Accepting or canceling earns just the hours that the server had worked out for the planner's screen.
 
 **A valid step is accepted.** The ledger takes a step, or opens a claim, exactly when the person, the stage, the dates and the officer's daily allowance of steps allow it. Counting those steps is only tested. Before that, a mutation refuses a stale screen or a mistyped date. That it refuses nothing else is only tested.

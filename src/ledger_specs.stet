@@ -73,6 +73,22 @@ pub spec fn earns_only(before: Debts, after: Debts, id: Str, hours: Hours?) -> B
   hours?.units == added.hours.units
 }
 
+// Whether every debt owes, has earned and has waited just what it did before, on any date.
+pub spec fn keeps_figures(before: Debts, after: Debts) -> Bool {
+  every id: Text {
+    if before.row(id) is some(old_row) {
+      old_row.read(read_as(old_row.owner)) is some(was)
+        and after.row(id) is some(row)
+        and row.read(read_as(old_row.owner)) is some(now)
+        and now.is_owed() == was.is_owed()
+        and now.cancellations == was.cancellations
+        and every today: Date { now.days_waited(today) == was.days_waited(today) }
+    } else {
+      after.row(id) is none
+    }
+  }
+}
+
 // Whether the debt's latest entry is this step, under the date that the force's calendar shows.
 pub spec fn is_recorded_today(debts: Debts, id: Str, step: Step, zone: Zone, tx: Tx) -> Bool {
   debts.row(id) is some(row)

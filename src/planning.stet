@@ -5,7 +5,7 @@ import server/backend { ServerZone, Tx }
 import ./claims { Version }
 import ./dates
 import ./debt { Explanation, Note }
-import ./ledger_specs { is_recorded_today }
+import ./ledger_specs { is_recorded_today, keeps_figures }
 import ./state { State }
 
 export mutation accept(edit db: State, edit tx: Tx, zone: ServerZone, seen: Seen<Version>) {
@@ -40,6 +40,10 @@ export mutation reject(
   claim if succeeds {
     is_recorded_today(db.debts, seen.value.id, :reject(why), zone, tx)
   }
+
+  // Nobody gains or loses by a rejection, and nobody rejects on their own claim.
+  claim if succeeds { keeps_figures(old db.debts, db.debts) }
+  claim if succeeds { db.debts.row(seen.value.id) is some(row) and row.owner != tx.user_id }
 
   claims.decide(edit db, tx, zone, seen, :reject(why))
 }

@@ -230,6 +230,24 @@ test "a planner returns a report just as it came" {
     .contains("only its officer")
 }
 
+test "nobody rejects their own report, though withdrawing it might end the same way" {
+  was = each(new_debt(), reported_again())
+  expect broken_by_slip(was, entry(3, "pat", :reject("No.")), _ => {}) == ""
+  expect broken_by_slip(was, entry(3, "ann", :reject("No.")), _ => {}).contains("their own")
+}
+
+test "a rejection doesn't alter the report, pass for a withdrawal or pay, and isn't undone" {
+  rejecting = entry(3, "pat", :reject("No."))
+  for stage in [Stage.rejected(report_of(6, 2)), :withdrawn(report_of(6, 1))] {
+    expect broken_by_slip(new_debt(), rejecting, now => now.stage = stage)
+      .contains("only its officer")
+  }
+
+  expect broken_by_slip(new_debt(), entry(3, "pat", :accept), now => now.history[1] = rejecting)
+    .contains("says what was done")
+  expect not debt_rules.moves_in_order(debt_after([(1, :reject("No."))]), new_debt())
+}
+
 test "each step is added to the history, under its author" {
   canceling = entry(2, "pat", :cancel(""))
   expect broken_by_slip(booked_debt(), canceling, _ => {}) == ""
