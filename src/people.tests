@@ -67,6 +67,30 @@ test "an admin can disable another, even the first, but not themselves" with sce
   })
 }
 
+test "only an admin enables someone, or is offered that" with scenarios, test_tabs {
+  play(() => {
+    (admin, (pat, _), (_, bo_id)) = (signed_in("admin"), invited("Pat", :planner), invited("Bo"))
+    tab = pat.open_tab("/people")
+    if each(true, false) {
+      admin.send(Server.people.set_disabled(bo_id, true))
+    } else {
+      tab.click("Change bo@example.com")
+      tab.click("Disable")
+    }
+
+    expect pat.send(Server.people.set_disabled(bo_id, false)) fails e and e.kind is :forbidden
+    expect anonymous().send(Server.account.sign_in("bo@example.com", "a-password")) fails e
+      and e.kind is :forbidden
+    tab.reload()
+    expect tab.is_visible("Disabled") and not tab.is_visible("Change bo@example.com")
+
+    office = admin.open_tab("/people")
+    office.click("Change bo@example.com")
+    office.click("Enable")
+    expect signed_in("bo").send(Server.account.me()).name == "Bo"
+  })
+}
+
 test "an admin corrects a name, even their own, and a planner can't" with scenarios, test_tabs {
   play(() => {
     (tab, (pat, pat_id)) = (signed_in("admin").open_tab("/people"), invited("pat", :planner))
