@@ -10,6 +10,7 @@ import server/compression
 import server/config
 import server/earlier_pages
 import server/http
+import server/members
 import server/private_rows
 import server/saved_state
 import ./access
@@ -25,6 +26,10 @@ claim never uses private_rows.read_as except [access.look_inside, state.State.ru
 // Only these can make a row to save, and each is proved to date it today. `State.rules` can't ask
 // that itself, since it doesn't know the force's time zone.
 claim never uses private_rows.Private.new except [ledger.open, ledger.take_step]
+
+// Only these can undo a disabling, or remove an account so that its address can be invited afresh.
+claim never uses members.enable except [people.set_disabled]
+claim never uses members.withdraw_invitation except [people.withdraw]
 
 fn main() {
   system.private_file_modes()  // so that this machine's other users can't read what it saves

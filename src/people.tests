@@ -1,5 +1,6 @@
+import random
 import test_tabs { open_tab }
-import server/scenarios { TestClient, anonymous, checkpoint }
+import server/scenarios { TestClient, anonymous, checkpoint, kill, start, wait }
 import ./account { mailed_code, signed_in }
 import ./main { play }
 import ./people
@@ -88,6 +89,47 @@ test "only an admin enables someone, or is offered that" with scenarios, test_ta
     office.click("Change bo@example.com")
     office.click("Enable")
     expect signed_in("bo").send(Server.account.me()).name == "Bo"
+  })
+}
+
+// All that can happen to an account without an admin.
+type Attempt = enable | set_role | withdraw | invite | ask_for_link | use_link | restart
+
+type Seed = Int where 0 <= it < 16
+
+test "whatever anyone but an admin tries, a disabled person stays out" (
+  seed: Seed,
+  has_joined: Bool,
+) with scenarios {
+  set_time_limit(2m)
+  play(() => {
+    var rng = random.new(seed)
+    (admin, (pat, _), since) = (signed_in("admin"), invited("Pat", :planner), checkpoint())
+    inviting = Server.people.invite("Bo", "bo@example.com", :officer)
+    if has_joined { _ = invited("Bo") } else { pat.send(inviting) }
+    id = id_of(admin, "bo")
+    admin.send(Server.people.set_disabled(id, true))
+
+    for _ in 0..20 {
+      match Attempt.all[rng.below(Attempt.all.size)] {
+        :enable => _ = pat.post_call(Server.people.set_disabled(id, false))
+        :set_role => _ = pat.post_call(Server.people.set_role(id, :officer))
+        :withdraw => _ = pat.post_call(Server.people.withdraw(id))
+        :invite => _ = pat.post_call(inviting)
+        :ask_for_link => _ = anonymous().post_call(Server.reset.send_link("bo@example.com"))
+        :use_link => _ =
+          anonymous().post_call(Server.reset.set_password(mailed_code("bo", since), "a-password"))
+        :restart => {
+          kill()
+          start([])
+        }
+      }
+
+      wait(5s)  // for any mail
+      expect anonymous().send(Server.account.sign_in("bo@example.com", "a-password")) fails _
+    }
+
+    expect admin.send(Server.people.list()).any(it => it.id == id and it.is_disabled)
   })
 }
 
