@@ -1,15 +1,14 @@
 # Notes
 
 ## Open questions
-Each says what the app does for now.
-
-- **Should only admins disable and enable officers?** A planner can do both, even for someone whom an admin disabled.
+There are none.
 
 ## Rules that must always hold
 **Who may see and do what**
 - An *officer* sees their own claims and nobody else's. They report canceled days, correct or withdraw a report that hasn't been accepted, hand back a replacement day, and say whether they took one.
-- A *planner* is an officer who also sees everyone's claims. They accept, return or reject reports, assign and cancel replacement days, say whether one was taken, and invite, disable and enable officers.
-- An *admin* is a planner who also sets the compensation, gives out roles and corrects names.
+- A *planner* is an officer who also sees everyone's claims. They accept, return or reject reports, assign and cancel replacement days, say whether one was taken, and invite and disable officers.
+- An *admin* is a planner who also sets the compensation, gives out roles, corrects names and enables accounts.
+- A disabled account stays disabled until an admin enables it, whoever disabled it.
 - Nobody accepts, returns, rejects, assigns or cancels on their own claim, and nobody makes a claim in someone else's name.
 - Nobody joins without an invitation, and someone who isn't signed in sees nothing.
 
@@ -56,5 +55,6 @@ Each says what the app does for now.
 - An officer can take 200 steps a day on their own claims, counting new reports, so that nobody fills the disk. What planners do to other people's claims isn't limited.
 - Two people may share a name.
 - Only an admin changes the name of someone who has joined. Until then, a planner can invite an officer again under another name.
+- Only an admin withdraws the invitation of someone who is disabled, since their address could then be invited afresh.
 - When an officer leaves, the days that they're still owed stay on the desk and among the longest waits.
 - For payroll, hours belong to the month in which they were accepted. Each line has the officer's email address, since two officers can share a name.

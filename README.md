@@ -4,7 +4,7 @@ Police officers claim for canceled rest days, and this web app follows each day 
 
 - **Officers** report a canceled day, and see each chain of postponements with the extra hours that it has earned.
 - **Duty planners** accept, return or reject reports, and assign replacements on a calendar. They see who has waited longest, and download each month's hours for payroll.
-- **Admins** set the compensation for each length of notice, and give out roles. Any admin can demote or disable another.
+- **Admins** set the compensation for each length of notice, and give out roles. Any admin can demote or disable another, and only an admin can enable anyone.
 
 Invitations need no approval, and the app takes two accounts for two people. A planner could invite a second address of their own and accept its claims, so an admin should look over People from time to time.
 
@@ -44,7 +44,7 @@ In those rules, "today" is the date on that entry. These are proved too, but not
 - Each cancellation has one line on the payroll of the month in which it was accepted, and none on any other. Each officer's row adds up just their lines. The name and email address on them are only tested.
 - Of the claims that it's given, the ranking has one row for each officer who is owed a day, with their longest wait. The longest comes first, and equal waits share a place. Finding those claims is only tested.
 
-The form for joining without an invitation is proved to refuse everyone.
+The form for joining without an invitation is proved to refuse everyone. Only an admin can enable an account, or withdraw the invitation of one that's disabled. That nothing else lets a disabled person in, such as a mailed link or a second invitation, is only tested.
 
 ## What's checked as each change is saved
 Only a planner or an admin names someone else, and only an admin changes the name of someone who has joined.

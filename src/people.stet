@@ -1,6 +1,6 @@
 // What planners and admins do to other people's accounts. Each can change those of a lower rank,
 // and admins can also demote or disable each other. Nobody can change their own, so an admin is
-// always left.
+// always left. Only an admin can let someone who is disabled back in.
 //
 // Nothing here sets a password or an address, since whoever can do that can sign in as anyone, and
 // read what's private to them. People choose their own passwords, by a link that's mailed to them.
@@ -47,8 +47,11 @@ export query list(staff: Staff) -> List<Person> {
     role: roles.with_rank(member.role),
     is_invited: member.invited,
     is_disabled: member.disabled,
-    may_change: member.role < staff.role
-      or (member.role == staff.role and staff.role >= Role.admin.rank() and member.id != staff.id),
+    may_change: if staff.role >= Role.admin.rank() {
+      member.id != staff.id
+    } else {
+      member.role < staff.role and not member.disabled
+    },
   })
 }
 
@@ -77,6 +80,8 @@ export mutation withdraw(staff: Staff, edit db: State, edit tx: Tx, id: Text) {
     staff.role >= Role.admin.rank()
   }
 
+  // Otherwise a planner could let a disabled person back in, by inviting them afresh.
+  if tx.members.get(id)?.disabled == true { roles.check_at_least(staff.role, :admin) }
   members.withdraw_invitation(edit tx, id, members.as_staff(staff), database)
   db.names.remove(id)
 }
@@ -107,6 +112,7 @@ export mutation set_disabled(
   if is_disabled {
     members.disable(edit tx, id, members.as_staff(staff), database)
   } else {
+    roles.check_at_least(staff.role, :admin)
     members.enable(edit tx, id, members.as_staff(staff), database)
   }
 }
