@@ -43,7 +43,9 @@ export mutation reject(
 
   // Nobody gains or loses by a rejection, and nobody rejects on their own claim.
   claim if succeeds { keeps_figures(old db.debts, db.debts) }
-  claim if succeeds { db.debts.row(seen.value.id) is some(row) and row.owner != tx.user_id }
+  claim if succeeds {
+    db.debts.row(seen.value.id) is some(row) and row.owner != tx.user_id
+  }
 
   claims.decide(edit db, tx, zone, seen, :reject(why))
 }
