@@ -50,6 +50,7 @@ There are none.
 - Withdrawing or rejecting a report about a replacement leaves that day booked, even if it has passed.
 - A wait goes on counting past a replacement's date until it's confirmed as taken, and then ends on that date.
 - The desk puts the oldest original day first, whatever its wait. Only planners see who has waited longest.
+- A table's search finds dates, lengths of time, roles and badges by the words that it shows for them. A row matches if each word that's typed is somewhere in it, so "8 hours" also finds 4.5 hours on the 18th. Dates and numbers sort by value.
 - Withdrawing or rejecting a claim frees its date, so a wrong rejection is put right by reporting afresh.
 - A date that was handed back can be assigned again, and then canceled or reported like any replacement. A claim that an earlier release saved with such a date as its original day can still be corrected and decided.
 - An officer can take 200 steps a day on their own claims, counting new reports, so that nobody fills the disk. What planners do to other people's claims isn't limited.

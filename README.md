@@ -50,7 +50,7 @@ The form for joining without an invitation is proved to refuse everyone. Only an
 Only a planner or an admin names someone else, and only an admin changes the name of someone who has joined.
 
 ## What's only tested
-Everything on the screens, including that they all show the same wait for a claim. Also: which claims the desk, its count, the ranking and the calendar find, who may give out roles and disable people, that an officer or a visitor is refused the planners' queries, and that each mutation applies the limits on dates.
+Everything on the screens, including that they all show the same wait for a claim, and that a table's search finds what its cells show. Also: which claims the desk, its count, the ranking and the calendar find, who may give out roles and disable people, that an officer or a visitor is refused the planners' queries, and that each mutation applies the limits on dates.
 
 The tests include people acting at once, stale screens, lost replies and crashes. src/model.tests compares random months with a plain model and floods the ledger, src/desk_model.tests works out the planners' screens from the officers' statements, and src/state.tests breaks each rule on purpose.
 

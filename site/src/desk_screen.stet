@@ -1,4 +1,5 @@
 // The planners' desk, with a tray for each thing that a claim can be waiting for.
+import fields
 import extra/data_table { Column, column, DataTable }
 import widgets/tabs
 import ../../share/days
@@ -7,6 +8,7 @@ import ../../share/status { Status }
 import ../../src/compensation
 import ../../src/desk { DeskRow }
 import ./layout { Shell }
+import ./worded { worded_column }
 
 table Tray | status: Status | label: Str   | if_empty: Str {
   decide   | :to_decide     | "To decide"  | "No reports are waiting for a decision."
@@ -53,22 +55,52 @@ view DeskScreen(edit tray: Tray = :decide) at "/desk" in Shell {
   </tabs.Panel>
 }
 
+data WordedRow {
+  values: DeskRow,
+  badge: Text?,
+  original_day: Text,
+  day: Text,
+  notice: Text,
+  hours_at_stake: Text,
+  days_waited: Text,
+}
+
+WordedRow is fields.Fields
+
+fn in_words(row: DeskRow) -> WordedRow {
+  WordedRow {
+    values: row,
+    badge: if row.is_own { "Yours" } else { none },
+    original_day: days.long(row.original_day),
+    day: row.day.map(days.long) else "",
+    notice: row.notice.map(days.count) else "",
+    hours_at_stake: row.hours_at_stake.map(scale.with_unit) else "",
+    days_waited: days.count(row.days_waited),
+  }
+}
+
 view TrayTable(tray: Tray, rows: List<DeskRow>) {
   live columns = columns_for(tray)
-  live table = data_table.table(rows, row => row.id, @columns, default_sort: "original_day")
+  live worded_rows = rows.map(in_words)
+  live table = data_table.table(
+    @worded_rows,
+    row => row.values.id,
+    @columns,
+    default_sort: "values.original_day",
+  )
 
   <DataTable table={@table} label={tray.label} empty={tray.if_empty}>
     view cell(row, field) {
       match field {
-        "officer" => {
-          <a class="row-link" href="/claims/{row.id}">{row.officer}</a>
-          if row.is_own { " " <span class="badge">"Yours"</span> }
+        "values.officer" => {
+          <a class="row-link" href="/claims/{row.values.id}">{row.values.officer}</a>
+          if row.badge is some(badge) { " " <span class="badge">{badge}</span> }
         }
-        "original_day" => "{days.long(row.original_day)}"
-        "day" => if row.day is some(day) { {days.long(day)} }
-        "notice" => if row.notice is some(notice) { {days.count(notice)} }
-        "hours_at_stake" => if row.hours_at_stake is some(hours) { {scale.with_unit(hours)} }
-        "days_waited" => "{days.count(row.days_waited)}"
+        "values.original_day" => "{row.original_day}"
+        "values.day" => "{row.day}"
+        "values.notice" => "{row.notice}"
+        "values.hours_at_stake" => "{row.hours_at_stake}"
+        "values.days_waited" => "{row.days_waited}"
         else => "{@table.cell_text(row, field)}"
       }
     }
@@ -76,18 +108,19 @@ view TrayTable(tray: Tray, rows: List<DeskRow>) {
 }
 
 fn columns_for(tray: Tray) -> List<Column> {
-  times_canceled = column("times_canceled", "Times canceled")
+  officer = column("values.officer", "Officer", also_shows: ["badge"])
+  times_canceled = column("values.times_canceled", "Times canceled")
   middle: List<Column> = match tray {
     :decide | :returned => [
-      column("day", "Reported day"),
-      column("notice", "Notice"),
-      column("hours_at_stake", "Would earn"),
+      worded_column("day", "Reported day"),
+      worded_column("notice", "Notice"),
+      worded_column("hours_at_stake", "Would earn"),
     ]
     :assign => [times_canceled]
-    :confirm | :booked => [column("day", "Replacement"), times_canceled]
+    :confirm | :booked => [worded_column("day", "Replacement"), times_canceled]
   }
 
-  [column("officer", "Officer"), column("original_day", "Original day")]
+  [officer, worded_column("original_day", "Original day")]
     + middle
-    + [column("days_waited", "Waited")]
+    + [worded_column("days_waited", "Waited")]
 }

@@ -1,5 +1,6 @@
 // The planners' list of accounts. For anyone else the query is refused, and they get the error
 // page.
+import fields
 import icons { Icon }
 import extra/data_table { column, DataTable }
 import widgets/menus { Menu, MenuItem }
@@ -9,16 +10,31 @@ import ../../src/roles { Role }
 import ./layout { role_title, Shell }
 import ./people_dialogs { InviteDialog, RenameDialog }
 
+// As worded.stet explains, this has the words of the role's cell so that a search finds them.
+data WordedPerson { values: Person, role: Text, invited: Text?, disabled: Text? }
+
+WordedPerson is fields.Fields
+
+fn in_words(person: Person) -> WordedPerson {
+  WordedPerson {
+    values: person,
+    role: role_title(person.role),
+    invited: if person.is_invited { "Invited" } else { none },
+    disabled: if person.is_disabled { "Disabled" } else { none },
+  }
+}
+
 view PeopleScreen() at "/people" in Shell {
   live everyone = await Server.people.list()
   live me = await Server.account.me()
   live columns = [
-    column("name", "Name"),
-    column("email", "Email"),
-    column("role", "Role"),
+    column("values.name", "Name"),
+    column("values.email", "Email"),
+    column("values.role", "Role", also_shows: ["role", "invited", "disabled"]),
     data_table.actions_column("Change"),
   ]
-  live table = data_table.table(@everyone, person => person.id, @columns, default_sort: "name")
+  live rows = @everyone.map(in_words)
+  live table = data_table.table(@rows, row => row.values.id, @columns, default_sort: "values.name")
   var is_inviting = false
   var renaming_id: Text? = none
 
@@ -28,14 +44,15 @@ view PeopleScreen() at "/people" in Shell {
     <button class="primary" on.click={@is_inviting = true}>"Invite someone"</button>
   </header>
   <DataTable table={@table} label="People">
-    view cell(person, field) {
+    view cell(row, field) {
+      person = row.values
       match field {
-        "name" => <a href="/officers/{person.id}">{person.name}</a>
-        "role" => <RoleCell person={person}/>
+        "values.name" => <a href="/officers/{person.id}">{person.name}</a>
+        "values.role" => <RoleCell row={row}/>
         "actions" => if person.may_change or @me.is_admin {
           <PersonMenu person={person} is_admin={@me.is_admin} on.rename={@renaming_id = person.id}/>
         }
-        else => "{@table.cell_text(person, field)}"
+        else => "{@table.cell_text(row, field)}"
       }
     }
   </DataTable>
@@ -47,11 +64,11 @@ view PeopleScreen() at "/people" in Shell {
   }
 }
 
-view RoleCell(person: Person) {
+view RoleCell(row: WordedPerson) {
   <span class="row">
-    {role_title(person.role)}
-    if person.is_invited { <span class="badge">"Invited"</span> }
-    if person.is_disabled { <span class="badge danger">"Disabled"</span> }
+    {row.role}
+    if row.invited is some(word) { <span class="badge">{word}</span> }
+    if row.disabled is some(word) { <span class="badge danger">{word}</span> }
   </span>
 }
 
