@@ -27,7 +27,7 @@ claim never uses private_rows.read_as except [access.look_inside, state.State.ru
 // that itself, since it doesn't know the force's time zone.
 claim never uses private_rows.Private.new except [ledger.open, ledger.take_step]
 
-// Only these can undo a disabling, or remove an account so that its address can be invited afresh.
+// Only these enable an account or withdraw an invitation. Each asks for an admin if it's disabled.
 claim never uses members.enable except [people.set_disabled]
 claim never uses members.withdraw_invitation except [people.withdraw]
 
