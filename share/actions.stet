@@ -11,3 +11,4 @@ pub type Action =
   | hand_back
   | confirm_taken
   | reopen
+  | take_back

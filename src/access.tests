@@ -4,7 +4,7 @@ import server/two_worlds
 import ./account { joined, signed_in }
 import ./compensation { publish_scale }
 import ./dates { february, march }
-import ./force { accept, assign, cancel, report, seen }
+import ./force { accept, assign, cancel, report, seen, take_back }
 import ./main { play }
 import ./people { id_of, invited }
 import ./planning
@@ -64,7 +64,7 @@ fn set_up_users(name: Str) -> Customer {
     staff_only: [
       "/_calls/people/*", "/_calls/planning/*", "/_calls/calendar/*", "/_calls/desk/rows",
       "/_calls/hours/*", "/_calls/waits/*", "/_calls/compensation/proposal",
-      "/_calls/compensation/publish",
+      "/_calls/compensation/publish", "/_calls/mistakes/*",
     ],
     refused: [
       (signed_out, "/_calls/account/me"),
@@ -84,6 +84,8 @@ fn take_every_step(officer: TestClient, planner: TestClient, name: Str) {
   _ = report(officer, march(20), march(1), "The {name} match")
   planner.send(Server.planning.reject(seen(planner, id), "The {name} match is off"))
   cancel(planner, id, "The {name} trial")
+  assign(planner, id, march(22))
+  take_back(planner, id, march(22))
   assign(planner, id, march(21))
   officer.send(Server.reporting.hand_back(seen(officer, id)))
   assign(planner, id, march(1))

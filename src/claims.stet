@@ -34,6 +34,7 @@ pub data Claim {
   reported: Link?,       // This hasn't.
   returned_because: Text?,
   rejected_because: Text?,
+  put_right: Text?,  // This says what the last step put right, and why.
   replacement: Date?,
   is_owed: Bool,
   hours: Hours,
@@ -82,13 +83,14 @@ pub fn shown(db: State, viewer: Viewer, found: Found, today: Date) -> Claim {
     reported: debt.open_report().map(it => link(it, steps.hours_for(it, db.scales))),
     returned_because: if debt.history.last()?.step is some(:send_back(why)) { why } else { none },
     rejected_because: if debt.history.last()?.step is some(:reject(why)) { why } else { none },
+    put_right: if debt.history.last() is some(entry) { put_right_by(entry.step) } else { none },
     replacement: debt.replacement(),
     is_owed: debt.is_owed(),
     hours: debt.hours(),
     days_waited: debt.days_waited(today),
     actions: Action.all.filter(action => {
       access.refusal(viewer, officer_id, action) is none
-        and steps.refusal(debt.stage, action, today) is none
+        and steps.refusal(debt, action, today) is none
     }),
   }
 }
@@ -96,6 +98,11 @@ pub fn shown(db: State, viewer: Viewer, found: Found, today: Date) -> Claim {
 fn link(report: Report, hours: Hours?) -> Link {
   Report { day, announced_on, reason } = report
   Link { day, announced_on, notice: days.notice_days(announced_on, day), reason, hours }
+}
+
+table put_right_by(step: Step) -> Text? {
+  :take_back(day, why) => "{days.long(day)} was taken back: {why}"
+  else                 => none
 }
 
 table status_of(stage: Stage, today: Date) -> Status {

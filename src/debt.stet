@@ -37,8 +37,21 @@ pub type Step =
   | hand_back     // The officer asks for another day, which earns nothing.
   | confirm_taken
   | reopen
+  | take_back(Date, Explanation)
 
-pub data Entry { on: Date, by: Text, step: Step }
+// The day that a step puts a mistake right about, or none for any other step.
+pub table Step.mistaken_day(self) -> Date? {
+  :take_back(day, _) => day
+  else               => none
+}
+
+// How a debt stood. `link` is the cancellation of the day in question, if its chain had one.
+pub data Standing { link: Cancellation?, replacement: Date?, hours: Hours }
+
+pub data Change { before: Standing, after: Standing }
+
+// Only a step that puts a mistake right has a `change`.
+pub data Entry { on: Date, by: Text, step: Step, change: Change? = none }
 
 pub data Debt { cancellations: List<Cancellation>, stage: Stage, history: List<Entry> }
   where is_possible(stage, is_accepted: cancellations.size > 0)
@@ -82,19 +95,31 @@ pub fn Debt.original_day(self) -> Date {
   @cancellations.first()?.report.day else @stage.day() else panic("a debt has a date")
 }
 
-// The day on which the latest replacement was given.
-pub fn Debt.assigned_on(self) -> Date? {
-  claim (result is none) == @history.all(it => it.step is not :assign(_))
+// When this day was last given as the debt's replacement.
+pub fn Debt.assigned_on(self, day: Date) -> Date? {
+  claim (result is none) == @history.all(it => it.step != :assign(day))
   claim every i, entry in @history {
-    is_latest = every j in i + 1..@history.size { @history[j].step is not :assign(_) }
-    if entry.step is :assign(_) and is_latest { result == entry.on }
+    is_latest = every j in i + 1..@history.size { @history[j].step != :assign(day) }
+    if entry.step == :assign(day) and is_latest { result == entry.on }
   }
 
-  @history.last_where(it => it.step is :assign(_))?.on
+  @history.last_where(it => it.step == :assign(day))?.on
 }
 
-// Whether this has ever been the debt's replacement day.
-pub fn Debt.was_given(self, day: Date) -> Bool { @history.any(it => it.step == :assign(day)) }
+// Whether this has ever been the debt's replacement day. An assignment that was taken back doesn't
+// count.
+pub fn Debt.was_given(self, day: Date) -> Bool {
+  @history.count(it => it.step == :assign(day))
+    > @history.count(it => it.step is :take_back(taken_back, _) and taken_back == day)
+}
+
+pub fn Debt.link_on(self, day: Date) -> Cancellation? {
+  @cancellations.first_where(it => it.report.day == day)
+}
+
+pub fn Debt.standing(self, day: Date) -> Standing {
+  Standing { link: @link_on(day), replacement: @replacement(), hours: @hours() }
+}
 
 // The officer's dates that belong to this debt, and so can't belong to another.
 pub fn Debt.dates(self) -> List<Date> {

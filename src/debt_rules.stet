@@ -2,13 +2,15 @@
 // and after. They don't call steps.stet or access.stet, so that a slip there can't be in them too.
 import time { Date }
 import ../share/scale { Scale }
-import ./debt { Debt, Stage }
+import ./debt { Debt, Stage, Standing }
 
 // The day of the change that left a debt like this. The ledger is proved to date each step today.
 fn changed_on(debt: Debt) -> Date? { debt.history.last()?.on }
 
 // Withdrawing and rejecting leave a replacement at the same stage, so this goes by the history.
 fn is_rejection(now: Debt) -> Bool { now.history.last()?.step is some(:reject(_)) }
+
+fn is_taking_back(now: Debt) -> Bool { now.history.last()?.step is some(:take_back(_, _)) }
 
 // A new claim is only a report, so it can't bring a day or any hours with it.
 pub fn is_only_a_report(debt: Debt) -> Bool {
@@ -79,11 +81,13 @@ pub fn keeps_to_calendar(was: Stage?, now: Debt) -> Bool {
   }
 }
 
-// Losing a replacement earns hours, unless its own officer hands it back before the day.
+// Losing a replacement earns hours, unless its own officer hands it back before the day, or it's
+// taken back on the day that it was assigned.
 pub fn pays_unless_handed_back(was: Debt, now: Debt, by_officer: Bool) -> Bool {
   has_lost_day = now.stage is :unassigned and was.stage is not :unassigned
   if not has_lost_day or now.cancellations.size > was.cancellations.size { return true }
-  by_officer and was.stage is :booked(day) and changed_on(now) is some(today) and today < day
+  (:booked(day), some(today)) = (was.stage, changed_on(now)) else return false
+  if is_taking_back(now) { was.assigned_on(day) == today } else { by_officer and today < day }
 }
 
 // Nobody else makes, alters or withdraws a report. A planner returns or rejects one just as it
@@ -98,11 +102,12 @@ pub fn leaves_reports_to_officer(was: Debt, now: Debt, by_officer: Bool) -> Bool
   }
 }
 
-// Whether this accepts, returns, rejects, assigns or cancels.
+// Whether this accepts, returns, rejects, assigns, cancels or puts a mistake right.
 pub fn is_decision(was: Debt, now: Debt) -> Bool {
   now.cancellations.size != was.cancellations.size
     or now.stage is :returned(_)
     or is_rejection(now)
+    or is_taking_back(now)
     or (now.stage is :booked(day) and was.stage.day() != day)
 }
 
@@ -135,6 +140,23 @@ pub fn does_what_history_says(was: Debt, now: Debt) -> Bool {
     (:assign(day), :unassigned) | (:reopen, :taken(day)) => now.stage == :booked(day)
     (:hand_back, :booked(_)) => now.stage is :unassigned and not has_earned
     (:confirm_taken, :booked(day)) => now.stage == :taken(day)
+    (:take_back(day, _), :booked(booked)) =>
+      day == booked and now.stage is :unassigned and not has_earned
     else => false
   }
+}
+
+// The entry for a step that puts a mistake right keeps the dates and the hours, before and after.
+pub fn records_before_and_after(was: Debt, now: Debt) -> Bool {
+  entry = now.history.last() else return false
+  :take_back(day, _) = entry.step else return entry.change is none
+  entry.change is some(change)
+    and stood_as(was, day, change.before)
+    and stood_as(now, day, change.after)
+}
+
+fn stood_as(debt: Debt, day: Date, standing: Standing) -> Bool {
+  standing.link == debt.link_on(day)
+    and standing.replacement == debt.replacement()
+    and standing.hours == debt.hours()
 }

@@ -7,6 +7,7 @@ import ./claims { Claim, Version }
 import ./compensation { publish_scale }
 import ./dates { march }
 import ./people { invited }
+import ./mistakes
 import ./reporting
 import ./planning
 
@@ -49,6 +50,10 @@ pub fn assign(planner: TestClient, id: Str, day: Date) {
 
 pub fn cancel(planner: TestClient, id: Str, reason: Str = "") {
   planner.send(Server.planning.cancel(seen(planner, id), reason))
+}
+
+pub fn take_back(planner: TestClient, id: Str, day: Date) {
+  planner.send(Server.mistakes.take_back(seen(planner, id), day, "Wrong week"))
 }
 
 // Makes a claim for a day that was canceled with no notice, and has it accepted.

@@ -46,6 +46,7 @@ pub spec fn is_fair_step(before: Debts, after: Debts, id: Str, scales: [Scale], 
     and debt_rules.keeps_to_calendar(was.stage, now)
     and debt_rules.does_what_history_says(was, now)
     and debt_rules.adds_to_history(was, now, tx.user_id)
+    and debt_rules.records_before_and_after(was, now)
     and debt_rules.pays_unless_handed_back(was, now, by_officer: row.owner == tx.user_id)
     and debt_rules.leaves_reports_to_officer(was, now, by_officer: row.owner == tx.user_id)
     and (if row.owner == tx.user_id { not debt_rules.is_decision(was, now) } else { tx.role > 0 })
@@ -112,13 +113,15 @@ pub spec fn is_free(debts: Debts, officer_id: Str, day: Date) -> Bool {
   every id: Text { not has_date(debts, id, officer_id, day) }
 }
 
-// Whether the officer has ever been given this date as a replacement, whatever has become of it. As
-// the original day of a claim, it would make one lost day into two.
+// Whether the officer has ever been given this date as a replacement, whatever has become of it,
+// unless each such assignment was taken back. As the original day of a claim, it would make one
+// lost day into two.
 pub spec fn was_replacement(debts: Debts, officer_id: Str, day: Date) -> Bool {
   any id: Text {
     debts.row(id) is some(row)
       and row.read(read_as(officer_id)) is some(debt)
-      and any entry in debt.history { entry.step == :assign(day) }
+      and debt.history.count(entry => entry.step == :assign(day))
+        > debt.history.count(entry => entry.step is :take_back(taken_back, _) and taken_back == day)
   }
 }
 
@@ -153,11 +156,14 @@ pub spec fn is_allowed(db: State, tx: Tx, id: Str, step: Step, today: Date) -> B
     (:hand_back, :booked(day)) => by_officer and day > today
     (:confirm_taken, :booked(day)) => (by_officer or by_planner) and day <= today
     (:reopen, :taken(_)) => by_officer or by_planner
+    (:take_back(day, _), :booked(booked)) =>
+      by_planner and day == booked and debt.assigned_on(day) == today
     else => false
   }
 }
 
 spec fn is_about_replacement(report: Report, debt: Debt, replacement: Date) -> Bool {
-  is_too_early = debt.assigned_on() is some(assigned_on) and report.announced_on < assigned_on
+  is_too_early =
+    debt.assigned_on(replacement) is some(assigned_on) and report.announced_on < assigned_on
   report.day == replacement and not is_too_early
 }

@@ -8,6 +8,7 @@ import ./compensation { publish_scale }
 import ./dates { february, march }
 import ./force { accept, assign, Force, look, owed, report, seen, set_up }
 import ./main { play }
+import ./mistakes
 import ./people { invited }
 import ./reporting
 
@@ -26,6 +27,7 @@ fn request(action: Action, seen: Seen<Version>) -> ExportCall<()> {
     :hand_back => Server.reporting.hand_back(seen)
     :confirm_taken => Server.reporting.confirm_taken(seen)
     :reopen => Server.reporting.reopen(seen)
+    :take_back => Server.mistakes.take_back(seen, march(10), "Wrong week")
   }
 }
 
@@ -55,10 +57,10 @@ test "at each stage, whatever isn't offered is refused, even on a planner's own 
     accept(quinn, id)
     expect_offers(force, id, [], [:assign])
     assign(quinn, id, march(10))
-    expect_offers(force, id, [:report, :hand_back], [:cancel])
+    expect_offers(force, id, [:report, :hand_back], [:cancel, :take_back])
     pat.send(request(:hand_back, seen(pat, id)))
     assign(quinn, id, march(1))
-    expect_offers(force, id, [:report, :confirm_taken], [:cancel, :confirm_taken])
+    expect_offers(force, id, [:report, :confirm_taken], [:cancel, :confirm_taken, :take_back])
     quinn.send(request(:confirm_taken, seen(quinn, id)))
     expect_offers(force, id, [:reopen], [:reopen])
 

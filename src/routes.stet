@@ -11,6 +11,7 @@ import ./compensation
 import ./desk
 import ./history
 import ./hours
+import ./mistakes
 import ./officers
 import ./people
 import ./reset
@@ -36,6 +37,7 @@ pub fn add(edit router: backend.Router) {
   hours.add_routes(edit router)
   officers.add_routes(edit router)
   planning.add_routes(edit router)
+  mistakes.add_routes(edit router)
   compensation.add_routes(edit router)
   people.add_routes(edit router)
   reset.add_routes(edit router)

@@ -228,8 +228,10 @@ pub State is saved_state.Stored {
       debt_rules.pays_unless_handed_back(was, now, by_officer: owner == tx.user_id)
     })
 
-    kept_hand_back =
-      tx.keeps_rule("a lost day earns hours, unless its officer hands it back in time", is_paid_for)
+    kept_hand_back = tx.keeps_rule(
+      "a lost day earns hours, unless its officer hands it back or it's taken back in time",
+      is_paid_for,
+    )
     proved require kept_hand_back
 
     is_own_word = all_edits(before.debts, debts, read_as, (owner, was, now) => {
@@ -259,6 +261,16 @@ pub State is saved_state.Stored {
 
     kept_truth = tx.keeps_rule("the history says what was done", is_true)
     proved require kept_truth
+
+    has_figures = all_edits(
+      before.debts,
+      debts,
+      read_as,
+      (_, was, now) => debt_rules.records_before_and_after(was, now),
+    )
+    kept_figures =
+      tx.keeps_rule("a mistake that's put right is recorded, before and after", has_figures)
+    proved require kept_figures
   }
 
   // The rules only see changes. This also stops a release from starting on scales that are out of

@@ -212,6 +212,27 @@ test "a lost day earns hours, unless its officer hands it back before it comes" 
   ).contains("hands it back")
 }
 
+test "a date is only taken back on the day that it was assigned, and never by its officer" {
+  taking_back = Step.take_back(march(10), "Wrong week")
+  expect broken_by_slip(booked_debt(), entry(1, "pat", taking_back), _ => {}) == ""
+  expect broken_by_slip(booked_debt(), entry(1, "ann", taking_back), _ => {}).contains("their own")
+  expect broken_by_slip(
+    booked_debt(),
+    entry(1, "pat", taking_back),
+    now => now.history[3].on = march(2),
+  ).contains("taken back in time")
+  expect broken_by_slip(
+    booked_debt(),
+    entry(1, "pat", taking_back),
+    now => now.history[3].step = :take_back(march(11), "Why"),
+  ).contains("says what was done")
+  expect broken_by_slip(
+    booked_debt(),
+    entry(1, "pat", taking_back),
+    now => now.history[3].change = none,
+  ).contains("before and after")
+}
+
 test "only its officer makes, alters or withdraws a report" {
   (was, step) = each(
     (booked_debt(), Step.report(report_of(10, 2))),

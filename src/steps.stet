@@ -4,36 +4,39 @@ import time { Date }
 import ../share/actions { Action }
 import ../share/days
 import ../share/scale { Award, Scale }
-import ./debt { Cancellation, Debt, Entry, Report, Stage, Step }
+import ./debt { Cancellation, Change, Debt, Entry, Report, Stage, Step }
 import ./debt_rules
 import ./ledger_specs { reports_no_future }
 
 pub table action_of(step: Step) -> Action {
-  :report(_)     => :report
-  :correct(_)    => :correct
-  :withdraw      => :withdraw
-  :accept        => :accept
-  :send_back(_)  => :send_back
-  :reject(_)     => :reject
-  :assign(_)     => :assign
-  :cancel(_)     => :cancel
-  :hand_back     => :hand_back
-  :confirm_taken => :confirm_taken
-  :reopen        => :reopen
+  :report(_)       => :report
+  :correct(_)      => :correct
+  :withdraw        => :withdraw
+  :accept          => :accept
+  :send_back(_)    => :send_back
+  :reject(_)       => :reject
+  :assign(_)       => :assign
+  :cancel(_)       => :cancel
+  :hand_back       => :hand_back
+  :confirm_taken   => :confirm_taken
+  :reopen          => :reopen
+  :take_back(_, _) => :take_back
 }
 
 // Returns why this can't be done at this stage, or none if it can. The page offers just the actions
 // that get none.
-pub fn refusal(stage: Stage, action: Action, today: Date) -> Str? {
-  match (stage, action) {
+pub fn refusal(debt: Debt, action: Action, today: Date) -> Str? {
+  match (debt.stage, action) {
     (:reported(_) | :returned(_), :correct | :withdraw | :accept | :reject) => none
     (:reported(_), :send_back) | (:unassigned, :assign) | (:taken(_), :reopen) => none
     (:booked(day), :cancel) if day < today =>
       "That day has passed. If it was canceled, the officer can report that."
     (:booked(day), :hand_back) if day <= today => "A day can only be handed back before it comes."
     (:booked(day), :confirm_taken) if day > today => "That day hasn't come yet."
-    (:booked(_), :report | :cancel | :hand_back | :confirm_taken) => none
-    else => wrong_stage(stage)
+    (:booked(day), :take_back) if debt.assigned_on(day) != today =>
+      "A date can only be taken back on the day that it was assigned."
+    (:booked(_), :report | :cancel | :hand_back | :confirm_taken | :take_back) => none
+    else => wrong_stage(debt.stage)
   }
 }
 
@@ -74,11 +77,12 @@ pub fn after(debt: Debt, entry: Entry, scales: [Scale]) -> Debt {
   claim if succeeds { debt_rules.pays_by_notice(debt, result, scales) }
   claim if succeeds { debt_rules.dates_link_truly(debt, result) }
   claim if succeeds {
-    result.history.last() is some(last) and identical(last, entry)
+    result.history.last() is some(last) and identical(last.step, entry.step) and last.on == entry.on
   }
 
   claim if succeeds { debt_rules.does_what_history_says(debt, result) }
   claim if succeeds { debt_rules.adds_to_history(debt, result, entry.by) }
+  claim if succeeds { debt_rules.records_before_and_after(debt, result) }
   claim if succeeds and reports_no_future(entry.step, entry.on) {
     debt_rules.keeps_to_calendar(debt.stage, result)
   }
@@ -93,6 +97,7 @@ pub fn after(debt: Debt, entry: Entry, scales: [Scale]) -> Debt {
 
   claim if succeeds and debt_rules.is_decision(debt, result) {
     entry.step is :accept | :send_back(_) | :reject(_) | :assign(_) | :cancel(_)
+      or entry.step.mistaken_day() is not none
   }
 
   // Nobody is left with no way forward: a report can be accepted, and its day then replaced.
@@ -101,17 +106,20 @@ pub fn after(debt: Debt, entry: Entry, scales: [Scale]) -> Debt {
     succeeds and result.stage == :booked(day)
   }
 
-  if refusal(debt.stage, action_of(entry.step), entry.on) is some(why) { fail calls.invalid(why) }
+  if refusal(debt, action_of(entry.step), entry.on) is some(why) { fail calls.invalid(why) }
 
-  var cancellations = copy debt.cancellations, history = copy debt.history
+  var cancellations = copy debt.cancellations
   if accepted_report(debt, entry) is some(report) {
     hours = hours_for(report, scales)
       else fail calls.invalid("An admin has to set the force's compensation first.")
     cancellations.push(Cancellation { report, hours, accepted_on: entry.on })
   }
 
-  history.push(entry)
-  Debt { cancellations, stage: next_stage(debt, entry), history }
+  var next = Debt { cancellations, stage: next_stage(debt, entry), history: debt.history }
+  change = entry.step.mistaken_day()
+    .map(day => Change { before: debt.standing(day), after: next.standing(day) })
+  next.history.push(Entry { ..entry, change })
+  next
 }
 
 // What a report earns if it's accepted, or none if the force has no scale yet.
@@ -132,7 +140,11 @@ fn accepted_report(debt: Debt, entry: Entry) -> Report? {
 fn next_stage(debt: Debt, entry: Entry) -> Stage {
   match (entry.step, debt.stage) {
     (:report(report) | :correct(report), _) => {
-      if debt.is_accepted() { check_is_about_replacement(report, debt) }
+      if debt.is_accepted() {
+        check_is_replacement(report.day, debt)
+        check_was_assigned_by(report, debt)
+      }
+
       :reported(report)
     }
     (:withdraw | :reject(_), :reported(report) | :returned(report)) if debt.is_accepted() =>
@@ -150,16 +162,22 @@ fn next_stage(debt: Debt, entry: Entry) -> Stage {
     }
     (:confirm_taken, :booked(day)) => :taken(day)
     (:reopen, :taken(day)) => :booked(day)
+    (:take_back(day, _), _) => {
+      check_is_replacement(day, debt)
+      :unassigned
+    }
     else => panic("`refusal` has ruled this out")
   }
 }
 
-fn check_is_about_replacement(report: Report, debt: Debt) {
-  if debt.stage.day() != report.day {
+fn check_is_replacement(day: Date, debt: Debt) {
+  if debt.stage.day() != day {
     fail calls.invalid("That isn't this claim's replacement day.", field: "day")
   }
+}
 
-  if debt.assigned_on() is some(assigned_on) and report.announced_on < assigned_on {
+fn check_was_assigned_by(report: Report, debt: Debt) {
+  if debt.assigned_on(report.day) is some(assigned_on) and report.announced_on < assigned_on {
     fail calls.invalid(
       "That day was only assigned on {days.long(assigned_on)}, so it can't have been canceled before then.",
       field: "announced_on",

@@ -5,7 +5,7 @@ import server/scenarios { TestClient, move_clock }
 import ../share/actions { Action }
 import ./dates { february, march }
 import ./desk { table_rows }
-import ./force { accept, assign, cancel, Force, look, owed, report, seen, set_up }
+import ./force { accept, assign, cancel, Force, look, owed, report, seen, set_up, take_back }
 import ./main { play }
 import ./officers
 import ./people
@@ -173,6 +173,7 @@ pub fn act(force: Force, shown: Claim, action: Action, today: Date, free_day: Da
     :reject => pat.send(Server.planning.reject(version, "No."))
     :assign => assign(pat, shown.id, free_day)
     :cancel => cancel(pat, shown.id)
+    :take_back => take_back(pat, shown.id, day)
   }
 }
 
