@@ -1,12 +1,13 @@
 // A planner takes back a date that was assigned by mistake.
-import server/scenarios { move_clock }
+import test_tabs { css }
+import server/scenarios { becomes_true, move_clock }
 import ./dates { february, march }
 import ./force { assign, Force, look, owed, report, seen, set_up, take_back }
 import ./history
 import ./main { play }
 import ./reporting
 
-with scenarios
+with scenarios, test_tabs
 
 test "a date that's taken back earns nothing, and can be assigned again or start a claim" {
   play(() => {
@@ -55,5 +56,45 @@ test "a date that was handed back stays barred when a later assignment of it is 
     assign(pat, again, march(10))
     take_back(pat, again, march(10))
     expect report(ann, march(10), march(1)) fails e and e.message.contains("has been handed back")
+  })
+}
+
+test "a planner is told what taking back does and has to say why, and the officer sees that" {
+  play(() => {
+    Force { pat, ann, .. } = set_up()
+    id = owed(ann, pat, february(6))
+    assign(pat, id, march(3))
+    tab = pat.open_tab("/claims/{id}")
+    tab.click("Take back this date")
+    expect tab.has_text(css("dialog"), "earns no extra hours, and the claim will need a day again")
+    tab.type("Why is it taken back?", " ")
+    tab.click("Take it back")
+    expect tab.is_visible("Say why, in up to 300 characters.") and look(pat, id).status is :booked
+    tab.type("Why is it taken back?", "Wrong week")
+    tab.click("Take it back")
+    expect tab.count(css("dialog")) == 0 and tab.texts(css(".stats dd")) == ["1", "1", "8", "23"]
+
+    phone = ann.open_tab("/")
+    expect phone.is_visible("Wed 3 Mar 2027 was taken back: Wrong week")
+    phone.click("Sat 6 Feb 2027")
+    expect phone.texts(css(".alert")) == ["Wed 3 Mar 2027 was taken back: Wrong week"]
+    expect phone.texts(css(".history li:first-child > *")) == [
+      "Took back Wed 3 Mar 2027", "Replacement: Wed 3 Mar 2027 → none",
+      "Extra hours on the claim: 8 → 8", "Wrong week", "Pat · Mon 1 Mar 2027",
+    ]
+  })
+}
+
+test "a planner who is taking back a date is warned if it's swapped for another meanwhile" {
+  play(() => {
+    Force { pat, quinn, ann, .. } = set_up()
+    id = owed(ann, pat, february(6))
+    assign(pat, id, march(3))
+    tab = pat.open_tab("/claims/{id}")
+    tab.click("Take back this date")
+    take_back(quinn, id, march(3))
+    assign(quinn, id, march(4))
+    expect becomes_true(5s, () => tab.has_text(css("dialog"), "has changed since"))
+    expect tab.texts(css("dialog button")) == ["Back"]
   })
 }

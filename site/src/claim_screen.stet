@@ -6,6 +6,7 @@ import ../../src/history { Event }
 import ./chain { Chain, StatusBadge }
 import ./layout { Shell }
 import ./next_step { NextStep }
+import ./put_right { PutRight }
 
 view ClaimScreen(id: Text) at "/claims/{id}" in Shell {
   live shown = await Server.claims.one(id)
@@ -28,7 +29,9 @@ view ClaimScreen(id: Text) at "/claims/{id}" in Shell {
     </div>
   }
   <div class="columns">
-    <section class="stack" aria-label="Next step"><NextStep shown={@shown}/></section>
+    <section class="stack" aria-label="Next step">
+      <NextStep shown={@shown}/><PutRight shown={@shown}/>
+    </section>
     <section class="stack"><History events={@events}/></section>
   </div>
 }
@@ -53,6 +56,7 @@ view History(events: [Event]) {
     for i, happened in events key i {
       <li>
         <p>{happened.what}</p>
+        for at, change in happened.changes key at { <span class="change">{change}</span> }
         if not happened.note.is_blank() { <q>{happened.note}</q> }
         <small class="muted">"{happened.by} · {days.long(happened.on)}"</small>
       </li>

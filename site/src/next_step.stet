@@ -20,6 +20,7 @@ pub view NextStep(shown: Claim) {
   if shown.rejected_because is some(why) {
     <p class="alert danger">"The report was rejected: {why}"</p>
   }
+  if shown.put_right is some(what) { <p class="alert warning">{what}</p> }
   if shown.reported is some(link) {
     <ReportFacts link={link}/>
     <ReportButtons shown={shown} link={link}/>

@@ -107,6 +107,7 @@ view ClaimCard(shown: Claim) {
       }
       if shown.returned_because is some(why) { <q>{why}</q> }
       if shown.rejected_because is some(why) { <p>"The report was rejected: {why}"</p> }
+      if shown.put_right is some(what) { <p>{what}</p> }
     </div>
     if shown.status is not :withdrawn | :rejected { <Chain shown={shown}/> }
     <Icon name={icons.chevron_right} class="muted wide-only"/>

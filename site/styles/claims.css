@@ -58,3 +58,4 @@
 .history > li:first-child::before { background: var(--chart-1) }
 .history p { margin: 0 }
 .history q { font-style: italic }
+.history .change { font-size: 0.8125rem }
