@@ -96,16 +96,16 @@ pub fn debts_replaced_in(db: State, viewer: Viewer, month: YearMonth) -> List<Fo
   db.debts.all_with_key(it => it.replacement, month).keys().filter_map(id => find(db, viewer, id))
 }
 
-pub fn debts_accepted_in(db: State, viewer: Viewer, month: YearMonth) -> List<Found> {
+pub fn debts_paid_in(db: State, viewer: Viewer, month: YearMonth) -> List<Found> {
   claim are_as_saved(db, viewer, result)
   claim every id: Text {
     result.any(found => found.id == id)
       == (db.debts.row(id) is some(row)
         and look_inside(viewer, row) is some(debt)
-        and debt.has_earned_in(month))
+        and debt.has_line_in(month))
   }
 
-  db.debts.all_with_key(it => it.accepted, month).keys().filter_map(id => find(db, viewer, id))
+  db.debts.all_with_key(it => it.paid, month).keys().filter_map(id => find(db, viewer, id))
 }
 
 // Counts other people's debts that are waiting for a planner. An officer can't learn even that.

@@ -1,6 +1,8 @@
 // A debt is one lost rest day, with the whole chain of its postponements. The screens call it a
 // claim, but that word is reserved in Stet. steps.stet says how a debt moves on.
 import time { Date, YearMonth }
+import server/store
+import ../share/line_kind { LineKind }
 import ../share/scale { Award, Hours }
 
 pub type Note = Text where it.char_count() <= 300, "Keep this to 300 characters."
@@ -13,6 +15,28 @@ pub data Report { day: Date, announced_on: Date, reason: Note } where announced_
 
 // A report that has been accepted. Its hours are saved, so that a new scale can't change them.
 pub data Cancellation { report: Report, hours: Award, accepted_on: Date }
+
+// One line for payroll. The chain has the figures as they now stand, but a line never changes.
+pub data PayLine {
+  kind: LineKind,
+  day: Date,
+  announced_on: Date,
+  made_on: Date,
+  hours: Hours,
+  reason: Note,
+}
+
+pub fn Cancellation.pay_line(self) -> PayLine {
+  Report { day, announced_on, .. } = @report
+  PayLine {
+    kind: :cancellation,
+    day,
+    announced_on,
+    made_on: @accepted_on,
+    hours: @hours,
+    reason: "",
+  }
+}
 
 // Where the end of the chain stands. A report is about the original day if no cancellation has been
 // accepted yet, and otherwise about the latest replacement.
@@ -53,8 +77,33 @@ pub data Change { before: Standing, after: Standing }
 // Only a step that puts a mistake right has a `change`.
 pub data Entry { on: Date, by: Text, step: Step, change: Change? = none }
 
-pub data Debt { cancellations: List<Cancellation>, stage: Stage, history: List<Entry> }
+pub data Debt {
+  cancellations: List<Cancellation>,
+  stage: Stage,
+  history: List<Entry>,
+  pay_lines: List<PayLine>,
+} where is_possible(stage, is_accepted: cancellations.size > 0)
+
+pub Debt is store.Row {
+  version = 2
+  fn upgrade(take earlier: DebtV1) -> Debt { with_pay_lines(earlier) }
+}
+
+// A debt as it was saved while its chain could only grow, and so served as its payroll lines.
+data DebtV1 { cancellations: List<Cancellation>, stage: Stage, history: List<Entry> }
   where is_possible(stage, is_accepted: cancellations.size > 0)
+
+pub DebtV1 is store.Row
+
+fn with_pay_lines(take earlier: DebtV1) -> Debt {
+  claim result.cancellations == (old earlier).cancellations
+  claim result.pay_lines.sum(line => line.hours.units)
+    == result.cancellations.sum(link => link.hours.units)
+
+  DebtV1 { cancellations, stage, history } = take earlier
+  pay_lines = cancellations.map(it => it.pay_line())
+  Debt { cancellations, stage, history, pay_lines }
+}
 
 // Only a day that's owed can be replaced, and once it's owed it can't be withdrawn or rejected.
 table is_possible(stage: Stage, is_accepted: Bool) -> Bool {
@@ -65,7 +114,7 @@ table is_possible(stage: Stage, is_accepted: Bool) -> Bool {
 
 pub fn Debt.new(report: Report, by: Str, on: Date) -> Debt {
   entry = Entry { on, by, step: :report(report) }
-  Debt { cancellations: [], stage: :reported(report), history: [entry] }
+  Debt { cancellations: [], stage: :reported(report), history: [entry], pay_lines: [] }
 }
 
 pub fn Debt.is_accepted(self) -> Bool { @cancellations.size > 0 }
@@ -142,8 +191,8 @@ pub spec fn Debt.has_date(self, day: Date) -> Bool {
   }
 }
 
-pub spec fn Debt.has_earned_in(self, month: YearMonth) -> Bool {
-  @cancellations.any(link => link.accepted_on.year_month() == month)
+pub spec fn Debt.has_line_in(self, month: YearMonth) -> Bool {
+  @pay_lines.any(line => line.made_on.year_month() == month)
 }
 
 // A wait counts only once the day is accepted. It then runs from the original day until the day is

@@ -2,7 +2,7 @@
 // and after. They don't call steps.stet or access.stet, so that a slip there can't be in them too.
 import time { Date }
 import ../share/scale { Scale }
-import ./debt { Debt, Stage, Standing }
+import ./debt { Debt, PayLine, Stage, Standing }
 
 // The day of the change that left a debt like this. The ledger is proved to date each step today.
 fn changed_on(debt: Debt) -> Date? { debt.history.last()?.on }
@@ -14,7 +14,7 @@ fn is_taking_back(now: Debt) -> Bool { now.history.last()?.step is some(:take_ba
 
 // A new claim is only a report, so it can't bring a day or any hours with it.
 pub fn is_only_a_report(debt: Debt) -> Bool {
-  debt.cancellations.is_empty() and debt.stage is :reported(_)
+  debt.cancellations.is_empty() and debt.pay_lines.is_empty() and debt.stage is :reported(_)
 }
 
 // A day that's owed stays owed until its replacement is taken.
@@ -159,4 +159,30 @@ fn stood_as(debt: Debt, day: Date, standing: Standing) -> Bool {
   standing.link == debt.link_on(day)
     and standing.replacement == debt.replacement()
     and standing.hours == debt.hours()
+}
+
+// Each line is shown with its claim's original day, so that has to stay too.
+pub fn keeps_pay_lines(was: Debt, now: Debt) -> Bool {
+  count = was.pay_lines.size
+  now.pay_lines.size >= count
+    and now.pay_lines[..count] == was.pay_lines
+    and (was.cancellations.is_empty() or now.original_day() == was.original_day())
+}
+
+// A debt starts with no hours and no lines, so this keeps the two totals equal.
+pub fn pays_the_difference(was: Debt, now: Debt) -> Bool {
+  now.pay_lines.sum(line => line.hours.units) - was.pay_lines.sum(line => line.hours.units)
+    == now.cancellations.sum(link => link.hours.units)
+      - was.cancellations.sum(link => link.hours.units)
+}
+
+// Each cancellation adds one line, under the day of the step. Nothing else adds any.
+pub fn tells_payroll(was: Debt, now: Debt) -> Bool {
+  count = was.pay_lines.size
+  added = now.cancellations.get(was.cancellations.size) else return now.pay_lines.size == count
+  made_on = changed_on(now) else return false
+  (day, announced_on) = (added.report.day, added.report.announced_on)
+  now.pay_lines.size == count + 1
+    and now.pay_lines[count]
+      == PayLine { kind: :cancellation, day, announced_on, made_on, hours: added.hours, reason: "" }
 }

@@ -1,19 +1,20 @@
-// The extra hours that were earned in a month, for payroll. Hours belong to the month in which they
-// were accepted, so a month that has ended never changes.
+// The extra hours that were earned in a month, for payroll. Each line belongs to the month in which
+// it was made, so a month that has ended never changes.
 import fields
 import time { Date, YearMonth }
 import server/backend { Now, ServerZone, Staff }
 import server/members { Members }
 import ../share/days
+import ../share/line_kind { LineKind }
 import ../share/scale { Hours }
 import ./access { Found, Viewer }
 import ./account
 import ./dates
-import ./debt { Cancellation, Report }
 import ./state { database, State }
 
-// Each line is one cancellation. Two officers can share a name, but never an email address.
+// Two officers can share a name, but never an email address.
 pub data Line {
+  claim_id: Text,
   officer_id: Text,
   officer: Text,
   email: Text,
@@ -23,6 +24,8 @@ pub data Line {
   notice: Int,
   accepted_on: Date,
   hours: Hours,
+  kind: LineKind,
+  reason: Text,
 }
 
 pub data Earner {
@@ -47,40 +50,51 @@ export query payroll(staff: Staff, now: Now, zone: ServerZone, wanted: YearMonth
 }
 
 fn payroll_for(db: State, accounts: Members, viewer: Viewer, month: YearMonth) -> Payroll {
-  // Each cancellation has one line, in the month that it was accepted and in no other.
-  spec saved = access.debts_accepted_in(db, viewer, month)
+  // Each saved line comes once, in the month that it was made and in no other.
+  spec saved = access.debts_paid_in(db, viewer, month)
   claim result.month == month
   claim is_permutation(result.lines, saved.flat_map(found => lines_in(db, accounts, found, month)))
   claim add_up(result.earners, result.lines)
 
-  var lines = access.debts_accepted_in(db, viewer, month)
-    .flat_map(found => lines_in(db, accounts, found, month))
+  var lines =
+    access.debts_paid_in(db, viewer, month).flat_map(found => lines_in(db, accounts, found, month))
   earners = earners_of(lines)
-  lines.sort_by(line => (line.officer[..], line.email[..], line.day))
+  lines.sort_by(line => (line.officer[..], line.email[..], line.day, line.accepted_on))
   Payroll { month, earners, lines }
 }
 
 fn lines_in(db: State, accounts: Members, found: Found, month: YearMonth) -> List<Line> {
-  spec earned = found.debt.cancellations.filter(
-    link => link.accepted_on.year == month.year and link.accepted_on.month == month.month
+  spec saved = found.debt.pay_lines.filter(
+    it => it.made_on.year == month.year and it.made_on.month == month.month
   )
-  claim result.size == earned.size
+  claim result.size == saved.size
   claim every i, line in result {
     line.officer_id == found.officer_id
-      and line.hours == earned[i].hours
-      and line.accepted_on == earned[i].accepted_on
-      and line.day == earned[i].report.day
-      and line.announced_on == earned[i].report.announced_on
+      and line.kind == saved[i].kind
+      and line.hours == saved[i].hours
+      and line.accepted_on == saved[i].made_on
+      and line.day == saved[i].day
+      and line.announced_on == saved[i].announced_on
       and line.notice == line.day.day_number() - line.announced_on.day_number()
+      and line.reason == saved[i].reason
   }
 
-  Found { officer_id, debt, .. } = found
+  Found { id, officer_id, debt } = found
   (officer, original_day) = (account.name_of(db, officer_id), debt.original_day())
   email = accounts.get(officer_id)?.name else panic("an account that has a claim is never removed")
-  debt.cancellations.filter(it => it.accepted_on.year_month() == month).map(canceled => {
-    Cancellation { report: Report { day, announced_on, .. }, hours, accepted_on } = canceled
-    notice = days.notice_days(announced_on, day)
-    Line { officer_id, officer, email, original_day, day, announced_on, notice, accepted_on, hours }
+  debt.pay_lines.filter(it => it.made_on.year_month() == month).map(it => Line {
+    claim_id: id,
+    officer_id,
+    officer,
+    email,
+    original_day,
+    day: it.day,
+    announced_on: it.announced_on,
+    notice: days.notice_days(it.announced_on, it.day),
+    accepted_on: it.made_on,
+    hours: it.hours,
+    kind: it.kind,
+    reason: it.reason,
   })
 }
 
@@ -88,7 +102,8 @@ fn lines_in(db: State, accounts: Members, found: Found, month: YearMonth) -> Lis
 spec fn add_up(earners: [Earner], lines: [Line]) -> Bool {
   lines.all(line => earners.any(it => it.officer_id == line.officer_id))
     and every i, earner in earners {
-      earner.cancellations == lines.count(it => it.officer_id == earner.officer_id)
+      earner.cancellations
+          == lines.count(it => it.officer_id == earner.officer_id and it.kind is :cancellation)
         and earner.hours.units
           == lines.sum(it => if it.officer_id == earner.officer_id { it.hours.units } else { 0 })
         and every j in 0..i { earners[j].officer_id != earner.officer_id }
@@ -103,7 +118,8 @@ fn earners_of(lines: [Line]) -> List<Earner> {
     invariant every id, earner in earners { earner.officer_id == id }
     invariant lines[..at].all(it => earners.has(it.officer_id))
     invariant every id: Text {
-      (earners.get(id)?.cancellations else 0) == lines[..at].count(it => it.officer_id == id)
+      (earners.get(id)?.cancellations else 0)
+          == lines[..at].count(it => it.officer_id == id and it.kind is :cancellation)
         and (earners.get(id)?.hours.units else 0)
           == lines[..at].sum(it => if it.officer_id == id { it.hours.units } else { 0 })
     }
@@ -117,7 +133,7 @@ fn earners_of(lines: [Line]) -> List<Earner> {
       hours: 0,
     })
 
-    earner.cancellations += 1
+    if line.kind is :cancellation { earner.cancellations += 1 }
     earner.hours += hours
   }
 

@@ -36,9 +36,9 @@ test "each cancellation is paid once, in the month that it was accepted" {
     file = copy tab.downloads()[0]
     expect file.name == "extra-hours-2027-03.csv"
     expect csv.rows(file.text(), ',')[1..].map(row => row.join(",")) == [
-      "Ann,2027-02-20,2027-02-20,2027-02-20,0,2027-03-01,8,ann@example.com",
-      "Ann,2027-02-20,2027-03-10,2027-03-01,9,2027-03-01,4.5,ann@example.com",
-      "Bo,2027-02-21,2027-02-21,2027-02-21,0,2027-03-01,8,bo@example.com",
+      "Ann,2027-02-20,2027-02-20,2027-02-20,0,2027-03-01,8,ann@example.com,Cancellation,",
+      "Ann,2027-02-20,2027-03-10,2027-03-01,9,2027-03-01,4.5,ann@example.com,Cancellation,",
+      "Bo,2027-02-21,2027-02-21,2027-02-21,0,2027-03-01,8,bo@example.com,Cancellation,",
     ]
 
     tab.click("Previous month")

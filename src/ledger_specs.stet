@@ -47,6 +47,9 @@ pub spec fn is_fair_step(before: Debts, after: Debts, id: Str, scales: [Scale], 
     and debt_rules.does_what_history_says(was, now)
     and debt_rules.adds_to_history(was, now, tx.user_id)
     and debt_rules.records_before_and_after(was, now)
+    and debt_rules.keeps_pay_lines(was, now)
+    and debt_rules.pays_the_difference(was, now)
+    and debt_rules.tells_payroll(was, now)
     and debt_rules.pays_unless_handed_back(was, now, by_officer: row.owner == tx.user_id)
     and debt_rules.leaves_reports_to_officer(was, now, by_officer: row.owner == tx.user_id)
     and (if row.owner == tx.user_id { not debt_rules.is_decision(was, now) } else { tx.role > 0 })

@@ -21,9 +21,9 @@ pub data DebtIndexes {
   officer: store.Index<Text>,
   date: store.Index<(Text, Date)>,  // by officer and each date in the chain
   replacement: store.Index<YearMonth>,
-  accepted: store.Index<YearMonth>,  // by each month in which it earned hours
-  unsettled: store.Index<Date>,      // by original day
-  to_plan: store.Index<Text>,        // by officer
+  paid: store.Index<YearMonth>,  // by each month in which it has a payroll line
+  unsettled: store.Index<Date>,  // by original day
+  to_plan: store.Index<Text>,    // by officer
 }
 
 pub DebtIndexes is store.Indexes<Text, Private<Debt>> {
@@ -39,8 +39,8 @@ pub DebtIndexes is store.Indexes<Text, Private<Debt>> {
     }
 
     claim every month: YearMonth {
-      @accepted.has(month)
-        == ((old @accepted).has(month) or stored.read_for_index(old @date).has_earned_in(month))
+      @paid.has(month)
+        == ((old @paid).has(month) or stored.read_for_index(old @date).has_line_in(month))
     }
 
     debt = stored.read_for_index(@date)
@@ -59,16 +59,16 @@ pub DebtIndexes is store.Indexes<Text, Private<Debt>> {
       spec dates_done += 1
     }
 
-    spec var links_done = 0
-    for it in debt.cancellations {
+    spec var lines_done = 0
+    for it in debt.pay_lines {
       invariant every month: YearMonth {
-        @accepted.has(month)
-          == ((old @accepted).has(month)
-            or any i in 0..links_done { debt.cancellations[i].accepted_on.year_month() == month })
+        @paid.has(month)
+          == ((old @paid).has(month)
+            or any i in 0..lines_done { debt.pay_lines[i].made_on.year_month() == month })
       }
 
-      @accepted.add(it.accepted_on.year_month())
-      spec links_done += 1
+      @paid.add(it.made_on.year_month())
+      spec lines_done += 1
     }
 
     if debt.replacement() is some(day) { @replacement.add(day.year_month()) }
@@ -271,6 +271,25 @@ pub State is saved_state.Stored {
     kept_figures =
       tx.keeps_rule("a mistake that's put right is recorded, before and after", has_figures)
     proved require kept_figures
+
+    keeps_lines =
+      all_edits(before.debts, debts, read_as, (_, was, now) => debt_rules.keeps_pay_lines(was, now))
+    kept_lines = tx.keeps_rule("a payroll line never changes or goes", keeps_lines)
+    proved require kept_lines
+
+    adds_up = all_edits(
+      before.debts,
+      debts,
+      read_as,
+      (_, was, now) => debt_rules.pays_the_difference(was, now),
+    )
+    kept_sum = tx.keeps_rule("a claim's payroll lines add up to its hours", adds_up)
+    proved require kept_sum
+
+    is_told =
+      all_edits(before.debts, debts, read_as, (_, was, now) => debt_rules.tells_payroll(was, now))
+    kept_telling = tx.keeps_rule("payroll gets one line for what was done", is_told)
+    proved require kept_telling
   }
 
   // The rules only see changes. This also stops a release from starting on scales that are out of

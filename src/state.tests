@@ -49,6 +49,7 @@ fn broken_by_step(
     cancellations,
     stage,
     history,
+    pay_lines: cancellations.map(it => it.pay_line()),
   })))
 }
 
@@ -293,6 +294,23 @@ test "the history says what was done" {
   expect broken_by_slip(was, done, _ => {}) == ""
   expect broken_by_slip(was, done, now => now.history[was.history.size].step = said)
     .contains("says what was done")
+}
+
+test "a payroll line never changes or goes, and each says what was done" {
+  canceling = entry(2, "pat", :cancel(""))
+  expect broken_by_slip(booked_debt(), canceling, now => now.pay_lines[0].made_on = march(2))
+    .contains("never changes")
+  expect broken_by_slip(booked_debt(), canceling, now => now.pay_lines.clear())
+    .contains("never changes")
+  expect broken_by_slip(booked_debt(), canceling, now => now.pay_lines.truncate(1))
+    .contains("add up")
+  expect broken_by_slip(booked_debt(), canceling, now => now.pay_lines[1].hours = 8)
+    .contains("add up")
+  expect broken_by_slip(booked_debt(), canceling, now => now.pay_lines[1].made_on = february(28))
+    .contains("one line")
+  paid = Debt { ..Debt(report_of(6, 1), "bo", march(1)), pay_lines: [first_link().pay_line()] }
+  expect broken_rule("bo", :officer, db => db.debts.put("2", Private("bo", paid)))
+    .contains("starts as a report")
 }
 
 test "a new claim's history is just its report, in its officer's name" {

@@ -83,6 +83,9 @@ pub fn after(debt: Debt, entry: Entry, scales: [Scale]) -> Debt {
   claim if succeeds { debt_rules.does_what_history_says(debt, result) }
   claim if succeeds { debt_rules.adds_to_history(debt, result, entry.by) }
   claim if succeeds { debt_rules.records_before_and_after(debt, result) }
+  claim if succeeds { debt_rules.keeps_pay_lines(debt, result) }
+  claim if succeeds { debt_rules.pays_the_difference(debt, result) }
+  claim if succeeds { debt_rules.tells_payroll(debt, result) }
   claim if succeeds and reports_no_future(entry.step, entry.on) {
     debt_rules.keeps_to_calendar(debt.stage, result)
   }
@@ -108,14 +111,22 @@ pub fn after(debt: Debt, entry: Entry, scales: [Scale]) -> Debt {
 
   if refusal(debt, action_of(entry.step), entry.on) is some(why) { fail calls.invalid(why) }
 
-  var cancellations = copy debt.cancellations
+  var cancellations = copy debt.cancellations, pay_lines = copy debt.pay_lines
   if accepted_report(debt, entry) is some(report) {
     hours = hours_for(report, scales)
       else fail calls.invalid("An admin has to set the force's compensation first.")
-    cancellations.push(Cancellation { report, hours, accepted_on: entry.on })
+    link = Cancellation { report, hours, accepted_on: entry.on }
+    pay_lines.push(link.pay_line())
+    cancellations.push(link)
   }
 
-  var next = Debt { cancellations, stage: next_stage(debt, entry), history: debt.history }
+  var next = Debt {
+    cancellations,
+    stage: next_stage(debt, entry),
+    history: debt.history,
+    pay_lines,
+  }
+
   change = entry.step.mistaken_day()
     .map(day => Change { before: debt.standing(day), after: next.standing(day) })
   next.history.push(Entry { ..entry, change })

@@ -33,7 +33,7 @@ view HoursScreen(month: YearMonth? = none) at "/hours" in Shell {
   </header>
   <dl class="stats">
     <div><dt>"Extra hours"</dt><dd>{scale.figure(@payroll.earners.sum(it => it.hours))}</dd></div>
-    <div><dt>"Cancellations"</dt><dd>"{@payroll.lines.size}"</dd></div>
+    <div><dt>"Cancellations"</dt><dd>"{@payroll.earners.sum(it => it.cancellations)}"</dd></div>
     <div><dt>"Officers"</dt><dd>"{@payroll.earners.size}"</dd></div>
   </dl>
   <DataTable
@@ -61,10 +61,13 @@ view HoursScreen(month: YearMonth? = none) at "/hours" in Shell {
 }
 
 fn sheet(lines: [Line]) -> Text {
-  var writer = csv.Writer.for_people(',', [:words])
+  // A spreadsheet reads the columns between the name and the reason as dates and numbers.
+  var writer = csv.Writer.for_people(',', [
+    :words, :general, :general, :general, :general, :general, :general, :general, :general, :words,
+  ])
   writer.write_row([
     "Officer", "Original day", "Canceled day", "Announced on", "Days of notice", "Accepted on",
-    "Extra hours", "Email",
+    "Extra hours", "Email", "Kind", "Reason",
   ])
   for line in lines {
     writer.write_row([
@@ -76,6 +79,8 @@ fn sheet(lines: [Line]) -> Text {
       "{line.accepted_on}",
       scale.figure(line.hours),
       line.email,
+      line.kind.label,
+      line.reason,
     ])
   }
 

@@ -1,0 +1,6 @@
+// What a payroll line is for.
+pub table LineKind | label: Str {
+  cancellation     | "Cancellation"
+  correction       | "Correction"
+  reversal         | "Reversal"
+}
