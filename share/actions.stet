@@ -12,3 +12,4 @@ pub type Action =
   | confirm_taken
   | reopen
   | take_back
+  | correct_announcement

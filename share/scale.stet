@@ -68,6 +68,11 @@ pub fn in_force(scales: [Scale], announced_on: Date) -> Scale? {
   scales.get(scales.find_last_where(scale => scale.starts_on <= announced_on) else 0)
 }
 
+// What a cancellation earns with this much notice, or none if the force has no scale yet.
+pub fn earned(scales: [Scale], announced_on: Date, notice: Int) -> Award? {
+  (try in_force(scales, announced_on)).hours_for(notice)
+}
+
 // Writes 4.50 as "4.5", and 8.00 as "8".
 pub fn figure(hours: Hours) -> Text {
   exact = hours.text()

@@ -118,7 +118,12 @@ pub fn count_to_plan(db: State, viewer: Viewer) -> Int {
 
 // Returns why the viewer may not do this to that officer's claim, or none if they may.
 pub fn refusal(viewer: Viewer, officer_id: Str, action: Action) -> Str? {
-  who_may(action, is_own: officer_id == viewer.id, is_planner: viewer.is_planner())
+  is_own = officer_id == viewer.id
+  if action is :correct_announcement {
+    return who_may_overrule(is_own, is_admin: viewer.rank >= Role.admin.rank())
+  }
+
+  who_may(action, is_own, is_planner: viewer.is_planner())
 }
 
 // The first row that matches wins.
@@ -130,6 +135,12 @@ table who_may(action: Action, is_own: Bool, is_planner: Bool) -> Str? {
   _                         | _                          | false => "Only a duty planner can do that."
   _                         | true                       | _     => "Another planner has to handle your own claim."
   _                         | _                          | _     => none
+}
+
+table who_may_overrule(is_own: Bool, is_admin: Bool) -> Str? {
+  _    | false => "Only an admin can do that."
+  true | _     => "Another admin has to handle your own claim."
+  _    | _     => none
 }
 
 pub fn check_sets_compensation(rank: Int) {

@@ -4,7 +4,7 @@ import server/two_worlds
 import ./account { joined, signed_in }
 import ./compensation { publish_scale }
 import ./dates { february, march }
-import ./force { accept, assign, cancel, report, seen, take_back }
+import ./force { accept, assign, cancel, correct_announcement, report, seen, take_back }
 import ./main { play }
 import ./people { id_of, invited }
 import ./planning
@@ -52,7 +52,7 @@ fn set_up_users(name: Str) -> Customer {
   ((clerk, _), (leaver, leaver_id)) =
     (invited("clerk-{name}", :planner), invited("left-{name}", :planner))
   publish_scale(admin, march(1), [(0, 8)])
-  take_every_step(user, clerk, name)
+  take_every_step(user, clerk, admin, name)
   _ = report(leaver, march(2), march(1), "Left behind by {name}")
   _ = clerk.send(Server.calendar.month(march(1).year_month()))
   _ = clerk.send(Server.hours.payroll(march(1).year_month()))
@@ -69,6 +69,7 @@ fn set_up_users(name: Str) -> Customer {
     refused: [
       (signed_out, "/_calls/account/me"),
       (clerk, only_for_admins),
+      (clerk, "/_calls/mistakes/* except /_calls/mistakes/take_back"),
       (clerk, "/_calls/compensation/* except /_calls/compensation/current"),
     ],
     leavers: [(leaver, admin.new_call(Server.people.set_disabled(leaver_id, true)))],
@@ -76,7 +77,7 @@ fn set_up_users(name: Str) -> Customer {
 }
 
 // Each route gets a request that works, which the test then has the wrong people send.
-fn take_every_step(officer: TestClient, planner: TestClient, name: Str) {
+fn take_every_step(officer: TestClient, planner: TestClient, admin: TestClient, name: Str) {
   id = report(officer, february(20), february(19), "The {name} inquiry")
   planner.send(Server.planning.send_back(seen(planner, id), "Ask {name}'s sergeant"))
   accept(planner, id)
@@ -91,6 +92,7 @@ fn take_every_step(officer: TestClient, planner: TestClient, name: Str) {
   assign(planner, id, march(1))
   officer.send(Server.reporting.confirm_taken(seen(officer, id)))
   officer.send(Server.reporting.reopen(seen(officer, id)))
+  correct_announcement(admin, id, february(20), february(18))
   slip = report(officer, february(23), february(19), "The {name} rally")
   officer.send(Server.reporting.correct(seen(officer, slip), february(24), february(19), ""))
   officer.send(Server.reporting.withdraw(seen(officer, slip)))
@@ -108,7 +110,7 @@ test "an officer can't tell that another has a claim, or what has become of it" 
     publish_scale(admin, march(1), [(0, 8)])
     _ = report(bo, february(21), february(19))
     _ = worlds.secretly(owner: ann, outsiders: [bo, anonymous()], () => {
-      take_every_step(ann, admin, "ann")
+      take_every_step(ann, admin, admin, "ann")
       ann.post_call(Server.reporting.report(march(6), march(1), "Derby"))
     })
 

@@ -9,7 +9,7 @@ import ../share/status { Status }
 import ./access { Found, Viewer }
 import ./account
 import ./dates
-import ./debt { Report, Stage, Step }
+import ./debt { Debt, Report, Stage, Step }
 import ./ledger
 import ./ledger_specs { earns_only, reports_no_future }
 import ./state { State }
@@ -81,7 +81,7 @@ pub fn shown(db: State, viewer: Viewer, found: Found, today: Date) -> Claim {
     original_day: debt.original_day(),
     canceled: debt.cancellations.map(it => link(it.report, it.hours)),
     reported: debt.open_report().map(it => link(it, steps.hours_for(it, db.scales))),
-    returned_because: if debt.history.last()?.step is some(:send_back(why)) { why } else { none },
+    returned_because: returned_because(debt),
     rejected_because: if debt.history.last()?.step is some(:reject(why)) { why } else { none },
     put_right: if debt.history.last() is some(entry) { put_right_by(entry.step) } else { none },
     replacement: debt.replacement(),
@@ -100,9 +100,18 @@ fn link(report: Report, hours: Hours?) -> Link {
   Link { day, announced_on, notice: days.notice_days(announced_on, day), reason, hours }
 }
 
+// An announcement may have been corrected since, and the officer still has the report to answer
+// for.
+fn returned_because(debt: Debt) -> Text? {
+  if debt.stage is not :returned(_) { return none }
+  latest = try debt.history.last_where(it => it.step is :send_back(_))
+  if latest.step is :send_back(why) { why } else { none }
+}
+
 table put_right_by(step: Step) -> Text? {
-  :take_back(day, why) => "{days.long(day)} was taken back: {why}"
-  else                 => none
+  :take_back(day, why)               => "{days.long(day)} was taken back: {why}"
+  :correct_announcement(day, _, why) => "The announcement for {days.long(day)} was corrected: {why}"
+  else                               => none
 }
 
 table status_of(stage: Stage, today: Date) -> Status {

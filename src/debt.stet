@@ -62,11 +62,12 @@ pub type Step =
   | confirm_taken
   | reopen
   | take_back(Date, Explanation)
+  | correct_announcement(day: Date, announced_on: Date, why: Explanation)
 
 // The day that a step puts a mistake right about, or none for any other step.
 pub table Step.mistaken_day(self) -> Date? {
-  :take_back(day, _) => day
-  else               => none
+  :take_back(day, _) or :correct_announcement(day, _, _) => day
+  else => none
 }
 
 // How a debt stood. `link` is the cancellation of the day in question, if its chain had one.

@@ -2,7 +2,7 @@
 // and after. They don't call steps.stet or access.stet, so that a slip there can't be in them too.
 import time { Date }
 import ../share/scale { Scale }
-import ./debt { Debt, PayLine, Stage, Standing }
+import ./debt { Debt, Stage, Standing }
 
 // The day of the change that left a debt like this. The ledger is proved to date each step today.
 fn changed_on(debt: Debt) -> Date? { debt.history.last()?.on }
@@ -12,6 +12,10 @@ fn is_rejection(now: Debt) -> Bool { now.history.last()?.step is some(:reject(_)
 
 fn is_taking_back(now: Debt) -> Bool { now.history.last()?.step is some(:take_back(_, _)) }
 
+fn is_correction(now: Debt) -> Bool {
+  now.history.last()?.step is some(:correct_announcement(_, _, _))
+}
+
 // A new claim is only a report, so it can't bring a day or any hours with it.
 pub fn is_only_a_report(debt: Debt) -> Bool {
   debt.cancellations.is_empty() and debt.pay_lines.is_empty() and debt.stage is :reported(_)
@@ -20,13 +24,17 @@ pub fn is_only_a_report(debt: Debt) -> Bool {
 // A day that's owed stays owed until its replacement is taken.
 pub fn stays_owed(was: Debt, now: Debt) -> Bool {
   if was.cancellations.is_empty() { return now.stage is not :taken(_) | :booked(_) }
-  if now.stage is :taken(day) { was.stage == :booked(day) } else { now.cancellations.size > 0 }
+  if now.stage is :taken(day) and now.stage != was.stage {
+    was.stage == :booked(day)
+  } else {
+    now.cancellations.size > 0
+  }
 }
 
 // The chain keeps every link that it has, and gains at most one. That's for the day that was at its
-// end, which then needs replacing.
+// end, which then needs replacing. A correction has a rule of its own.
 pub fn keeps_chain(was: Debt, now: Debt) -> Bool {
-  if now.cancellations == was.cancellations { return true }
+  if now.cancellations == was.cancellations or is_correction(now) { return true }
   count = was.cancellations.size
   now.cancellations.size == count + 1
     and now.cancellations[..count] == was.cancellations
@@ -70,10 +78,38 @@ pub fn dates_link_truly(was: Debt, now: Debt) -> Bool {
   }
 }
 
+// A correction changes one cancellation's announcement or hours, and nothing else. It then earns by
+// its new notice.
+pub fn corrects_truly(was: Debt, now: Debt, scales: [Scale]) -> Bool {
+  some(:correct_announcement(day, announced_on, _)) = now.history.last()?.step else return true
+  at = was.cancellations.find_where(link => link.report.day == day) else return false
+  in_force = scale.in_force(scales, announced_on) else return false
+  (earlier, count) = (was.cancellations[at], was.cancellations.size)
+  now.stage == was.stage
+    and now.cancellations.size == count
+    and (every i in 0..count { (now.cancellations[i] == was.cancellations[i]) == (i != at) })
+    and now.cancellations[at].report.day == day
+    and now.cancellations[at].report.announced_on == announced_on
+    and now.cancellations[at].report.reason == earlier.report.reason
+    and now.cancellations[at].accepted_on == earlier.accepted_on
+    and now.cancellations[at].hours
+      == in_force.hours_for(day.day_number() - announced_on.day_number())
+    and announced_on <= earlier.accepted_on
+    and (was.assigned_on(day) else announced_on) <= announced_on
+}
+
+// Whether this touches a cancellation that had been accepted, or the history says that it does.
+pub fn needs_admin(was: Debt, now: Debt) -> Bool {
+  count = was.cancellations.size
+  now.cancellations.size < count
+    or now.cancellations[..count] != was.cancellations
+    or is_correction(now)
+}
+
 // Nothing is taken or announced before its day has come, and no replacement is given for the past.
 pub fn keeps_to_calendar(was: Stage?, now: Debt) -> Bool {
   today = changed_on(now) else return false
-  match now.stage {
+  was == now.stage or match now.stage {
     :taken(day) => day <= today
     :reported(report) => report.announced_on <= today
     :booked(day) if was is some(:unassigned) => day >= today
@@ -93,7 +129,7 @@ pub fn pays_unless_handed_back(was: Debt, now: Debt, by_officer: Bool) -> Bool {
 // Nobody else makes, alters or withdraws a report. A planner returns or rejects one just as it
 // came.
 pub fn leaves_reports_to_officer(was: Debt, now: Debt, by_officer: Bool) -> Bool {
-  by_officer or match now.stage {
+  by_officer or now.stage == was.stage or match now.stage {
     :reported(_) | :withdrawn(_) => false
     :returned(report) => was.stage == :reported(report)
     :rejected(report) => was.stage == :reported(report) or was.stage == :returned(report)
@@ -108,6 +144,7 @@ pub fn is_decision(was: Debt, now: Debt) -> Bool {
     or now.stage is :returned(_)
     or is_rejection(now)
     or is_taking_back(now)
+    or is_correction(now)
     or (now.stage is :booked(day) and was.stage.day() != day)
 }
 
@@ -140,6 +177,7 @@ pub fn does_what_history_says(was: Debt, now: Debt) -> Bool {
     (:assign(day), :unassigned) | (:reopen, :taken(day)) => now.stage == :booked(day)
     (:hand_back, :booked(_)) => now.stage is :unassigned and not has_earned
     (:confirm_taken, :booked(day)) => now.stage == :taken(day)
+    (:correct_announcement(_, _, _), stage) => now.stage == stage and not has_earned
     (:take_back(day, _), :booked(booked)) =>
       day == booked and now.stage is :unassigned and not has_earned
     else => false
@@ -149,7 +187,7 @@ pub fn does_what_history_says(was: Debt, now: Debt) -> Bool {
 // The entry for a step that puts a mistake right keeps the dates and the hours, before and after.
 pub fn records_before_and_after(was: Debt, now: Debt) -> Bool {
   entry = now.history.last() else return false
-  :take_back(day, _) = entry.step else return entry.change is none
+  day = entry.step.mistaken_day() else return entry.change is none
   entry.change is some(change)
     and stood_as(was, day, change.before)
     and stood_as(now, day, change.after)
@@ -176,13 +214,18 @@ pub fn pays_the_difference(was: Debt, now: Debt) -> Bool {
       - was.cancellations.sum(link => link.hours.units)
 }
 
-// Each cancellation adds one line, under the day of the step. Nothing else adds any.
+// Each cancellation or correction adds one line, under the day of the step. Nothing else adds any.
 pub fn tells_payroll(was: Debt, now: Debt) -> Bool {
-  count = was.pay_lines.size
-  added = now.cancellations.get(was.cancellations.size) else return now.pay_lines.size == count
-  made_on = changed_on(now) else return false
-  (day, announced_on) = (added.report.day, added.report.announced_on)
-  now.pay_lines.size == count + 1
-    and now.pay_lines[count]
-      == PayLine { kind: :cancellation, day, announced_on, made_on, hours: added.hours, reason: "" }
+  (entry, count) = (now.history.last() else return false, was.pay_lines.size)
+  if entry.step is not :accept | :cancel(_) | :correct_announcement(_, _, _) {
+    return now.pay_lines.size == count
+  }
+
+  line = now.pay_lines.get(count) else return false
+  said = (line.kind, line.day, line.announced_on, line.reason)
+  now.pay_lines.size == count + 1 and line.made_on == entry.on and match entry.step {
+    :correct_announcement(day, announced_on, why) => said == (:correction, day, announced_on, why)
+    else => now.cancellations.last() is some(added)
+      and said == (:cancellation, added.report.day, added.report.announced_on, "")
+  }
 }

@@ -1,13 +1,15 @@
 // A small force for scenes to start from, and short ways to act on its claims.
-import calls { Seen }
+import calls { ExportCall, Seen }
 import time { Date }
 import server/scenarios { TestClient }
+import ../share/days
+import ../share/scale
 import ./account { signed_in }
 import ./claims { Claim, Version }
 import ./compensation { publish_scale }
 import ./dates { march }
 import ./people { invited }
-import ./mistakes
+import ./mistakes { Quote }
 import ./reporting
 import ./planning
 
@@ -54,6 +56,23 @@ pub fn cancel(planner: TestClient, id: Str, reason: Str = "") {
 
 pub fn take_back(planner: TestClient, id: Str, day: Date) {
   planner.send(Server.mistakes.take_back(seen(planner, id), day, "Wrong week"))
+}
+
+// The call that the admin's page would make now.
+pub fn correcting(admin: TestClient, id: Str, day: Date, announced_on: Date) -> ExportCall<()> {
+  scales = admin.send(Server.compensation.current()).scales
+  quote = Quote { hours: scale.earned(scales, announced_on, days.notice_days(announced_on, day)) }
+  Server.mistakes.correct_announcement(
+    seen(admin, id),
+    Seen.of(quote),
+    day,
+    announced_on,
+    "Wrong date",
+  )
+}
+
+pub fn correct_announcement(admin: TestClient, id: Str, day: Date, announced_on: Date) {
+  admin.send(correcting(admin, id, day, announced_on))
 }
 
 // Makes a claim for a day that was canceled with no notice, and has it accepted.

@@ -23,23 +23,33 @@ export query of_claim(user: User, db: State, id: Text) -> List<Event> {
 }
 
 table describe(step: Step) -> Text {
-  :report(report)    => "Reported {cancellation(report)}"
-  :correct(report)   => "Corrected the report to {cancellation(report)}"
-  :withdraw          => "Withdrew the report"
-  :accept            => "Accepted the report"
-  :send_back(_)      => "Returned the report"
-  :reject(_)         => "Rejected the report"
-  :assign(day)       => "Assigned {days.long(day)}"
-  :cancel(_)         => "Canceled the replacement"
-  :hand_back         => "Handed the replacement back"
-  :confirm_taken     => "Confirmed that the day was taken"
-  :reopen            => "Said that the day wasn't taken"
-  :take_back(day, _) => "Took back {days.long(day)}"
+  :report(report)                  => "Reported {cancellation(report)}"
+  :correct(report)                 => "Corrected the report to {cancellation(report)}"
+  :withdraw                        => "Withdrew the report"
+  :accept                          => "Accepted the report"
+  :send_back(_)                    => "Returned the report"
+  :reject(_)                       => "Rejected the report"
+  :assign(day)                     => "Assigned {days.long(day)}"
+  :cancel(_)                       => "Canceled the replacement"
+  :hand_back                       => "Handed the replacement back"
+  :confirm_taken                   => "Confirmed that the day was taken"
+  :reopen                          => "Said that the day wasn't taken"
+  :take_back(day, _)               => "Took back {days.long(day)}"
+  :correct_announcement(day, _, _) => "Corrected the announcement for {days.long(day)}"
 }
 
 fn before_and_after(change: Change) -> List<Text> {
   Change { before, after } = change
   var lines = List<Text>()
+  if before.link is some(link) {
+    lines.push(
+      "Announced: {days.long(link.report.announced_on)} → {day_or_none(after.link?.report.announced_on)}"
+    )
+    lines.push(
+      "Hours for this cancellation: {scale.figure(link.hours)} → {scale.figure(after.link?.hours else 0)}"
+    )
+  }
+
   if before.replacement != after.replacement {
     lines.push("Replacement: {day_or_none(before.replacement)} → {day_or_none(after.replacement)}")
   }
@@ -57,7 +67,7 @@ fn cancellation(report: Report) -> Text {
 table note_of(step: Step) -> Text {
   :report(report) or :correct(report) => report.reason
   :send_back(why) or :reject(why)     => why
-  :take_back(_, why)                  => why
+  :take_back(_, why) or :correct_announcement(_, _, why) => why
   :cancel(reason)                     => reason
   else                                => ""
 }

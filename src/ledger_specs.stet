@@ -10,6 +10,7 @@ import ./access
 import ./allowance
 import ./debt { Debt, Report, Step }
 import ./debt_rules
+import ./roles { Role }
 import ./state { Debts, State }
 
 // Whether the row with this id is that officer's, and has exactly this in it.
@@ -42,6 +43,7 @@ pub spec fn is_fair_step(before: Debts, after: Debts, id: Str, scales: [Scale], 
     and debt_rules.moves_in_order(was, now)
     and debt_rules.pays_by_notice(was, now, scales)
     and debt_rules.dates_link_truly(was, now)
+    and debt_rules.corrects_truly(was, now, scales)
     and debt_rules.leaves_canceled_dates(was, now)
     and debt_rules.keeps_to_calendar(was.stage, now)
     and debt_rules.does_what_history_says(was, now)
@@ -53,6 +55,8 @@ pub spec fn is_fair_step(before: Debts, after: Debts, id: Str, scales: [Scale], 
     and debt_rules.pays_unless_handed_back(was, now, by_officer: row.owner == tx.user_id)
     and debt_rules.leaves_reports_to_officer(was, now, by_officer: row.owner == tx.user_id)
     and (if row.owner == tx.user_id { not debt_rules.is_decision(was, now) } else { tx.role > 0 })
+    and (not debt_rules.needs_admin(was, now)
+      or (tx.role >= Role.admin.rank() and row.owner != tx.user_id))
 }
 
 pub spec fn shares_no_new_date(before: Debts, after: Debts, id: Str) -> Bool {
@@ -75,6 +79,30 @@ pub spec fn earns_only(before: Debts, after: Debts, id: Str, hours: Hours?) -> B
   now = row.read(read_as(row.owner)) else return false
   added = now.cancellations.get(was.cancellations.size) else return true
   hours?.units == added.hours.units
+}
+
+// Whether the debt's cancellation of this day now earns just these hours.
+pub spec fn now_earns(debts: Debts, id: Str, day: Date, hours: Hours?) -> Bool {
+  debts.row(id) is some(row)
+    and row.read(read_as(row.owner)) is some(debt)
+    and debt.link_on(day) is some(link)
+    and hours?.units == link.hours.units
+}
+
+// Whether every debt is at the stage that it was, and owes and has waited the same, on any date.
+pub spec fn keeps_days(before: Debts, after: Debts) -> Bool {
+  every id: Text {
+    if before.row(id) is some(old_row) {
+      old_row.read(read_as(old_row.owner)) is some(was)
+        and after.row(id) is some(row)
+        and row.read(read_as(old_row.owner)) is some(now)
+        and now.stage == was.stage
+        and now.is_owed() == was.is_owed()
+        and every today: Date { now.days_waited(today) == was.days_waited(today) }
+    } else {
+      after.row(id) is none
+    }
+  }
 }
 
 // Whether every debt owes, has earned and has waited just what it did before, on any date.
@@ -139,6 +167,7 @@ pub spec fn is_allowed(db: State, tx: Tx, id: Str, step: Step, today: Date) -> B
   debt = row.read(read_as(row.owner)) else return false
   by_officer = row.owner == tx.user_id
   by_planner = tx.role > 0 and not by_officer
+  by_admin = tx.role >= Role.admin.rank() and not by_officer
   if by_officer and has_used_allowance(db, tx, today) { return false }
   match (step, debt.stage) {
     (:report(report), :booked(day)) => by_officer and is_about_replacement(report, debt, day)
@@ -161,6 +190,8 @@ pub spec fn is_allowed(db: State, tx: Tx, id: Str, step: Step, today: Date) -> B
     (:reopen, :taken(_)) => by_officer or by_planner
     (:take_back(day, _), :booked(booked)) =>
       by_planner and day == booked and debt.assigned_on(day) == today
+    (:correct_announcement(day, announced_on, _), _) =>
+      by_admin and may_correct(debt, day, announced_on, db.scales)
     else => false
   }
 }
@@ -169,4 +200,15 @@ spec fn is_about_replacement(report: Report, debt: Debt, replacement: Date) -> B
   is_too_early =
     debt.assigned_on(replacement) is some(assigned_on) and report.announced_on < assigned_on
   report.day == replacement and not is_too_early
+}
+
+spec fn may_correct(debt: Debt, day: Date, announced_on: Date, scales: [Scale]) -> Bool {
+  link = debt.link_on(day) else return false
+  in_force = scale.in_force(scales, announced_on) else return false
+  hours = in_force.hours_for(day.day_number() - announced_on.day_number())
+  is_too_early = debt.assigned_on(day) is some(assigned_on) and announced_on < assigned_on
+  announced_on <= day
+    and announced_on <= link.accepted_on
+    and not is_too_early
+    and (announced_on != link.report.announced_on or hours != link.hours)
 }

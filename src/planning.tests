@@ -8,7 +8,7 @@ import ./compensation { publish_scale }
 import ./dates { february, march }
 import ./force { accept, assign, Force, look, owed, report, seen, set_up }
 import ./main { play }
-import ./mistakes
+import ./mistakes { Quote }
 import ./people { invited }
 import ./reporting
 
@@ -28,6 +28,13 @@ fn request(action: Action, seen: Seen<Version>) -> ExportCall<()> {
     :confirm_taken => Server.reporting.confirm_taken(seen)
     :reopen => Server.reporting.reopen(seen)
     :take_back => Server.mistakes.take_back(seen, march(10), "Wrong week")
+    :correct_announcement => Server.mistakes.correct_announcement(
+      seen,
+      Seen.of(Quote { hours: 8 }),
+      february(20),
+      february(18),
+      "Wrong date",
+    )
   }
 }
 

@@ -182,6 +182,18 @@ pub State is saved_state.Stored {
       tx.keeps_rule("a cancellation is saved as announced, on the day it's accepted", is_dated)
     proved require kept_link
 
+    is_corrected = all_edits(
+      before.debts,
+      debts,
+      read_as,
+      (_, was, now) => debt_rules.corrects_truly(was, now, before.scales),
+    )
+    kept_correction = tx.keeps_rule(
+      "a correction changes one announcement, which earns by its new notice",
+      is_corrected,
+    )
+    proved require kept_correction
+
     is_unshared = debts.all_changes(before.debts, (_, was, now) => {
       row = now else return true
       day = row.read(read_as(row.owner))?.stage.day() else return true
@@ -223,6 +235,15 @@ pub State is saved_state.Stored {
       by_right_person,
     )
     proved require kept_people
+
+    is_admin = tx.role >= Role.admin.rank()
+    by_other_admin = all_edits(before.debts, debts, read_as, (owner, was, now) => {
+      not debt_rules.needs_admin(was, now) or (is_admin and owner != tx.user_id)
+    })
+
+    kept_earnings =
+      tx.keeps_rule("only an admin changes earned hours, and never their own", by_other_admin)
+    proved require kept_earnings
 
     is_paid_for = all_edits(before.debts, debts, read_as, (owner, was, now) => {
       debt_rules.pays_unless_handed_back(was, now, by_officer: owner == tx.user_id)

@@ -54,11 +54,11 @@ fn broken_by_step(
 }
 
 // The same for a real step on Ann's debt, whose outcome `slip` alters before it's saved. Ann is an
-// officer, and anyone else is a planner.
+// officer, Al is an admin, and anyone else is a planner.
 fn broken_by_slip(was: Debt, entry: Entry, slip: fn(edit Debt)) -> Text {
   var now = steps.after(was, entry, usual_scales())
   slip(edit now)
-  role = if entry.by == "ann" { Role.officer } else { :planner }
+  role = if entry.by == "ann" { Role.officer } else if entry.by == "al" { :admin } else { :planner }
   broken_from(was, entry.by, role, db => db.debts.put("1", Private("ann", now)))
 }
 
@@ -232,6 +232,35 @@ test "a date is only taken back on the day that it was assigned, and never by it
     entry(1, "pat", taking_back),
     now => now.history[3].change = none,
   ).contains("before and after")
+}
+
+fn correcting(by: Str) -> Entry {
+  entry(4, by, :correct_announcement(march(3), february(20), "Why"))
+}
+
+test "a correction changes one announcement, which earns by its new notice" {
+  expect broken_by_slip(each(booked_debt(), reported_again()), correcting("al"), _ => {}) == ""
+  slip = each(0..5)
+  expect broken_by_slip(booked_debt(), correcting("al"), now => match slip {
+    0 => now.cancellations[0].hours = 8
+    1 => now.cancellations[0].accepted_on = march(4)
+    2 => now.cancellations[0].report.announced_on = february(21)
+    3 => now.cancellations[0].report.day = march(4)
+    else => now.stage = :unassigned
+  }).contains("changes one announcement")
+
+  expect broken_by_slip(
+    booked_debt(),
+    correcting("al"),
+    now => now.pay_lines[1].kind = :cancellation,
+  ).contains("one line")
+}
+
+test "only an admin changes earned hours, and never their own" {
+  expect broken_by_slip(booked_debt(), correcting("pat"), _ => {}).contains("only an admin")
+  own = steps.after(booked_debt(), correcting("ann"), usual_scales())
+  expect broken_rule("ann", :admin, db => db.debts.put("1", Private("ann", own)))
+    .contains("their own")
 }
 
 test "only its officer makes, alters or withdraws a report" {

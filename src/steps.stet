@@ -3,30 +3,32 @@ import calls
 import time { Date }
 import ../share/actions { Action }
 import ../share/days
-import ../share/scale { Award, Scale }
-import ./debt { Cancellation, Change, Debt, Entry, Report, Stage, Step }
+import ../share/scale { Award, Hours, Scale }
+import ./debt { Cancellation, Change, Debt, Entry, PayLine, Report, Stage, Step }
 import ./debt_rules
 import ./ledger_specs { reports_no_future }
 
 pub table action_of(step: Step) -> Action {
-  :report(_)       => :report
-  :correct(_)      => :correct
-  :withdraw        => :withdraw
-  :accept          => :accept
-  :send_back(_)    => :send_back
-  :reject(_)       => :reject
-  :assign(_)       => :assign
-  :cancel(_)       => :cancel
-  :hand_back       => :hand_back
-  :confirm_taken   => :confirm_taken
-  :reopen          => :reopen
-  :take_back(_, _) => :take_back
+  :report(_)                     => :report
+  :correct(_)                    => :correct
+  :withdraw                      => :withdraw
+  :accept                        => :accept
+  :send_back(_)                  => :send_back
+  :reject(_)                     => :reject
+  :assign(_)                     => :assign
+  :cancel(_)                     => :cancel
+  :hand_back                     => :hand_back
+  :confirm_taken                 => :confirm_taken
+  :reopen                        => :reopen
+  :take_back(_, _)               => :take_back
+  :correct_announcement(_, _, _) => :correct_announcement
 }
 
 // Returns why this can't be done at this stage, or none if it can. The page offers just the actions
 // that get none.
 pub fn refusal(debt: Debt, action: Action, today: Date) -> Str? {
   match (debt.stage, action) {
+    (_, :correct_announcement) if debt.is_accepted() => none
     (:reported(_) | :returned(_), :correct | :withdraw | :accept | :reject) => none
     (:reported(_), :send_back) | (:unassigned, :assign) | (:taken(_), :reopen) => none
     (:booked(day), :cancel) if day < today =>
@@ -57,15 +59,15 @@ pub fn after(debt: Debt, entry: Entry, scales: [Scale]) -> Debt {
     debt.stage is :booked(day) and result.stage == :taken(day) and day <= entry.on
   }
 
-  // Accepting and canceling each leave the day owed, and add one link to the chain. Nothing else
-  // touches the links, or the hours that they've earned.
+  // Accepting and canceling each leave the day owed, and add one link to the chain. Only an admin's
+  // steps touch the links otherwise, or the hours that they've earned.
   claim if succeeds {
     if entry.step is :accept | :cancel(_) {
       result.is_owed()
         and result.cancellations.size == debt.cancellations.size + 1
         and result.cancellations[..debt.cancellations.size] == debt.cancellations
         and some(result.cancellations[debt.cancellations.size].report.day) == debt.stage.day()
-    } else {
+    } else if entry.step is not :correct_announcement(_, _, _) {
       result.cancellations == debt.cancellations
     }
   }
@@ -76,6 +78,7 @@ pub fn after(debt: Debt, entry: Entry, scales: [Scale]) -> Debt {
   claim if succeeds { debt_rules.moves_in_order(debt, result) }
   claim if succeeds { debt_rules.pays_by_notice(debt, result, scales) }
   claim if succeeds { debt_rules.dates_link_truly(debt, result) }
+  claim if succeeds { debt_rules.corrects_truly(debt, result, scales) }
   claim if succeeds {
     result.history.last() is some(last) and identical(last.step, entry.step) and last.on == entry.on
   }
@@ -103,6 +106,10 @@ pub fn after(debt: Debt, entry: Entry, scales: [Scale]) -> Debt {
       or entry.step.mistaken_day() is not none
   }
 
+  claim if succeeds and debt_rules.needs_admin(debt, result) {
+    entry.step is :correct_announcement(_, _, _)
+  }
+
   // Nobody is left with no way forward: a report can be accepted, and its day then replaced.
   claim if entry.step is :accept and debt.stage is :reported(_) and scales.size > 0 { succeeds }
   claim if entry.step is :assign(day) and debt.stage is :unassigned and day >= entry.on {
@@ -113,11 +120,26 @@ pub fn after(debt: Debt, entry: Entry, scales: [Scale]) -> Debt {
 
   var cancellations = copy debt.cancellations, pay_lines = copy debt.pay_lines
   if accepted_report(debt, entry) is some(report) {
-    hours = hours_for(report, scales)
-      else fail calls.invalid("An admin has to set the force's compensation first.")
-    link = Cancellation { report, hours, accepted_on: entry.on }
+    link = Cancellation { report, hours: award(report, scales), accepted_on: entry.on }
     pay_lines.push(link.pay_line())
     cancellations.push(link)
+  }
+
+  if entry.step is :correct_announcement(day, announced_on, reason) {
+    at = cancellations.find_where(it => it.report.day == day)
+      else fail calls.invalid("That day isn't a cancellation on this claim.")
+    link = corrected(debt, debt.cancellations[at], announced_on, scales)
+    hours: Hours = link.hours - debt.cancellations[at].hours
+    pay_lines.push(PayLine {
+      kind: :correction,
+      day,
+      announced_on,
+      made_on: entry.on,
+      hours,
+      reason,
+    })
+
+    cancellations[at] = link
   }
 
   var next = Debt {
@@ -135,8 +157,35 @@ pub fn after(debt: Debt, entry: Entry, scales: [Scale]) -> Debt {
 
 // What a report earns if it's accepted, or none if the force has no scale yet.
 pub fn hours_for(report: Report, scales: [Scale]) -> Award? {
-  in_force = try scale.in_force(scales, report.announced_on)
-  in_force.hours_for(days.notice_days(report.announced_on, report.day))
+  scale.earned(scales, report.announced_on, days.notice_days(report.announced_on, report.day))
+}
+
+fn award(report: Report, scales: [Scale]) -> Award {
+  hours_for(report, scales)
+    else fail calls.invalid("An admin has to set the force's compensation first.")
+}
+
+// Returns one of the debt's cancellations with another announcement, and what that earns now.
+fn corrected(debt: Debt, link: Cancellation, announced_on: Date, scales: [Scale]) -> Cancellation {
+  if announced_on > link.report.day {
+    fail calls.invalid("It can't have been announced after the rest day.", field: "announced_on")
+  }
+
+  if announced_on > link.accepted_on {
+    fail calls.invalid(
+      "It was accepted on {days.long(link.accepted_on)}, so it can't have been announced after that.",
+      field: "announced_on",
+    )
+  }
+
+  report = Report { ..link.report, announced_on }
+  check_was_assigned_by(report, debt)
+  hours = award(report, scales)
+  if announced_on == link.report.announced_on and hours == link.hours {
+    fail calls.invalid("That would change neither the date nor the hours.", field: "announced_on")
+  }
+
+  Cancellation { ..link, report, hours }
 }
 
 // A planner's own cancellation is announced there and then, so it can't be backdated to cost less.
@@ -173,6 +222,7 @@ fn next_stage(debt: Debt, entry: Entry) -> Stage {
     }
     (:confirm_taken, :booked(day)) => :taken(day)
     (:reopen, :taken(day)) => :booked(day)
+    (:correct_announcement(_, _, _), stage) => stage
     (:take_back(day, _), _) => {
       check_is_replacement(day, debt)
       :unassigned

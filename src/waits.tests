@@ -5,7 +5,9 @@ import server/scenarios { TestClient, move_clock }
 import ../share/actions { Action }
 import ./dates { february, march }
 import ./desk { table_rows }
-import ./force { accept, assign, cancel, Force, look, owed, report, seen, set_up, take_back }
+import ./force {
+  accept, assign, cancel, correct_announcement, Force, look, owed, report, seen, set_up, take_back,
+}
 import ./main { play }
 import ./officers
 import ./people
@@ -174,6 +176,11 @@ pub fn act(force: Force, shown: Claim, action: Action, today: Date, free_day: Da
     :assign => assign(pat, shown.id, free_day)
     :cancel => cancel(pat, shown.id)
     :take_back => take_back(pat, shown.id, day)
+    :correct_announcement => {
+      original = shown.canceled[0]
+      earlier = original.announced_on.plus_days(-3) else never
+      correct_announcement(force.admin, shown.id, original.day, earlier)
+    }
   }
 }
 

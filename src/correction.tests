@@ -1,0 +1,92 @@
+// An admin corrects the date on which a cancellation was announced.
+import time { Date }
+import server/scenarios { move_clock }
+import ./compensation { publish_scale }
+import ./dates { february, march }
+import ./force {
+  accept, assign, cancel, correct_announcement, correcting, Force, look, owed, report, seen, set_up,
+}
+import ./history
+import ./hours
+import ./main { play }
+import ./planning
+
+with scenarios
+
+test "a planner's cancellation is corrected only to a day between its assignment and acceptance" {
+  play(() => {
+    Force { admin, pat, ann, .. } = set_up()
+    id = owed(ann, pat, february(6))
+    assign(pat, id, march(10))
+    move_clock(24h * 5)
+    cancel(pat, id)
+    move_clock(24h)
+    assign(pat, id, march(20))
+    for (announced_on, why) in [
+      (february(28), "only assigned on Mon 1 Mar 2027"),
+      (march(7), "accepted on Sat 6 Mar 2027"),
+      (march(11), "after the rest day"),
+      (march(6), "neither the date nor the hours"),
+    ] {
+      expect correct_announcement(admin, id, march(10), announced_on) fails e
+        and e.message.contains(why)
+    }
+
+    expect correct_announcement(admin, id, march(20), march(7)) fails e
+      and e.message.contains("isn't a cancellation")
+    correct_announcement(admin, id, march(10), march(1))
+    shown = look(ann, id)
+    expect shown.hours == 12.5 and shown.canceled.map(it => it.notice) == [0, 9]
+    expect shown.put_right == "The announcement for Wed 10 Mar 2027 was corrected: Wrong date"
+    expect ann.send(Server.history.of_claim(id))[0].changes == [
+      "Announced: Sat 6 Mar 2027 → Mon 1 Mar 2027",
+      "Hours for this cancellation: 8 → 4.5",
+      "Extra hours on the claim: 16 → 12.5",
+    ]
+    expect pat.send(Server.hours.payroll(none)).lines
+        .map(it => (it.kind.label, it.notice, it.hours.units))
+      == [("Cancellation", 0, 800), ("Cancellation", 4, 800), ("Correction", 9, -350)]
+  })
+}
+
+test "an announcement is corrected to ten years back, and no further" {
+  play(() => {
+    Force { admin, pat, ann, .. } = set_up()
+    id = owed(ann, pat, february(6))
+    expect correct_announcement(admin, id, february(6), Date.of(2017, 2, 27) else never) fails e
+      and e.message.contains("over ten years ago")
+    correct_announcement(admin, id, february(6), Date.of(2017, 3, 1) else never)
+    expect look(ann, id).hours == 0
+  })
+}
+
+test "a correction earns on the scale for its new date, unless that has changed unseen" {
+  play(() => {
+    Force { admin, pat, ann, .. } = set_up()
+    publish_scale(admin, february(1), [(0, 3)])
+    publish_scale(admin, february(20), [(0, 7)])
+    id = owed(ann, pat, february(21))
+    stale = correcting(admin, id, february(21), february(19))
+    publish_scale(admin, february(10), [(0, 2)])
+    publish_scale(admin, february(20), [(0, 7)])
+    expect admin.send(stale) fails e and e.code == "changed_elsewhere"
+    correct_announcement(admin, id, february(21), february(19))
+    expect look(ann, id).hours == 2
+  })
+}
+
+test "a returned report stays returned after a correction, and still says why" {
+  play(() => {
+    Force { admin, pat, ann, .. } = set_up()
+    id = report(ann, february(6), february(5))
+    expect not look(admin, id).actions.has(:correct_announcement)
+    accept(pat, id)
+    assign(pat, id, march(10))
+    pat.send(
+      Server.planning.send_back(seen(pat, report(ann, march(10), march(1))), "Are you sure?")
+    )
+    correct_announcement(admin, id, february(6), february(4))
+    shown = look(ann, id)
+    expect shown.status is :returned and shown.returned_because == "Are you sure?"
+  })
+}
