@@ -1,6 +1,7 @@
 // An admin corrects the date on which a cancellation was announced.
+import test_tabs { BrowserTab, css }
 import time { Date }
-import server/scenarios { move_clock }
+import server/scenarios { becomes_true, move_clock }
 import ./compensation { publish_scale }
 import ./dates { february, march }
 import ./force {
@@ -9,9 +10,10 @@ import ./force {
 import ./history
 import ./hours
 import ./main { play }
+import ./people { invited }
 import ./planning
 
-with scenarios
+with scenarios, test_tabs
 
 test "a planner's cancellation is corrected only to a day between its assignment and acceptance" {
   play(() => {
@@ -88,5 +90,66 @@ test "a returned report stays returned after a correction, and still says why" {
     correct_announcement(admin, id, february(6), february(4))
     shown = look(ann, id)
     expect shown.status is :returned and shown.returned_because == "Are you sure?"
+  })
+}
+
+fn preview(tab: BrowserTab) -> List<Text> { tab.texts(css("dialog [role=status]")) }
+
+test "an admin is shown what each date would do, and has to say why" {
+  play(() => {
+    Force { admin, pat, ann, .. } = set_up()
+    id = owed(ann, pat, february(6))
+    expect pat.open_tab("/claims/{id}").count(css("main .list button")) == 0
+    tab = admin.open_tab("/claims/{id}")
+    tab.click("Correct the announcement for Sat 6 Feb 2027")
+    expect preview(tab)
+      == ["That's 0 days' notice, which earns 8 hours. This leaves the hours as they are."]
+    tab.type("Why is it corrected?", " ")
+    tab.type("Announced on", "2027-01-01")
+    tab.click("Correct it")
+    expect tab.is_visible("Say why, in up to 300 characters.")
+    tab.type("Why is it corrected?", "See the order")
+    tab.type("Announced on", "2027-02-07")
+    tab.click("Correct it")
+    expect tab.has_text(css("dialog"), "can't have been announced after the rest day")
+    tab.type("Announced on", "2027-01-30")
+    expect preview(tab)
+      == ["That's 7 days' notice, which earns 4.5 hours. This takes off 3.5 hours."]
+    tab.press_in("Announced on", "enter")
+    expect tab.count(css("dialog")) == 0 and tab.texts(css(".stats dd")) == ["1", "1", "4.5", "23"]
+    expect ann.open_tab("/")
+      .is_visible("The announcement for Sat 6 Feb 2027 was corrected: See the order")
+  })
+}
+
+test "a correction is stopped once if its hours or its claim change, whether or not that shows" {
+  play(() => {
+    Force { admin, pat, ann, .. } = set_up()
+    second_admin = invited("Al", :admin).0
+    id = owed(ann, pat, february(6))
+    assign(pat, id, march(10))
+    tab = admin.open_tab("/claims/{id}")
+    tab.click("Correct the announcement for Sat 6 Feb 2027")
+    tab.type("Announced on", "2027-02-05")
+    tab.type("Why is it corrected?", "See the order")
+    (change, is_hidden) = (each(0..3), each(true, false))
+    if is_hidden { tab.hide() }
+    match change {
+      0 => publish_scale(second_admin, march(1), [(0, 9), (5, 4.5)])
+      1 => publish_scale(second_admin, march(1), [(0, 9)])  // A cancellation would earn more too.
+      else => correct_announcement(second_admin, id, february(6), february(1))
+    }
+
+    if is_hidden {
+      tab.show()
+    } else {
+      expect becomes_true(5s, () => tab.has_text(css("dialog"), "This adds"))
+    }
+
+    tab.click("Correct it")
+    expect tab.has_text(css("dialog"), "changed since") and look(ann, id).canceled[0].notice != 1
+    tab.click("Correct it")
+    expect look(ann, id).canceled[0].notice == 1
+      and look(ann, id).hours == if change < 2 { 9 } else { 8 }
   })
 }

@@ -59,3 +59,4 @@
 .history p { margin: 0 }
 .history q { font-style: italic }
 .history .change { font-size: 0.8125rem }
+h2.put-right { margin-top: 1rem }
