@@ -13,3 +13,4 @@ pub type Action =
   | reopen
   | take_back
   | correct_announcement
+  | reverse

@@ -8,4 +8,5 @@ pub table Status | label: Str          | tone: Literal {
   taken          | "Taken"             | ""
   withdrawn      | "Withdrawn"         | ""
   rejected       | "Rejected"          | ""
+  reversed       | "Reversed"          | ""
 }

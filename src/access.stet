@@ -119,7 +119,7 @@ pub fn count_to_plan(db: State, viewer: Viewer) -> Int {
 // Returns why the viewer may not do this to that officer's claim, or none if they may.
 pub fn refusal(viewer: Viewer, officer_id: Str, action: Action) -> Str? {
   is_own = officer_id == viewer.id
-  if action is :correct_announcement {
+  if action is :correct_announcement | :reverse {
     return who_may_overrule(is_own, is_admin: viewer.rank >= Role.admin.rank())
   }
 

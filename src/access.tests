@@ -4,7 +4,9 @@ import server/two_worlds
 import ./account { joined, signed_in }
 import ./compensation { publish_scale }
 import ./dates { february, march }
-import ./force { accept, assign, cancel, correct_announcement, report, seen, take_back }
+import ./force {
+  accept, assign, cancel, correct_announcement, correcting, report, reversing, seen, take_back,
+}
 import ./main { play }
 import ./people { id_of, invited }
 import ./planning
@@ -85,6 +87,8 @@ fn take_every_step(officer: TestClient, planner: TestClient, admin: TestClient, 
   _ = report(officer, march(20), march(1), "The {name} match")
   planner.send(Server.planning.reject(seen(planner, id), "The {name} match is off"))
   cancel(planner, id, "The {name} trial")
+  admin.send(reversing(admin, id, "The {name} trial is off"))
+  cancel(planner, id, "The {name} retrial")
   assign(planner, id, march(22))
   take_back(planner, id, march(22))
   assign(planner, id, march(21))
@@ -114,6 +118,7 @@ test "an officer can't tell that another has a claim, or what has become of it" 
       ann.post_call(Server.reporting.report(march(6), march(1), "Derby"))
     })
 
-    _ = report(bo, march(6), march(1))
+    // A correction's inputs have to agree, so the test can't make one up.
+    _ = bo.post_call(correcting(bo, report(bo, march(6), march(1)), february(20), february(17)))
   })
 }

@@ -111,6 +111,7 @@ fn returned_because(debt: Debt) -> Text? {
 table put_right_by(step: Step) -> Text? {
   :take_back(day, why)               => "{days.long(day)} was taken back: {why}"
   :correct_announcement(day, _, why) => "The announcement for {days.long(day)} was corrected: {why}"
+  :reverse(day, why)                 => "The cancellation of {days.long(day)} was reversed: {why}"
   else                               => none
 }
 
@@ -122,6 +123,7 @@ table status_of(stage: Stage, today: Date) -> Status {
   :unassigned   | _ => :needs_day
   :booked(day)  | _ => if day < today { :to_confirm } else { :booked }
   :taken(_)     | _ => :taken
+  :reversed(_)  | _ => :reversed
 }
 
 fn version_of(db: State, found: Found, today: Date) -> Version {

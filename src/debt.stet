@@ -48,6 +48,7 @@ pub type Stage =
   | unassigned
   | booked(Date)
   | taken(Date)
+  | reversed(Report)  // The original cancellation was accepted, but never happened.
 
 pub type Step =
   | report(Report)
@@ -63,10 +64,11 @@ pub type Step =
   | reopen
   | take_back(Date, Explanation)
   | correct_announcement(day: Date, announced_on: Date, why: Explanation)
+  | reverse(Date, Explanation)
 
 // The day that a step puts a mistake right about, or none for any other step.
 pub table Step.mistaken_day(self) -> Date? {
-  :take_back(day, _) or :correct_announcement(day, _, _) => day
+  :take_back(day, _) or :correct_announcement(day, _, _) or :reverse(day, _) => day
   else => none
 }
 
@@ -106,11 +108,11 @@ fn with_pay_lines(take earlier: DebtV1) -> Debt {
   Debt { cancellations, stage, history, pay_lines }
 }
 
-// Only a day that's owed can be replaced, and once it's owed it can't be withdrawn or rejected.
+// Only a day that's owed can be replaced, and a claim only ends untaken if its chain is empty.
 table is_possible(stage: Stage, is_accepted: Bool) -> Bool {
-  :reported(_) or :returned(_)  | _ => true
-  :withdrawn(_) or :rejected(_) | _ => not is_accepted
-  _                             | _ => is_accepted
+  :reported(_) or :returned(_) | _                  => true
+  :withdrawn(_) or :rejected(_) or :reversed(_) | _ => not is_accepted
+  _                            | _                  => is_accepted
 }
 
 pub fn Debt.new(report: Report, by: Str, on: Date) -> Debt {
@@ -137,6 +139,7 @@ pub fn Debt.replacement(self) -> Date? {
 // The date at the end of the chain, which hasn't been accepted as canceled.
 pub table Stage.day(self) -> Date? {
   :reported(report) or :returned(report) or :withdrawn(report) or :rejected(report) => report.day
+  :reversed(report)           => report.day
   :booked(day) or :taken(day) => day
   :unassigned                 => none
 }
@@ -163,6 +166,11 @@ pub fn Debt.was_given(self, day: Date) -> Bool {
     > @history.count(it => it.step is :take_back(taken_back, _) and taken_back == day)
 }
 
+// Whether a reversal has released this day.
+pub fn Debt.has_released(self, day: Date) -> Bool {
+  @history.any(it => it.step is :reverse(_, _) and it.change?.before.replacement == day)
+}
+
 pub fn Debt.link_on(self, day: Date) -> Cancellation? {
   @cancellations.first_where(it => it.report.day == day)
 }
@@ -179,16 +187,20 @@ pub fn Debt.dates(self) -> List<Date> {
   claim every day: Date { result.has(day) == @has_date(day) }
 
   var dates = @cancellations.map(it => it.report.day)
-  if @stage is not :withdrawn(_) | :rejected(_) and @stage.day() is some(day) { dates.push(day) }
+  if @stage is not :withdrawn(_) | :rejected(_) | :reversed(_) and @stage.day() is some(day) {
+    dates.push(day)
+  }
+
   dates
 }
 
-// A withdrawn or rejected claim has no date, and nor does a replacement that was handed back.
+// A withdrawn, rejected or reversed claim has no date. Nor does a replacement count once it has
+// been handed back, taken back or released.
 pub spec fn Debt.has_date(self, day: Date) -> Bool {
   @cancellations.any(link => link.report.day == day) or match @stage {
     :reported(report) | :returned(report) => report.day == day
     :booked(last) | :taken(last) => last == day
-    :withdrawn(_) | :rejected(_) | :unassigned => false
+    :withdrawn(_) | :rejected(_) | :reversed(_) | :unassigned => false
   }
 }
 

@@ -16,14 +16,21 @@ fn is_correction(now: Debt) -> Bool {
   now.history.last()?.step is some(:correct_announcement(_, _, _))
 }
 
+fn is_reversal(now: Debt) -> Bool { now.history.last()?.step is some(:reverse(_, _)) }
+
 // A new claim is only a report, so it can't bring a day or any hours with it.
 pub fn is_only_a_report(debt: Debt) -> Bool {
   debt.cancellations.is_empty() and debt.pay_lines.is_empty() and debt.stage is :reported(_)
 }
 
-// A day that's owed stays owed until its replacement is taken.
+// A day that's owed stays owed until its replacement is taken, or its original cancellation is
+// reversed.
 pub fn stays_owed(was: Debt, now: Debt) -> Bool {
-  if was.cancellations.is_empty() { return now.stage is not :taken(_) | :booked(_) }
+  if was.cancellations.is_empty() {
+    return now.stage is not :taken(_) | :booked(_) | :reversed(_)
+  }
+
+  if now.stage is :reversed(_) { return is_reversal(now) and was.cancellations.size == 1 }
   if now.stage is :taken(day) and now.stage != was.stage {
     was.stage == :booked(day)
   } else {
@@ -32,9 +39,12 @@ pub fn stays_owed(was: Debt, now: Debt) -> Bool {
 }
 
 // The chain keeps every link that it has, and gains at most one. That's for the day that was at its
-// end, which then needs replacing. A correction has a rule of its own.
+// end, which then needs replacing. Corrections and reversals have rules of their own.
 pub fn keeps_chain(was: Debt, now: Debt) -> Bool {
-  if now.cancellations == was.cancellations or is_correction(now) { return true }
+  if now.cancellations == was.cancellations or is_correction(now) or is_reversal(now) {
+    return true
+  }
+
   count = was.cancellations.size
   now.cancellations.size == count + 1
     and now.cancellations[..count] == was.cancellations
@@ -42,21 +52,24 @@ pub fn keeps_chain(was: Debt, now: Debt) -> Bool {
     and now.stage is :unassigned
 }
 
-// A replacement is never swapped for another in place, which would skip its compensation. A
-// withdrawn or rejected claim has given up its date, so it's never brought back either.
+// A replacement is never swapped for another in place, which would skip its compensation, unless
+// by a reversal. A claim that has ended has given up its date, so it's never brought back either.
 pub fn moves_in_order(was: Debt, now: Debt) -> Bool {
-  if was.stage is :withdrawn(_) | :rejected(_) { return false }
+  if was.stage is :withdrawn(_) | :rejected(_) | :reversed(_) { return false }
   day = now.stage.day() else return true
   was.cancellations.is_empty()
     or was.stage.day() == day
+    or is_reversal(now)
     or (was.stage is :unassigned and now.stage is :booked(_))
 }
 
-// Within one chain, a date that was canceled isn't given again. The index of dates can't see that,
-// since it only keeps one debt from another.
+// Within one chain, a date that was canceled isn't given again, unless that's reversed. The index
+// of dates can't see this, since it only keeps one debt from another.
 pub fn leaves_canceled_dates(was: Debt, now: Debt) -> Bool {
   day = now.stage.day() else return true
-  was.stage.day() == day or now.cancellations.all(link => link.report.day != day)
+  was.stage.day() == day
+    or is_reversal(now)
+    or now.cancellations.all(link => link.report.day != day)
 }
 
 pub fn pays_by_notice(was: Debt, now: Debt, scales: [Scale]) -> Bool {
@@ -98,6 +111,17 @@ pub fn corrects_truly(was: Debt, now: Debt, scales: [Scale]) -> Bool {
     and (was.assigned_on(day) else announced_on) <= announced_on
 }
 
+// A reversal takes the last link off the chain. That day is booked again if it was a replacement,
+// and otherwise the claim ends.
+pub fn reverses_truly(was: Debt, now: Debt) -> Bool {
+  some(:reverse(day, _)) = now.history.last()?.step else return true
+  last = was.cancellations.last() else return false
+  last.report.day == day
+    and now.cancellations == was.cancellations[..was.cancellations.size - 1]
+    and now.stage
+      == if now.cancellations.is_empty() { Stage.reversed(last.report) } else { :booked(day) }
+}
+
 // Whether this touches a cancellation that had been accepted, or the history says that it does.
 pub fn needs_admin(was: Debt, now: Debt) -> Bool {
   count = was.cancellations.size
@@ -107,12 +131,13 @@ pub fn needs_admin(was: Debt, now: Debt) -> Bool {
 }
 
 // Nothing is taken or announced before its day has come, and no replacement is given for the past.
+// One that a reversal books again was given earlier.
 pub fn keeps_to_calendar(was: Stage?, now: Debt) -> Bool {
   today = changed_on(now) else return false
   was == now.stage or match now.stage {
     :taken(day) => day <= today
     :reported(report) => report.announced_on <= today
-    :booked(day) if was is some(:unassigned) => day >= today
+    :booked(day) if was is some(:unassigned) => day >= today or is_reversal(now)
     else => true
   }
 }
@@ -134,7 +159,7 @@ pub fn leaves_reports_to_officer(was: Debt, now: Debt, by_officer: Bool) -> Bool
     :returned(report) => was.stage == :reported(report)
     :rejected(report) => was.stage == :reported(report) or was.stage == :returned(report)
     :booked(_) => was.stage is not :reported(_) | :returned(_) or is_rejection(now)
-    :unassigned | :taken(_) => true
+    :unassigned | :taken(_) | :reversed(_) => true
   }
 }
 
@@ -178,6 +203,7 @@ pub fn does_what_history_says(was: Debt, now: Debt) -> Bool {
     (:hand_back, :booked(_)) => now.stage is :unassigned and not has_earned
     (:confirm_taken, :booked(day)) => now.stage == :taken(day)
     (:correct_announcement(_, _, _), stage) => now.stage == stage and not has_earned
+    (:reverse(_, _), :unassigned | :booked(_)) => now.cancellations.size < was.cancellations.size
     (:take_back(day, _), :booked(booked)) =>
       day == booked and now.stage is :unassigned and not has_earned
     else => false
@@ -214,10 +240,11 @@ pub fn pays_the_difference(was: Debt, now: Debt) -> Bool {
       - was.cancellations.sum(link => link.hours.units)
 }
 
-// Each cancellation or correction adds one line, under the day of the step. Nothing else adds any.
+// Each cancellation, correction or reversal adds one line, under the day of the step. Nothing else
+// adds any.
 pub fn tells_payroll(was: Debt, now: Debt) -> Bool {
   (entry, count) = (now.history.last() else return false, was.pay_lines.size)
-  if entry.step is not :accept | :cancel(_) | :correct_announcement(_, _, _) {
+  if entry.step is not :accept | :cancel(_) | :correct_announcement(_, _, _) | :reverse(_, _) {
     return now.pay_lines.size == count
   }
 
@@ -225,6 +252,8 @@ pub fn tells_payroll(was: Debt, now: Debt) -> Bool {
   said = (line.kind, line.day, line.announced_on, line.reason)
   now.pay_lines.size == count + 1 and line.made_on == entry.on and match entry.step {
     :correct_announcement(day, announced_on, why) => said == (:correction, day, announced_on, why)
+    :reverse(day, why) => was.cancellations.last() is some(last)
+      and said == (:reversal, day, last.report.announced_on, why)
     else => now.cancellations.last() is some(added)
       and said == (:cancellation, added.report.day, added.report.announced_on, "")
   }

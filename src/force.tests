@@ -75,6 +75,15 @@ pub fn correct_announcement(admin: TestClient, id: Str, day: Date, announced_on:
   admin.send(correcting(admin, id, day, announced_on))
 }
 
+pub fn reversing(admin: TestClient, id: Str, why: Str = "Wrong officer") -> ExportCall<()> {
+  shown = look(admin, id)
+  Server.mistakes.reverse(
+    Seen.of(shown.version),
+    shown.canceled.last()?.day else shown.original_day,
+    why,
+  )
+}
+
 // Makes a claim for a day that was canceled with no notice, and has it accepted.
 pub fn owed(officer: TestClient, planner: TestClient, day: Date) -> Text {
   id = report(officer, day, day)

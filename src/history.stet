@@ -36,6 +36,7 @@ table describe(step: Step) -> Text {
   :reopen                          => "Said that the day wasn't taken"
   :take_back(day, _)               => "Took back {days.long(day)}"
   :correct_announcement(day, _, _) => "Corrected the announcement for {days.long(day)}"
+  :reverse(day, _)                 => "Reversed the cancellation of {days.long(day)}"
 }
 
 fn before_and_after(change: Change) -> List<Text> {
@@ -67,7 +68,7 @@ fn cancellation(report: Report) -> Text {
 table note_of(step: Step) -> Text {
   :report(report) or :correct(report) => report.reason
   :send_back(why) or :reject(why)     => why
-  :take_back(_, why) or :correct_announcement(_, _, why) => why
+  :take_back(_, why) or :reverse(_, why) or :correct_announcement(_, _, why) => why
   :cancel(reason)                     => reason
   else                                => ""
 }

@@ -69,7 +69,9 @@ pub fn take_step(edit db: State, tx: Tx, zone: ServerZone, id: Str, step: Step) 
   }
 
   next = steps.after(debt, entry, db.scales)
-  if next.stage.day() is some(day) and debt.stage.day() != day {
+
+  // A reversal goes back to a date that the debt already has.
+  if step is not :reverse(_, _) and next.stage.day() is some(day) and debt.stage.day() != day {
     check_is_free(db, author, officer_id, day)
     prove not has_date(db.debts, id, officer_id, day)
     prove not debt.has_date(day)
@@ -116,13 +118,14 @@ fn check_is_free(db: State, viewer: Viewer, officer_id: Str, day: Date) {
   fail calls.invalid("{days.long(day)} {use_of(holder.debt, day)}.", field: "day")
 }
 
-// This is for a date that's free, so if it was ever a replacement, it has been handed back. The day
-// that it stood for is still counted on its own claim.
+// This is for a date that's free, so if it was ever a replacement, it has been handed back or
+// released. The day that it stood for is accounted for on its own claim.
 fn check_is_new_loss(own: [Found], day: Date) {
   earlier = own.first_where(it => it.debt.was_given(day)) else return
   original = days.long(earlier.debt.original_day())
+  fate = if earlier.debt.has_released(day) { "released by a reversal" } else { "handed back" }
   fail calls.invalid(
-    "{days.long(day)} was a replacement for {original}, and has been handed back.",
+    "{days.long(day)} was a replacement for {original}, and has been {fate}.",
     field: "day",
   )
 }

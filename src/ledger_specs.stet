@@ -44,6 +44,7 @@ pub spec fn is_fair_step(before: Debts, after: Debts, id: Str, scales: [Scale], 
     and debt_rules.pays_by_notice(was, now, scales)
     and debt_rules.dates_link_truly(was, now)
     and debt_rules.corrects_truly(was, now, scales)
+    and debt_rules.reverses_truly(was, now)
     and debt_rules.leaves_canceled_dates(was, now)
     and debt_rules.keeps_to_calendar(was.stage, now)
     and debt_rules.does_what_history_says(was, now)
@@ -190,6 +191,8 @@ pub spec fn is_allowed(db: State, tx: Tx, id: Str, step: Step, today: Date) -> B
     (:reopen, :taken(_)) => by_officer or by_planner
     (:take_back(day, _), :booked(booked)) =>
       by_planner and day == booked and debt.assigned_on(day) == today
+    (:reverse(day, _), :unassigned | :booked(_)) =>
+      by_admin and debt.cancellations.last()?.report.day == day
     (:correct_announcement(day, announced_on, _), _) =>
       by_admin and may_correct(debt, day, announced_on, db.scales)
     else => false

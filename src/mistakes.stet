@@ -58,3 +58,19 @@ export mutation correct_announcement(
   )
   claims.decide(edit db, tx, zone, seen, :correct_announcement(day, announced_on, why))
 }
+
+// `day` is the one that the last cancellation in the chain canceled.
+export mutation reverse(
+  edit db: State,
+  edit tx: Tx,
+  zone: ServerZone,
+  seen: Seen<Version>,
+  day: Date,
+  why: Explanation,
+) {
+  claim if succeeds {
+    is_recorded_today(db.debts, seen.value.id, :reverse(day, why), zone, tx)
+  }
+
+  claims.decide(edit db, tx, zone, seen, :reverse(day, why))
+}

@@ -28,6 +28,7 @@ fn request(action: Action, seen: Seen<Version>) -> ExportCall<()> {
     :confirm_taken => Server.reporting.confirm_taken(seen)
     :reopen => Server.reporting.reopen(seen)
     :take_back => Server.mistakes.take_back(seen, march(10), "Wrong week")
+    :reverse => Server.mistakes.reverse(seen, february(20), "Wrong officer")
     :correct_announcement => Server.mistakes.correct_announcement(
       seen,
       Seen.of(Quote { hours: 8 }),

@@ -72,7 +72,7 @@ pub DebtIndexes is store.Indexes<Text, Private<Debt>> {
     }
 
     if debt.replacement() is some(day) { @replacement.add(day.year_month()) }
-    if debt.stage is not :taken(_) | :withdrawn(_) | :rejected(_) {
+    if debt.stage is not :taken(_) | :withdrawn(_) | :rejected(_) | :reversed(_) {
       @unsettled.add(debt.original_day())
     }
 
@@ -150,7 +150,7 @@ pub State is saved_state.Stored {
 
     stays_owed =
       all_edits(before.debts, debts, read_as, (_, was, now) => debt_rules.stays_owed(was, now))
-    kept_owed = tx.keeps_rule("a day stays owed until it's taken", stays_owed)
+    kept_owed = tx.keeps_rule("a day stays owed until it's taken or reversed", stays_owed)
     proved require kept_owed
 
     keeps_chain =
@@ -193,6 +193,11 @@ pub State is saved_state.Stored {
       is_corrected,
     )
     proved require kept_correction
+
+    is_reversed =
+      all_edits(before.debts, debts, read_as, (_, was, now) => debt_rules.reverses_truly(was, now))
+    kept_reversal = tx.keeps_rule("a reversal undoes just the last cancellation", is_reversed)
+    proved require kept_reversal
 
     is_unshared = debts.all_changes(before.debts, (_, was, now) => {
       row = now else return true

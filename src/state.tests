@@ -256,6 +256,31 @@ test "a correction changes one announcement, which earns by its new notice" {
   ).contains("one line")
 }
 
+test "a reversal undoes just the last cancellation, and only the original's ends the day owed" {
+  twice = debt_after([(1, :accept), (1, :assign(march(10))), (2, :cancel(""))])
+  reversing = entry(20, "al", :reverse(march(10), "Why"))
+  expect broken_by_slip(twice, reversing, _ => {}) == ""
+  expect broken_by_slip(booked_debt(), entry(20, "al", :reverse(march(3), "Why")), _ => {}) == ""
+  expect broken_by_slip(
+    twice,
+    reversing,
+    now => now.stage = each(Stage.unassigned, :booked(march(21))),
+  ).contains("just the last")
+  expect broken_by_slip(twice, reversing, now => now.cancellations[0].hours = 4)
+    .contains("just the last")
+  expect broken_by_slip(twice, reversing, now => {
+    now = Debt { ..now, cancellations: [], stage: :reversed(report_of(3, 1)) }
+  }).contains("stays owed")
+
+  expect broken_by_slip(twice, reversing, now => now.pay_lines.truncate(1))
+    .contains("never changes")
+  expect broken_by_slip(twice, Entry { ..reversing, by: "pat" }, _ => {}).contains("only an admin")
+  expect not debt_rules.moves_in_order(
+    debt_after([(1, :accept), (1, :reverse(march(3), "Why"))]),
+    new_debt(),
+  )
+}
+
 test "only an admin changes earned hours, and never their own" {
   expect broken_by_slip(booked_debt(), correcting("pat"), _ => {}).contains("only an admin")
   own = steps.after(booked_debt(), correcting("ann"), usual_scales())

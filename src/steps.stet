@@ -22,6 +22,7 @@ pub table action_of(step: Step) -> Action {
   :reopen                        => :reopen
   :take_back(_, _)               => :take_back
   :correct_announcement(_, _, _) => :correct_announcement
+  :reverse(_, _)                 => :reverse
 }
 
 // Returns why this can't be done at this stage, or none if it can. The page offers just the actions
@@ -29,6 +30,7 @@ pub table action_of(step: Step) -> Action {
 pub fn refusal(debt: Debt, action: Action, today: Date) -> Str? {
   match (debt.stage, action) {
     (_, :correct_announcement) if debt.is_accepted() => none
+    (:unassigned | :booked(_), :reverse) => none
     (:reported(_) | :returned(_), :correct | :withdraw | :accept | :reject) => none
     (:reported(_), :send_back) | (:unassigned, :assign) | (:taken(_), :reopen) => none
     (:booked(day), :cancel) if day < today =>
@@ -50,13 +52,16 @@ table wrong_stage(stage: Stage) -> Str {
   :unassigned   => "This claim has been accepted, and needs a replacement day."
   :booked(_)    => "This claim already has a replacement day."
   :taken(_)     => "This day has been taken."
+  :reversed(_)  => "This claim has been reversed."
 }
 
 // Returns the debt as it is after one more step.
 pub fn after(debt: Debt, entry: Entry, scales: [Scale]) -> Debt {
-  // A day that's owed stays owed, whatever the step, until a replacement that has come is taken.
+  // A day that's owed stays owed, whatever the step, until a replacement that has come is taken, or
+  // its original cancellation is reversed.
   claim if succeeds and debt.is_owed() and not result.is_owed() {
-    debt.stage is :booked(day) and result.stage == :taken(day) and day <= entry.on
+    (debt.stage is :booked(day) and result.stage == :taken(day) and day <= entry.on)
+      or (entry.step is :reverse(_, _) and debt.cancellations.size == 1)
   }
 
   // Accepting and canceling each leave the day owed, and add one link to the chain. Only an admin's
@@ -67,7 +72,7 @@ pub fn after(debt: Debt, entry: Entry, scales: [Scale]) -> Debt {
         and result.cancellations.size == debt.cancellations.size + 1
         and result.cancellations[..debt.cancellations.size] == debt.cancellations
         and some(result.cancellations[debt.cancellations.size].report.day) == debt.stage.day()
-    } else if entry.step is not :correct_announcement(_, _, _) {
+    } else if entry.step is not :correct_announcement(_, _, _) | :reverse(_, _) {
       result.cancellations == debt.cancellations
     }
   }
@@ -79,6 +84,7 @@ pub fn after(debt: Debt, entry: Entry, scales: [Scale]) -> Debt {
   claim if succeeds { debt_rules.pays_by_notice(debt, result, scales) }
   claim if succeeds { debt_rules.dates_link_truly(debt, result) }
   claim if succeeds { debt_rules.corrects_truly(debt, result, scales) }
+  claim if succeeds { debt_rules.reverses_truly(debt, result) }
   claim if succeeds {
     result.history.last() is some(last) and identical(last.step, entry.step) and last.on == entry.on
   }
@@ -107,7 +113,7 @@ pub fn after(debt: Debt, entry: Entry, scales: [Scale]) -> Debt {
   }
 
   claim if succeeds and debt_rules.needs_admin(debt, result) {
-    entry.step is :correct_announcement(_, _, _)
+    entry.step is :correct_announcement(_, _, _) | :reverse(_, _)
   }
 
   // Nobody is left with no way forward: a report can be accepted, and its day then replaced.
@@ -140,6 +146,23 @@ pub fn after(debt: Debt, entry: Entry, scales: [Scale]) -> Debt {
     })
 
     cancellations[at] = link
+  }
+
+  if entry.step is :reverse(day, reason) {
+    link = cancellations.pop() else panic("`refusal` has ruled this out")
+    if link.report.day != day {
+      fail calls.invalid("Only the last cancellation in a chain can be reversed.")
+    }
+
+    hours: Hours = 0 - link.hours
+    pay_lines.push(PayLine {
+      kind: :reversal,
+      day,
+      announced_on: link.report.announced_on,
+      made_on: entry.on,
+      hours,
+      reason,
+    })
   }
 
   var next = Debt {
@@ -223,6 +246,11 @@ fn next_stage(debt: Debt, entry: Entry) -> Stage {
     (:confirm_taken, :booked(day)) => :taken(day)
     (:reopen, :taken(day)) => :booked(day)
     (:correct_announcement(_, _, _), stage) => stage
+    (:reverse(day, _), _) => if debt.cancellations is [original] {
+      :reversed(original.report)
+    } else {
+      :booked(day)
+    }
     (:take_back(day, _), _) => {
       check_is_replacement(day, debt)
       :unassigned

@@ -6,7 +6,8 @@ import ../share/actions { Action }
 import ./dates { february, march }
 import ./desk { table_rows }
 import ./force {
-  accept, assign, cancel, correct_announcement, Force, look, owed, report, seen, set_up, take_back,
+  accept, assign, cancel, correct_announcement, Force, look, owed, report, reversing, seen, set_up,
+  take_back,
 }
 import ./main { play }
 import ./officers
@@ -176,6 +177,7 @@ pub fn act(force: Force, shown: Claim, action: Action, today: Date, free_day: Da
     :assign => assign(pat, shown.id, free_day)
     :cancel => cancel(pat, shown.id)
     :take_back => take_back(pat, shown.id, day)
+    :reverse => force.admin.send(reversing(force.admin, shown.id))
     :correct_announcement => {
       original = shown.canceled[0]
       earlier = original.announced_on.plus_days(-3) else never

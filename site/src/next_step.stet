@@ -45,6 +45,7 @@ table headline(status: Status) -> Str {
   :taken      => "The day has been taken"
   :withdrawn  => "The officer withdrew this claim"
   :rejected   => "A planner rejected this claim"
+  :reversed   => "An admin reversed this claim"
 }
 
 view ReportFacts(link: Link) {

@@ -1,0 +1,89 @@
+// An admin reverses a cancellation that never happened.
+import tasks
+import server/scenarios { move_clock }
+import ./dates { february, march }
+import ./force {
+  assign, cancel, correct_announcement, Force, look, owed, report, reversing, seen, set_up,
+  take_back,
+}
+import ./history
+import ./hours
+import ./main { play }
+import ./mistakes
+import ./people { invited }
+
+with scenarios
+
+test "a reversal takes off what the cancellation now earns, and books its day again" {
+  play(() => {
+    Force { admin, pat, ann, .. } = set_up()
+    id = owed(ann, pat, february(6))
+    assign(pat, id, march(10))
+    move_clock(24h * 5)
+    cancel(pat, id)
+    assign(pat, id, march(12))
+    correct_announcement(admin, id, march(10), march(2))
+
+    // It's Monday 15 March, so both replacements have passed.
+    move_clock(24h * 9)
+    expect admin.send(Server.mistakes.reverse(seen(admin, id), february(6), "No.")) fails e
+      and e.message.contains("Only the last")
+    admin.send(reversing(admin, id))
+    shown = look(ann, id)
+    expect shown.status is :to_confirm and shown.replacement == march(10)
+    expect shown.is_owed and shown.hours == 8 and shown.days_waited == 37
+    expect shown.put_right == "The cancellation of Wed 10 Mar 2027 was reversed: Wrong officer"
+    expect ann.send(Server.history.of_claim(id))[0].changes == [
+      "Announced: Tue 2 Mar 2027 → none",
+      "Hours for this cancellation: 4.5 → 0",
+      "Replacement: Fri 12 Mar 2027 → Wed 10 Mar 2027",
+      "Extra hours on the claim: 12.5 → 8",
+    ]
+    expect pat.send(Server.hours.payroll(none)).lines.map(it => (it.notice, it.hours.units))
+      == [(0, 800), (4, 800), (8, -350), (8, -450)]
+    expect report(ann, march(12), march(7)) fails e
+      and e.message
+        == "Fri 12 Mar 2027 was a replacement for Sat 6 Feb 2027, and has been released by a reversal."
+  })
+}
+
+test "a released date can be assigned again, and one that's booked again can be taken back in time" {
+  play(() => {
+    Force { admin, pat, ann, .. } = set_up()
+    id = owed(ann, pat, february(6))
+    assign(pat, id, march(10))
+    cancel(pat, id)
+    assign(pat, id, march(12))
+    admin.send(reversing(admin, id))
+    take_back(pat, id, march(10))
+    expect report(ann, march(10), march(1)) != id
+    assign(pat, id, march(12))
+  })
+}
+
+test "a reversed claim takes no further step" {
+  play(() => {
+    Force { admin, pat, ann, .. } = set_up()
+    id = owed(ann, pat, february(6))
+    admin.send(reversing(admin, id))
+    expect [admin, pat, ann].all(person => look(person, id).actions.is_empty())
+    expect admin.send(reversing(admin, id)) fails e and e.message == "This claim has been reversed."
+    expect assign(pat, id, march(10)) fails e and e.message == "This claim has been reversed."
+  })
+}
+
+test "two admins reverse at once, and just one cancellation comes off" {
+  play(() => {
+    Force { admin, pat, bo, .. } = set_up()
+    id = owed(bo, pat, february(20))
+    assign(pat, id, march(10))
+    cancel(pat, id)
+    (admins, request) = ([copy admin, invited("Al", :admin).0], reversing(admin, id))
+    simulate(only: [], () => {
+      replies = tasks.map_index(2, i => admins[i].post_call(request))
+      expect replies.count(reply => reply.status() == 200) == 1
+      expect pat.send(Server.hours.payroll(none)).lines.map(it => it.hours.units)
+        == [800, 450, -450]
+    })
+  })
+}
