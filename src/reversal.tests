@@ -1,6 +1,7 @@
 // An admin reverses a cancellation that never happened.
 import tasks
-import server/scenarios { move_clock }
+import test_tabs { css }
+import server/scenarios { becomes_true, move_clock }
 import ./dates { february, march }
 import ./force {
   assign, cancel, correct_announcement, Force, look, owed, report, reversing, seen, set_up,
@@ -12,7 +13,7 @@ import ./main { play }
 import ./mistakes
 import ./people { invited }
 
-with scenarios
+with scenarios, test_tabs
 
 test "a reversal takes off what the cancellation now earns, and books its day again" {
   play(() => {
@@ -85,5 +86,66 @@ test "two admins reverse at once, and just one cancellation comes off" {
       expect pat.send(Server.hours.payroll(none)).lines.map(it => it.hours.units)
         == [800, 450, -450]
     })
+  })
+}
+
+test "an admin is shown what each reversal will do, and the officer sees why the claim ended" {
+  play(() => {
+    Force { admin, pat, bo, .. } = set_up()
+    id = owed(bo, pat, february(20))
+    assign(pat, id, march(10))
+    cancel(pat, id)
+    assign(pat, id, march(12))
+    expect not pat.open_tab("/claims/{id}").is_visible("Reverse the last cancellation")
+    tab = admin.open_tab("/claims/{id}")
+    tab.click("Reverse the last cancellation")
+    expect tab.texts(css("dialog li")) == [
+      "This takes 4.5 hours off Bo's extra hours.",
+      "Fri 12 Mar 2027 is released, which earns nothing.",
+      "Wed 10 Mar 2027 is booked again, and the day stays owed.",
+    ]
+    tab.type("Why is it reversed?", " ")
+    tab.click("Reverse it")
+    expect tab.is_visible("Say why, in up to 300 characters.") and look(bo, id).hours == 12.5
+    tab.type("Why is it reversed?", "Wrong officer")
+    tab.click("Reverse it")
+    expect tab.texts(css(".chain strong")) == ["Canceled", "Booked"]
+
+    tab.click("Reverse the last cancellation")
+    expect tab.texts(css("dialog li")) == [
+      "This takes 8 hours off Bo's extra hours.",
+      "Wed 10 Mar 2027 is released, which earns nothing.",
+      "The claim ends, and nothing will be owed. Its date can be reported again.",
+    ]
+    expect tab.value("Why is it reversed?") == ""
+    tab.type("Why is it reversed?", "Not a rest day")
+    tab.click("Reverse it")
+    expect tab.texts(css("main .badge")) == ["Reversed"] and tab.count(css("main button")) == 0
+    expect bo.open_tab("/").texts(css("[aria-label=Settled] .summary > *")) == [
+      "Sat 20 Feb 2027",
+      "Reversed",
+      "The cancellation of Sat 20 Feb 2027 was reversed: Not a rest day",
+    ]
+  })
+}
+
+test "a reversal is stopped once if its claim changes, and never reaches the link before" {
+  play(() => {
+    Force { admin, pat, bo, .. } = set_up()
+    second_admin = invited("Al", :admin).0
+    id = owed(bo, pat, february(20))
+    assign(pat, id, march(10))
+    cancel(pat, id)
+    tab = admin.open_tab("/claims/{id}")
+    tab.click("Reverse the last cancellation")
+    tab.type("Why is it reversed?", "Wrong officer")
+    assign(pat, id, march(12))
+    expect becomes_true(5s, () => tab.has_text(css("dialog"), "Fri 12 Mar 2027 is released"))
+    tab.click("Reverse it")
+    expect tab.has_text(css("dialog"), "has changed since") and look(bo, id).hours == 12.5
+
+    second_admin.send(reversing(second_admin, id))
+    expect becomes_true(5s, () => tab.texts(css("dialog footer button")) == ["Back"])
+    expect tab.has_text(css("dialog"), "has changed since")
   })
 }

@@ -87,7 +87,9 @@ pub view CancelDialog(shown: Claim, day: Date, on.close) {
       }
     >
       <h2>"Cancel {days.long(day)}?"</h2>
-      <p>"This counts as announced today, so tell {shown.officer} now. It can't be undone."</p>
+      <p>
+        "This counts as announced today, so tell {shown.officer} now. Only an admin can reverse it."
+      </p>
       if @force?.today is some(today) and today <= day {
         <Estimate day={day} announced_on={today}/>
       }

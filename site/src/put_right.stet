@@ -10,14 +10,14 @@ import ../../src/mistakes { Quote }
 import ./layout { Field }
 
 // Each names its day, so that a dialog never comes to be about another while it's open.
-type Asking = take_back(Date) | correct_announcement(Date)
+type Asking = take_back(Date) | correct_announcement(Date) | reverse(Date)
 
 // This is drawn at every stage, so that a dialog stays to warn of a change that has ruled it out.
 pub view PutRight(shown: Claim) {
   live decision = calls.deciding_on(shown.version)
   var asking: Asking? = none
 
-  if shown.actions.any(it => it is :take_back | :correct_announcement) {
+  if shown.actions.any(it => it is :take_back | :correct_announcement | :reverse) {
     <h2 class="put-right">"Put a mistake right"</h2>
   }
   if shown.actions.has(:correct_announcement) {
@@ -37,9 +37,14 @@ pub view PutRight(shown: Claim) {
       }
     </ul>
   }
-  if shown.actions.has(:take_back) and shown.replacement is some(day) {
+  if shown.actions.any(it => it is :take_back | :reverse) {
     <div class="row">
-      <button on.click={@asking = :take_back(day)}>"Take back this date"</button>
+      if shown.actions.has(:take_back) and shown.replacement is some(day) {
+        <button on.click={@asking = :take_back(day)}>"Take back this date"</button>
+      }
+      if shown.actions.has(:reverse) and shown.canceled.last() is some(link) {
+        <button on.click={@asking = :reverse(link.day)}>"Reverse the last cancellation"</button>
+      }
     </div>
   }
   if @asking is some(asking) {
@@ -58,6 +63,15 @@ pub view PutRight(shown: Claim) {
             seen={@decision.seen}
             on.close={@asking = none}
           />
+        :reverse(day)
+          if shown.canceled.last() is some(link)
+            and link.day == day
+            and shown.actions.has(:reverse) => <ReversalForm
+              shown={shown}
+              link={link}
+              seen={@decision.seen}
+              on.close={@asking = none}
+            />
         else => <Overtaken on.close={@asking = none}/>
       }
     </Dialog>
@@ -163,6 +177,35 @@ fn difference(before: Hours, after: Hours) -> Text {
   } else {
     "takes off {scale.with_unit(before - after)}"
   }
+}
+
+view ReversalForm(shown: Claim, link: Link, seen: Seen<Version>, on.close) {
+  <form
+    on.submit={
+      await Server.mistakes.reverse(seen, link.day, form)
+      await on.close()
+    }
+  >
+    <h2>"Reverse the cancellation of {days.long(link.day)}?"</h2>
+    <ul>
+      if link.hours is some(earned) {
+        <li>"This takes {scale.with_unit(earned)} off {shown.officer}'s extra hours."</li>
+      }
+      if shown.replacement is some(day) {
+        <li>"{days.long(day)} is released, which earns nothing."</li>
+      }
+      if shown.canceled.size > 1 {
+        <li>"{days.long(link.day)} is booked again, and the day stays owed."</li>
+      } else {
+        <li>"The claim ends, and nothing will be owed. Its date can be reported again."</li>
+      }
+    </ul>
+    <label>"Why is it reversed?" <textarea name="why" required></textarea></label>
+    <footer>
+      <button type="button" on.click={on.close()}>"Back"</button>
+      <button class="danger">"Reverse it"</button>
+    </footer>
+  </form>
 }
 
 view Overtaken(on.close) {
