@@ -57,3 +57,6 @@ fieldset[name=code] { display: contents }
 .band-rows { display: grid; gap: 0.5rem }
 .band-rows > * { display: grid; grid-template-columns: 1fr 1fr 2rem; gap: 0.5rem; margin: 0 }
 .band-rows input { width: 100% }
+
+/* Extra hours */
+td.reason { white-space: normal; overflow-wrap: anywhere }

@@ -28,6 +28,8 @@ pub data Line {
   reason: Text,
 }
 
+pub Line is fields.Fields
+
 pub data Earner {
   key officer_id: Text,
   officer: Text,

@@ -1,11 +1,13 @@
 import csv
 import random
-import test_tabs { css }
-import server/scenarios { move_clock }
+import test_tabs { BrowserTab, css }
+import server/scenarios { move_clock, wait }
 import ./account { signed_in }
 import ./dates { february, march }
 import ./desk { table_rows }
-import ./force { accept, assign, cancel, Force, owed, report, set_up }
+import ./force {
+  accept, assign, cancel, correct_announcement, Force, owed, report, reversing, set_up,
+}
 import ./main { play, play_in }
 import ./officers
 import ./people { invited_as }
@@ -103,5 +105,50 @@ test "the force's midnight ends a payroll month, and a day of notice" {
     )
     expect ended.lines.map(it => it.notice) == [0, 0, 5]
     expect current.lines.map(it => (it.day, it.notice)) == [(march(6), 5)]
+  })
+}
+
+// Returns the cells of each row in the screen's list of corrections and reversals.
+pub fn differences(tab: BrowserTab) -> List<Text> {
+  tab.texts(css("main section tbody td")).chunks(6).map(cells => cells.join(" | "))
+}
+
+test "a month nets its corrections and reversals, and lists them with links to their claims" {
+  play(() => {
+    Force { admin, pat, ann, bo, .. } = set_up()
+    (anns, bos) = (owed(ann, pat, february(6)), owed(bo, pat, february(20)))
+    admin.send(reversing(admin, bos, "=1+1, said the sergeant"))
+    move_clock(24h)
+    correct_announcement(admin, anns, february(6), february(1))
+
+    tab = pat.open_tab("/hours")
+    expect tab.texts(css(".stats dd")) == ["4.5", "2", "2"]
+    rows = differences(tab)
+    expect rows == [
+      "Ann | Correction | Sat 6 Feb 2027 | Tue 2 Mar 2027 | -3.5 | Wrong date",
+      "Bo | Reversal | Sat 20 Feb 2027 | Mon 1 Mar 2027 | -8 | =1+1, said the sergeant",
+    ]
+
+    // A negative number is left as it is, but a reason never runs as a formula.
+    tab.click("Download for payroll")
+    expect csv.rows(tab.downloads()[0].text(), ',').map(row => row[5..].join("|")) == [
+      "Accepted on|Extra hours|Email|Kind|Reason",
+      "2027-03-01|8|ann@example.com|Cancellation|",
+      "2027-03-02|-3.5|ann@example.com|Correction|Wrong date",
+      "2027-03-01|8|bo@example.com|Cancellation|",
+      "2027-03-01|-8|bo@example.com|Reversal|'=1+1, said the sergeant",
+    ]
+
+    for row in rows {
+      for cell in row.split_text(" | ") {
+        tab.type(css("main section input[type=search]"), cell)
+        wait(1s)
+        expect differences(tab).has(row)
+      }
+    }
+
+    expect differences(tab).size == 1
+    tab.click(css("main section tbody a"))
+    expect tab.address().ends_with("/claims/{bos}")
   })
 }
