@@ -18,7 +18,7 @@ with scenarios
 
 type Seed = Int where 0 <= it < 64
 
-// A cancellation, with the month in which the test saw it accepted.
+// A change to a claim's hours, with the month in which the test saw it made.
 data Earned { officer: Text, day: Date, units: Int, month: YearMonth }
 
 fn every_claim(force: Force) -> List<Claim> {
@@ -27,7 +27,7 @@ fn every_claim(force: Force) -> List<Claim> {
 
 fn expect_desk(force: Force, all: [Claim]) {
   rows = force.pat.send(Server.desk.rows())
-  open = all.filter(it => it.status is not :taken | :withdrawn | :rejected)
+  open = all.filter(it => it.status is not :taken | :withdrawn | :rejected | :reversed)
   expect rows.map(it => it.id).sorted() == open.map(it => it.id).sorted()
   expect rows.map(it => it.original_day) == open.map(it => it.original_day).sorted()
 
@@ -59,7 +59,10 @@ fn expect_month(force: Force, all: [Claim], earned: [Earned], month: YearMonth) 
 
   lines = force.pat.send(Server.hours.payroll(month)).lines
   expect lines.map(it => (it.officer, it.day, it.hours.units))
-    == earned.filter(it => it.month == month).map(it => (it.officer, it.day, it.units)).sorted()
+    == earned
+      .filter(it => it.month == month)
+      .map(it => (it.officer, it.day, it.units))
+      .sorted_by(it => (it.0[..], it.1))
 }
 
 test "the desk, ranking, calendar and payroll agree with the statements" (seed: Seed) {
@@ -74,14 +77,15 @@ test "the desk, ranking, calendar and payroll agree with the statements" (seed: 
       i => report(officers[i % 3], february(5 + 4 * rng.below(3) + i / 3), february(1))
     )
     for today in march(20).through(Date.of(2027, 4, 12) else never) {
-      for _ in 0..2 {
+      for _ in 0..3 {
         at = rng.below(ids.size)
         (id, officer) = (ids[at], officers[at % 3])
         shown = look(officer, id)
 
-        // Withdrawing or rejecting ends a new claim, so it's left until the chains have grown.
-        offered = (shown.actions + look(force.pat, id).actions).filter(
-          it => it is not :withdraw | :reject or today.month == 4
+        // Withdrawing, rejecting or reversing ends a new claim, so it's left until the chains have
+        // grown.
+        offered = (shown.actions + look(force.admin, id).actions).filter(
+          it => it is not :withdraw | :reject | :reverse or today.month == 4
         )
         if offered.is_empty() { continue }
         free_day = today.through(Date.of(2027, 6, 30) else never)
@@ -90,8 +94,16 @@ test "the desk, ranking, calendar and payroll agree with the statements" (seed: 
         action = offered[rng.below(offered.size)]
         if action is :assign { used.push(free_day) }
         act(Force { ..force, ann: officer }, shown, action, today, free_day)
-        if action is :accept | :cancel and look(officer, id).canceled.last() is some(link) {
-          units = link.hours?.units else never
+        after = look(officer, id)
+        touched = match action {
+          :accept | :cancel => after.canceled.last()
+          :correct_announcement => shown.canceled.first()
+          :reverse => shown.canceled.last()
+          else => none
+        }
+
+        if touched is some(link) {
+          units = after.hours.units - shown.hours.units
           earned.push(Earned {
             officer: shown.officer,
             day: link.day,
@@ -122,7 +134,7 @@ test "wherever an officer leaves a claim, a planner can settle it without paying
     ids = [1, 2, 3, 4, 5].map(day => report(ann, february(day), february(1)))
     for date in 1..=20 {
       shown = look(ann, ids[rng.below(ids.size)])
-      offered = shown.actions + look(pat, shown.id).actions
+      offered = shown.actions + look(force.admin, shown.id).actions
       if not offered.is_empty() {
         act(force, shown, offered[rng.below(offered.size)], march(date), march(date + 1))
       }

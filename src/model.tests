@@ -4,26 +4,39 @@ import calls { Seen }
 import random
 import zone { Zone }
 import server/saved_state
+import ../share/scale
 import ./access
 import ./claims
 import ./dates { march }
+import ./mistakes { Quote }
 import ./planning
 import ./reporting
 import ./state { State }
 import ./steps { usual_scales }
 
-// Days are days of March.
+// Days are days of March. An original day was assigned on day 0.
+data Link { day: Int, assigned_on: Int, announced_on: Int, accepted_on: Int, hours: Int }
+data Paid { kind: Text, day: Int, announced_on: Int, on: Int, hours: Int }
+
+// On this day the scale's middle band goes from 4 hours to 6, backdated to the 1st.
+const day_of_rise = 16
+
+fn earns(notice: Int, today: Int) -> Int {
+  if notice < 5 { 8 } else if notice >= 15 { 0 } else if today < day_of_rise { 4 } else { 6 }
+}
+
 data Lost {
   id: Text,
   officer: Text,
-  canceled: List<Int> = [],
+  canceled: List<Link> = [],
   last: Int?,                 // This is the day that's reported, booked or taken.
   announced_on: Int? = none,  // This is set while a report is open.
   assigned_on: Int = 0,
-  handed_back: List<Int> = [],
+  handed_back: List<Int> = [],  // A day that's released counts as one of these.
+  taken_back: List<Int> = [],
   is_returned: Bool = false,
   is_taken: Bool = false,
-  hours: Int = 0,
+  paid: List<Paid> = [],
 }
 
 fn Lost.is_booked(self) -> Bool {
@@ -31,23 +44,42 @@ fn Lost.is_booked(self) -> Bool {
 }
 
 fn Lost.replacements(self) -> List<Int> {
-  if @canceled.is_empty() { return [] }
-  var days = @handed_back + @canceled[1..]
+  var days = @handed_back + @taken_back
+  if @canceled.is_empty() { return days }
+  days += @canceled[1..].map(it => it.day)
   if @last is some(day) { days.push(day) }
   days
 }
 
-fn Lost.cancel(edit self, announced_on: Int) {
+fn Lost.cancel(edit self, announced_on: Int, today: Int) {
   day = @last else never
-  notice = day - announced_on
-  @hours += if notice < 5 { 8 } else if notice < 15 { 4 } else { 0 }
-  @canceled.push(day)
+  hours = earns(day - announced_on, today)
+  @canceled.push(Link { day, assigned_on: @assigned_on, announced_on, accepted_on: today, hours })
+  @paid.push(Paid { kind: "Cancellation", day, announced_on, on: today, hours })
   (@last, @announced_on, @is_returned) = (none, none, false)
+}
+
+// Returns whether the correction is allowed.
+fn Lost.correct_announcement(edit self, day: Int, announced_on: Int, today: Int) -> Bool {
+  at = @canceled.find_where(it => it.day == day) else return false
+  (link, hours) = (@canceled[at], earns(day - announced_on, today))
+  if not (link.assigned_on <= announced_on <= min(day, link.accepted_on)) { return false }
+  if announced_on == link.announced_on and hours == link.hours { return false }
+  @paid.push(Paid { kind: "Correction", day, announced_on, on: today, hours: hours - link.hours })
+  @canceled[at] = Link { ..link, announced_on, hours }
+  true
+}
+
+fn Lost.reverse(edit self, today: Int) {
+  Link { day, assigned_on, announced_on, hours, .. } = @canceled.pop() else never
+  @paid.push(Paid { kind: "Reversal", day, announced_on, on: today, hours: -hours })
+  if @last is some(released) { @handed_back.push(released) }
+  (@last, @assigned_on) = (if @canceled.is_empty() { none } else { some(day) }, assigned_on)
 }
 
 // Counts the nights since the original day on which the day still hadn't been taken.
 fn Lost.wait(self, today: Int) -> Int {
-  original = @canceled.first() else return 0
+  original = @canceled.first()?.day else return 0
   var nights = 0
   for day in original..today {
     if @is_taken and @last is some(taken) and day >= taken { break }
@@ -69,6 +101,15 @@ type Move =
   | hand_back
   | confirm_taken
   | reopen
+  | take_back
+  | correct_announcement
+  | reverse
+
+fn Move.is_planners(self) -> Bool {
+  self is :accept | :send_back | :reject | :assign | :cancel | :take_back
+}
+
+fn Move.is_admins(self) -> Bool { self is :correct_announcement | :reverse }
 
 // `at` is the position of the claim, for every move but a report.
 data Request { move: Move, officer: Text, at: Int, day: Int, announced_on: Int, today: Int }
@@ -76,8 +117,9 @@ data Request { move: Move, officer: Text, at: Int, day: Int, announced_on: Int, 
 // Returns whether the request should succeed.
 fn in_model(edit model: List<Lost>, request: Request) -> Bool {
   Request { move, officer, at, day, announced_on, today } = request
-  holder =
-    model.find_where(it => it.officer == officer and (it.last == day or it.canceled.has(day)))
+  holder = model.find_where(
+    it => it.officer == officer and (it.last == day or it.canceled.any(link => link.day == day))
+  )
 
   // A date that an officer has handed back is never a second lost day of theirs.
   was_handed_back = model.any(it => it.officer == officer and it.handed_back.has(day))
@@ -89,7 +131,7 @@ fn in_model(edit model: List<Lost>, request: Request) -> Bool {
   edit lost = model[at]
   last = lost.last else 0
   match move {
-    :accept if lost.announced_on is some(announced) => lost.cancel(announced)
+    :accept if lost.announced_on is some(announced) => lost.cancel(announced, today)
     :send_back if lost.announced_on is not none and not lost.is_returned => lost.is_returned = true
     :correct if lost.announced_on is not none and announced_on <= min(day, today) => {
       is_allowed = if lost.canceled.is_empty() {
@@ -108,13 +150,21 @@ fn in_model(edit model: List<Lost>, request: Request) -> Bool {
     :assign
       if lost.last is none and not lost.canceled.is_empty() and day >= today and holder is none =>
         (lost.last, lost.assigned_on) = (day, today)
-    :cancel if lost.is_booked() and last >= today => lost.cancel(today)
+    :cancel if lost.is_booked() and last >= today => lost.cancel(today, today)
     :hand_back if lost.is_booked() and last > today => {
       lost.handed_back.push(last)
       lost.last = none
     }
     :confirm_taken if lost.is_booked() and last <= today => lost.is_taken = true
     :reopen if lost.is_taken => lost.is_taken = false
+    :take_back if lost.is_booked() and day == last and lost.assigned_on == today => {
+      lost.taken_back.push(last)
+      lost.last = none
+    }
+    :correct_announcement => return lost.correct_announcement(day, announced_on, today)
+    :reverse
+      if lost.canceled.last()?.day == day and lost.announced_on is none and not lost.is_taken =>
+        lost.reverse(today)
     else => return false
   }
 
@@ -146,8 +196,9 @@ fn shown(db: State, id: Str, today: Int) -> claims.Claim {
 fn in_store(edit db: State, request: Request, id: Str, serial: Int) -> Text {
   (utc, day) = (Zone.new_utc(), march(request.day))
   now = march(request.today).start_of_day() + 1s * serial
-  is_planners = request.move is :accept | :send_back | :reject | :assign | :cancel
-  var tx = if is_planners {
+  var tx = if request.move.is_admins() {
+    saved_state.fake_tx("al", now, 5)
+  } else if request.move.is_planners() {
     saved_state.fake_tx("pat", now, 1)
   } else {
     saved_state.fake_tx(request.officer, now)
@@ -168,21 +219,75 @@ fn in_store(edit db: State, request: Request, id: Str, serial: Int) -> Text {
     :withdraw => reporting.withdraw(edit db, edit tx, utc, seen)
     :hand_back => reporting.hand_back(edit db, edit tx, utc, seen)
     :confirm_taken => reporting.confirm_taken(edit db, edit tx, utc, seen)
+    :take_back => mistakes.take_back(edit db, edit tx, utc, seen, day, "Why")
+    :reverse => mistakes.reverse(edit db, edit tx, utc, seen, day, "Why")
+    :correct_announcement => {
+      announced_on = march(request.announced_on)
+      quote = Quote {
+        hours: scale.earned(db.scales, announced_on, request.day - request.announced_on),
+      }
+
+      mistakes.correct_announcement(
+        edit db,
+        edit tx,
+        utc,
+        seen,
+        Seen.of(quote),
+        day,
+        announced_on,
+        "Why",
+      )
+    }
     :reopen | :report => reporting.reopen(edit db, edit tx, utc, seen)
   }
 
   id
 }
 
+// A step that puts a mistake right names one of its claim's own days, which chance would seldom
+// hit.
+fn aim(edit request: Request, lost: Lost, edit rng: random.Rng) {
+  if request.move is :take_back and lost.last is some(day) { request.day = day }
+  if request.move is :reverse and lost.canceled.last() is some(link) { request.day = link.day }
+  if request.move is :correct_announcement and not lost.canceled.is_empty() {
+    link = lost.canceled[rng.below(lost.canceled.size)]
+    (request.day, request.announced_on) =
+      (link.day, (link.announced_on - 3 + rng.below(6)).clamp(1, 31))
+  }
+}
+
+fn paid(db: State, id: Str) -> List<Paid> {
+  access.debt(db, access.author(planner()), id).debt.pay_lines.map(line => Paid {
+    kind: line.kind.label,
+    day: line.day.day,
+    announced_on: line.announced_on.day,
+    on: line.made_on.day,
+    hours: line.hours.units / 100,
+  })
+}
+
 test "the ledger agrees with a plain model" (seed: u8) {
   set_time_limit(3m)
   var rng = random.new(seed), db = State { scales: usual_scales() }, model = List<Lost>()
-  for serial in 0..300 {
-    today = 1 + serial / 10
-    move = if model.is_empty() { Move.report } else { Move.all[rng.below(Move.all.size)] }
 
-    // Keeping to the first few claims makes their chains grow long.
-    at = rng.below(max(1, min(model.size, 5)))
+  // Reversals would keep every chain short, if it didn't grow more often than it shrinks.
+  mix = Move.all[..] + [Move.accept, :assign, :assign, :assign, :cancel, :cancel]
+  for serial in 0..900 {
+    today = 1 + serial / 30
+    if today == day_of_rise { db.scales[0].bands[1].hours = 6 }
+    move = if model.is_empty() { Move.report } else { mix[rng.below(mix.size)] }
+
+    // Keeping to the first few claims makes their chains grow long. Most requests pass over those
+    // that have ended.
+    open = List
+      .filled_by(model.size, i => i)
+      .filter(i => model[i].last is not none or not model[i].canceled.is_empty())
+    at = if open.is_empty() or rng.below(5) == 0 {
+      rng.below(max(1, min(model.size, 5)))
+    } else {
+      open[rng.below(min(open.size, 2))]
+    }
+
     officer = if move is :report { ["ann", "bo"][rng.below(2)] } else { model[at].officer[..] }
     announced_on = (today + 1 - rng.below(6)).clamp(1, 31)
 
@@ -190,7 +295,8 @@ test "the ledger agrees with a plain model" (seed: u8) {
     held = model.filter(it => it.officer == officer).flat_map(it => it.replacements())
     is_reused = not held.is_empty() and rng.below(3) == 0
     day = if is_reused { held[rng.below(held.size)] } else { 1 + rng.below(31) }
-    request = Request { move, officer, at, day, announced_on, today }
+    var request = Request { move, officer, at, day, announced_on, today }
+    if model.get(at) is some(lost) and rng.below(4) > 0 { aim(edit request, lost, edit rng) }
 
     id = in_store(edit db, request, model.get(at)?.id else "", serial) catch _ { "" }
     expect in_model(edit model, request) == not id.is_empty()
@@ -208,8 +314,10 @@ test "the ledger agrees with a plain model" (seed: u8) {
     lost = model.first_where(it => it.id == id) else continue
     real = shown(db, id, today)
     expect real.is_owed == (not lost.canceled.is_empty() and not lost.is_taken)
-    expect real.canceled.map(link => link.day.day) == lost.canceled
-    expect real.hours.units == lost.hours * 100
+    expect real.canceled.map(link => (Int(link.day.day), Int(link.announced_on.day)))
+      == lost.canceled.map(link => (link.day, link.announced_on))
+    expect real.hours.units == lost.canceled.sum(link => link.hours) * 100
+    expect paid(db, id) == lost.paid
     expect (real.reported?.day else real.replacement)?.day == lost.last
   }
 }
@@ -218,7 +326,7 @@ test "however an officer goes about it, they save 200 steps in a day and no more
   set_time_limit(3m)
   var rng = random.new(seed), db = State { scales: usual_scales() }, ids = List<Text>()
   var own_steps = 0
-  own_moves = Move.all.filter(it => it is not :accept | :send_back | :reject | :assign | :cancel)
+  own_moves = Move.all.filter(it => not it.is_planners() and not it.is_admins())
   for serial in 0..1_500 {
     // A planner takes part at first, so that there are claims at each stage.
     moves = if serial < 100 { Move.all[..] } else { own_moves[..] }
@@ -231,7 +339,7 @@ test "however an officer goes about it, they save 200 steps in a day and no more
 
     // A claim that can take no more steps would only slow the flood.
     ids.retain(other => other != id)
-    if shown(db, id, 15).status is not :withdrawn | :rejected { ids.push(id) }
+    if shown(db, id, 15).status is not :withdrawn | :rejected | :reversed { ids.push(id) }
   }
 
   expect own_steps == 200

@@ -189,7 +189,8 @@ pub fn act(force: Force, shown: Claim, action: Action, today: Date, free_day: Da
 fn expect_one_wait(force: Force, id: Str) {
   Force { pat, ann, .. } = force
   shown = look(ann, id)
-  (wait, is_open) = (shown.days_waited, shown.status is not :taken | :withdrawn | :rejected)
+  (wait, is_open) =
+    (shown.days_waited, shown.status is not :taken | :withdrawn | :rejected | :reversed)
   expect look(pat, id).days_waited == wait
   expect pat.send(Server.desk.rows()).map(it => it.days_waited) == [wait].filter(_ => is_open)
 
@@ -211,7 +212,7 @@ test "wherever a claim has got to, every query gives it the same wait" (seed: u8
     for date in 1..=20 {
       expect_one_wait(force, id)
       shown = look(force.ann, id)
-      offered = shown.actions + look(force.pat, id).actions
+      offered = shown.actions + look(force.admin, id).actions
       if offered.is_empty() { break }
       free_day = march(date + 1 + rng.below(2))
       act(force, shown, offered[rng.below(offered.size)], march(date), free_day)
