@@ -5,7 +5,7 @@ import server/scenarios { TestClient, move_clock }
 import ./account { signed_in }
 import ./compensation { publish_scale }
 import ./dates { february, march }
-import ./force { accept, assign, cancel, owed, report, seen }
+import ./force { accept, assign, cancel, owed, report, reversing, seen }
 import ./main { play }
 import ./people { invited }
 import ./planning
@@ -80,6 +80,25 @@ test "no screen is wider than a small phone" with scenarios, test_tabs {
         tab.visit(address)
         expect tab.is_visible("My days") and not tab.overflows_horizontally(css("html"))
       }
+    }
+  })
+}
+
+test "an admin's steps, and payroll's list of them, fit a small phone" with scenarios, test_tabs {
+  set_time_limit(2m)
+  play(() => {
+    (long_chain, admin) = (busy_force().long_chain, signed_in("admin"))
+    admin.send(reversing(admin, long_chain, "W".repeat(300)))
+    tab = admin.open_tab("/hours")
+    tab.resize(360, 740)
+    expect tab.is_visible("Corrections and reversals")
+      and not tab.overflows_horizontally(css("html"))
+    tab.visit("/claims/{long_chain}")
+    expect not tab.overflows_horizontally(css("html"))
+    for button in ["Reverse the last cancellation", "Correct the announcement for Mon 8 Mar 2027"] {
+      tab.click(button)
+      expect not tab.overflows_horizontally(css("dialog"))
+      tab.click("Back")
     }
   })
 }

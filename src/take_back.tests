@@ -65,7 +65,7 @@ test "a planner is told what taking back does and has to say why, and the office
     id = owed(ann, pat, february(6))
     assign(pat, id, march(3))
     tab = pat.open_tab("/claims/{id}")
-    tab.click("Take back this date")
+    tab.click("Take back Wed 3 Mar 2027")
     expect tab.has_text(css("dialog"), "earns no extra hours, and the claim will need a day again")
     tab.type("Why is it taken back?", " ")
     tab.click("Take it back")
@@ -91,7 +91,7 @@ test "a planner who is taking back a date is warned if it's swapped for another 
     id = owed(ann, pat, february(6))
     assign(pat, id, march(3))
     tab = pat.open_tab("/claims/{id}")
-    tab.click("Take back this date")
+    tab.click("Take back Wed 3 Mar 2027")
     take_back(quinn, id, march(3))
     assign(quinn, id, march(4))
     expect becomes_true(5s, () => tab.has_text(css("dialog"), "has changed since"))

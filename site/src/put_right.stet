@@ -40,7 +40,7 @@ pub view PutRight(shown: Claim) {
   if shown.actions.any(it => it is :take_back | :reverse) {
     <div class="row">
       if shown.actions.has(:take_back) and shown.replacement is some(day) {
-        <button on.click={@asking = :take_back(day)}>"Take back this date"</button>
+        <button on.click={@asking = :take_back(day)}>"Take back {days.long(day)}"</button>
       }
       if shown.actions.has(:reverse) and shown.canceled.last() is some(link) {
         <button on.click={@asking = :reverse(link.day)}>"Reverse the last cancellation"</button>

@@ -60,3 +60,4 @@
 .history q { font-style: italic }
 .history .change { font-size: 0.8125rem }
 h2.put-right { margin-top: 1rem }
+.alert { overflow-wrap: anywhere }
