@@ -100,6 +100,20 @@ pub DebtV1 is store.Row
 
 fn with_pay_lines(take earlier: DebtV1) -> Debt {
   claim result.cancellations == (old earlier).cancellations
+  claim result.stage == (old earlier).stage and result.history == (old earlier).history
+
+  // Payroll is shown the same lines as before, and they add up to the chain's hours.
+  claim result.pay_lines.size == result.cancellations.size
+  claim every i, link in result.cancellations {
+    line = result.pay_lines[i]
+    line.kind is :cancellation
+      and line.reason == ""
+      and line.hours == link.hours
+      and line.made_on == link.accepted_on
+      and line.day == link.report.day
+      and line.announced_on == link.report.announced_on
+  }
+
   claim result.pay_lines.sum(line => line.hours.units)
     == result.cancellations.sum(link => link.hours.units)
 
@@ -171,9 +185,17 @@ pub fn Debt.has_released(self, day: Date) -> Bool {
   @history.any(it => it.step is :reverse(_, _) and it.change?.before.replacement == day)
 }
 
-pub fn Debt.link_on(self, day: Date) -> Cancellation? {
-  @cancellations.first_where(it => it.report.day == day)
+// Where this day's cancellation is in the chain.
+pub fn Debt.position_of(self, day: Date) -> Int? {
+  claim (result is none) == @cancellations.all(it => it.report.day != day)
+  claim if result is some(at) {
+    0 <= at < @cancellations.size and @cancellations[at].report.day == day
+  }
+
+  @cancellations.find_where(it => it.report.day == day)
 }
+
+pub fn Debt.link_on(self, day: Date) -> Cancellation? { @cancellations[try @position_of(day)] }
 
 pub fn Debt.standing(self, day: Date) -> Standing {
   Standing { link: @link_on(day), replacement: @replacement(), hours: @hours() }

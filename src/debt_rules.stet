@@ -95,7 +95,7 @@ pub fn dates_link_truly(was: Debt, now: Debt) -> Bool {
 // its new notice.
 pub fn corrects_truly(was: Debt, now: Debt, scales: [Scale]) -> Bool {
   some(:correct_announcement(day, announced_on, _)) = now.history.last()?.step else return true
-  at = was.cancellations.find_where(link => link.report.day == day) else return false
+  at = was.position_of(day) else return false
   in_force = scale.in_force(scales, announced_on) else return false
   (earlier, count) = (was.cancellations[at], was.cancellations.size)
   now.stage == was.stage
@@ -213,7 +213,11 @@ pub fn does_what_history_says(was: Debt, now: Debt) -> Bool {
 // The entry for a step that puts a mistake right keeps the dates and the hours, before and after.
 pub fn records_before_and_after(was: Debt, now: Debt) -> Bool {
   entry = now.history.last() else return false
-  day = entry.step.mistaken_day() else return entry.change is none
+  day = match entry.step {
+    :take_back(named, _) | :correct_announcement(named, _, _) | :reverse(named, _) => named
+    else => return entry.change is none
+  }
+
   entry.change is some(change)
     and stood_as(was, day, change.before)
     and stood_as(now, day, change.after)

@@ -66,7 +66,8 @@ pub spec fn shares_no_new_date(before: Debts, after: Debts, id: Str) -> Bool {
       and old_row.read(read_as(row.owner)) is some(was)
       and row.read(read_as(row.owner)) is some(now)
       and now.stage.day() is some(day)
-      and was.stage.day() != day {
+      and was.stage.day() != day
+      and was.link_on(day) is none {
     after.count_by(it => it.date, (row.owner, day)) <= 1
   } else {
     true

@@ -152,7 +152,8 @@ pub fn in_proposal(
 
 // ## Changes: whether each is refused, and in what words
 
-// Every mutation about an existing claim checks its dates, and then calls `claims.decide`.
+// Every mutation about an existing claim checks its dates, or its hours against the scales, and
+// then calls `claims.decide`.
 pub fn in_step(
   db: State,
   user: User,

@@ -202,7 +202,11 @@ pub State is saved_state.Stored {
     is_unshared = debts.all_changes(before.debts, (_, was, now) => {
       row = now else return true
       day = row.read(read_as(row.owner))?.stage.day() else return true
-      was?.read(read_as(row.owner))?.stage.day() == day
+      earlier = was?.read(read_as(row.owner))
+
+      // A reversal goes back to a date that the chain already has.
+      earlier?.stage.day() == day
+        or earlier?.link_on(day) is not none
         or debts.count_by(it => it.date, (row.owner, day)) <= 1
     })
 

@@ -4,7 +4,7 @@ import time { Date }
 import ../share/actions { Action }
 import ../share/days
 import ../share/scale { Award, Hours, Scale }
-import ./debt { Cancellation, Change, Debt, Entry, PayLine, Report, Stage, Step }
+import ./debt { Cancellation, Change, Debt, Entry, Note, PayLine, Report, Stage, Step }
 import ./debt_rules
 import ./ledger_specs { reports_no_future }
 
@@ -116,6 +116,11 @@ pub fn after(debt: Debt, entry: Entry, scales: [Scale]) -> Debt {
     entry.step is :correct_announcement(_, _, _) | :reverse(_, _)
   }
 
+  // A reversal goes back to a date that the debt already has.
+  claim if succeeds and entry.step is :reverse(day, _) {
+    result.stage.day() == day and debt.link_on(day) is not none
+  }
+
   // Nobody is left with no way forward: a report can be accepted, and its day then replaced.
   claim if entry.step is :accept and debt.stage is :reported(_) and scales.size > 0 { succeeds }
   claim if entry.step is :assign(day) and debt.stage is :unassigned and day >= entry.on {
@@ -124,6 +129,23 @@ pub fn after(debt: Debt, entry: Entry, scales: [Scale]) -> Debt {
 
   if refusal(debt, action_of(entry.step), entry.on) is some(why) { fail calls.invalid(why) }
 
+  var next = match entry.step {
+    :correct_announcement(day, announced_on, why) =>
+      after_correction(debt, day, announced_on, why, entry.on, scales)
+    :reverse(day, why) => after_reversal(debt, day, why, entry.on)
+    else => moved_on(debt, entry, scales)
+  }
+
+  change = entry.step.mistaken_day()
+    .map(day => Change { before: debt.standing(day), after: next.standing(day) })
+  next.history.push(Entry { ..entry, change })
+  next
+}
+
+// This and the next two functions leave the history to `after`.
+fn moved_on(debt: Debt, entry: Entry, scales: [Scale]) -> Debt {
+  claim if succeeds { debt_rules.pays_the_difference(debt, result) }
+
   var cancellations = copy debt.cancellations, pay_lines = copy debt.pay_lines
   if accepted_report(debt, entry) is some(report) {
     link = Cancellation { report, hours: award(report, scales), accepted_on: entry.on }
@@ -131,51 +153,42 @@ pub fn after(debt: Debt, entry: Entry, scales: [Scale]) -> Debt {
     cancellations.push(link)
   }
 
-  if entry.step is :correct_announcement(day, announced_on, reason) {
-    at = cancellations.find_where(it => it.report.day == day)
-      else fail calls.invalid("That day isn't a cancellation on this claim.")
-    link = corrected(debt, debt.cancellations[at], announced_on, scales)
-    hours: Hours = link.hours - debt.cancellations[at].hours
-    pay_lines.push(PayLine {
-      kind: :correction,
-      day,
-      announced_on,
-      made_on: entry.on,
-      hours,
-      reason,
-    })
+  Debt { ..debt, cancellations, pay_lines, stage: next_stage(debt, entry) }
+}
 
-    cancellations[at] = link
-  }
+fn after_correction(
+  debt: Debt,
+  day: Date,
+  announced_on: Date,
+  reason: Note,
+  made_on: Date,
+  scales: [Scale],
+) -> Debt {
+  claim if succeeds { debt_rules.pays_the_difference(debt, result) }
 
-  if entry.step is :reverse(day, reason) {
-    link = cancellations.pop() else panic("`refusal` has ruled this out")
-    if link.report.day != day {
-      fail calls.invalid("Only the last cancellation in a chain can be reversed.")
-    }
-
-    hours: Hours = 0 - link.hours
-    pay_lines.push(PayLine {
-      kind: :reversal,
-      day,
-      announced_on: link.report.announced_on,
-      made_on: entry.on,
-      hours,
-      reason,
-    })
-  }
-
-  var next = Debt {
-    cancellations,
-    stage: next_stage(debt, entry),
-    history: debt.history,
-    pay_lines,
-  }
-
-  change = entry.step.mistaken_day()
-    .map(day => Change { before: debt.standing(day), after: next.standing(day) })
-  next.history.push(Entry { ..entry, change })
+  at = debt.position_of(day) else fail calls.invalid("That day isn't a cancellation on this claim.")
+  link = corrected(debt, debt.cancellations[at], announced_on, scales)
+  hours: Hours = link.hours - debt.cancellations[at].hours
+  var next = copy debt
+  next.cancellations[at] = link
+  next.pay_lines.push(PayLine { kind: :correction, day, announced_on, made_on, hours, reason })
   next
+}
+
+fn after_reversal(debt: Debt, day: Date, reason: Note, made_on: Date) -> Debt {
+  claim if succeeds { debt_rules.pays_the_difference(debt, result) }
+
+  var cancellations = copy debt.cancellations, pay_lines = copy debt.pay_lines
+  link = cancellations.pop() else panic("`refusal` has ruled this out")
+  if link.report.day != day {
+    fail calls.invalid("Only the last cancellation in a chain can be reversed.")
+  }
+
+  hours: Hours = 0 - link.hours
+  announced_on = link.report.announced_on
+  pay_lines.push(PayLine { kind: :reversal, day, announced_on, made_on, hours, reason })
+  stage = if cancellations.is_empty() { Stage.reversed(link.report) } else { :booked(day) }
+  Debt { ..debt, cancellations, pay_lines, stage }
 }
 
 // What a report earns if it's accepted, or none if the force has no scale yet.
@@ -245,12 +258,6 @@ fn next_stage(debt: Debt, entry: Entry) -> Stage {
     }
     (:confirm_taken, :booked(day)) => :taken(day)
     (:reopen, :taken(day)) => :booked(day)
-    (:correct_announcement(_, _, _), stage) => stage
-    (:reverse(day, _), _) => if debt.cancellations is [original] {
-      :reversed(original.report)
-    } else {
-      :booked(day)
-    }
     (:take_back(day, _), _) => {
       check_is_replacement(day, debt)
       :unassigned
