@@ -124,9 +124,10 @@ fn with_pay_lines(take earlier: DebtV1) -> Debt {
 
 // Only a day that's owed can be replaced, and a claim only ends untaken if its chain is empty.
 table is_possible(stage: Stage, is_accepted: Bool) -> Bool {
-  :reported(_) or :returned(_) | _                  => true
-  :withdrawn(_) or :rejected(_) or :reversed(_) | _ => not is_accepted
-  _                            | _                  => is_accepted
+  :reported(_) or :returned(_)  | _ => true
+  :withdrawn(_) or :rejected(_) | _ => not is_accepted
+  :reversed(_)                  | _ => not is_accepted
+  _                             | _ => is_accepted
 }
 
 pub fn Debt.new(report: Report, by: Str, on: Date) -> Debt {
@@ -150,7 +151,7 @@ pub fn Debt.replacement(self) -> Date? {
   if @stage is :booked(day) | :taken(day) { day } else { none }
 }
 
-// The date at the end of the chain, which hasn't been accepted as canceled.
+// The date at the end of the chain, which doesn't stand as an accepted cancellation.
 pub table Stage.day(self) -> Date? {
   :reported(report) or :returned(report) or :withdrawn(report) or :rejected(report) => report.day
   :reversed(report)           => report.day
