@@ -1,15 +1,15 @@
 # Notes
 
 ## Open questions
-- Should a payroll line keep the name that its officer had at the time? Its dates, hours, kind, reason and email address never change. But it shows the officer's name as it is now, so when an admin corrects a name, that shows in earlier months too.
+None.
 
 ## Rules that must always hold
 **Who may see and do what**
 - An *officer* sees their own claims and nobody else's. They report canceled days, correct or withdraw a report that hasn't been accepted, hand back a replacement day, and say whether they took one.
-- A *planner* is an officer who also sees everyone's claims. They accept, return or reject reports, assign, take back and cancel replacement days, say whether one was taken, and invite and disable officers.
+- A *planner* is an officer who also sees everyone's claims. They accept, return or reject reports, assign, take back and cancel replacement days, say whether one was taken, record a day that has already been taken, and invite and disable officers.
 - An *admin* is a planner who also sets the compensation, corrects announcements, reverses cancellations, gives out roles, corrects names and enables accounts.
 - A disabled account stays disabled until an admin enables it, whoever disabled it.
-- Nobody accepts, returns, rejects, assigns, cancels, takes back a date, corrects an announcement or reverses on their own claim, and nobody makes a claim in someone else's name.
+- Nobody accepts, returns, rejects, assigns, cancels, takes back a date, records a day as already taken, corrects an announcement or reverses on their own claim, and nobody makes a claim in someone else's name.
 - Nobody joins without an invitation, and someone who isn't signed in sees nothing.
 
 **Days**
@@ -18,6 +18,7 @@
 - A canceled date never comes back as a replacement, unless its cancellation is reversed.
 - A date that an officer has handed back, or that a reversal has released, never starts another claim of theirs, by a report or a correction, whenever it was announced.
 - A day isn't taken before it has come.
+- Recording a day as already taken settles exactly one day owed, and undoing that brings back exactly one. Neither changes the hours earned, or adds a payroll line.
 - A rejection never changes the days owed, the hours earned or a wait.
 - Correcting an announcement never changes a stage, a day owed or a wait.
 - A claim is never deleted, and its history is never rewritten.
@@ -30,7 +31,7 @@
 **Hours**
 - Each accepted cancellation earns hours once, by its own notice, on the force's scale.
 - Earned hours change only by an admin's recorded correction or reversal, on someone else's claim.
-- An officer's payroll lines, over all months, add up to the hours on their statement, and no line ever changes or goes.
+- An officer's payroll lines, over all months, add up to the hours on their statement, and no line ever changes or goes. A line shows its officer's name as it is now, and a corrected name doesn't count as a change to it.
 
 ## Other rules
 - Notice is counted in whole calendar days, from the day of the announcement to the rest day.
@@ -43,7 +44,7 @@
 - A replacement is assigned for today or later. It may come before the original day, if that's still ahead.
 - When a planner cancels a replacement, it's announced and accepted that same day. An officer's report about a replacement can't date from before it was assigned.
 - Handing a replacement back earns nothing, and is only possible before the day.
-- A replacement stays owed after its date until the officer or a planner confirms that it was taken. Either can undo that.
+- A replacement stays owed after its date until the officer or a planner confirms that it was taken. Either can undo that, which leaves it booked.
 - A returned report stays open until its officer corrects or withdraws it, or a planner accepts or rejects it.
 - A planner can reject a report that's awaiting a decision or returned. They must say why, and are warned if it has changed under them. The history keeps the reason, and the claim shows it until its next step.
 - Rejecting a claim that was never accepted ends it as "Rejected". It leaves the desk, and takes no further step.
@@ -52,12 +53,19 @@
 - The desk puts the oldest original day first, whatever its wait. Only planners see who has waited longest.
 - A table's search finds dates, lengths of time, roles and badges by the words that it shows for them. A row matches if each word that's typed is somewhere in it, so "8 hours" also finds 4.5 hours on the 18th. Dates and numbers sort by value.
 - Withdrawing or rejecting a claim frees its date, so a wrong rejection is put right by reporting afresh.
-- A date that was handed back or released can be assigned again, and then canceled or reported like any replacement. A claim that an earlier release saved with such a date as its original day can still be corrected and decided.
+- A date that was handed back or released can be recorded as already taken, or assigned again and then canceled or reported like any replacement. A claim that an earlier release saved with such a date as its original day can still be corrected and decided.
 - An officer can take 200 steps a day on their own claims, counting new reports, so that nobody fills the disk. What planners do to other people's claims isn't limited.
 - Two people may share a name.
 - Only an admin changes the name of someone who has joined. Until then, a planner can invite an officer again under another name.
 - Only an admin withdraws the invitation of someone who is disabled, since their address could then be invited afresh.
 - When an officer leaves, the days that they're still owed stay on the desk and among the longest waits.
+
+**A day that has already been taken**
+- A planner can record one on a claim that needs a day, and at no other stage. They give the date and a reason, and are warned if the claim has changed under them.
+- The date can't be after today, or before the announcement of the last cancellation in the chain. It may be before the original day. Like any replacement, it can't be a date that the officer has in any claim, including this one.
+- The claim becomes "Taken" on that date in one step, and its wait ends there. The history keeps who, when, the date and the reason, and the claim shows the reason until its next step.
+- That announcement can still be corrected, even to a date after the day that was recorded.
+- The officer or a planner can undo it. The claim then needs a day again, since that date was never booked. The entry bars nothing, though an earlier assignment of the same date still may.
 
 **Putting a mistake right**
 - Taking back a date, correcting an announcement and reversing a cancellation each need a reason. The person sees what the step will do before confirming, and is warned if the claim or those hours have changed under them.
