@@ -7,6 +7,7 @@ pub type Action =
   | send_back
   | reject
   | assign
+  | record_taken
   | cancel
   | hand_back
   | confirm_taken

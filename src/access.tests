@@ -5,7 +5,8 @@ import ./account { joined, signed_in }
 import ./compensation { publish_scale }
 import ./dates { february, march }
 import ./force {
-  accept, assign, cancel, correct_announcement, correcting, report, reversing, seen, take_back,
+  accept, assign, cancel, correct_announcement, correcting, owed, record_taken, report, reversing,
+  seen, take_back,
 }
 import ./main { play }
 import ./people { id_of, invited }
@@ -97,6 +98,7 @@ fn take_every_step(officer: TestClient, planner: TestClient, admin: TestClient, 
   officer.send(Server.reporting.confirm_taken(seen(officer, id)))
   officer.send(Server.reporting.reopen(seen(officer, id)))
   correct_announcement(admin, id, february(20), february(18))
+  record_taken(planner, owed(officer, planner, february(6)), february(17), "Agreed with {name}")
   slip = report(officer, february(23), february(19), "The {name} rally")
   officer.send(Server.reporting.correct(seen(officer, slip), february(24), february(19), ""))
   officer.send(Server.reporting.withdraw(seen(officer, slip)))

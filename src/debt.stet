@@ -65,6 +65,7 @@ pub type Step =
   | take_back(Date, Explanation)
   | correct_announcement(day: Date, announced_on: Date, why: Explanation)
   | reverse(Date, Explanation)
+  | record_taken(Date, Explanation)  // The officer had the day off without its being booked.
 
 // The day that a step puts a mistake right about, or none for any other step.
 pub table Step.mistaken_day(self) -> Date? {

@@ -12,6 +12,8 @@ fn is_rejection(now: Debt) -> Bool { now.history.last()?.step is some(:reject(_)
 
 fn is_taking_back(now: Debt) -> Bool { now.history.last()?.step is some(:take_back(_, _)) }
 
+fn is_recording(now: Debt) -> Bool { now.history.last()?.step is some(:record_taken(_, _)) }
+
 fn is_correction(now: Debt) -> Bool {
   now.history.last()?.step is some(:correct_announcement(_, _, _))
 }
@@ -23,8 +25,8 @@ pub fn is_only_a_report(debt: Debt) -> Bool {
   debt.cancellations.is_empty() and debt.pay_lines.is_empty() and debt.stage is :reported(_)
 }
 
-// A day that's owed stays owed until its replacement is taken, or its original cancellation is
-// reversed.
+// A day that's owed stays owed until its replacement is taken, it's recorded as already taken, or
+// its original cancellation is reversed.
 pub fn stays_owed(was: Debt, now: Debt) -> Bool {
   if was.cancellations.is_empty() {
     return now.stage is not :taken(_) | :booked(_) | :reversed(_)
@@ -32,7 +34,7 @@ pub fn stays_owed(was: Debt, now: Debt) -> Bool {
 
   if now.stage is :reversed(_) { return is_reversal(now) and was.cancellations.size == 1 }
   if now.stage is :taken(day) and now.stage != was.stage {
-    was.stage == :booked(day)
+    was.stage == :booked(day) or (was.stage is :unassigned and is_recording(now))
   } else {
     now.cancellations.size > 0
   }
@@ -60,7 +62,7 @@ pub fn moves_in_order(was: Debt, now: Debt) -> Bool {
   was.cancellations.is_empty()
     or was.stage.day() == day
     or is_reversal(now)
-    or (was.stage is :unassigned and now.stage is :booked(_))
+    or (was.stage is :unassigned and now.stage is :booked(_) | :taken(_))
 }
 
 // Within one chain, a date that was canceled isn't given again, unless that's reversed. The index
@@ -131,10 +133,13 @@ pub fn needs_admin(was: Debt, now: Debt) -> Bool {
 }
 
 // Nothing is taken or announced before its day has come, and no replacement is given for the past.
-// One that a reversal books again was given earlier.
+// One that a reversal books again was given earlier. A day that's recorded as already taken doesn't
+// come before the last cancellation was announced.
 pub fn keeps_to_calendar(was: Stage?, now: Debt) -> Bool {
   today = changed_on(now) else return false
   was == now.stage or match now.stage {
+    :taken(day) if was is some(:unassigned) =>
+      now.cancellations.last() is some(last) and last.report.announced_on <= day <= today
     :taken(day) => day <= today
     :reported(report) => report.announced_on <= today
     :booked(day) if was is some(:unassigned) => day >= today or is_reversal(now)
@@ -163,14 +168,15 @@ pub fn leaves_reports_to_officer(was: Debt, now: Debt, by_officer: Bool) -> Bool
   }
 }
 
-// Whether this accepts, returns, rejects, assigns, cancels or puts a mistake right.
+// Whether this accepts, returns, rejects, assigns, records a day as taken, cancels or puts a
+// mistake right.
 pub fn is_decision(was: Debt, now: Debt) -> Bool {
   now.cancellations.size != was.cancellations.size
     or now.stage is :returned(_)
     or is_rejection(now)
     or is_taking_back(now)
     or is_correction(now)
-    or (now.stage is :booked(day) and was.stage.day() != day)
+    or (now.stage is :booked(day) | :taken(day) and was.stage.day() != day)
 }
 
 pub fn adds_to_history(was: Debt, now: Debt, user_id: Str) -> Bool {
@@ -201,7 +207,8 @@ pub fn does_what_history_says(was: Debt, now: Debt) -> Bool {
       now.stage == :rejected(report) or now.stage == :booked(report.day)
     (:assign(day), :unassigned) | (:reopen, :taken(day)) => now.stage == :booked(day)
     (:hand_back, :booked(_)) => now.stage is :unassigned and not has_earned
-    (:confirm_taken, :booked(day)) => now.stage == :taken(day)
+    (:confirm_taken, :booked(day)) | (:record_taken(day, _), :unassigned) =>
+      now.stage == :taken(day)
     (:correct_announcement(_, _, _), stage) => now.stage == stage and not has_earned
     (:reverse(_, _), :unassigned | :booked(_)) => now.cancellations.size < was.cancellations.size
     (:take_back(day, _), :booked(booked)) =>

@@ -92,9 +92,9 @@ test "the desk, ranking, calendar and payroll agree with the statements" (seed: 
             .first_where(it => not used.has(it))
           else never
         action = offered[rng.below(offered.size)]
-        if action is :assign { used.push(free_day) }
         act(Force { ..force, ann: officer }, shown, action, today, free_day)
         after = look(officer, id)
+        if after.replacement is some(day) { used.push(day) }
         touched = match action {
           :accept | :cancel => after.canceled.last()
           :correct_announcement => shown.canceled.first()

@@ -50,6 +50,10 @@ pub fn assign(planner: TestClient, id: Str, day: Date) {
   planner.send(Server.planning.assign(seen(planner, id), day))
 }
 
+pub fn record_taken(planner: TestClient, id: Str, day: Date, why: Str = "Agreed locally") {
+  planner.send(Server.planning.record_taken(seen(planner, id), day, why))
+}
+
 pub fn cancel(planner: TestClient, id: Str, reason: Str = "") {
   planner.send(Server.planning.cancel(seen(planner, id), reason))
 }

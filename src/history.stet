@@ -30,6 +30,7 @@ table describe(step: Step) -> Text {
   :send_back(_)                    => "Returned the report"
   :reject(_)                       => "Rejected the report"
   :assign(day)                     => "Assigned {days.long(day)}"
+  :record_taken(day, _)            => "Recorded {days.long(day)} as already taken"
   :cancel(_)                       => "Canceled the replacement"
   :hand_back                       => "Handed the replacement back"
   :confirm_taken                   => "Confirmed that the day was taken"
@@ -69,6 +70,7 @@ table note_of(step: Step) -> Text {
   :report(report) or :correct(report) => report.reason
   :send_back(why) or :reject(why)     => why
   :take_back(_, why) or :reverse(_, why) or :correct_announcement(_, _, why) => why
+  :record_taken(_, why)               => why
   :cancel(reason)                     => reason
   else                                => ""
 }

@@ -186,6 +186,10 @@ pub spec fn is_allowed(db: State, tx: Tx, id: Str, step: Step, today: Date) -> B
     (:send_back(_), :reported(_)) => by_planner
     (:reject(_), :reported(_) | :returned(_)) => by_planner
     (:assign(day), :unassigned) => by_planner and day >= today and is_free(db.debts, row.owner, day)
+    (:record_taken(day, _), :unassigned) => by_planner
+      and debt.cancellations.last() is some(last)
+      and last.report.announced_on <= day <= today
+      and is_free(db.debts, row.owner, day)
     (:cancel(_), :booked(day)) => by_planner and day >= today and db.scales.size > 0
     (:hand_back, :booked(day)) => by_officer and day > today
     (:confirm_taken, :booked(day)) => (by_officer or by_planner) and day <= today

@@ -65,6 +65,23 @@ export mutation assign(
   claims.decide(edit db, tx, zone, seen, :assign(day))
 }
 
+// Settles a claim with a day off that the officer has had, though nobody booked it.
+export mutation record_taken(
+  edit db: State,
+  edit tx: Tx,
+  zone: ServerZone,
+  seen: Seen<Version>,
+  day: Date,
+  why: Explanation,
+) {
+  claim if succeeds {
+    is_recorded_today(db.debts, seen.value.id, :record_taken(day, why), zone, tx)
+  }
+
+  dates.check_is_plausible(day, dates.today(zone, tx.now), "day")
+  claims.decide(edit db, tx, zone, seen, :record_taken(day, why))
+}
+
 export mutation cancel(
   edit db: State,
   edit tx: Tx,

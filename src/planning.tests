@@ -23,6 +23,7 @@ fn request(action: Action, seen: Seen<Version>) -> ExportCall<()> {
     :send_back => Server.planning.send_back(seen, "Why?")
     :reject => Server.planning.reject(seen, "No.")
     :assign => Server.planning.assign(seen, march(25))
+    :record_taken => Server.planning.record_taken(seen, february(25), "Agreed")
     :cancel => Server.planning.cancel(seen, "")
     :hand_back => Server.reporting.hand_back(seen)
     :confirm_taken => Server.reporting.confirm_taken(seen)
@@ -63,7 +64,7 @@ test "at each stage, whatever isn't offered is refused, even on a planner's own 
     quinn.send(request(:send_back, seen(quinn, id)))
     expect_offers(force, id, [:correct, :withdraw], [:accept, :reject])
     accept(quinn, id)
-    expect_offers(force, id, [], [:assign])
+    expect_offers(force, id, [], [:assign, :record_taken])
     assign(quinn, id, march(10))
     expect_offers(force, id, [:report, :hand_back], [:cancel, :take_back])
     pat.send(request(:hand_back, seen(pat, id)))

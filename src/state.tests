@@ -234,6 +234,30 @@ test "a date is only taken back on the day that it was assigned, and never by it
   ).contains("before and after")
 }
 
+fn recording(by: Str) -> Entry { entry(9, by, :record_taken(march(5), "Agreed")) }
+
+test "a day is only recorded as taken by another planner, in its time, on a claim that needs one" {
+  was = debt_after([(1, :accept)])
+  expect broken_by_slip(was, recording("pat"), _ => {}) == ""
+  expect broken_by_slip(was, recording("ann"), _ => {}).contains("their own")
+  for (day, rule) in [
+    (march(10), "taken or announced early"),
+    (february(28), "taken or announced early"),
+    (march(3), "never comes back"),
+    (march(6), "says what was done"),
+  ] {
+    expect broken_by_slip(was, recording("pat"), now => now.stage = :taken(day)).contains(rule)
+  }
+
+  expect broken_by_slip(was, recording("pat"), now => now.history[2].step = :confirm_taken)
+    .contains("stays owed")
+  expect broken_by_slip(was, recording("pat"), now => now.pay_lines.push(link(5, 1, 0).pay_line()))
+    .contains("one line")
+  recorded = steps.after(was, recording("pat"), usual_scales())
+  expect broken_rule("pat", :planner, db => db.debts.put("1", Private("ann", recorded)))
+    .contains("stays owed")
+}
+
 fn correcting(by: Str) -> Entry {
   entry(4, by, :correct_announcement(march(3), february(20), "Why"))
 }

@@ -16,6 +16,7 @@ pub table action_of(step: Step) -> Action {
   :send_back(_)                  => :send_back
   :reject(_)                     => :reject
   :assign(_)                     => :assign
+  :record_taken(_, _)            => :record_taken
   :cancel(_)                     => :cancel
   :hand_back                     => :hand_back
   :confirm_taken                 => :confirm_taken
@@ -32,7 +33,8 @@ pub fn refusal(debt: Debt, action: Action, today: Date) -> Str? {
     (_, :correct_announcement) if debt.is_accepted() => none
     (:unassigned | :booked(_), :reverse) => none
     (:reported(_) | :returned(_), :correct | :withdraw | :accept | :reject) => none
-    (:reported(_), :send_back) | (:unassigned, :assign) | (:taken(_), :reopen) => none
+    (:reported(_), :send_back) | (:unassigned, :assign | :record_taken) | (:taken(_), :reopen) =>
+      none
     (:booked(day), :cancel) if day < today =>
       "That day has passed. If it was canceled, the officer can report that."
     (:booked(day), :hand_back) if day <= today => "A day can only be handed back before it comes."
@@ -61,6 +63,7 @@ pub fn after(debt: Debt, entry: Entry, scales: [Scale]) -> Debt {
   // its original cancellation is reversed.
   claim if succeeds and debt.is_owed() and not result.is_owed() {
     (debt.stage is :booked(day) and result.stage == :taken(day) and day <= entry.on)
+      or (entry.step is :record_taken(day, _) and result.stage == :taken(day) and day <= entry.on)
       or (entry.step is :reverse(_, _) and debt.cancellations.size == 1)
   }
 
@@ -109,6 +112,7 @@ pub fn after(debt: Debt, entry: Entry, scales: [Scale]) -> Debt {
 
   claim if succeeds and debt_rules.is_decision(debt, result) {
     entry.step is :accept | :send_back(_) | :reject(_) | :assign(_) | :cancel(_)
+      or entry.step is :record_taken(_, _)
       or entry.step.mistaken_day() is not none
   }
 
@@ -256,6 +260,10 @@ fn next_stage(debt: Debt, entry: Entry) -> Stage {
 
       :booked(day)
     }
+    (:record_taken(day, _), _) => {
+      check_could_be_taken(day, debt, entry.on)
+      :taken(day)
+    }
     (:confirm_taken, :booked(day)) => :taken(day)
     (:reopen, :taken(day)) => :booked(day)
     (:take_back(day, _), _) => {
@@ -263,6 +271,20 @@ fn next_stage(debt: Debt, entry: Entry) -> Stage {
       :unassigned
     }
     else => panic("`refusal` has ruled this out")
+  }
+}
+
+fn check_could_be_taken(day: Date, debt: Debt, today: Date) {
+  if day > today {
+    fail calls.invalid("That day hasn't come yet.", field: "day")
+  }
+
+  last = debt.cancellations.last() else panic("`refusal` has ruled this out")
+  if day < last.report.announced_on {
+    fail calls.invalid(
+      "The last cancellation was only announced on {days.long(last.report.announced_on)}, so the day can't have been taken before then.",
+      field: "day",
+    )
   }
 }
 

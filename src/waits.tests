@@ -6,8 +6,8 @@ import ../share/actions { Action }
 import ./dates { february, march }
 import ./desk { table_rows }
 import ./force {
-  accept, assign, cancel, correct_announcement, Force, look, owed, report, reversing, seen, set_up,
-  take_back,
+  accept, assign, cancel, correct_announcement, Force, look, owed, record_taken, report, reversing,
+  seen, set_up, take_back,
 }
 import ./main { play }
 import ./officers
@@ -175,6 +175,9 @@ pub fn act(force: Force, shown: Claim, action: Action, today: Date, free_day: Da
     :send_back => pat.send(Server.planning.send_back(version, "Why?"))
     :reject => pat.send(Server.planning.reject(version, "No."))
     :assign => assign(pat, shown.id, free_day)
+    :record_taken => {
+      if latest_free_day(ann, shown, today) is some(taken) { record_taken(pat, shown.id, taken) }
+    }
     :cancel => cancel(pat, shown.id)
     :take_back => take_back(pat, shown.id, day)
     :reverse => force.admin.send(reversing(force.admin, shown.id))
@@ -184,6 +187,15 @@ pub fn act(force: Force, shown: Claim, action: Action, today: Date, free_day: Da
       correct_announcement(force.admin, shown.id, original.day, earlier)
     }
   }
+}
+
+// The officer's claims may have every date since the last cancellation was announced.
+fn latest_free_day(officer: TestClient, shown: Claim, today: Date) -> Date? {
+  held = officer.send(Server.officers.mine()).claims.flat_map(it => {
+    it.canceled.map(link => link.day) + [it.reported?.day else it.replacement else it.original_day]
+  })
+
+  (try shown.canceled.last()).announced_on.through(today).last_where(it => not held.has(it))
 }
 
 fn expect_one_wait(force: Force, id: Str) {

@@ -1,0 +1,67 @@
+// A planner records a day off that an officer has already had.
+import time { Date }
+import server/scenarios { move_clock }
+import ./dates { february, march }
+import ./force { accept, assign, cancel, Force, look, owed, record_taken, report, seen, set_up }
+import ./history
+import ./main { play }
+
+with scenarios
+
+test "a recorded day is taken in one step, and the history says who, when and why" {
+  play(() => {
+    Force { pat, ann, .. } = set_up()
+    id = owed(ann, pat, february(6))
+    record_taken(pat, id, february(17))
+    shown = look(ann, id)
+    expect shown.status is :taken and shown.replacement == february(17) and not shown.is_owed
+    expect shown.hours == 8 and shown.days_waited == 11
+    expect shown.put_right == "Wed 17 Feb 2027 was recorded as already taken: Agreed locally"
+    events = ann.send(Server.history.of_claim(id))
+    expect events.size == 3 and events[0].what == "Recorded Wed 17 Feb 2027 as already taken"
+    expect (events[0].by, events[0].on, events[0].note) == ("Pat", march(1), "Agreed locally")
+  })
+}
+
+test "the date runs from the last cancellation's announcement to today" {
+  play(() => {
+    Force { pat, ann, .. } = set_up()
+    id = owed(ann, pat, february(6))
+    assign(pat, id, march(10))
+    move_clock(24h)
+    cancel(pat, id)
+    move_clock(48h)
+    for (day, why) in [
+      (march(1), "only announced on Tue 2 Mar 2027"),
+      (march(5), "hasn't come yet"),
+      (Date.of(2007, 3, 3) else never, "Check the year"),
+    ] {
+      expect record_taken(pat, id, day) fails e and e.message.contains(why) and e.field == "day"
+    }
+
+    record_taken(pat, id, march(each(2, 4)))
+  })
+}
+
+test "a recorded date belongs to one claim, like any replacement" {
+  play(() => {
+    Force { pat, ann, bo, .. } = set_up()
+    (first, second) = (owed(ann, pat, february(6)), owed(ann, pat, february(7)))
+    assign(pat, first, march(1))
+    expect record_taken(pat, second, march(1)) fails e
+      and e.message.contains("is already the replacement")
+    cancel(pat, first)
+    expect record_taken(pat, first, march(1)) fails e and e.message.contains("has been canceled")
+    _ = report(ann, february(8), february(8))
+    for day in [february(7), february(8)] {
+      expect record_taken(pat, second, day) fails e and e.message.contains("already been claimed")
+    }
+
+    third = owed(ann, pat, february(9))
+    record_taken(pat, second, february(17))
+    refusal = "Wed 17 Feb 2027 is recorded as taken, in place of Sun 7 Feb 2027."
+    expect record_taken(pat, third, february(17)) fails e and e.message == refusal
+    expect report(ann, february(17), february(16)) fails e and e.message == refusal
+    record_taken(pat, owed(bo, pat, february(6)), february(17))
+  })
+}
