@@ -1,10 +1,14 @@
 // A planner records a day off that an officer has already had.
 import time { Date }
-import server/scenarios { move_clock }
+import server/scenarios { TestClient, move_clock }
 import ./dates { february, march }
-import ./force { accept, assign, cancel, Force, look, owed, record_taken, report, seen, set_up }
+import ./force {
+  accept, assign, cancel, correct_announcement, Force, look, owed, record_taken, report, seen,
+  set_up, take_back,
+}
 import ./history
 import ./main { play }
+import ./reporting
 
 with scenarios
 
@@ -63,5 +67,60 @@ test "a recorded date belongs to one claim, like any replacement" {
     expect record_taken(pat, third, february(17)) fails e and e.message == refusal
     expect report(ann, february(17), february(16)) fails e and e.message == refusal
     record_taken(pat, owed(bo, pat, february(6)), february(17))
+  })
+}
+
+fn undo(person: TestClient, id: Str) { person.send(Server.reporting.reopen(seen(person, id))) }
+
+test "undoing a recorded day leaves it needing a day, even after its announcement is corrected" {
+  play(() => {
+    Force { admin, pat, ann, .. } = set_up()
+    id = report(ann, february(13), february(9))
+    accept(pat, id)
+    record_taken(pat, id, february(10))
+    if each(true, false) {
+      correct_announcement(admin, id, february(13), february(12))
+      shown = look(ann, id)
+      expect shown.status is :taken and shown.replacement == february(10)
+      expect shown.put_right == "The announcement for Sat 13 Feb 2027 was corrected: Wrong date"
+    }
+
+    undo(if each(true, false) { ann } else { pat }, id)
+    undone = look(ann, id)
+    expect undone.status is :needs_day and undone.replacement is none and undone.is_owed
+    expect undone.hours == 8 and undone.days_waited == 16 and undone.put_right is none
+  })
+}
+
+test "each undo goes by how the day was last taken, even if it's always the same date" {
+  play(() => {
+    Force { pat, ann, .. } = set_up()
+    id = owed(ann, pat, february(6))
+    for _ in 0..2 {
+      record_taken(pat, id, march(1))
+      undo(ann, id)
+      expect look(ann, id).status is :needs_day
+      assign(pat, id, march(1))
+      ann.send(Server.reporting.confirm_taken(seen(ann, id)))
+      undo(ann, id)
+      expect look(ann, id).status is :booked
+      take_back(pat, id, march(1))
+    }
+
+    expect report(ann, march(1), march(1)) != id
+  })
+}
+
+test "a date that was handed back can be recorded, and stays barred when that's undone" {
+  play(() => {
+    Force { pat, ann, .. } = set_up()
+    id = owed(ann, pat, february(6))
+    assign(pat, id, march(2))
+    ann.send(Server.reporting.hand_back(seen(ann, id)))
+    move_clock(48h)
+    record_taken(pat, id, march(2))
+    undo(ann, id)
+    expect look(ann, id).status is :needs_day
+    expect report(ann, march(2), march(1)) fails e and e.message.contains("has been handed back")
   })
 }

@@ -175,11 +175,18 @@ pub fn Debt.assigned_on(self, day: Date) -> Date? {
   @history.last_where(it => it.step == :assign(day))?.on
 }
 
-// Whether this has ever been the debt's replacement day. An assignment that was taken back doesn't
-// count.
+// Whether this has ever been assigned as the debt's replacement day. An assignment that was taken
+// back doesn't count.
 pub fn Debt.was_given(self, day: Date) -> Bool {
   @history.count(it => it.step == :assign(day))
     > @history.count(it => it.step is :take_back(taken_back, _) and taken_back == day)
+}
+
+// Whether the day that was last marked as taken was recorded without ever being booked. That step
+// may not be the latest, since an announcement can be corrected afterwards.
+pub fn Debt.was_taken_unbooked(self) -> Bool {
+  @history.last_where(it => it.step is :confirm_taken | :record_taken(_, _))?.step
+    is some(:record_taken(_, _))
 }
 
 // Whether a reversal has released this day.

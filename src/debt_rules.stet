@@ -148,10 +148,11 @@ pub fn keeps_to_calendar(was: Stage?, now: Debt) -> Bool {
 }
 
 // Losing a replacement earns hours, unless its own officer hands it back before the day, or it's
-// taken back on the day that it was assigned.
+// taken back on the day that it was assigned. A day that was never booked isn't lost by an undo.
 pub fn pays_unless_handed_back(was: Debt, now: Debt, by_officer: Bool) -> Bool {
   has_lost_day = now.stage is :unassigned and was.stage is not :unassigned
   if not has_lost_day or now.cancellations.size > was.cancellations.size { return true }
+  if was.stage is :taken(_) { return was.was_taken_unbooked() }
   (:booked(day), some(today)) = (was.stage, changed_on(now)) else return false
   if is_taking_back(now) { was.assigned_on(day) == today } else { by_officer and today < day }
 }
@@ -205,6 +206,7 @@ pub fn does_what_history_says(was: Debt, now: Debt) -> Bool {
     (:send_back(_), :reported(report)) => now.stage == :returned(report)
     (:reject(_), :reported(report) | :returned(report)) =>
       now.stage == :rejected(report) or now.stage == :booked(report.day)
+    (:reopen, :taken(_)) if was.was_taken_unbooked() => now.stage is :unassigned and not has_earned
     (:assign(day), :unassigned) | (:reopen, :taken(day)) => now.stage == :booked(day)
     (:hand_back, :booked(_)) => now.stage is :unassigned and not has_earned
     (:confirm_taken, :booked(day)) | (:record_taken(day, _), :unassigned) =>

@@ -33,9 +33,10 @@ data Lost {
   announced_on: Int? = none,  // This is set while a report is open.
   assigned_on: Int = 0,
   handed_back: List<Int> = [],  // A day that's released counts as one of these.
-  taken_back: List<Int> = [],
+  taken_back: List<Int> = [],   // A recorded day that's undone counts as one of these.
   is_returned: Bool = false,
   is_taken: Bool = false,
+  is_recorded: Bool = false,  // It was taken without being booked.
   paid: List<Paid> = [],
 }
 
@@ -97,6 +98,7 @@ type Move =
   | reject
   | withdraw
   | assign
+  | record_taken
   | cancel
   | hand_back
   | confirm_taken
@@ -106,7 +108,7 @@ type Move =
   | reverse
 
 fn Move.is_planners(self) -> Bool {
-  self is :accept | :send_back | :reject | :assign | :cancel | :take_back
+  self is :accept | :send_back | :reject | :assign | :record_taken | :cancel | :take_back
 }
 
 fn Move.is_admins(self) -> Bool { self is :correct_announcement | :reverse }
@@ -150,12 +152,21 @@ fn in_model(edit model: List<Lost>, request: Request) -> Bool {
     :assign
       if lost.last is none and not lost.canceled.is_empty() and day >= today and holder is none =>
         (lost.last, lost.assigned_on) = (day, today)
+    :record_taken if lost.last is none and holder is none => {
+      latest = lost.canceled.last() else return false
+      if day > today or day < latest.announced_on { return false }
+      (lost.last, lost.is_taken, lost.is_recorded) = (day, true, true)
+    }
     :cancel if lost.is_booked() and last >= today => lost.cancel(today, today)
     :hand_back if lost.is_booked() and last > today => {
       lost.handed_back.push(last)
       lost.last = none
     }
     :confirm_taken if lost.is_booked() and last <= today => lost.is_taken = true
+    :reopen if lost.is_recorded => {
+      lost.taken_back.push(last)
+      (lost.last, lost.is_taken, lost.is_recorded) = (none, false, false)
+    }
     :reopen if lost.is_taken => lost.is_taken = false
     :take_back if lost.is_booked() and day == last and lost.assigned_on == today => {
       lost.taken_back.push(last)
@@ -215,6 +226,7 @@ fn in_store(edit db: State, request: Request, id: Str, serial: Int) -> Text {
     :reject => planning.reject(edit db, edit tx, utc, seen, "No.")
     :correct => reporting.correct(edit db, edit tx, utc, seen, day, march(request.announced_on), "")
     :assign => planning.assign(edit db, edit tx, utc, seen, day)
+    :record_taken => planning.record_taken(edit db, edit tx, utc, seen, day, "Why")
     :cancel => planning.cancel(edit db, edit tx, utc, seen, "")
     :withdraw => reporting.withdraw(edit db, edit tx, utc, seen)
     :hand_back => reporting.hand_back(edit db, edit tx, utc, seen)
@@ -244,11 +256,15 @@ fn in_store(edit db: State, request: Request, id: Str, serial: Int) -> Text {
   id
 }
 
-// A step that puts a mistake right names one of its claim's own days, which chance would seldom
-// hit.
+// A step that puts a mistake right names one of its claim's own days, and a recorded day is near
+// the last announcement. Chance would seldom hit those.
 fn aim(edit request: Request, lost: Lost, edit rng: random.Rng) {
   if request.move is :take_back and lost.last is some(day) { request.day = day }
   if request.move is :reverse and lost.canceled.last() is some(link) { request.day = link.day }
+  if request.move is :record_taken and lost.canceled.last() is some(link) {
+    request.day = (link.announced_on - 1 + rng.below(4)).clamp(1, 31)
+  }
+
   if request.move is :correct_announcement and not lost.canceled.is_empty() {
     link = lost.canceled[rng.below(lost.canceled.size)]
     (request.day, request.announced_on) =

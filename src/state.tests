@@ -258,6 +258,20 @@ test "a day is only recorded as taken by another planner, in its time, on a clai
     .contains("stays owed")
 }
 
+test "an undo leaves a booked day booked, and books no other" {
+  recorded = steps.after(debt_after([(1, :accept)]), recording("pat"), usual_scales())
+  confirmed = steps.after(booked_debt(), entry(10, "ann", :confirm_taken), usual_scales())
+  undoing = entry(11, each("ann", "pat"), :reopen)
+  for was in [copy recorded, copy confirmed] {
+    expect broken_by_slip(was, undoing, _ => {}) == ""
+  }
+
+  expect broken_by_slip(recorded, undoing, now => now.stage = :booked(march(5)))
+    .contains("says what was done")
+  expect broken_by_slip(confirmed, undoing, now => now.stage = :unassigned)
+    .contains("hands it back")
+}
+
 fn correcting(by: Str) -> Entry {
   entry(4, by, :correct_announcement(march(3), february(20), "Why"))
 }

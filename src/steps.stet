@@ -265,7 +265,7 @@ fn next_stage(debt: Debt, entry: Entry) -> Stage {
       :taken(day)
     }
     (:confirm_taken, :booked(day)) => :taken(day)
-    (:reopen, :taken(day)) => :booked(day)
+    (:reopen, :taken(day)) => if debt.was_taken_unbooked() { :unassigned } else { :booked(day) }
     (:take_back(day, _), _) => {
       check_is_replacement(day, debt)
       :unassigned
