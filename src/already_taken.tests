@@ -1,6 +1,7 @@
 // A planner records a day off that an officer has already had.
+import test_tabs { BrowserTab, css }
 import time { Date }
-import server/scenarios { TestClient, move_clock }
+import server/scenarios { TestClient, becomes_true, move_clock }
 import ./dates { february, march }
 import ./force {
   accept, assign, cancel, correct_announcement, Force, look, owed, record_taken, report, seen,
@@ -10,7 +11,7 @@ import ./history
 import ./main { play }
 import ./reporting
 
-with scenarios
+with scenarios, test_tabs
 
 test "a recorded day is taken in one step, and the history says who, when and why" {
   play(() => {
@@ -122,5 +123,97 @@ test "a date that was handed back can be recorded, and stays barred when that's 
     undo(ann, id)
     expect look(ann, id).status is :needs_day
     expect report(ann, march(2), march(1)) fails e and e.message.contains("has been handed back")
+  })
+}
+
+fn fill_in(tab: BrowserTab, day: Date, why: Str) {
+  tab.click("Already taken")
+  tab.type("Taken on", "{day}")
+  tab.type("Why wasn't it booked?", why)
+}
+
+test "a planner gives the date and a reason, and the officer sees that until they undo it" {
+  play(() => {
+    Force { pat, ann, .. } = set_up()
+    id = owed(ann, pat, february(6))
+    tab = pat.open_tab("/claims/{id}")
+    fill_in(tab, march(2), " ")
+    expect tab.has_text(css("dialog"), "From Sat 6 Feb 2027, when the last cancellation")
+    tab.click("Record it")
+    expect tab.is_visible("Say why, in up to 300 characters.")
+    tab.type("Why wasn't it booked?", "Agreed with her sergeant")
+    tab.click("Record it")
+    expect tab.is_visible("That day hasn't come yet.") and look(pat, id).status is :needs_day
+    tab.type("Taken on", "2027-02-17")
+    tab.click("Record it")
+    expect tab.count(css("dialog")) == 0 and not tab.is_visible("Already taken")
+    expect not tab.has_text(css("body"), "has changed")
+    expect tab.texts(css(".stats dd")) == ["0", "1", "8", "11"]
+    expect tab.texts(css(".chain strong")) == ["Canceled", "Taken"]
+
+    said = "Wed 17 Feb 2027 was recorded as already taken: Agreed with her sergeant"
+    phone = ann.open_tab("/")
+    expect phone.texts(css("[aria-label=Settled] .summary p"))
+      == ["Waited 11 days · 8 hours earned", said]
+    phone.click("Sat 6 Feb 2027")
+    expect phone.is_visible("The day has been taken") and phone.texts(css(".alert")) == [said]
+    expect phone.texts(css(".history li:first-child > *")) == [
+      "Recorded Wed 17 Feb 2027 as already taken",
+      "Agreed with her sergeant",
+      "Pat · Mon 1 Mar 2027",
+    ]
+
+    phone.click("It wasn't taken after all")
+    expect phone.texts(css(".stats dd")) == ["1", "1", "8", "23"]
+      and phone.count(css(".alert")) == 0
+    expect phone.is_visible("Still owed") and not phone.is_visible("Already taken")
+  })
+}
+
+test "a planner whose dialog is open is warned when another records a day first" {
+  play(() => {
+    Force { pat, quinn, ann, .. } = set_up()
+    id = owed(ann, pat, february(20))
+    tab = pat.open_tab("/claims/{id}")
+    fill_in(tab, february(24), "Agreed")
+    is_in_flight = each(true, false)
+    if is_in_flight {
+      tab.set_network(:late_request(2s))
+      tab.click("Record it")
+    }
+
+    record_taken(quinn, id, february(25))
+    expect becomes_true(15s, () => tab.has_text(css("dialog"), "has changed since"))
+    scenarios.wait(15s)
+    expect tab.texts(css("dialog form button")) == ["Back"]
+      and look(ann, id).replacement == february(25)
+  })
+}
+
+test "recording is stopped once if the claim has changed, and still needs a day" {
+  play(() => {
+    Force { admin, pat, ann, .. } = set_up()
+    id = owed(ann, pat, february(20))
+    tab = pat.open_tab("/claims/{id}")
+    fill_in(tab, february(24), "Agreed")
+    correct_announcement(admin, id, february(20), february(18))
+    expect becomes_true(5s, () => tab.has_text(css("dialog"), "From Thu 18 Feb 2027"))
+    tab.click("Record it")
+    expect tab.has_text(css("dialog"), "has changed since") and look(ann, id).is_owed
+    tab.click("Record it")
+    expect look(ann, id).replacement == february(24)
+  })
+}
+
+test "a planner who has just accepted a report records its day with no warning" {
+  play(() => {
+    Force { pat, ann, .. } = set_up()
+    id = report(ann, february(6), february(5))
+    tab = pat.open_tab("/claims/{id}")
+    expect not tab.is_visible("Already taken")
+    tab.click("Accept")
+    fill_in(tab, february(17), "Agreed")
+    tab.click("Record it")
+    expect look(ann, id).status is :taken
   })
 }

@@ -102,3 +102,18 @@ test "an admin's steps, and payroll's list of them, fit a small phone" with scen
     }
   })
 }
+
+test "recording a day as taken fits a small phone" with scenarios, test_tabs {
+  set_time_limit(2m)
+  play(() => {
+    Busy { planner, unassigned, .. } = busy_force()
+    tab = planner.open_tab("/claims/{unassigned}")
+    tab.resize(360, 740)
+    tab.click("Already taken")
+    tab.type("Taken on", "2027-02-24")
+    tab.type("Why wasn't it booked?", "W".repeat(300))
+    expect not tab.overflows_horizontally(css("dialog"))
+    tab.click("Record it")
+    expect tab.is_visible("The day has been taken") and not tab.overflows_horizontally(css("html"))
+  })
+}

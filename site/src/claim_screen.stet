@@ -3,6 +3,7 @@ import ../../share/days
 import ../../share/scale
 import ../../src/claims { Claim }
 import ../../src/history { Event }
+import ./already_taken { AlreadyTaken }
 import ./chain { Chain, StatusBadge }
 import ./layout { Shell }
 import ./next_step { NextStep }
@@ -30,7 +31,7 @@ view ClaimScreen(id: Text) at "/claims/{id}" in Shell {
   }
   <div class="columns">
     <section class="stack" aria-label="Next step">
-      <NextStep shown={@shown}/><PutRight shown={@shown}/>
+      <NextStep shown={@shown}/><AlreadyTaken shown={@shown}/><PutRight shown={@shown}/>
     </section>
     <section class="stack"><History events={@events}/></section>
   </div>

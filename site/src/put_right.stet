@@ -208,7 +208,7 @@ view ReversalForm(shown: Claim, link: Link, seen: Seen<Version>, on.close) {
   </form>
 }
 
-view Overtaken(on.close) {
+pub view Overtaken(on.close) {
   <form on.submit={on.close()}>
     <h2>"That can't be done now"</h2>
     <p class="alert warning" role="alert">
