@@ -71,7 +71,7 @@ test "a recorded date belongs to one claim, like any replacement" {
   })
 }
 
-fn undo(person: TestClient, id: Str) { person.send(Server.reporting.reopen(seen(person, id))) }
+pub fn undo(person: TestClient, id: Str) { person.send(Server.reporting.reopen(seen(person, id))) }
 
 test "undoing a recorded day leaves it needing a day, even after its announcement is corrected" {
   play(() => {
@@ -126,7 +126,7 @@ test "a date that was handed back can be recorded, and stays barred when that's 
   })
 }
 
-fn fill_in(tab: BrowserTab, day: Date, why: Str) {
+pub fn fill_in(tab: BrowserTab, day: Date, why: Str) {
   tab.click("Already taken")
   tab.type("Taken on", "{day}")
   tab.type("Why wasn't it booked?", why)

@@ -142,6 +142,25 @@ test "three planners race to give one date for three debts, and one succeeds" {
   })
 }
 
+test "one date is recorded for two debts and assigned to a third at once, and goes to one" {
+  play(() => {
+    Force { admin, pat, quinn, ann, .. } = set_up()
+    ids = [18, 19, 20].map(day => owed(ann, pat, february(day)))
+    requests = [
+      Server.planning.record_taken(seen(pat, ids[0]), march(1), "Agreed"),
+      Server.planning.record_taken(seen(pat, ids[1]), march(1), "Agreed"),
+      Server.planning.assign(seen(pat, ids[2]), march(1)),
+    ]
+    planners = [admin, pat, quinn]
+    simulate(only: [], () => {
+      won = tasks.map_index(3, i => planners[i].post_call(requests[i]).status() == 200)
+      expect won.count(it => it) == 1
+      expect ids.map(id => look(ann, id).replacement == march(1)) == won
+      expect ann.send(Server.officers.mine()).totals.days_owed == if won[2] { 3 } else { 2 }
+    })
+  })
+}
+
 test "two planners accept at once, and the hours are earned once" {
   play(() => {
     Force { pat, quinn, ann, .. } = set_up()

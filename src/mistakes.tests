@@ -25,24 +25,24 @@ import ./waits
 with scenarios, test_tabs
 
 fn january(day: Int) -> Date { Date.of(2027, 1, day) else never }
-fn april(day: Int) -> Date { Date.of(2027, 4, day) else never }
+pub fn april(day: Int) -> Date { Date.of(2027, 4, day) else never }
 
 // An officer's days owed, and their hours.
-fn totals(officer: TestClient) -> (Int, Text) {
+pub fn totals(officer: TestClient) -> (Int, Text) {
   figures = officer.send(Server.officers.mine()).totals
   (figures.days_owed, scale.figure(figures.hours))
 }
 
-fn days_off(planner: TestClient, within: Date) -> List<Date> {
+pub fn days_off(planner: TestClient, within: Date) -> List<Date> {
   planner.send(Server.calendar.month(within.year_month())).days_off.map(it => it.day)
 }
 
-fn paid(planner: TestClient, within: Date) -> List<Text> {
+pub fn paid(planner: TestClient, within: Date) -> List<Text> {
   planner.send(Server.hours.payroll(within.year_month())).lines
     .map(it => "{it.officer} {scale.figure(it.hours)}")
 }
 
-fn earners(planner: TestClient, within: Date) -> List<Text> {
+pub fn earners(planner: TestClient, within: Date) -> List<Text> {
   planner.send(Server.hours.payroll(within.year_month())).earners
     .map(it => "{it.officer} {scale.figure(it.hours)} for {it.cancellations}")
 }
