@@ -123,6 +123,20 @@ pub spec fn keeps_figures(before: Debts, after: Debts) -> Bool {
   }
 }
 
+// Whether this debt has become owed, or has stopped being owed, with the same hours and payroll
+// lines as before, and no other debt has changed.
+pub spec fn changes_one_day(before: Debts, after: Debts, id: Str, is_owed: Bool) -> Bool {
+  after.differs_only_at(before, id)
+    and before.row(id) is some(old_row)
+    and old_row.read(read_as(old_row.owner)) is some(was)
+    and after.row(id) is some(row)
+    and row.read(read_as(old_row.owner)) is some(now)
+    and was.is_owed() != is_owed
+    and now.is_owed() == is_owed
+    and now.cancellations == was.cancellations
+    and now.pay_lines == was.pay_lines
+}
+
 // Whether the debt's latest entry is this step, under the date that the force's calendar shows.
 pub spec fn is_recorded_today(debts: Debts, id: Str, step: Step, zone: Zone, tx: Tx) -> Bool {
   debts.row(id) is some(row)

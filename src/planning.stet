@@ -5,7 +5,7 @@ import server/backend { ServerZone, Tx }
 import ./claims { Version }
 import ./dates
 import ./debt { Explanation, Note }
-import ./ledger_specs { is_recorded_today, keeps_figures }
+import ./ledger_specs { changes_one_day, is_recorded_today, keeps_figures }
 import ./state { State }
 
 export mutation accept(edit db: State, edit tx: Tx, zone: ServerZone, seen: Seen<Version>) {
@@ -76,6 +76,10 @@ export mutation record_taken(
 ) {
   claim if succeeds {
     is_recorded_today(db.debts, seen.value.id, :record_taken(day, why), zone, tx)
+  }
+
+  claim if succeeds {
+    changes_one_day(old db.debts, db.debts, seen.value.id, is_owed: false)
   }
 
   dates.check_is_plausible(day, dates.today(zone, tx.now), "day")

@@ -7,7 +7,7 @@ import ./claims { Version }
 import ./dates
 import ./debt { Note, Report }
 import ./ledger
-import ./ledger_specs { is_recorded_today }
+import ./ledger_specs { changes_one_day, is_recorded_today }
 import ./state { State }
 
 // Returns the claim's id. If the day is a replacement, the report goes on that day's chain, since a
@@ -92,6 +92,10 @@ export mutation confirm_taken(edit db: State, edit tx: Tx, zone: ServerZone, see
 export mutation reopen(edit db: State, edit tx: Tx, zone: ServerZone, seen: Seen<Version>) {
   claim if succeeds {
     is_recorded_today(db.debts, seen.value.id, :reopen, zone, tx)
+  }
+
+  claim if succeeds {
+    changes_one_day(old db.debts, db.debts, seen.value.id, is_owed: true)
   }
 
   claims.decide(edit db, tx, zone, seen, :reopen)

@@ -80,6 +80,18 @@ pub fn after(debt: Debt, entry: Entry, scales: [Scale]) -> Debt {
     }
   }
 
+  // An undo goes by `was_taken_unbooked`. That says whether the debt needed a day just before it
+  // was taken, whatever has been done to it since.
+  claim if succeeds and result.stage is :taken(_) {
+    result.was_taken_unbooked()
+      == if debt.stage is :taken(_) { debt.was_taken_unbooked() } else { debt.stage is :unassigned }
+  }
+
+  // Recording a day and undoing that neither bar a date nor lift a bar.
+  claim if succeeds and entry.step is :record_taken(_, _) | :reopen {
+    every day: Date { result.was_given(day) == debt.was_given(day) }
+  }
+
   // These are what `State.rules` asks of every step.
   claim if succeeds { debt_rules.stays_owed(debt, result) }
   claim if succeeds { debt_rules.keeps_chain(debt, result) }
