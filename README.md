@@ -3,7 +3,7 @@
 Police officers claim for canceled rest days, and this web app follows each day through every rescheduling until it's taken.
 
 - **Officers** report a canceled day, and see each chain of postponements with the extra hours that it has earned.
-- **Duty planners** accept, return or reject reports, and assign replacements on a calendar. They can take a date back on the day that it was assigned. They see who has waited longest, and download each month's hours for payroll.
+- **Duty planners** accept, return or reject reports, and assign replacements on a calendar. They can take a date back on the day that it was assigned, and record a day off that an officer has already had. They see who has waited longest, and download each month's hours for payroll.
 - **Admins** set the compensation for each length of notice, and give out roles. They correct a wrong announcement date, and reverse a cancellation that never happened. Payroll gets a line for the difference, in the month when that's done. Any admin can demote or disable another, and only an admin can enable anyone.
 
 Invitations need no approval, and the app takes two accounts for two people. A planner could invite a second address of their own and accept its claims, so an admin should look over People from time to time.
@@ -21,20 +21,22 @@ NOTES.md has the rules. In the code a claim is a *debt*, so start at src/debt.st
 The proofs take the word of Stet's libraries for the store, the calendar and who is signed in. They say nothing of a call that panics.
 
 **Every change** that the server can make keeps these rules, which are also checked as it's saved. They aren't checked of rows that some other release saved, but for the order of the scales.
-- An accepted day stays owed until its booked replacement is marked as taken, which is never before that day, or until its original cancellation is reversed. A replacement is only assigned to a day that has none, and never for the past. A claim is never deleted or moved to another officer.
+- An accepted day stays owed until its booked replacement is marked as taken, which is never before that day, until it's recorded as already taken, or until its original cancellation is reversed. A replacement is only assigned to a day that has none, and never for the past. A claim is never deleted or moved to another officer.
+- A day is only recorded as already taken on a claim that needs one. Its date isn't after today, or before the announcement of the chain's last cancellation as that then stands. Undoing it leaves the claim needing a day, while undoing a day that was booked leaves it booked.
 - A claim never gets a date that the same officer has in another claim, or one that stands as canceled in its own chain. So two debts can't share a replacement, and while a replacement's cancellation stands, its date can't start a second debt or come back.
 - Each cancellation earns hours once, by its own notice, on the scale for the day it was announced. That's the day in the report that was accepted, or today if a planner cancels, and is never in the future. Its date of acceptance is today. The scales stay in order of date.
 - Hours that have been earned change only by an admin's correction or reversal, on someone else's claim.
 - A correction changes one cancellation's announcement or hours, and leaves the stage alone. The new date isn't after the canceled day or its acceptance, or before that replacement was assigned. It earns by that notice, on the scale that now covers it.
 - A reversal takes just the last cancellation off a chain that isn't taken and has no open report. That day is booked again, or the claim ends for good if it was the original.
 - Each cancellation, correction or reversal adds one payroll line to its claim, dated today, for just the change in the claim's hours. Nothing else adds one, and none changes or goes. So a claim's lines add up to its hours.
-- A replacement is only lost without a cancellation if its own officer hands it back before the day, a planner takes it back on the day that it was assigned, or a reversal releases it.
-- Only its officer makes, alters or withdraws a report. Nobody accepts, returns, rejects, assigns, cancels or puts a mistake right on their own claim, and only a planner or an admin changes someone else's. Only an admin changes the compensation.
+- A booked replacement is only lost without a cancellation if its own officer hands it back before the day, a planner takes it back on the day that it was assigned, or a reversal releases it.
+- Only its officer makes, alters or withdraws a report. Nobody accepts, returns, rejects, assigns, records a day as already taken, cancels or puts a mistake right on their own claim, and only a planner or an admin changes someone else's. Only an admin changes the compensation.
 - Each change to a claim adds one entry to its history, which names its author and says what was done, and alters no earlier one. The entry for taking back, correcting or reversing also has the dates and hours before and after.
 
 In those rules, "today" is the date on that entry. These are proved too, but not checked on saving:
 - Each mutation on a claim records the step that was asked for, under the date in the server's time zone.
-- A date that an officer has ever been given as a replacement, such as one that they handed back, never becomes the original day of a claim of theirs, by a report or its correction. An assignment that was taken back doesn't count.
+- A date that an officer has ever been assigned as a replacement, such as one that they handed back, never becomes the original day of a claim of theirs, by a report or its correction. An assignment that was taken back doesn't count, and nor does a recorded day that was undone.
+- Recording a day settles just that claim's day owed, and saying that a day wasn't taken brings back just that one. Neither changes any claim's hours or payroll lines.
 - A rejection changes no claim's day owed, hours earned or wait. Correcting an announcement changes no claim's stage, day owed or wait.
 - Accepting or canceling earns just the hours that the server had worked out for the planner's screen. A corrected cancellation earns just the hours that the admin's page says it showed.
 - The function that converts a claim from an earlier release keeps its chain, stage and history, and gives it one payroll line for each cancellation, with the same figures.
@@ -57,7 +59,7 @@ Only a planner or an admin names someone else, and only an admin changes the nam
 ## What's only tested
 Everything on the screens, including that they all show the same wait for a claim, what a dialog says that a step will do, that negative hours download as numbers, and that a table's search finds what its cells show. Also: which claims the desk, its count, the ranking and the calendar find, who may give out roles and disable people, that an officer or a visitor is refused the planners' queries, and that each mutation applies the limits on dates.
 
-The tests include people acting at once, stale screens, lost replies and crashes. src/mistakes.tests puts mistakes right over two months of payroll, src/model.tests compares random months with a plain model and floods the ledger, src/desk_model.tests works out the planners' screens from the officers' statements, and src/state.tests breaks each rule on purpose.
+The tests include people acting at once, stale screens, lost replies and crashes. src/mistakes.tests puts mistakes right over two months of payroll, src/already_taken_month.tests records and undoes days through one, src/model.tests compares random months with a plain model and floods the ledger, src/desk_model.tests works out the planners' screens from the officers' statements, and src/state.tests breaks each rule on purpose.
 
 ## Stet's parts
 Every table is an extra/data_table, and the dialogs, tabs, menus, toasts and icons are Stet's too. The form for a scale doesn't use data_table's grid, which saves a cell at a time, since a scale is published whole. There's no part for a calendar or a chart, so the month grids, the chains and the bars are drawn here.
@@ -65,7 +67,7 @@ Every table is an extra/data_table, and the dialogs, tabs, menus, toasts and ico
 ## Putting it online
 Stet's pages are experimental.
 
-Back up before you replace a release that had no corrections or reversals. Its claims are converted as they're read, and it can't be started on that data again.
+Back up before you replace a release that had no "Already taken". This one reads its data, but the earlier one can't be started on that data again.
 
 For a hosting service, run `stet release --verify --target x86_64-linux-gnu` and then `stet deploy docker`, which adds a Dockerfile and out/backup. Ship everything in out/, and give it these settings. `stet doc DEPLOY BACKUPS` has the rest.
 - HOST=0.0.0.0 serves other machines, and PORT is 8080 by default. HOSTS lists the names that people call it by, separated by commas, such as restdays.example.com. The server refuses any other, apart from an address or a local name such as localhost.
