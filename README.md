@@ -18,46 +18,59 @@ Open http://127.0.0.1:8081, sign in, set the compensation and invite people. On 
 NOTES.md has the rules. In the code a claim is a *debt*, so start at src/debt.stet and src/steps.stet. src/state.stet has the rules for every change, src/access.stet says who may see and do what, and site/ is the page.
 
 ## What's proved
-The proofs take the word of Stet's libraries for the store, the calendar and who is signed in. They say nothing of a call that panics.
+The proofs are about what the server saves and works out, and not about the screens. They trust Stet's libraries for the store, the calendar and who is signed in, and say nothing of a call that panics. They can't tell whether a report is true, or whether two accounts are one person.
 
-**Every change** that the server can make keeps these rules, which are also checked as it's saved. They aren't checked of rows that some other release saved, but for the order of the scales.
-- An accepted day stays owed until its booked replacement is marked as taken, which is never before that day, until it's recorded as already taken, or until its original cancellation is reversed. A replacement is only assigned to a day that has none, and never for the past. A claim is never deleted or moved to another officer.
-- A day is only recorded as already taken on a claim that needs one. Its date isn't after today, or before the announcement of the chain's last cancellation as that then stands. Undoing it leaves the claim needing a day, while undoing a day that was booked leaves it booked.
-- A claim never gets a date that the same officer has in another claim, or one that stands as canceled in its own chain. So two debts can't share a replacement, and while a replacement's cancellation stands, its date can't start a second debt or come back.
-- Each cancellation earns hours once, by its own notice, on the scale for the day it was announced. That's the day in the report that was accepted, or today if a planner cancels, and is never in the future. Its date of acceptance is today. The scales stay in order of date.
-- Hours that have been earned change only by an admin's correction or reversal, on someone else's claim.
-- A correction changes one cancellation's announcement or hours, and leaves the stage alone. The new date isn't after the canceled day or its acceptance, or before that replacement was assigned. It earns by that notice, on the scale that now covers it.
-- A reversal takes just the last cancellation off a chain that isn't taken and has no open report. That day is booked again, or the claim ends for good if it was the original.
-- Each cancellation, correction or reversal adds one payroll line to its claim, dated today, for just the change in the claim's hours. Nothing else adds one, and none changes or goes. So a claim's lines add up to its hours.
-- A booked replacement is only lost without a cancellation if its own officer hands it back before the day, a planner takes it back on the day that it was assigned, or a reversal releases it.
-- Only its officer makes, alters or withdraws a report. Nobody accepts, returns, rejects, assigns, records a day as already taken, cancels or puts a mistake right on their own claim, and only a planner or an admin changes someone else's. Only an admin changes the compensation.
-- Each change to a claim adds one entry to its history, which names its author and says what was done, and alters no earlier one. The entry for taking back, correcting or reversing also has the dates and hours before and after.
+**Every change** keeps these rules, which are also checked as it's saved. Claims that an earlier release saved aren't checked until they change, and then only that change is.
 
-In those rules, "today" is the date on that entry. These are proved too, but not checked on saving:
-- Each mutation on a claim records the step that was asked for, under the date in the server's time zone.
-- A date that an officer has ever been assigned as a replacement, such as one that they handed back, never becomes the original day of a claim of theirs, by a report or its correction. An assignment that was taken back doesn't count, and nor does a recorded day that was undone.
-- Recording a day settles just that claim's day owed, and saying that a day wasn't taken brings back just that one. Neither changes any claim's hours or payroll lines.
-- A rejection changes no claim's day owed, hours earned or wait. Correcting an announcement changes no claim's stage, day owed or wait.
-- Accepting or canceling earns just the hours that the server had worked out for the planner's screen. A corrected cancellation earns just the hours that the admin's page says it showed.
-- The function that converts a claim from an earlier release keeps its chain, stage and history, and gives it one payroll line for each cancellation, with the same figures.
+*Days*
+- An accepted day stays owed until it's taken, or its original cancellation is reversed. No day is taken before it has come.
+- A replacement is only assigned to a claim that needs one, and never for the past.
+- A claim never gets a date that its officer has in another claim, so two debts can't share a replacement. A canceled date can't start a second claim or come back as a replacement, unless its cancellation is reversed.
+- A booked day is only lost by a cancellation, by its officer handing it back before the day, by a planner taking it back on the day that it was assigned, or by a reversal.
+- "Already taken" is only recorded on a claim that needs a day. The date isn't before the last cancellation's announcement, though an admin can later correct the announcement to a date after it.
+- Undoing a recorded day leaves the claim needing a day. Undoing a day that was booked leaves it booked.
 
-**A valid step is accepted.** The ledger takes a step, or opens a claim, exactly when the person, the stage, the dates and the officer's daily allowance of steps allow it. Counting those steps is only tested. Before that, a mutation refuses a stale screen, stale hours or a mistyped date. That it refuses nothing else is only tested.
+*Hours*
+- Each cancellation earns hours once, by its own notice, on the scale for the day it was announced. That's the day in the accepted report, or today if a planner cancels, and is never in the future. The scales stay in order of date.
+- Earned hours change only by an admin's correction or reversal.
+- A correction changes one cancellation, which then earns by its new notice on the scale that now covers it. The new announcement isn't after the canceled day or its acceptance, or before that replacement was assigned.
+- A reversal removes just the last cancellation, from a claim that isn't taken and has no open report. That day is booked again, or the claim ends for good if it was the original day.
+- Each cancellation, correction or reversal adds one payroll line, dated today, for just the change in hours. Nothing else adds one, and none changes or goes. So a claim's lines add up to its hours.
 
-**An officer learns nothing about a colleague's claims** from any query that's open to officers, or from whether a report or a step is refused, or in what words. That leaves out a mutation's first checks of the dates and hours that it's sent, which read no claim. src/privacy.stet names each query, so a new one needs a proof of its own, though it can only open a claim for its officer, a planner or an admin. The proof doesn't cover timing: a reply may be slower, and an open page asks again whenever anyone saves anything.
+*People and history*
+- Only its officer makes, alters or withdraws a report. Only a planner or an admin changes someone else's claim, and only an admin changes the compensation.
+- Nobody accepts, returns, rejects, assigns, cancels, records a day as already taken or puts a mistake right on their own claim.
+- A claim is never deleted, or moved to another officer.
+- Each change adds one entry to the claim's history, with who did what, and alters no earlier one. An entry that puts a mistake right also has the dates and hours before and after.
 
-**The server's figures** are proved as far as the function that makes each reply. That a query passes it the right person and date, and that the screens and the payroll file show its answer, is only tested.
+**These are proved too,** but aren't checked on saving:
+- The step that's saved is the one that was asked for. Its date, which the rules above call "today", is the date in the server's time zone.
+- A date that has been assigned to an officer never starts a new claim of theirs, even if they handed it back. A date that was only taken back, or only recorded and undone, can start one.
+- Recording a day settles just that claim's day owed, and undoing it brings back just that one. Neither changes any hours or payroll lines.
+- Rejecting a report changes no day owed, hours earned or wait. Correcting an announcement changes no stage, day owed or wait.
+- Accepting, canceling or correcting earns just the hours that the page sent with the request. That those are the hours that the person read on the screen is only tested.
+- A claim from before payroll lines were saved is converted with the same chain, stage and history, and one line for each cancellation.
+- The form for joining without an invitation refuses everyone. Only an admin enables an account, or withdraws the invitation of one that's disabled. That nothing else lets a disabled person in, such as a mailed link, is only tested.
+
+**A report or a step is accepted** exactly when the person, the stage, the dates and the officer's daily allowance permit it, and there's a scale if it earns hours. That's proved of the code that saves it. Counting the allowance is only tested, and so are the checks that come first, for a stale screen or a mistyped date.
+
+**An officer learns nothing about a colleague's claims** from any query that's open to officers, or from the refusal of a report or a step. That leaves out the first checks of the dates and hours, which read no claim. It doesn't cover timing: a reply may be slower, and an open page asks again whenever anyone saves anything. Each query has its own proof in src/privacy.stet, so a new one needs another.
+
+**The server's figures** are proved as far as the function that makes each reply. That it's given the right person and date is only tested.
 - A claim's wait is 0 days if it has never been accepted, or its original cancellation was reversed. Otherwise it runs from the original day to today, or to the day that was taken, and is never below 0.
-- An officer's statement has each of their claims once. Its days owed, hours, longest wait and next replacement are those of their saved claims.
-- Each saved payroll line comes once in the month in which it was made, and in no other. Each officer's row adds up just their lines, and counts just their cancellations. The name, email address, original day and link to the claim are only tested.
-- Of the claims that it's given, the ranking has one row for each officer who is owed a day, with their longest wait. The longest comes first, and equal waits share a place. Finding those claims is only tested.
-
-The form for joining without an invitation is proved to refuse everyone. Only an admin can enable an account, or withdraw the invitation of one that's disabled. That nothing else lets a disabled person in, such as a mailed link or a second invitation, is only tested.
+- An officer's statement has each of their claims once, and counts each that's owed as one day, however often it has moved. Its hours, longest wait and next replacement are those of their saved claims.
+- Each payroll line comes once, in the month when it was made. Each officer's row adds up just their lines, and counts just their cancellations. A line's name, email address, original day and link to its claim are only tested.
+- The ranking has one row for each officer who is owed a day, with their longest wait. The longest comes first, and equal waits share a place. Finding the claims to rank is only tested.
 
 ## What's checked as each change is saved
 Only a planner or an admin names someone else, and only an admin changes the name of someone who has joined.
 
 ## What's only tested
-Everything on the screens, including that they all show the same wait for a claim, what a dialog says that a step will do, that negative hours download as numbers, and that a table's search finds what its cells show. Also: which claims the desk, its count, the ranking and the calendar find, who may give out roles and disable people, that an officer or a visitor is refused the planners' queries, and that each mutation applies the limits on dates.
+- Everything on the screens and in the payroll file. That includes each claim's badge, the notice and hours beside each date in a chain, the history's wording, what a dialog says that a step will do, and a table's search.
+- Which claims the desk, its count, the ranking and the calendar find.
+- That a published scale has the date and bands that the admin typed.
+- Who may give out roles and disable people, and that an officer or a visitor is refused the planners' queries.
+- That each step applies the limits of ten years back and two ahead.
 
 The tests include people acting at once, stale screens, lost replies and crashes. src/mistakes.tests puts mistakes right over two months of payroll, src/already_taken_month.tests records and undoes days through one, src/model.tests compares random months with a plain model and floods the ledger, src/desk_model.tests works out the planners' screens from the officers' statements, and src/state.tests breaks each rule on purpose.
 
