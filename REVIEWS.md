@@ -22,3 +22,21 @@ Each of these follows NOTES.md or README.md, and I saw each happen. The likelies
 - **In scenes:** screens and forms left open over midnight, an announcement corrected to after a recorded day, and the five cases above.
 - **At size (one run):** with 200 officers and 30,000 claims, each planner's screen opened within a second, and the payroll file matched every statement. A `kill -9` among four writers lost none of 2,869 saved steps. A planner's 3,000 steps on one claim, which nothing limits, took 19 seconds and left 108 MB more on disk.
 - **Not tried:** a real mail relay, a proxy, backups, data from an earlier release, and what timing gives away.
+
+## 9 January 2027, second review, at 8a448aa
+I found no new bug. I looked where the review above didn't: mail, a proxy, upgrades, damaged data, timing, and typing that the browser keeps. No code has changed since, so its bug and its five questions are still open.
+
+### For the owner to decide
+None of these breaks a rule in NOTES.md or README.md, and I saw each happen. The likeliest to hurt comes first.
+1. **Changing today's scale deletes a planned one, and brings its rates forward.** The scale in force pays 8, 4.5 and 0 hours, and one from 31 Mar pays 12, 6 and 2. On 3 Mar an admin opens "Set a new scale", which starts from the planned scale. They change the middle band to 5 and the date to today. The force now pays 12, 5 and 2, and the planned scale is gone, with no record of it. Only the form's general hint warns of that. Should the form name the scales that it will delete?
+2. **An invitation outlives the admin who sent it.** Eve, an admin, invites a second address as an admin. She's then demoted and disabled. The link still works, and that account enabled Eve and disabled the admin who had removed her. People lists the invitation, but not who sent it. Should removing someone end their open invitations?
+3. **A day that a planner recorded can come back unmarked, at any time.** Pat records 17 Feb, with "Sergeant confirms". Ann presses "It wasn't taken after all" 200 days later, and gives no reason. Her claim is in "To assign" like any other, having waited 223 days, and only its history shows that the day was disputed. The ticket asks for the undo. Should the desk point it out, so that nobody gets the day twice?
+4. **A failed invitation looks like any other.** When the relay refuses the address, the invitation is still accepted and the person is listed as "Invited". Only the server's log says that it was given up. Disabling and enabling someone who is invited also ends their link, and sends no new one. Inviting them again is the way out. Should People say when an invitation can't be used?
+
+### What I tried
+- **Upgrades:** I built a2c7af0, d8141db and c57249e, took hundreds of random steps on each, and moved the data to this release, both directly and through each in turn. Statements, histories, the desk, the calendar, the waits and payroll matched each time, and further steps on the old claims gave no server error. Older releases refused the newer data and left it whole. A dialog left open across an upgrade still saved.
+- **Mail, through a small relay of my own:** 300 invitations in a row, odd addresses, and a relay that refused or deferred them. A deferred one arrived after five minutes, even across a `kill -9`. ADMIN_EMAIL set to an existing or disabled person's address added no admin.
+- **In Chromium:** behind a TLS proxy, and on plain HTTP under a host name, each with eleven tabs. On plain HTTP, a seventh page took 18 seconds to open, but only with all seven visible at once, and not with tabs in the background. I also tried a half-typed report followed by another day's link, a reload or another officer's sign-in; a session that ended under a dialog; two admins on the scale's form; an assignment sent while offline, after a rival's; and odd addresses.
+- **The data:** a journal that was cut short, emptied or had one bit changed, a second server on the same folder, a missing folder and a mistyped TZ each stopped the start with a clear message. When a file could grow no more, the report was refused, and all 35 that had been saved were there after a restart.
+- **Timing (one run):** a colleague's claim and a missing one were both refused in 1.7 ms. With 6,000 open claims, 150 officers' and 10 planners' queries at once were all answered in about 0.1 s.
+- **Not tried:** backups and the Docker image, since `stet deploy docker` doesn't run with this copy of Stet, and a relay with TLS or a login.
