@@ -11,6 +11,7 @@ None.
 - A disabled account stays disabled until an admin enables it, whoever disabled it.
 - Nobody accepts, returns, rejects, assigns, cancels, takes back a date, records a day as already taken, corrects an announcement or reverses on their own claim, and nobody makes a claim in someone else's name.
 - Nobody joins without an invitation, and someone who isn't signed in sees nothing.
+- Nobody joins on an invitation whose sender could no longer send it, apart from an earlier release's.
 
 **Days**
 - One lost rest day is exactly one day owed, from when it's accepted until it's taken or its original cancellation is reversed, however often it moves.
@@ -59,6 +60,11 @@ None.
 - Only an admin changes the name of someone who has joined. Until then, a planner can invite an officer again under another name.
 - Only an admin withdraws the invitation of someone who is disabled, since their address could then be invited afresh.
 - When an officer leaves, the days that they're still owed stay on the desk and among the longest waits.
+
+**Invitations**
+- An invitation belongs to whoever last sent it, changed its role or enabled its person. Giving the role that it already has, or asking for a new link, doesn't move it.
+- Disabling or demoting someone withdraws each of their open invitations that they could no longer send, and tells the admin which. Enabling or promoting them again brings none back.
+- An invitation whose person is disabled stays as it is, and so does one that's untouched since an earlier release. Someone who has joined isn't affected.
 
 **A day that has already been taken**
 - A planner can record one on a claim that needs a day, and at no other stage. They give the date and a reason, and are warned if the claim has changed under them.

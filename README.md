@@ -8,6 +8,8 @@ Police officers claim for canceled rest days, and this web app follows each day 
 
 Invitations need no approval, and the app takes two accounts for two people. A planner could invite a second address of their own and accept its claims, so an admin should look over People from time to time.
 
+Demoting or disabling someone withdraws the invitations that they could no longer send, and the admin is told which. An earlier release's invitations outlive their senders, since it didn't record who sent them. An invitation that bounced or ended still shows as "Invited", and is put right by inviting again.
+
 An officer can never claim a date that they've handed back, or that a reversal has released, as another lost day. If such a date later becomes an ordinary rest day and is canceled, that's settled outside the app.
 
 ## Starting it
@@ -63,16 +65,18 @@ The proofs are about what the server saves and works out, and not about the scre
 - The ranking has one row for each officer who is owed a day, with their longest wait. The longest comes first, and equal waits share a place. Finding the claims to rank is only tested.
 
 ## What's checked as each change is saved
-Only a planner or an admin names someone else, and only an admin changes the name of someone who has joined.
+- Only a planner or an admin names someone else, and only an admin changes the name of someone who has joined.
+- Nobody joins on an invitation whose recorded sender could no longer send it.
 
 ## What's only tested
 - Everything on the screens and in the payroll file. That includes each claim's badge, the notice and hours beside each date in a chain, the history's wording, what a dialog says that a step will do, and a table's search.
 - Which claims the desk, its count, the ranking and the calendar find.
 - That a published scale has the date and bands that the admin typed.
 - Who may give out roles and disable people, and that an officer or a visitor is refused the planners' queries.
+- Who is recorded as an invitation's sender, and which invitations a demotion or a disabling withdraws.
 - That each step applies the limits of ten years back and two ahead.
 
-The tests include people acting at once, stale screens, lost replies and crashes. src/mistakes.tests puts mistakes right over two months of payroll, src/already_taken_month.tests records and undoes days through one, src/model.tests compares random months with a plain model and floods the ledger, src/desk_model.tests works out the planners' screens from the officers' statements, and src/state.tests breaks each rule on purpose.
+The tests include people acting at once, stale screens, lost replies and crashes. src/mistakes.tests puts mistakes right over two months of payroll, src/already_taken_month.tests records and undoes days through one, src/model.tests compares random months with a plain model and floods the ledger, src/invitations_model.tests has a plain model of who stays invited, src/desk_model.tests works out the planners' screens from the officers' statements, and src/state.tests breaks each rule on purpose.
 
 ## Stet's parts
 Every table is an extra/data_table, and the dialogs, tabs, menus, toasts and icons are Stet's too. The form for a scale doesn't use data_table's grid, which saves a cell at a time, since a scale is published whole. There's no part for a calendar or a chart, so the month grids, the chains and the bars are drawn here.

@@ -60,3 +60,6 @@ fieldset[name=code] { display: contents }
 
 /* Extra hours */
 td.reason { white-space: normal; overflow-wrap: anywhere }
+
+/* People */
+.withdrawn :is(div, small) { white-space: normal; overflow-wrap: anywhere }

@@ -4,7 +4,7 @@ import random
 import server/scenarios { TestClient, anonymous, checkpoint, kill, start }
 import ./account { mailed_code, signed_in }
 import ./main { play }
-import ./people { id_of, invited }
+import ./people { id_of, invited, Withdrawn }
 import ./reset
 import ./roles { Role }
 
@@ -54,17 +54,17 @@ fn alter(edit invitee: Invitee?, name: Str, move: Move, role: Role, by: Int, sen
   }
 }
 
-// Gives a sender a role, or else disables or enables them.
-fn change(admin: TestClient, edit sender: Sender, role: Role?) {
+// Gives a sender a role, or else disables or enables them. Returns what the admin is told.
+fn change(admin: TestClient, edit sender: Sender, role: Role?) -> List<Withdrawn> {
   if role is some(new_role) {
     sender.role = new_role
-    _ = admin.send(Server.people.set_role(sender.id, new_role))
-    return
+    return admin.send(Server.people.set_role(sender.id, new_role))
   }
 
   sender.is_disabled = not sender.is_disabled
-  _ = admin.send(Server.people.set_disabled(sender.id, sender.is_disabled))
+  told = admin.send(Server.people.set_disabled(sender.id, sender.is_disabled))
   if not sender.is_disabled { sender.client = signed_in(sender.name) }
+  told
 }
 
 type Seed = Int where 0 <= it < 48
@@ -84,9 +84,11 @@ test "people stay invited for just as long as their invitation's owner could sen
     roles: [Role?] = [:officer, :planner, :planner, :admin, :admin, :admin, none, none]
     for turn in 0..80 {
       (by, at) = (rng.below(senders.size), rng.below(invitees.size))
+      var told = List<Withdrawn>(), ended = List<Text>()
       if rng.below(4) == 0 {
         is_back = senders[by].is_disabled and rng.below(2) == 0
-        change(admin, edit senders[by], if is_back { none } else { roles[rng.below(roles.size)] })
+        told =
+          change(admin, edit senders[by], if is_back { none } else { roles[rng.below(roles.size)] })
       } else {
         name = invitees[at]?.name else "guest{turn}"
         (move, role) = (moves[rng.below(moves.size)], Role.all[rng.below(3)])
@@ -105,9 +107,11 @@ test "people stay invited for just as long as their invitation's owner could sen
           expect anonymous().send(Server.reset.set_password(code, "a-password")) fails _
         }
 
+        ended.push(invitee.name)
         slot = none
       }
 
+      expect told.map(it => it.name).sorted() == ended.sorted()
       listed = admin.send(Server.people.list()).filter(it => it.is_invited)
       expect listed.map(it => (it.id, it.role.name, it.is_disabled)).sorted()
         == invitees.filter_map(it => it).map(it => (it.id, it.role.name, it.is_disabled)).sorted()

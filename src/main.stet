@@ -11,6 +11,7 @@ import server/config
 import server/earlier_pages
 import server/http
 import server/members
+import server/password_reset
 import server/private_rows
 import server/saved_state
 import ./access
@@ -30,6 +31,12 @@ claim never uses private_rows.Private.new except [ledger.open, ledger.take_step]
 // Only these enable an account or withdraw an invitation. Each asks for an admin if it's disabled.
 claim never uses members.enable except [people.set_disabled]
 claim never uses members.withdraw_invitation except [people.withdraw]
+
+// Only these invite, give a role or disable anyone, since each has to keep `State.invitations`
+// true.
+claim never uses password_reset.invite except [people.Invitation.save]
+claim never uses members.set_role except [people.Invitation.save, people.set_role]
+claim never uses members.disable except [people.set_disabled]
 
 fn main() {
   system.private_file_modes()  // so that this machine's other users can't read what it saves

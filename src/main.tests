@@ -1,11 +1,28 @@
 // Scenes run the real main on a simulated network, disk and clock.
+import server/rules
 import server/scenarios
 import ./account { joined }  // so that stet eval has it
 
 // Starts the server and runs a scene.
 pub fn play(scene: fn()) { play_in("UTC0", scene) }
 
-pub fn play_in(time_zone: Str, scene: fn()) {
+pub fn play_in(time_zone: Str, scene: fn()) { play_with(main, time_zone, scene) }
+
+// Each restart in this scene is like an upgrade from a release that saved no invitation's owner.
+pub fn play_upgrading(scene: fn()) { play_with(forget_owners_and_start, "UTC0", scene) }
+
+fn forget_owners_and_start() -> u8 {
+  forget_owners() catch _ { return 1 }
+  main()
+}
+
+fn forget_owners() {
+  with saved_state.Store = database.open(state.store_options) {
+    database.change(rules.no_caller(), (db, _) => db.invitations.clear())
+  }
+}
+
+fn play_with(program: concurrent fn() -> u8, time_zone: Str, scene: fn()) {
   settings: [Str] = [
     "TZ={time_zone}",
     "ADMIN_EMAIL=admin@example.com",
@@ -15,5 +32,5 @@ pub fn play_in(time_zone: Str, scene: fn()) {
     "SITE_URL=https://app.example",
   ]
 
-  scenarios.run(main, settings: settings, scene)
+  scenarios.run(program, settings: settings, scene)
 }

@@ -67,10 +67,14 @@ data Invitation { name: UserName, email: Text, role: Role }
 
 Invitation is backend.Change {
   fn save(self, staff: Staff, edit db: State, edit tx: Tx) {
-    if @role is not :officer { roles.check_at_least(staff.role, :admin) }
+    if not roles.with_rank(staff.role).may_invite(@role) {
+      fail calls.forbidden("You aren't allowed to do that.")
+    }
+
     member = password_reset.invite(edit tx, @email, members.as_staff(staff), database)
     members.set_role(edit tx, member.id, @role.rank(), members.as_staff(staff), database)
     db.names.put(member.id, @name)
+    db.invitations.put(member.id, staff.id)
   }
 }
 
@@ -84,6 +88,36 @@ export mutation withdraw(staff: Staff, edit db: State, edit tx: Tx, id: Text) {
   if tx.members.get(id)?.disabled == true { roles.check_at_least(staff.role, :admin) }
   members.withdraw_invitation(edit tx, id, members.as_staff(staff), database)
   db.names.remove(id)
+  db.invitations.remove(id)
+}
+
+// Someone whose invitation has been withdrawn because of a change to its owner.
+pub data Withdrawn { name: Text, key email: Text, role: Role }
+
+// Withdraws each of this person's invitations that they could no longer send. One whose person is
+// disabled stays, since withdrawing it would let their address be invited afresh.
+fn withdraw_unsendable(
+  staff: Staff,
+  edit db: State,
+  edit tx: Tx,
+  owner_id: Str,
+) -> List<Withdrawn> {
+  owner = member_of(tx, owner_id)
+  var withdrawn = List<Withdrawn>()
+  for id in db.invitations.all_with_key(it => it.owner, owner_id).keys() {
+    invitee = member_of(tx, id)
+    role = roles.with_rank(invitee.role)
+    could_send = not owner.disabled and roles.with_rank(owner.role).may_invite(role)
+    if could_send or invitee.disabled { continue }
+    withdrawn.push(Withdrawn { name: account.name_of(db, id), email: invitee.name, role })
+    withdraw(staff, edit db, edit tx, id)
+  }
+
+  withdrawn
+}
+
+fn member_of(tx: Tx, id: Str) -> members.Member {
+  tx.members.get(id) else fail calls.not_found("There's no such person.")
 }
 
 // Names go on the payroll sheet, so only an admin changes one.
@@ -94,25 +128,38 @@ export mutation rename(staff: Staff, edit db: State, id: Text, name: Edit<UserNa
   new_name
 }
 
-export mutation set_role(staff: Staff, edit _db: State, edit tx: Tx, id: Text, role: Role) {
+export mutation set_role(
+  staff: Staff,
+  edit db: State,
+  edit tx: Tx,
+  id: Text,
+  role: Role,
+) -> List<Withdrawn> {
   roles.check_at_least(staff.role, :admin)
+  was = member_of(tx, id)
   members.set_role(edit tx, id, role.rank(), members.as_staff(staff), database)
+  if was.invited and was.role != role.rank() { db.invitations.put(id, staff.id) }
+  withdraw_unsendable(staff, edit db, edit tx, id)
 }
 
 // For someone who has left. They're signed out and can't sign in, and their rows stay.
 export mutation set_disabled(
   staff: Staff,
-  edit _db: State,
+  edit db: State,
   edit tx: Tx,
   id: Text,
   is_disabled: Bool,
-) {
+) -> List<Withdrawn> {
   claim if succeeds and not is_disabled { staff.role >= Role.admin.rank() }
 
   if is_disabled {
     members.disable(edit tx, id, members.as_staff(staff), database)
-  } else {
-    roles.check_at_least(staff.role, :admin)
-    members.enable(edit tx, id, members.as_staff(staff), database)
+    return withdraw_unsendable(staff, edit db, edit tx, id)
   }
+
+  roles.check_at_least(staff.role, :admin)
+  was = member_of(tx, id)
+  members.enable(edit tx, id, members.as_staff(staff), database)
+  if was.invited and was.disabled { db.invitations.put(id, staff.id) }
+  []
 }

@@ -62,7 +62,7 @@ test "a planner can't give a role, or change their equals or an admin" with scen
 test "an admin can disable another, even the first, but not themselves" with scenarios {
   play(() => {
     ((ann, ann_id), first) = (invited("ann", :admin), signed_in("admin"))
-    ann.send(Server.people.set_disabled(id_of(ann, "admin"), true))
+    _ = ann.send(Server.people.set_disabled(id_of(ann, "admin"), true))
     expect first.send(Server.people.list()) fails e and e.kind is :signed_out
     expect ann.send(Server.people.set_disabled(ann_id, true)) fails e and e.kind is :forbidden
   })
@@ -73,7 +73,7 @@ test "only an admin enables someone, or is offered that" with scenarios, test_ta
     (admin, (pat, _), (_, bo_id)) = (signed_in("admin"), invited("Pat", :planner), invited("Bo"))
     tab = pat.open_tab("/people")
     if each(true, false) {
-      admin.send(Server.people.set_disabled(bo_id, true))
+      _ = admin.send(Server.people.set_disabled(bo_id, true))
     } else {
       tab.click("Change bo@example.com")
       tab.click("Disable")
@@ -108,7 +108,7 @@ test "whatever anyone but an admin tries, a disabled person stays out" (
     inviting = Server.people.invite("Bo", "bo@example.com", :officer)
     if has_joined { _ = invited("Bo") } else { pat.send(inviting) }
     id = id_of(admin, "bo")
-    admin.send(Server.people.set_disabled(id, true))
+    _ = admin.send(Server.people.set_disabled(id, true))
 
     for _ in 0..20 {
       match Attempt.all[rng.below(Attempt.all.size)] {

@@ -71,7 +71,7 @@ test "a leaver's returned report is rejected, and leaves the desk with nothing o
     id = report(bo, march(10), march(3))
     move_clock(24h * 11)
     pat.send(Server.planning.send_back(seen(pat, id), "Wasn't that a working day?"))
-    pat.send(Server.people.set_disabled(look(pat, id).officer_id, true))
+    _ = pat.send(Server.people.set_disabled(look(pat, id).officer_id, true))
 
     tab = pat.open_tab("/claims/{id}")
     reject_on(tab, " ")
@@ -93,9 +93,9 @@ test "an officer sees why a claim was rejected, and can only report its date afr
     move_clock(24h * 14)
     id = report(leaver, march(10), march(3))
     bo_id = look(pat, id).officer_id
-    pat.send(Server.people.set_disabled(bo_id, true))
+    _ = pat.send(Server.people.set_disabled(bo_id, true))
     pat.send(Server.planning.reject(seen(pat, id), "Not a rest day"))
-    admin.send(Server.people.set_disabled(bo_id, false))
+    _ = admin.send(Server.people.set_disabled(bo_id, false))
 
     bo = signed_in("bo")
     tab = bo.open_tab("/")

@@ -11,6 +11,12 @@ pub table Role.rank(self) -> Int {
   :admin   => 5
 }
 
+pub table Role.may_invite(self, role: Role) -> Bool {
+  :admin   | _        => true
+  :planner | :officer => true
+  _        | _        => false
+}
+
 pub fn with_rank(rank: Int) -> Role {
   Role.all.filter(role => role.rank() <= rank).max_by(role => role.rank()) else :officer
 }

@@ -63,7 +63,7 @@ test "every cell of every table is found by the words that it shows" {
     _ = report(planner, march(9), march(1))
     _ = owed(invited("Cy").0, planner, march(3))
     planner.send(Server.people.invite("Di", "di@example.com", :officer))
-    planner.send(Server.people.set_disabled(id_of(planner, "cy"), true))
+    _ = planner.send(Server.people.set_disabled(id_of(planner, "cy"), true))
 
     // Going by the links and tabs covers a table that's added later too.
     tab = planner.open_tab("/")

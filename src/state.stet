@@ -80,10 +80,21 @@ pub DebtIndexes is store.Indexes<Text, Private<Debt>> {
   }
 }
 
+// The owner of each open invitation, by its person's id. That's whoever last sent it, changed its
+// role or enabled its person. One that's untouched since an earlier release has no row.
+pub type Invitations = store.Table<Text, Text, store.InMemory, InvitationIndexes>
+
+pub data InvitationIndexes { owner: store.Index<Text> }
+
+pub InvitationIndexes is store.Indexes<Text, Text> {
+  fn add_keys(edit self, _id: Text, owner_id: Text) { @owner.add(owner_id) }
+}
+
 pub type State {
   pub names: store.Table<Text, UserName> = store.Table(),  // by user id
   pub debts: Debts = store.Table(),                        // by id
   pub scales: List<Scale> = [],                            // in order of date
+  pub invitations: Invitations = store.Table(),
 }
 
 pub State is store.Tables
@@ -108,7 +119,7 @@ pub State is saved_state.Stored {
   // This runs after every change, whichever mutation, job or sign-up made it. If a rule is broken,
   // nothing is saved. state.tests breaks each of them on purpose.
   fn rules(before: State, after: State, edit tx: saved_state.Tx) {
-    State { names, debts, scales } = after
+    State { names, debts, scales, invitations } = after
 
     only_own_name = names.all_changes(before.names, (member_id, _, _) => member_id == tx.user_id)
     tx.guard_rule(
@@ -125,6 +136,21 @@ pub State is saved_state.Stored {
     })
 
     tx.guard_rule("only an admin changes the name of someone who has joined", is_settled)
+
+    // Joining removes the invitation's row.
+    is_vouched_for = invitations.all_changes(before.invitations, (member_id, was, _) => {
+      (some(owner_id), some(member)) = (was, tx.members.get(member_id)) else return true
+      least = if member.role == Role.officer.rank() { Role.planner } else { :admin }
+      member.invited
+        or (tx.members.get(owner_id) is some(owner)
+          and not owner.disabled
+          and owner.role >= least.rank())
+    })
+
+    tx.guard_rule(
+      "nobody joins on an invitation that its owner could no longer send",
+      is_vouched_for,
+    )
 
     by_admin = scales == before.scales or tx.role >= Role.admin.rank()
     kept_scales = tx.keeps_rule("only an admin sets the compensation", by_admin)

@@ -1,5 +1,6 @@
 // These tests break each rule in `State.rules` on purpose. The mutations never do, so nothing else
 // would notice if a rule were weakened or removed.
+import system
 import ../share/scale { Award, Band }
 import ./dates { february, march }
 import ./debt { Cancellation, Entry, Stage, Step }
@@ -421,4 +422,28 @@ test "scales that were saved out of order are refused" {
   var tx = saved_state.fake_tx("bo", Moment.epoch(), Role.admin.rank())
   saved_state.run_rules(saved, saved, edit tx)
   expect tx.broken_rule is some(broken) and "{broken.text()}".contains("saved scales")
+}
+
+test "nobody joins on an invitation that its owner could no longer send" {
+  (owners, given, is_disabled) = (each(Role.all), each(Role.all), each(true, false))
+  var tx = saved_state.fake_tx("al", Moment.epoch(), Role.admin.rank())
+  password = with Fs, Disk, FileInfo, FileControl = system.FakeDisk.new() {
+    with saved_state.Store = database.open(store_options) {
+      members.hash_password("a-password", database)
+    }
+  }
+
+  eve = members.add_account(edit tx, "eve@example.com", password, database).id
+  evan = members.add_account(edit tx, "evan@example.com", password, database).id
+  members.set_role(edit tx, eve, owners.rank(), members.allowed_by_app(), database)
+  members.set_role(edit tx, evan, given.rank(), members.allowed_by_app(), database)
+  if is_disabled {
+    members.disable(edit tx, eve, members.allowed_by_app(), database)
+  }
+
+  var before = State {}
+  before.invitations.insert(evan, eve)
+  saved_state.run_rules(before, State {}, edit tx)
+  could_send = not is_disabled and (owners is :admin or (owners, given) is (:planner, :officer))
+  expect (tx.broken_rule is none) == could_send
 }

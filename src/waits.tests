@@ -64,7 +64,7 @@ test "someone who has left is still waiting, and still on the desk" {
   play(() => {
     Force { admin, pat, ann, .. } = set_up()
     id = owed(ann, pat, february(19))
-    admin.send(Server.people.set_disabled(look(pat, id).officer_id, true))
+    _ = admin.send(Server.people.set_disabled(look(pat, id).officer_id, true))
     expect pat.send(Server.waits.longest()).map(it => "{it.officer} {it.days_waited}") == ["Ann 10"]
     expect waits_on_desk(pat, "assign") == ["Ann: 10 days"]
   })

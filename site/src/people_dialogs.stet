@@ -1,9 +1,9 @@
-// Inviting someone, and correcting their name.
+// Inviting someone, correcting their name, and saying which invitations have been withdrawn.
 import editing { Draft }
 import widgets/dialog { Dialog }
 import widgets/toasts
 import ../../src/account { UserName }
-import ../../src/people
+import ../../src/people { Withdrawn }
 import ../../src/roles { Role }
 import ./layout { Field, role_title }
 
@@ -62,6 +62,23 @@ pub view RenameDialog(id: Text, name: UserName, on.close) {
         <button type="button" on.click={on.close()}>"Cancel"</button>
         <button class="primary">"Save"</button>
       </footer>
+    </form>
+  </Dialog>
+}
+
+pub view WithdrawnDialog(withdrawn: [Withdrawn], on.close) {
+  <Dialog aria-label="Withdrawn invitations" on.close={on.close()}>
+    <form on.submit={on.close()}>
+      <h2>"{withdrawn.size.with_noun("invitation has", "invitations have")} been withdrawn"</h2>
+      <p>
+        "An invitation ends when its sender could no longer send it. Invite again anyone who should still join."
+      </p>
+      <ul class="list withdrawn">
+        for invitee in withdrawn {
+          <li><div>{invitee.name}<small>{invitee.email}</small></div>{role_title(invitee.role)}</li>
+        }
+      </ul>
+      <footer><button class="primary">"OK"</button></footer>
     </form>
   </Dialog>
 }

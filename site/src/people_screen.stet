@@ -5,10 +5,10 @@ import icons { Icon }
 import extra/data_table { column, DataTable }
 import widgets/menus { Menu, MenuItem }
 import ../../src/account
-import ../../src/people { Person }
+import ../../src/people { Person, Withdrawn }
 import ../../src/roles { Role }
 import ./layout { role_title, Shell }
-import ./people_dialogs { InviteDialog, RenameDialog }
+import ./people_dialogs { InviteDialog, RenameDialog, WithdrawnDialog }
 
 // As worded.stet explains, this has the words of the role's cell so that a search finds them.
 data WordedPerson { values: Person, role: Text, invited: Text?, disabled: Text? }
@@ -37,6 +37,7 @@ view PeopleScreen() at "/people" in Shell {
   live table = data_table.table(@rows, row => row.values.id, @columns, default_sort: "values.name")
   var is_inviting = false
   var renaming_id: Text? = none
+  var withdrawn: List<Withdrawn> = []
 
   <title>"People"</title>
   <header>
@@ -50,7 +51,12 @@ view PeopleScreen() at "/people" in Shell {
         "values.name" => <a href="/officers/{person.id}">{person.name}</a>
         "values.role" => <RoleCell row={row}/>
         "actions" => if person.may_change or @me.is_admin {
-          <PersonMenu person={person} is_admin={@me.is_admin} on.rename={@renaming_id = person.id}/>
+          <PersonMenu
+            person={person}
+            is_admin={@me.is_admin}
+            on.rename={@renaming_id = person.id}
+            on.withdrawn={@withdrawn += value}
+          />
         }
         else => "{@table.cell_text(row, field)}"
       }
@@ -62,6 +68,9 @@ view PeopleScreen() at "/people" in Shell {
   if @is_inviting {
     <InviteDialog is_admin={@me.is_admin} on.close={@is_inviting = false}/>
   }
+  if not @withdrawn.is_empty() {
+    <WithdrawnDialog withdrawn={@withdrawn} on.close={@withdrawn = []}/>
+  }
 }
 
 view RoleCell(row: WordedPerson) {
@@ -72,21 +81,29 @@ view RoleCell(row: WordedPerson) {
   </span>
 }
 
-view PersonMenu(person: Person, is_admin: Bool, on.rename) {
+view PersonMenu(person: Person, is_admin: Bool, on.rename, on.withdrawn: List<Withdrawn>) {
   <Menu class="ghost icon small" aria-label="Change {person.email}">
     view label() { <Icon name={icons.ellipsis}/> }
     if is_admin {
       <MenuItem on.click={on.rename()}>"Change the name"</MenuItem>
     }
-    if person.may_change { <AccountItems person={person} is_admin={is_admin}/> }
+    if person.may_change {
+      <AccountItems person={person} is_admin={is_admin} on.withdrawn={await on.withdrawn(value)}/>
+    }
   </Menu>
 }
 
-view AccountItems(person: Person, is_admin: Bool) {
+view AccountItems(person: Person, is_admin: Bool, on.withdrawn: List<Withdrawn>) {
   for role in Role.all.filter(it => is_admin and it != person.role) key role {
-    <MenuItem on.click={await Server.people.set_role(person.id, role)}>"Make {role.name}"</MenuItem>
+    <MenuItem on.click={await on.withdrawn(await Server.people.set_role(person.id, role))}>
+      "Make {role.name}"
+    </MenuItem>
   }
-  <MenuItem on.click={await Server.people.set_disabled(person.id, not person.is_disabled)}>
+  <MenuItem
+    on.click={
+      await on.withdrawn(await Server.people.set_disabled(person.id, not person.is_disabled))
+    }
+  >
     if person.is_disabled { "Enable" } else { "Disable" }
   </MenuItem>
   if person.is_invited {
