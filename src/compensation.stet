@@ -29,6 +29,15 @@ const suggested_bands: List<Band> = [
 
 // What the admin's form starts from.
 export query proposal(user: User, db: State, now: Now, zone: ServerZone) -> Proposal {
+  // An admin who changes one band isn't given any others than those that the force pays today.
+  spec today = dates.today(zone, now)
+  claim if succeeds { result.starts_on == today }
+  claim if succeeds and scale.in_force(db.scales, today) is some(in_force) {
+    result.rows.size == in_force.bands.size and every i, band in in_force.bands {
+      result.rows[i].least_notice == band.least_notice and result.rows[i].hours == band.hours
+    }
+  }
+
   access.check_sets_compensation(user.role)
   latest_as_proposal(db, dates.today(zone, now))
 }
@@ -53,6 +62,13 @@ export mutation publish(
   zone: ServerZone,
   change: Edit<Proposal>,
 ) -> Proposal {
+  // Whatever is published, each planned change still comes on its day.
+  claim every i, planned in old db.scales {
+    if succeeds and i > 0 and planned.starts_on > dates.today(zone, tx.now) {
+      db.scales.any(it => it.starts_on == planned.starts_on)
+    }
+  }
+
   access.check_sets_compensation(tx.role)
   today = dates.today(zone, tx.now)
   Proposal { starts_on, rows } = change.over(latest_as_proposal(db, today))
