@@ -68,6 +68,11 @@ pub fn in_force(scales: [Scale], announced_on: Date) -> Scale? {
   scales.get(scales.find_last_where(scale => scale.starts_on <= announced_on) else 0)
 }
 
+// The scales that aren't yet in force.
+pub fn planned(scales: [Scale], today: Date) -> List<Scale> {
+  scales[min(1, scales.size)..].filter(it => it.starts_on > today)
+}
+
 // What a cancellation earns with this much notice, or none if the force has no scale yet.
 pub fn earned(scales: [Scale], announced_on: Date, notice: Int) -> Award? {
   (try in_force(scales, announced_on)).hours_for(notice)

@@ -19,11 +19,19 @@ import ./hours
 // each export by itself.
 test "each route keeps users apart" with scenarios {
   set_time_limit(5m)
-  access_test.run(play, set_up_users, [
+  access_test.run(play_with_scale, set_up_users, [
     :shared("/_calls/account/join"),
     :shared("/_calls/reset/*"),
     :shared("/_calls/compensation/current"),
   ])
+}
+
+// The first scale can only be published once, so it comes before either user's set-up.
+fn play_with_scale(scene: fn()) {
+  play(() => {
+    publish_scale(signed_in("admin"), march(1), [(0, 8)])
+    scene()
+  })
 }
 
 // The test above lets a `:shared` route send anything. This one plays a scene twice, changing only

@@ -1,5 +1,5 @@
 // Reading and setting the force's compensation. Everyone may read it.
-import calls { Edit }
+import calls { Edit, Seen }
 import time { Date }
 import server/backend { Now, ServerZone, Tx, User }
 import ../share/scale { Award, Band, NoticeDays, Scale }
@@ -14,8 +14,10 @@ export query current(_user: User, db: State, now: Now, zone: ServerZone) -> Comp
   Compensation { today: dates.today(zone, now), scales: db.scales }
 }
 
-// A scale as the admin's form has it, with its bands in any order.
-pub data Proposal { starts_on: Date, rows: List<Row> }
+// A scale as the admin's form has it, with its bands in any order. No field shows `so_far`, the
+// scales that have started. It makes the form warn of another admin's, even one with the same
+// bands.
+pub data Proposal { starts_on: Date, rows: List<Row>, so_far: List<Scale> }
 pub data Row { key id: Int, least_notice: NoticeDays, hours: Award }
 
 const most_bands = 12
@@ -39,14 +41,15 @@ export query proposal(user: User, db: State, now: Now, zone: ServerZone) -> Prop
   }
 
   access.check_sets_compensation(user.role)
-  latest_as_proposal(db, dates.today(zone, now))
+  in_force_as_proposal(db, dates.today(zone, now))
 }
 
-fn latest_as_proposal(db: State, today: Date) -> Proposal {
-  latest = db.scales.last() else Scale { starts_on: today, bands: suggested_bands }
+fn in_force_as_proposal(db: State, today: Date) -> Proposal {
+  bands = scale.in_force(db.scales, today)?.bands else suggested_bands
   Proposal {
-    starts_on: if latest.starts_on > today { latest.starts_on } else { today },
-    rows: latest.bands.map(band => Row {
+    starts_on: today,
+    so_far: db.scales.filter(it => it.starts_on <= today),
+    rows: bands.map(band => Row {
       id: band.least_notice,
       least_notice: band.least_notice,
       hours: band.hours,
@@ -54,12 +57,14 @@ fn latest_as_proposal(db: State, today: Date) -> Proposal {
   }
 }
 
-// The new scale takes the place of any that starts on or after its date, which is how a mistake in
-// one is put right. Hours that have already been earned stay as they are.
+// The form edits the scale in force, and only lists the planned ones, so `seen` has those. Hours
+// that have already been earned stay as they are.
+// allow(mass-assignment): The scales that are sent are only compared.
 export mutation publish(
   edit db: State,
   edit tx: Tx,
   zone: ServerZone,
+  seen: Seen<List<Scale>>,
   change: Edit<Proposal>,
 ) -> Proposal {
   // Whatever is published, each planned change still comes on its day.
@@ -71,18 +76,24 @@ export mutation publish(
 
   access.check_sets_compensation(tx.role)
   today = dates.today(zone, tx.now)
-  Proposal { starts_on, rows } = change.over(latest_as_proposal(db, today))
+  Proposal { starts_on, rows, .. } = change.over(in_force_as_proposal(db, today))
+  seen.check_unchanged(
+    scale.planned(db.scales, today),
+    message: "The planned scales have changed since you saw them. Look again before you go on.",
+  )
   dates.check_is_plausible(starts_on, today, "starts_on")
-  replace_from(edit db.scales, Scale { starts_on, bands: checked_bands(rows) })
-  latest_as_proposal(db, today)
+  db.scales = with_scale(db.scales, Scale { starts_on, bands: checked_bands(rows) }, today)
+  in_force_as_proposal(db, today)
 }
 
-fn replace_from(edit scales: List<Scale>, latest: Scale) {
-  claim scales == (old scales).filter(it => it.starts_on < latest.starts_on) + [latest]
-  claim if scale.are_in_order(old scales) { scale.are_in_order(scales) }
+// The new scale takes the place of any that starts on its date, or between then and today, which is
+// how a mistake in one is put right.
+fn with_scale(scales: [Scale], added: Scale, today: Date) -> List<Scale> {
+  claim if scale.are_in_order(scales) { scale.are_in_order(result) }
 
-  scales.retain(earlier => earlier.starts_on < latest.starts_on)
-  scales.push(latest)
+  scales.filter(it => it.starts_on < added.starts_on)
+    + [added]
+    + scales.filter(it => it.starts_on > max(added.starts_on, today))
 }
 
 fn checked_bands(rows: [Row]) -> List<Band> {

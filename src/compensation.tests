@@ -1,3 +1,4 @@
+import calls { ExportCall }
 import test_tabs { css }
 import server/scenarios { TestClient }
 import ./account { signed_in }
@@ -5,14 +6,26 @@ import ./dates { february, march }
 import ./main { play }
 import ./people { invited }
 
-// Each band is its least notice and its hours.
-pub fn publish_scale(admin: TestClient, starts_on: Date, bands: [(NoticeDays, Award)]) {
+// The call that the admin's form would make now. Each band is its least notice and its hours.
+pub fn publishing(
+  admin: TestClient,
+  starts_on: Date,
+  bands: [(NoticeDays, Award)],
+) -> ExportCall<Proposal> {
   rows = bands.map(((least_notice, hours)) => Row { id: least_notice, least_notice, hours })
-  seen = admin.send(Server.compensation.proposal())
-  _ = admin.send(Server.compensation.publish(Edit.of(seen, Proposal { starts_on, rows })))
+  (force, form) =
+    (admin.send(Server.compensation.current()), admin.send(Server.compensation.proposal()))
+  Server.compensation.publish(
+    Seen.of(scale.planned(force.scales, force.today)),
+    Edit.of(form, Proposal { ..form, starts_on, rows }),
+  )
 }
 
-test "a new scale keeps those before it, and replaces those from its date on" with scenarios {
+pub fn publish_scale(admin: TestClient, starts_on: Date, bands: [(NoticeDays, Award)]) {
+  _ = admin.send(publishing(admin, starts_on, bands))
+}
+
+test "a new scale replaces one on its date, and keeps earlier and planned ones" with scenarios {
   play(() => {
     admin = signed_in("admin")
     expect admin.send(Server.compensation.current()).scales.is_empty()
@@ -22,7 +35,7 @@ test "a new scale keeps those before it, and replaces those from its date on" wi
     publish_scale(admin, march(10), [(0, 9)])
     scales = admin.send(Server.compensation.current()).scales
     expect scales.map(it => (it.starts_on.day, scale.figure(it.hours_for(6))))
-      == [(1, "6"), (10, "9")]
+      == [(1, "6"), (10, "9"), (20, "8")]
   })
 }
 
@@ -32,7 +45,7 @@ test "the form's date is one that leaves the past, and any planned change, alone
     publish_scale(admin, february(1), [(0, 6)])
     expect admin.send(Server.compensation.proposal()).starts_on == march(1)
     publish_scale(admin, march(20), [(0, 7)])
-    expect admin.send(Server.compensation.proposal()).starts_on == march(20)
+    expect admin.send(Server.compensation.proposal()).starts_on == march(1)
   })
 }
 
@@ -62,12 +75,10 @@ test "a scale has up to 12 bands, and a plausible date" with scenarios {
 test "only an admin sets the scale, and not over one that they haven't seen" with scenarios {
   play(() => {
     (admin, (pat, _)) = (signed_in("admin"), invited("pat", :planner))
-    seen = admin.send(Server.compensation.proposal())
-    publishing =
-      Server.compensation.publish(Edit.of(seen, Proposal { ..seen, starts_on: march(2) }))
-    expect pat.send(publishing) fails e and e.kind is :forbidden
+    request = publishing(admin, march(2), [(0, 8)])
+    expect pat.send(request) fails e and e.kind is :forbidden
     publish_scale(admin, march(1), [(0, 6)])
-    expect admin.send(publishing) fails e and e.code == "changed_elsewhere"
+    expect admin.send(request) fails e and e.code == "changed_elsewhere"
   })
 }
 

@@ -1,10 +1,13 @@
 // What a new scale replaces, and what it leaves alone.
+import tasks
 import test_tabs { BrowserTab, css }
 import server/scenarios { move_clock }
-import ./compensation { publish_scale }
-import ./dates { march }
+import ./account { signed_in }
+import ./compensation { publish_scale, publishing }
+import ./dates { february, march }
 import ./force { accept, Force, look, report, set_up }
 import ./main { play }
+import ./people { invited }
 
 with scenarios, test_tabs
 
@@ -28,12 +31,69 @@ test "changing today's scale leaves a planned one for its date" {
       "Announced before Wed 3 Mar 2027",
     ]
 
-    var ids: List<Text> =
-      [(12, 2), (13, 3), (5, 3)].map(it => report(ann, march(it.0), march(it.1)))
+    ids = [(12, 2), (13, 3), (5, 3)].map(it => report(ann, march(it.0), march(it.1)))
     for id in ids { accept(pat, id) }
+    expect ids.map(id => "{look(ann, id).hours}") == ["4.50", "5.00", "8.00"]
+
+    // By 31 March their sessions have ended.
     move_clock(24h * 28)
-    ids.push(report(ann, march(31).plus_days(10) else never, march(31)))
-    accept(pat, ids[3])
-    expect ids.map(id => "{look(ann, id).hours}") == ["4.50", "5.00", "8.00", "6.00"]
+    later = report(signed_in("ann"), march(31).plus_days(10) else never, march(31))
+    accept(signed_in("pat"), later)
+    expect look(signed_in("ann"), later).hours == 6
+  })
+}
+
+test "an admin is warned once if another has published meanwhile, for whichever date" {
+  play(() => {
+    (tab, max) = (set_up().admin.open_tab("/compensation/new"), invited("Max", :admin).0)
+    tab.type("Hours in band 2", "5")
+    (day, is_hidden) = (each(february(1), march(31)), each(true, false))
+    if is_hidden { tab.hide() }
+    publish_scale(max, day, [(0, each(8, 12)), (5, 4.5), (15, 0)])
+    if is_hidden { tab.show() } else { scenarios.wait(5s) }
+    published = max.send(Server.compensation.current())
+    tab.click("Publish")
+    expect tab.has_text(css("form"), "changed since")
+    expect max.send(Server.compensation.current()) == published
+    tab.click("Publish")
+    expect tab.texts(css("article:has(.badge) strong"))[1] == "5 hours"
+  })
+}
+
+test "the form names a planned scale, and warns of one that's planned before any typing" {
+  play(() => {
+    (tab, max) = (set_up().admin.open_tab("/compensation/new"), invited("Max", :admin).0)
+    publish_scale(max, march(31), [(0, 12)])
+    scenarios.wait(5s)
+    expect tab.texts(css("form .alert"))
+      == ["A scale is planned from Wed 31 Mar 2027. It stays, unless you give that date."]
+    tab.type("For cancellations announced from", "2027-03-31")
+    tab.click("Publish")
+    expect tab.has_text(css("form"), "changed since")
+  })
+}
+
+test "a form from the day before doesn't replace a scale that came into force at midnight" {
+  play(() => {
+    admin = set_up().admin
+    publish_scale(admin, march(2), [(0, 12)])
+    request = publishing(admin, march(1), [(0, 9)])
+    move_clock(24h)
+    expect admin.send(request) fails e and e.code == "changed_elsewhere"
+  })
+}
+
+test "of two admins who publish at once, one is warned" {
+  play(() => {
+    admins = [set_up().admin, invited("Max", :admin).0]
+    requests = [
+      publishing(admins[0], march(each(1, 31)), [(0, 9)]),
+      publishing(admins[1], march(each(1, 31)), [(0, 12)]),
+    ]
+    simulate(only: [], () => {
+      replies = tasks.map_index(2, i => admins[i].post_call(requests[i]))
+      expect replies.count(it => it.status() == 200) == 1
+      expect replies.count(it => it.contains("changed_elsewhere")) == 1
+    })
   })
 }

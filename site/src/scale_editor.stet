@@ -1,13 +1,19 @@
 // The form in which an admin sets the compensation.
+import calls
 import editing { Draft }
 import icons { Icon }
 import router
 import widgets/toasts
+import ../../share/days
+import ../../share/scale
 import ../../src/compensation
 import ./layout { Field, Shell }
 
 view ScaleEditor() at "/compensation/new" in Shell {
   live proposal = await Server.compensation.proposal()
+  live force = await Server.compensation.current()
+  live planned = scale.planned(@force.scales, @force.today)
+  live decision = calls.deciding_on(@planned)
   var draft = Draft.of(@proposal)
 
   <title>"Set a new scale"</title>
@@ -22,7 +28,7 @@ view ScaleEditor() at "/compensation/new" in Shell {
     edits={edit @draft}
     key={1}
     on.submit={
-      await Server.compensation.publish(form)
+      await Server.compensation.publish(@decision.seen, form)
       toasts.show("The scale has been published.", kind: :success)
       router.push("/compensation")
     }
@@ -64,11 +70,16 @@ view ScaleEditor() at "/compensation/new" in Shell {
     </button>
     <Field
       label="For cancellations announced from"
-      hint="This replaces any scale that starts on or after that date. The force's first scale also covers the time before it."
+      hint="This replaces any scale that starts on that date, or between then and today. The force's first scale also covers the time before it."
       type="date"
       value={edit @draft.starts_on}
       required
     />
+    for later in @planned key later.starts_on {
+      <p class="alert">
+        "A scale is planned from {days.long(later.starts_on)}. It stays, unless you give that date."
+      </p>
+    }
     <footer>
       <button type="button" on.click={router.push("/compensation")}>"Cancel"</button>
       <button class="primary">"Publish"</button>
