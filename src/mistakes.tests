@@ -9,7 +9,7 @@ import ../share/scale
 import ./account { signed_in }
 import ./calendar
 import ./compensation { publish_scale }
-import ./dates { february, march }
+import ./dates { february, january, march }
 import ./desk
 import ./force {
   accept, assign, cancel, correct_announcement, Force, look, owed, report, reversing, seen, set_up,
@@ -24,7 +24,6 @@ import ./waits
 
 with scenarios, test_tabs
 
-fn january(day: Int) -> Date { Date.of(2027, 1, day) else never }
 pub fn april(day: Int) -> Date { Date.of(2027, 4, day) else never }
 
 // An officer's days owed, and their hours.

@@ -2,9 +2,10 @@
 import tasks
 import test_tabs { BrowserTab, css }
 import server/scenarios { move_clock }
+import ../share/days
 import ./account { signed_in }
 import ./compensation { publish_scale, publishing }
-import ./dates { february, march }
+import ./dates { february, january, march }
 import ./force { accept, Force, look, report, set_up }
 import ./main { play }
 import ./people { invited }
@@ -40,6 +41,19 @@ test "changing today's scale leaves a planned one for its date" {
     later = report(signed_in("ann"), march(31).plus_days(10) else never, march(31))
     accept(signed_in("pat"), later)
     expect look(signed_in("ann"), later).hours == 6
+  })
+}
+
+test "a backdated scale reaches back to its date, and no further" {
+  play(() => {
+    Force { admin, pat, ann, .. } = set_up()
+    ids = [report(ann, january(10), january(9)), report(ann, february(6), february(5))]
+    (day, second_earns) = each((february(1), "2.00"), (march(1), "8.00"))
+    publish_scale(admin, day, [(0, 2)])
+    for id in ids { accept(pat, id) }
+    expect ids.map(id => "{look(ann, id).hours}") == ["8.00", second_earns]
+    expect ann.open_tab("/compensation").texts(css("h2"))
+      == ["Announced from {days.long(day)}", "Announced before {days.long(day)}"]
   })
 }
 
