@@ -91,6 +91,13 @@ export mutation publish(
 fn with_scale(scales: [Scale], added: Scale, today: Date) -> List<Scale> {
   claim if scale.are_in_order(scales) { scale.are_in_order(result) }
 
+  // An announcement from before its date earns what it would have, however short its notice.
+  claim every day: Date {
+    if scale.are_in_order(scales) and scales.size > 0 and day < added.starts_on {
+      scale.in_force(result, day)?.bands == scale.in_force(scales, day)?.bands
+    }
+  }
+
   scales.filter(it => it.starts_on < added.starts_on)
     + [added]
     + scales.filter(it => it.starts_on > max(added.starts_on, today))
