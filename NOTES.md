@@ -31,7 +31,7 @@ None.
 
 **Hours**
 - Each accepted cancellation earns hours once, by its own notice, on the force's scale.
-- A scale published from a date never removes a later planned scale.
+- A scale published from a date never changes what an earlier announcement would earn, or removes a later planned scale.
 - Earned hours change only by an admin's recorded correction or reversal, on someone else's claim.
 - An officer's payroll lines, over all months, add up to the hours on their statement, and no line ever changes or goes. A line shows its officer's name as it is now, and a corrected name doesn't count as a change to it.
 
@@ -40,9 +40,10 @@ None.
 - A cancellation earns on the scale for the day it was announced, however long the decision takes. An admin can backdate a scale, which by itself affects only reports that haven't been accepted.
 - The app doesn't know the roster. The planner checks that a claimed day was a rest day, and that a replacement would have been a working day.
 - A cancellation can't have been announced in the future, or after the day that it canceled.
-- Nothing can be accepted until an admin has published a scale. The first scale also covers the time before its date.
+- Nothing can be accepted until an admin has published a scale. The first scale has no date of its own, whichever one the admin gave, and covers all the time before the next.
 - The form for a new scale starts from the one in force, with today's date. The admin is warned if another has published meanwhile.
 - A new scale replaces any that starts on its date, or between then and today. So a planned scale is only changed by giving its date again, and can't be removed.
+- A scale "For every cancellation so far" replaces all but the planned ones, and becomes the first.
 - A scale has up to 12 bands, of up to 100 hours each.
 - A date more than ten years back or two years ahead is refused as a slip of the keyboard.
 - A replacement is assigned for today or later. It may come before the original day, if that's still ahead.

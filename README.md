@@ -51,6 +51,8 @@ The proofs are about what the server saves and works out, and not about the scre
 - Recording a day settles just that claim's day owed, and undoing it brings back just that one. Neither changes any hours or payroll lines.
 - Rejecting a report changes no day owed, hours earned or wait. Correcting an announcement changes no stage, day owed or wait.
 - Accepting, canceling or correcting earns just the hours that the page sent with the request. That those are the hours that the person read on the screen is only tested.
+- The form for a new scale is given today's date, and the bands in force.
+- A scale that's published from a date changes nothing for an earlier announcement, unless it's the force's first. It applies from that date, and keeps each planned scale that has another date. One for every cancellation so far applies up to today, and keeps all the planned ones. That's proved of the functions that work out the new scales, and that they're given what the admin typed is only tested.
 - A claim from before payroll lines were saved is converted with the same chain, stage and history, and one line for each cancellation.
 - The form for joining without an invitation refuses everyone. Only an admin enables an account, or withdraws the invitation of one that's disabled. That nothing else lets a disabled person in, such as a mailed link, is only tested.
 
@@ -71,12 +73,12 @@ The proofs are about what the server saves and works out, and not about the scre
 ## What's only tested
 - Everything on the screens and in the payroll file. That includes each claim's badge, the notice and hours beside each date in a chain, the history's wording, what a dialog says that a step will do, and a table's search.
 - Which claims the desk, its count, the ranking and the calendar find.
-- That a published scale has the date and bands that the admin typed.
+- That a published scale has the date and bands that the admin typed, that it lasts until the next planned one, and that the admin is warned of another's.
 - Who may give out roles and disable people, and that an officer or a visitor is refused the planners' queries.
 - Who is recorded as an invitation's sender, and which invitations a demotion or a disabling withdraws.
 - That each step applies the limits of ten years back and two ahead.
 
-The tests include people acting at once, stale screens, lost replies and crashes. src/mistakes.tests puts mistakes right over two months of payroll, src/already_taken_month.tests records and undoes days through one, src/model.tests compares random months with a plain model and floods the ledger, src/invitations_model.tests has a plain model of who stays invited, src/desk_model.tests works out the planners' screens from the officers' statements, and src/state.tests breaks each rule on purpose.
+The tests include people acting at once, stale screens, lost replies and crashes. src/mistakes.tests puts mistakes right over two months of payroll, src/already_taken_month.tests records and undoes days through one, src/model.tests compares random months with a plain model and floods the ledger, src/invitations_model.tests has a plain model of who stays invited, src/scale_changes.tests has one of what each day's announcements earn, src/desk_model.tests works out the planners' screens from the officers' statements, and src/state.tests breaks each rule on purpose.
 
 ## Stet's parts
 Every table is an extra/data_table, and the dialogs, tabs, menus, toasts and icons are Stet's too. The form for a scale doesn't use data_table's grid, which saves a cell at a time, since a scale is published whole. There's no part for a calendar or a chart, so the month grids, the chains and the bars are drawn here.

@@ -14,8 +14,8 @@ pub type NoticeDays = Int where 0 <= it <= 999, "Enter from 0 to 999 days."
 pub data Band { least_notice: NoticeDays, hours: Award }
 
 // A scale applies to the cancellations that are announced from `starts_on`, until the next one
-// does.
-pub data Scale { starts_on: Date, bands: List<Band> } where covers_every_notice(bands)
+// does. The first has no date. An earlier release gave it one, which means nothing.
+pub data Scale { starts_on: Date?, bands: List<Band> } where covers_every_notice(bands)
 
 // A scale is saved as it is, and all of it is meant for every officer to read.
 pub Band is Json
@@ -40,9 +40,17 @@ pub fn Scale.hours_for(self, notice: Int) -> Award {
   @bands[at].hours
 }
 
+pub fn Scale.starts_before(self, day: Date) -> Bool {
+  if @starts_on is some(start) { start < day } else { true }
+}
+
+pub fn Scale.starts_after(self, day: Date) -> Bool { @starts_on is some(start) and start > day }
+
 pub fn are_in_order(scales: [Scale]) -> Bool {
   every i in 0..scales.size {
-    every j in 0..i { scales[j].starts_on < scales[i].starts_on }
+    every j in 0..i {
+      scales[i].starts_on is some(start) and scales[j].starts_before(start)
+    }
   }
 }
 
@@ -52,25 +60,33 @@ pub fn are_in_order(scales: [Scale]) -> Bool {
 pub fn in_force(scales: [Scale], announced_on: Date) -> Scale? {
   claim (result is none) == scales.is_empty()
   claim every i, scale in scales {
-    has_started = i == 0 or scale.starts_on <= announced_on
-    is_replaced = any j in i + 1..scales.size { scales[j].starts_on <= announced_on }
+    has_started = i == 0 or (scale.starts_on else announced_on) <= announced_on
+    is_replaced = any j in i + 1..scales.size {
+      (scales[j].starts_on else announced_on) <= announced_on
+    }
+
     if has_started and not is_replaced { result == scale }
   }
 
   // Going by the dates alone, no newer scale had started, and this one had unless it's the oldest.
   claim if are_in_order(scales) and result is some(found) {
     scales.has(found) and every other in scales {
-      not (found.starts_on < other.starts_on <= announced_on)
-        and (found.starts_on <= announced_on or found.starts_on <= other.starts_on)
+      match (found.starts_on, other.starts_on) {
+        (some(start), some(others)) =>
+          not (start < others <= announced_on) and (start <= announced_on or start <= others)
+        (some(start), none) => start <= announced_on
+        (none, some(others)) => others > announced_on
+        (none, none) => true
+      }
     }
   }
 
-  scales.get(scales.find_last_where(scale => scale.starts_on <= announced_on) else 0)
+  scales.get(scales.find_last_where(scale => not scale.starts_after(announced_on)) else 0)
 }
 
 // The scales that aren't yet in force.
 pub fn planned(scales: [Scale], today: Date) -> List<Scale> {
-  scales[min(1, scales.size)..].filter(it => it.starts_on > today)
+  scales[min(1, scales.size)..].filter(it => it.starts_after(today))
 }
 
 // What a cancellation earns with this much notice, or none if the force has no scale yet.

@@ -2,7 +2,7 @@ import server/access_test { Customer }
 import server/scenarios { TestClient, anonymous }
 import server/two_worlds
 import ./account { joined, signed_in }
-import ./compensation { publish_scale }
+import ./compensation { publish_scale, publishing }
 import ./dates { february, march }
 import ./force {
   accept, assign, cancel, correct_announcement, correcting, owed, record_taken, report, reversing,
@@ -46,6 +46,9 @@ test "only staff can tell what a member's email address is" with scenarios {
       () => admin.post_call(Server.people.invite("Ann", "ann@example.com", :officer)),
       () => admin.post_call(Server.people.invite("Ann", "amy@example.com", :officer)),
     )
+
+    // A scale's inputs have to agree with what's saved, so the test can't make one up.
+    _ = bo.post_call(publishing(admin, :all_so_far, [(0, 8)]))
   })
 }
 
@@ -62,7 +65,7 @@ fn set_up_users(name: Str) -> Customer {
   expect signed_out.post("/_calls/sign_out", "").status() == 204
   ((clerk, _), (leaver, leaver_id)) =
     (invited("clerk-{name}", :planner), invited("left-{name}", :planner))
-  publish_scale(admin, march(1), [(0, 8)])
+  _ = admin.send(publishing(admin, :all_so_far, [(0, 8)]))
   take_every_step(user, clerk, admin, name)
   _ = report(leaver, march(2), march(1), "Left behind by {name}")
   _ = clerk.send(Server.calendar.month(march(1).year_month()))

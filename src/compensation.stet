@@ -17,8 +17,9 @@ export query current(_user: User, db: State, now: Now, zone: ServerZone) -> Comp
 // A scale as the admin's form has it, with its bands in any order. No field shows `so_far`, the
 // scales that have started. It makes the form warn of another admin's, even one with the same
 // bands.
-pub data Proposal { starts_on: Date, rows: List<Row>, so_far: List<Scale> }
+pub data Proposal { covers: Coverage, rows: List<Row>, so_far: List<Scale> }
 pub data Row { key id: Int, least_notice: NoticeDays, hours: Award }
+pub type Coverage = announced_from(Date) | all_so_far
 
 const most_bands = 12
 
@@ -33,7 +34,7 @@ const suggested_bands: List<Band> = [
 export query proposal(user: User, db: State, now: Now, zone: ServerZone) -> Proposal {
   // An admin who changes one band isn't given any others than those that the force pays today.
   spec today = dates.today(zone, now)
-  claim if succeeds { result.starts_on == today }
+  claim if succeeds { result.covers == :announced_from(today) }
   claim if succeeds and scale.in_force(db.scales, today) is some(in_force) {
     result.rows.size == in_force.bands.size and every i, band in in_force.bands {
       result.rows[i].least_notice == band.least_notice and result.rows[i].hours == band.hours
@@ -47,8 +48,8 @@ export query proposal(user: User, db: State, now: Now, zone: ServerZone) -> Prop
 fn in_force_as_proposal(db: State, today: Date) -> Proposal {
   bands = scale.in_force(db.scales, today)?.bands else suggested_bands
   Proposal {
-    starts_on: today,
-    so_far: db.scales.filter(it => it.starts_on <= today),
+    covers: :announced_from(today),
+    so_far: db.scales.filter(it => not it.starts_after(today)),
     rows: bands.map(band => Row {
       id: band.least_notice,
       least_notice: band.least_notice,
@@ -69,38 +70,90 @@ export mutation publish(
 ) -> Proposal {
   // Whatever is published, each planned change still comes on its day.
   claim every i, planned in old db.scales {
-    if succeeds and i > 0 and planned.starts_on > dates.today(zone, tx.now) {
-      db.scales.any(it => it.starts_on == planned.starts_on)
+    if succeeds
+        and i > 0
+        and planned.starts_on is some(start)
+        and start > dates.today(zone, tx.now) {
+      db.scales.any(it => it.starts_on == start)
     }
   }
 
   access.check_sets_compensation(tx.role)
   today = dates.today(zone, tx.now)
-  Proposal { starts_on, rows, .. } = change.over(in_force_as_proposal(db, today))
+  Proposal { covers, rows, .. } = change.over(in_force_as_proposal(db, today))
   seen.check_unchanged(
     scale.planned(db.scales, today),
     message: "The planned scales have changed since you saw them. Look again before you go on.",
   )
-  dates.check_is_plausible(starts_on, today, "starts_on")
-  db.scales = with_scale(db.scales, Scale { starts_on, bands: checked_bands(rows) }, today)
+  db.scales = match covers {
+    :announced_from(day) => {
+      dates.check_is_plausible(day, today, "covers.announced_from")
+      with_scale_from(db.scales, day, checked_bands(rows), today)
+    }
+    :all_so_far => with_first_scale(db.scales, checked_bands(rows), today)
+  }
+
   in_force_as_proposal(db, today)
 }
 
 // The new scale takes the place of any that starts on its date, or between then and today, which is
-// how a mistake in one is put right.
-fn with_scale(scales: [Scale], added: Scale, today: Date) -> List<Scale> {
+// how a mistake in one is put right. The first has no date, so it always stays.
+fn with_scale_from(scales: [Scale], day: Date, bands: List<Band>, today: Date) -> List<Scale> {
+  proved require scale.covers_every_notice(bands)
   claim if scale.are_in_order(scales) { scale.are_in_order(result) }
 
   // An announcement from before its date earns what it would have, however short its notice.
-  claim every day: Date {
-    if scale.are_in_order(scales) and scales.size > 0 and day < added.starts_on {
-      scale.in_force(result, day)?.bands == scale.in_force(scales, day)?.bands
+  claim every earlier: Date {
+    if scale.are_in_order(scales) and scales.size > 0 and earlier < day {
+      scale.in_force(result, earlier)?.bands == scale.in_force(scales, earlier)?.bands
     }
   }
 
-  scales.filter(it => it.starts_on < added.starts_on)
-    + [added]
-    + scales.filter(it => it.starts_on > max(added.starts_on, today))
+  // A planned scale stays as it is, unless it's for the same date.
+  claim every i, planned in scales {
+    if i > 0 and planned.starts_on is some(start) and start > today and start != day {
+      result.has(planned)
+    }
+  }
+
+  // The new bands apply from its date, up to today if that's later.
+  claim every covered: Date {
+    if scale.are_in_order(scales) and day <= covered <= max(day, today) {
+      scale.in_force(result, covered)?.bands == bands
+    }
+  }
+
+  first = scales.first() else return [Scale { starts_on: none, bands }]
+  last_kept = scales.find_last_where(it => it.starts_before(day)) else 0
+  next = [Scale { ..first, starts_on: none }]
+    + scales[1..last_kept + 1]
+    + [Scale { starts_on: day, bands }]
+    + scale.planned(scales, max(day, today))
+
+  // An earlier announcement finds its scale at the same position in both lists.
+  prove every earlier: Date {
+    if scale.are_in_order(scales) and earlier < day {
+      at = scales.find_last_where(it => not it.starts_after(earlier)) else 0
+      at <= last_kept and scale.in_force(next, earlier) == next[at]
+    }
+  }
+
+  next
+}
+
+// This is how a mistake in the first scale is put right.
+fn with_first_scale(scales: [Scale], bands: List<Band>, today: Date) -> List<Scale> {
+  proved require scale.covers_every_notice(bands)
+  claim if scale.are_in_order(scales) { scale.are_in_order(result) }
+  claim every covered: Date {
+    if covered <= today { scale.in_force(result, covered)?.bands == bands }
+  }
+
+  claim every i, planned in scales {
+    if i > 0 and planned.starts_on is some(start) and start > today { result.has(planned) }
+  }
+
+  [Scale { starts_on: none, bands }] + scale.planned(scales, today)
 }
 
 fn checked_bands(rows: [Row]) -> List<Band> {

@@ -9,7 +9,7 @@ import ./people { invited }
 // The call that the admin's form would make now. Each band is its least notice and its hours.
 pub fn publishing(
   admin: TestClient,
-  starts_on: Date,
+  covers: Coverage,
   bands: [(NoticeDays, Award)],
 ) -> ExportCall<Proposal> {
   rows = bands.map(((least_notice, hours)) => Row { id: least_notice, least_notice, hours })
@@ -17,12 +17,12 @@ pub fn publishing(
     (admin.send(Server.compensation.current()), admin.send(Server.compensation.proposal()))
   Server.compensation.publish(
     Seen.of(scale.planned(force.scales, force.today)),
-    Edit.of(form, Proposal { ..form, starts_on, rows }),
+    Edit.of(form, Proposal { ..form, covers, rows }),
   )
 }
 
 pub fn publish_scale(admin: TestClient, starts_on: Date, bands: [(NoticeDays, Award)]) {
-  _ = admin.send(publishing(admin, starts_on, bands))
+  _ = admin.send(publishing(admin, :announced_from(starts_on), bands))
 }
 
 test "a new scale replaces one on its date, and keeps earlier and planned ones" with scenarios {
@@ -34,8 +34,8 @@ test "a new scale replaces one on its date, and keeps earlier and planned ones" 
     publish_scale(admin, march(20), [(0, 8)])
     publish_scale(admin, march(10), [(0, 9)])
     scales = admin.send(Server.compensation.current()).scales
-    expect scales.map(it => (it.starts_on.day, scale.figure(it.hours_for(6))))
-      == [(1, "6"), (10, "9"), (20, "8")]
+    expect scales.map(it => (it.starts_on, scale.figure(it.hours_for(6))))
+      == [(none, "6"), (march(10), "9"), (march(20), "8")]
   })
 }
 
@@ -43,9 +43,9 @@ test "the form's date is one that leaves the past, and any planned change, alone
   play(() => {
     admin = signed_in("admin")
     publish_scale(admin, february(1), [(0, 6)])
-    expect admin.send(Server.compensation.proposal()).starts_on == march(1)
+    expect admin.send(Server.compensation.proposal()).covers == :announced_from(march(1))
     publish_scale(admin, march(20), [(0, 7)])
-    expect admin.send(Server.compensation.proposal()).starts_on == march(1)
+    expect admin.send(Server.compensation.proposal()).covers == :announced_from(march(1))
   })
 }
 
@@ -75,7 +75,7 @@ test "a scale has up to 12 bands, and a plausible date" with scenarios {
 test "only an admin sets the scale, and not over one that they haven't seen" with scenarios {
   play(() => {
     (admin, (pat, _)) = (signed_in("admin"), invited("pat", :planner))
-    request = publishing(admin, march(2), [(0, 8)])
+    request = publishing(admin, :announced_from(march(2)), [(0, 8)])
     expect pat.send(request) fails e and e.kind is :forbidden
     publish_scale(admin, march(1), [(0, 6)])
     expect admin.send(request) fails e and e.code == "changed_elsewhere"
@@ -125,4 +125,14 @@ test "a new server tells its admin where to start, until there's a scale"
     tab.click("My days")
     expect not tab.has_text(css("main"), "To get the force started")
   })
+}
+
+test "the date that an earlier release gave the first scale means nothing" {
+  (eight, two): (List<Band>, List<Band>) =
+    ([Band { least_notice: 0, hours: 8 }], [Band { least_notice: 0, hours: 2 }])
+  saved = [Scale { starts_on: march(each(1, 3, 20)), bands: eight }]
+  day = each(february(1), march(3), march(20))
+  expect with_scale_from(saved, day, two, today: march(3))
+    == [Scale { starts_on: none, bands: eight }, Scale { starts_on: day, bands: two }]
+  expect with_first_scale(saved, two, today: march(3)) == [Scale { starts_on: none, bands: two }]
 }

@@ -135,8 +135,9 @@ test "a correction is stopped once if its hours or its claim change, whether or 
     (change, is_hidden) = (each(0..3), each(true, false))
     if is_hidden { tab.hide() }
     match change {
-      0 => publish_scale(second_admin, march(1), [(0, 9), (5, 4.5)])
-      1 => publish_scale(second_admin, march(1), [(0, 9)])  // A cancellation would earn more too.
+      0 => publish_scale(second_admin, february(1), [(0, 9), (5, 4.5)])
+      // A cancellation would earn more too.
+      1 => publish_scale(second_admin, february(1), [(0, 9)])
       else => correct_announcement(second_admin, id, february(6), february(1))
     }
 

@@ -1,13 +1,16 @@
 // What a new scale replaces, and what it leaves alone.
+import random
 import tasks
 import test_tabs { BrowserTab, css }
 import server/scenarios { move_clock }
 import ../share/days
+import ../share/scale { Hours }
 import ./account { signed_in }
-import ./compensation { publish_scale, publishing }
+import ./compensation { Coverage, publish_scale, publishing }
 import ./dates { february, january, march }
 import ./force { accept, Force, look, report, set_up }
 import ./main { play }
+import ./officers
 import ./people { invited }
 
 with scenarios, test_tabs
@@ -57,6 +60,43 @@ test "a backdated scale reaches back to its date, and no further" {
   })
 }
 
+test "a scale for every cancellation so far replaces all but the planned ones" {
+  play(() => {
+    Force { admin, pat, ann, .. } = set_up()
+    publish_scale(admin, february(1), [(0, 2)])
+    accept(pat, report(ann, january(10), january(9)))
+    accept(pat, report(ann, february(6), february(5)))
+    publish_scale(admin, march(31), [(0, 12)])
+
+    tab = admin.open_tab("/compensation/new")
+    tab.type("Hours in band 1", "6")
+    tab.type("For cancellations announced from", "")
+    tab.click("Publish")
+    expect tab.count(css(".field-error")) == 1
+    tab.click("For every cancellation so far")
+    expect not tab.is_visible("For cancellations announced from")
+    tab.click("Publish")
+    expect tab.texts(css("h2"))
+      == ["Announced from Wed 31 Mar 2027", "Announced before Wed 31 Mar 2027"]
+    expect tab.texts(css(".bands strong")) == ["12 hours", "6 hours"]
+    expect ann.send(Server.officers.mine()).totals.hours == 10
+
+    id = report(ann, january(17), january(16))
+    accept(pat, id)
+    expect look(ann, id).hours == 6
+  })
+}
+
+test "a mistyped year is refused at its field" {
+  play(() => {
+    tab = set_up().admin.open_tab("/compensation/new")
+    tab.type("For cancellations announced from", "2007-03-01")
+    tab.click("Publish")
+    expect tab.texts(css("div:has([type=date]) > .field-error"))
+      == ["That's over ten years ago. Check the year."]
+  })
+}
+
 test "an admin is warned once if another has published meanwhile, for whichever date" {
   play(() => {
     (tab, max) = (set_up().admin.open_tab("/compensation/new"), invited("Max", :admin).0)
@@ -91,7 +131,7 @@ test "a form from the day before doesn't replace a scale that came into force at
   play(() => {
     admin = set_up().admin
     publish_scale(admin, march(2), [(0, 12)])
-    request = publishing(admin, march(1), [(0, 9)])
+    request = publishing(admin, :announced_from(march(1)), [(0, 9)])
     move_clock(24h)
     expect admin.send(request) fails e and e.code == "changed_elsewhere"
   })
@@ -101,13 +141,46 @@ test "of two admins who publish at once, one is warned" {
   play(() => {
     admins = [set_up().admin, invited("Max", :admin).0]
     requests = [
-      publishing(admins[0], march(each(1, 31)), [(0, 9)]),
-      publishing(admins[1], march(each(1, 31)), [(0, 12)]),
+      publishing(admins[0], :announced_from(march(each(1, 31))), [(0, 9)]),
+      publishing(admins[1], :announced_from(march(each(1, 31))), [(0, 12)]),
     ]
     simulate(only: [], () => {
       replies = tasks.map_index(2, i => admins[i].post_call(requests[i]))
       expect replies.count(it => it.status() == 200) == 1
       expect replies.count(it => it.contains("changed_elsewhere")) == 1
     })
+  })
+}
+
+type Seed = Int where 0 <= it < 32
+
+// The model has the hours for an announcement on each day of March, and the days that start a
+// scale. Each scale's hours are the number of its turn.
+test "after any scales, each day's announcements earn what a plain calendar says" (seed: Seed) {
+  set_time_limit(2m)
+  play(() => {
+    var rng = random.new(seed), rates = List.filled(32, 0), starts = Set<Int>()
+    admin = signed_in("admin")
+    publish_scale(admin, march(1 + rng.below(31)), [(0, 0)])
+    for today in 1..=25 {
+      day = if rng.below(5) == 0 { 0 } else { 1 + rng.below(31) }
+      covers = if day == 0 { Coverage.all_so_far } else { :announced_from(march(day)) }
+      _ = admin.send(publishing(admin, covers, [(0, Hours.units(today * 100))]))
+      for later in day..=31 {
+        if later > max(day, today) and starts.has(later) { break }
+        rates[later] = today
+        _ = starts.swap_remove(later)
+      }
+
+      if day > 0 { _ = starts.add(day) }
+      scales = admin.send(Server.compensation.current()).scales
+      expect scales.size == 1 + starts.size
+      for announced in 0..=31 {
+        earned = scale.earned(scales, if announced == 0 { january(1) } else { march(announced) }, 0)
+        expect earned?.units == rates[announced] * 100
+      }
+
+      move_clock(24h)
+    }
   })
 }

@@ -43,13 +43,13 @@ view CompensationScreen() at "/compensation" in Shell {
 
 // Says which announcements the scale at this position applies to.
 fn period(scales: [Scale], position: Int) -> Text {
-  since = days.long(scales[position].starts_on)
+  since: Date? = if position > 0 { scales[position].starts_on } else { none }
   until: Date? = scales.get(position + 1)?.starts_on
-  match (position, until) {
-    (0, none) => "For every cancellation"
-    (0, some(end)) => "Announced before {days.long(end)}"
-    (_, none) => "Announced from {since}"
-    (_, some(end)) => "Announced from {since}, and before {days.long(end)}"
+  match (since, until) {
+    (none, none) => "For every cancellation"
+    (none, some(end)) => "Announced before {days.long(end)}"
+    (some(start), none) => "Announced from {days.long(start)}"
+    (some(start), some(end)) => "Announced from {days.long(start)}, and before {days.long(end)}"
   }
 }
 

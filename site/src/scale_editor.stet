@@ -68,16 +68,38 @@ view ScaleEditor() at "/compensation/new" in Shell {
       <Icon name={icons.plus}/>
       "Add a band"
     </button>
-    <Field
-      label="For cancellations announced from"
-      hint="This replaces any scale that starts on that date, or between then and today. The force's first scale also covers the time before it."
-      type="date"
-      value={edit @draft.starts_on}
-      required
-    />
-    for later in @planned key later.starts_on {
+    <fieldset>
+      <legend>"When it applies"</legend>
+      <label>
+        <input type="radio" value="announced_from" checked={edit @draft.covers}/> "From a date"
+      </label>
+      <label>
+        <input type="radio" value="all_so_far" checked={edit @draft.covers}/>
+        "For every cancellation so far"
+      </label>
+    </fieldset>
+    if @draft.covers.announced_from.is_on() {
+      <Field
+        label="For cancellations announced from"
+        hint={
+          if @force.scales.is_empty() {
+            "The force's first scale also covers the time before this date."
+          } else {
+            "This replaces any scale that starts on that date, or between then and today. Earlier announcements keep their scale."
+          }
+        }
+        type="date"
+        value={edit @draft.covers.announced_from}
+        required
+      />
+    } else {
+      <p class="muted">
+        "This replaces every scale that isn't planned for later. Hours that have been earned stay the same."
+      </p>
+    }
+    for start in @planned.filter_map(it => it.starts_on) {
       <p class="alert">
-        "A scale is planned from {days.long(later.starts_on)}. It stays, unless you give that date."
+        "A scale is planned from {days.long(start)}. It stays, unless you give that date."
       </p>
     }
     <footer>
