@@ -6,10 +6,10 @@ None.
 ## Rules that must always hold
 **Who may see and do what**
 - An *officer* sees their own claims and nobody else's. They report canceled days, correct or withdraw a report that hasn't been accepted, hand back a replacement day, and say whether they took one.
-- A *planner* is an officer who also sees everyone's claims. They accept, return or reject reports, assign, take back and cancel replacement days, say whether one was taken, record a day that has already been taken, and invite and disable officers.
+- A *planner* is an officer who also sees everyone's claims. They accept, return or reject reports, assign, take back and cancel replacement days, say whether one was taken, record a day that has already been taken, release one that has passed unused, and invite and disable officers.
 - An *admin* is a planner who also sets the compensation, corrects announcements, reverses cancellations, gives out roles, corrects names and enables accounts.
 - A disabled account stays disabled until an admin enables it, whoever disabled it.
-- Nobody accepts, returns, rejects, assigns, cancels, takes back a date, records a day as already taken, corrects an announcement or reverses on their own claim, and nobody makes a claim in someone else's name.
+- Nobody accepts, returns, rejects, assigns, cancels, takes back a date, records a day as already taken, releases a day, corrects an announcement or reverses on their own claim, and nobody makes a claim in someone else's name.
 - Nobody joins without an invitation, and someone who isn't signed in sees nothing.
 - Nobody joins on an invitation whose sender could no longer send it, apart from an earlier release's.
 
@@ -17,9 +17,10 @@ None.
 - One lost rest day is exactly one day owed, from when it's accepted until it's taken or its original cancellation is reversed, however often it moves.
 - An officer's date belongs to one claim. So two debts never get the same replacement date, no day is claimed twice, and a canceled replacement never becomes a second debt.
 - A canceled date never comes back as a replacement, unless its cancellation is reversed.
-- A date that an officer has handed back, or that a reversal has released, never starts another claim of theirs, by a report or a correction, whenever it was announced.
+- A date that an officer has handed back, or that a planner or a reversal has released, never starts another claim of theirs, by a report or a correction, whenever it was announced.
 - A day isn't taken before it has come.
 - Recording a day as already taken settles exactly one day owed, and undoing that brings back exactly one. Neither changes the hours earned, or adds a payroll line.
+- Releasing a day changes no day owed, wait, hours earned or payroll line.
 - A rejection never changes the days owed, the hours earned or a wait.
 - Correcting an announcement never changes a stage, a day owed or a wait.
 - A claim is never deleted, and its history is never rewritten.
@@ -49,7 +50,8 @@ None.
 - A replacement is assigned for today or later. It may come before the original day, if that's still ahead.
 - When a planner cancels a replacement, it's announced and accepted that same day. An officer's report about a replacement can't date from before it was assigned.
 - Handing a replacement back earns nothing, and is only possible before the day.
-- A replacement stays owed after its date until the officer or a planner confirms that it was taken. Either can undo that, which leaves it booked.
+- A replacement stays owed after its date until the officer or a planner confirms that it was taken, which either can undo, leaving it booked.
+- Once a booked day has passed, a planner can release it. They give a reason, are told that it earns nothing and that a canceled day should be reported instead, and are warned if the claim has changed under them. The claim then needs a day. The history keeps who, when, the date and the reason, and the claim shows the reason until its next step.
 - A returned report stays open until its officer corrects or withdraws it, or a planner accepts or rejects it.
 - A planner can reject a report that's awaiting a decision or returned. They must say why, and are warned if it has changed under them. The history keeps the reason, and the claim shows it until its next step.
 - Rejecting a claim that was never accepted ends it as "Rejected". It leaves the desk, and takes no further step.

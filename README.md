@@ -3,14 +3,16 @@
 Police officers claim for canceled rest days, and this web app follows each day through every rescheduling until it's taken.
 
 - **Officers** report a canceled day, and see each chain of postponements with the extra hours that it has earned.
-- **Duty planners** accept, return or reject reports, and assign replacements on a calendar. They can take a date back on the day that it was assigned, and record a day off that an officer has already had. They see who has waited longest, and download each month's hours for payroll.
+- **Duty planners** accept, return or reject reports, and assign replacements on a calendar. They can take a date back on the day that it was assigned, release a booked day that has passed unused, and record a day off that an officer has already had. They see who has waited longest, and download each month's hours for payroll.
 - **Admins** set the compensation for each length of notice, and give out roles. They correct a wrong announcement date, and reverse a cancellation that never happened. Payroll gets a line for the difference, in the month when that's done. Any admin can demote or disable another, and only an admin can enable anyone.
 
 Invitations need no approval, and the app takes two accounts for two people. A planner could invite a second address of their own and accept its claims, so an admin should look over People from time to time.
 
 Demoting or disabling someone withdraws the invitations that they could no longer send, and the admin is told which. An earlier release's invitations outlive their senders, since it didn't record who sent them. An invitation that bounced or ended still shows as "Invited", and is put right by inviting again.
 
-An officer can never claim a date that they've handed back, or that a reversal has released, as another lost day. If such a date later becomes an ordinary rest day and is canceled, that's settled outside the app.
+An officer can never claim a date that they've handed back, or that a planner or a reversal has released, as another lost day. If such a date later becomes an ordinary rest day and is canceled, that's settled outside the app. So are the hours for a released day that turns out to have been canceled.
+
+Only a claim's history shows that a date was taken back, or a recorded day undone.
 
 ## Starting it
     ADMIN_EMAIL=you@example.com ADMIN_PASSWORD=… stet run --watch
@@ -28,7 +30,7 @@ The proofs are about what the server saves and works out, and not about the scre
 - An accepted day stays owed until it's taken, or its original cancellation is reversed. No day is taken before it has come.
 - A replacement is only assigned to a claim that needs one, and never for the past.
 - A claim never gets a date that its officer has in another claim, so two debts can't share a replacement. A canceled date can't start a second claim or come back as a replacement, unless its cancellation is reversed.
-- A booked day is only lost by a cancellation, by its officer handing it back before the day, by a planner taking it back on the day that it was assigned, or by a reversal.
+- A booked day is only lost by a cancellation, by its officer handing it back before the day, by a planner taking it back on the day that it was assigned or releasing it after the day, or by a reversal.
 - "Already taken" is only recorded on a claim that needs a day. The date isn't before the last cancellation's announcement, though an admin can later correct the announcement to a date after it.
 - Undoing a recorded day leaves the claim needing a day. Undoing a day that was booked leaves it booked.
 
@@ -41,15 +43,15 @@ The proofs are about what the server saves and works out, and not about the scre
 
 *People and history*
 - Only its officer makes, alters or withdraws a report. Only a planner or an admin changes someone else's claim, and only an admin changes the compensation.
-- Nobody accepts, returns, rejects, assigns, cancels, records a day as already taken or puts a mistake right on their own claim.
+- Nobody accepts, returns, rejects, assigns, cancels, records a day as already taken, releases a day or puts a mistake right on their own claim.
 - A claim is never deleted, or moved to another officer.
 - Each change adds one entry to the claim's history, with who did what, and alters no earlier one. An entry that puts a mistake right also has the dates and hours before and after.
 
 **These are proved too,** but aren't checked on saving:
 - The step that's saved is the one that was asked for. Its date, which the rules above call "today", is the date in the server's time zone.
-- A date that has been assigned to an officer never starts a new claim of theirs, even if they handed it back. A date that was only taken back, or only recorded and undone, can start one.
+- A date that has been assigned to an officer never starts a new claim of theirs, even if it was handed back or released. A date that was only taken back, or only recorded and undone, can start one.
 - Recording a day settles just that claim's day owed, and undoing it brings back just that one. Neither changes any hours or payroll lines.
-- Rejecting a report changes no day owed, hours earned or wait. Correcting an announcement changes no stage, day owed or wait.
+- Rejecting a report, or releasing a day, changes no day owed, hours earned, payroll line or wait. Correcting an announcement changes no stage, day owed or wait.
 - Accepting, canceling or correcting earns just the hours that the page sent with the request. That those are the hours that the person read on the screen is only tested.
 - The form for a new scale is given today's date, and the bands in force.
 - A scale that's published from a date changes nothing for an earlier announcement, unless it's the force's first. It applies from that date, and keeps each planned scale that has another date. One for every cancellation so far applies up to today, and keeps all the planned ones. That's proved of the functions that work out the new scales, and that they're given what the admin typed is only tested.
@@ -86,7 +88,7 @@ Every table is an extra/data_table, and the dialogs, tabs, menus, toasts and ico
 ## Putting it online
 Stet's pages are experimental.
 
-Back up before you replace a release that had no "Already taken". This one reads its data, but the earlier one can't be started on that data again.
+Back up before you replace a release that had no "Release this day". This one reads its data, but the earlier one can't be started on that data again.
 
 For a hosting service, run `stet release --verify --target x86_64-linux-gnu` and then `stet deploy docker`, which adds a Dockerfile and out/backup. Ship everything in out/, and give it these settings. `stet doc DEPLOY BACKUPS` has the rest.
 - HOST=0.0.0.0 serves other machines, and PORT is 8080 by default. HOSTS lists the names that people call it by, separated by commas, such as restdays.example.com. The server refuses any other, apart from an address or a local name such as localhost.

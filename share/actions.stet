@@ -11,6 +11,7 @@ pub type Action =
   | cancel
   | hand_back
   | confirm_taken
+  | release
   | reopen
   | take_back
   | correct_announcement

@@ -1,12 +1,12 @@
 import server/access_test { Customer }
-import server/scenarios { TestClient, anonymous }
+import server/scenarios { TestClient, anonymous, move_clock }
 import server/two_worlds
 import ./account { joined, signed_in }
 import ./compensation { publish_scale, publishing }
 import ./dates { february, march }
 import ./force {
-  accept, assign, cancel, correct_announcement, correcting, owed, record_taken, report, reversing,
-  seen, take_back,
+  accept, assign, cancel, correct_announcement, correcting, owed, record_taken, release, report,
+  reversing, seen, take_back,
 }
 import ./main { play }
 import ./people { id_of, invited }
@@ -26,10 +26,11 @@ test "each route keeps users apart" with scenarios {
   ])
 }
 
-// The first scale can only be published once, so it comes before either user's set-up.
+// Each user's set-up has to find the same scales, so these come before either.
 fn play_with_scale(scene: fn()) {
   play(() => {
-    publish_scale(signed_in("admin"), march(1), [(0, 8)])
+    admin = signed_in("admin")
+    for day in [february(1), march(1), march(30), march(31)] { publish_scale(admin, day, [(0, 8)]) }
     scene()
   })
 }
@@ -66,7 +67,9 @@ fn set_up_users(name: Str) -> Customer {
   ((clerk, _), (leaver, leaver_id)) =
     (invited("clerk-{name}", :planner), invited("left-{name}", :planner))
   _ = admin.send(publishing(admin, :all_so_far, [(0, 8)]))
+  publish_scale(admin, march(1), [(0, 8)])
   take_every_step(user, clerk, admin, name)
+  release(clerk, booked_last_week(user, clerk), february(22))
   _ = report(leaver, march(2), march(1), "Left behind by {name}")
   _ = clerk.send(Server.calendar.month(march(1).year_month()))
   _ = clerk.send(Server.hours.payroll(march(1).year_month()))
@@ -88,6 +91,15 @@ fn set_up_users(name: Str) -> Customer {
     ],
     leavers: [(leaver, admin.new_call(Server.people.set_disabled(leaver_id, true)))],
   }
+}
+
+// This leaves the clock as it was, so that each user's set-up starts on the same day.
+fn booked_last_week(officer: TestClient, planner: TestClient) -> Text {
+  move_clock(-168h)
+  id = owed(officer, planner, february(7))
+  assign(planner, id, february(22))
+  move_clock(168h)
+  id
 }
 
 // Each route gets a request that works, which the test then has the wrong people send.

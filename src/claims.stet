@@ -34,7 +34,7 @@ pub data Claim {
   reported: Link?,       // This hasn't.
   returned_because: Text?,
   rejected_because: Text?,
-  put_right: Text?,  // This says what the last step put right or recorded late, and why.
+  put_right: Text?,  // This says what the last step put right, released or recorded late, and why.
   replacement: Date?,
   is_owed: Bool,
   hours: Hours,
@@ -113,6 +113,7 @@ table put_right_by(step: Step) -> Text? {
   :correct_announcement(day, _, why) => "The announcement for {days.long(day)} was corrected: {why}"
   :reverse(day, why)                 => "The cancellation of {days.long(day)} was reversed: {why}"
   :record_taken(day, why)            => "{days.long(day)} was recorded as already taken: {why}"
+  :release(day, why)                 => "{days.long(day)} was released: {why}"
   else                               => none
 }
 

@@ -66,6 +66,7 @@ pub type Step =
   | correct_announcement(day: Date, announced_on: Date, why: Explanation)
   | reverse(Date, Explanation)
   | record_taken(Date, Explanation)  // The officer had the day off without its being booked.
+  | release(Date, Explanation)       // A booked day has passed unused, which earns nothing.
 
 // The day that a step puts a mistake right about, or none for any other step.
 pub table Step.mistaken_day(self) -> Date? {

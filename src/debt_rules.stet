@@ -12,6 +12,8 @@ fn is_rejection(now: Debt) -> Bool { now.history.last()?.step is some(:reject(_)
 
 fn is_taking_back(now: Debt) -> Bool { now.history.last()?.step is some(:take_back(_, _)) }
 
+fn is_release(now: Debt) -> Bool { now.history.last()?.step is some(:release(_, _)) }
+
 fn is_recording(now: Debt) -> Bool { now.history.last()?.step is some(:record_taken(_, _)) }
 
 fn is_correction(now: Debt) -> Bool {
@@ -147,13 +149,15 @@ pub fn keeps_to_calendar(was: Stage?, now: Debt) -> Bool {
   }
 }
 
-// Losing a replacement earns hours, unless its own officer hands it back before the day, or it's
-// taken back on the day that it was assigned. A day that was never booked isn't lost by an undo.
+// Losing a replacement earns hours, unless its own officer hands it back before the day, it's taken
+// back on the day that it was assigned, or it's released after the day. A day that was never booked
+// isn't lost by an undo.
 pub fn pays_unless_handed_back(was: Debt, now: Debt, by_officer: Bool) -> Bool {
   has_lost_day = now.stage is :unassigned and was.stage is not :unassigned
   if not has_lost_day or now.cancellations.size > was.cancellations.size { return true }
   if was.stage is :taken(_) { return was.was_taken_unbooked() }
   (:booked(day), some(today)) = (was.stage, changed_on(now)) else return false
+  if is_release(now) { return day < today }
   if is_taking_back(now) { was.assigned_on(day) == today } else { by_officer and today < day }
 }
 
@@ -169,13 +173,14 @@ pub fn leaves_reports_to_officer(was: Debt, now: Debt, by_officer: Bool) -> Bool
   }
 }
 
-// Whether this accepts, returns, rejects, assigns, records a day as taken, cancels or puts a
-// mistake right.
+// Whether this accepts, returns, rejects, assigns, records a day as taken, cancels, releases or
+// puts a mistake right.
 pub fn is_decision(was: Debt, now: Debt) -> Bool {
   now.cancellations.size != was.cancellations.size
     or now.stage is :returned(_)
     or is_rejection(now)
     or is_taking_back(now)
+    or is_release(now)
     or is_correction(now)
     or (now.stage is :booked(day) | :taken(day) and was.stage.day() != day)
 }
@@ -213,7 +218,7 @@ pub fn does_what_history_says(was: Debt, now: Debt) -> Bool {
       now.stage == :taken(day)
     (:correct_announcement(_, _, _), stage) => now.stage == stage and not has_earned
     (:reverse(_, _), :unassigned | :booked(_)) => now.cancellations.size < was.cancellations.size
-    (:take_back(day, _), :booked(booked)) =>
+    (:take_back(day, _) | :release(day, _), :booked(booked)) =>
       day == booked and now.stage is :unassigned and not has_earned
     else => false
   }

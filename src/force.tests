@@ -58,6 +58,10 @@ pub fn cancel(planner: TestClient, id: Str, reason: Str = "") {
   planner.send(Server.planning.cancel(seen(planner, id), reason))
 }
 
+pub fn release(planner: TestClient, id: Str, day: Date) {
+  planner.send(Server.planning.release(seen(planner, id), day, "Off sick"))
+}
+
 pub fn take_back(planner: TestClient, id: Str, day: Date) {
   planner.send(Server.mistakes.take_back(seen(planner, id), day, "Wrong week"))
 }

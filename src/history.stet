@@ -34,6 +34,7 @@ table describe(step: Step) -> Text {
   :cancel(_)                       => "Canceled the replacement"
   :hand_back                       => "Handed the replacement back"
   :confirm_taken                   => "Confirmed that the day was taken"
+  :release(day, _)                 => "Released {days.long(day)}"
   :reopen                          => "Said that the day wasn't taken"
   :take_back(day, _)               => "Took back {days.long(day)}"
   :correct_announcement(day, _, _) => "Corrected the announcement for {days.long(day)}"
@@ -67,10 +68,10 @@ fn cancellation(report: Report) -> Text {
 }
 
 table note_of(step: Step) -> Text {
-  :report(report) or :correct(report) => report.reason
-  :send_back(why) or :reject(why)     => why
+  :report(report) or :correct(report)       => report.reason
+  :send_back(why) or :reject(why)           => why
   :take_back(_, why) or :reverse(_, why) or :correct_announcement(_, _, why) => why
-  :record_taken(_, why)               => why
-  :cancel(reason)                     => reason
-  else                                => ""
+  :record_taken(_, why) or :release(_, why) => why
+  :cancel(reason)                           => reason
+  else                                      => ""
 }

@@ -123,11 +123,18 @@ fn check_is_free(db: State, viewer: Viewer, officer_id: Str, day: Date) {
 fn check_is_new_loss(own: [Found], day: Date) {
   earlier = own.first_where(it => it.debt.was_given(day)) else return
   original = days.long(earlier.debt.original_day())
-  fate = if earlier.debt.has_released(day) { "released by a reversal" } else { "handed back" }
   fail calls.invalid(
-    "{days.long(day)} was a replacement for {original}, and has been {fate}.",
+    "{days.long(day)} was a replacement for {original}, and has been {fate_of(earlier.debt, day)}.",
     field: "day",
   )
+}
+
+fn fate_of(debt: Debt, day: Date) -> Literal {
+  if debt.history.any(it => it.step is :release(released, _) and released == day) {
+    return "released"
+  }
+
+  if debt.has_released(day) { "released by a reversal" } else { "handed back" }
 }
 
 fn use_of(debt: Debt, day: Date) -> Text {

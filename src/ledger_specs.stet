@@ -107,7 +107,8 @@ pub spec fn keeps_days(before: Debts, after: Debts) -> Bool {
   }
 }
 
-// Whether every debt owes, has earned and has waited just what it did before, on any date.
+// Whether every debt owes, has earned and has waited just what it did before, on any date, and has
+// the same payroll lines.
 pub spec fn keeps_figures(before: Debts, after: Debts) -> Bool {
   every id: Text {
     if before.row(id) is some(old_row) {
@@ -116,6 +117,7 @@ pub spec fn keeps_figures(before: Debts, after: Debts) -> Bool {
         and row.read(read_as(old_row.owner)) is some(now)
         and now.is_owed() == was.is_owed()
         and now.cancellations == was.cancellations
+        and now.pay_lines == was.pay_lines
         and every today: Date { now.days_waited(today) == was.days_waited(today) }
     } else {
       after.row(id) is none
@@ -207,6 +209,7 @@ pub spec fn is_allowed(db: State, tx: Tx, id: Str, step: Step, today: Date) -> B
     (:cancel(_), :booked(day)) => by_planner and day >= today and db.scales.size > 0
     (:hand_back, :booked(day)) => by_officer and day > today
     (:confirm_taken, :booked(day)) => (by_officer or by_planner) and day <= today
+    (:release(day, _), :booked(booked)) => by_planner and day == booked and day < today
     (:reopen, :taken(_)) => by_officer or by_planner
     (:take_back(day, _), :booked(booked)) =>
       by_planner and day == booked and debt.assigned_on(day) == today

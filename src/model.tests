@@ -102,13 +102,14 @@ type Move =
   | cancel
   | hand_back
   | confirm_taken
+  | release
   | reopen
   | take_back
   | correct_announcement
   | reverse
 
 fn Move.is_planners(self) -> Bool {
-  self is :accept | :send_back | :reject | :assign | :record_taken | :cancel | :take_back
+  self is :accept | :send_back | :reject | :assign | :record_taken | :cancel | :release | :take_back
 }
 
 fn Move.is_admins(self) -> Bool { self is :correct_announcement | :reverse }
@@ -163,6 +164,10 @@ fn in_model(edit model: List<Lost>, request: Request) -> Bool {
       lost.last = none
     }
     :confirm_taken if lost.is_booked() and last <= today => lost.is_taken = true
+    :release if lost.is_booked() and day == last and last < today => {
+      lost.handed_back.push(last)
+      lost.last = none
+    }
     :reopen if lost.is_recorded => {
       lost.taken_back.push(last)
       (lost.last, lost.is_taken, lost.is_recorded) = (none, false, false)
@@ -231,6 +236,7 @@ fn in_store(edit db: State, request: Request, id: Str, serial: Int) -> Text {
     :withdraw => reporting.withdraw(edit db, edit tx, utc, seen)
     :hand_back => reporting.hand_back(edit db, edit tx, utc, seen)
     :confirm_taken => reporting.confirm_taken(edit db, edit tx, utc, seen)
+    :release => planning.release(edit db, edit tx, utc, seen, day, "Why")
     :take_back => mistakes.take_back(edit db, edit tx, utc, seen, day, "Why")
     :reverse => mistakes.reverse(edit db, edit tx, utc, seen, day, "Why")
     :correct_announcement => {
@@ -256,10 +262,10 @@ fn in_store(edit db: State, request: Request, id: Str, serial: Int) -> Text {
   id
 }
 
-// A step that puts a mistake right names one of its claim's own days, and a recorded day is near
-// the last announcement. Chance would seldom hit those.
+// A release, or a step that puts a mistake right, names one of its claim's own days, and a recorded
+// day is near the last announcement. Chance would seldom hit those.
 fn aim(edit request: Request, lost: Lost, edit rng: random.Rng) {
-  if request.move is :take_back and lost.last is some(day) { request.day = day }
+  if request.move is :take_back | :release and lost.last is some(day) { request.day = day }
   if request.move is :reverse and lost.canceled.last() is some(link) { request.day = link.day }
   if request.move is :record_taken and lost.canceled.last() is some(link) {
     request.day = (link.announced_on - 1 + rng.below(4)).clamp(1, 31)

@@ -99,3 +99,21 @@ export mutation cancel(
 
   claims.decide(edit db, tx, zone, seen, :cancel(reason))
 }
+
+// Gives up a booked day that has passed unused, so that the claim needs another.
+export mutation release(
+  edit db: State,
+  edit tx: Tx,
+  zone: ServerZone,
+  seen: Seen<Version>,
+  day: Date,
+  why: Explanation,
+) {
+  claim if succeeds {
+    is_recorded_today(db.debts, seen.value.id, :release(day, why), zone, tx)
+  }
+
+  claim if succeeds { keeps_figures(old db.debts, db.debts) }
+
+  claims.decide(edit db, tx, zone, seen, :release(day, why))
+}

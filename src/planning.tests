@@ -27,6 +27,7 @@ fn request(action: Action, seen: Seen<Version>) -> ExportCall<()> {
     :cancel => Server.planning.cancel(seen, "")
     :hand_back => Server.reporting.hand_back(seen)
     :confirm_taken => Server.reporting.confirm_taken(seen)
+    :release => Server.planning.release(seen, march(1), "Off sick")
     :reopen => Server.reporting.reopen(seen)
     :take_back => Server.mistakes.take_back(seen, march(10), "Wrong week")
     :reverse => Server.mistakes.reverse(seen, february(20), "Wrong officer")
@@ -72,6 +73,9 @@ test "at each stage, whatever isn't offered is refused, even on a planner's own 
     expect_offers(force, id, [:report, :confirm_taken], [:cancel, :confirm_taken, :take_back])
     quinn.send(request(:confirm_taken, seen(quinn, id)))
     expect_offers(force, id, [:reopen], [:reopen])
+    pat.send(request(:reopen, seen(pat, id)))
+    move_clock(24h)
+    expect_offers(force, id, [:report, :confirm_taken], [:confirm_taken, :release])
 
     rejected = report(pat, february(21), february(19))
     quinn.send(request(:reject, seen(quinn, rejected)))

@@ -1,13 +1,16 @@
 // A planner releases a booked day that has passed unused.
+import tasks
 import test_tabs { css }
-import server/scenarios { move_clock }
+import server/scenarios { becomes_true, move_clock }
 import ./calendar
 import ./dates { february, march }
 import ./desk
-import ./force { accept, assign, Force, look, record_taken, report, set_up }
+import ./force { accept, assign, Force, look, owed, record_taken, release, report, seen, set_up }
 import ./hours
 import ./main { play }
 import ./mistakes { totals }
+import ./planning
+import ./reporting
 
 with scenarios, test_tabs
 
@@ -58,5 +61,103 @@ test "an officer who was off sick on a booked day can get another, and earns not
     expect look(bo, id).days_waited == 12 and not look(bo, id).is_owed
     phone.reload()
     expect not phone.has_text(css("[aria-label='Next step']"), "Off sick")
+  })
+}
+
+test "a day is only released once it has passed, and never on one's own claim" {
+  play(() => {
+    force = set_up()
+    Force { admin, pat, quinn, bo, .. } = force
+    (bos, pats) = (booked_for_bo(force), owed(pat, quinn, february(20)))
+    assign(quinn, pats, march(5))
+    move_clock(24h * 4)
+    expect not pat.open_tab("/claims/{bos}").is_visible("Release this day")
+    expect release(pat, bos, march(5)) fails e
+      and e.message == "A day can only be released once it has passed."
+
+    move_clock(24h)
+    expect release(pat, bos, march(4)) fails e
+      and e.message == "That isn't this claim's replacement day."
+    for (person, id) in [(bo, bos), (pat, copy pats)] {
+      expect not person.open_tab("/claims/{id}").is_visible("Release this day")
+      expect release(person, id, march(5)) fails e and e.kind is :forbidden
+    }
+
+    release(if each(true, false) { quinn } else { admin }, pats, march(5))
+  })
+}
+
+test "a released date can be recorded as taken after all, like one that was handed back" {
+  play(() => {
+    force = set_up()
+    id = booked_for_bo(force)
+    move_clock(24h * 7)
+    release(force.pat, id, march(5))
+    record_taken(force.pat, id, march(5))
+    expect look(force.bo, id).days_waited == 13
+  })
+}
+
+test "a planner whose dialog is open is warned when the officer reports the day as canceled" {
+  play(() => {
+    force = set_up()
+    Force { pat, bo, .. } = force
+    id = booked_for_bo(force)
+    move_clock(24h * 7)
+    tab = pat.open_tab("/claims/{id}")
+    tab.click("Release this day")
+    tab.type("Why is it released?", "Off sick")
+    if each(true, false) {
+      tab.set_network(:late_request(2s))
+      tab.click("Release it")
+    }
+
+    expect report(bo, march(5), march(4)) == id
+    expect becomes_true(15s, () => tab.has_text(css("dialog"), "has changed since"))
+    scenarios.wait(15s)
+    expect tab.texts(css("dialog form button")) == ["Back"] and look(bo, id).status is :to_decide
+    accept(pat, id)
+    expect totals(bo) == (1, "16")
+  })
+}
+
+test "releasing is stopped once if the claim has changed, and is booked again" {
+  play(() => {
+    force = set_up()
+    Force { pat, bo, .. } = force
+    id = booked_for_bo(force)
+    move_clock(24h * 7)
+    tab = pat.open_tab("/claims/{id}")
+    tab.click("Release this day")
+    bo.send(Server.reporting.confirm_taken(seen(bo, id)))
+    bo.send(Server.reporting.reopen(seen(bo, id)))
+    scenarios.wait(5s)
+    tab.type("Why is it released?", "Off sick")
+    tab.click("Release it")
+    expect tab.has_text(css("dialog"), "has changed since") and look(bo, id).status is :to_confirm
+    tab.click("Release it")
+    expect look(bo, id).status is :needs_day
+  })
+}
+
+test "a day is released, reported and confirmed at once, and just one of those happens" {
+  play(() => {
+    force = set_up()
+    Force { pat, quinn, bo, .. } = force
+    id = booked_for_bo(force)
+    move_clock(24h * 7)
+    version = seen(pat, id)
+    simulate(only: [], () => {
+      won = tasks
+        .map_index(3, i => match i {
+          0 => pat.post_call(Server.planning.release(version, march(5), "Off sick"))
+          1 => bo.post_call(Server.reporting.report(march(5), march(4), ""))
+          else => quinn.post_call(Server.reporting.confirm_taken(version))
+        })
+        .map(it => it.status() == 200)
+      status = look(bo, id).status
+      expect won == [status is :needs_day, status is :to_decide, status is :taken]
+      expect won.count(it => it) == 1 and totals(bo) == (if won[2] { 0 } else { 1 }, "8")
+    })
   })
 }

@@ -285,7 +285,7 @@ pub State is saved_state.Stored {
     })
 
     kept_hand_back = tx.keeps_rule(
-      "a lost day earns hours, unless its officer hands it back or it's taken back in time",
+      "a lost day earns hours, unless its officer hands it back, it's taken back in time or it's released once past",
       is_paid_for,
     )
     proved require kept_hand_back

@@ -235,6 +235,18 @@ test "a date is only taken back on the day that it was assigned, and never by it
   ).contains("before and after")
 }
 
+test "a day is only released once it has passed, by another planner, and earns nothing" {
+  (was, releasing) = (booked_debt(), entry(11, "pat", :release(march(10), "Off sick")))
+  expect broken_by_slip(was, releasing, _ => {}) == ""
+  expect broken_by_slip(was, Entry { ..releasing, by: "ann" }, _ => {}).contains("their own")
+  expect broken_by_slip(was, releasing, now => now.history[3].on = march(10))
+    .contains("released once past")
+  expect broken_by_slip(was, releasing, now => now.history[3].step = :release(march(9), "Why"))
+    .contains("says what was done")
+  expect broken_by_slip(was, releasing, now => now.pay_lines.push(link(10, 1, 0).pay_line()))
+    .contains("one line")
+}
+
 fn recording(by: Str) -> Entry { entry(9, by, :record_taken(march(5), "Agreed")) }
 
 test "a day is only recorded as taken by another planner, in its time, on a claim that needs one" {

@@ -20,6 +20,7 @@ pub table action_of(step: Step) -> Action {
   :cancel(_)                     => :cancel
   :hand_back                     => :hand_back
   :confirm_taken                 => :confirm_taken
+  :release(_, _)                 => :release
   :reopen                        => :reopen
   :take_back(_, _)               => :take_back
   :correct_announcement(_, _, _) => :correct_announcement
@@ -39,9 +40,10 @@ pub fn refusal(debt: Debt, action: Action, today: Date) -> Str? {
       "That day has passed. If it was canceled, the officer can report that."
     (:booked(day), :hand_back) if day <= today => "A day can only be handed back before it comes."
     (:booked(day), :confirm_taken) if day > today => "That day hasn't come yet."
+    (:booked(day), :release) if day >= today => "A day can only be released once it has passed."
     (:booked(day), :take_back) if debt.assigned_on(day) != today =>
       "A date can only be taken back on the day that it was assigned."
-    (:booked(_), :report | :cancel | :hand_back | :confirm_taken | :take_back) => none
+    (:booked(_), :report | :cancel | :hand_back | :confirm_taken | :release | :take_back) => none
     else => wrong_stage(debt.stage)
   }
 }
@@ -87,8 +89,8 @@ pub fn after(debt: Debt, entry: Entry, scales: [Scale]) -> Debt {
       == if debt.stage is :taken(_) { debt.was_taken_unbooked() } else { debt.stage is :unassigned }
   }
 
-  // Recording a day and undoing that neither bar a date nor lift a bar.
-  claim if succeeds and entry.step is :record_taken(_, _) | :reopen {
+  // Recording a day, undoing that and releasing one neither bar a date nor lift a bar.
+  claim if succeeds and entry.step is :record_taken(_, _) | :reopen | :release(_, _) {
     every day: Date { result.was_given(day) == debt.was_given(day) }
   }
 
@@ -124,7 +126,7 @@ pub fn after(debt: Debt, entry: Entry, scales: [Scale]) -> Debt {
 
   claim if succeeds and debt_rules.is_decision(debt, result) {
     entry.step is :accept | :send_back(_) | :reject(_) | :assign(_) | :cancel(_)
-      or entry.step is :record_taken(_, _)
+      or entry.step is :record_taken(_, _) | :release(_, _)
       or entry.step.mistaken_day() is not none
   }
 
@@ -278,7 +280,7 @@ fn next_stage(debt: Debt, entry: Entry) -> Stage {
     }
     (:confirm_taken, :booked(day)) => :taken(day)
     (:reopen, :taken(day)) => if debt.was_taken_unbooked() { :unassigned } else { :booked(day) }
-    (:take_back(day, _), _) => {
+    (:take_back(day, _) | :release(day, _), _) => {
       check_is_replacement(day, debt)
       :unassigned
     }

@@ -6,8 +6,8 @@ import ../share/actions { Action }
 import ./dates { february, march }
 import ./desk { table_rows }
 import ./force {
-  accept, assign, cancel, correct_announcement, Force, look, owed, record_taken, report, reversing,
-  seen, set_up, take_back,
+  accept, assign, cancel, correct_announcement, Force, look, owed, record_taken, release, report,
+  reversing, seen, set_up, take_back,
 }
 import ./main { play }
 import ./officers
@@ -179,6 +179,7 @@ pub fn act(force: Force, shown: Claim, action: Action, today: Date, free_day: Da
       if latest_free_day(ann, shown, today) is some(taken) { record_taken(pat, shown.id, taken) }
     }
     :cancel => cancel(pat, shown.id)
+    :release => release(pat, shown.id, day)
     :take_back => take_back(pat, shown.id, day)
     :reverse => force.admin.send(reversing(force.admin, shown.id))
     :correct_announcement => {

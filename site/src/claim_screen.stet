@@ -8,6 +8,7 @@ import ./chain { Chain, StatusBadge }
 import ./layout { Shell }
 import ./next_step { NextStep }
 import ./put_right { PutRight }
+import ./release_day { ReleaseDay }
 
 view ClaimScreen(id: Text) at "/claims/{id}" in Shell {
   live shown = await Server.claims.one(id)
@@ -31,7 +32,10 @@ view ClaimScreen(id: Text) at "/claims/{id}" in Shell {
   }
   <div class="columns">
     <section class="stack" aria-label="Next step">
-      <NextStep shown={@shown}/><AlreadyTaken shown={@shown}/><PutRight shown={@shown}/>
+      <NextStep shown={@shown}/>
+      <AlreadyTaken shown={@shown}/>
+      <ReleaseDay shown={@shown}/>
+      <PutRight shown={@shown}/>
     </section>
     <section class="stack"><History events={@events}/></section>
   </div>
