@@ -15,9 +15,11 @@ An officer can never claim a date that they've handed back, or that a planner or
 Only a claim's history shows that a date was taken back, or a recorded day undone.
 
 ## Starting it
-    ADMIN_EMAIL=you@example.com ADMIN_PASSWORD=… stet run --watch
+    ADMIN_EMAIL=you@example.com ADMIN_PASSWORD=… stet run
 
-Open http://127.0.0.1:8081, sign in, set the compensation and invite people. On your own machine, the invitations are printed instead of mailed. `stet test` runs the tests, which need Node 22.15 or later and Chromium, and `stet prove` checks the proofs.
+Open http://127.0.0.1:8080, sign in, set the compensation and invite people. On your own machine, the invitations are printed instead of mailed. `stet test` runs the tests, which need Node 22.15 or later and Chromium, and `stet prove` checks the proofs.
+
+While you edit the code, `stet run --watch` serves the page on port 8081 instead. Add `SMTP=log SITE_URL=http://127.0.0.1:8081` to its settings, so that the printed links lead there.
 
 NOTES.md has the rules. In the code a claim is a *debt*, so start at src/debt.stet and src/steps.stet. src/state.stet has the rules for every change, src/access.stet says who may see and do what, and site/ is the page.
 
