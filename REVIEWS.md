@@ -1,4 +1,5 @@
 # Reviews
+Nothing below is still open. The bug and four of the questions were fixed by the ticket "Five faults from the reviews for bugs", which settled the rest as the app answers them.
 
 ## 9 January 2027, at d6d4c45
 I found one small bug, which only affects trying the app on your own machine. I found no wrong day, hour or wait, no lost data and no leak.
