@@ -14,10 +14,9 @@ export query current(_user: User, db: State, now: Now, zone: ServerZone) -> Comp
   Compensation { today: dates.today(zone, now), scales: db.scales }
 }
 
-// A scale as the admin's form has it, with its bands in any order. No field shows `so_far`, the
-// scales that have started. It makes the form warn of another admin's, even one with the same
-// bands.
-pub data Proposal { covers: Coverage, rows: List<Row>, so_far: List<Scale> }
+// A scale as the admin's form has it, with its bands in any order. No field shows `in_force`, which
+// makes the form warn of another admin's scale, even one with the same bands.
+pub data Proposal { covers: Coverage, rows: List<Row>, in_force: Scale? }
 pub data Row { key id: Int, least_notice: NoticeDays, hours: Award }
 pub type Coverage = announced_from(Date) | all_so_far
 
@@ -46,11 +45,11 @@ export query proposal(user: User, db: State, now: Now, zone: ServerZone) -> Prop
 }
 
 fn in_force_as_proposal(db: State, today: Date) -> Proposal {
-  bands = scale.in_force(db.scales, today)?.bands else suggested_bands
+  in_force = scale.in_force(db.scales, today)
   Proposal {
     covers: :announced_from(today),
-    so_far: db.scales.filter(it => not it.starts_after(today)),
-    rows: bands.map(band => Row {
+    in_force,
+    rows: (in_force?.bands else suggested_bands).map(band => Row {
       id: band.least_notice,
       least_notice: band.least_notice,
       hours: band.hours,
