@@ -22,9 +22,12 @@ fn hours_in_form(tab: BrowserTab) -> List<Text> {
 test "changing today's scale leaves a planned one for its date" {
   play(() => {
     Force { admin, pat, ann, .. } = set_up()
-    publish_scale(admin, march(31), [(0, 12), (5, 6), (15, 2)])
-    move_clock(48h)
     tab = admin.open_tab("/compensation/new")
+    for i, hours in ["12", "6", "2"] { tab.type("Hours in band {i + 1}", hours) }
+    tab.type("For cancellations announced from", "2027-03-31")
+    tab.click("Publish")
+    move_clock(48h)
+    tab.click("Set a new scale")
     expect hours_in_form(tab) == ["8.00", "4.50", "0.00"]
     expect tab.value("For cancellations announced from") == "2027-03-03"
     tab.type("Hours in band 2", "5")
