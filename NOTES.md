@@ -1,7 +1,7 @@
 # Notes
 
 ## Open questions
-None.
+- Should an admin be able to remove a planned scale? Nothing does that now. One that was planned for the wrong date is put right by publishing the rates that should apply for that same date.
 
 ## Rules that must always hold
 **Who may see and do what**
@@ -43,7 +43,7 @@ None.
 - A cancellation can't have been announced in the future, or after the day that it canceled.
 - Nothing can be accepted until an admin has published a scale. The first scale has no date of its own, whichever one the admin gave, and covers all the time before the next.
 - The form for a new scale starts from the one in force, with today's date. The admin is warned if another has published meanwhile.
-- A new scale replaces any that starts on its date, or between then and today. So a planned scale is only changed by giving its date again, and can't be removed.
+- A new scale replaces any that starts on its date, or between then and today. So a planned scale is only changed by giving its date again.
 - A scale "For every cancellation so far" replaces all but the planned ones, and becomes the first.
 - A scale has up to 12 bands, of up to 100 hours each.
 - A date more than ten years back or two years ahead is refused as a slip of the keyboard.
