@@ -185,7 +185,9 @@ test "wherever a day that's owed has got to, a planner can give another without 
     earned = ann.send(Server.officers.mine()).totals.hours
     for i, id in ids {
       if look(pat, id).canceled.is_empty() { continue }  // It was reversed.
-      for _ in 0..3 {
+
+      // The longest way is to return a report, reject it, release its day and assign another.
+      for _ in 0..4 {
         shown = look(pat, id)
         action = shown.actions.first_where(
           it => it is not :confirm_taken | :record_taken | :accept | :cancel
