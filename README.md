@@ -12,6 +12,10 @@ Demoting or disabling someone withdraws the invitations that they could no longe
 
 An officer can never claim a date that they've handed back, or that a planner or a reversal has released, as another lost day. If such a date later becomes an ordinary rest day and is canceled, that's settled outside the app. So are the hours for a released day that turns out to have been canceled.
 
+A planned scale can't be removed, only replaced on its date.
+
+The app doesn't know the roster. The planner checks that a claimed day was a rest day, and that a replacement would have been a working day.
+
 Only a claim's history shows that a date was taken back, or a recorded day undone.
 
 ## Starting it

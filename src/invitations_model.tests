@@ -1,5 +1,6 @@
 // Staff invite people, alter each other's invitations, and are demoted, disabled and restored at
-// random. A plain model, written from NOTES.md alone, says who should still be invited.
+// random. A plain model, written from the rules in NOTES.md and README.md alone, says who should
+// still be invited.
 import random
 import server/scenarios { TestClient, anonymous, checkpoint, kill, start }
 import ./account { mailed_code, signed_in }

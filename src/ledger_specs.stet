@@ -178,8 +178,8 @@ pub spec fn has_used_allowance(db: State, tx: Tx, today: Date) -> Bool {
   allowance.is_used_up(access.debts_of(db, access.author(tx), tx.user_id), today)
 }
 
-// Just which steps NOTES.md allows. A ledger that refused everything would keep every rule, but
-// not this.
+// Just which steps NOTES.md and README.md allow. A ledger that refused everything would keep every
+// rule, but not this.
 pub spec fn is_allowed(db: State, tx: Tx, id: Str, step: Step, today: Date) -> Bool {
   row = db.debts.row(id) else return false
   debt = row.read(read_as(row.owner)) else return false

@@ -1,5 +1,6 @@
 // Plays a month of random requests against the real mutations and against a plain model, which is
-// written from NOTES.md alone. Two officers compete for a few dates, so clashes are common.
+// written from the rules in NOTES.md and README.md alone. Two officers compete for a few dates, so
+// clashes are common.
 import calls { Seen }
 import random
 import zone { Zone }
