@@ -2,8 +2,9 @@
 import test_tabs { BrowserTab, css }
 import server/scenarios { becomes_true, move_clock }
 import ./dates { february, march }
-import ./force { assign, Force, look, owed, report, seen, set_up }
+import ./force { accept, assign, Force, look, owed, report, seen, set_up }
 import ./main { play }
+import ./mistakes { totals }
 import ./reporting
 
 with scenarios, test_tabs
@@ -166,5 +167,28 @@ test "a correction can't move a report onto or off a replacement day" {
     expect tab.count(css("input[name=day][readonly]")) == 1
     expect ann.send(Server.reporting.correct(seen(ann, id), march(11), march(1), "")) fails e
       and e.message == "That isn't this claim's replacement day."
+  })
+}
+
+test "when a claim moves on, its next step's dialog closes, and another step's stays to say so" {
+  play(() => {
+    Force { pat, quinn, ann, .. } = set_up()
+    id = report(ann, february(6), february(5))
+    tab = pat.open_tab("/claims/{id}")
+    tab.click("Reject")
+    expect tab.count(css("dialog")) == 1
+    accept(quinn, id)
+    expect sees(tab, "Waiting for a replacement day") and tab.count(css("dialog")) == 0
+
+    tab.click("Already taken")
+    assign(quinn, id, march(10))
+    expect sees(tab, "That can't be done now") and tab.texts(css("dialog button")) == ["Back"]
+    tab.click("Back")
+
+    tab.click("Cancel this replacement")
+    expect tab.texts(css("dialog h2")) == ["Cancel Wed 10 Mar 2027?"]
+    ann.send(Server.reporting.hand_back(seen(ann, id)))
+    expect sees(tab, "Waiting for a replacement day") and tab.count(css("dialog")) == 0
+    expect totals(ann) == (1, "8")
   })
 }

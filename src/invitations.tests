@@ -141,3 +141,22 @@ test "the admin is told even if the reply is lost, and the change takes the row 
     expect tab.texts(css("dialog li")) == ["Flo flo@example.com Officer"]
   })
 }
+
+test "invitations outlast any change of role that leaves their sender able to send them" {
+  play(() => {
+    (pat, max) = (invited("Pat", :planner).0, invited("Max", :admin).0)
+    for name in ["Flo", "Gus"] { _ = invite(pat, name) }
+    tab = max.open_tab("/people")
+    for item in ["Make admin", "Make planner"] {
+      tab.click("Change pat@example.com")
+      tab.click(item)
+      expect tab.count(css("dialog")) == 0 and still_invited(max) == ["Flo", "Gus"]
+    }
+
+    tab.click("Change pat@example.com")
+    tab.click("Make officer")
+    expect tab.texts(css("dialog h2")) == ["2 invitations have been withdrawn"]
+    expect tab.texts(css("dialog li")).sorted()
+      == ["Flo flo@example.com Officer", "Gus gus@example.com Officer"]
+  })
+}

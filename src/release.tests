@@ -5,10 +5,13 @@ import server/scenarios { becomes_true, move_clock }
 import ./calendar
 import ./dates { february, march }
 import ./desk
-import ./force { accept, assign, Force, look, owed, record_taken, release, report, seen, set_up }
+import ./force {
+  accept, assign, cancel, Force, look, owed, record_taken, release, report, reversing, seen, set_up,
+}
+import ./history
 import ./hours
 import ./main { play }
-import ./mistakes { totals }
+import ./mistakes { paid, totals }
 import ./planning
 import ./reporting
 
@@ -159,5 +162,50 @@ test "a day is released, reported and confirmed at once, and just one of those h
       expect won == [status is :needs_day, status is :to_decide, status is :taken]
       expect won.count(it => it) == 1 and totals(bo) == (if won[2] { 0 } else { 1 }, "8")
     })
+  })
+}
+
+test "a day that a reversal has booked again, and that has passed, can be released" {
+  play(() => {
+    Force { admin, pat, ann, .. } = set_up()
+    id = report(ann, february(6), february(5))
+    accept(pat, id)
+    assign(pat, id, march(3))
+    move_clock(24h)
+    cancel(pat, id)
+    expect totals(ann) == (1, "16")
+
+    // It's Monday 8 March.
+    move_clock(24h * 6)
+    admin.send(reversing(admin, id))
+    expect ann.open_tab("/claims/{id}").texts(css("main .badge")) == ["Was it taken?"]
+    release(pat, id, march(3))
+    expect look(ann, id).status is :needs_day and look(ann, id).days_waited == 30
+    expect totals(ann) == (1, "8") and paid(pat, march(1)) == ["Ann 8", "Ann 8", "Ann -8"]
+    expect report(ann, march(3), march(2)) fails e
+      and e.message == "Wed 3 Mar 2027 was a replacement for Sat 6 Feb 2027, and has been released."
+  })
+}
+
+test "a reversal after a release books the canceled day again, and leaves the other released" {
+  play(() => {
+    Force { admin, pat, ann, .. } = set_up()
+    id = report(ann, february(6), february(5))
+    accept(pat, id)
+    assign(pat, id, march(12))
+    cancel(pat, id)
+    assign(pat, id, march(5))
+    expect totals(ann) == (1, "12.5")
+
+    // It's Monday 8 March.
+    move_clock(24h * 7)
+    release(pat, id, march(5))
+    admin.send(reversing(admin, id))
+    expect look(ann, id).status is :booked and look(ann, id).replacement == march(12)
+    expect totals(ann) == (1, "8")
+    expect ann.send(Server.history.of_claim(id))[0].changes
+      .has("Replacement: none → Fri 12 Mar 2027")
+    expect report(ann, march(5), march(4)) fails e
+      and e.message == "Fri 5 Mar 2027 was a replacement for Sat 6 Feb 2027, and has been released."
   })
 }

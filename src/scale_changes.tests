@@ -90,6 +90,25 @@ test "a scale for every cancellation so far replaces all but the planned ones" {
   })
 }
 
+test "a scale that was planned for the wrong date is put right by replacing it on that date" {
+  play(() => {
+    admin = set_up().admin
+    publish_scale(admin, march(20), [(0, 12)])
+    publish_scale(admin, march(31), [(0, 12)])
+    publish_scale(admin, march(20), [(0, 8), (5, 4.5), (15, 0)])
+    expect admin.send(Server.compensation.current()).scales.size == 3
+
+    // It's Monday 22 March.
+    move_clock(24h * 21)
+    (pat, ann) = (signed_in("pat"), signed_in("ann"))
+    expect ann.open_tab("/compensation").texts(css("article:has(.badge) h2"))
+      == ["Announced from Sat 20 Mar 2027, and before Wed 31 Mar 2027"]
+    id = report(ann, march(23), march(22))
+    accept(pat, id)
+    expect look(ann, id).hours == 8
+  })
+}
+
 test "a mistyped year is refused at its field" {
   play(() => {
     tab = set_up().admin.open_tab("/compensation/new")

@@ -2,7 +2,7 @@
 import test_tabs { css }
 import server/scenarios { becomes_true, move_clock }
 import ./dates { february, march }
-import ./force { assign, Force, look, owed, report, seen, set_up, take_back }
+import ./force { accept, assign, Force, look, owed, report, seen, set_up, take_back }
 import ./history
 import ./main { play }
 import ./reporting
@@ -96,5 +96,28 @@ test "a planner who is taking back a date is warned if it's swapped for another 
     assign(quinn, id, march(4))
     expect becomes_true(5s, () => tab.has_text(css("dialog"), "has changed since"))
     expect tab.texts(css("dialog button")) == ["Back"]
+  })
+}
+
+test "keeping the day forgets the reason, and one that's too long stays in its box" {
+  play(() => {
+    Force { pat, ann, .. } = set_up()
+    id = report(ann, february(6), february(5))
+    accept(pat, id)
+    assign(pat, id, march(10))
+    tab = pat.open_tab("/claims/{id}")
+    tab.click("Take back Wed 10 Mar 2027")
+    tab.type("Why is it taken back?", "Wrong week")
+    tab.click("Keep the day")
+    expect tab.count(css("dialog")) == 0 and tab.count(css(".history li")) == 3
+    expect look(ann, id).status is :booked and look(ann, id).replacement == march(10)
+
+    tab.click("Take back Wed 10 Mar 2027")
+    expect tab.value("Why is it taken back?") == ""
+    too_long = "W".repeat(301)
+    tab.type("Why is it taken back?", too_long)
+    tab.click("Take it back")
+    expect tab.is_visible("Say why, in up to 300 characters.") and look(ann, id).status is :booked
+    expect tab.value("Why is it taken back?") == too_long
   })
 }
