@@ -2,12 +2,17 @@
 // synced to a log on disk before the reply is sent.
 import time { Date, YearMonth }
 import server/members
-import server/private_rows { Private, read_as, Reader }
-import server/saved_state
+import server/private_rows { Private, read_as }
+import server/saved_state { Tx }
 import server/store
 import ../share/scale { Scale }
 import ./debt { Debt }
-import ./debt_rules
+import ./debt_rules {
+  adds_to_history, corrects_truly, dates_link_truly, keeps_chain, keeps_pay_lines,
+  leaves_canceled_dates, leaves_reports_to_officer, moves_in_order, pays_by_notice,
+  pays_the_difference, pays_unless_handed_back, records_before_and_after, reverses_truly,
+  stays_owed, tells_payroll,
+}
 import ./roles { Role }
 
 // A form shows the message that follows each `where`.
@@ -117,235 +122,134 @@ pub State is saved_state.Stored {
   staff_role = Role.planner.rank()  // The lowest rank for an export that takes `Staff`.
 
   // This runs after every change, whichever mutation, job or sign-up made it. If a rule is broken,
-  // nothing is saved. state.tests breaks each of them on purpose.
-  fn rules(before: State, after: State, edit tx: saved_state.Tx) {
+  // nothing is saved, and the log names the first. Each rule has its own `proved require`, so that
+  // a failed proof points to it. state.tests breaks each of them on purpose.
+  fn rules(before: State, after: State, edit tx: Tx) {
     State { names, debts, scales, invitations } = after
+    edits = DebtEdits { before: before.debts, after: debts }
 
-    only_own_name = names.all_changes(before.names, (member_id, _, _) => member_id == tx.user_id)
+    // ## Accounts
     tx.guard_rule(
       "only a planner can set someone else's name",
-      only_own_name or tx.role >= Role.planner.rank(),
+      may_name_others(before.names, names, tx),
     )
-
-    // A planner can still invite someone again under another name, or withdraw the invitation.
-    is_settled = names.all_changes(before.names, (member_id, was, now) => {
-      is_invitation = tx.members.get(member_id)?.invited else (now is none)
-      was is none
-        or tx.role >= Role.admin.rank()
-        or (tx.role >= Role.planner.rank() and is_invitation)
-    })
-
-    tx.guard_rule("only an admin changes the name of someone who has joined", is_settled)
-
-    // Joining removes the invitation's row.
-    is_vouched_for = invitations.all_changes(before.invitations, (member_id, was, _) => {
-      (some(owner_id), some(member)) = (was, tx.members.get(member_id)) else return true
-      least = if member.role == Role.officer.rank() { Role.planner } else { :admin }
-      member.invited
-        or (tx.members.get(owner_id) is some(owner)
-          and not owner.disabled
-          and owner.role >= least.rank())
-    })
-
+    tx.guard_rule(
+      "only an admin changes the name of someone who has joined",
+      may_rename(before.names, names, tx),
+    )
     tx.guard_rule(
       "nobody joins on an invitation that its owner could no longer send",
-      is_vouched_for,
+      are_vouched_for(before.invitations, invitations, tx),
     )
 
-    by_admin = scales == before.scales or tx.role >= Role.admin.rank()
-    kept_scales = tx.keeps_rule("only an admin sets the compensation", by_admin)
-    proved require kept_scales
-
-    stays_in_order = not scale.are_in_order(before.scales) or scale.are_in_order(scales)
-    kept_scale_order = tx.keeps_rule("the scales stay in order of date", stays_in_order)
-    proved require kept_scale_order
-
-    is_kept =
-      debts.all_changes(before.debts, (_, was, now) => was is none or was?.owner == now?.owner)
-    kept_debts = tx.keeps_rule("a claim is never deleted, or moved to another officer", is_kept)
-    proved require kept_debts
-
-    starts_right = debts.all_changes(before.debts, (_, was, now) => {
-      (none, some(row)) = (was, now) else return true
-      row.read(read_as(tx.user_id)) is some(own) and debt_rules.is_only_a_report(own)
-    })
-
-    kept_start =
-      tx.keeps_rule("a claim starts as a report, in its officer's own name", starts_right)
-    proved require kept_start
-
-    stays_owed =
-      all_edits(before.debts, debts, read_as, (_, was, now) => debt_rules.stays_owed(was, now))
-    kept_owed = tx.keeps_rule("a day stays owed until it's taken or reversed", stays_owed)
-    proved require kept_owed
-
-    keeps_chain =
-      all_edits(before.debts, debts, read_as, (_, was, now) => debt_rules.keeps_chain(was, now))
-    kept_chain = tx.keeps_rule("a cancellation earns once, and keeps what it earned", keeps_chain)
-    proved require kept_chain
-
-    in_order =
-      all_edits(before.debts, debts, read_as, (_, was, now) => debt_rules.moves_in_order(was, now))
-    kept_order = tx.keeps_rule("a replacement is only given to a day that has none", in_order)
-    proved require kept_order
-
-    pays = all_edits(
-      before.debts,
-      debts,
-      read_as,
-      (_, was, now) => debt_rules.pays_by_notice(was, now, before.scales),
+    // ## Scales
+    var kept = tx.keeps_rule(
+      "only an admin sets the compensation",
+      scales == before.scales or tx.role >= Role.admin.rank(),
     )
-    kept_pay = tx.keeps_rule("each cancellation earns by its own notice", pays)
-    proved require kept_pay
-
-    is_dated = all_edits(
-      before.debts,
-      debts,
-      read_as,
-      (_, was, now) => debt_rules.dates_link_truly(was, now),
+    proved require kept
+    kept = tx.keeps_rule(
+      "the scales stay in order of date",
+      not scale.are_in_order(before.scales) or scale.are_in_order(scales),
     )
-    kept_link =
-      tx.keeps_rule("a cancellation is saved as announced, on the day it's accepted", is_dated)
-    proved require kept_link
+    proved require kept
 
-    is_corrected = all_edits(
-      before.debts,
-      debts,
-      read_as,
-      (_, was, now) => debt_rules.corrects_truly(was, now, before.scales),
+    // ## Days
+    kept =
+      tx.keeps_rule("a claim is never deleted, or moved to another officer", edits.keep_owners())
+    proved require kept
+    kept = tx.keeps_rule(
+      "a claim starts as a report, in its officer's own name",
+      edits.start_as_reports(tx.user_id),
     )
-    kept_correction = tx.keeps_rule(
+    proved require kept
+    kept = tx.keeps_rule("a day stays owed until it's taken or reversed", edits.all(stays_owed))
+    proved require kept
+    kept =
+      tx.keeps_rule("a replacement is only given to a day that has none", edits.all(moves_in_order))
+    proved require kept
+    kept = tx.keeps_rule(
+      "a claim never gets a date that the officer has for another",
+      edits.share_no_date(),
+    )
+    proved require kept
+    kept = tx.keeps_rule(
+      "a canceled date never comes back as a replacement",
+      edits.all(leaves_canceled_dates),
+    )
+    proved require kept
+    kept = tx.keeps_rule(
+      "nothing is taken or announced early, or assigned late",
+      edits.keep_to_calendar(),
+    )
+    proved require kept
+
+    // ## Hours
+    kept =
+      tx.keeps_rule("a cancellation earns once, and keeps what it earned", edits.all(keeps_chain))
+    proved require kept
+    kept = tx.keeps_rule(
+      "each cancellation earns by its own notice",
+      edits.all((was, now) => pays_by_notice(was, now, before.scales)),
+    )
+    proved require kept
+    kept = tx.keeps_rule(
+      "a cancellation is saved as announced, on the day it's accepted",
+      edits.all(dates_link_truly),
+    )
+    proved require kept
+    kept = tx.keeps_rule(
       "a correction changes one announcement, which earns by its new notice",
-      is_corrected,
+      edits.all((was, now) => corrects_truly(was, now, before.scales)),
     )
-    proved require kept_correction
+    proved require kept
+    kept = tx.keeps_rule("a reversal undoes just the last cancellation", edits.all(reverses_truly))
+    proved require kept
 
-    is_reversed =
-      all_edits(before.debts, debts, read_as, (_, was, now) => debt_rules.reverses_truly(was, now))
-    kept_reversal = tx.keeps_rule("a reversal undoes just the last cancellation", is_reversed)
-    proved require kept_reversal
-
-    is_unshared = debts.all_changes(before.debts, (_, was, now) => {
-      row = now else return true
-      day = row.read(read_as(row.owner))?.stage.day() else return true
-      earlier = was?.read(read_as(row.owner))
-
-      // A reversal goes back to a date that the chain already has.
-      earlier?.stage.day() == day
-        or earlier?.link_on(day) is not none
-        or debts.count_by(it => it.date, (row.owner, day)) <= 1
-    })
-
-    kept_dates =
-      tx.keeps_rule("a claim never gets a date that the officer has for another", is_unshared)
-    proved require kept_dates
-
-    is_fresh = all_edits(
-      before.debts,
-      debts,
-      read_as,
-      (_, was, now) => debt_rules.leaves_canceled_dates(was, now),
-    )
-    kept_canceled = tx.keeps_rule("a canceled date never comes back as a replacement", is_fresh)
-    proved require kept_canceled
-
-    is_in_time = debts.all_changes(before.debts, (_, was, now) => {
-      row = now else return true
-      reader = read_as(row.owner)
-      row.read(reader) is some(debt)
-        and debt_rules.keeps_to_calendar(was?.read(reader)?.stage, debt)
-    })
-
-    kept_calendar =
-      tx.keeps_rule("nothing is taken or announced early, or assigned late", is_in_time)
-    proved require kept_calendar
-
-    is_planner = tx.role >= Role.planner.rank()
-    by_right_person = all_edits(before.debts, debts, read_as, (owner, was, now) => {
-      if owner == tx.user_id { not debt_rules.is_decision(was, now) } else { is_planner }
-    })
-
-    kept_people = tx.keeps_rule(
+    // ## Who may do what to a claim
+    kept = tx.keeps_rule(
       "nobody decides their own claim, and only a planner touches another's",
-      by_right_person,
+      edits.are_by_right_person(tx),
     )
-    proved require kept_people
-
-    is_admin = tx.role >= Role.admin.rank()
-    by_other_admin = all_edits(before.debts, debts, read_as, (owner, was, now) => {
-      not debt_rules.needs_admin(was, now) or (is_admin and owner != tx.user_id)
-    })
-
-    kept_earnings =
-      tx.keeps_rule("only an admin changes earned hours, and never their own", by_other_admin)
-    proved require kept_earnings
-
-    is_paid_for = all_edits(before.debts, debts, read_as, (owner, was, now) => {
-      debt_rules.pays_unless_handed_back(was, now, by_officer: owner == tx.user_id)
-    })
-
-    kept_hand_back = tx.keeps_rule(
+    proved require kept
+    kept = tx.keeps_rule(
+      "only an admin changes earned hours, and never their own",
+      edits.leave_hours_to_admins(tx),
+    )
+    proved require kept
+    kept = tx.keeps_rule(
       "a lost day earns hours, unless its officer hands it back, it's taken back in time or it's released once past",
-      is_paid_for,
+      edits.all_by(tx.user_id, pays_unless_handed_back),
     )
-    proved require kept_hand_back
-
-    is_own_word = all_edits(before.debts, debts, read_as, (owner, was, now) => {
-      debt_rules.leaves_reports_to_officer(was, now, by_officer: owner == tx.user_id)
-    })
-
-    kept_reports =
-      tx.keeps_rule("only its officer makes, alters or withdraws a report", is_own_word)
-    proved require kept_reports
-
-    is_recorded = all_edits(
-      before.debts,
-      debts,
-      read_as,
-      (_, was, now) => debt_rules.adds_to_history(was, now, tx.user_id),
+    proved require kept
+    kept = tx.keeps_rule(
+      "only its officer makes, alters or withdraws a report",
+      edits.all_by(tx.user_id, leaves_reports_to_officer),
     )
-    kept_history = tx.keeps_rule("each step is added to the history, under its author", is_recorded)
-    proved require kept_history
+    proved require kept
 
-    is_true = debts.all_changes(before.debts, (_, was, now) => {
-      row = now else return true
-      reader = read_as(row.owner)
-      debt = row.read(reader) else return false
-      earlier = was?.read(reader) else return debt_rules.begins_history(debt, tx.user_id)
-      debt_rules.does_what_history_says(earlier, debt)
-    })
-
-    kept_truth = tx.keeps_rule("the history says what was done", is_true)
-    proved require kept_truth
-
-    has_figures = all_edits(
-      before.debts,
-      debts,
-      read_as,
-      (_, was, now) => debt_rules.records_before_and_after(was, now),
+    // ## History
+    kept = tx.keeps_rule(
+      "each step is added to the history, under its author",
+      edits.all((was, now) => adds_to_history(was, now, tx.user_id)),
     )
-    kept_figures =
-      tx.keeps_rule("a mistake that's put right is recorded, before and after", has_figures)
-    proved require kept_figures
-
-    keeps_lines =
-      all_edits(before.debts, debts, read_as, (_, was, now) => debt_rules.keeps_pay_lines(was, now))
-    kept_lines = tx.keeps_rule("a payroll line never changes or goes", keeps_lines)
-    proved require kept_lines
-
-    adds_up = all_edits(
-      before.debts,
-      debts,
-      read_as,
-      (_, was, now) => debt_rules.pays_the_difference(was, now),
+    proved require kept
+    kept = tx.keeps_rule("the history says what was done", edits.match_history(tx.user_id))
+    proved require kept
+    kept = tx.keeps_rule(
+      "a mistake that's put right is recorded, before and after",
+      edits.all(records_before_and_after),
     )
-    kept_sum = tx.keeps_rule("a claim's payroll lines add up to its hours", adds_up)
-    proved require kept_sum
+    proved require kept
 
-    is_told =
-      all_edits(before.debts, debts, read_as, (_, was, now) => debt_rules.tells_payroll(was, now))
-    kept_telling = tx.keeps_rule("payroll gets one line for what was done", is_told)
-    proved require kept_telling
+    // ## Payroll
+    kept = tx.keeps_rule("a payroll line never changes or goes", edits.all(keeps_pay_lines))
+    proved require kept
+    kept =
+      tx.keeps_rule("a claim's payroll lines add up to its hours", edits.all(pays_the_difference))
+    proved require kept
+    kept = tx.keeps_rule("payroll gets one line for what was done", edits.all(tells_payroll))
+    proved require kept
   }
 
   // The rules only see changes. This also stops a release from starting on scales that are out of
@@ -355,19 +259,113 @@ pub State is saved_state.Stored {
   }
 }
 
-// Tests each debt that a change has edited. `rule` gets its owner, and the debt before and after.
-// The caller brings the readers, so that no other code can use this to look inside a debt.
-fn all_edits(
-  before: Debts,
-  after: Debts,
-  reader_for: fn(Str) -> Reader,
-  rule: fn(Str, Debt, Debt) -> Bool,
-) -> Bool {
-  after.all_changes(before, (_, old_row, new_row) => {
+// ## What the rules ask of accounts
+
+type Names = store.Table<Text, UserName>
+
+fn may_name_others(before: Names, after: Names, tx: Tx) -> Bool {
+  after.all_changes(before, (member_id, _, _) => member_id == tx.user_id)
+    or tx.role >= Role.planner.rank()
+}
+
+// A planner can still invite someone again under another name, or withdraw the invitation.
+fn may_rename(before: Names, after: Names, tx: Tx) -> Bool {
+  after.all_changes(before, (member_id, was, now) => {
+    is_invitation = tx.members.get(member_id)?.invited else (now is none)
+    was is none
+      or tx.role >= Role.admin.rank()
+      or (tx.role >= Role.planner.rank() and is_invitation)
+  })
+}
+
+// Joining removes the invitation's row.
+fn are_vouched_for(before: Invitations, after: Invitations, tx: Tx) -> Bool {
+  after.all_changes(before, (member_id, was, _) => {
+    (some(owner_id), some(member)) = (was, tx.members.get(member_id)) else return true
+    least = if member.role == Role.officer.rank() { Role.planner } else { :admin }
+    member.invited
+      or (tx.members.get(owner_id) is some(owner)
+        and not owner.disabled
+        and owner.role >= least.rank())
+  })
+}
+
+// ## What the rules ask of debts
+
+// What one change did to the debts. Its methods look inside any officer's, so main.stet lets only
+// `State.rules` reach them.
+data DebtEdits { before: read Debts, after: read Debts }
+
+// Tests each debt that was edited, as it was and as it is now. This leaves out new ones.
+fn DebtEdits.all(self, rule: fn(Debt, Debt) -> Bool) -> Bool {
+  @all_with_owner((_, was, now) => rule(was, now))
+}
+
+// The same, for a rule that also asks whether the debt is this user's own.
+fn DebtEdits.all_by(self, user_id: Str, rule: fn(Debt, Debt, Bool) -> Bool) -> Bool {
+  @all_with_owner((owner, was, now) => rule(was, now, owner == user_id))
+}
+
+fn DebtEdits.all_with_owner(self, rule: fn(Str, Debt, Debt) -> Bool) -> Bool {
+  @after.all_changes(@before, (_, old_row, new_row) => {
     (some(was), some(now)) = (old_row, new_row) else return true
-    reader = reader_for(was.owner)
+    reader = read_as(was.owner)
     was.read(reader) is some(old_debt)
       and now.read(reader) is some(new_debt)
       and rule(was.owner, old_debt, new_debt)
+  })
+}
+
+fn DebtEdits.keep_owners(self) -> Bool {
+  @after.all_changes(@before, (_, was, now) => was is none or was?.owner == now?.owner)
+}
+
+fn DebtEdits.start_as_reports(self, user_id: Str) -> Bool {
+  @after.all_changes(@before, (_, was, now) => {
+    (none, some(row)) = (was, now) else return true
+    row.read(read_as(user_id)) is some(own) and debt_rules.is_only_a_report(own)
+  })
+}
+
+fn DebtEdits.share_no_date(self) -> Bool {
+  @after.all_changes(@before, (_, was, now) => {
+    row = now else return true
+    day = row.read(read_as(row.owner))?.stage.day() else return true
+    earlier = was?.read(read_as(row.owner))
+
+    // A reversal goes back to a date that the chain already has.
+    earlier?.stage.day() == day
+      or earlier?.link_on(day) is not none
+      or @after.count_by(it => it.date, (row.owner, day)) <= 1
+  })
+}
+
+fn DebtEdits.keep_to_calendar(self) -> Bool {
+  @after.all_changes(@before, (_, was, now) => {
+    row = now else return true
+    reader = read_as(row.owner)
+    row.read(reader) is some(debt) and debt_rules.keeps_to_calendar(was?.read(reader)?.stage, debt)
+  })
+}
+
+fn DebtEdits.are_by_right_person(self, tx: Tx) -> Bool {
+  @all_by(tx.user_id, (was, now, by_officer) => {
+    if by_officer { not debt_rules.is_decision(was, now) } else { tx.role >= Role.planner.rank() }
+  })
+}
+
+fn DebtEdits.leave_hours_to_admins(self, tx: Tx) -> Bool {
+  @all_by(tx.user_id, (was, now, by_officer) => {
+    not debt_rules.needs_admin(was, now) or (tx.role >= Role.admin.rank() and not by_officer)
+  })
+}
+
+fn DebtEdits.match_history(self, user_id: Str) -> Bool {
+  @after.all_changes(@before, (_, was, now) => {
+    row = now else return true
+    reader = read_as(row.owner)
+    debt = row.read(reader) else return false
+    earlier = was?.read(reader) else return debt_rules.begins_history(debt, user_id)
+    debt_rules.does_what_history_says(earlier, debt)
   })
 }
