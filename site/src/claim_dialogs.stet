@@ -1,103 +1,105 @@
-// The steps that need something typed.
+// The dialog for each step that needs something typed. To add one, give it a case and a title in
+// `Asking`, an arm in `StepForm`, a form in step_forms.stet, and a button in next_step.stet or
+// other_steps.stet.
 import calls { Seen }
 import time { Date }
 import widgets/dialog { Dialog }
-import ../../share/days
-import ../../src/claims { Claim, Link, Version }
-import ../../src/compensation
-import ../../src/planning
-import ../../src/reporting
-import ./layout { Field }
-import ./report_screen { Estimate, ReportFields }
-
-// This dialog doesn't show the report, so `seen` comes from the view that does.
-pub view ReturnDialog(shown: Claim, seen: Seen<Version>, on.close) {
-  <Dialog aria-label="Return the report" on.close={on.close()}>
-    <form
-      on.submit={
-        await Server.planning.send_back(seen, form)
-        await on.close()
-      }
-    >
-      <h2>"Return this to {shown.officer}"</h2>
-      <label>"What needs to change?" <textarea name="why" required></textarea></label>
-      <footer>
-        <button type="button" on.click={on.close()}>"Back"</button>
-        <button class="primary">"Return it"</button>
-      </footer>
-    </form>
-  </Dialog>
+import ../../src/claims { Claim, Version }
+import ./step_forms {
+  AlreadyTakenForm, CancelForm, CorrectAnnouncement, CorrectReportForm, RejectForm, ReleaseForm,
+  ReturnForm, ReverseForm, TakeBackForm,
 }
 
-// As for a return, `seen` comes from the view that shows the report.
-pub view RejectDialog(shown: Claim, seen: Seen<Version>, on.close) {
-  <Dialog aria-label="Reject the report" on.close={on.close()}>
-    <form
-      on.submit={
-        await Server.planning.reject(seen, form)
-        await on.close()
-      }
-    >
-      <h2>"Reject this report from {shown.officer}?"</h2>
-      <p>
-        if shown.is_owed {
-          "The replacement will stay booked."
-        } else {
-          "This ends the claim, and nothing will be owed. The date can be reported again."
-        }
-      </p>
-      <label>"Why is it rejected?" <textarea name="why" required></textarea></label>
-      <footer>
-        <button type="button" on.click={on.close()}>"Back"</button>
-        <button class="danger">"Reject it"</button>
-      </footer>
-    </form>
-  </Dialog>
+// A case that names its day never comes to be about another while its dialog is open.
+pub type Asking =
+  | send_back
+  | reject
+  | correct_report
+  | cancel
+  | record_taken
+  | release(Date)
+  | take_back(Date)
+  | correct_announcement(Date)
+  | reverse(Date)
+
+table Asking.title(self) -> Str {
+  :send_back      => "Return the report"
+  :reject         => "Reject the report"
+  :correct_report => "Correction"
+  :cancel         => "Cancellation"
+  :record_taken   => "Record a day as taken"
+  :release(_)     => "Release the day"
+  :take_back(_) or :correct_announcement(_) or :reverse(_) => "Put a mistake right"
 }
 
-pub view CorrectDialog(shown: Claim, link: Link, on.close) {
-  live decision = calls.deciding_on(shown.version)
-
-  <Dialog aria-label="Correction" on.close={on.close()}>
-    <form
-      on.submit={
-        await Server.reporting.correct(@decision.seen, form)
-        await on.close()
-      }
-    >
-      <h2>"Correct your report"</h2>
-      <ReportFields first_day={link.day} earlier={link} is_day_fixed={shown.is_owed}/>
-      <footer>
-        <button type="button" on.click={on.close()}>"Back"</button>
-        <button class="primary">"Send to the planners"</button>
-      </footer>
-    </form>
-  </Dialog>
+// A view of buttons sets `asking` to open this. It also gives `seen`, since a decision that began
+// with the dialog would miss a change from before that opened.
+pub view StepDialog(shown: Claim, seen: Seen<Version>, edit asking: Asking?) {
+  if @asking is some(step) {
+    <Dialog aria-label={step.title()} on.close={@asking = none}>
+      <StepForm step={step} shown={shown} seen={seen} on.close={@asking = none}/>
+    </Dialog>
+  }
 }
 
-pub view CancelDialog(shown: Claim, day: Date, on.close) {
-  live decision = calls.deciding_on(shown.version)
-  live force = Server.compensation.current()
+// The claim may change while a dialog is open. A step whose `if` no longer holds says so instead.
+view StepForm(step: Asking, shown: Claim, seen: Seen<Version>, on.close) {
+  last = shown.canceled.last()
 
-  <Dialog aria-label="Cancellation" on.close={on.close()}>
-    <form
-      on.submit={
-        await Server.planning.cancel(@decision.seen, form)
-        await on.close()
-      }
-    >
-      <h2>"Cancel {days.long(day)}?"</h2>
-      <p>
-        "This counts as announced today, so tell {shown.officer} now. Only an admin can reverse it."
-      </p>
-      if @force?.today is some(today) and today <= day {
-        <Estimate day={day} announced_on={today}/>
-      }
-      <Field label="What it's canceled for" name="reason" autocomplete="off"/>
-      <footer>
-        <button type="button" on.click={on.close()}>"Keep the day"</button>
-        <button class="danger">"Cancel the day"</button>
-      </footer>
-    </form>
-  </Dialog>
+  match step {
+    :send_back => <ReturnForm shown={shown} seen={seen} on.close={await on.close()}/>
+    :reject => <RejectForm shown={shown} seen={seen} on.close={await on.close()}/>
+    :correct_report if shown.reported is some(link) => <CorrectReportForm
+      shown={shown}
+      link={link}
+      on.close={await on.close()}
+    />
+    :cancel if shown.replacement is some(day) => <CancelForm
+      shown={shown}
+      day={day}
+      on.close={await on.close()}
+    />
+    :record_taken if shown.actions.has(:record_taken) and last is some(link) => <AlreadyTakenForm
+      shown={shown}
+      last={link}
+      seen={seen}
+      on.close={await on.close()}
+    />
+    :release(day) if shown.actions.has(:release) and shown.replacement == day => <ReleaseForm
+      shown={shown}
+      day={day}
+      seen={seen}
+      on.close={await on.close()}
+    />
+    :take_back(day) if shown.actions.has(:take_back) and shown.replacement == day => <TakeBackForm
+      shown={shown}
+      day={day}
+      seen={seen}
+      on.close={await on.close()}
+    />
+    :correct_announcement(day)
+      if shown.canceled.first_where(it => it.day == day) is some(link) => <CorrectAnnouncement
+        link={link}
+        seen={seen}
+        on.close={await on.close()}
+      />
+    :reverse(day)
+      if shown.actions.has(:reverse) and last is some(link) and link.day == day => <ReverseForm
+        shown={shown}
+        link={link}
+        seen={seen}
+        on.close={await on.close()}
+      />
+    else => <Overtaken on.close={on.close()}/>
+  }
+}
+
+view Overtaken(on.close) {
+  <form on.submit={on.close()}>
+    <h2>"That can't be done now"</h2>
+    <p class="alert warning" role="alert">
+      "This claim has changed since you saw it. Look at it again before you go on."
+    </p>
+    <footer><button>"Back"</button></footer>
+  </form>
 }

@@ -3,12 +3,10 @@ import ../../share/days
 import ../../share/scale
 import ../../src/claims { Claim }
 import ../../src/history { Event }
-import ./already_taken { AlreadyTaken }
 import ./chain { Chain, StatusBadge }
 import ./layout { Shell }
 import ./next_step { NextStep }
-import ./put_right { PutRight }
-import ./release_day { ReleaseDay }
+import ./other_steps { OtherSteps }
 
 view ClaimScreen(id: Text) at "/claims/{id}" in Shell {
   live shown = await Server.claims.one(id)
@@ -33,9 +31,7 @@ view ClaimScreen(id: Text) at "/claims/{id}" in Shell {
   <div class="columns">
     <section class="stack" aria-label="Next step">
       <NextStep shown={@shown}/>
-      <AlreadyTaken shown={@shown}/>
-      <ReleaseDay shown={@shown}/>
-      <PutRight shown={@shown}/>
+      <OtherSteps shown={@shown}/>
     </section>
     <section class="stack"><History events={@events}/></section>
   </div>

@@ -1,17 +1,17 @@
 // What a claim is waiting for, with a button for each thing that the server would let this person
-// do.
+// do. Each row of buttons is only drawn at its own stages, so its dialog closes when the claim
+// moves on.
 import calls
 import time { Date }
 import widgets/dialog
 import widgets/toasts
-import ../../share/actions { Action }
 import ../../share/days
 import ../../share/scale
 import ../../share/status { Status }
 import ../../src/claims { Claim, Link }
 import ../../src/planning
 import ../../src/reporting
-import ./claim_dialogs { CancelDialog, CorrectDialog, RejectDialog, ReturnDialog }
+import ./claim_dialogs { Asking, StepDialog }
 import ./day_picker { AssignForm }
 
 pub view NextStep(shown: Claim) {
@@ -23,7 +23,7 @@ pub view NextStep(shown: Claim) {
   if shown.put_right is some(what) { <p class="alert warning">{what}</p> }
   if shown.reported is some(link) {
     <ReportFacts link={link}/>
-    <ReportButtons shown={shown} link={link}/>
+    <ReportButtons shown={shown}/>
   } else if shown.replacement is some(day) {
     <p>"The replacement day is " <strong>{days.long(day)}</strong> "."</p>
     <ReplacementButtons shown={shown} day={day}/>
@@ -69,9 +69,9 @@ view ReportFacts(link: Link) {
   </dl>
 }
 
-view ReportButtons(shown: Claim, link: Link) {
+view ReportButtons(shown: Claim) {
   live decision = calls.deciding_on(shown.version)
-  var asking: Action? = none
+  var asking: Asking? = none
 
   fn accept() {
     await Server.planning.accept(@decision.seen)
@@ -97,26 +97,18 @@ view ReportButtons(shown: Claim, link: Link) {
     if shown.actions.has(:send_back) { <button on.click={@asking = :send_back}>"Return"</button> }
     if shown.actions.has(:reject) { <button on.click={@asking = :reject}>"Reject"</button> }
     if shown.actions.has(:correct) {
-      <button class.primary={shown.status is :returned} on.click={@asking = :correct}>
+      <button class.primary={shown.status is :returned} on.click={@asking = :correct_report}>
         "Correct the report"
       </button>
     }
     if shown.actions.has(:withdraw) { <button on.click={await withdraw()}>"Withdraw"</button> }
   </div>
-  if @asking == :send_back {
-    <ReturnDialog shown={shown} seen={@decision.seen} on.close={@asking = none}/>
-  }
-  if @asking == :reject {
-    <RejectDialog shown={shown} seen={@decision.seen} on.close={@asking = none}/>
-  }
-  if @asking == :correct {
-    <CorrectDialog shown={shown} link={link} on.close={@asking = none}/>
-  }
+  <StepDialog shown={shown} seen={@decision.seen} asking={edit @asking}/>
 }
 
 view ReplacementButtons(shown: Claim, day: Date) {
   live decision = calls.deciding_on(shown.version)
-  var is_canceling = false
+  var asking: Asking? = none
 
   fn hand_back() {
     detail = "The day stays owed, and a planner will assign another. It earns no extra hours, so if the force canceled it, report that instead."
@@ -138,7 +130,7 @@ view ReplacementButtons(shown: Claim, day: Date) {
       <button on.click={await hand_back()}>"Ask for another day"</button>
     }
     if shown.actions.has(:cancel) {
-      <button on.click={@is_canceling = true}>"Cancel this replacement"</button>
+      <button on.click={@asking = :cancel}>"Cancel this replacement"</button>
     }
     if shown.actions.has(:reopen) {
       <button on.click={await Server.reporting.reopen(@decision.seen)}>
@@ -146,7 +138,5 @@ view ReplacementButtons(shown: Claim, day: Date) {
       </button>
     }
   </div>
-  if @is_canceling {
-    <CancelDialog shown={shown} day={day} on.close={@is_canceling = false}/>
-  }
+  <StepDialog shown={shown} seen={@decision.seen} asking={edit @asking}/>
 }
