@@ -35,6 +35,8 @@ pub fn set_up() -> Force {
   }
 }
 
+// `Server.FILE.NAME(…)` makes the call that the page would. A client's `send` sends it and returns
+// the result, or fails as it would on the page. `post_call` returns the whole reply.
 pub fn look(person: TestClient, id: Str) -> Claim { person.send(Server.claims.one(id)) }
 pub fn seen(person: TestClient, id: Str) -> Seen<Version> { Seen.of(look(person, id).version) }
 
