@@ -1,7 +1,7 @@
 // What can be done to a claim. The server tells the page which of these to offer.
 pub type Action =
   | report
-  | correct
+  | correct  // An officer corrects their report. An admin's is `correct_announcement`.
   | withdraw
   | accept
   | send_back

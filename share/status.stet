@@ -10,3 +10,6 @@ pub table Status | label: Str          | tone: Literal {
   rejected       | "Rejected"          | ""
   reversed       | "Reversed"          | ""
 }
+
+// A void claim has ended for good with nothing owed, so it has no chain to draw.
+pub fn Status.is_void(self) -> Bool { self is :withdrawn | :rejected | :reversed }

@@ -15,7 +15,7 @@ import ./ledger_specs { earns_only, reports_no_future }
 import ./state { State }
 import ./steps
 
-// All that a decision rests on. A mutation takes this back in place of an id, and refuses if the
+// All that a step rests on. A mutation takes this back in place of an id, and refuses if the
 // claim has moved on since, or a new scale or a new day has changed what accepting its report,
 // or canceling its replacement, would earn.
 pub data Version { id: Text, step_count: Int, hours_at_stake: Hours? }
@@ -141,7 +141,7 @@ fn version_of(db: State, found: Found, today: Date) -> Version {
 }
 
 // Takes a step, unless the claim has changed since the person saw it.
-pub fn decide(edit db: State, tx: Tx, zone: ServerZone, seen: Seen<Version>, step: Step) {
+pub fn take_seen_step(edit db: State, tx: Tx, zone: ServerZone, seen: Seen<Version>, step: Step) {
   proved require reports_no_future(step, dates.today(zone, tx.now))
 
   // Whichever step earns hours, they're the ones that the person was shown.

@@ -50,9 +50,12 @@ pub type Stage =
   | taken(Date)
   | reversed(Report)  // The original cancellation was accepted, but never happened.
 
+// A void claim has ended for good with nothing owed, and has given up its date.
+pub fn Stage.is_void(self) -> Bool { self is :withdrawn(_) | :rejected(_) | :reversed(_) }
+
 pub type Step =
   | report(Report)
-  | correct(Report)
+  | correct(Report)  // An officer corrects their report. An admin's is `correct_announcement`.
   | withdraw
   | accept
   | send_back(Explanation)
@@ -190,8 +193,11 @@ pub fn Debt.was_taken_unbooked(self) -> Bool {
     is some(:record_taken(_, _))
 }
 
-// Whether a reversal has released this day.
-pub fn Debt.has_released(self, day: Date) -> Bool {
+pub fn Debt.was_released_by_planner(self, day: Date) -> Bool {
+  @history.any(it => it.step is :release(released, _) and released == day)
+}
+
+pub fn Debt.was_released_by_reversal(self, day: Date) -> Bool {
   @history.any(it => it.step is :reverse(_, _) and it.change?.before.replacement == day)
 }
 
@@ -219,15 +225,13 @@ pub fn Debt.dates(self) -> List<Date> {
   claim every day: Date { result.has(day) == @has_date(day) }
 
   var dates = @cancellations.map(it => it.report.day)
-  if @stage is not :withdrawn(_) | :rejected(_) | :reversed(_) and @stage.day() is some(day) {
-    dates.push(day)
-  }
+  if not @stage.is_void() and @stage.day() is some(day) { dates.push(day) }
 
   dates
 }
 
-// A withdrawn, rejected or reversed claim has no date. Nor does a replacement count once it has
-// been handed back, taken back or released.
+// A void claim has no date. Nor does a replacement count once it has been handed back, taken back
+// or released. This spells the stages out, so that it also checks `is_void`.
 pub spec fn Debt.has_date(self, day: Date) -> Bool {
   @cancellations.any(link => link.report.day == day) or match @stage {
     :reported(report) | :returned(report) => report.day == day

@@ -16,7 +16,7 @@ fn is_release(now: Debt) -> Bool { now.history.last()?.step is some(:release(_, 
 
 fn is_recording(now: Debt) -> Bool { now.history.last()?.step is some(:record_taken(_, _)) }
 
-fn is_correction(now: Debt) -> Bool {
+fn is_announcement_correction(now: Debt) -> Bool {
   now.history.last()?.step is some(:correct_announcement(_, _, _))
 }
 
@@ -45,7 +45,7 @@ pub fn stays_owed(was: Debt, now: Debt) -> Bool {
 // The chain keeps every link that it has, and gains at most one. That's for the day that was at its
 // end, which then needs replacing. Corrections and reversals have rules of their own.
 pub fn keeps_chain(was: Debt, now: Debt) -> Bool {
-  if now.cancellations == was.cancellations or is_correction(now) or is_reversal(now) {
+  if now.cancellations == was.cancellations or is_announcement_correction(now) or is_reversal(now) {
     return true
   }
 
@@ -95,9 +95,9 @@ pub fn dates_link_truly(was: Debt, now: Debt) -> Bool {
   }
 }
 
-// A correction changes one cancellation's announcement or hours, and nothing else. It then earns by
-// its new notice.
-pub fn corrects_truly(was: Debt, now: Debt, scales: [Scale]) -> Bool {
+// An admin's correction changes one cancellation's announcement or hours, and nothing else. It then
+// earns by its new notice.
+pub fn corrects_announcement_truly(was: Debt, now: Debt, scales: [Scale]) -> Bool {
   some(:correct_announcement(day, announced_on, _)) = now.history.last()?.step else return true
   at = was.position_of(day) else return false
   in_force = scale.in_force(scales, announced_on) else return false
@@ -131,7 +131,7 @@ pub fn needs_admin(was: Debt, now: Debt) -> Bool {
   count = was.cancellations.size
   now.cancellations.size < count
     or now.cancellations[..count] != was.cancellations
-    or is_correction(now)
+    or is_announcement_correction(now)
 }
 
 // Nothing is taken or announced before its day has come, and no replacement is given for the past.
@@ -149,10 +149,12 @@ pub fn keeps_to_calendar(was: Stage?, now: Debt) -> Bool {
   }
 }
 
-// Losing a replacement earns hours, unless its own officer hands it back before the day, it's taken
-// back on the day that it was assigned, or it's released after the day. A day that was never booked
-// isn't lost by an undo.
-pub fn pays_unless_handed_back(was: Debt, now: Debt, by_officer: Bool) -> Bool {
+// Losing a replacement earns hours, unless:
+// - its own officer hands it back before the day
+// - it's taken back on the day that it was assigned
+// - it's released after the day
+// - it was recorded as taken without ever being booked, and that's undone.
+pub fn accounts_for_lost_day(was: Debt, now: Debt, by_officer: Bool) -> Bool {
   has_lost_day = now.stage is :unassigned and was.stage is not :unassigned
   if not has_lost_day or now.cancellations.size > was.cancellations.size { return true }
   if was.stage is :taken(_) { return was.was_taken_unbooked() }
@@ -181,7 +183,7 @@ pub fn is_decision(was: Debt, now: Debt) -> Bool {
     or is_rejection(now)
     or is_taking_back(now)
     or is_release(now)
-    or is_correction(now)
+    or is_announcement_correction(now)
     or (now.stage is :booked(day) | :taken(day) and was.stage.day() != day)
 }
 

@@ -130,11 +130,8 @@ fn check_is_new_loss(own: [Found], day: Date) {
 }
 
 fn fate_of(debt: Debt, day: Date) -> Literal {
-  if debt.history.any(it => it.step is :release(released, _) and released == day) {
-    return "released"
-  }
-
-  if debt.has_released(day) { "released by a reversal" } else { "handed back" }
+  if debt.was_released_by_planner(day) { return "released" }
+  if debt.was_released_by_reversal(day) { "released by a reversal" } else { "handed back" }
 }
 
 fn use_of(debt: Debt, day: Date) -> Text {

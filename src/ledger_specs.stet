@@ -43,7 +43,7 @@ pub spec fn is_fair_step(before: Debts, after: Debts, id: Str, scales: [Scale], 
     and debt_rules.moves_in_order(was, now)
     and debt_rules.pays_by_notice(was, now, scales)
     and debt_rules.dates_link_truly(was, now)
-    and debt_rules.corrects_truly(was, now, scales)
+    and debt_rules.corrects_announcement_truly(was, now, scales)
     and debt_rules.reverses_truly(was, now)
     and debt_rules.leaves_canceled_dates(was, now)
     and debt_rules.keeps_to_calendar(was.stage, now)
@@ -53,7 +53,7 @@ pub spec fn is_fair_step(before: Debts, after: Debts, id: Str, scales: [Scale], 
     and debt_rules.keeps_pay_lines(was, now)
     and debt_rules.pays_the_difference(was, now)
     and debt_rules.tells_payroll(was, now)
-    and debt_rules.pays_unless_handed_back(was, now, by_officer: row.owner == tx.user_id)
+    and debt_rules.accounts_for_lost_day(was, now, by_officer: row.owner == tx.user_id)
     and debt_rules.leaves_reports_to_officer(was, now, by_officer: row.owner == tx.user_id)
     and (if row.owner == tx.user_id { not debt_rules.is_decision(was, now) } else { tx.role > 0 })
     and (not debt_rules.needs_admin(was, now)
@@ -216,7 +216,7 @@ pub spec fn is_allowed(db: State, tx: Tx, id: Str, step: Step, today: Date) -> B
     (:reverse(day, _), :unassigned | :booked(_)) =>
       by_admin and debt.cancellations.last()?.report.day == day
     (:correct_announcement(day, announced_on, _), _) =>
-      by_admin and may_correct(debt, day, announced_on, db.scales)
+      by_admin and may_correct_announcement(debt, day, announced_on, db.scales)
     else => false
   }
 }
@@ -227,7 +227,12 @@ spec fn is_about_replacement(report: Report, debt: Debt, replacement: Date) -> B
   report.day == replacement and not is_too_early
 }
 
-spec fn may_correct(debt: Debt, day: Date, announced_on: Date, scales: [Scale]) -> Bool {
+spec fn may_correct_announcement(
+  debt: Debt,
+  day: Date,
+  announced_on: Date,
+  scales: [Scale],
+) -> Bool {
   link = debt.link_on(day) else return false
   in_force = scale.in_force(scales, announced_on) else return false
   hours = in_force.hours_for(day.day_number() - announced_on.day_number())

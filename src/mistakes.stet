@@ -22,7 +22,7 @@ export mutation take_back(
     is_recorded_today(db.debts, seen.value.id, :take_back(day, why), zone, tx)
   }
 
-  claims.decide(edit db, tx, zone, seen, :take_back(day, why))
+  claims.take_seen_step(edit db, tx, zone, seen, :take_back(day, why))
 }
 
 // What the admin was shown that a cancellation would earn, with the date that they've typed.
@@ -56,7 +56,7 @@ export mutation correct_announcement(
     Quote { hours: scale.earned(db.scales, announced_on, days.notice_days(announced_on, day)) },
     message: "The compensation has changed since you saw it. Look at the hours again before you go on.",
   )
-  claims.decide(edit db, tx, zone, seen, :correct_announcement(day, announced_on, why))
+  claims.take_seen_step(edit db, tx, zone, seen, :correct_announcement(day, announced_on, why))
 }
 
 // `day` is the one that the last cancellation in the chain canceled.
@@ -72,5 +72,5 @@ export mutation reverse(
     is_recorded_today(db.debts, seen.value.id, :reverse(day, why), zone, tx)
   }
 
-  claims.decide(edit db, tx, zone, seen, :reverse(day, why))
+  claims.take_seen_step(edit db, tx, zone, seen, :reverse(day, why))
 }

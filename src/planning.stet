@@ -13,7 +13,7 @@ export mutation accept(edit db: State, edit tx: Tx, zone: ServerZone, seen: Seen
     is_recorded_today(db.debts, seen.value.id, :accept, zone, tx)
   }
 
-  claims.decide(edit db, tx, zone, seen, :accept)
+  claims.take_seen_step(edit db, tx, zone, seen, :accept)
 }
 
 export mutation send_back(
@@ -27,7 +27,7 @@ export mutation send_back(
     is_recorded_today(db.debts, seen.value.id, :send_back(why), zone, tx)
   }
 
-  claims.decide(edit db, tx, zone, seen, :send_back(why))
+  claims.take_seen_step(edit db, tx, zone, seen, :send_back(why))
 }
 
 export mutation reject(
@@ -47,7 +47,7 @@ export mutation reject(
     db.debts.row(seen.value.id) is some(row) and row.owner != tx.user_id
   }
 
-  claims.decide(edit db, tx, zone, seen, :reject(why))
+  claims.take_seen_step(edit db, tx, zone, seen, :reject(why))
 }
 
 export mutation assign(
@@ -62,7 +62,7 @@ export mutation assign(
   }
 
   dates.check_is_plausible(day, dates.today(zone, tx.now), "day")
-  claims.decide(edit db, tx, zone, seen, :assign(day))
+  claims.take_seen_step(edit db, tx, zone, seen, :assign(day))
 }
 
 // Settles a claim with a day off that the officer has had, though nobody booked it.
@@ -83,7 +83,7 @@ export mutation record_taken(
   }
 
   dates.check_is_plausible(day, dates.today(zone, tx.now), "day")
-  claims.decide(edit db, tx, zone, seen, :record_taken(day, why))
+  claims.take_seen_step(edit db, tx, zone, seen, :record_taken(day, why))
 }
 
 export mutation cancel(
@@ -97,7 +97,7 @@ export mutation cancel(
     is_recorded_today(db.debts, seen.value.id, :cancel(reason), zone, tx)
   }
 
-  claims.decide(edit db, tx, zone, seen, :cancel(reason))
+  claims.take_seen_step(edit db, tx, zone, seen, :cancel(reason))
 }
 
 // Gives up a booked day that has passed unused, so that the claim needs another.
@@ -115,5 +115,5 @@ export mutation release(
 
   claim if succeeds { keeps_figures(old db.debts, db.debts) }
 
-  claims.decide(edit db, tx, zone, seen, :release(day, why))
+  claims.take_seen_step(edit db, tx, zone, seen, :release(day, why))
 }

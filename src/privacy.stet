@@ -153,7 +153,7 @@ pub fn in_proposal(
 // ## Changes: whether each is refused, and in what words
 
 // Every mutation about an existing claim checks its dates, or its hours against the scales, and
-// then calls `claims.decide`.
+// then calls `claims.take_seen_step`.
 pub fn in_step(
   db: State,
   user: User,
@@ -196,7 +196,7 @@ fn try_step(take db: State, tx: Tx, zone: ServerZone, seen: Seen<Version>, step:
   }
 
   // allow(lost-edit): Only the answer matters.
-  claims.decide(edit db, tx, zone, seen, step)
+  claims.take_seen_step(edit db, tx, zone, seen, step)
 }
 
 pub fn in_report(

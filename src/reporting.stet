@@ -62,7 +62,7 @@ export mutation correct(
   }
 
   report = dates.checked_report(day, announced_on, reason, dates.today(zone, tx.now))
-  claims.decide(edit db, tx, zone, seen, :correct(report))
+  claims.take_seen_step(edit db, tx, zone, seen, :correct(report))
 }
 
 export mutation withdraw(edit db: State, edit tx: Tx, zone: ServerZone, seen: Seen<Version>) {
@@ -70,7 +70,7 @@ export mutation withdraw(edit db: State, edit tx: Tx, zone: ServerZone, seen: Se
     is_recorded_today(db.debts, seen.value.id, :withdraw, zone, tx)
   }
 
-  claims.decide(edit db, tx, zone, seen, :withdraw)
+  claims.take_seen_step(edit db, tx, zone, seen, :withdraw)
 }
 
 export mutation hand_back(edit db: State, edit tx: Tx, zone: ServerZone, seen: Seen<Version>) {
@@ -78,7 +78,7 @@ export mutation hand_back(edit db: State, edit tx: Tx, zone: ServerZone, seen: S
     is_recorded_today(db.debts, seen.value.id, :hand_back, zone, tx)
   }
 
-  claims.decide(edit db, tx, zone, seen, :hand_back)
+  claims.take_seen_step(edit db, tx, zone, seen, :hand_back)
 }
 
 export mutation confirm_taken(edit db: State, edit tx: Tx, zone: ServerZone, seen: Seen<Version>) {
@@ -86,7 +86,7 @@ export mutation confirm_taken(edit db: State, edit tx: Tx, zone: ServerZone, see
     is_recorded_today(db.debts, seen.value.id, :confirm_taken, zone, tx)
   }
 
-  claims.decide(edit db, tx, zone, seen, :confirm_taken)
+  claims.take_seen_step(edit db, tx, zone, seen, :confirm_taken)
 }
 
 export mutation reopen(edit db: State, edit tx: Tx, zone: ServerZone, seen: Seen<Version>) {
@@ -98,5 +98,5 @@ export mutation reopen(edit db: State, edit tx: Tx, zone: ServerZone, seen: Seen
     changes_one_day(old db.debts, db.debts, seen.value.id, is_owed: true)
   }
 
-  claims.decide(edit db, tx, zone, seen, :reopen)
+  claims.take_seen_step(edit db, tx, zone, seen, :reopen)
 }

@@ -8,10 +8,10 @@ import server/store
 import ../share/scale { Scale }
 import ./debt { Debt }
 import ./debt_rules {
-  adds_to_history, corrects_truly, dates_link_truly, keeps_chain, keeps_pay_lines,
-  leaves_canceled_dates, leaves_reports_to_officer, moves_in_order, pays_by_notice,
-  pays_the_difference, pays_unless_handed_back, records_before_and_after, reverses_truly,
-  stays_owed, tells_payroll,
+  accounts_for_lost_day, adds_to_history, corrects_announcement_truly, dates_link_truly,
+  keeps_chain, keeps_pay_lines, leaves_canceled_dates, leaves_reports_to_officer, moves_in_order,
+  pays_by_notice, pays_the_difference, records_before_and_after, reverses_truly, stays_owed,
+  tells_payroll,
 }
 import ./roles { Role }
 
@@ -77,7 +77,7 @@ pub DebtIndexes is store.Indexes<Text, Private<Debt>> {
     }
 
     if debt.replacement() is some(day) { @replacement.add(day.year_month()) }
-    if debt.stage is not :taken(_) | :withdrawn(_) | :rejected(_) | :reversed(_) {
+    if debt.stage is not :taken(_) and not debt.stage.is_void() {
       @unsettled.add(debt.original_day())
     }
 
@@ -200,7 +200,7 @@ pub State is saved_state.Stored {
     proved require kept
     kept = tx.keeps_rule(
       "a correction changes one announcement, which earns by its new notice",
-      edits.all((was, now) => corrects_truly(was, now, before.scales)),
+      edits.all((was, now) => corrects_announcement_truly(was, now, before.scales)),
     )
     proved require kept
     kept = tx.keeps_rule("a reversal undoes just the last cancellation", edits.all(reverses_truly))
@@ -219,7 +219,7 @@ pub State is saved_state.Stored {
     proved require kept
     kept = tx.keeps_rule(
       "a lost day earns hours, unless its officer hands it back, it's taken back in time or it's released once past",
-      edits.all_by(tx.user_id, pays_unless_handed_back),
+      edits.all_by(tx.user_id, accounts_for_lost_day),
     )
     proved require kept
     kept = tx.keeps_rule(

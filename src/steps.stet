@@ -100,7 +100,7 @@ pub fn after(debt: Debt, entry: Entry, scales: [Scale]) -> Debt {
   claim if succeeds { debt_rules.moves_in_order(debt, result) }
   claim if succeeds { debt_rules.pays_by_notice(debt, result, scales) }
   claim if succeeds { debt_rules.dates_link_truly(debt, result) }
-  claim if succeeds { debt_rules.corrects_truly(debt, result, scales) }
+  claim if succeeds { debt_rules.corrects_announcement_truly(debt, result, scales) }
   claim if succeeds { debt_rules.reverses_truly(debt, result) }
   claim if succeeds {
     result.history.last() is some(last) and identical(last.step, entry.step) and last.on == entry.on
@@ -117,7 +117,7 @@ pub fn after(debt: Debt, entry: Entry, scales: [Scale]) -> Debt {
   }
 
   claim if succeeds {
-    debt_rules.pays_unless_handed_back(debt, result, by_officer: entry.step is :hand_back)
+    debt_rules.accounts_for_lost_day(debt, result, by_officer: entry.step is :hand_back)
   }
 
   claim if succeeds and entry.step is not :report(_) | :correct(_) | :withdraw {
@@ -149,7 +149,7 @@ pub fn after(debt: Debt, entry: Entry, scales: [Scale]) -> Debt {
 
   var next = match entry.step {
     :correct_announcement(day, announced_on, why) =>
-      after_correction(debt, day, announced_on, why, entry.on, scales)
+      after_announcement_correction(debt, day, announced_on, why, entry.on, scales)
     :reverse(day, why) => after_reversal(debt, day, why, entry.on)
     else => moved_on(debt, entry, scales)
   }
@@ -174,7 +174,7 @@ fn moved_on(debt: Debt, entry: Entry, scales: [Scale]) -> Debt {
   Debt { ..debt, cancellations, pay_lines, stage: next_stage(debt, entry) }
 }
 
-fn after_correction(
+fn after_announcement_correction(
   debt: Debt,
   day: Date,
   announced_on: Date,
@@ -185,7 +185,7 @@ fn after_correction(
   claim if succeeds { debt_rules.pays_the_difference(debt, result) }
 
   at = debt.position_of(day) else fail calls.invalid("That day isn't a cancellation on this claim.")
-  link = corrected(debt, debt.cancellations[at], announced_on, scales)
+  link = with_announcement(debt, debt.cancellations[at], announced_on, scales)
   hours: Hours = link.hours - debt.cancellations[at].hours
   var next = copy debt
   next.cancellations[at] = link
@@ -220,7 +220,12 @@ fn award(report: Report, scales: [Scale]) -> Award {
 }
 
 // Returns one of the debt's cancellations with another announcement, and what that earns now.
-fn corrected(debt: Debt, link: Cancellation, announced_on: Date, scales: [Scale]) -> Cancellation {
+fn with_announcement(
+  debt: Debt,
+  link: Cancellation,
+  announced_on: Date,
+  scales: [Scale],
+) -> Cancellation {
   if announced_on > link.report.day {
     fail calls.invalid("It can't have been announced after the rest day.", field: "announced_on")
   }

@@ -22,7 +22,7 @@ view ClaimScreen(id: Text) at "/claims/{id}" in Shell {
       </p>
     </hgroup>
   </header>
-  if @shown.status is not :withdrawn | :rejected | :reversed {
+  if not @shown.status.is_void() {
     <div class="card claim-top">
       <Chain shown={@shown}/>
       <Figures shown={@shown}/>

@@ -62,8 +62,7 @@ view StatementBody(statement: Statement, if_empty: Str) {
   />
   <Group
     title="Settled"
-    claims={statement.claims.reversed()
-      .filter(it => it.status is :taken | :withdrawn | :rejected | :reversed)}
+    claims={statement.claims.reversed().filter(it => it.status is :taken or it.status.is_void())}
   />
 }
 
@@ -110,7 +109,7 @@ view ClaimCard(shown: Claim) {
       if shown.rejected_because is some(why) { <p>"The report was rejected: {why}"</p> }
       if shown.put_right is some(what) { <p>{what}</p> }
     </div>
-    if shown.status is not :withdrawn | :rejected | :reversed { <Chain shown={shown}/> }
+    if not shown.status.is_void() { <Chain shown={shown}/> }
     <Icon name={icons.chevron_right} class="muted wide-only"/>
   </article>
 }
