@@ -3,6 +3,7 @@
 import calls
 import time { YearMonth }
 import server/backend { Staff, Tx, User }
+import server/members { Member }
 import server/private_rows { Private }
 import ../share/actions { Action }
 import ./debt { Debt }
@@ -19,7 +20,8 @@ pub fn planner(staff: Staff) -> Viewer { Viewer { id: staff.id, rank: staff.role
 // A mutation asks as its transaction's user, since that's who `State.rules` judges.
 pub fn author(tx: Tx) -> Viewer { Viewer { id: tx.user_id, rank: tx.role } }
 
-fn Viewer.is_planner(self) -> Bool { @rank >= Role.planner.rank() }
+pub fn Viewer.is_planner(self) -> Bool { @rank >= Role.planner.rank() }
+pub fn Viewer.is_admin(self) -> Bool { @rank >= Role.admin.rank() }
 
 // ## Seeing
 
@@ -114,13 +116,13 @@ pub fn count_to_plan(db: State, viewer: Viewer) -> Int {
   db.debts.all_by(it => it.to_plan).count() - db.debts.count_by(it => it.to_plan, viewer.id)
 }
 
-// ## Doing
+// ## Taking a step on a claim
 
 // Returns why the viewer may not do this to that officer's claim, or none if they may.
 pub fn refusal(viewer: Viewer, officer_id: Str, action: Action) -> Str? {
   is_own = officer_id == viewer.id
   if action is :correct_announcement | :reverse {
-    return who_may_overrule(is_own, is_admin: viewer.rank >= Role.admin.rank())
+    return who_may_overrule(is_own, is_admin: viewer.is_admin())
   }
 
   who_may(action, is_own, is_planner: viewer.is_planner())
@@ -143,8 +145,25 @@ table who_may_overrule(is_own: Bool, is_admin: Bool) -> Str? {
   _    | _     => none
 }
 
-pub fn check_sets_compensation(rank: Int) {
-  if rank < Role.admin.rank() {
-    fail calls.forbidden("Only an admin can set the compensation.")
-  }
+// ## The compensation, and other people's accounts
+
+const not_allowed = "You aren't allowed to do that."
+
+pub fn check_is_admin(viewer: Viewer, why: Literal = not_allowed) {
+  if not viewer.is_admin() { fail calls.forbidden(why) }
+}
+
+pub fn check_sets_compensation(viewer: Viewer) {
+  check_is_admin(viewer, why: "Only an admin can set the compensation.")
+}
+
+pub fn check_may_invite(viewer: Viewer, role: Role) {
+  if not roles.with_rank(viewer.rank).may_invite(role) { fail calls.forbidden(not_allowed) }
+}
+
+// This only says what the page offers. The change itself is refused by `check_is_admin`, or by the
+// comparison of ranks that `members.as_staff` asks of Stet.
+pub fn may_change_account(viewer: Viewer, member: Member) -> Bool {
+  if viewer.is_admin() { return member.id != viewer.id }
+  member.role < viewer.rank and not member.disabled
 }

@@ -1,6 +1,7 @@
 // Signing in, and a user's own account. People join by an invitation, from people.stet.
 import calls
 import server/backend { Password, Session, User }
+import ./access
 import ./roles { Role }
 import ./state { database, State }
 
@@ -11,11 +12,12 @@ pub fn name_of(db: State, user_id: Str) -> Text { db.names.get(user_id) else "" 
 pub data Me { name: Text, role: Role, is_planner: Bool, is_admin: Bool }
 
 export query me(user: User, db: State) -> Me {
+  viewer = access.viewer(user)
   Me {
     name: name_of(db, user.id),
     role: roles.with_rank(user.role),
-    is_planner: user.role >= Role.planner.rank(),
-    is_admin: user.role >= Role.admin.rank(),
+    is_planner: viewer.is_planner(),
+    is_admin: viewer.is_admin(),
   }
 }
 

@@ -40,7 +40,7 @@ export query proposal(user: User, db: State, now: Now, zone: ServerZone) -> Prop
     }
   }
 
-  access.check_sets_compensation(user.role)
+  access.check_sets_compensation(access.viewer(user))
   in_force_as_proposal(db, dates.today(zone, now))
 }
 
@@ -77,7 +77,7 @@ export mutation publish(
     }
   }
 
-  access.check_sets_compensation(tx.role)
+  access.check_sets_compensation(access.author(tx))
   today = dates.today(zone, tx.now)
   Proposal { covers, rows, .. } = change.over(in_force_as_proposal(db, today))
   seen.check_unchanged(

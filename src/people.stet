@@ -9,6 +9,7 @@ import fields
 import server/backend { After, Staff, Tx }
 import server/members
 import server/password_reset
+import ./access
 import ./account { UserName }
 import ./account_mail
 import ./roles
@@ -40,6 +41,7 @@ pub data Person {
 pub Person is fields.Fields
 
 export query list(staff: Staff) -> List<Person> {
+  viewer = access.planner(staff)
   database.members().list().items.map(member => Person {
     id: member.id,
     name: database.state().names.get(member.id) else "No name",
@@ -47,11 +49,7 @@ export query list(staff: Staff) -> List<Person> {
     role: roles.with_rank(member.role),
     is_invited: member.invited,
     is_disabled: member.disabled,
-    may_change: if staff.role >= Role.admin.rank() {
-      member.id != staff.id
-    } else {
-      member.role < staff.role and not member.disabled
-    },
+    may_change: access.may_change_account(viewer, member),
   })
 }
 
@@ -67,10 +65,7 @@ data Invitation { name: UserName, email: Text, role: Role }
 
 Invitation is backend.Change {
   fn save(self, staff: Staff, edit db: State, edit tx: Tx) {
-    if not roles.with_rank(staff.role).may_invite(@role) {
-      fail calls.forbidden("You aren't allowed to do that.")
-    }
-
+    access.check_may_invite(access.planner(staff), @role)
     member = password_reset.invite(edit tx, @email, members.as_staff(staff), database)
     members.set_role(edit tx, member.id, @role.rank(), members.as_staff(staff), database)
     db.names.put(member.id, @name)
@@ -85,7 +80,7 @@ export mutation withdraw(staff: Staff, edit db: State, edit tx: Tx, id: Text) {
   }
 
   // Otherwise a planner could let a disabled person back in, by inviting them afresh.
-  if tx.members.get(id)?.disabled == true { roles.check_at_least(staff.role, :admin) }
+  if tx.members.get(id)?.disabled == true { access.check_is_admin(access.planner(staff)) }
   members.withdraw_invitation(edit tx, id, members.as_staff(staff), database)
   db.names.remove(id)
   db.invitations.remove(id)
@@ -122,7 +117,7 @@ fn member_of(tx: Tx, id: Str) -> members.Member {
 
 // Names go on the payroll sheet, so only an admin changes one.
 export mutation rename(staff: Staff, edit db: State, id: Text, name: Edit<UserName>) -> UserName {
-  roles.check_at_least(staff.role, :admin)
+  access.check_is_admin(access.planner(staff))
   new_name = name.over(db.names.get(id) else fail calls.not_found("There's no such person."))
   db.names.put(id, new_name)
   new_name
@@ -135,7 +130,7 @@ export mutation set_role(
   id: Text,
   role: Role,
 ) -> List<Withdrawn> {
-  roles.check_at_least(staff.role, :admin)
+  access.check_is_admin(access.planner(staff))
   was = member_of(tx, id)
   members.set_role(edit tx, id, role.rank(), members.as_staff(staff), database)
   if was.invited and was.role != role.rank() { db.invitations.put(id, staff.id) }
@@ -157,7 +152,7 @@ export mutation set_disabled(
     return withdraw_unsendable(staff, edit db, edit tx, id)
   }
 
-  roles.check_at_least(staff.role, :admin)
+  access.check_is_admin(access.planner(staff))
   was = member_of(tx, id)
   members.enable(edit tx, id, members.as_staff(staff), database)
   if was.invited and was.disabled { db.invitations.put(id, staff.id) }
