@@ -49,12 +49,11 @@ export query one(user: User, db: State, now: Now, zone: ServerZone, id: Text) ->
 
 // Every screen gets a claim's wait from here.
 pub fn shown(db: State, viewer: Viewer, found: Found, today: Date) -> Claim {
-  // Nobody is said to have waited for a day that was never accepted, or for less than no time.
+  // Nobody is said to have waited for a day that was never accepted.
   claim if found.debt.cancellations.is_empty() { result.days_waited == 0 }
-  claim result.days_waited >= 0
 
   // An accepted day's wait runs from the first day that was canceled until the day is taken,
-  // whatever else has become of its chain.
+  // whatever else has become of its chain, and is never below 0.
   claim if found.debt.cancellations.first() is some(original) {
     end = if found.debt.stage is :taken(day) { day } else { today }
     result.days_waited == max(0, end.day_number() - original.report.day.day_number())

@@ -219,9 +219,6 @@ pub fn Debt.standing(self, day: Date) -> Standing {
 
 // The officer's dates that belong to this debt, and so can't belong to another.
 pub fn Debt.dates(self) -> List<Date> {
-  claim every link in @cancellations { result.has(link.report.day) }
-  claim if @stage is :booked(day) | :taken(day) { result.has(day) }
-  claim if @stage is :reported(report) | :returned(report) { result.has(report.day) }
   claim every day: Date { result.has(day) == @has_date(day) }
 
   var dates = @cancellations.map(it => it.report.day)

@@ -13,32 +13,45 @@ import ./debt_rules
 import ./roles { Role }
 import ./state { Debts, State }
 
+// ## Reading a row
+
+spec fn owner_of(debts: Debts, id: Str) -> Text? { debts.row(id)?.owner }
+
+spec fn debt_at(debts: Debts, id: Str) -> Debt? {
+  row = try debts.row(id)
+  row.read(read_as(row.owner))
+}
+
+// This is none if the debt is another officer's.
+spec fn own_debt_at(debts: Debts, id: Str, officer_id: Str) -> Debt? {
+  (try debts.row(id)).read(read_as(officer_id))
+}
+
+// A debt as it was and as it is now, or none unless it's there both times with the same officer.
+spec fn was_and_now(before: Debts, after: Debts, id: Str) -> (Debt, Debt)? {
+  (try debt_at(before, id), try own_debt_at(after, id, try owner_of(before, id)))
+}
+
+// ## What's saved
+
 // Whether the row with this id is that officer's, and has exactly this in it.
 pub spec fn is_saved(debts: Debts, id: Str, officer_id: Str, debt: Debt) -> Bool {
-  debts.row(id) is some(row)
-    and row.owner == officer_id
-    and row.read(read_as(row.owner)) is some(saved)
-    and identical(saved, debt)
+  own_debt_at(debts, id, officer_id) is some(saved) and identical(saved, debt)
 }
 
 pub spec fn is_fair_start(debts: Debts, id: Str, user_id: Str) -> Bool {
-  debts.row(id) is some(row)
-    and row.owner == user_id
-    and row.read(read_as(row.owner)) is some(debt)
+  own_debt_at(debts, id, user_id) is some(debt)
     and debt_rules.is_only_a_report(debt)
     and debt_rules.keeps_to_calendar(none, debt)
     and debt_rules.begins_history(debt, user_id)
     and debt.stage.day() is some(day)
-    and debts.count_by(it => it.date, (row.owner, day)) <= 1
+    and debts.count_by(it => it.date, (user_id, day)) <= 1
 }
 
 pub spec fn is_fair_step(before: Debts, after: Debts, id: Str, scales: [Scale], tx: Tx) -> Bool {
-  before.row(id) is some(old_row)
-    and after.row(id) is some(row)
-    and row.owner == old_row.owner
-    and old_row.read(read_as(row.owner)) is some(was)
-    and row.read(read_as(row.owner)) is some(now)
-    and debt_rules.stays_owed(was, now)
+  (was, now) = was_and_now(before, after, id) else return false
+  by_officer = owner_of(after, id) == tx.user_id
+  debt_rules.stays_owed(was, now)
     and debt_rules.keeps_chain(was, now)
     and debt_rules.moves_in_order(was, now)
     and debt_rules.pays_by_notice(was, now, scales)
@@ -53,100 +66,80 @@ pub spec fn is_fair_step(before: Debts, after: Debts, id: Str, scales: [Scale], 
     and debt_rules.keeps_pay_lines(was, now)
     and debt_rules.pays_the_difference(was, now)
     and debt_rules.tells_payroll(was, now)
-    and debt_rules.accounts_for_lost_day(was, now, by_officer: row.owner == tx.user_id)
-    and debt_rules.leaves_reports_to_officer(was, now, by_officer: row.owner == tx.user_id)
-    and (if row.owner == tx.user_id { not debt_rules.is_decision(was, now) } else { tx.role > 0 })
-    and (not debt_rules.needs_admin(was, now)
-      or (tx.role >= Role.admin.rank() and row.owner != tx.user_id))
+    and debt_rules.accounts_for_lost_day(was, now, by_officer: by_officer)
+    and debt_rules.leaves_reports_to_officer(was, now, by_officer: by_officer)
+    and (if by_officer { not debt_rules.is_decision(was, now) } else { tx.role > 0 })
+    and (not debt_rules.needs_admin(was, now) or (tx.role >= Role.admin.rank() and not by_officer))
 }
 
 pub spec fn shares_no_new_date(before: Debts, after: Debts, id: Str) -> Bool {
-  if before.row(id) is some(old_row)
-      and after.row(id) is some(row)
-      and old_row.read(read_as(row.owner)) is some(was)
-      and row.read(read_as(row.owner)) is some(now)
-      and now.stage.day() is some(day)
-      and was.stage.day() != day
-      and was.link_on(day) is none {
-    after.count_by(it => it.date, (row.owner, day)) <= 1
-  } else {
-    true
-  }
+  (was, now) = was_and_now(before, after, id) else return true
+  (some(owner), some(day)) = (owner_of(after, id), now.stage.day()) else return true
+  was.stage.day() == day
+    or was.link_on(day) is not none
+    or after.count_by(it => it.date, (owner, day)) <= 1
 }
 
 // Whether the cancellation that this debt has gained, if any, earned just these hours.
 pub spec fn earns_only(before: Debts, after: Debts, id: Str, hours: Hours?) -> Bool {
-  (some(old_row), some(row)) = (before.row(id), after.row(id)) else return false
-  was = old_row.read(read_as(row.owner)) else return false
-  now = row.read(read_as(row.owner)) else return false
+  (was, now) = was_and_now(before, after, id) else return false
   added = now.cancellations.get(was.cancellations.size) else return true
   hours?.units == added.hours.units
 }
 
 // Whether the debt's cancellation of this day now earns just these hours.
 pub spec fn now_earns(debts: Debts, id: Str, day: Date, hours: Hours?) -> Bool {
-  debts.row(id) is some(row)
-    and row.read(read_as(row.owner)) is some(debt)
-    and debt.link_on(day) is some(link)
-    and hours?.units == link.hours.units
-}
-
-// Whether every debt is at the stage that it was, and owes and has waited the same, on any date.
-pub spec fn keeps_days(before: Debts, after: Debts) -> Bool {
-  every id: Text {
-    if before.row(id) is some(old_row) {
-      old_row.read(read_as(old_row.owner)) is some(was)
-        and after.row(id) is some(row)
-        and row.read(read_as(old_row.owner)) is some(now)
-        and now.stage == was.stage
-        and now.is_owed() == was.is_owed()
-        and every today: Date { now.days_waited(today) == was.days_waited(today) }
-    } else {
-      after.row(id) is none
-    }
-  }
-}
-
-// Whether every debt owes, has earned and has waited just what it did before, on any date, and has
-// the same payroll lines.
-pub spec fn keeps_figures(before: Debts, after: Debts) -> Bool {
-  every id: Text {
-    if before.row(id) is some(old_row) {
-      old_row.read(read_as(old_row.owner)) is some(was)
-        and after.row(id) is some(row)
-        and row.read(read_as(old_row.owner)) is some(now)
-        and now.is_owed() == was.is_owed()
-        and now.cancellations == was.cancellations
-        and now.pay_lines == was.pay_lines
-        and every today: Date { now.days_waited(today) == was.days_waited(today) }
-    } else {
-      after.row(id) is none
-    }
-  }
-}
-
-// Whether this debt has become owed, or has stopped being owed, with the same hours and payroll
-// lines as before, and no other debt has changed.
-pub spec fn changes_one_day(before: Debts, after: Debts, id: Str, is_owed: Bool) -> Bool {
-  after.differs_only_at(before, id)
-    and before.row(id) is some(old_row)
-    and old_row.read(read_as(old_row.owner)) is some(was)
-    and after.row(id) is some(row)
-    and row.read(read_as(old_row.owner)) is some(now)
-    and was.is_owed() != is_owed
-    and now.is_owed() == is_owed
-    and now.cancellations == was.cancellations
-    and now.pay_lines == was.pay_lines
+  debt_at(debts, id)?.link_on(day) is some(link) and hours?.units == link.hours.units
 }
 
 // Whether the debt's latest entry is this step, under the date that the force's calendar shows.
 pub spec fn is_recorded_today(debts: Debts, id: Str, step: Step, zone: Zone, tx: Tx) -> Bool {
-  debts.row(id) is some(row)
-    and row.read(read_as(row.owner)) is some(debt)
-    and debt.history.last() is some(entry)
+  debt_at(debts, id)?.history.last() is some(entry)
     and identical(entry.step, step)
     and entry.on == zone.to_local(tx.now).date
 }
+
+// ## What a step leaves alone
+
+// A corrected announcement may change the pay, but no stage.
+pub spec fn keeps_owed_waits_and_stages(before: Debts, after: Debts) -> Bool {
+  keeps_owed_waits_and(before, after, (was, now) => now.stage == was.stage)
+}
+
+// A rejection or a release may change a stage, but no pay.
+pub spec fn keeps_owed_waits_and_pay(before: Debts, after: Debts) -> Bool {
+  keeps_owed_waits_and(before, after, has_same_pay)
+}
+
+// Whether this debt has become owed, or has stopped being owed, with the same pay as before, and no
+// other debt has changed.
+pub spec fn flips_owed_and_keeps_pay(before: Debts, after: Debts, id: Str, is_owed: Bool) -> Bool {
+  (was, now) = was_and_now(before, after, id) else return false
+  after.differs_only_at(before, id)
+    and was.is_owed() != is_owed
+    and now.is_owed() == is_owed
+    and has_same_pay(was, now)
+}
+
+// Whether no debt has come or gone, and each owes and has waited what it did, on any date.
+spec fn keeps_owed_waits_and(before: Debts, after: Debts, also: fn(Debt, Debt) -> Bool) -> Bool {
+  every id: Text {
+    if was_and_now(before, after, id) is some((was, now)) {
+      now.is_owed() == was.is_owed()
+        and (every today: Date { now.days_waited(today) == was.days_waited(today) })
+        and also(was, now)
+    } else {
+      before.row(id) is none and after.row(id) is none
+    }
+  }
+}
+
+// A debt's pay is the hours that its chain has earned, and its payroll lines.
+spec fn has_same_pay(was: Debt, now: Debt) -> Bool {
+  now.cancellations == was.cancellations and now.pay_lines == was.pay_lines
+}
+
+// ## What's allowed
 
 // The mutations check a report's dates before it becomes a step.
 pub spec fn reports_no_future(step: Step, today: Date) -> Bool {
@@ -155,7 +148,7 @@ pub spec fn reports_no_future(step: Step, today: Date) -> Bool {
 
 // Whether this is a debt of that officer's, and has the date anywhere in its chain.
 pub spec fn has_date(debts: Debts, id: Str, officer_id: Str, day: Date) -> Bool {
-  debts.row(id) is some(row) and row.read(read_as(officer_id)) is some(debt) and debt.has_date(day)
+  own_debt_at(debts, id, officer_id) is some(debt) and debt.has_date(day)
 }
 
 pub spec fn is_free(debts: Debts, officer_id: Str, day: Date) -> Bool {
@@ -167,8 +160,7 @@ pub spec fn is_free(debts: Debts, officer_id: Str, day: Date) -> Bool {
 // lost day into two.
 pub spec fn was_replacement(debts: Debts, officer_id: Str, day: Date) -> Bool {
   any id: Text {
-    debts.row(id) is some(row)
-      and row.read(read_as(officer_id)) is some(debt)
+    own_debt_at(debts, id, officer_id) is some(debt)
       and debt.history.count(entry => entry.step == :assign(day))
         > debt.history.count(entry => entry.step is :take_back(taken_back, _) and taken_back == day)
   }
@@ -181,9 +173,8 @@ pub spec fn has_used_allowance(db: State, tx: Tx, today: Date) -> Bool {
 // Just which steps NOTES.md and README.md allow. A ledger that refused everything would keep every
 // rule, but not this.
 pub spec fn is_allowed(db: State, tx: Tx, id: Str, step: Step, today: Date) -> Bool {
-  row = db.debts.row(id) else return false
-  debt = row.read(read_as(row.owner)) else return false
-  by_officer = row.owner == tx.user_id
+  (some(owner), some(debt)) = (owner_of(db.debts, id), debt_at(db.debts, id)) else return false
+  by_officer = owner == tx.user_id
   by_planner = tx.role > 0 and not by_officer
   by_admin = tx.role >= Role.admin.rank() and not by_officer
   if by_officer and has_used_allowance(db, tx, today) { return false }
@@ -192,8 +183,8 @@ pub spec fn is_allowed(db: State, tx: Tx, id: Str, step: Step, today: Date) -> B
     (:correct(report), :reported(earlier) | :returned(earlier)) => by_officer
       and if debt.cancellations.is_empty() {
         report.day == earlier.day
-          or (is_free(db.debts, row.owner, report.day)
-            and not was_replacement(db.debts, row.owner, report.day))
+          or (is_free(db.debts, owner, report.day)
+            and not was_replacement(db.debts, owner, report.day))
       } else {
         is_about_replacement(report, debt, earlier.day)
       }
@@ -201,11 +192,11 @@ pub spec fn is_allowed(db: State, tx: Tx, id: Str, step: Step, today: Date) -> B
     (:accept, :reported(_) | :returned(_)) => by_planner and db.scales.size > 0
     (:send_back(_), :reported(_)) => by_planner
     (:reject(_), :reported(_) | :returned(_)) => by_planner
-    (:assign(day), :unassigned) => by_planner and day >= today and is_free(db.debts, row.owner, day)
+    (:assign(day), :unassigned) => by_planner and day >= today and is_free(db.debts, owner, day)
     (:record_taken(day, _), :unassigned) => by_planner
       and debt.cancellations.last() is some(last)
       and last.report.announced_on <= day <= today
-      and is_free(db.debts, row.owner, day)
+      and is_free(db.debts, owner, day)
     (:cancel(_), :booked(day)) => by_planner and day >= today and db.scales.size > 0
     (:hand_back, :booked(day)) => by_officer and day > today
     (:confirm_taken, :booked(day)) => (by_officer or by_planner) and day <= today

@@ -7,7 +7,7 @@ import ../share/scale { Award }
 import ./claims { Version }
 import ./dates
 import ./debt { Explanation }
-import ./ledger_specs { is_recorded_today, keeps_days, now_earns }
+import ./ledger_specs { is_recorded_today, keeps_owed_waits_and_stages, now_earns }
 import ./state { State }
 
 export mutation take_back(
@@ -49,7 +49,7 @@ export mutation correct_announcement(
   }
 
   claim if succeeds { now_earns(db.debts, seen.value.id, day, quote.value.hours) }
-  claim if succeeds { keeps_days(old db.debts, db.debts) }
+  claim if succeeds { keeps_owed_waits_and_stages(old db.debts, db.debts) }
 
   dates.check_is_plausible(announced_on, dates.today(zone, tx.now), "announced_on")
   quote.check_unchanged(

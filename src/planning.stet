@@ -5,7 +5,7 @@ import server/backend { ServerZone, Tx }
 import ./claims { Version }
 import ./dates
 import ./debt { Explanation, Note }
-import ./ledger_specs { changes_one_day, is_recorded_today, keeps_figures }
+import ./ledger_specs { flips_owed_and_keeps_pay, is_recorded_today, keeps_owed_waits_and_pay }
 import ./state { State }
 
 export mutation accept(edit db: State, edit tx: Tx, zone: ServerZone, seen: Seen<Version>) {
@@ -42,7 +42,7 @@ export mutation reject(
   }
 
   // Nobody gains or loses by a rejection, and nobody rejects on their own claim.
-  claim if succeeds { keeps_figures(old db.debts, db.debts) }
+  claim if succeeds { keeps_owed_waits_and_pay(old db.debts, db.debts) }
   claim if succeeds {
     db.debts.row(seen.value.id) is some(row) and row.owner != tx.user_id
   }
@@ -79,7 +79,7 @@ export mutation record_taken(
   }
 
   claim if succeeds {
-    changes_one_day(old db.debts, db.debts, seen.value.id, is_owed: false)
+    flips_owed_and_keeps_pay(old db.debts, db.debts, seen.value.id, is_owed: false)
   }
 
   dates.check_is_plausible(day, dates.today(zone, tx.now), "day")
@@ -113,7 +113,7 @@ export mutation release(
     is_recorded_today(db.debts, seen.value.id, :release(day, why), zone, tx)
   }
 
-  claim if succeeds { keeps_figures(old db.debts, db.debts) }
+  claim if succeeds { keeps_owed_waits_and_pay(old db.debts, db.debts) }
 
   claims.take_seen_step(edit db, tx, zone, seen, :release(day, why))
 }

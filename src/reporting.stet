@@ -7,7 +7,7 @@ import ./claims { Version }
 import ./dates
 import ./debt { Note, Report }
 import ./ledger
-import ./ledger_specs { changes_one_day, is_recorded_today }
+import ./ledger_specs { flips_owed_and_keeps_pay, is_recorded_today }
 import ./state { State }
 
 // Returns the claim's id. If the day is a replacement, the report goes on that day's chain, since a
@@ -95,7 +95,7 @@ export mutation reopen(edit db: State, edit tx: Tx, zone: ServerZone, seen: Seen
   }
 
   claim if succeeds {
-    changes_one_day(old db.debts, db.debts, seen.value.id, is_owed: true)
+    flips_owed_and_keeps_pay(old db.debts, db.debts, seen.value.id, is_owed: true)
   }
 
   claims.take_seen_step(edit db, tx, zone, seen, :reopen)
