@@ -5,6 +5,7 @@ import server/scenarios {
 }
 import ./main { play }
 import ./people { invited }
+import ./screens { sign_in_by_form }
 
 pub fn joined(name: Str) -> TestClient { invited(name).0 }
 
@@ -20,12 +21,6 @@ pub fn mailed_code(name: Str, since: Checkpoint) -> Text {
 pub fn signed_in(name: Str) -> TestClient {
   signing_in = Server.account.sign_in("{name}@example.com", "a-password")
   as_user(name).with_login(anonymous().post_call(signing_in))
-}
-
-pub fn sign_in_by_form(tab: BrowserTab, name: Str, password: Str) {
-  tab.type("Email", "{name}@example.com")
-  tab.type("Password", password)
-  tab.click("Sign in")
 }
 
 test "signing in takes the right password, which its owner can change" with scenarios, test_tabs {

@@ -10,6 +10,7 @@ import ./force {
 import ./history
 import ./main { play }
 import ./reporting
+import ./screens { fill_in_already_taken }
 
 with scenarios, test_tabs
 
@@ -126,18 +127,12 @@ test "a date that was handed back can be recorded, and stays barred when that's 
   })
 }
 
-pub fn fill_in(tab: BrowserTab, day: Date, why: Str) {
-  tab.click("Already taken")
-  tab.type("Taken on", "{day}")
-  tab.type("Why wasn't it booked?", why)
-}
-
 test "a planner gives the date and a reason, and the officer sees that until they undo it" {
   play(() => {
     Force { pat, ann, .. } = set_up()
     id = owed(ann, pat, february(6))
     tab = pat.open_tab("/claims/{id}")
-    fill_in(tab, march(2), " ")
+    fill_in_already_taken(tab, march(2), " ")
     expect tab.has_text(css("dialog"), "From Sat 6 Feb 2027, when the last cancellation")
     tab.click("Record it")
     expect tab.is_visible("Say why, in up to 300 characters.")
@@ -175,7 +170,7 @@ test "a planner whose dialog is open is warned when another records a day first"
     Force { pat, quinn, ann, .. } = set_up()
     id = owed(ann, pat, february(20))
     tab = pat.open_tab("/claims/{id}")
-    fill_in(tab, february(24), "Agreed")
+    fill_in_already_taken(tab, february(24), "Agreed")
     is_in_flight = each(true, false)
     if is_in_flight {
       tab.set_network(:late_request(2s))
@@ -195,7 +190,7 @@ test "recording is stopped once if the claim has changed, and still needs a day"
     Force { admin, pat, ann, .. } = set_up()
     id = owed(ann, pat, february(20))
     tab = pat.open_tab("/claims/{id}")
-    fill_in(tab, february(24), "Agreed")
+    fill_in_already_taken(tab, february(24), "Agreed")
     correct_announcement(admin, id, february(20), february(18))
     expect becomes_true(5s, () => tab.has_text(css("dialog"), "From Thu 18 Feb 2027"))
     tab.click("Record it")
@@ -212,7 +207,7 @@ test "a planner who has just accepted a report records its day with no warning" 
     tab = pat.open_tab("/claims/{id}")
     expect not tab.is_visible("Already taken")
     tab.click("Accept")
-    fill_in(tab, february(17), "Agreed")
+    fill_in_already_taken(tab, february(17), "Agreed")
     tab.click("Record it")
     expect look(ann, id).status is :taken
   })

@@ -4,16 +4,17 @@ import tasks
 import test_tabs { css }
 import server/scenarios { TestClient, move_clock }
 import ./account { signed_in }
-import ./already_taken { fill_in, undo }
-import ./dates { february, march }
+import ./already_taken { undo }
+import ./dates { april, february, march }
 import ./desk
-import ./force { accept, assign, cancel, Force, look, owed, record_taken, report, seen, set_up }
+import ./figures { days_off, earners, paid, totals }
+import ./force { accept, assign, cancel, Force, look, record_taken, report, seen, set_up }
 import ./history
 import ./main { play }
-import ./mistakes { april, days_off, earners, paid, totals }
 import ./people
 import ./planning
 import ./reporting
+import ./screens { fill_in_already_taken }
 import ./waits
 
 with scenarios, test_tabs
@@ -42,7 +43,7 @@ fn record_anns_second(force: Force) {
   expect record_taken(pat, id, february(9)) fails e and e.message.contains("only announced on")
   expect record_taken(pat, id, march(2)) fails e and e.message.contains("hasn't come yet")
   tab = pat.open_tab("/claims/{id}")
-  fill_in(tab, february(10), " ")
+  fill_in_already_taken(tab, february(10), " ")
   tab.click("Record it")
   expect tab.is_visible("Say why, in up to 300 characters.") and look(ann, id).is_owed
   record_taken(pat, id, february(10))

@@ -2,10 +2,11 @@
 import test_tabs { BrowserTab, css }
 import server/scenarios { becomes_true, move_clock }
 import ./dates { february, march }
+import ./figures { totals }
 import ./force { accept, assign, Force, look, owed, report, seen, set_up }
 import ./main { play }
-import ./mistakes { totals }
 import ./reporting
+import ./screens { sees }
 
 with scenarios, test_tabs
 
@@ -13,9 +14,6 @@ fn assign_on(tab: BrowserTab, day: Int) {
   tab.click(days.long(march(day)))
   tab.click("Assign {days.long(march(day))}")
 }
-
-// Waits for someone else's step to show, with no reload.
-fn sees(tab: BrowserTab, text: Str) -> Bool { becomes_true(15s, () => tab.is_visible(text)) }
 
 test "a day is followed through a return and two cancellations, until it's taken" {
   play(() => {

@@ -9,9 +9,10 @@ import ./officers
 import ./waits
 
 // A scene starts on Monday 1 March 2027.
-pub fn march(day: Int) -> Date { Date.of(2027, 3, day) else panic("March has no such day") }
 pub fn january(day: Int) -> Date { Date.of(2027, 1, day) else panic("January has no such day") }
 pub fn february(day: Int) -> Date { Date.of(2027, 2, day) else panic("February has no such day") }
+pub fn march(day: Int) -> Date { Date.of(2027, 3, day) else panic("March has no such day") }
+pub fn april(day: Int) -> Date { Date.of(2027, 4, day) else panic("April has no such day") }
 
 test "a cancellation is announced by today, and by the day that it cancels" {
   expect checked_report(march(5), march(5), "", today: march(5)).day == march(5)

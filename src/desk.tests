@@ -5,13 +5,9 @@ import ./force { assign, Force, owed, report, seen, set_up }
 import ./main { play }
 import ./planning
 import ./reporting
+import ./screens { table_rows }
 
 with scenarios, test_tabs
-
-// Returns the cells of each row in the screen's table.
-pub fn table_rows(tab: BrowserTab) -> List<Text> {
-  tab.texts(css("tbody td")).chunks(tab.count(css("thead th"))).map(cells => cells.join(" | "))
-}
 
 fn tray(tab: BrowserTab, label: Str) -> List<Text> {
   tab.click(label)

@@ -5,14 +5,14 @@ import time { Date, YearMonth }
 import server/scenarios { move_clock }
 import ./calendar
 import ./claims { Claim }
-import ./dates { february, march }
+import ./dates { april, february, march }
 import ./desk
 import ./force { Force, look, owed, report, set_up }
 import ./hours
 import ./main { play }
 import ./officers
 import ./waits
-import ./waits { act }
+import ./wandering { act }
 
 with scenarios
 
@@ -76,7 +76,7 @@ test "the desk, ranking, calendar and payroll agree with the statements" (seed: 
     ids = [0, 1, 2, 3, 4].map(
       i => report(officers[i % 3], february(5 + 4 * rng.below(3) + i / 3), february(1))
     )
-    for today in march(20).through(Date.of(2027, 4, 12) else never) {
+    for today in march(20).through(april(12)) {
       for _ in 0..3 {
         at = rng.below(ids.size)
         (id, officer) = (ids[at], officers[at % 3])

@@ -4,13 +4,13 @@ import test_tabs { BrowserTab, css }
 import server/scenarios { move_clock, wait }
 import ./account { signed_in }
 import ./dates { february, march }
-import ./desk { table_rows }
 import ./force {
   accept, assign, cancel, correct_announcement, Force, owed, report, reversing, set_up,
 }
 import ./main { play, play_in }
 import ./officers
 import ./people { invited_as }
+import ./screens { table_rows }
 
 with scenarios, test_tabs
 
@@ -109,7 +109,7 @@ test "the force's midnight ends a payroll month, and a day of notice" {
 }
 
 // Returns the cells of each row in the screen's list of corrections and reversals.
-pub fn differences(tab: BrowserTab) -> List<Text> {
+fn differences(tab: BrowserTab) -> List<Text> {
   tab.texts(css("main section tbody td")).chunks(6).map(cells => cells.join(" | "))
 }
 

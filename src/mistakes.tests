@@ -3,48 +3,23 @@ import calls { ExportCall, Seen }
 import csv
 import tasks
 import test_tabs { css }
-import time { Date }
 import server/scenarios { TestClient, becomes_true, move_clock }
-import ../share/scale
 import ./account { signed_in }
-import ./calendar
 import ./compensation { publish_scale }
-import ./dates { february, january, march }
+import ./dates { april, february, january, march }
 import ./desk
+import ./figures { days_off, earners, paid, totals }
 import ./force {
   accept, assign, cancel, correct_announcement, Force, look, owed, report, reversing, seen, set_up,
   take_back,
 }
 import ./hours
 import ./main { play }
-import ./officers
 import ./people { invited }
 import ./reporting
 import ./waits
 
 with scenarios, test_tabs
-
-pub fn april(day: Int) -> Date { Date.of(2027, 4, day) else never }
-
-// An officer's days owed, and their hours.
-pub fn totals(officer: TestClient) -> (Int, Text) {
-  figures = officer.send(Server.officers.mine()).totals
-  (figures.days_owed, scale.figure(figures.hours))
-}
-
-pub fn days_off(planner: TestClient, within: Date) -> List<Date> {
-  planner.send(Server.calendar.month(within.year_month())).days_off.map(it => it.day)
-}
-
-pub fn paid(planner: TestClient, within: Date) -> List<Text> {
-  planner.send(Server.hours.payroll(within.year_month())).lines
-    .map(it => "{it.officer} {scale.figure(it.hours)}")
-}
-
-pub fn earners(planner: TestClient, within: Date) -> List<Text> {
-  planner.send(Server.hours.payroll(within.year_month())).earners
-    .map(it => "{it.officer} {scale.figure(it.hours)} for {it.cancellations}")
-}
 
 // Returns Ann's claim. This starts on Monday 1 March, and ends on the 2nd.
 fn take_back_and_reverse_for_ann(force: Force) -> Text {

@@ -6,13 +6,14 @@ import ./account { signed_in }
 import ./calendar
 import ./claims { Version }
 import ./dates { february, march }
-import ./desk { table_rows }
+import ./desk
 import ./force { accept, assign, Force, look, report, seen, set_up }
 import ./hours
 import ./main { play }
 import ./people
 import ./planning
 import ./reporting
+import ./screens { table_rows }
 
 with scenarios, test_tabs
 

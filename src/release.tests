@@ -5,13 +5,13 @@ import server/scenarios { becomes_true, move_clock }
 import ./calendar
 import ./dates { february, march }
 import ./desk
+import ./figures { paid, totals }
 import ./force {
   accept, assign, cancel, Force, look, owed, record_taken, release, report, reversing, seen, set_up,
 }
 import ./history
 import ./hours
 import ./main { play }
-import ./mistakes { paid, totals }
 import ./planning
 import ./reporting
 

@@ -3,11 +3,11 @@ import test_tabs { BrowserTab, css }
 import time { Date }
 import server/scenarios { move_clock, wait }
 import ./dates { february, march }
-import ./desk { table_rows }
 import ./force { Force, owed, report, set_up }
 import ./layout { busy_force }
 import ./main { play }
 import ./people { id_of, invited }
+import ./screens { table_rows }
 
 with scenarios, test_tabs
 
