@@ -5,12 +5,12 @@ import ./account { joined, signed_in }
 import ./compensation { publish_scale, publishing }
 import ./dates { february, march }
 import ./force {
-  accept, assign, cancel, correct_announcement, correcting, owed, record_taken, release, report,
-  reversing, seen, take_back,
+  accept, assign, cancel, confirm_taken, correct_announcement, correct_report, correcting,
+  hand_back, owed, record_taken, reject, release, reopen, report, reverse, send_back, take_back,
+  withdraw,
 }
 import ./main { play }
 import ./people { id_of, invited }
-import ./planning
 import ./reporting
 import ./calendar
 import ./hours
@@ -105,26 +105,26 @@ fn booked_last_week(officer: TestClient, planner: TestClient) -> Text {
 // Each route gets a request that works, which the test then has the wrong people send.
 fn take_every_step(officer: TestClient, planner: TestClient, admin: TestClient, name: Str) {
   id = report(officer, february(20), february(19), "The {name} inquiry")
-  planner.send(Server.planning.send_back(seen(planner, id), "Ask {name}'s sergeant"))
+  send_back(planner, id, "Ask {name}'s sergeant")
   accept(planner, id)
   assign(planner, id, march(20))
   _ = report(officer, march(20), march(1), "The {name} match")
-  planner.send(Server.planning.reject(seen(planner, id), "The {name} match is off"))
+  reject(planner, id, "The {name} match is off")
   cancel(planner, id, "The {name} trial")
-  admin.send(reversing(admin, id, "The {name} trial is off"))
+  reverse(admin, id, "The {name} trial is off")
   cancel(planner, id, "The {name} retrial")
   assign(planner, id, march(22))
   take_back(planner, id, march(22))
   assign(planner, id, march(21))
-  officer.send(Server.reporting.hand_back(seen(officer, id)))
+  hand_back(officer, id)
   assign(planner, id, march(1))
-  officer.send(Server.reporting.confirm_taken(seen(officer, id)))
-  officer.send(Server.reporting.reopen(seen(officer, id)))
+  confirm_taken(officer, id)
+  reopen(officer, id)
   correct_announcement(admin, id, february(20), february(18))
   record_taken(planner, owed(officer, planner, february(6)), february(17), "Agreed with {name}")
   slip = report(officer, february(23), february(19), "The {name} rally")
-  officer.send(Server.reporting.correct(seen(officer, slip), february(24), february(19), ""))
-  officer.send(Server.reporting.withdraw(seen(officer, slip)))
+  correct_report(officer, slip, february(24), february(19))
+  withdraw(officer, slip)
 
   // The search ends some of these claims, and still needs an open one.
   for day in 25..=28 {

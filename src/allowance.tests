@@ -1,6 +1,6 @@
 import server/scenarios { move_clock }
 import ./dates { february, march }
-import ./force { accept, Force, owed, report, seen, set_up }
+import ./force { accept, correct_report, Force, owed, report, seen, set_up }
 import ./main { play }
 import ./reporting
 
@@ -10,9 +10,7 @@ test "an officer who corrects a report without end is stopped, but only for the 
   play(() => {
     Force { pat, ann, bo, .. } = set_up()
     id = report(ann, march(6), march(1))
-    for _ in 0..199 {
-      ann.send(Server.reporting.correct(seen(ann, id), march(6), march(1), ""))
-    }
+    for _ in 0..199 { correct_report(ann, id, march(6), march(1)) }
 
     once_more = Server.reporting.correct(seen(ann, id), march(6), march(1), "")
     expect ann.send(once_more) fails e

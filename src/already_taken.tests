@@ -4,12 +4,11 @@ import time { Date }
 import server/scenarios { TestClient, becomes_true, move_clock }
 import ./dates { february, march }
 import ./force {
-  accept, assign, cancel, correct_announcement, Force, look, owed, record_taken, report, seen,
-  set_up, take_back,
+  accept, assign, cancel, confirm_taken, correct_announcement, Force, hand_back, look, owed,
+  record_taken, reopen, report, set_up, take_back,
 }
 import ./history
 import ./main { play }
-import ./reporting
 import ./screens { fill_in_already_taken }
 
 with scenarios, test_tabs
@@ -72,8 +71,6 @@ test "a recorded date belongs to one claim, like any replacement" {
   })
 }
 
-pub fn undo(person: TestClient, id: Str) { person.send(Server.reporting.reopen(seen(person, id))) }
-
 test "undoing a recorded day leaves it needing a day, even after its announcement is corrected" {
   play(() => {
     Force { admin, pat, ann, .. } = set_up()
@@ -87,7 +84,7 @@ test "undoing a recorded day leaves it needing a day, even after its announcemen
       expect shown.put_right == "The announcement for Sat 13 Feb 2027 was corrected: Wrong date"
     }
 
-    undo(if each(true, false) { ann } else { pat }, id)
+    reopen(if each(true, false) { ann } else { pat }, id)
     undone = look(ann, id)
     expect undone.status is :needs_day and undone.replacement is none and undone.is_owed
     expect undone.hours == 8 and undone.days_waited == 16 and undone.put_right is none
@@ -100,11 +97,11 @@ test "each undo goes by how the day was last taken, even if it's always the same
     id = owed(ann, pat, february(6))
     for _ in 0..2 {
       record_taken(pat, id, march(1))
-      undo(ann, id)
+      reopen(ann, id)
       expect look(ann, id).status is :needs_day
       assign(pat, id, march(1))
-      ann.send(Server.reporting.confirm_taken(seen(ann, id)))
-      undo(ann, id)
+      confirm_taken(ann, id)
+      reopen(ann, id)
       expect look(ann, id).status is :booked
       take_back(pat, id, march(1))
     }
@@ -118,10 +115,10 @@ test "a date that was handed back can be recorded, and stays barred when that's 
     Force { pat, ann, .. } = set_up()
     id = owed(ann, pat, february(6))
     assign(pat, id, march(2))
-    ann.send(Server.reporting.hand_back(seen(ann, id)))
+    hand_back(ann, id)
     move_clock(48h)
     record_taken(pat, id, march(2))
-    undo(ann, id)
+    reopen(ann, id)
     expect look(ann, id).status is :needs_day
     expect report(ann, march(2), march(1)) fails e and e.message.contains("has been handed back")
   })

@@ -4,16 +4,17 @@ import tasks
 import test_tabs { css }
 import server/scenarios { TestClient, move_clock }
 import ./account { signed_in }
-import ./already_taken { undo }
 import ./dates { april, february, march }
 import ./desk
 import ./figures { days_off, earners, paid, totals }
-import ./force { accept, assign, cancel, Force, look, record_taken, report, seen, set_up }
+import ./force {
+  accept, assign, cancel, confirm_taken, Force, look, record_taken, reopen, report, seen, set_up,
+  withdraw,
+}
 import ./history
 import ./main { play }
 import ./people
 import ./planning
-import ./reporting
 import ./screens { fill_in_already_taken }
 import ./waits
 
@@ -54,14 +55,14 @@ fn record_anns_second(force: Force) {
 // It's Tuesday 2 March.
 fn undo_anns_first(force: Force, id: Str) {
   Force { pat, ann, .. } = force
-  undo(ann, id)
+  reopen(ann, id)
   expect look(ann, id).status is :needs_day and look(ann, id).days_waited == 24
   expect totals(ann) == (1, "16") and days_off(pat, february(1)) == [february(10)]
   expect ann.send(Server.history.of_claim(id))[..2].map(it => it.what)
     == ["Said that the day wasn't taken", "Recorded Wed 17 Feb 2027 as already taken"]
   other = report(ann, february(17), february(16))
   expect other != id
-  ann.send(Server.reporting.withdraw(seen(ann, other)))
+  withdraw(ann, other)
 }
 
 // This ends on Monday 8 March.
@@ -96,12 +97,12 @@ fn race_to_record_bos(force: Force) -> Text {
 
 fn book_bos_instead(force: Force, id: Str) {
   Force { pat, bo, .. } = force
-  undo(pat, id)
+  reopen(pat, id)
   expect look(bo, id).status is :needs_day
   expect assign(pat, id, march(5)) fails e and e.message == "That day has already passed."
   assign(pat, id, march(8))
-  bo.send(Server.reporting.confirm_taken(seen(bo, id)))
-  undo(bo, id)
+  confirm_taken(bo, id)
+  reopen(bo, id)
   expect look(bo, id).status is :booked and look(bo, id).replacement == march(8)
   expect totals(bo) == (1, "8")
 }

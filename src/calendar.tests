@@ -2,9 +2,8 @@ import test_tabs { css }
 import time { Date }
 import server/scenarios { move_clock }
 import ./dates { february, march }
-import ./force { assign, cancel, Force, look, owed, report, seen, set_up }
+import ./force { assign, cancel, confirm_taken, Force, look, owed, report, set_up }
 import ./main { play }
-import ./reporting
 
 with scenarios, test_tabs
 
@@ -13,7 +12,7 @@ test "the calendar has each replacement on its day, and none that's been cancele
     Force { pat, ann, bo, .. } = set_up()
     (taken, canceled) = (owed(ann, pat, february(1)), owed(ann, pat, february(2)))
     assign(pat, taken, march(1))
-    ann.send(Server.reporting.confirm_taken(seen(ann, taken)))
+    confirm_taken(ann, taken)
     assign(pat, canceled, march(9))
     cancel(pat, canceled)
     assign(pat, canceled, Date.of(2027, 4, 1) else never)

@@ -3,9 +3,8 @@ import test_tabs { BrowserTab, css }
 import server/scenarios { becomes_true, move_clock }
 import ./dates { february, march }
 import ./figures { totals }
-import ./force { accept, assign, Force, look, owed, report, seen, set_up }
+import ./force { accept, assign, correct_report, Force, hand_back, look, owed, report, set_up }
 import ./main { play }
-import ./reporting
 import ./screens { sees }
 
 with scenarios, test_tabs
@@ -102,7 +101,7 @@ test "Accept is refused once if the report has changed under the planner's eyes"
     id = report(ann, march(20), march(1))
     tab = pat.open_tab("/claims/{id}")
     tab.hide()
-    ann.send(Server.reporting.correct(seen(ann, id), march(2), march(1), ""))
+    correct_report(ann, id, march(2), march(1))
     tab.show()
     tab.click("Accept")
     expect tab.has_text(css("body"), "has changed since") and not look(ann, id).is_owed
@@ -116,7 +115,7 @@ test "Return is refused once if the report changed before its dialog was opened"
     Force { pat, ann, .. } = set_up()
     id = report(ann, march(6), march(1))
     tab = pat.open_tab("/claims/{id}")
-    ann.send(Server.reporting.correct(seen(ann, id), march(7), march(1), ""))
+    correct_report(ann, id, march(7), march(1))
     expect becomes_true(5s, () => tab.has_text(css("h1"), "Sun 7 Mar 2027"))
     tab.click("Return")
     tab.type("What needs to change?", "You mean the 7th.")
@@ -163,7 +162,7 @@ test "a correction can't move a report onto or off a replacement day" {
     tab.visit("/claims/{report(ann, march(10), march(1))}")
     tab.click("Correct the report")
     expect tab.count(css("input[name=day][readonly]")) == 1
-    expect ann.send(Server.reporting.correct(seen(ann, id), march(11), march(1), "")) fails e
+    expect correct_report(ann, id, march(11), march(1)) fails e
       and e.message == "That isn't this claim's replacement day."
   })
 }
@@ -185,7 +184,7 @@ test "when a claim moves on, its next step's dialog closes, and another step's s
 
     tab.click("Cancel this replacement")
     expect tab.texts(css("dialog h2")) == ["Cancel Wed 10 Mar 2027?"]
-    ann.send(Server.reporting.hand_back(seen(ann, id)))
+    hand_back(ann, id)
     expect sees(tab, "Waiting for a replacement day") and tab.count(css("dialog")) == 0
     expect totals(ann) == (1, "8")
   })

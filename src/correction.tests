@@ -5,13 +5,13 @@ import server/scenarios { becomes_true, move_clock }
 import ./compensation { publish_scale }
 import ./dates { february, march }
 import ./force {
-  accept, assign, cancel, correct_announcement, correcting, Force, look, owed, report, seen, set_up,
+  accept, assign, cancel, correct_announcement, correcting, Force, look, owed, report, send_back,
+  set_up,
 }
 import ./history
 import ./hours
 import ./main { play }
 import ./people { invited }
-import ./planning
 
 with scenarios, test_tabs
 
@@ -84,9 +84,7 @@ test "a returned report stays returned after a correction, and still says why" {
     expect not look(admin, id).actions.has(:correct_announcement)
     accept(pat, id)
     assign(pat, id, march(10))
-    pat.send(
-      Server.planning.send_back(seen(pat, report(ann, march(10), march(1))), "Are you sure?")
-    )
+    send_back(pat, report(ann, march(10), march(1)), "Are you sure?")
     correct_announcement(admin, id, february(6), february(4))
     shown = look(ann, id)
     expect shown.status is :returned and shown.returned_because == "Are you sure?"

@@ -1,10 +1,8 @@
 import test_tabs { BrowserTab, css }
 import server/scenarios { move_clock }
 import ./dates { february, march }
-import ./force { assign, Force, owed, report, seen, set_up }
+import ./force { assign, confirm_taken, Force, owed, report, send_back, set_up, withdraw }
 import ./main { play }
-import ./planning
-import ./reporting
 import ./screens { table_rows }
 
 with scenarios, test_tabs
@@ -23,11 +21,11 @@ test "each open claim is in one tray, oldest first, and a settled one is in none
     _ = owed(ann, pat, february(10))
     assign(pat, owed(ann, pat, february(11)), march(2))
     assign(pat, owed(bo, pat, february(12)), march(3))
-    pat.send(Server.planning.send_back(seen(pat, report(ann, march(30), march(1))), "Why?"))
-    ann.send(Server.reporting.withdraw(seen(ann, report(ann, march(31), march(1)))))
+    send_back(pat, report(ann, march(30), march(1)), "Why?")
+    withdraw(ann, report(ann, march(31), march(1)))
     taken = owed(bo, pat, february(13))
     assign(pat, taken, march(1))
-    bo.send(Server.reporting.confirm_taken(seen(bo, taken)))
+    confirm_taken(bo, taken)
     move_clock(48h)
 
     tab = pat.open_tab("/desk")

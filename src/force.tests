@@ -1,4 +1,4 @@
-// A small force for scenes to start from, and short ways to act on its claims.
+// A small force for scenes to start from, and a short way to take each step on its claims.
 import calls { ExportCall, Seen }
 import time { Date }
 import server/scenarios { TestClient }
@@ -40,12 +40,57 @@ pub fn set_up() -> Force {
 pub fn look(person: TestClient, id: Str) -> Claim { person.send(Server.claims.one(id)) }
 pub fn seen(person: TestClient, id: Str) -> Seen<Version> { Seen.of(look(person, id).version) }
 
+// Makes a claim for a day that was canceled with no notice, and has it accepted.
+pub fn owed(officer: TestClient, planner: TestClient, day: Date) -> Text {
+  id = report(officer, day, day)
+  accept(planner, id)
+  id
+}
+
+// ## An officer's steps. A planner can confirm and reopen too.
+
 pub fn report(officer: TestClient, day: Date, announced_on: Date, reason: Str = "") -> Text {
   officer.send(Server.reporting.report(day, announced_on, reason))
 }
 
+pub fn correct_report(
+  officer: TestClient,
+  id: Str,
+  day: Date,
+  announced_on: Date,
+  reason: Str = "",
+) {
+  officer.send(Server.reporting.correct(seen(officer, id), day, announced_on, reason))
+}
+
+pub fn withdraw(officer: TestClient, id: Str) {
+  officer.send(Server.reporting.withdraw(seen(officer, id)))
+}
+
+pub fn hand_back(officer: TestClient, id: Str) {
+  officer.send(Server.reporting.hand_back(seen(officer, id)))
+}
+
+pub fn confirm_taken(person: TestClient, id: Str) {
+  person.send(Server.reporting.confirm_taken(seen(person, id)))
+}
+
+pub fn reopen(person: TestClient, id: Str) {
+  person.send(Server.reporting.reopen(seen(person, id)))
+}
+
+// ## A planner's steps
+
 pub fn accept(planner: TestClient, id: Str) {
   planner.send(Server.planning.accept(seen(planner, id)))
+}
+
+pub fn send_back(planner: TestClient, id: Str, why: Str) {
+  planner.send(Server.planning.send_back(seen(planner, id), why))
+}
+
+pub fn reject(planner: TestClient, id: Str, why: Str) {
+  planner.send(Server.planning.reject(seen(planner, id), why))
 }
 
 pub fn assign(planner: TestClient, id: Str, day: Date) {
@@ -68,7 +113,9 @@ pub fn take_back(planner: TestClient, id: Str, day: Date) {
   planner.send(Server.mistakes.take_back(seen(planner, id), day, "Wrong week"))
 }
 
-// The call that the admin's page would make now.
+// ## An admin's steps
+
+// This and `reversing` give the call that the admin's page would make now, to send later.
 pub fn correcting(admin: TestClient, id: Str, day: Date, announced_on: Date) -> ExportCall<()> {
   scales = admin.send(Server.compensation.current()).scales
   quote = Quote { hours: scale.earned(scales, announced_on, days.notice_days(announced_on, day)) }
@@ -94,9 +141,6 @@ pub fn reversing(admin: TestClient, id: Str, why: Str = "Wrong officer") -> Expo
   )
 }
 
-// Makes a claim for a day that was canceled with no notice, and has it accepted.
-pub fn owed(officer: TestClient, planner: TestClient, day: Date) -> Text {
-  id = report(officer, day, day)
-  accept(planner, id)
-  id
+pub fn reverse(admin: TestClient, id: Str, why: Str = "Wrong officer") {
+  admin.send(reversing(admin, id, why))
 }

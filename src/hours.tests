@@ -5,7 +5,7 @@ import server/scenarios { move_clock, wait }
 import ./account { signed_in }
 import ./dates { february, march }
 import ./force {
-  accept, assign, cancel, correct_announcement, Force, owed, report, reversing, set_up,
+  accept, assign, cancel, correct_announcement, Force, owed, report, reverse, set_up,
 }
 import ./main { play, play_in }
 import ./officers
@@ -117,7 +117,7 @@ test "a month nets its corrections and reversals, and lists them with links to t
   play(() => {
     Force { admin, pat, ann, bo, .. } = set_up()
     (anns, bos) = (owed(ann, pat, february(6)), owed(bo, pat, february(20)))
-    admin.send(reversing(admin, bos, "=1+1, said the sergeant"))
+    reverse(admin, bos, "=1+1, said the sergeant")
     move_clock(24h)
     correct_announcement(admin, anns, february(6), february(1))
 

@@ -5,11 +5,9 @@ import server/scenarios { TestClient, move_clock }
 import ./account { signed_in }
 import ./compensation { publish_scale }
 import ./dates { february, march }
-import ./force { accept, assign, cancel, owed, report, reversing, seen }
+import ./force { accept, assign, cancel, confirm_taken, owed, report, reverse, send_back }
 import ./main { play }
 import ./people { invited }
-import ./planning
-import ./reporting
 
 pub data Busy {
   planner: TestClient,
@@ -37,17 +35,12 @@ pub fn busy_force() -> Busy {
   assign(planner, long_chain, march(17))
   taken = owed(officer, planner, february(6))
   assign(planner, taken, march(1))
-  officer.send(Server.reporting.confirm_taken(seen(officer, taken)))
+  confirm_taken(officer, taken)
   assign(planner, owed(officer, planner, february(13)), march(2))
   unassigned = owed(officer, planner, february(21))
   undecided = report(officer, march(13), february(26), "Operation Lantern")
   returned = report(officer, march(27), february(26))
-  planner.send(
-    Server.planning.send_back(
-      seen(planner, returned),
-      "The roster has you on earlies that day. Did you mean the 28th?",
-    )
-  )
+  send_back(planner, returned, "The roster has you on earlies that day. Did you mean the 28th?")
   for i, name in ["Tom Reilly", "Grace Okafor", "Dafydd Llewellyn-Featherstonehaugh", "Mei Chen"] {
     colleague = invited(name).0
     assign(planner, owed(colleague, planner, february(1 + i * 6)), march(12 + i / 2 * 7))
@@ -88,7 +81,7 @@ test "an admin's steps, and payroll's list of them, fit a small phone" with scen
   set_time_limit(2m)
   play(() => {
     (long_chain, admin) = (busy_force().long_chain, signed_in("admin"))
-    admin.send(reversing(admin, long_chain, "W".repeat(300)))
+    reverse(admin, long_chain, "W".repeat(300))
     tab = admin.open_tab("/hours")
     tab.resize(360, 740)
     expect tab.is_visible("Corrections and reversals")

@@ -3,7 +3,10 @@ import zone { Zone }
 import server/saved_state
 import server/scenarios
 import ./dates { february, march }
-import ./force { accept, assign, cancel, Force, look, owed, report, seen, set_up }
+import ./force {
+  accept, assign, cancel, correct_report, Force, hand_back, look, owed, report, seen, set_up,
+  withdraw,
+}
 import ./main { play }
 import ./reporting
 import ./planning
@@ -35,7 +38,7 @@ test "a day can't be claimed twice, unless the first claim is withdrawn" {
     expect report(ann, march(6), february(1)) fails e and e.message.contains("already been claimed")
     correcting = Server.reporting.correct(seen(ann, second), march(6), march(1), "")
     expect ann.send(correcting) fails e and e.message.contains("already been claimed")
-    ann.send(Server.reporting.withdraw(seen(ann, first)))
+    withdraw(ann, first)
     ann.send(correcting)
   })
 }
@@ -61,7 +64,7 @@ test "a day that's handed back is free for another debt" {
     Force { pat, ann, .. } = set_up()
     (first, second) = (owed(ann, pat, february(20)), owed(ann, pat, february(21)))
     assign(pat, first, march(10))
-    ann.send(Server.reporting.hand_back(seen(ann, first)))
+    hand_back(ann, first)
     assign(pat, second, march(10))
   })
 }
@@ -71,14 +74,14 @@ test "a replacement that's canceled, and then handed back, doesn't become a seco
     Force { pat, ann, .. } = set_up()
     id = owed(ann, pat, february(20))
     assign(pat, id, march(4))
-    ann.send(Server.reporting.hand_back(seen(ann, id)))
+    hand_back(ann, id)
     expect report(ann, march(4), march(1)) fails e
       and e.message
         == "Thu 4 Mar 2027 was a replacement for Sat 20 Feb 2027, and has been handed back."
 
     // Nor does another report become one by being corrected.
     other = report(ann, march(5), march(1))
-    expect ann.send(Server.reporting.correct(seen(ann, other), march(4), march(1), "")) fails e
+    expect correct_report(ann, other, march(4), march(1)) fails e
       and e.message.contains("has been handed back")
   })
 }
@@ -90,7 +93,7 @@ test "a date that was handed back starts no claim, but can be a replacement agai
     accept(pat, id)
     assign(pat, id, march(10))
     scenarios.move_clock(24h)
-    ann.send(Server.reporting.hand_back(seen(ann, id)))
+    hand_back(ann, id)
 
     // It's Thursday 4 March.
     scenarios.move_clock(48h)
@@ -104,9 +107,8 @@ test "a date that was handed back starts no claim, but can be a replacement agai
     expect statement.totals.days_owed == 1 and statement.totals.hours == 8
 
     other = report(ann, march(11), march(3))
-    expect ann.send(Server.reporting.correct(seen(ann, other), march(10), march(3), "")) fails e
-      and e.message == refusal
-    ann.send(Server.reporting.withdraw(seen(ann, other)))
+    expect correct_report(ann, other, march(10), march(3)) fails e and e.message == refusal
+    withdraw(ann, other)
     expect look(pat, report(bo, march(10), march(3))).status is :to_decide
 
     assign(pat, id, march(10))

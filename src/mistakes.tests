@@ -10,13 +10,12 @@ import ./dates { april, february, january, march }
 import ./desk
 import ./figures { days_off, earners, paid, totals }
 import ./force {
-  accept, assign, cancel, correct_announcement, Force, look, owed, report, reversing, seen, set_up,
-  take_back,
+  accept, assign, cancel, confirm_taken, correct_announcement, Force, look, owed, report, reverse,
+  reversing, set_up, take_back, withdraw,
 }
 import ./hours
 import ./main { play }
 import ./people { invited }
-import ./reporting
 import ./waits
 
 with scenarios, test_tabs
@@ -31,7 +30,7 @@ fn take_back_and_reverse_for_ann(force: Force) -> Text {
   expect look(ann, id).status is :needs_day and totals(ann) == (1, "8")
   other = report(ann, march(3), march(1))
   expect other != id
-  ann.send(Server.reporting.withdraw(seen(ann, other)))
+  withdraw(ann, other)
   assign(pat, id, march(10))
   move_clock(24h)
   expect not look(pat, id).actions.has(:take_back)
@@ -40,13 +39,13 @@ fn take_back_and_reverse_for_ann(force: Force) -> Text {
   cancel(pat, id)
   expect totals(ann) == (1, "12.5")
   assign(pat, id, march(12))
-  admin.send(reversing(admin, id))
+  reverse(admin, id)
   expect days_off(pat, march(1)) == [march(10)]
   expect totals(ann) == (1, "8") and look(ann, id).days_waited == 24
   expect take_back(pat, id, march(10)) fails e and e.message.contains("day that it was assigned")
   expect report(ann, march(12), march(2)) fails e and e.message.contains("released")
   expect report(ann, march(10), march(1)) == id
-  expect admin.send(reversing(admin, id)) fails e and e.message.contains("waiting for a planner")
+  expect reverse(admin, id) fails e and e.message.contains("waiting for a planner")
   accept(pat, id)
   expect totals(ann) == (1, "12.5")
   assign(pat, id, march(15))
@@ -63,7 +62,7 @@ fn play_march(force: Force) -> (Text, Text) {
   cancel(pat, bos)
   assign(pat, bos, april(9))
   move_clock(24h * 13)
-  ann.send(Server.reporting.confirm_taken(seen(ann, anns)))
+  confirm_taken(ann, anns)
   expect paid(pat, march(1)) == ["Ann 8", "Ann 4.5", "Ann -4.5", "Ann 4.5", "Bo 8", "Bo 0"]
   expect earners(pat, march(1)) == ["Ann 12.5 for 3", "Bo 8 for 2"]
   move_clock(24h * 17)
@@ -71,7 +70,7 @@ fn play_march(force: Force) -> (Text, Text) {
 }
 
 fn correct_for_ann(admin: TestClient, ann: TestClient, id: Str) {
-  expect admin.send(reversing(admin, id)) fails e and e.message == "This day has been taken."
+  expect reverse(admin, id) fails e and e.message == "This day has been taken."
   tab = admin.open_tab("/claims/{id}")
   tab.click("Correct the announcement for Sat 6 Feb 2027")
   tab.type("Announced on", "2027-01-30")
@@ -93,10 +92,10 @@ fn correct_for_ann(admin: TestClient, ann: TestClient, id: Str) {
 
 // Returns Bo's new claim.
 fn reverse_for_bo(admin: TestClient, bo: TestClient, id: Str) -> Text {
-  admin.send(reversing(admin, id))
+  reverse(admin, id)
   expect admin.send(Server.desk.rows()).map(it => (it.status, it.day)) == [(:to_confirm, march(19))]
   expect days_off(admin, april(1)).is_empty() and totals(bo) == (1, "8")
-  admin.send(reversing(admin, id, "Not a rest day"))
+  reverse(admin, id, "Not a rest day")
   expect look(bo, id).status is :reversed and look(bo, id).days_waited == 0
   expect totals(bo) == (0, "0") and days_off(admin, march(1)) == [march(15)]
   expect admin.send(Server.desk.rows()).is_empty() and admin.send(Server.waits.longest()).is_empty()

@@ -1,9 +1,8 @@
 import test_tabs { css }
 import server/scenarios { move_clock }
 import ./dates { february, march }
-import ./force { assign, cancel, Force, look, owed, report, seen, set_up }
+import ./force { assign, cancel, confirm_taken, Force, look, owed, report, set_up, withdraw }
 import ./main { play }
-import ./reporting
 
 with scenarios, test_tabs
 
@@ -26,11 +25,11 @@ test "the figures count a day once, however often it has moved, and only while i
 
     assign(pat, moved, march(20))
     assign(pat, taken, march(1))
-    ann.send(Server.reporting.confirm_taken(seen(ann, taken)))
+    confirm_taken(ann, taken)
     assign(pat, owed(ann, pat, february(15)), march(2))
     assign(pat, owed(ann, pat, february(16)), march(12))
     _ = report(ann, february(2), february(2))
-    ann.send(Server.reporting.withdraw(seen(ann, report(ann, february(3), february(3)))))
+    withdraw(ann, report(ann, february(3), february(3)))
     _ = owed(bo, pat, february(4))
     move_clock(48h)
 

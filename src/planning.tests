@@ -6,7 +6,7 @@ import ../share/actions { Action }
 import ./account { signed_in }
 import ./compensation { publish_scale }
 import ./dates { february, march }
-import ./force { accept, assign, Force, look, owed, report, seen, set_up }
+import ./force { accept, assign, correct_report, Force, look, owed, report, seen, set_up }
 import ./main { play }
 import ./mistakes { Quote }
 import ./people { invited }
@@ -100,7 +100,7 @@ test "a report isn't accepted if it, or what it would earn, has changed unseen" 
     Force { admin, pat, ann, .. } = set_up()
     id = report(ann, march(3), march(1))
     before_correction = seen(pat, id)
-    ann.send(Server.reporting.correct(seen(ann, id), march(4), march(1), ""))
+    correct_report(ann, id, march(4), march(1))
     expect pat.send(request(:accept, before_correction)) fails e and e.code == "changed_elsewhere"
     before_new_scale = seen(pat, id)
     publish_scale(admin, march(1), [(0, 50)])

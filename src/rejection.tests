@@ -7,7 +7,9 @@ import ./calendar
 import ./claims { Version }
 import ./dates { february, march }
 import ./desk
-import ./force { accept, assign, Force, look, report, seen, set_up }
+import ./force {
+  accept, assign, correct_report, Force, look, reject, report, seen, send_back, set_up,
+}
 import ./hours
 import ./main { play }
 import ./people
@@ -41,7 +43,7 @@ test "a replacement whose report is rejected stays booked, and can be confirmed 
     id = twice_canceled(force)
     assign(pat, id, march(12))
     expect report(ann, march(12), march(4)) == id
-    pat.send(Server.planning.send_back(seen(pat, id), "It's still on the roster."))
+    send_back(pat, id, "It's still on the roster.")
 
     // It's Monday 15 March, and Ann hasn't answered.
     move_clock(24h * 11)
@@ -71,7 +73,7 @@ test "a leaver's returned report is rejected, and leaves the desk with nothing o
     anns = twice_canceled(force)
     id = report(bo, march(10), march(3))
     move_clock(24h * 11)
-    pat.send(Server.planning.send_back(seen(pat, id), "Wasn't that a working day?"))
+    send_back(pat, id, "Wasn't that a working day?")
     _ = pat.send(Server.people.set_disabled(look(pat, id).officer_id, true))
 
     tab = pat.open_tab("/claims/{id}")
@@ -95,7 +97,7 @@ test "an officer sees why a claim was rejected, and can only report its date afr
     id = report(leaver, march(10), march(3))
     bo_id = look(pat, id).officer_id
     _ = pat.send(Server.people.set_disabled(bo_id, true))
-    pat.send(Server.planning.reject(seen(pat, id), "Not a rest day"))
+    reject(pat, id, "Not a rest day")
     _ = admin.send(Server.people.set_disabled(bo_id, false))
 
     bo = signed_in("bo")
@@ -124,7 +126,7 @@ test "Reject is refused once if the report changed, before its dialog was opened
     id = report(bo, march(10), march(3))
     (tab, is_dialog_first) = (pat.open_tab("/claims/{id}"), each(true, false))
     if is_dialog_first { tab.click("Reject") }
-    bo.send(Server.reporting.correct(seen(bo, id), march(10), march(8), ""))
+    correct_report(bo, id, march(10), march(8))
     expect becomes_true(5s, () => tab.has_text(css(".facts"), "Mon 8 Mar 2027"))
     if not is_dialog_first { tab.click("Reject") }
     tab.type("Why is it rejected?", "Not a rest day")
@@ -140,9 +142,8 @@ test "nobody rejects their own report, and an officer isn't told that a colleagu
     Force { pat, ann, bo, .. } = set_up()
     move_clock(24h * 14)
     (anns, pats) = (report(ann, march(20), march(15)), report(pat, march(21), march(15)))
-    expect ann.send(Server.planning.reject(seen(ann, anns), "No.")) fails e
-      and e.message == "Only a duty planner can do that."
-    expect pat.send(Server.planning.reject(seen(pat, pats), "No.")) fails e
+    expect reject(ann, anns, "No.") fails e and e.message == "Only a duty planner can do that."
+    expect reject(pat, pats, "No.") fails e
       and e.message == "Another planner has to handle your own claim."
 
     bos = look(bo, report(bo, march(10), march(8))).version

@@ -7,7 +7,8 @@ import ./dates { february, march }
 import ./desk
 import ./figures { paid, totals }
 import ./force {
-  accept, assign, cancel, Force, look, owed, record_taken, release, report, reversing, seen, set_up,
+  accept, assign, cancel, confirm_taken, Force, look, owed, record_taken, release, reopen, report,
+  reverse, seen, set_up,
 }
 import ./history
 import ./hours
@@ -132,8 +133,8 @@ test "releasing is stopped once if the claim has changed, and is booked again" {
     move_clock(24h * 7)
     tab = pat.open_tab("/claims/{id}")
     tab.click("Release this day")
-    bo.send(Server.reporting.confirm_taken(seen(bo, id)))
-    bo.send(Server.reporting.reopen(seen(bo, id)))
+    confirm_taken(bo, id)
+    reopen(bo, id)
     scenarios.wait(5s)
     tab.type("Why is it released?", "Off sick")
     tab.click("Release it")
@@ -177,7 +178,7 @@ test "a day that a reversal has booked again, and that has passed, can be releas
 
     // It's Monday 8 March.
     move_clock(24h * 6)
-    admin.send(reversing(admin, id))
+    reverse(admin, id)
     expect ann.open_tab("/claims/{id}").texts(css("main .badge")) == ["Was it taken?"]
     release(pat, id, march(3))
     expect look(ann, id).status is :needs_day and look(ann, id).days_waited == 30
@@ -200,7 +201,7 @@ test "a reversal after a release books the canceled day again, and leaves the ot
     // It's Monday 8 March.
     move_clock(24h * 7)
     release(pat, id, march(5))
-    admin.send(reversing(admin, id))
+    reverse(admin, id)
     expect look(ann, id).status is :booked and look(ann, id).replacement == march(12)
     expect totals(ann) == (1, "8")
     expect ann.send(Server.history.of_claim(id))[0].changes

@@ -4,7 +4,7 @@ import test_tabs { css }
 import server/scenarios { becomes_true, move_clock }
 import ./dates { february, march }
 import ./force {
-  assign, cancel, correct_announcement, Force, look, owed, report, reversing, seen, set_up,
+  assign, cancel, correct_announcement, Force, look, owed, report, reverse, reversing, seen, set_up,
   take_back,
 }
 import ./history
@@ -29,7 +29,7 @@ test "a reversal takes off what the cancellation now earns, and books its day ag
     move_clock(24h * 9)
     expect admin.send(Server.mistakes.reverse(seen(admin, id), february(6), "No.")) fails e
       and e.message.contains("Only the last")
-    admin.send(reversing(admin, id))
+    reverse(admin, id)
     shown = look(ann, id)
     expect shown.status is :to_confirm and shown.replacement == march(10)
     expect shown.is_owed and shown.hours == 8 and shown.days_waited == 37
@@ -55,7 +55,7 @@ test "a released date can be assigned again, and one that's booked again can be 
     assign(pat, id, march(10))
     cancel(pat, id)
     assign(pat, id, march(12))
-    admin.send(reversing(admin, id))
+    reverse(admin, id)
     take_back(pat, id, march(10))
     expect report(ann, march(10), march(1)) != id
     assign(pat, id, march(12))
@@ -66,9 +66,9 @@ test "a reversed claim takes no further step" {
   play(() => {
     Force { admin, pat, ann, .. } = set_up()
     id = owed(ann, pat, february(6))
-    admin.send(reversing(admin, id))
+    reverse(admin, id)
     expect [admin, pat, ann].all(person => look(person, id).actions.is_empty())
-    expect admin.send(reversing(admin, id)) fails e and e.message == "This claim has been reversed."
+    expect reverse(admin, id) fails e and e.message == "This claim has been reversed."
     expect assign(pat, id, march(10)) fails e and e.message == "This claim has been reversed."
   })
 }
@@ -144,7 +144,7 @@ test "a reversal is stopped once if its claim changes, and never reaches the lin
     tab.click("Reverse it")
     expect tab.has_text(css("dialog"), "has changed since") and look(bo, id).hours == 12.5
 
-    second_admin.send(reversing(second_admin, id))
+    reverse(second_admin, id)
     expect becomes_true(5s, () => tab.texts(css("dialog footer button")) == ["Back"])
     expect tab.has_text(css("dialog"), "has changed since")
   })

@@ -2,10 +2,9 @@
 import test_tabs { css }
 import server/scenarios { becomes_true, move_clock }
 import ./dates { february, march }
-import ./force { accept, assign, Force, look, owed, report, seen, set_up, take_back }
+import ./force { accept, assign, Force, hand_back, look, owed, report, set_up, take_back }
 import ./history
 import ./main { play }
-import ./reporting
 
 with scenarios, test_tabs
 
@@ -51,7 +50,7 @@ test "a date that was handed back stays barred when a later assignment of it is 
     Force { pat, ann, .. } = set_up()
     (first, second) = (owed(ann, pat, february(6)), owed(ann, pat, february(7)))
     assign(pat, first, march(10))
-    ann.send(Server.reporting.hand_back(seen(ann, first)))
+    hand_back(ann, first)
     again = each(first, second)
     assign(pat, again, march(10))
     take_back(pat, again, march(10))

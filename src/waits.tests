@@ -3,12 +3,13 @@ import test_tabs { css }
 import server/scenarios { TestClient, move_clock }
 import ./dates { february, march }
 import ./desk
-import ./force { accept, assign, cancel, Force, look, owed, report, seen, set_up }
+import ./force {
+  accept, assign, cancel, confirm_taken, correct_report, Force, look, owed, report, send_back,
+  set_up, withdraw,
+}
 import ./main { play }
 import ./officers
 import ./people
-import ./planning
-import ./reporting
 import ./screens { table_rows, texts_at }
 import ./wandering { act }
 
@@ -21,7 +22,7 @@ test "a wait runs from the oldest day that's still owed, and equal waits share a
     // Ann's oldest days don't count, since one has been taken and one hasn't been accepted.
     taken = owed(ann, pat, february(1))
     assign(pat, taken, march(1))
-    ann.send(Server.reporting.confirm_taken(seen(ann, taken)))
+    confirm_taken(ann, taken)
     _ = report(ann, february(2), february(2))
     _ = owed(ann, pat, february(19))
     _ = owed(quinn, pat, february(19))
@@ -111,14 +112,14 @@ test "a wait counts only once the day is accepted, and is the same on every scre
     // It's Monday 1 March.
     id = report(ann, february(6), february(5))
     expect_no_wait(force, id, "decide")
-    pat.send(Server.planning.send_back(seen(pat, id), "Wasn't it the Sunday?"))
+    send_back(pat, id, "Wasn't it the Sunday?")
     expect_no_wait(force, id, "returned")
-    ann.send(Server.reporting.correct(seen(ann, id), february(7), february(5), ""))
+    correct_report(ann, id, february(7), february(5))
     expect_no_wait(force, id, "decide")
 
     withdrawn = report(bo, february(13), february(13))
     expect waits_on_desk(pat, "decide") == ["Ann: 0 days", "Bo: 0 days"]
-    bo.send(Server.reporting.withdraw(seen(bo, withdrawn)))
+    withdraw(bo, withdrawn)
     expect look(bo, withdrawn).days_waited == 0
 
     // On the 4th, the wait runs from 7 February and not from the acceptance.
@@ -131,14 +132,14 @@ test "a wait counts only once the day is accepted, and is the same on every scre
     move_clock(96h)
     expect report(ann, march(10), march(8)) == id
     expect_wait(force, id, "decide", days: 29)
-    pat.send(Server.planning.send_back(seen(pat, id), "It's still on the roster."))
+    send_back(pat, id, "It's still on the roster.")
     expect_wait(force, id, "returned", days: 29)
-    ann.send(Server.reporting.withdraw(seen(ann, id)))
+    withdraw(ann, id)
     expect_wait(force, id, "booked", days: 29)
 
     // On the 12th, it ends with the day that was taken.
     move_clock(96h)
-    ann.send(Server.reporting.confirm_taken(seen(ann, id)))
+    confirm_taken(ann, id)
     for _ in 0..3 {
       expect wait_on_claim(ann, id) == "31"
       expect texts_at(ann, "/", ".summary p") == ["Waited 31 days · 8 hours earned"]

@@ -4,28 +4,25 @@ import server/scenarios { TestClient }
 import ../share/actions { Action }
 import ./claims { Claim }
 import ./force {
-  accept, assign, cancel, correct_announcement, Force, record_taken, release, report, reversing,
-  seen, take_back,
+  accept, assign, cancel, confirm_taken, correct_announcement, correct_report, Force, hand_back,
+  record_taken, reject, release, reopen, report, reverse, send_back, take_back, withdraw,
 }
 import ./officers
-import ./planning
-import ./reporting
 
 // Does something that the claim's screen offers. `free_day` is ahead, and in no claim yet.
 pub fn act(force: Force, shown: Claim, action: Action, today: Date, free_day: Date) {
   Force { pat, ann, .. } = force
-  version = seen(ann, shown.id)
   day = shown.reported?.day else shown.replacement else free_day
   match action {
     :report => _ = report(ann, day, min(day, today))
-    :correct => ann.send(Server.reporting.correct(version, day, min(day, today), ""))
-    :withdraw => ann.send(Server.reporting.withdraw(version))
-    :hand_back => ann.send(Server.reporting.hand_back(version))
-    :confirm_taken => ann.send(Server.reporting.confirm_taken(version))
-    :reopen => ann.send(Server.reporting.reopen(version))
+    :correct => correct_report(ann, shown.id, day, min(day, today))
+    :withdraw => withdraw(ann, shown.id)
+    :hand_back => hand_back(ann, shown.id)
+    :confirm_taken => confirm_taken(ann, shown.id)
+    :reopen => reopen(ann, shown.id)
     :accept => accept(pat, shown.id)
-    :send_back => pat.send(Server.planning.send_back(version, "Why?"))
-    :reject => pat.send(Server.planning.reject(version, "No."))
+    :send_back => send_back(pat, shown.id, "Why?")
+    :reject => reject(pat, shown.id, "No.")
     :assign => assign(pat, shown.id, free_day)
     :record_taken => {
       if latest_free_day(ann, shown, today) is some(taken) { record_taken(pat, shown.id, taken) }
@@ -33,7 +30,7 @@ pub fn act(force: Force, shown: Claim, action: Action, today: Date, free_day: Da
     :cancel => cancel(pat, shown.id)
     :release => release(pat, shown.id, day)
     :take_back => take_back(pat, shown.id, day)
-    :reverse => force.admin.send(reversing(force.admin, shown.id))
+    :reverse => reverse(force.admin, shown.id)
     :correct_announcement => {
       original = shown.canceled[0]
       earlier = original.announced_on.plus_days(-3) else never
