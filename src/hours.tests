@@ -9,7 +9,7 @@ import ./force {
 }
 import ./main { play, play_in }
 import ./officers
-import ./people { invited_as }
+import ./people { invited }
 import ./screens { table_rows }
 
 with scenarios, test_tabs
@@ -53,7 +53,7 @@ test "payroll can tell apart two officers who have the same name" {
   play(() => {
     Force { pat, ann, .. } = set_up()
     _ = owed(ann, pat, february(20))
-    _ = owed(invited_as("Ann", "ann.lee").0, pat, february(20))
+    _ = owed(invited("Ann", login: "ann.lee").0, pat, february(20))
     tab = pat.open_tab("/hours")
     tab.click("Download for payroll")
     lines = tab.downloads()[0].text().lines().map(it => Text(it))
@@ -70,7 +70,7 @@ test "the file alone pays each officer what they've earned, whatever their names
     var rng = random.new(seed)
     pat = set_up().pat
     names = ["Ann", "Pat", "O'Neil, Jo"]
-    staff = [0, 1, 2, 3].map(i => invited_as(names[rng.below(names.size)], "pc{i}").0)
+    staff = [0, 1, 2, 3].map(i => invited(names[rng.below(names.size)], login: "pc{i}").0)
     for day in 15..27 {
       accept(pat, report(staff[rng.below(staff.size)], february(day), february(day - rng.below(9))))
     }

@@ -4,28 +4,20 @@ import test_tabs { css }
 import server/scenarios { TestClient, anonymous, checkpoint, start, wait }
 import ./account { mailed_code, signed_in }
 import ./main { play, play_upgrading }
-import ./people { id_of, invited }
+import ./people { accept_invitation, id_of, invited, send_invitation }
 import ./reset
-import ./roles { Role }
 
 with scenarios, test_tabs
 
-// Returns the code in their link.
-fn invite(sender: TestClient, name: Str, role: Role = :officer) -> Text {
-  since = checkpoint()
-  sender.send(Server.people.invite(name, "{name.lower_ascii()}@example.com", role))
-  mailed_code(name, since)
-}
-
 fn can_join(code: Str) -> Bool {
-  anonymous().send(Server.reset.set_password(code, "a-password")) catch _ { return false }
+  accept_invitation(code) catch _ { return false }
   true
 }
 
 test "an admin who is removed can't come back by an invitation to a second address" {
   play(() => {
     ((eve, eve_id), (max, _)) = (invited("Eve", :admin), invited("Max", :admin))
-    code = invite(eve, "Evan", :admin)
+    code = send_invitation(eve, "Evan", :admin)
     _ = max.send(Server.people.set_role(eve_id, :officer))
     _ = max.send(Server.people.set_disabled(eve_id, true))
     expect not can_join(code)
@@ -40,8 +32,12 @@ test "an admin is told which invitations a demotion or a disabling withdraws, an
   play(() => {
     (eve, max, pat) =
       (invited("Eve", :admin).0, invited("Max", :admin).0, invited("Pat", :planner).0)
-    expect can_join(invite(eve, "Ann"))
-    (evans, ollys, flos) = (invite(eve, "Evan", :admin), invite(eve, "Olly"), invite(pat, "Flo"))
+    expect can_join(send_invitation(eve, "Ann"))
+    (evans, ollys, flos) = (
+      send_invitation(eve, "Evan", :admin),
+      send_invitation(eve, "Olly"),
+      send_invitation(pat, "Flo"),
+    )
     tab = max.open_tab("/people")
     tab.click("Change eve@example.com")
     tab.click("Make planner")
@@ -77,18 +73,18 @@ test "an invitation belongs to whoever last sent it, changed its role or enabled
   play(() => {
     ((eve, eve_id), (max, max_id)) = (invited("Eve", :admin), invited("Max", :admin))
     pat = invited("Pat", :planner).0
-    _ = invite(eve, "Evan", :admin)
-    evans = invite(max, "Evan", :admin)
-    flos = invite(pat, "Flo")
+    _ = send_invitation(eve, "Evan", :admin)
+    evans = send_invitation(max, "Evan", :admin)
+    flos = send_invitation(pat, "Flo")
     _ = eve.send(Server.people.set_role(id_of(eve, "flo"), :admin))
-    _ = invite(eve, "Gus")
+    _ = send_invitation(eve, "Gus")
     gus_id = id_of(max, "gus")
     _ = max.send(Server.people.set_disabled(gus_id, true))
 
     expect max.send(Server.people.set_disabled(eve_id, true)).map(it => it.name) == ["Flo"]
     expect can_join(evans) and not can_join(flos)
     expect max.send(Server.people.list()).any(it => it.id == gus_id and it.is_disabled)
-    expect invite(pat, "Gus") fails e and e.kind is :invalid
+    expect send_invitation(pat, "Gus") fails e and e.kind is :invalid
 
     _ = max.send(Server.people.set_disabled(gus_id, false))
     expect signed_in("admin").send(Server.people.set_role(max_id, :officer)).map(it => it.name)
@@ -99,7 +95,7 @@ test "an invitation belongs to whoever last sent it, changed its role or enabled
 test "an admin invites one address, and joins on another, as she's removed" {
   play(() => {
     ((eve, eve_id), (max, _)) = (invited("Eve", :admin), invited("Max", :admin))
-    code = invite(eve, "Evan", :admin)
+    code = send_invitation(eve, "Evan", :admin)
     removing =
       each(Server.people.set_role(eve_id, :planner), Server.people.set_disabled(eve_id, true))
     simulate(only: [], () => {
@@ -121,7 +117,7 @@ test "an admin invites one address, and joins on another, as she's removed" {
 test "an earlier release's invitation outlives its sender, until someone touches it" {
   play_upgrading(() => {
     ((eve, eve_id), (max, _)) = (invited("Eve", :admin), invited("Max", :admin))
-    (evans, _) = (invite(eve, "Evan", :admin), invite(eve, "Olly"))
+    (evans, _) = (send_invitation(eve, "Evan", :admin), send_invitation(eve, "Olly"))
     start([])
     _ = eve.send(Server.people.set_role(id_of(eve, "olly"), :planner))
     expect max.send(Server.people.set_disabled(eve_id, true)).map(it => it.name) == ["Olly"]
@@ -131,7 +127,7 @@ test "an earlier release's invitation outlives its sender, until someone touches
 
 test "the admin is told even if the reply is lost, and the change takes the row out of their search" {
   play(() => {
-    _ = invite(invited("Pat", :planner).0, "Flo")
+    _ = send_invitation(invited("Pat", :planner).0, "Flo")
     tab = signed_in("admin").open_tab("/people")
     tab.type("Search", "Duty planner")
     tab.click("Change pat@example.com")
@@ -145,7 +141,7 @@ test "the admin is told even if the reply is lost, and the change takes the row 
 test "invitations outlast any change of role that leaves their sender able to send them" {
   play(() => {
     (pat, max) = (invited("Pat", :planner).0, invited("Max", :admin).0)
-    for name in ["Flo", "Gus"] { _ = invite(pat, name) }
+    for name in ["Flo", "Gus"] { _ = send_invitation(pat, name) }
     tab = max.open_tab("/people")
     for item in ["Make admin", "Make planner"] {
       tab.click("Change pat@example.com")

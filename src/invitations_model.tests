@@ -3,10 +3,9 @@
 // still be invited.
 import random
 import server/scenarios { TestClient, anonymous, checkpoint, kill, start }
-import ./account { mailed_code, signed_in }
+import ./account { signed_in }
 import ./main { play }
-import ./people { id_of, invited, Withdrawn }
-import ./reset
+import ./people { accept_invitation, id_of, invited, send_invitation, Withdrawn }
 import ./roles { Role }
 
 data Sender { name: Text, id: Text, client: TestClient, role: Role, is_disabled: Bool = false }
@@ -24,9 +23,8 @@ type Move = invite | set_role | toggle | withdraw | join
 fn alter(edit invitee: Invitee?, name: Str, move: Move, role: Role, by: Int, senders: [Sender]) {
   client = senders[by].client
   if move is :invite {
-    since = checkpoint()
-    client.send(Server.people.invite(name, "{name}@example.com", role)) catch _ { return }
-    (id, code) = (id_of(client, name), mailed_code(name, since))
+    code = send_invitation(client, name, role) catch _ { return }
+    id = id_of(client, name)
     invitee = Invitee { name, id, role, owner: by, code, is_disabled: false }
     return
   }
@@ -49,7 +47,7 @@ fn alter(edit invitee: Invitee?, name: Str, move: Move, role: Role, by: Int, sen
     :join | :invite => {
       code = was.code else return
       expect senders[was.owner].could_send(was.role)
-      anonymous().send(Server.reset.set_password(code, "a-password"))
+      accept_invitation(code)
       invitee = none
     }
   }
@@ -104,9 +102,7 @@ test "people stay invited for just as long as their invitation's owner could sen
       for edit slot in invitees {
         invitee = copy slot else continue
         if invitee.is_disabled or senders[invitee.owner].could_send(invitee.role) { continue }
-        if invitee.code is some(code) {
-          expect anonymous().send(Server.reset.set_password(code, "a-password")) fails _
-        }
+        if invitee.code is some(code) { expect accept_invitation(code) fails _ }
 
         ended.push(invitee.name)
         slot = none

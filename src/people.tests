@@ -7,17 +7,30 @@ import ./people
 import ./reset
 import ./roles { Role }
 
-// Returns someone whom the admin has invited, and their account's id.
-pub fn invited(name: Str, role: Role = :officer) -> (TestClient, Text) {
-  invited_as(name, name.lower_ascii().replace(" ", "."), role)
+// The part of someone's address before the @, unless a test gives them another.
+fn login_for(name: Str) -> Text { name.lower_ascii().replace(" ", ".") }
+
+// Returns the code in the link that they're mailed.
+pub fn send_invitation(
+  sender: TestClient,
+  name: Str,
+  role: Role = :officer,
+  login: Str? = none,
+) -> Text {
+  (mailbox, since) = (login else login_for(name), checkpoint())
+  sender.send(Server.people.invite(name, "{mailbox}@example.com", role))
+  mailed_code(mailbox, since)
 }
 
-// `login` is the part of their address before the @.
-pub fn invited_as(name: Str, login: Str, role: Role = :officer) -> (TestClient, Text) {
-  (admin, since) = (signed_in("admin"), checkpoint())
-  admin.send(Server.people.invite(name, "{login}@example.com", role))
-  anonymous().send(Server.reset.set_password(mailed_code(login, since), "a-password"))
-  (signed_in(login), id_of(admin, login))
+pub fn accept_invitation(code: Str) {
+  anonymous().send(Server.reset.set_password(code, "a-password"))
+}
+
+// Returns someone who has joined on the admin's invitation, and their account's id.
+pub fn invited(name: Str, role: Role = :officer, login: Str? = none) -> (TestClient, Text) {
+  (admin, mailbox) = (signed_in("admin"), login else login_for(name))
+  accept_invitation(send_invitation(admin, name, role, login: mailbox))
+  (signed_in(mailbox), id_of(admin, mailbox))
 }
 
 pub fn id_of(staff: TestClient, name: Str) -> Text {
@@ -35,7 +48,7 @@ test "an admin invites someone as a planner, demotes them, and disables them"
     office.type("Their email", "ann@example.com")
     office.type("Their role", "planner")
     office.click("Send the invitation")
-    anonymous().send(Server.reset.set_password(mailed_code("ann", since), "a-password"))
+    accept_invitation(mailed_code("ann", since))
 
     ann = signed_in("ann")
     expect ann.send(Server.people.list()).size == 2
