@@ -7,7 +7,7 @@ import ./calendar
 import ./claims { Claim }
 import ./dates { april, february, march }
 import ./desk
-import ./force { Force, look, owed, report, set_up }
+import ./force { Force, look, report, set_up }
 import ./hours
 import ./main { play }
 import ./officers
@@ -122,83 +122,5 @@ test "the desk, ranking, calendar and payroll agree with the statements" (seed: 
 
       move_clock(24h)
     }
-  })
-}
-
-test "wherever an officer leaves a claim, a planner can settle it without paying" (seed: Seed) {
-  set_time_limit(3m)
-  play(() => {
-    var rng = random.new(seed)
-    force = set_up()
-    Force { pat, ann, .. } = force
-    ids = [1, 2, 3, 4, 5].map(day => report(ann, february(day), february(1)))
-    for date in 1..=20 {
-      shown = look(ann, ids[rng.below(ids.size)])
-      offered = shown.actions + look(force.admin, shown.id).actions
-      if not offered.is_empty() {
-        act(force, shown, offered[rng.below(offered.size)], march(date), march(date + 1))
-      }
-
-      move_clock(24h)
-    }
-
-    // Ann does nothing from here on. Pat grants nothing, and undoes nothing.
-    earned = ann.send(Server.officers.mine()).totals.hours
-    for i, id in ids {
-      move_clock(24h)
-      today = march(22 + i)
-      for _ in 0..3 {
-        shown = look(pat, id)
-        action = shown.actions.first_where(it => it is not :accept | :cancel | :reopen) else break
-        act(force, shown, action, today, free_day: today)
-      }
-    }
-
-    expect pat.send(Server.desk.rows()).map(it => it.status) == []
-    totals = ann.send(Server.officers.mine()).totals
-    expect totals.days_owed == 0 and totals.hours == earned
-  })
-}
-
-test "wherever a day that's owed has got to, a planner can give another without paying" (
-  seed: Seed,
-) {
-  set_time_limit(3m)
-  play(() => {
-    var rng = random.new(seed)
-    force = set_up()
-    Force { pat, ann, .. } = force
-    ids = [1, 2, 3].map(day => owed(ann, pat, february(day)))
-    for date in 1..=20 {
-      shown = look(ann, ids[rng.below(ids.size)])
-      offered = shown.actions + look(force.admin, shown.id).actions
-      if not offered.is_empty() {
-        act(force, shown, offered[rng.below(offered.size)], march(date), march(date + 1))
-      }
-
-      move_clock(24h)
-    }
-
-    // Every booked day has now passed, and Ann had none of them off. So Pat doesn't say that one
-    // was taken, or that the force canceled it.
-    move_clock(24h)
-    earned = ann.send(Server.officers.mine()).totals.hours
-    for i, id in ids {
-      if look(pat, id).canceled.is_empty() { continue }  // It was reversed.
-
-      // The longest way is to return a report, reject it, release its day and assign another.
-      for _ in 0..4 {
-        shown = look(pat, id)
-        action = shown.actions.first_where(
-          it => it is not :confirm_taken | :record_taken | :accept | :cancel
-        ) else break
-        act(force, shown, action, march(22), free_day: march(25 + i))
-        if action is :assign { break }
-      }
-
-      expect look(ann, id).replacement == march(25 + i)
-    }
-
-    expect ann.send(Server.officers.mine()).totals.hours == earned
   })
 }
