@@ -6,7 +6,11 @@ import ./dates { february, march }
 import ./main { play }
 import ./people { invited }
 
-// The call that the admin's form would make now. Each band is its least notice and its hours.
+// The scale that most tests use. Under 5 days' notice earns 8 hours, and under 15 earns 4.5. Here
+// and below, a band is its least notice and its hours.
+pub const usual_bands: List<(NoticeDays, Award)> = [(0, 8), (5, 4.5), (15, 0)]
+
+// The call that the admin's form would make now.
 pub fn publishing(
   admin: TestClient,
   covers: Coverage,

@@ -9,5 +9,5 @@ test "a debt that an earlier release saved gets the payroll lines that it had th
   bytes.write_row(saved, edit cell)
   expect bytes.read_row<Debt>(cell) == debt
   expect debt.pay_lines.map(it => (it.day.day, it.made_on.day, it.hours.units))
-    == [(3, 1, 800), (10, 4, 400)]
+    == [(3, 1, 800), (10, 4, 450)]
 }

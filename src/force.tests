@@ -6,7 +6,7 @@ import ../share/days
 import ../share/scale
 import ./account { signed_in }
 import ./claims { Claim, Version }
-import ./compensation { publish_scale }
+import ./compensation { publish_scale, usual_bands }
 import ./dates { march }
 import ./people { invited }
 import ./mistakes { Quote }
@@ -22,10 +22,9 @@ pub data Force {
   bo: TestClient,
 }
 
-// Under 5 days' notice earns 8 hours, and under 15 earns 4.5.
 pub fn set_up() -> Force {
   admin = signed_in("admin")
-  publish_scale(admin, march(1), [(0, 8), (5, 4.5), (15, 0)])
+  publish_scale(admin, march(1), usual_bands)
   Force {
     admin,
     pat: invited("Pat", :planner).0,

@@ -3,7 +3,7 @@ import test_tabs { css }
 import time { Date }
 import server/scenarios { TestClient, move_clock }
 import ./account { signed_in }
-import ./compensation { publish_scale }
+import ./compensation { publish_scale, usual_bands }
 import ./dates { february, march }
 import ./force { accept, assign, cancel, confirm_taken, owed, report, reverse, send_back }
 import ./main { play }
@@ -18,7 +18,7 @@ pub data Busy {
 }
 
 pub fn busy_force() -> Busy {
-  publish_scale(signed_in("admin"), march(1), [(0, 8), (5, 4.5), (15, 0)])
+  publish_scale(signed_in("admin"), march(1), usual_bands)
   (planner, officer) = (invited("Priya Nair", :planner).0, invited("Amira Khan").0)
   long_chain = report(
     officer,

@@ -5,7 +5,7 @@ import calls { Seen }
 import random
 import zone { Zone }
 import server/saved_state
-import ../share/scale
+import ../share/scale { Hours }
 import ./access
 import ./claims
 import ./dates { march }
@@ -16,14 +16,14 @@ import ./state { State }
 import ./steps { usual_scales }
 
 // Days are days of March. An original day was assigned on day 0.
-data Link { day: Int, assigned_on: Int, announced_on: Int, accepted_on: Int, hours: Int }
-data Paid { kind: Text, day: Int, announced_on: Int, on: Int, hours: Int }
+data Link { day: Int, assigned_on: Int, announced_on: Int, accepted_on: Int, hours: Hours }
+data Paid { kind: Text, day: Int, announced_on: Int, on: Int, hours: Hours }
 
-// On this day the scale's middle band goes from 4 hours to 6, backdated to the 1st.
+// On this day the scale's middle band goes from 4.5 hours to 6, backdated to the 1st.
 const day_of_rise = 16
 
-fn earns(notice: Int, today: Int) -> Int {
-  if notice < 5 { 8 } else if notice >= 15 { 0 } else if today < day_of_rise { 4 } else { 6 }
+fn earns(notice: Int, today: Int) -> Hours {
+  if notice < 5 { 8 } else if notice >= 15 { 0 } else if today < day_of_rise { 4.5 } else { 6 }
 }
 
 data Lost {
@@ -285,7 +285,7 @@ fn paid(db: State, id: Str) -> List<Paid> {
     day: line.day.day,
     announced_on: line.announced_on.day,
     on: line.made_on.day,
-    hours: line.hours.units / 100,
+    hours: line.hours,
   })
 }
 
@@ -339,7 +339,7 @@ test "the ledger agrees with a plain model" (seed: u8) {
     expect real.is_owed == (not lost.canceled.is_empty() and not lost.is_taken)
     expect real.canceled.map(link => (Int(link.day.day), Int(link.announced_on.day)))
       == lost.canceled.map(link => (link.day, link.announced_on))
-    expect real.hours.units == lost.canceled.sum(link => link.hours) * 100
+    expect real.hours == lost.canceled.sum(link => link.hours)
     expect paid(db, id) == lost.paid
     expect (real.reported?.day else real.replacement)?.day == lost.last
   }

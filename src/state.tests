@@ -122,13 +122,13 @@ test "a day stays owed until it's taken" {
 }
 
 test "a cancellation earns once, by its own notice, and keeps what it earned" {
-  expect broken_by_step("pat", :planner, :unassigned, [first_link(), link(10, 2, 4)]) == ""
+  expect broken_by_step("pat", :planner, :unassigned, [first_link(), link(10, 2, 4.5)]) == ""
   expect broken_by_step("pat", :planner, :unassigned, [first_link(), link(10, 2, 8)])
     .contains("its own notice")
   expect broken_by_step("pat", :planner, :unassigned, [link(3, 1, 4)]).contains("earns once")
   expect broken_by_step("pat", :planner, :unassigned, [first_link(), first_link()])
     .contains("earns once")
-  expect broken_by_step("pat", :planner, :booked(march(10)), [first_link(), link(10, 2, 4)])
+  expect broken_by_step("pat", :planner, :booked(march(10)), [first_link(), link(10, 2, 4.5)])
     .contains("earns once")
 }
 
@@ -190,7 +190,7 @@ test "a new claim isn't announced in the future" {
 test "nobody decides their own claim, and only a planner touches another's" {
   expect broken_by_step("ann", :officer, :unassigned, [first_link()]) == ""
   expect broken_by_step("bo", :officer, :unassigned, [first_link()]).contains("only a planner")
-  expect broken_by_step("ann", :admin, :unassigned, [first_link(), link(10, 2, 4)])
+  expect broken_by_step("ann", :admin, :unassigned, [first_link(), link(10, 2, 4.5)])
     .contains("their own")
   expect broken_by_step("ann", :admin, :returned(report_of(10, 2)), [first_link()])
     .contains("their own")

@@ -1,14 +1,10 @@
 import ../share/scale { Band }
+import ./compensation { usual_bands }
 import ./dates { march }
 
-// Under 5 days' notice earns 8 hours, and under 15 earns 4.
+// The scale that `set_up` publishes, for the tests that have no server.
 pub fn usual_scales() -> List<Scale> {
-  bands: List<Band> = [
-    Band { least_notice: 0, hours: 8 },
-    Band { least_notice: 5, hours: 4 },
-    Band { least_notice: 15, hours: 0 },
-  ]
-
+  bands = usual_bands.map(((least_notice, hours)) => Band { least_notice, hours })
   [Scale { starts_on: march(1), bands }]
 }
 
@@ -44,8 +40,8 @@ test "each cancellation earns by its own notice, and one day is owed throughout"
 
   for count in 1..=steps.size { expect debt_after(steps[..count]).is_owed() }
   debt = debt_after(steps)
-  expect debt.cancellations.map(it => scale.figure(it.hours)) == ["8", "4", "0"]
-  expect debt.hours() == 12 and debt.original_day() == march(3)
+  expect debt.cancellations.map(it => scale.figure(it.hours)) == ["8", "4.5", "0"]
+  expect debt.hours() == 12.5 and debt.original_day() == march(3)
 }
 
 test "nothing is owed or earned until a report is accepted" {
