@@ -1,17 +1,17 @@
 #!/usr/bin/env python3
 """Follows "Starting it" in README.md, in a fresh copy, as far as an invited officer's first sign-in.
 
-The command and the address come from README.md, so this fails for any that lead to a dead link. It
-builds the app afresh and needs the README's own ports, so the gate doesn't run it.
+It runs README.md's command just as it's shown, so this fails if that doesn't start or leads to a dead
+link. It builds the app afresh and needs the README's own ports, so the gate doesn't run it.
 """
 import http.cookiejar, json, os, pathlib, re, shutil, signal, subprocess, tempfile, time, urllib.request
 
-PASSWORD = "a-long-password"
 project = pathlib.Path(__file__).resolve().parent.parent
 guide = (project / "README.md").read_text().split("## Starting it\n")[1]
-command = guide.splitlines()[0].strip().replace("…", PASSWORD)
+command = guide.splitlines()[0].strip()
 address = re.search(r"Open (http://[\d.:]+)", guide)[1]
 admin = re.search(r"ADMIN_EMAIL=(\S+)", command)[1]
+password = re.search(r"ADMIN_PASSWORD=(\S+)", command)[1]
 client = urllib.request.build_opener(urllib.request.HTTPCookieProcessor(http.cookiejar.CookieJar()))
 
 
@@ -44,12 +44,12 @@ with tempfile.TemporaryDirectory() as folder:
     try:
         printed(log, "listening on", 600)
         printed(log, re.escape(address), 60)
-        call("account/sign_in", email=admin, password=PASSWORD)
+        call("account/sign_in", email=admin, password=password)
         call("people/invite", name="Ann", email="ann@example.com", role="officer")
         link = printed(log, r"http://[\d.:]+/reset#\w+", 30)
         assert "<h1>Choose a password" in page_at(link, f"{folder}/profile"), f"{link} has no form"
-        call("reset/set_password", code=link.split("#")[1], password=PASSWORD)
-        call("account/sign_in", email="ann@example.com", password=PASSWORD)
+        call("reset/set_password", code=link.split("#")[1], password=password)
+        call("account/sign_in", email="ann@example.com", password=password)
         assert call("account/me")["name"] == "Ann"
     finally:
         os.killpg(app.pid, signal.SIGTERM)

@@ -5,14 +5,9 @@ import ./dates { february, march }
 import ./figures { totals }
 import ./force { accept, assign, correct_report, Force, hand_back, look, owed, report, set_up }
 import ./main { play }
-import ./screens { sees }
+import ./screens { assign_on, sees }
 
 with scenarios, test_tabs
-
-fn assign_on(tab: BrowserTab, day: Int) {
-  tab.click(days.long(march(day)))
-  tab.click("Assign {days.long(march(day))}")
-}
 
 test "a day is followed through a return and two cancellations, until it's taken" {
   play(() => {
@@ -35,11 +30,11 @@ test "a day is followed through a return and two cancellations, until it's taken
     expect sees(desk, "4.5 hours if accepted")
     desk.reload()
     desk.click("Accept")
-    assign_on(desk, 20)
+    assign_on(desk, march(20))
     desk.click("Cancel this replacement")
     expect desk.is_visible("That's 19 days' notice, which earns 0 hours.")
     desk.click("Cancel the day")
-    assign_on(desk, 2)
+    assign_on(desk, march(2))
 
     phone.reload()
     phone.click("It was canceled")
@@ -47,7 +42,7 @@ test "a day is followed through a return and two cancellations, until it's taken
     phone.click("Send to the planners")
     desk.reload()
     desk.click("Accept")
-    assign_on(desk, 3)
+    assign_on(desk, march(3))
     expect desk.texts(css(".stats dd")) == ["1", "3", "12.5", "9"]
 
     move_clock(96h)
@@ -132,7 +127,7 @@ test "of two planners who choose one date for different debts, the slower is tol
     (first, second) = (owed(ann, pat, february(20)), owed(ann, pat, february(21)))
     slower = quinn.open_tab("/claims/{second}")
     slower.set_network(:late_request(2s))
-    assign_on(slower, 10)
+    assign_on(slower, march(10))
     assign(pat, first, march(10))
     expect sees(slower, "Wed 10 Mar 2027 is already the replacement for Sat 20 Feb 2027.")
     expect look(ann, second).status is :needs_day

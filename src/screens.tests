@@ -2,6 +2,7 @@
 import test_tabs { BrowserTab, css }
 import time { Date }
 import server/scenarios { TestClient, becomes_true }
+import ../share/days
 
 // Returns the cells of each row in the screen's table.
 pub fn table_rows(tab: BrowserTab) -> List<Text> {
@@ -23,6 +24,11 @@ pub fn sign_in_by_form(tab: BrowserTab, name: Str, password: Str) {
   tab.type("Email", "{name}@example.com")
   tab.type("Password", password)
   tab.click("Sign in")
+}
+
+pub fn assign_on(tab: BrowserTab, day: Date) {
+  tab.click(days.long(day))
+  tab.click("Assign {days.long(day)}")
 }
 
 pub fn fill_in_already_taken(tab: BrowserTab, day: Date, why: Str) {
