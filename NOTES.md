@@ -34,7 +34,7 @@
 These are the ones that neither SPEC.md nor README.md gives.
 
 **Steps**
-- Whoever takes a step on a claim is warned if the claim, or the hours that the step would earn, has changed under them.
+- Whoever takes a step on a claim, other than making a report, is warned if the claim or the hours at stake have changed under them.
 - Returning, rejecting, recording a day as already taken, releasing, taking back, correcting an announcement and reversing each need a reason. The history keeps it, with who, when and any date that the step names. The claim shows it until its next step, or for as long as a returned report stays returned.
 - Before someone releases a day or puts a mistake right, they're told what that will do. For a release, they're also told that a canceled day should be reported instead.
 - A date more than ten years back or two years ahead is refused as a slip of the keyboard.
@@ -42,13 +42,13 @@ These are the ones that neither SPEC.md nor README.md gives.
 
 **Reports**
 - Notice is counted in whole calendar days, from the announcement to the rest day. A cancellation can't have been announced after the day that it canceled, or before that replacement was assigned.
-- A report, even a returned one, stays open until it's accepted, rejected or withdrawn. Correcting a returned report sends it to the planners again.
+- A returned report stays open until its officer corrects or withdraws it, or a planner accepts or rejects it.
 - Withdrawing or rejecting a report about a replacement leaves that day booked, even if it has passed.
 - Withdrawing or rejecting a claim that was never accepted ends it, as reversing its original cancellation does. It then owes nothing, leaves the desk, takes no further step and frees its original date. So a wrong rejection is put right by reporting afresh.
 
 **Replacements**
 - A replacement may come before the original day, whether it's assigned or recorded as already taken.
-- A booked day stays owed, and its wait goes on counting, until the officer or a planner confirms that it was taken. The wait then ends on that day. Either of them can undo that, or undo a day that was recorded as already taken.
+- A booked day stays owed, and its wait goes on counting, until the officer or a planner confirms that it was taken. Either of them can undo that, or undo a day that was recorded as already taken.
 - Handing back, taking back and releasing each earn nothing, and leave the claim needing a day. Any planner can take back a date, whoever assigned it.
 - A date that was handed back or released can be recorded as already taken, or assigned again and then canceled or reported like any replacement. A claim that an earlier release saved with such a date as its original day can still be corrected and decided.
 
@@ -58,7 +58,7 @@ These are the ones that neither SPEC.md nor README.md gives.
 
 **Scales**
 - Nothing can be accepted until an admin has published a scale. The first has no date of its own, whichever one the admin gave, and covers all the time before the next.
-- A new scale replaces any that starts on its date, or between then and today. One "For every cancellation so far" replaces all but the planned ones, and becomes the first.
+- A new scale may be backdated, and replaces any that starts on its date, or between then and today. One "For every cancellation so far" replaces all but the planned ones, and becomes the first.
 - A scale has up to 12 bands, of up to 100 hours each. The admin is warned if another has published while their form was open.
 
 **Payroll**
